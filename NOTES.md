@@ -1,0 +1,18 @@
+# Notes
+
+## Open question
+- SPEC.md says that every reference comes back to its original part under any numbering, and also
+  that nothing is chosen among parts that can't be told apart. Both can't hold for a part whose
+  ancestry and hints are exactly another's. So selecting such a part is refused, with the list of
+  look-alikes, and the caller can add a role or a hint. Would the owner rather have a reference
+  that is ambiguous from the start?
+
+## What must always hold
+1. If I regenerate with the same steps, every note is back on its own part, however the parts are
+   numbered.
+2. My note never lands on a part that has no ancestor in common with the one I selected.
+3. If the candidates can't be told apart, I get all of them, and none is chosen for me.
+4. If my part is cut up, I get all its pieces. If it's removed, I'm told so, and my note doesn't
+   move to its neighbor.
+5. A reference that I save means the same when I load it.
+6. A step whose report is refused leaves the history as it was.
