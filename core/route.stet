@@ -1,0 +1,87 @@
+// A part's ancestry, reduced to what's needed to find the part in another regeneration: which parts
+// it started from, and which pieces it took at each split. Changes and merges offer no choice, so
+// they're left out, and an edit can add or delete them freely.
+
+import sorted { SortedMap }
+import ./ancestry { Ancestry, NodeId, Siblings, StepId }
+
+// The position of a fork in its route, or none if no choices are left.
+pub type Next = Size?
+
+pub data Branch {
+  role: Text,
+  // How many siblings had this role, and how many of those led to the part.
+  offered: Size,
+  taken: Size,
+  // Where those went on to, without repeats.
+  next: List<Next>,
+}
+
+// A choice among the parts that a step created, or among the pieces of one split.
+pub data Fork { step: Text, branches: List<Branch> }
+
+// Paths that meet again share their forks. Listed one by one, they could double with each split.
+pub data Route { origins: List<Fork>, forks: List<Fork> }
+
+// For each role, where each sibling that led to the part went on to.
+type Taken = Map<Text, List<Next>>
+
+// Works back from a node to its origins, and visits each ancestor once.
+pub fn Route.to(ancestry: Ancestry, target: NodeId) -> Route {
+  var forks = Set<Fork>(), origins = SortedMap<StepId, Taken>.new()
+  var pending = SortedMap<NodeId, Taken>.new()
+  _ = pending.put(target, Map())
+  while pending.pop_last() is some(entry) {
+    node = ancestry.nodes[entry.key]
+    next: Next = match node.fate {
+      :present | :removed(_) => none
+      :became(child) => entry.value[ancestry.nodes[child].role][0]
+      :split(step, pieces) => {
+        add_fork(edit forks, Fork.of(ancestry.steps.key_at(step), pieces, entry.value), pieces)
+      }
+    }
+
+    if node.parents.is_empty() {
+      origins.get_or_insert(node.step, Map()).get_or_insert(node.role, []).push(next)
+    }
+
+    for parent in node.parents {
+      pending.get_or_insert(parent, Map()).get_or_insert(node.role, []).push(next)
+    }
+  }
+
+  Route {
+    origins: origins.iter().map((step, taken) => {
+      Fork.of(ancestry.steps.key_at(step), ancestry.steps.value_at(step), taken)
+    }),
+    forks: forks.into_list(),
+  }
+}
+
+// Everything is sorted, so that forks that make the same choice are equal.
+fn Fork.of(step: Str, siblings: Siblings, taken: Taken) -> Fork {
+  branches = taken.map((role, nexts) => Branch {
+    role,
+    offered: siblings[role].size,
+    taken: nexts.size,
+    next: Set.of(nexts).into_list().sorted_by(next => next else -1),
+  })
+
+  Fork { step, branches: branches.sorted_by(branch => branch.role[..]) }
+}
+
+// Returns where the part that was split leads. A split whose pieces all go the same way is no
+// choice, and gets no fork.
+fn add_fork(edit forks: Set<Fork>, fork: Fork, pieces: Siblings) -> Next {
+  takes_all = fork.branches.size == pieces.size
+    and fork.branches.all(branch => branch.taken == branch.offered)
+
+  if takes_all and fork.exits() is [only] { return only }
+  forks.add(fork)
+  forks.position(fork) else panic("the fork was just added")
+}
+
+// Where the fork's branches go on to, without repeats.
+pub fn Fork.exits(self) -> List<Next> {
+  Set.of(@branches.flat_map(branch => branch.next)).into_list()
+}
