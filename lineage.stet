@@ -5,15 +5,51 @@ pub module
 
 import ./core/ancestry { Ancestry, NodeId, StepId }
 import ./core/report
+import ./core/route { Route }
+import ./core/search
 
 pub type Part = report.Part
 pub type Event = report.Event
 pub type ReportError = report.ReportError
 
-// What the steps of one regeneration have done so far. Start a new one for each regeneration.
-pub type History { ancestry: Ancestry, nodes: Map<Part, NodeId> }
+// A lasting name for a part. It holds no part numbers, and doesn't need the history it came from.
+pub type Reference { route: Route }
 
-pub fn History.new() -> History { History { ancestry: Ancestry.new(), nodes: Map() } }
+// What a reference stands for now. Lists of parts are in ascending order.
+pub type Resolution =
+  | one(Part)
+  // Each of these holds some of the selected part.
+  | pieces(List<Part>)
+  // These are all the candidates, and any of them may be wrong. There may be just one.
+  | ambiguous(List<Part>)
+  | lost(Loss)
+
+pub type Loss =
+  // No step creates anything that the part came from.
+  | not_created
+  // This step removed the last of it.
+  | removed_by(Text)
+
+pub type SelectionError =
+  | unknown_part(Part)
+  // No reference could tell these parts apart. They include the one that was selected.
+  | look_alikes(List<Part>)
+
+SelectionError is Shown {
+  fn text(self) -> Text {
+    match self {
+      :unknown_part(part) => "there is no part {part}"
+      :look_alikes(parts) => "parts {parts} need different roles or hints to be told apart"
+    }
+  }
+}
+
+// What the steps of one regeneration have done so far. Start a new one for each regeneration.
+pub type History { ancestry: Ancestry, nodes: Map<Part, NodeId>, numbers: Map<NodeId, Part> }
+
+pub fn History.new() -> History {
+  History { ancestry: Ancestry.new(), nodes: Map(), numbers: Map() }
+}
 
 // Records the next step. Its name has to stay the same from one regeneration to the next, so use
 // the step's own id and not its position.
@@ -31,15 +67,45 @@ pub fn History.record(edit self, step: Str, events: [Event]) fails ReportError {
     for at, part in event.outputs() { results.push((part, nodes[at])) }
   }
 
-  for (part, node) in results { @nodes[part] = node }
+  for (part, node) in results {
+    @nodes[part] = node
+    @numbers[node] = part
+  }
 }
 
 // The parts that exist now, in ascending order.
 pub fn History.parts(self) -> List<Part> { @nodes.keys().sorted() }
 
+// Makes a reference to a part that exists now.
+pub fn History.refer(self, part: Part) -> Reference fails SelectionError {
+  node = @nodes.get(part) else fail :unknown_part(part)
+  route = Route.to(@ancestry, node)
+  findings = search.follow(route, @ancestry)
+  if not findings.is_certain() { fail :look_alikes(@numbers_of(findings.candidates)) }
+  Reference { route }
+}
+
+// Finds what a reference stands for among the parts that exist now. A step can call this partway
+// through a regeneration, to find the parts that it works on.
+pub fn History.resolve(self, reference: Reference) -> Resolution {
+  findings = search.follow(reference.route, @ancestry)
+  parts = @numbers_of(findings.candidates)
+  if parts.is_empty() {
+    step = findings.last_removal else return :lost(:not_created)
+    return :lost(:removed_by(@ancestry.steps.key_at(step)))
+  }
+
+  if not findings.is_certain() { return :ambiguous(parts) }
+  if parts is [only] { :one(only) } else { :pieces(parts) }
+}
+
+fn History.numbers_of(self, nodes: [NodeId]) -> List<Part> {
+  nodes.map(node => @numbers[node]).sorted()
+}
+
 // Takes the event's inputs away, and returns a node for each of its outputs.
 fn History.apply(edit self, step: StepId, event: Event) -> List<NodeId> {
-  inputs = event.inputs().map(part => @nodes.swap_remove(part) else panic("inputs were validated"))
+  inputs = event.inputs().map(part => @release(part))
   match event {
     :created(_, role) => [@ancestry.create(step, role)]
     :changed(_, _) | :merged(_, _) => [@ancestry.derive(step, inputs)]
@@ -50,4 +116,11 @@ fn History.apply(edit self, step: StepId, event: Event) -> List<NodeId> {
       []
     }
   }
+}
+
+// Frees a part's number, and returns the node that had it.
+fn History.release(edit self, part: Part) -> NodeId {
+  node = @nodes.swap_remove(part) else panic("a validated report only uses parts that exist")
+  @numbers.swap_remove(node)
+  node
 }

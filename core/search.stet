@@ -1,0 +1,158 @@
+// Follows a route through another regeneration's ancestry, to the parts that exist at its end.
+// Here "the selection" is what the route's part was made of, wherever that is now.
+
+import sorted { SortedMap }
+import ./ancestry { Ancestry, NodeId, Siblings, StepId }
+import ./route { Branch, Fork, Next, Route }
+
+pub data Findings {
+  candidates: List<NodeId> = [],
+  // Whether some candidate may hold none of the selection.
+  has_doubt: Bool = false,
+  // Whether the selection may have ended up in none of the candidates.
+  may_be_gone: Bool = false,
+  last_removal: StepId? = none,
+}
+
+// Whether every candidate holds some of the selection. A lone candidate does if there's nowhere
+// else for the selection to be.
+pub fn Findings.is_certain(self) -> Bool {
+  not @has_doubt or (@candidates.size == 1 and not @may_be_gone)
+}
+
+// What's known about a node that the search has reached.
+data Trail {
+  // The node's place on the route. It has several once different paths have met.
+  ahead: Set<Next> = Set(),
+  // It came through a split at which the route has no choice to make.
+  is_divided: Bool = false,
+  // It holds more than the route's part did at this point.
+  is_widened: Bool = false,
+  // It may hold none of the selection.
+  is_doubtful: Bool = false,
+  parents_reached: Size = 0,
+}
+
+type Search { pending: SortedMap<NodeId, Trail>, findings: Findings }
+
+// Nodes are visited oldest first, so every path to a merge is known before the search goes past it.
+pub fn follow(route: Route, ancestry: Ancestry) -> Findings {
+  var search = Search { pending: SortedMap.new(), findings: Findings {} }
+  for origin in route.origins {
+    if ancestry.steps.get(origin.step) is some(created) { search.choose(origin, created, Trail {}) }
+  }
+
+  while search.pending.pop_first() is some(entry) {
+    search.visit(route, ancestry, entry.key, entry.value)
+  }
+
+  search.findings
+}
+
+fn Search.visit(edit self, route: Route, ancestry: Ancestry, id: NodeId, take trail: Trail) {
+  node = ancestry.nodes[id]
+  if trail.parents_reached < node.parents.size { trail.is_widened = true }
+  match node.fate {
+    :present => {
+      trail.skip_forks_before(ancestry.steps.size, route, ancestry)
+      @findings.candidates.push(id)
+      if trail.is_doubtful { @findings.has_doubt = true }
+    }
+    :became(child) => @reach(child, trail)
+    :split(step, pieces) => {
+      trail.skip_forks_before(step, route, ancestry)
+      @cross_split(route, ancestry.steps.key_at(step), pieces, trail)
+    }
+    :removed(step) => {
+      @findings.last_removal = max(step, @findings.last_removal else step)
+      if trail.is_doubtful { @findings.may_be_gone = true }
+    }
+  }
+}
+
+fn Search.cross_split(edit self, route: Route, step: Str, pieces: Siblings, take trail: Trail) {
+  ahead = replace(edit trail.ahead, Set())
+
+  // Nothing says which of the paths that met in this node went into which piece.
+  if ahead.size > 1 { trail.is_doubtful = true }
+  for next in ahead {
+    if next is some(at) and route.forks[at].step == step {
+      @choose_pieces(route.forks[at], pieces, trail)
+    } else {
+      @reach_all(pieces, Trail {
+        ..trail,
+        ahead: Set.of([next]),
+        is_divided: true,
+        is_doubtful: trail.is_doubtful or trail.is_widened,
+      })
+    }
+  }
+}
+
+// If a role is missing, its piece may have been renamed, taken in by another or cut away.
+fn Search.choose_pieces(edit self, fork: Fork, pieces: Siblings, trail: Trail) {
+  if fork.branches.all(branch => pieces.has(branch.role)) {
+    @choose(fork, pieces, trail)
+  } else {
+    @findings.may_be_gone = true
+    @reach_all(pieces, Trail { ..trail, ahead: Set.of(fork.exits()), is_doubtful: true })
+  }
+}
+
+// Goes on to the siblings that have the fork's roles.
+fn Search.choose(edit self, fork: Fork, siblings: Siblings, trail: Trail) {
+  for branch in fork.branches {
+    matches = siblings.get(branch.role) else continue
+    is_doubtful = trail.is_doubtful or not covers(branch, matches.size)
+    if is_doubtful and matches.size < branch.offered { @findings.may_be_gone = true }
+    for node in matches {
+      @reach(node, Trail { ..trail, ahead: Set.of(branch.next), is_doubtful })
+    }
+  }
+}
+
+// Whether each of the siblings that now have the branch's role is one that the route took. Such
+// siblings look alike, so that's only known if it took them all, and all the same way.
+fn covers(branch: Branch, sibling_count: Size) -> Bool {
+  branch.taken == branch.offered and sibling_count <= branch.taken and branch.next.size == 1
+}
+
+fn Search.reach_all(edit self, siblings: Siblings, trail: Trail) {
+  for _, nodes in siblings {
+    for node in nodes { @reach(node, trail) }
+  }
+}
+
+fn Search.reach(edit self, node: NodeId, trail: Trail) {
+  @pending.get_or_insert(node, Trail {}).join(trail)
+}
+
+fn Trail.join(edit self, other: Trail) {
+  @ahead.add_all(other.ahead)
+  @is_divided = @is_divided or other.is_divided
+  @is_widened = @is_widened or other.is_widened
+  @is_doubtful = @is_doubtful or other.is_doubtful
+  @parents_reached += 1
+}
+
+// Moves past the forks whose steps have been deleted, or have run without splitting this node.
+fn Trail.skip_forks_before(edit self, now: StepId, route: Route, ancestry: Ancestry) {
+  var seen = replace(edit @ahead, Set())
+  var pending = seen.keys()
+  while pending.pop() is some(next) {
+    if next is some(at) and not is_still_to_come(route.forks[at], now, ancestry) {
+      // The node keeps what that split cut away. If it's only a piece, that may be all that it has.
+      @is_widened = true
+      if @is_divided { @is_doubtful = true }
+      for exit in route.forks[at].exits() {
+        if seen.add(exit) { pending.push(exit) }
+      }
+    } else {
+      @ahead.add(next)
+    }
+  }
+}
+
+fn is_still_to_come(fork: Fork, now: StepId, ancestry: Ancestry) -> Bool {
+  ancestry.steps.position(fork.step) is some(step) and step >= now
+}

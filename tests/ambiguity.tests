@@ -1,0 +1,56 @@
+import lineage { History }
+import ./shapes { block, slotted_block }
+
+test "a role that two pieces now share gives both" {
+  var edited = block()
+  edited.record("slot", [:split(1, [(3, "left"), (4, "right"), (5, "left")])])
+  edited.record("draft", [:changed(3, 6)])
+  expect edited.resolve(slotted_block().refer(3)) == :ambiguous([5, 6])
+
+  // The one that's removed may have been the selected one.
+  edited.record("trim", [:removed(6)])
+  expect edited.resolve(slotted_block().refer(3)) == :ambiguous([5])
+}
+
+test "a split that no longer has the role gives all its pieces" {
+  var turned = block(), moved = block()
+  turned.record("slot", [:split(1, [(3, "near"), (4, "far")])])
+  moved.record("slot", [:split(1, [(4, "right")])])
+  expect turned.resolve(slotted_block().refer(3)) == :ambiguous([3, 4])
+  expect moved.resolve(slotted_block().refer(3)) == :ambiguous([4])
+}
+
+test "a split that's replaced by another step's gives all the new pieces" {
+  var edited = block()
+  edited.record("groove", [:split(1, [(3, "left"), (4, "right")])])
+  expect edited.resolve(slotted_block().refer(3)) == :ambiguous([3, 4])
+}
+
+test "after a merge with a stranger, a split is ambiguous until it's healed" {
+  top = block().refer(1)
+  var edited = block()
+  edited.record("join", [:merged([1, 2], 3)])
+  edited.record("cut", [:split(3, [(4, "a"), (5, "b")])])
+  expect edited.resolve(top) == :ambiguous([4, 5])
+  edited.record("heal", [:merged([4, 5], 6)])
+  expect edited.resolve(top) == :one(6)
+}
+
+test "a new earlier split gives pieces only if the old split says which side each is on" {
+  var crossing = block()
+  crossing.record("groove", [:split(1, [(3, "near"), (4, "far")])])
+  var parallel = copy crossing
+  crossing.record("slot", [
+    :split(3, [(5, "left"), (6, "right")]),
+    :split(4, [(7, "left"), (8, "right")]),
+  ])
+  parallel.record("slot", [:split(3, [(5, "left"), (6, "right")])])
+  expect crossing.resolve(slotted_block().refer(3)) == :pieces([5, 7])
+  expect parallel.resolve(slotted_block().refer(3)) == :ambiguous([4, 5])
+}
+
+test "a part that can't be told from another can't be selected" {
+  var history = History.new()
+  history.record("drill", [:created(1, "wall"), :created(2, "wall"), :created(3, "floor")])
+  expect history.refer(2) fails :look_alikes([1, 2])
+}
