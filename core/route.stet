@@ -85,3 +85,18 @@ fn add_fork(edit forks: Set<Fork>, fork: Fork, pieces: Siblings) -> Next {
 pub fn Fork.exits(self) -> List<Next> {
   Set.of(@branches.flat_map(branch => branch.next)).into_list()
 }
+
+// The choice to make when a step splits a part that has come as far as `start`, if there is one.
+pub fn Route.choice_at(self, step: Str, start: Next) -> Fork? {
+  var at = try start
+  if @forks[at].step == step { return @forks[at] }
+
+  // The step may have been moved earlier. Its choice still applies if every path leads to it.
+  while @forks[at].step != step {
+    [some(following)] = @forks[at].exits() else return none
+    at = following
+  }
+
+  // The forks in between are still to come.
+  Fork { step, branches: @forks[at].branches.map(branch => Branch { ..branch, next: [start] }) }
+}

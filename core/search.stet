@@ -76,8 +76,8 @@ fn Search.cross_split(edit self, route: Route, step: Str, pieces: Siblings, take
   // Nothing says which of the paths that met in this node went into which piece.
   if ahead.size > 1 { trail.is_doubtful = true }
   for next in ahead {
-    if next is some(at) and route.forks[at].step == step {
-      @choose_pieces(route.forks[at], pieces, trail)
+    if route.choice_at(step, next) is some(fork) {
+      @choose_pieces(fork, pieces, trail)
     } else {
       @reach_all(pieces, Trail {
         ..trail,

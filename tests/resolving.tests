@@ -73,3 +73,19 @@ test "a part that's no longer created is lost, whatever else has its step or its
   edited.record("cylinder", [:created(1, "top")])
   expect edited.resolve(block().refer(1)) == :lost(:not_created)
 }
+
+test "two splits may change places" {
+  var first = slotted_block(), swapped = block()
+  first.record("groove", [
+    :split(3, [(5, "near"), (6, "far")]),
+    :split(4, [(7, "near"), (8, "far")]),
+  ])
+  swapped.record("groove", [:split(1, [(3, "near"), (4, "far")])])
+  swapped.record("slot", [
+    :split(3, [(15, "left"), (17, "right")]),
+    :split(4, [(16, "left"), (18, "right")]),
+  ])
+  for quarter in 5..=8 {
+    expect swapped.resolve(first.refer(quarter)) == :one(quarter + 10)
+  }
+}
