@@ -4,6 +4,7 @@
 pub module
 
 import ./core/ancestry { Ancestry, NodeId, StepId }
+import ./core/clues { Clues, Profile }
 import ./core/report
 import ./core/route { Route }
 import ./core/search
@@ -13,7 +14,7 @@ pub type Event = report.Event
 pub type ReportError = report.ReportError
 
 // A lasting name for a part. It holds no part numbers, and doesn't need the history it came from.
-pub type Reference { route: Route }
+pub type Reference { route: Route, clues: Clues }
 
 // What a reference stands for now. Lists of parts are in ascending order.
 pub type Resolution =
@@ -45,10 +46,13 @@ SelectionError is Shown {
 }
 
 // What the steps of one regeneration have done so far. Start a new one for each regeneration.
-pub type History { ancestry: Ancestry, nodes: Map<Part, NodeId>, numbers: Map<NodeId, Part> }
+pub type History { ancestry: Ancestry, nodes: Map<Part, NodeId>, labels: Map<NodeId, Label> }
+
+// What the caller has said about a part that exists now.
+data Label { number: Part, hints: List<Text> }
 
 pub fn History.new() -> History {
-  History { ancestry: Ancestry.new(), nodes: Map(), numbers: Map() }
+  History { ancestry: Ancestry.new(), nodes: Map(), labels: Map() }
 }
 
 // Records the next step. Its name has to stay the same from one regeneration to the next, so use
@@ -61,16 +65,21 @@ pub fn History.record(edit self, step: Str, events: [Event]) fails ReportError {
 
   // Every old number is given up before a new one is taken, so that a step can reuse numbers.
   step_id = @ancestry.add_step(step)
-  var results = List<(Part, NodeId)>()
-  for event in events {
-    nodes = @apply(step_id, event)
-    for at, part in event.outputs() { results.push((part, nodes[at])) }
+  var results = List<(NodeId, Label)>()
+  for event in events { results.append(@apply(step_id, event)) }
+  for (node, label) in take results {
+    @nodes[label.number] = node
+    @labels[node] = label
   }
+}
 
-  for (part, node) in results {
-    @nodes[part] = node
-    @numbers[node] = part
-  }
+// Replaces a part's hints, which are facts that set it apart from parts with the same ancestry,
+// such as "row 2". They stay with a part that's changed, but not with one that's split or merged.
+pub fn History.describe(edit self, part: Part, hints: [Text]) fails ReportError {
+  claim if fails { identical(self, old self) }
+
+  node = @nodes.get(part) else fail :unknown_part(part)
+  @labels[node].hints = Set.of(hints).into_list().sorted()
 }
 
 // The parts that exist now, in ascending order.
@@ -79,34 +88,51 @@ pub fn History.parts(self) -> List<Part> { @nodes.keys().sorted() }
 // Makes a reference to a part that exists now.
 pub fn History.refer(self, part: Part) -> Reference fails SelectionError {
   node = @nodes.get(part) else fail :unknown_part(part)
-  route = Route.to(@ancestry, node)
-  findings = search.follow(route, @ancestry)
-  if not findings.is_certain() { fail :look_alikes(@numbers_of(findings.candidates)) }
-  Reference { route }
+  reference = Reference {
+    route: Route.to(@ancestry, node),
+    clues: Clues { hints: @labels[node].hints },
+  }
+
+  if @resolve(reference) is :ambiguous(parts) { fail :look_alikes(parts) }
+  reference
 }
 
 // Finds what a reference stands for among the parts that exist now. A step can call this partway
 // through a regeneration, to find the parts that it works on.
 pub fn History.resolve(self, reference: Reference) -> Resolution {
   findings = search.follow(reference.route, @ancestry)
-  parts = @numbers_of(findings.candidates)
-  if parts.is_empty() {
+  candidates = findings.candidates
+  if candidates.is_empty() {
     step = findings.last_removal else return :lost(:not_created)
     return :lost(:removed_by(@ancestry.steps.key_at(step)))
   }
 
-  if not findings.is_certain() { return :ambiguous(parts) }
-  if parts is [only] { :one(only) } else { :pieces(parts) }
+  if findings.is_certain() {
+    parts = @numbers_of(candidates)
+    return if parts is [only] { :one(only) } else { :pieces(parts) }
+  }
+
+  match reference.clues.judge(candidates.map(node => @profile(node))) {
+    :chosen(at) => :one(@labels[candidates[at]].number)
+    :tied(positions) => :ambiguous(@numbers_of(positions.map(at => candidates[at])))
+  }
 }
+
+fn History.profile(self, node: NodeId) -> Profile { Profile { hints: @labels[node].hints } }
 
 fn History.numbers_of(self, nodes: [NodeId]) -> List<Part> {
-  nodes.map(node => @numbers[node]).sorted()
+  nodes.map(node => @labels[node].number).sorted()
 }
 
-// Takes the event's inputs away, and returns a node for each of its outputs.
-fn History.apply(edit self, step: StepId, event: Event) -> List<NodeId> {
+// Takes the event's inputs away, and returns its outputs.
+fn History.apply(edit self, step: StepId, event: Event) -> List<(NodeId, Label)> {
+  hints: List<Text> = match event {
+    :changed(part, _) | :renumbered(part, _) => @labels[@nodes[part]].hints
+    :created(_, _) | :split(_, _) | :merged(_, _) | :removed(_) => []
+  }
+
   inputs = event.inputs().map(part => @release(part))
-  match event {
+  outputs: List<NodeId> = match event {
     :created(_, role) => [@ancestry.create(step, role)]
     :changed(_, _) | :merged(_, _) => [@ancestry.derive(step, inputs)]
     :split(_, pieces) => @ancestry.split(step, inputs[0], pieces.map(((_, role)) => role))
@@ -116,11 +142,14 @@ fn History.apply(edit self, step: StepId, event: Event) -> List<NodeId> {
       []
     }
   }
+
+  numbers = event.outputs()
+  List.filled_by(outputs.size, at => (outputs[at], Label { number: numbers[at], hints }))
 }
 
 // Frees a part's number, and returns the node that had it.
 fn History.release(edit self, part: Part) -> NodeId {
   node = @nodes.swap_remove(part) else panic("a validated report only uses parts that exist")
-  @numbers.swap_remove(node)
+  @labels.swap_remove(node)
   node
 }

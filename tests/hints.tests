@@ -1,0 +1,63 @@
+import lineage { History }
+import ./shapes { block }
+
+// The block, with a hole for each list of hints. Their walls are parts 10, 11 and so on.
+fn drilled(holes: [List<Text>]) -> History {
+  var history = block()
+  history.record("drill", List.filled_by(holes.size, at => lineage.Event.created(10 + at, "wall")))
+  for at, hints in holes { history.describe(10 + at, hints) }
+  history
+}
+
+test "hints tell apart parts with the same ancestry" {
+  second = drilled([["row 1"], ["row 2"]]).refer(11)
+  expect drilled([["deep", "row 2"], ["row 3"], ["row 1"]]).resolve(second) == :one(10)
+}
+
+test "hints that fit several candidates give just those" {
+  second = drilled([["row 1"], ["row 2"]]).refer(11)
+  expect drilled([["row 2"], ["row 1"], ["row 2"]]).resolve(second) == :ambiguous([10, 12])
+}
+
+test "a partial match isn't chosen" {
+  first = drilled([["round", "x=1"], ["round", "x=5"]]).refer(10)
+  expect drilled([["square", "x=2"], ["round", "x=6"]]).resolve(first) == :ambiguous([10, 11])
+}
+
+test "the last hole of a pattern doesn't get the others' notes" {
+  before = drilled([["row 1"], ["row 2"]])
+  expect drilled([["row 1"]]).resolve(before.refer(10)) == :one(10)
+  expect drilled([["row 1"]]).resolve(before.refer(11)) == :ambiguous([10])
+}
+
+test "hints never reach a stranger, or overrule a clear ancestry" {
+  wall = drilled([["round"]]).refer(10)
+  var edited = drilled([["square"]])
+  edited.describe(1, ["round"])
+  expect edited.resolve(wall) == :one(10)
+  edited.record("plug", [:removed(10)])
+  expect edited.resolve(wall) == :lost(:removed_by("plug"))
+}
+
+test "hints last through a change and a renumbering" {
+  var history = drilled([["row 1"], ["row 2"]])
+  second = history.refer(11)
+  history.record("ream", [:changed(11, 10), :renumbered(10, 11)])
+  expect history.resolve(second) == :one(10)
+}
+
+test "pieces that haven't been described aren't ruled out" {
+  first = drilled([["row 1"]]).refer(10)
+  var edited = drilled([["row 1"], ["row 1"], ["row 2"]])
+  edited.record("slot", [:split(10, [(20, "upper"), (21, "lower")])])
+  expect edited.resolve(first) == :ambiguous([11, 20, 21])
+}
+
+test "the order of hints and their repeats make no difference" {
+  expect drilled([["a", "b"], ["b", "a", "b"], ["c"]]).refer(10) fails :look_alikes([10, 11])
+}
+
+test "only a part that exists can be described" {
+  var history = block()
+  expect history.describe(3, ["flat"]) fails :unknown_part(3)
+}
