@@ -4,7 +4,7 @@
 pub module
 
 import ./core/ancestry { Ancestry, NodeId, StepId }
-import ./core/clues { Clues, Profile }
+import ./core/clues { Clues, Lineup, Profile }
 import ./core/report
 import ./core/route { Route }
 import ./core/search
@@ -85,15 +85,28 @@ pub fn History.describe(edit self, part: Part, hints: [Text]) fails ReportError 
 // The parts that exist now, in ascending order.
 pub fn History.parts(self) -> List<Part> { @nodes.keys().sorted() }
 
-// Makes a reference to a part that exists now.
+// Makes a reference to a part that exists now. It's refused if another part has exactly the same
+// ancestry and hints, since nothing but their numbers would set them apart.
 pub fn History.refer(self, part: Part) -> Reference fails SelectionError {
   node = @nodes.get(part) else fail :unknown_part(part)
-  reference = Reference {
+  selected = @profile(node)
+  var reference = Reference {
     route: Route.to(@ancestry, node),
-    clues: Clues { hints: @labels[node].hints },
+    clues: Clues { hints: selected.hints },
   }
 
-  if @resolve(reference) is :ambiguous(parts) { fail :look_alikes(parts) }
+  findings = search.follow(reference.route, @ancestry)
+  if not findings.is_certain() {
+    twins = findings.candidates.filter(other => @profile(other) == selected)
+    if twins.size > 1 { fail :look_alikes(@numbers_of(twins)) }
+
+    // A lineup is slow to check, so it's only kept where the hints aren't enough.
+    candidates = findings.candidates.map(other => @profile(other))
+    if reference.clues.judge(candidates) is :tied(_) {
+      reference.clues.lineup = Lineup(selected, candidates)
+    }
+  }
+
   reference
 }
 
@@ -118,7 +131,9 @@ pub fn History.resolve(self, reference: Reference) -> Resolution {
   }
 }
 
-fn History.profile(self, node: NodeId) -> Profile { Profile { hints: @labels[node].hints } }
+fn History.profile(self, node: NodeId) -> Profile {
+  Profile { hints: @labels[node].hints, fingerprint: @ancestry.nodes[node].fingerprint }
+}
 
 fn History.numbers_of(self, nodes: [NodeId]) -> List<Part> {
   nodes.map(node => @labels[node].number).sorted()

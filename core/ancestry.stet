@@ -1,6 +1,8 @@
 // The family tree of one regeneration. It has a node for each state that each part has been in.
 // It's never given the caller's part numbers, so nothing that's worked out from it depends on them.
 
+import ./digest { Digest }
+
 // A node's position. A parent always comes before its children.
 pub type NodeId = Size
 
@@ -12,7 +14,16 @@ pub type Siblings = Map<Text, List<NodeId>>
 
 pub type Fate = present | became(NodeId) | split(StepId, Siblings) | removed(StepId)
 
-pub data Node { step: StepId, role: Text, parents: List<NodeId>, fate: Fate = :present }
+type Birth = created | derived | split
+
+pub data Node {
+  step: StepId,
+  role: Text,
+  parents: List<NodeId>,
+  // Equal for nodes that came to be in exactly the same way, even in different regenerations.
+  fingerprint: Digest,
+  fate: Fate = :present,
+}
 
 pub type Ancestry {
   // What each step created, by the step's name.
@@ -30,14 +41,14 @@ pub fn Ancestry.add_step(edit self, name: Str) -> StepId {
 }
 
 pub fn Ancestry.create(edit self, step: StepId, role: Str) -> NodeId {
-  node = @add_node(step, role, [])
+  node = @add_node(:created, step, role, [])
   @steps.value_at(step).get_or_insert(role, []).push(node)
   node
 }
 
 // Records a change, which has one parent, or a merge.
 pub fn Ancestry.derive(edit self, step: StepId, parents: [NodeId]) -> NodeId {
-  node = @add_node(step, "", parents)
+  node = @add_node(:derived, step, "", parents)
   for parent in parents { @nodes[parent].fate = :became(node) }
   node
 }
@@ -46,7 +57,7 @@ pub fn Ancestry.derive(edit self, step: StepId, parents: [NodeId]) -> NodeId {
 pub fn Ancestry.split(edit self, step: StepId, whole: NodeId, roles: [Text]) -> List<NodeId> {
   var pieces = List<NodeId>(), siblings: Siblings = Map()
   for role in roles {
-    piece = @add_node(step, role, [whole])
+    piece = @add_node(:split, step, role, [whole])
     pieces.push(piece)
     siblings.get_or_insert(role, []).push(piece)
   }
@@ -57,7 +68,15 @@ pub fn Ancestry.split(edit self, step: StepId, whole: NodeId, roles: [Text]) -> 
 
 pub fn Ancestry.remove(edit self, step: StepId, node: NodeId) { @nodes[node].fate = :removed(step) }
 
-fn Ancestry.add_node(edit self, step: StepId, role: Str, parents: [NodeId]) -> NodeId {
-  @nodes.push(Node { step, role, parents })
+fn Ancestry.add_node(
+  edit self,
+  birth: Birth,
+  step: StepId,
+  role: Str,
+  parents: [NodeId],
+) -> NodeId {
+  inherited = parents.map(parent => @nodes[parent].fingerprint)
+  fingerprint = digest.of([birth.name, @steps.key_at(step), role], inherited)
+  @nodes.push(Node { step, role, parents, fingerprint })
   @nodes.size - 1
 }

@@ -1,16 +1,31 @@
-// Narrows down candidates that ancestry has left in doubt. Clues never add a candidate.
+// Narrows down candidates that a route has left in doubt. Clues never add a candidate.
 
-// What's known about a candidate, apart from its number.
-pub data Profile { hints: List<Text> }
+import ./digest { Digest }
+
+// All that's known about a candidate, apart from its number.
+pub data Profile { hints: List<Text>, fingerprint: Digest }
 
 // What a reference remembers about the selected part, to tell it from others.
-pub data Clues { hints: List<Text> }
+pub data Clues { hints: List<Text>, lineup: Lineup? = none }
+
+// Look-alikes may differ only in what later steps did to them. That's weak evidence, since an edit
+// can give one of them the other's past. So it only counts while they're all exactly as they were.
+pub data Lineup { everyone: Digest, selected: Digest }
 
 // The numbers are positions among the candidates.
 pub type Verdict = chosen(Size) | tied(List<Size>)
 
+pub fn Lineup.new(selected: Profile, candidates: [Profile]) -> Lineup {
+  Lineup { everyone: summarize(candidates), selected: selected.summary() }
+}
+
 pub fn Clues.judge(self, candidates: [Profile]) -> Verdict {
   everyone = List<Size>.filled_by(candidates.size, at => at)
+  if @lineup is some(lineup) and lineup.everyone == summarize(candidates) {
+    matches = everyone.filter(at => candidates[at].summary() == lineup.selected)
+    if matches is [only] { return :chosen(only) }
+  }
+
   if not candidates.any(candidate => @fits(candidate)) { return :tied(everyone) }
 
   // A part that nobody described can't be ruled out, since the hints may be true of it too.
@@ -22,4 +37,10 @@ pub fn Clues.judge(self, candidates: [Profile]) -> Verdict {
 // to share could decide.
 fn Clues.fits(self, candidate: Profile) -> Bool {
   not @hints.is_empty() and @hints.all(hint => candidate.hints.has(hint))
+}
+
+fn Profile.summary(self) -> Digest { digest.of(@hints, [@fingerprint]) }
+
+fn summarize(candidates: [Profile]) -> Digest {
+  digest.of([], candidates.map(candidate => candidate.summary()))
 }

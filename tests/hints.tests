@@ -61,3 +61,23 @@ test "only a part that exists can be described" {
   var history = block()
   expect history.describe(3, ["flat"]) fails :unknown_part(3)
 }
+
+test "a part can be selected when its hints are only some of another's" {
+  history = drilled([[], ["round"], ["round", "deep"]])
+  reversed = drilled([["round", "deep"], ["round"], []])
+  for at in 0..3 {
+    expect reversed.resolve(history.refer(10 + at)) == :one(12 - at)
+  }
+}
+
+test "without hints, later steps tell look-alikes apart until one of them is edited" {
+  var first = drilled([[], []]), again = drilled([[], []]), edited = drilled([[], []])
+  first.record("chamfer", [:changed(10, 10)])
+  again.record("chamfer", [:changed(11, 11)])
+  expect again.resolve(first.refer(10)) == :one(11)
+  expect again.resolve(first.refer(11)) == :one(10)
+
+  // Now it's the other hole that no step has touched.
+  edited.record("thread", [:changed(11, 11)])
+  expect edited.resolve(first.refer(11)) == :ambiguous([10, 11])
+}
