@@ -3,6 +3,8 @@
 
 pub module
 
+import bytes { Bytes }
+import json { Json }
 import ./core/ancestry { Ancestry, NodeId, StepId }
 import ./core/clues { Clues, Lineup, Profile }
 import ./core/report
@@ -15,6 +17,9 @@ pub type ReportError = report.ReportError
 
 // A lasting name for a part. It holds no part numbers, and doesn't need the history it came from.
 pub type Reference { route: Route, clues: Clues }
+
+pub Reference is Equal
+pub Reference is Json, Bytes { is_saved = true }
 
 // What a reference stands for now. Lists of parts are in ascending order.
 pub type Resolution =

@@ -15,16 +15,32 @@ pub data Branch {
   taken: Size,
   // Where those went on to, without repeats.
   next: List<Next>,
-}
+} where 1 <= taken <= offered
 
 // A choice among the parts that a step created, or among the pieces of one split.
 pub data Fork { step: Text, branches: List<Branch> }
 
 // Paths that meet again share their forks. Listed one by one, they could double with each split.
 pub data Route { origins: List<Fork>, forks: List<Fork> }
+  where is_well_formed(origins, forks), "isn't a route that this package made"
 
 // For each role, where each sibling that led to the part went on to.
 type Taken = Map<Text, List<Next>>
+
+// A route may be read from a damaged file. Each fork leads only to earlier ones, so paths end.
+fn is_well_formed(origins: [Fork], forks: [Fork]) -> Bool {
+  for at, fork in forks {
+    if not fork.leads_below(at) { return false }
+  }
+
+  not origins.is_empty() and origins.all(origin => origin.leads_below(forks.size))
+}
+
+fn Fork.leads_below(self, limit: Size) -> Bool {
+  not @branches.is_empty() and @branches.all(branch => {
+    not branch.next.is_empty() and branch.next.all(next => (next else -1) < limit)
+  })
+}
 
 // Works back from a node to its origins, and visits each ancestor once.
 pub fn Route.to(ancestry: Ancestry, target: NodeId) -> Route {

@@ -1,0 +1,45 @@
+import bytes
+import json { Json }
+import lineage { History, Reference }
+import ./shapes { slotted_block }
+
+data Note is Json { text: Text, face: Reference }
+
+test "a reference can be saved inside the caller's own record" {
+  saved = json.encode(Note { text: "polish", face: slotted_block().refer(4) })
+  expect slotted_block().resolve(json.decode<Note>(saved).face) == :one(4)
+}
+
+test "a reference can be saved as bytes" {
+  reference = slotted_block().refer(4)
+  expect bytes.try_decode<Reference>(bytes.encode(reference)) == reference
+}
+
+// Parts 5 and 4 differ only in that 5 was chamfered, so a reference to 5 uses all of the format.
+fn chamfered_twin() -> History {
+  var history = History.new()
+  history.record("block", [:created(1, "top")])
+  history.record("slot", [:split(1, [(3, "side"), (4, "side")])])
+  history.record("chamfer", [:changed(3, 5)])
+  for part in [4, 5] { history.describe(part, ["flat"]) }
+  history
+}
+
+const saved_twin: Str = embed "saved_twin.json"
+
+test "a reference that the first release saved still resolves" {
+  expect json.encode(chamfered_twin().refer(5)) == saved_twin.trim()
+  expect chamfered_twin().resolve(json.decode<Reference>(saved_twin)) == :one(5)
+}
+
+test "a reference whose route makes no sense is refused when it's read" {
+  (sound, damaged) = each(
+    (`"next":[null]`, `"next":[0]`),  // A fork that leads to itself.
+    (`"next":[0]`, `"next":[1]`),
+    (`"next":[0]`, `"next":[-1]`),
+    (`"next":[0]`, `"next":[]`),
+    (`"offered":2`, `"offered":0`),
+  )
+
+  expect json.try_decode<Reference>(saved_twin.replace(sound, damaged)) is none
+}
