@@ -22,6 +22,8 @@ pub data Node {
   parents: List<NodeId>,
   // Equal for nodes that came to be in exactly the same way, even in different regenerations.
   fingerprint: Digest,
+  // Whether this node, or any that it descends from, came of a merge.
+  follows_merge: Bool,
   fate: Fate = :present,
 }
 
@@ -77,6 +79,7 @@ fn Ancestry.add_node(
 ) -> NodeId {
   inherited = parents.map(parent => @nodes[parent].fingerprint)
   fingerprint = digest.of([birth.name, @steps.key_at(step), role], inherited)
-  @nodes.push(Node { step, role, parents, fingerprint })
+  follows_merge = parents.size > 1 or parents.any(parent => @nodes[parent].follows_merge)
+  @nodes.push(Node { step, role, parents, fingerprint, follows_merge })
   @nodes.size - 1
 }

@@ -18,7 +18,13 @@ pub data Branch {
 } where 1 <= taken <= offered
 
 // A choice among the parts that a step created, or among the pieces of one split.
-pub data Fork { step: Text, branches: List<Branch> }
+pub data Fork {
+  step: Text,
+  branches: List<Branch>,
+  // The part that was split came of a merge, so the chosen pieces may owe nothing to some of the
+  // paths that lead here.
+  follows_merge: Bool = false,
+}
 
 // Paths that meet again share their forks. Listed one by one, they could double with each split.
 pub data Route { origins: List<Fork>, forks: List<Fork> }
@@ -53,7 +59,8 @@ pub fn Route.to(ancestry: Ancestry, target: NodeId) -> Route {
       :present | :removed(_) => none
       :became(child) => entry.value[ancestry.nodes[child].role][0]
       :split(step, pieces) => {
-        add_fork(edit forks, Fork.of(ancestry.steps.key_at(step), pieces, entry.value), pieces)
+        fork = Fork.of(ancestry.steps.key_at(step), pieces, entry.value)
+        add_fork(edit forks, Fork { ..fork, follows_merge: node.follows_merge }, pieces)
       }
     }
 
@@ -114,5 +121,6 @@ pub fn Route.choice_at(self, step: Str, start: Next) -> Fork? {
   }
 
   // The forks in between are still to come.
-  Fork { step, branches: @forks[at].branches.map(branch => Branch { ..branch, next: [start] }) }
+  branches = @forks[at].branches.map(branch => Branch { ..branch, next: [start] })
+  Fork { ..@forks[at], branches }
 }

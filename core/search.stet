@@ -39,7 +39,11 @@ type Search { pending: SortedMap<NodeId, Trail>, findings: Findings }
 pub fn follow(route: Route, ancestry: Ancestry) -> Findings {
   var search = Search { pending: SortedMap.new(), findings: Findings {} }
   for origin in route.origins {
-    if ancestry.steps.get(origin.step) is some(created) { search.choose(origin, created, Trail {}) }
+    if ancestry.steps.get(origin.step) is some(created) {
+      search.choose(origin, created, Trail {})
+    } else {
+      search.findings.may_be_gone = true
+    }
   }
 
   while search.pending.pop_first() is some(entry) {
@@ -65,7 +69,7 @@ fn Search.visit(edit self, route: Route, ancestry: Ancestry, id: NodeId, take tr
     }
     :removed(step) => {
       @findings.last_removal = max(step, @findings.last_removal else step)
-      if trail.is_doubtful { @findings.may_be_gone = true }
+      @findings.may_be_gone = true
     }
   }
 }
@@ -89,11 +93,12 @@ fn Search.cross_split(edit self, route: Route, step: Str, pieces: Siblings, take
   }
 }
 
-// If a role is missing, its piece may have been renamed, taken in by another or cut away.
-fn Search.choose_pieces(edit self, fork: Fork, pieces: Siblings, trail: Trail) {
+fn Search.choose_pieces(edit self, fork: Fork, pieces: Siblings, take trail: Trail) {
+  trail.arrive_at(fork)
   if fork.branches.all(branch => pieces.has(branch.role)) {
     @choose(fork, pieces, trail)
   } else {
+    // The missing piece may have been renamed, taken in by another or cut away.
     @findings.may_be_gone = true
     @reach_all(pieces, Trail { ..trail, ahead: Set.of(fork.exits()), is_doubtful: true })
   }
@@ -102,9 +107,9 @@ fn Search.choose_pieces(edit self, fork: Fork, pieces: Siblings, trail: Trail) {
 // Goes on to the siblings that have the fork's roles.
 fn Search.choose(edit self, fork: Fork, siblings: Siblings, trail: Trail) {
   for branch in fork.branches {
-    matches = siblings.get(branch.role) else continue
+    matches = siblings.get(branch.role) else []
+    if matches.size < branch.offered { @findings.may_be_gone = true }
     is_doubtful = trail.is_doubtful or not covers(branch, matches.size)
-    if is_doubtful and matches.size < branch.offered { @findings.may_be_gone = true }
     for node in matches {
       @reach(node, Trail { ..trail, ahead: Set.of(branch.next), is_doubtful })
     }
@@ -135,15 +140,20 @@ fn Trail.join(edit self, other: Trail) {
   @parents_reached += 1
 }
 
+// A node that has only some of what the fork once split may have none of the side that was chosen.
+// Splitting it shows whether it does, but not if it also holds something else.
+fn Trail.arrive_at(edit self, fork: Fork) {
+  if @is_widened and (@is_divided or fork.follows_merge) { @is_doubtful = true }
+}
+
 // Moves past the forks whose steps have been deleted, or have run without splitting this node.
 fn Trail.skip_forks_before(edit self, now: StepId, route: Route, ancestry: Ancestry) {
   var seen = replace(edit @ahead, Set())
   var pending = seen.keys()
   while pending.pop() is some(next) {
     if next is some(at) and not is_still_to_come(route.forks[at], now, ancestry) {
-      // The node keeps what that split cut away. If it's only a piece, that may be all that it has.
-      @is_widened = true
-      if @is_divided { @is_doubtful = true }
+      @is_widened = true  // The node keeps what that split cut away.
+      @arrive_at(route.forks[at])
       for exit in route.forks[at].exits() {
         if seen.add(exit) { pending.push(exit) }
       }

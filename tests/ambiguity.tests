@@ -54,3 +54,22 @@ test "a part that can't be told from another can't be selected" {
   history.record("drill", [:created(1, "wall"), :created(2, "wall"), :created(3, "floor")])
   expect history.refer(2) fails :look_alikes([1, 2])
 }
+
+test "a piece of a merged part may owe nothing to one of the parts that were merged" {
+  var joined = block()
+  joined.record("join", [:merged([1, 2], 1)])
+  joined.record("slot", [:split(1, [(3, "left"), (4, "right")])])
+  expect slotted_block().resolve(joined.refer(3)) == :ambiguous([2, 3])
+
+  var bottom_only = History.new()
+  bottom_only.record("block", [:created(2, "bottom")])
+  expect bottom_only.resolve(joined.refer(3)) == :ambiguous([2])
+}
+
+test "removing the likely candidate doesn't promote the doubtful one" {
+  var edited = block()
+  edited.record("groove", [:split(1, [(3, "near"), (4, "far")])])
+  edited.record("slot", [:split(3, [(5, "left"), (6, "right")])])
+  edited.record("trim", [:removed(5)])
+  expect edited.resolve(slotted_block().refer(3)) == :ambiguous([4])
+}

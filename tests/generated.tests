@@ -1,0 +1,129 @@
+// The package's rules, tried on random designs and random edits of them.
+import json
+import lineage { Reference, Resolution }
+import random
+import ./modeler { Action, Shape, Step, Word, regenerate }
+
+// With `has_roles`, no two siblings share a role and there are no hints.
+fn random_action(edit rng: random.Rng, has_roles: Bool) -> Action {
+  (a, b) = (u8(rng.below(256)), u8(rng.below(256)))
+  (first, second) = (Word.all[rng.below(3)], Word.all[rng.below(3)])
+  match rng.below(if has_roles { 10 } else { 13 }) {
+    0 => if has_roles {
+      :create(:red, :blue)
+    } else {
+      :create(first, if a < 64 { none } else { second })
+    }
+    1..=4 => :cut(a & b, rng.below(3), has_roles or rng.below(2) == 0)
+    5 => :change(a)
+    6..=8 => :merge(a, b)
+    9 => :remove(a)
+    else => :describe(a, first, second)
+  }
+}
+
+fn random_design(edit rng: random.Rng, has_roles: Bool) -> List<Step> {
+  second: Word = if has_roles or rng.below(2) == 0 { :blue } else { :red }
+  var steps: List<Step> = [Step { name: "base", action: :create(:red, second) }]
+  for at in 0..rng.below(9) {
+    steps.push(Step { name: "step {at}", action: random_action(edit rng, has_roles) })
+  }
+
+  steps
+}
+
+// Inserts, deletes and swaps steps.
+fn random_edit(edit rng: random.Rng, take steps: List<Step>, has_roles: Bool) -> List<Step> {
+  for count in 0..=rng.below(4) {
+    (at, other) = (rng.below(steps.size), rng.below(steps.size))
+    match rng.below(4) {
+      0 => if steps.size > 1 { _ = steps.remove(at) }
+      1 => steps.swap(at, other)
+      else => steps.insert(at + 1, Step {
+        name: "new {count}",
+        action: random_action(edit rng, has_roles),
+      })
+    }
+  }
+
+  steps
+}
+
+fn parts_of(resolution: Resolution) -> List<Int> {
+  match resolution {
+    :one(part) => [part]
+    :pieces(parts) | :ambiguous(parts) => parts
+    :lost(_) => []
+  }
+}
+
+// Puts an answer about one shape in the numbers of another that was built by the same steps.
+fn translated(resolution: Resolution, from: Shape, to: Shape) -> Resolution {
+  var numbers = Map<Int, Int>()
+  for at, face in from.faces { numbers[face.number] = to.faces[at].number }
+  match resolution {
+    :one(part) => :one(numbers[part])
+    :pieces(parts) => :pieces(parts.map(part => numbers[part]).sorted())
+    :ambiguous(parts) => :ambiguous(parts.map(part => numbers[part]).sorted())
+    :lost(loss) => :lost(loss)
+  }
+}
+
+const designs_per_seed = 20
+
+test "the same steps find every part again, and only exact twins are refused" (seed: u64) {
+  var rng = random.new(seed)
+  for _ in 0..designs_per_seed {
+    design = random_design(edit rng, has_roles: false)
+    (first, again) = (regenerate(design, seed), regenerate(design, ~seed))
+    for at, face in first.faces {
+      twins = first.faces.filter(other => other.is_twin_of(face)).map(twin => twin.number).sorted()
+      reference = first.history.refer(face.number) catch e {
+        expect twins.size > 1 and e == :look_alikes(twins)
+        continue
+      }
+
+      expect twins.size == 1
+      expect json.decode<Reference>(json.encode(reference)) == reference
+      expect again.history.resolve(reference) == :one(again.faces[at].number)
+    }
+  }
+}
+
+test "after an edit, answers are related, treat twins alike and ignore numbering" (seed: u64) {
+  var rng = random.new(seed)
+  for _ in 0..designs_per_seed {
+    design = random_design(edit rng, has_roles: false)
+    revision = random_edit(edit rng, design, has_roles: false)
+    first = regenerate(design, seed)
+    (edited, renumbered) = (regenerate(revision, seed), regenerate(revision, ~seed))
+    for selected in first.faces {
+      reference = first.history.refer(selected.number) catch :look_alikes(_) { continue }
+      answer = edited.history.resolve(reference)
+      expect renumbered.history.resolve(reference) == translated(answer, edited, renumbered)
+      found = edited.faces.filter(face => parts_of(answer).has(face.number))
+      expect found.size == parts_of(answer).size
+      for face in found {
+        expect face.origins.any(origin => selected.origins.has(origin))
+        expect edited.faces.all(other => found.has(other) or not other.is_twin_of(face))
+      }
+    }
+  }
+}
+
+test "after an edit, answers miss none of the selection, and sure ones hold some" (seed: u64) {
+  var rng = random.new(seed)
+  for _ in 0..designs_per_seed {
+    design = random_design(edit rng, has_roles: true)
+    revision = random_edit(edit rng, design, has_roles: true)
+    (first, edited) = (regenerate(design, seed), regenerate(revision, ~seed))
+    for selected in first.faces {
+      answer = edited.history.resolve(first.history.refer(selected.number))
+      holders = edited.faces.filter(face => face.overlaps(selected)).map(face => face.number)
+      expect holders.all(part => parts_of(answer).has(part))
+      if answer is not :ambiguous(_) and parts_of(answer) != holders.sorted() {
+        panic("{selected.pedigree} gave {answer} after {design} became {revision}")
+      }
+    }
+  }
+}
