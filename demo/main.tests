@@ -1,0 +1,14 @@
+import system { FakeLog, FakeStdout }
+
+test "the demo shows each kind of answer" {
+  var stdout = FakeStdout.new()
+  code = with Console = edit stdout, Log = FakeLog.new() { main() }
+  expect code == 0
+  expect stdout.out.utf8_lossy().lines() == [
+    "Unchanged: the note is on face 11",
+    "With a slot: the note is on each of faces [14, 15]",
+    "With a wing: the note is on face 11",
+    "With both: ask which of faces [14, 15] the note is for",
+    "Hollowed: the note's face was removed by the step \"hollow\"",
+  ]
+}
