@@ -1,0 +1,65 @@
+// Runs histories that are wide, deep and full of look-alikes, and prints how long each takes.
+import json
+import lineage { Event, History, Part, Reference }
+
+fn check_round_trip(history: History, part: Part) {
+  reference = json.decode<Reference>(json.encode(history.refer(part)))
+  if history.resolve(reference) != :one(part) { panic("part {part} wasn't found again") }
+}
+
+fn many_parts(count: Size) {
+  var history = History.new()
+  history.record("mesh", List.filled_by(count, part => Event.created(part, "face {part}")))
+  for round in 0..10 {
+    history.record(
+      "move {round}",
+      List.filled_by(count, part => Event.changed(part, (part + 1) % count)),
+    )
+  }
+
+  for part in 0..count { check_round_trip(history, part) }
+}
+
+fn many_pieces(count: Size) {
+  var history = History.new()
+  history.record("sheet", [:created(0, "top")])
+  top = history.refer(0)
+  history.record("dice", [:split(0, List.filled_by(count, part => (Int(part), "tile {part}")))])
+  if history.resolve(top) != :pieces(history.parts()) { panic("some pieces are missing") }
+  for part in 0..count { check_round_trip(history, part) }
+  history.record("weld", [:merged(history.parts()[1..], 1)])
+  check_round_trip(history, 1)
+}
+
+fn many_steps(rounds: Size) {
+  var history = History.new()
+  history.record("sheet", [:created(0, "top")])
+  uncut = history
+  for round in 0..rounds {
+    history.record("cut {round}", [:split(0, [(0, "a"), (1, "b"), (2 + round, "offcut")])])
+    history.record("join {round}", [:merged([0, 1], 0)])
+  }
+
+  check_round_trip(history, 0)
+  if uncut.resolve(history.refer(0)) != :one(0) { panic("the uncut sheet wasn't found") }
+}
+
+fn many_look_alikes(count: Size) {
+  var history = History.new()
+  history.record("drill", List.filled_by(count, part => Event.created(part, "wall")))
+  for part in 0..count { history.describe(part, ["hole {part}"]) }
+  for part in 0..count { check_round_trip(history, part) }
+}
+
+fn timed<E>(title: Str, work: fn() fails E) fails E {
+  start = Clock.monotonic()
+  work()
+  Console.print("{title}: {Clock.monotonic() - start}")
+}
+
+fn main() {
+  timed("100,000 parts, changed 10 times", () => many_parts(100_000))
+  timed("100,000 pieces of one part", () => many_pieces(100_000))
+  timed("100,000 steps on one part", () => many_steps(50_000))
+  timed("1,000 parts that only hints tell apart", () => many_look_alikes(1_000))
+}
