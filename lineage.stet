@@ -52,6 +52,7 @@ SelectionError is Shown {
 
 // What the steps of one regeneration have done so far. Start a new one for each regeneration.
 pub type History { ancestry: Ancestry, nodes: Map<Part, NodeId>, labels: Map<NodeId, Label> }
+  claim every node, label in @labels { @nodes.get(label.number) == node }
 
 // What the caller has said about a part that exists now.
 data Label { number: Part, hints: List<Text> }
@@ -72,10 +73,7 @@ pub fn History.record(edit self, step: Str, events: [Event]) fails ReportError {
   step_id = @ancestry.add_step(step)
   var results = List<(NodeId, Label)>()
   for event in events { results.append(@apply(step_id, event)) }
-  for (node, label) in take results {
-    @nodes[label.number] = node
-    @labels[node] = label
-  }
+  for (node, label) in take results { @place(node, label) }
 }
 
 // Replaces a part's hints, which are facts that set it apart from parts with the same ancestry,
@@ -93,6 +91,9 @@ pub fn History.parts(self) -> List<Part> { @nodes.keys().sorted() }
 // Makes a reference to a part that exists now. It's refused if another part has exactly the same
 // ancestry and hints, since nothing but their numbers would set them apart.
 pub fn History.refer(self, part: Part) -> Reference fails SelectionError {
+  // A reference names only what its part really came from.
+  claim if succeeds { result.route.starts_at_ancestors_of(@ancestry, @nodes[part]) }
+
   node = @nodes.get(part) else fail :unknown_part(part)
   selected = @profile(node)
   var reference = Reference {
@@ -118,6 +119,13 @@ pub fn History.refer(self, part: Part) -> Reference fails SelectionError {
 // Finds what a reference stands for among the parts that exist now. A step can call this partway
 // through a regeneration, to find the parts that it works on.
 pub fn History.resolve(self, reference: Reference) -> Resolution {
+  // Every part in the answer came from something that the reference names.
+  claim every part: Part {
+    if result.includes(part) {
+      @nodes.get(part) is some(node) and reference.route.is_related_to(@ancestry, node)
+    }
+  }
+
   findings = search.follow(reference.route, @ancestry)
   candidates = findings.candidates
   if candidates.is_empty() {
@@ -141,6 +149,8 @@ fn History.profile(self, node: NodeId) -> Profile {
 }
 
 fn History.numbers_of(self, nodes: [NodeId]) -> List<Part> {
+  claim every part in result { @nodes.get(part) is some(node) and nodes.has(node) }
+
   nodes.map(node => @labels[node].number).sorted()
 }
 
@@ -172,4 +182,39 @@ fn History.release(edit self, part: Part) -> NodeId {
   node = @nodes.swap_remove(part) else panic("a validated report only uses parts that exist")
   @labels.swap_remove(node)
   node
+}
+
+fn History.place(edit self, node: NodeId, take label: Label) {
+  require not @nodes.has(label.number)
+
+  @nodes[label.number] = node
+  @labels[node] = label
+}
+
+// Take any two histories, select a part in one, and resolve it in the other. Each part in the
+// answer shares an ancestor with the selected one: a part that the same step created with the same
+// role.
+pub proof fn answers_are_related(before: History, selected: Part, after: History, found: Part) {
+  claim if before.refer(selected) returns reference and after.resolve(reference) returns answer {
+    if answer.includes(found) {
+      any step: Text {
+        any role: Text {
+          before.descends_from(selected, step, role) and after.descends_from(found, step, role)
+        }
+      }
+    }
+  }
+}
+
+// Whether a part is, or has among its ancestors, one that this step created with this role.
+pub spec fn History.descends_from(self, part: Part, step: Str, role: Str) -> Bool {
+  @nodes.get(part) is some(node) and @ancestry.descends_from(node, step, role)
+}
+
+pub spec fn Resolution.includes(self, part: Part) -> Bool {
+  match self {
+    :one(only) => only == part
+    :pieces(parts) | :ambiguous(parts) => parts.has(part)
+    :lost(_) => false
+  }
 }

@@ -32,6 +32,20 @@ pub type Ancestry {
   pub readonly steps: Map<Text, Siblings>,
   pub readonly nodes: List<Node>,
 }
+  claim every id, node in @nodes {
+    every parent in node.parents { parent < id }
+  }
+  // The links that lead forward agree with what each node says about its own birth.
+  claim every step in 0..@steps.size {
+    every role, created in @steps.value_at(step) {
+      every id in created { is_origin(@nodes, id, step, role) }
+    }
+  }
+  claim every id, node in @nodes {
+    every child: NodeId {
+      if node.fate.leads_to(child) { is_child(@nodes, child, id) }
+    }
+  }
 
 pub fn Ancestry.new() -> Ancestry { Ancestry { steps: Map(), nodes: [] } }
 
@@ -82,4 +96,41 @@ fn Ancestry.add_node(
   follows_merge = parents.size > 1 or parents.any(parent => @nodes[parent].follows_merge)
   @nodes.push(Node { step, role, parents, fingerprint, follows_merge })
   @nodes.size - 1
+}
+
+// The terms that claims about ancestry are written in.
+
+// Whether a node is, or has among its ancestors, a part that this step created with this role.
+pub spec fn Ancestry.descends_from(self, id: NodeId, step: Str, role: Str) -> Bool {
+  decreases id
+
+  node = @nodes.get(id) else return false
+  if node.parents.is_empty() {
+    return @steps.position(step) == node.step and node.role == role
+  }
+
+  any parent in node.parents { parent < id and @descends_from(parent, step, role) }
+}
+
+pub spec fn is_origin(nodes: [Node], id: NodeId, step: StepId, role: Str) -> Bool {
+  nodes.get(id) is some(node)
+    and node.parents.is_empty()
+    and node.step == step
+    and node.role == role
+}
+
+pub spec fn is_child(nodes: [Node], child: NodeId, parent: NodeId) -> Bool {
+  parent < child < nodes.size and nodes[child].parents.has(parent)
+}
+
+pub spec fn is_among(siblings: Siblings, id: NodeId) -> Bool {
+  any _, ids in siblings { ids.has(id) }
+}
+
+pub spec fn Fate.leads_to(self, id: NodeId) -> Bool {
+  match self {
+    :became(child) => child == id
+    :split(_, pieces) => is_among(pieces, id)
+    :present | :removed(_) => false
+  }
 }

@@ -50,11 +50,27 @@ fn Fork.leads_below(self, limit: Size) -> Bool {
 
 // Works back from a node to its origins, and visits each ancestor once.
 pub fn Route.to(ancestry: Ancestry, target: NodeId) -> Route {
+  claim result.starts_at_ancestors_of(ancestry, target)
+
   var forks = Set<Fork>(), origins = SortedMap<StepId, Taken>.new()
   var pending = SortedMap<NodeId, Taken>.new()
   _ = pending.put(target, Map())
   while pending.pop_last() is some(entry) {
+    invariant pending.is_valid() and origins.is_valid()
+    invariant every id: NodeId {
+      if pending.has(id) { has_origins_of(ancestry, target, id) }
+    }
+
+    invariant every step in 0..ancestry.steps.size {
+      every role: Text {
+        if has_role(origins, step, role) {
+          ancestry.descends_from(target, ancestry.steps.key_at(step), role)
+        }
+      }
+    }
+
     node = ancestry.nodes[entry.key]
+    proof origins_are_inherited(ancestry, target, entry.key)
     next: Next = match node.fate {
       :present | :removed(_) => none
       :became(child) => entry.value[ancestry.nodes[child].role][0]
@@ -64,12 +80,13 @@ pub fn Route.to(ancestry: Ancestry, target: NodeId) -> Route {
       }
     }
 
-    if node.parents.is_empty() {
-      origins.get_or_insert(node.step, Map()).get_or_insert(node.role, []).push(next)
-    }
-
+    if node.parents.is_empty() { mark_taken(edit origins, node.step, node.role, next) }
     for parent in node.parents {
-      pending.get_or_insert(parent, Map()).get_or_insert(node.role, []).push(next)
+      invariant every id: NodeId {
+        if pending.has(id) { has_origins_of(ancestry, target, id) }
+      }
+
+      mark_taken(edit pending, parent, node.role, next)
     }
   }
 
@@ -81,8 +98,26 @@ pub fn Route.to(ancestry: Ancestry, target: NodeId) -> Route {
   }
 }
 
+// The source is the node or the step that a part with this role came from.
+fn mark_taken(edit taken: SortedMap<Size, Taken>, source: Size, role: Str, next: Next) {
+  proved require taken.is_valid()
+  claim taken.is_valid()
+  claim every key: Size { taken.has(key) == (key == source or (old taken).has(key)) }
+  claim every key: Size {
+    every other: Text {
+      if has_role(taken, key, other) {
+        has_role(old taken, key, other) or (key == source and other == role)
+      }
+    }
+  }
+
+  taken.get_or_insert(source, Map()).get_or_insert(role, []).push(next)
+}
+
 // Everything is sorted, so that forks that make the same choice are equal.
 fn Fork.of(step: Str, siblings: Siblings, taken: Taken) -> Fork {
+  claim result.step == step and every branch in result.branches { taken.has(branch.role) }
+
   branches = taken.map((role, nexts) => Branch {
     role,
     offered: siblings[role].size,
@@ -123,4 +158,37 @@ pub fn Route.choice_at(self, step: Str, start: Next) -> Fork? {
   // The forks in between are still to come.
   branches = @forks[at].branches.map(branch => Branch { ..branch, next: [start] })
   Fork { ..@forks[at], branches }
+}
+
+// The terms that claims about routes are written in.
+
+// Whether the node descends from every one of the route's origins.
+pub spec fn Route.starts_at_ancestors_of(self, ancestry: Ancestry, id: NodeId) -> Bool {
+  every origin in @origins {
+    every branch in origin.branches { ancestry.descends_from(id, origin.step, branch.role) }
+  }
+}
+
+// Whether the node descends from at least one of the route's origins.
+pub spec fn Route.is_related_to(self, ancestry: Ancestry, id: NodeId) -> Bool {
+  any origin in @origins {
+    any branch in origin.branches { ancestry.descends_from(id, origin.step, branch.role) }
+  }
+}
+
+spec fn has_origins_of(ancestry: Ancestry, heir: NodeId, id: NodeId) -> Bool {
+  every step: Text {
+    every role: Text {
+      if ancestry.descends_from(id, step, role) { ancestry.descends_from(heir, step, role) }
+    }
+  }
+}
+
+spec fn has_role(taken: SortedMap<Size, Taken>, source: Size, role: Str) -> Bool {
+  taken.get(source) is some(roles) and roles.has(role)
+}
+
+proof fn origins_are_inherited(ancestry: Ancestry, heir: NodeId, id: NodeId) {
+  require id < ancestry.nodes.size and has_origins_of(ancestry, heir, id)
+  claim every parent in ancestry.nodes[id].parents { has_origins_of(ancestry, heir, parent) }
 }

@@ -2,7 +2,7 @@
 // Here "the selection" is what the route's part was made of, wherever that is now.
 
 import sorted { SortedMap }
-import ./ancestry { Ancestry, NodeId, Siblings, StepId }
+import ./ancestry { Ancestry, NodeId, Siblings, StepId, is_among }
 import ./route { Branch, Fork, Next, Route }
 
 pub data Findings {
@@ -37,8 +37,12 @@ type Search { pending: SortedMap<NodeId, Trail>, findings: Findings }
 
 // Nodes are visited oldest first, so every path to a merge is known before the search goes past it.
 pub fn follow(route: Route, ancestry: Ancestry) -> Findings {
+  claim every id in result.candidates { route.is_related_to(ancestry, id) }
+
   var search = Search { pending: SortedMap.new(), findings: Findings {} }
   for origin in route.origins {
+    invariant search.stays_in_family(route, ancestry)
+
     if ancestry.steps.get(origin.step) is some(created) {
       search.choose(origin, created, Trail {})
     } else {
@@ -47,6 +51,8 @@ pub fn follow(route: Route, ancestry: Ancestry) -> Findings {
   }
 
   while search.pending.pop_first() is some(entry) {
+    invariant search.stays_in_family(route, ancestry)
+
     search.visit(route, ancestry, entry.key, entry.value)
   }
 
@@ -54,6 +60,9 @@ pub fn follow(route: Route, ancestry: Ancestry) -> Findings {
 }
 
 fn Search.visit(edit self, route: Route, ancestry: Ancestry, id: NodeId, take trail: Trail) {
+  proved require @stays_in_family(route, ancestry) and route.is_related_to(ancestry, id)
+  claim @stays_in_family(route, ancestry)
+
   node = ancestry.nodes[id]
   if trail.parents_reached < node.parents.size { trail.is_widened = true }
   match node.fate {
@@ -75,6 +84,8 @@ fn Search.visit(edit self, route: Route, ancestry: Ancestry, id: NodeId, take tr
 }
 
 fn Search.cross_split(edit self, route: Route, step: Str, pieces: Siblings, take trail: Trail) {
+  claim @only_reached(old self, pieces)
+
   ahead = replace(edit trail.ahead, Set())
 
   // Nothing says which of the paths that met in this node went into which piece.
@@ -94,6 +105,8 @@ fn Search.cross_split(edit self, route: Route, step: Str, pieces: Siblings, take
 }
 
 fn Search.choose_pieces(edit self, fork: Fork, pieces: Siblings, take trail: Trail) {
+  claim @only_reached(old self, pieces)
+
   trail.arrive_at(fork)
   if fork.branches.all(branch => pieces.has(branch.role)) {
     @choose(fork, pieces, trail)
@@ -106,6 +119,15 @@ fn Search.choose_pieces(edit self, fork: Fork, pieces: Siblings, take trail: Tra
 
 // Goes on to the siblings that have the fork's roles.
 fn Search.choose(edit self, fork: Fork, siblings: Siblings, trail: Trail) {
+  claim @only_reached(old self, siblings)
+  claim every id: NodeId {
+    if (old self).pending.is_valid() and @pending.has(id) and not (old self).pending.has(id) {
+      any branch in fork.branches {
+        siblings.get(branch.role) is some(matches) and matches.has(id)
+      }
+    }
+  }
+
   for branch in fork.branches {
     matches = siblings.get(branch.role) else []
     if matches.size < branch.offered { @findings.may_be_gone = true }
@@ -123,12 +145,20 @@ fn covers(branch: Branch, sibling_count: Size) -> Bool {
 }
 
 fn Search.reach_all(edit self, siblings: Siblings, trail: Trail) {
+  claim @only_reached(old self, siblings)
+
   for _, nodes in siblings {
     for node in nodes { @reach(node, trail) }
   }
 }
 
 fn Search.reach(edit self, node: NodeId, trail: Trail) {
+  claim if (old self).pending.is_valid() {
+    @pending.is_valid() and every id: NodeId {
+      @pending.has(id) == (id == node or (old self).pending.has(id))
+    }
+  }
+
   @pending.get_or_insert(node, Trail {}).join(trail)
 }
 
@@ -165,4 +195,22 @@ fn Trail.skip_forks_before(edit self, now: StepId, route: Route, ancestry: Ances
 
 fn is_still_to_come(fork: Fork, now: StepId, ancestry: Ancestry) -> Bool {
   ancestry.steps.position(fork.step) is some(step) and step >= now
+}
+
+// The terms that this module's proofs are written in.
+
+spec fn Search.stays_in_family(self, route: Route, ancestry: Ancestry) -> Bool {
+  @pending.is_valid()
+    and (every id: NodeId {
+      if @pending.has(id) { route.is_related_to(ancestry, id) }
+    })
+    and every id in @findings.candidates { route.is_related_to(ancestry, id) }
+}
+
+// Whether the only nodes that are new to the search are some of these siblings.
+spec fn Search.only_reached(self, before: Search, siblings: Siblings) -> Bool {
+  if not before.pending.is_valid() { return true }
+  @pending.is_valid() and @findings.candidates == before.findings.candidates and every id: NodeId {
+    if @pending.has(id) { before.pending.has(id) or is_among(siblings, id) }
+  }
 }
