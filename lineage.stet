@@ -138,6 +138,9 @@ pub fn History.resolve(self, reference: Reference) -> Resolution {
     return if parts is [only] { :one(only) } else { :pieces(parts) }
   }
 
+  // Clues could rule out a part that's known to hold some of the selection.
+  if findings.doubtful_count < candidates.size { return :ambiguous(@numbers_of(candidates)) }
+
   match reference.clues.judge(candidates.map(node => @profile(node))) {
     :chosen(at) => :one(@labels[candidates[at]].number)
     :tied(positions) => :ambiguous(@numbers_of(positions.map(at => candidates[at])))

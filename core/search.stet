@@ -7,8 +7,8 @@ import ./route { Branch, Fork, Next, Route }
 
 pub data Findings {
   candidates: List<NodeId> = [],
-  // Whether some candidate may hold none of the selection.
-  has_doubt: Bool = false,
+  // How many of them may hold none of the selection.
+  doubtful_count: Size = 0,
   // Whether the selection may have ended up in none of the candidates.
   may_be_gone: Bool = false,
   last_removal: StepId? = none,
@@ -17,7 +17,7 @@ pub data Findings {
 // Whether every candidate holds some of the selection. A lone candidate does if there's nowhere
 // else for the selection to be.
 pub fn Findings.is_certain(self) -> Bool {
-  not @has_doubt or (@candidates.size == 1 and not @may_be_gone)
+  @doubtful_count == 0 or (@candidates.size == 1 and not @may_be_gone)
 }
 
 // What's known about a node that the search has reached.
@@ -69,7 +69,7 @@ fn Search.visit(edit self, route: Route, ancestry: Ancestry, id: NodeId, take tr
     :present => {
       trail.skip_forks_before(ancestry.steps.size, route, ancestry)
       @findings.candidates.push(id)
-      if trail.is_doubtful { @findings.has_doubt = true }
+      if trail.is_doubtful { @findings.doubtful_count += 1 }
     }
     :became(child) => @reach(child, trail)
     :split(step, pieces) => {

@@ -81,3 +81,11 @@ test "without hints, later steps tell look-alikes apart until one of them is edi
   edited.record("thread", [:changed(11, 11)])
   expect edited.resolve(first.refer(11)) == :ambiguous([10, 11])
 }
+
+test "hints don't drop a part that's known to be a piece" {
+  var joined = drilled([[]]), edited = drilled([["smooth"], ["rough"]])
+  joined.record("blend", [:merged([1, 10], 1)])
+  joined.describe(1, ["smooth"])
+  edited.describe(1, ["flat"])
+  expect edited.resolve(joined.refer(1)) == :ambiguous([1, 10, 11])
+}
