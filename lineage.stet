@@ -51,14 +51,19 @@ SelectionError is Shown {
 }
 
 // What the steps of one regeneration have done so far. Start a new one for each regeneration.
-pub type History { ancestry: Ancestry, nodes: Map<Part, NodeId>, labels: Map<NodeId, Label> }
+pub type History {
+  ancestry: Ancestry,
+  nodes: Map<Part, NodeId>,
+  labels: Map<NodeId, Label>,
+  removed_hints: Map<NodeId, List<Text>>,
+}
   claim every node, label in @labels { @nodes.get(label.number) == node }
 
 // What the caller has said about a part that exists now.
 data Label { number: Part, hints: List<Text> }
 
 pub fn History.new() -> History {
-  History { ancestry: Ancestry.new(), nodes: Map(), labels: Map() }
+  History { ancestry: Ancestry.new(), nodes: Map(), labels: Map(), removed_hints: Map() }
 }
 
 // Records the next step. Its name has to stay the same from one regeneration to the next, so use
@@ -128,11 +133,7 @@ pub fn History.resolve(self, reference: Reference) -> Resolution {
 
   findings = search.follow(reference.route, @ancestry)
   candidates = findings.candidates
-  if candidates.is_empty() {
-    step = findings.last_removal else return :lost(:not_created)
-    return :lost(:removed_by(@ancestry.steps.key_at(step)))
-  }
-
+  if candidates.is_empty() { return :lost(@loss(findings.removals)) }
   if findings.is_certain() {
     parts = @numbers_of(candidates)
     return if parts is [only] { :one(only) } else { :pieces(parts) }
@@ -141,10 +142,21 @@ pub fn History.resolve(self, reference: Reference) -> Resolution {
   // Clues could rule out a part that's known to hold some of the selection.
   if findings.doubtful_count < candidates.size { return :ambiguous(@numbers_of(candidates)) }
 
-  match reference.clues.judge(candidates.map(node => @profile(node))) {
+  profiles = candidates.map(node => @profile(node))
+  if profiles.all(profile => reference.clues.rules_out(profile.hints)) {
+    removals = findings.removals.filter(((node, _)) => reference.clues.fits(@removed_hints[node]))
+    if not removals.is_empty() { return :lost(@loss(removals)) }
+  }
+
+  match reference.clues.judge(profiles) {
     :chosen(at) => :one(@labels[candidates[at]].number)
     :tied(positions) => :ambiguous(@numbers_of(positions.map(at => candidates[at])))
   }
+}
+
+fn History.loss(self, removals: [(NodeId, StepId)]) -> Loss {
+  last = removals.map(((_, step)) => step).max() else return :not_created
+  :removed_by(@ancestry.steps.key_at(last))
 }
 
 fn History.profile(self, node: NodeId) -> Profile {
@@ -160,8 +172,8 @@ fn History.numbers_of(self, nodes: [NodeId]) -> List<Part> {
 // Takes the event's inputs away, and returns its outputs.
 fn History.apply(edit self, step: StepId, event: Event) -> List<(NodeId, Label)> {
   hints: List<Text> = match event {
-    :changed(part, _) | :renumbered(part, _) => @labels[@nodes[part]].hints
-    :created(_, _) | :split(_, _) | :merged(_, _) | :removed(_) => []
+    :changed(part, _) | :renumbered(part, _) | :removed(part) => @labels[@nodes[part]].hints
+    :created(_, _) | :split(_, _) | :merged(_, _) => []
   }
 
   inputs = event.inputs().map(part => @release(part))
@@ -172,6 +184,7 @@ fn History.apply(edit self, step: StepId, event: Event) -> List<(NodeId, Label)>
     :renumbered(_, _) => inputs
     :removed(_) => {
       @ancestry.remove(step, inputs[0])
+      @removed_hints[inputs[0]] = hints
       []
     }
   }

@@ -26,18 +26,20 @@ pub fn Clues.judge(self, candidates: [Profile]) -> Verdict {
     if matches is [only] { return :chosen(only) }
   }
 
-  if not candidates.any(candidate => @fits(candidate)) { return :tied(everyone) }
+  if not candidates.any(candidate => @fits(candidate.hints)) { return :tied(everyone) }
 
-  // A part that nobody described can't be ruled out, since the hints may be true of it too.
-  remaining = everyone.filter(at => @fits(candidates[at]) or candidates[at].hints.is_empty())
+  remaining = everyone.filter(at => not @rules_out(candidates[at].hints))
   if remaining is [only] { :chosen(only) } else { :tied(remaining) }
 }
 
 // Every hint has to match. If the best partial match won, then a hint that all the candidates used
 // to share could decide.
-fn Clues.fits(self, candidate: Profile) -> Bool {
-  not @hints.is_empty() and @hints.all(hint => candidate.hints.has(hint))
+pub fn Clues.fits(self, hints: [Text]) -> Bool {
+  not @hints.is_empty() and @hints.all(hint => hints.has(hint))
 }
+
+// A part that nobody described can't be ruled out, since the hints may be true of it too.
+pub fn Clues.rules_out(self, hints: [Text]) -> Bool { not hints.is_empty() and not @fits(hints) }
 
 fn Profile.summary(self) -> Digest { digest.of(@hints, [@fingerprint]) }
 

@@ -11,7 +11,8 @@ pub data Findings {
   doubtful_count: Size = 0,
   // Whether the selection may have ended up in none of the candidates.
   may_be_gone: Bool = false,
-  last_removal: StepId? = none,
+  // The nodes that would have been candidates, and the steps that removed them.
+  removals: List<(NodeId, StepId)> = [],
 }
 
 // Whether every candidate holds some of the selection. A lone candidate does if there's nowhere
@@ -77,7 +78,7 @@ fn Search.visit(edit self, route: Route, ancestry: Ancestry, id: NodeId, take tr
       @cross_split(route, ancestry.steps.key_at(step), pieces, trail)
     }
     :removed(step) => {
-      @findings.last_removal = max(step, @findings.last_removal else step)
+      @findings.removals.push((id, step))
       @findings.may_be_gone = true
     }
   }

@@ -89,3 +89,13 @@ test "hints don't drop a part that's known to be a piece" {
   edited.describe(1, ["flat"])
   expect edited.resolve(joined.refer(1)) == :ambiguous([1, 10, 11])
 }
+
+test "a look-alike is lost when the one with its hints is removed" {
+  var history = drilled([["row 1"], ["row 2"]]), unsure = drilled([[], ["row 2"]])
+  (first, second) = (history.refer(10), history.refer(11))
+  history.record("plug", [:removed(11)])
+  unsure.record("plug", [:removed(11)])
+  expect history.resolve(first) == :one(10)
+  expect history.resolve(second) == :lost(:removed_by("plug"))
+  expect unsure.resolve(second) == :ambiguous([10])
+}
