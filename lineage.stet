@@ -222,6 +222,11 @@ pub proof fn answers_are_related(before: History, selected: Part, after: History
   }
 }
 
+pub proof fn references_read_back(reference: Reference) {
+  claim json.try_decode<Reference>(json.encode(reference)) == reference
+  claim bytes.try_decode<Reference>(bytes.encode(reference)) == reference
+}
+
 // Whether a part is, or has among its ancestors, one that this step created with this role.
 pub spec fn History.descends_from(self, part: Part, step: Str, role: Str) -> Bool {
   @nodes.get(part) is some(node) and @ancestry.descends_from(node, step, role)

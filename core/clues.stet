@@ -20,6 +20,20 @@ pub fn Lineup.new(selected: Profile, candidates: [Profile]) -> Lineup {
 }
 
 pub fn Clues.judge(self, candidates: [Profile]) -> Verdict {
+  // A candidate that has a twin is never chosen, and is never ruled out without its twin.
+  claim if result is :chosen(at) {
+    at < candidates.size
+      and every other, candidate in candidates { other == at or candidate != candidates[at] }
+  }
+
+  claim if result is :tied(remaining) {
+    remaining.is_empty() == candidates.is_empty() and every at in remaining {
+      at < candidates.size and every other, candidate in candidates {
+        remaining.has(other) or candidate != candidates[at]
+      }
+    }
+  }
+
   everyone = List<Size>.filled_by(candidates.size, at => at)
   if @lineup is some(lineup) and lineup.everyone == summarize(candidates) {
     matches = everyone.filter(at => candidates[at].summary() == lineup.selected)
