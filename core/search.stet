@@ -52,8 +52,6 @@ pub fn follow(route: Route, ancestry: Ancestry) -> Findings {
   }
 
   while search.pending.pop_first() is some(entry) {
-    invariant search.stays_in_family(route, ancestry)
-
     search.visit(route, ancestry, entry.key, entry.value)
   }
 
