@@ -28,7 +28,7 @@ ReportError is Shown {
   fn text(self) -> Text {
     match self {
       :repeated_step(name) => "there is already a step named {name}"
-      :unknown_part(part) => "there was no part {part} before this step"
+      :unknown_part(part) => "there is no part {part}"
       :used_twice(part) => "part {part} goes into this step twice"
       :number_in_use(part) => "two parts would have the number {part} after this step"
       :split_into_nothing(part) => "part {part} is split into no pieces"
