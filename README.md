@@ -20,7 +20,12 @@ fn main() {
   var second = History.new()
   second.record("block", [:created(7, "bottom"), :created(8, "top")])
   second.record("slot", [:split(8, [(1, "left"), (2, "right")])])
-  Console.print("{second.resolve(json.decode<Reference>(saved))}")  // pieces([1, 2])
+  match second.resolve(json.decode<Reference>(saved)) {
+    :one(face) => Console.print("on face {face}")
+    :pieces(faces) => Console.print("on faces {faces}")  // This prints: on faces [1, 2]
+    :ambiguous(faces) => Console.print("which of {faces}?")
+    :lost(_) => Console.print("the face is gone")
+  }
 }
 ```
 
