@@ -1,12 +1,5 @@
 # Notes
 
-## Open question
-- SPEC.md says that every reference comes back to its original part under any numbering, and also
-  that nothing is chosen among parts that can't be told apart. Both can't hold for a part whose
-  ancestry and hints are exactly another's. So selecting such a part is refused, with the list of
-  look-alikes, and the caller can add a role or a hint. Would the owner rather have a reference
-  that is ambiguous from the start?
-
 ## What must always hold
 1. If I regenerate with the same steps, every note is back on its own part, however the parts are
    numbered.
@@ -18,6 +11,8 @@
 6. A step whose report is refused leaves the history as it was.
 
 ## Other rules that a user would notice
+- A part whose ancestry and hints are exactly another's can't be selected, since no reference could
+  bring it back under every numbering.
 - A part created under a new step name or a new role is a different part, so its old references are
   lost, whatever its hints.
 - If a split no longer has a piece with the selected role, all its pieces are returned as ambiguous.
