@@ -99,3 +99,47 @@ test "a look-alike is lost when the one with its hints is removed" {
   expect history.resolve(second) == :lost(:removed_by("plug"))
   expect unsure.resolve(second) == :ambiguous([10])
 }
+
+test "a note doesn't move to a hole whose hints include its own" {
+  var history = drilled([["M6"], ["M6", "threaded"]])
+  plain = history.refer(10)
+  expect history.resolve(plain) == :one(10)
+  expect drilled([["M6", "threaded"]]).resolve(plain) == :ambiguous([10])
+  history.record("plug", [:removed(10)])
+  expect history.resolve(plain) == :ambiguous([11])
+}
+
+test "a note doesn't move to a hole that only a later step set apart" {
+  var history = drilled([["M6"], ["M6"]])
+  history.record("chamfer", [:changed(10, 10)])
+  chamfered = history.refer(10)
+  history.record("plug", [:removed(10)])
+  expect history.resolve(chamfered) == :ambiguous([11])
+}
+
+test "a survivor isn't chosen by hints that a removed look-alike fits too" {
+  second = drilled([["row 1"], ["row 2"]]).refer(11)
+  var edited = drilled([["row 2"], ["row 2"], ["row 3"]])
+  edited.record("plug", [:removed(11)])
+  expect edited.resolve(second) == :ambiguous([10])
+}
+
+test "a part that's selected after its look-alike was removed comes back until they're edited" {
+  var first = drilled([["M6"], ["M6"]]), swapped = copy first, refilled = copy first
+  first.record("plug", [:removed(11)])
+  swapped.record("plug", [:removed(10)])
+  refilled.record("fill", [:removed(10)])
+  survivor = first.refer(10)
+  expect swapped.resolve(survivor) == :one(11)
+  expect refilled.resolve(survivor) == :ambiguous([11])
+  expect drilled([["M6"]]).resolve(survivor) == :ambiguous([10])
+}
+
+test "a hole that takes the place of a removed one doesn't take its note" {
+  var spare = drilled([["M6"], ["M6", "threaded"], ["M8"]])
+  spare.record("plug", [:removed(12)])
+  plain = each(drilled([["M6"], ["M6", "threaded"]]), spare).refer(10)
+  var edited = drilled([["M6"], ["M6", "threaded"], ["M6"]])
+  edited.record("plug", [:removed(10)])
+  expect edited.resolve(plain) == :ambiguous([11, 12])
+}
