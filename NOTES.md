@@ -1,5 +1,12 @@
 # Notes
 
+## Open question
+- A reference that the first release saved doesn't say which removed look-alikes fitted its hints
+  at selection. If one did, and its hints singled the part out among the rest, then the same steps
+  look just like an edit that removed the selected part. Rules 1 and 7 can't both hold there, so
+  the answer is an ambiguity that includes the part, and selecting it again mends that. Would the
+  owner rather trust such references, and risk moving a note?
+
 ## What must always hold
 1. If I regenerate with the same steps, every note is back on its own part, however the parts are
    numbered.
@@ -9,6 +16,7 @@
    move to its neighbor.
 5. A reference that I save means the same when I load it.
 6. A step whose report is refused leaves the history as it was.
+7. If a hole is removed, its note never settles on another hole that fitted the same hints.
 
 ## Other rules that a user would notice
 - A part whose ancestry and hints are exactly another's can't be selected, since no reference could
@@ -21,6 +29,9 @@
 - A candidate with no hints is never ruled out by hints.
 - A look-alike is reported as lost if the part with its hints was removed, and its hints rule out
   all the others. If it's just no longer made, the others are returned as ambiguous.
-- Look-alikes that hints don't settle, but that differ in their hints or in what later steps did to
-  them, are told apart only while all of them have the same ancestry and hints as at selection.
+- A survivor isn't chosen by hints that a removed look-alike fits too. One that was removed without
+  ever being described doesn't count.
+- Look-alikes that hints didn't settle at selection are told apart only while all of them have the
+  same ancestry and hints as then, and those that fit the hints were removed by the same steps.
+  After that the answer is ambiguous, even if the hints fit just one.
 - A split may have one piece and a merge one part, but neither may have none.

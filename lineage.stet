@@ -6,10 +6,11 @@ pub module
 import bytes { Bytes }
 import json { Json }
 import ./core/ancestry { Ancestry, NodeId, StepId }
-import ./core/clues { Clues, Lineup, Profile }
+import ./core/clues { Clues, Lineup, Profile, Roster }
+import ./core/digest
 import ./core/report
 import ./core/route { Route }
-import ./core/search
+import ./core/search { Findings }
 
 pub type Part = report.Part
 pub type Event = report.Event
@@ -112,9 +113,9 @@ pub fn History.refer(self, part: Part) -> Reference fails SelectionError {
     if twins.size > 1 { fail :look_alikes(@numbers_of(twins)) }
 
     // A lineup is slow to check, so it's only kept where the hints aren't enough.
-    candidates = findings.candidates.map(other => @profile(other))
-    if reference.clues.judge(candidates) is :tied(_) {
-      reference.clues.lineup = Lineup(selected, candidates)
+    roster = @roster(reference.clues, findings)
+    if reference.clues.judge(roster) is :tied(_) {
+      reference.clues.lineup = Lineup(selected, roster)
     }
   }
 
@@ -142,13 +143,17 @@ pub fn History.resolve(self, reference: Reference) -> Resolution {
   // Clues could rule out a part that's known to hold some of the selection.
   if findings.doubtful_count < candidates.size { return :ambiguous(@numbers_of(candidates)) }
 
-  profiles = candidates.map(node => @profile(node))
-  if profiles.all(profile => reference.clues.rules_out(profile.hints)) {
+  roster = @roster(reference.clues, findings)
+  if reference.clues.lineup is some(lineup) and lineup.find(roster) is some(at) {
+    return :one(@labels[candidates[at]].number)
+  }
+
+  if roster.candidates.all(profile => reference.clues.rules_out(profile.hints)) {
     removals = findings.removals.filter(((node, _)) => reference.clues.fits(@removed_hints[node]))
     if not removals.is_empty() { return :lost(@loss(removals)) }
   }
 
-  match reference.clues.judge(profiles) {
+  match reference.clues.judge(roster) {
     :chosen(at) => :one(@labels[candidates[at]].number)
     :tied(positions) => :ambiguous(@numbers_of(positions.map(at => candidates[at])))
   }
@@ -161,6 +166,19 @@ fn History.loss(self, removals: [(NodeId, StepId)]) -> Loss {
 
 fn History.profile(self, node: NodeId) -> Profile {
   Profile { hints: @labels[node].hints, fingerprint: @ancestry.nodes[node].fingerprint }
+}
+
+fn History.roster(self, clues: Clues, findings: Findings) -> Roster {
+  rivals = findings.removals.filter(((node, _)) => clues.fits(@removed_hints[node]))
+  Roster {
+    candidates: findings.candidates.map(node => @profile(node)),
+    rivals: rivals.map(((node, step)) => Profile {
+      hints: @removed_hints[node],
+      fingerprint: digest.of([@ancestry.steps.key_at(step)], [@ancestry.nodes[node].fingerprint]),
+    }),
+    has_removals: not findings.removals.is_empty(),
+    has_newcomers: findings.has_newcomers,
+  }
 }
 
 fn History.numbers_of(self, nodes: [NodeId]) -> List<Part> {

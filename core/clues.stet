@@ -5,21 +5,62 @@ import ./digest { Digest }
 // All that's known about a candidate, apart from its number.
 pub data Profile { hints: List<Text>, fingerprint: Digest }
 
-// What a reference remembers about the selected part, to tell it from others.
+// What a reference remembers about the selected part, to tell it from others. It has a lineup if
+// the hints didn't single the part out.
 pub data Clues { hints: List<Text>, lineup: Lineup? = none }
 
 // Look-alikes may differ only in what later steps did to them. That's weak evidence, since an edit
 // can give one of them the other's past. So it only counts while they're all exactly as they were.
 pub data Lineup { everyone: Digest, selected: Digest }
 
+// The look-alikes as they are in one regeneration.
+pub data Roster {
+  candidates: List<Profile>,
+  // Those that fit the hints, but were removed.
+  rivals: List<Profile>,
+  // Whether any was removed, whatever its hints.
+  has_removals: Bool,
+  // Whether more siblings share a role than did at selection.
+  has_newcomers: Bool,
+}
+
 // The numbers are positions among the candidates.
 pub type Verdict = chosen(Size) | tied(List<Size>)
 
-pub fn Lineup.new(selected: Profile, candidates: [Profile]) -> Lineup {
-  Lineup { everyone: summarize(candidates), selected: selected.summary() }
+pub fn Lineup.new(selected: Profile, roster: Roster) -> Lineup {
+  everyone = if roster.has_removals { roster.summary() } else { summarize(roster.candidates) }
+  Lineup { everyone, selected: selected.summary() }
 }
 
-pub fn Clues.judge(self, candidates: [Profile]) -> Verdict {
+// Returns the selected part's position among the candidates, unless they've been edited.
+pub fn Lineup.find(self, roster: Roster) -> Size? {
+  // A candidate that has a twin is never chosen.
+  claim if result is some(at) {
+    at < roster.candidates.size and every other, candidate in roster.candidates {
+      other == at or candidate != roster.candidates[at]
+    }
+  }
+
+  if not @is_intact(roster) { return none }
+  everyone = List<Size>.filled_by(roster.candidates.size, at => at)
+  matches = everyone.filter(at => roster.candidates[at].summary() == @selected)
+  if matches is [only] { only } else { none }
+}
+
+// A lineup of just the candidates was made before any removal, or else by the first release, which
+// left rivals out. So a rival only spoils it if a newcomer may be standing in that rival's place.
+fn Lineup.is_intact(self, roster: Roster) -> Bool {
+  if @everyone == summarize(roster.candidates) {
+    roster.rivals.is_empty() or not roster.has_newcomers
+  } else {
+    @everyone == roster.summary()
+  }
+}
+
+// Goes by the hints alone.
+pub fn Clues.judge(self, roster: Roster) -> Verdict {
+  spec candidates = roster.candidates
+
   // A candidate that has a twin is never chosen, and is never ruled out without its twin.
   claim if result is :chosen(at) {
     at < candidates.size
@@ -34,16 +75,12 @@ pub fn Clues.judge(self, candidates: [Profile]) -> Verdict {
     }
   }
 
-  everyone = List<Size>.filled_by(candidates.size, at => at)
-  if @lineup is some(lineup) and lineup.everyone == summarize(candidates) {
-    matches = everyone.filter(at => candidates[at].summary() == lineup.selected)
-    if matches is [only] { return :chosen(only) }
-  }
+  everyone = List<Size>.filled_by(roster.candidates.size, at => at)
+  if not roster.candidates.any(candidate => @fits(candidate.hints)) { return :tied(everyone) }
 
-  if not candidates.any(candidate => @fits(candidate.hints)) { return :tied(everyone) }
-
-  remaining = everyone.filter(at => not @rules_out(candidates[at].hints))
-  if remaining is [only] { :chosen(only) } else { :tied(remaining) }
+  remaining = everyone.filter(at => not @rules_out(roster.candidates[at].hints))
+  is_decisive = @lineup is none and roster.rivals.is_empty()
+  if is_decisive and remaining is [only] { :chosen(only) } else { :tied(remaining) }
 }
 
 // Every hint has to match. If the best partial match won, then a hint that all the candidates used
@@ -57,6 +94,10 @@ pub fn Clues.rules_out(self, hints: [Text]) -> Bool { not hints.is_empty() and n
 
 fn Profile.summary(self) -> Digest { digest.of(@hints, [@fingerprint]) }
 
-fn summarize(candidates: [Profile]) -> Digest {
-  digest.of([], candidates.map(candidate => candidate.summary()))
+fn Roster.summary(self) -> Digest {
+  digest.of(["with rivals"], [summarize(@candidates + @rivals)])
+}
+
+fn summarize(profiles: [Profile]) -> Digest {
+  digest.of([], profiles.map(profile => profile.summary()))
 }

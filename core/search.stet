@@ -11,6 +11,8 @@ pub data Findings {
   doubtful_count: Size = 0,
   // Whether the selection may have ended up in none of the candidates.
   may_be_gone: Bool = false,
+  // Whether more siblings have one of the route's roles than did when it was made.
+  has_newcomers: Bool = false,
   // The nodes that would have been candidates, and the steps that removed them.
   removals: List<(NodeId, StepId)> = [],
 }
@@ -130,6 +132,7 @@ fn Search.choose(edit self, fork: Fork, siblings: Siblings, trail: Trail) {
   for branch in fork.branches {
     matches = siblings.get(branch.role) else []
     if matches.size < branch.offered { @findings.may_be_gone = true }
+    if matches.size > branch.offered { @findings.has_newcomers = true }
     is_doubtful = trail.is_doubtful or not covers(branch, matches.size)
     for node in matches {
       @reach(node, Trail { ..trail, ahead: Set.of(branch.next), is_doubtful })

@@ -32,6 +32,17 @@ test "a reference that the first release saved still resolves" {
   expect chamfered_twin().resolve(json.decode<Reference>(saved_twin)) == :one(5)
 }
 
+const saved_survivor: Str = embed "saved_survivor.json"
+
+test "a reference that the first release saved after a look-alike was removed still resolves" {
+  var history = History.new()
+  history.record("drill", [:created(10, "wall"), :created(11, "wall"), :created(12, "wall")])
+  for part in 10..=12 { history.describe(part, ["M6"]) }
+  history.record("chamfer", [:changed(10, 10)])
+  history.record("plug", [:removed(12)])
+  expect history.resolve(json.decode<Reference>(saved_survivor)) == :one(10)
+}
+
 test "a reference whose route makes no sense is refused when it's read" {
   (sound, damaged) = each(
     (`"next":[null]`, `"next":[0]`),  // A fork that leads to itself.
