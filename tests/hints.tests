@@ -1,13 +1,4 @@
-import lineage { History }
-import ./shapes { block }
-
-// The block, with a hole for each list of hints. Their walls are parts 10, 11 and so on.
-fn drilled(holes: [List<Text>]) -> History {
-  var history = block()
-  history.record("drill", List.filled_by(holes.size, at => lineage.Event.created(10 + at, "wall")))
-  for at, hints in holes { history.describe(10 + at, hints) }
-  history
-}
+import ./shapes { block, drilled }
 
 test "hints tell apart parts with the same ancestry" {
   second = drilled([["row 1"], ["row 2"]]).refer(11)

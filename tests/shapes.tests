@@ -1,5 +1,5 @@
 // Histories that several tests start from.
-import lineage { History }
+import lineage { Event, History }
 
 // A block whose top is part 1 and whose bottom is part 2.
 pub fn block() -> History {
@@ -12,5 +12,13 @@ pub fn block() -> History {
 pub fn slotted_block() -> History {
   var history = block()
   history.record("slot", [:split(1, [(3, "left"), (4, "right")])])
+  history
+}
+
+// The block, with a hole for each list of hints. Their walls are parts 10, 11 and so on.
+pub fn drilled(holes: [List<Text>]) -> History {
+  var history = block()
+  history.record("drill", List.filled_by(holes.size, at => Event.created(10 + at, "wall")))
+  for at, hints in holes { history.describe(10 + at, hints) }
   history
 }

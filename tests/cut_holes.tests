@@ -1,0 +1,79 @@
+import lineage { History }
+import ./shapes { drilled }
+
+fn rows() -> History { drilled([["row 1"], ["row 2"]]) }
+
+// Cuts wall 11 into 20 and 21.
+fn slotted(take history: History) -> History {
+  history.record("slot", [:split(11, [(20, "upper"), (21, "lower")])])
+  history
+}
+
+test "a cut hole gives all its pieces, however they're described" {
+  before = drilled([["row 1", "opens on top"], ["row 2", "opens on top"]])
+  var edited = slotted(before)
+  expect edited.resolve(before.refer(11)) == :pieces([20, 21])
+  edited.describe(20, ["row 2", "opens on top"])
+  edited.describe(21, ["row 2"])
+  expect edited.resolve(before.refer(11)) == :pieces([20, 21])
+}
+
+test "another hole's pieces go by the hints that it had" {
+  expect slotted(rows()).resolve(rows().refer(10)) == :one(10)
+}
+
+test "a cut hole is what remains of it, and is lost with its last piece" {
+  var trimmed = slotted(rows()), plugged = slotted(rows())
+  trimmed.record("plug", [:removed(20)])
+  plugged.record("plug", [:removed(20), :removed(21)])
+  expect trimmed.resolve(rows().refer(11)) == :one(21)
+  expect plugged.resolve(rows().refer(11)) == :lost(:removed_by("plug"))
+  plugged.record("fill", [:removed(10)])
+  expect plugged.resolve(rows().refer(11)) == :lost(:removed_by("plug"))
+}
+
+test "an ambiguity lists the pieces of each hole that fits" {
+  var edited = slotted(drilled([["row 2"], ["row 2"]]))
+  expect edited.resolve(rows().refer(11)) == :ambiguous([10, 20, 21])
+  edited.describe(21, ["lower"])
+  expect edited.resolve(rows().refer(11)) == :ambiguous([10, 20, 21])
+}
+
+test "a note on a piece isn't disturbed by a cut to another hole" {
+  var before = slotted(rows())
+  before.describe(20, ["row 2"])
+  var edited = copy before
+  edited.record("groove", [:split(10, [(30, "near"), (31, "far")])])
+  expect edited.resolve(before.refer(20)) == :one(20)
+}
+
+test "a hole that's cut before the selected piece is made gives that piece of each half" {
+  var before = slotted(rows()), edited = rows()
+  before.describe(20, ["row 2"])
+  edited.record("groove", [:split(11, [(30, "near"), (31, "far")])])
+  edited.record("slot", [
+    :split(30, [(20, "upper"), (21, "lower")]),
+    :split(31, [(22, "upper"), (23, "lower")]),
+  ])
+  edited.describe(20, ["row 2"])
+  edited.describe(22, ["far"])
+  expect edited.resolve(before.refer(20)) == :pieces([20, 22])
+}
+
+test "pieces that may hold none of the selection aren't a sure answer" {
+  var before = slotted(rows()), edited = rows()
+  before.describe(20, ["row 2"])
+  edited.record("groove", [:split(11, [(30, "near"), (31, "far")])])
+  expect edited.resolve(before.refer(20)) == :ambiguous([30, 31])
+}
+
+test "the pieces of a hole that an edit merged go by their own hints" {
+  var edited = rows()
+  edited.record("join", [:merged([each(1, 10), 11], 11)])
+  edited.describe(11, ["row 2"])
+  edited = slotted(edited)
+  edited.describe(20, ["row 2"])
+  expect edited.resolve(rows().refer(11)) == :ambiguous([20, 21])
+  edited.describe(21, ["row 1"])
+  expect edited.resolve(rows().refer(11)) == :one(20)
+}
