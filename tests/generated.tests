@@ -127,3 +127,38 @@ test "after an edit, answers miss none of the selection, and sure ones hold some
     }
   }
 }
+
+// Puts a few random descriptions after each step.
+fn described(edit rng: random.Rng, steps: [Step]) -> List<Step> {
+  steps.flat_map(
+    step => [step] + List.filled_by(rng.below(5), at => Step {
+      name: "{step.name}, hints {at}",
+      action: :describe(u8(rng.below(256)), Word.all[rng.below(3)], Word.all[rng.below(3)]),
+    })
+  )
+}
+
+test "after new cuts, a sure answer has all of the selection or none of it" (seed: u64) {
+  var rng = random.new(seed)
+  for _ in 0..designs_per_seed {
+    design = described(edit rng, random_design(edit rng, has_roles: false))
+    cuts = List.filled_by(1 + rng.below(2), at => Step {
+      name: "new {at}",
+      action: :cut(u8(rng.below(256)), rng.below(3), rng.below(2) == 0),
+    })
+
+    revision = design + described(edit rng, cuts)
+    (first, edited) = (regenerate(design, seed), regenerate(revision, ~seed))
+    for selected in first.faces {
+      reference = first.history.refer(selected.number) catch :look_alikes(_) { continue }
+      answer = edited.history.resolve(reference)
+      if answer is :ambiguous(_) { continue }
+
+      // It may have none, since the edit may have given the selected part's hints to another.
+      holders = edited.faces.filter(face => face.overlaps(selected)).map(face => face.number)
+      if holders.any(part => parts_of(answer).has(part)) {
+        expect parts_of(answer) == holders.sorted()
+      }
+    }
+  }
+}
