@@ -17,6 +17,7 @@
 5. A reference that I save means the same when I load it.
 6. A step whose report is refused leaves the history as it was.
 7. If a hole is removed, its note never settles on another hole that fitted the same hints.
+8. Hints never give me only some of the pieces of my cut hole as a sure answer.
 
 ## Other rules that a user would notice
 - A part whose ancestry and hints are exactly another's can't be selected, since no reference could
@@ -26,7 +27,14 @@
 - If a split no longer has a piece with the selected role, all its pieces are returned as ambiguous.
 - Hints never overrule ancestry. They're ignored if any candidate is known to hold some of the
   selection, or if nothing has them all.
-- A candidate with no hints is never ruled out by hints.
+- A candidate with no hints is never ruled out by hints, unless it's a piece that goes by those of
+  the uncut part. After several cuts, that's the last uncut part that had any.
+- A cut look-alike fits the hints even if only a piece that has since been cut or removed did. A
+  removed piece with no hints doesn't keep the rest from being ruled out.
+- If the selected part was a piece, and its own split no longer cuts the look-alike that the hints
+  leave, then that look-alike's new pieces are ambiguous, since some may hold none of it.
+- When no look-alike remains, the loss names the step that removed the last of them all. But if one
+  of them was cut up, only those that fit the hints count, if any do.
 - A look-alike is reported as lost if the part with its hints was removed, and its hints rule out
   all the others. If it's just no longer made, the others are returned as ambiguous.
 - A survivor isn't chosen by hints that a removed look-alike fits too. One that was removed without

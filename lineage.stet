@@ -8,6 +8,7 @@ import json { Json }
 import ./core/ancestry { Ancestry, NodeId, StepId }
 import ./core/clues { Clues, Lineup, Profile, Roster }
 import ./core/digest
+import ./core/look_alikes { LookAlike, gather }
 import ./core/report
 import ./core/route { Route }
 import ./core/search { Findings }
@@ -56,7 +57,8 @@ pub type History {
   ancestry: Ancestry,
   nodes: Map<Part, NodeId>,
   labels: Map<NodeId, Label>,
-  removed_hints: Map<NodeId, List<Text>>,
+  // The hints that parts had when they were split or removed.
+  last_hints: Map<NodeId, List<Text>>,
 }
   claim every node, label in @labels { @nodes.get(label.number) == node }
 
@@ -64,7 +66,7 @@ pub type History {
 data Label { number: Part, hints: List<Text> }
 
 pub fn History.new() -> History {
-  History { ancestry: Ancestry.new(), nodes: Map(), labels: Map(), removed_hints: Map() }
+  History { ancestry: Ancestry.new(), nodes: Map(), labels: Map(), last_hints: Map() }
 }
 
 // Records the next step. Its name has to stay the same from one regeneration to the next, so use
@@ -113,9 +115,9 @@ pub fn History.refer(self, part: Part) -> Reference fails SelectionError {
     if twins.size > 1 { fail :look_alikes(@numbers_of(twins)) }
 
     // A lineup is slow to check, so it's only kept where the hints aren't enough.
-    roster = @roster(reference.clues, findings)
-    if reference.clues.judge(roster) is :tied(_) {
-      reference.clues.lineup = Lineup(selected, roster)
+    look_alikes = @look_alikes(reference.clues, findings)
+    if @go_by_hints(reference.clues, look_alikes) != :one(part) {
+      reference.clues.lineup = Lineup(selected, @roster(findings, look_alikes))
     }
   }
 
@@ -134,29 +136,44 @@ pub fn History.resolve(self, reference: Reference) -> Resolution {
 
   findings = search.follow(reference.route, @ancestry)
   candidates = findings.candidates
-  if candidates.is_empty() { return :lost(@loss(findings.removals)) }
-  if findings.is_certain() {
-    parts = @numbers_of(candidates)
-    return if parts is [only] { :one(only) } else { :pieces(parts) }
+  if candidates.is_empty() {
+    // If a look-alike was cut up, the hints say whose last piece the loss should name.
+    if findings.pieces.is_empty() { return :lost(@loss(findings.removals)) }
+  } else if findings.is_certain() {
+    return @sure_answer(candidates)
   }
 
   // Clues could rule out a part that's known to hold some of the selection.
   if findings.doubtful_count < candidates.size { return :ambiguous(@numbers_of(candidates)) }
 
-  roster = @roster(reference.clues, findings)
-  if reference.clues.lineup is some(lineup) and lineup.find(roster) is some(at) {
-    return :one(@labels[candidates[at]].number)
+  look_alikes = @look_alikes(reference.clues, findings)
+  if reference.clues.lineup is some(lineup) {
+    if lineup.find(@roster(findings, look_alikes)) is some(at) {
+      return :one(@labels[candidates[at]].number)
+    }
   }
 
-  if roster.candidates.all(profile => reference.clues.rules_out(profile.hints)) {
-    removals = findings.removals.filter(((node, _)) => reference.clues.fits(@removed_hints[node]))
-    if not removals.is_empty() { return :lost(@loss(removals)) }
+  @go_by_hints(reference.clues, look_alikes)
+}
+
+fn History.go_by_hints(self, clues: Clues, look_alikes: [LookAlike]) -> Resolution {
+  verdict = clues.judge(look_alikes)
+  remaining = verdict.positions()
+  parts = remaining.flat_map(at => look_alikes[at].parts)
+  if parts.is_empty() {
+    return :lost(@loss(remaining.flat_map(at => look_alikes[at].removals)))
   }
 
-  match reference.clues.judge(roster) {
-    :chosen(at) => :one(@labels[candidates[at]].number)
-    :tied(positions) => :ambiguous(@numbers_of(positions.map(at => candidates[at])))
+  if verdict is :chosen(at) and not look_alikes[at].has_doubtful_piece {
+    return @sure_answer(parts)
   }
+
+  :ambiguous(@numbers_of(parts))
+}
+
+fn History.sure_answer(self, nodes: [NodeId]) -> Resolution {
+  parts = @numbers_of(nodes)
+  if parts is [only] { :one(only) } else { :pieces(parts) }
 }
 
 fn History.loss(self, removals: [(NodeId, StepId)]) -> Loss {
@@ -168,12 +185,25 @@ fn History.profile(self, node: NodeId) -> Profile {
   Profile { hints: @labels[node].hints, fingerprint: @ancestry.nodes[node].fingerprint }
 }
 
-fn History.roster(self, clues: Clues, findings: Findings) -> Roster {
-  rivals = findings.removals.filter(((node, _)) => clues.fits(@removed_hints[node]))
+fn History.look_alikes(self, clues: Clues, findings: Findings) -> List<LookAlike> {
+  gather(findings, node => {
+    if @labels.get(node) is some(label) {
+      clues.fit(label.hints)
+    } else {
+      clues.fit(@last_hints[node])
+    }
+  })
+}
+
+fn History.roster(self, findings: Findings, look_alikes: [LookAlike]) -> Roster {
+  rivals = look_alikes
+    .filter(rival => rival.is_removed() and rival.fit == :fits)
+    .flat_map(rival => rival.removals)
+
   Roster {
     candidates: findings.candidates.map(node => @profile(node)),
     rivals: rivals.map(((node, step)) => Profile {
-      hints: @removed_hints[node],
+      hints: @last_hints[node],
       fingerprint: digest.of([@ancestry.steps.key_at(step)], [@ancestry.nodes[node].fingerprint]),
     }),
     has_removals: not findings.removals.is_empty(),
@@ -189,9 +219,11 @@ fn History.numbers_of(self, nodes: [NodeId]) -> List<Part> {
 
 // Takes the event's inputs away, and returns its outputs.
 fn History.apply(edit self, step: StepId, event: Event) -> List<(NodeId, Label)> {
-  hints: List<Text> = match event {
-    :changed(part, _) | :renumbered(part, _) | :removed(part) => @labels[@nodes[part]].hints
-    :created(_, _) | :split(_, _) | :merged(_, _) => []
+  var hints = List<Text>()
+  match event {
+    :changed(part, _) | :renumbered(part, _) => hints = @labels[@nodes[part]].hints
+    :split(part, _) | :removed(part) => @last_hints[@nodes[part]] = @labels[@nodes[part]].hints
+    :created(_, _) | :merged(_, _) => {}
   }
 
   inputs = event.inputs().map(part => @release(part))
@@ -202,7 +234,6 @@ fn History.apply(edit self, step: StepId, event: Event) -> List<(NodeId, Label)>
     :renumbered(_, _) => inputs
     :removed(_) => {
       @ancestry.remove(step, inputs[0])
-      @removed_hints[inputs[0]] = hints
       []
     }
   }

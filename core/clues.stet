@@ -1,6 +1,7 @@
 // Narrows down candidates that a route has left in doubt. Clues never add a candidate.
 
 import ./digest { Digest }
+import ./look_alikes { Fit, LookAlike }
 
 // All that's known about a candidate, apart from its number.
 pub data Profile { hints: List<Text>, fingerprint: Digest }
@@ -24,8 +25,15 @@ pub data Roster {
   has_newcomers: Bool,
 }
 
-// The numbers are positions among the candidates.
+// The numbers are positions among the look-alikes.
 pub type Verdict = chosen(Size) | tied(List<Size>)
+
+pub fn Verdict.positions(self) -> List<Size> {
+  match self {
+    :chosen(at) => [at]
+    :tied(positions) => positions
+  }
+}
 
 pub fn Lineup.new(selected: Profile, roster: Roster) -> Lineup {
   everyone = if roster.has_removals { roster.summary() } else { summarize(roster.candidates) }
@@ -58,39 +66,40 @@ fn Lineup.is_intact(self, roster: Roster) -> Bool {
 }
 
 // Goes by the hints alone.
-pub fn Clues.judge(self, roster: Roster) -> Verdict {
-  spec candidates = roster.candidates
-
-  // A candidate that has a twin is never chosen, and is never ruled out without its twin.
+pub fn Clues.judge(self, look_alikes: [LookAlike]) -> Verdict {
+  // One that the hints can't tell from another is never chosen, and is never ruled out without it.
   claim if result is :chosen(at) {
-    at < candidates.size
-      and every other, candidate in candidates { other == at or candidate != candidates[at] }
+    at < look_alikes.size and every other, look_alike in look_alikes {
+      other == at or not fares_like(look_alike, look_alikes[at])
+    }
   }
 
   claim if result is :tied(remaining) {
-    remaining.is_empty() == candidates.is_empty() and every at in remaining {
-      at < candidates.size and every other, candidate in candidates {
-        remaining.has(other) or candidate != candidates[at]
+    remaining.is_empty() == look_alikes.is_empty() and every at in remaining {
+      at < look_alikes.size and every other, look_alike in look_alikes {
+        remaining.has(other) or not fares_like(look_alike, look_alikes[at])
       }
     }
   }
 
-  everyone = List<Size>.filled_by(roster.candidates.size, at => at)
-  if not roster.candidates.any(candidate => @fits(candidate.hints)) { return :tied(everyone) }
+  everyone = List<Size>.filled_by(look_alikes.size, at => at)
+  remaining = everyone.filter(at => look_alikes[at].fit != :ruled_out)
+  survivors = remaining.filter(at => not look_alikes[at].is_removed())
+  is_loss = survivors.is_empty() and not remaining.is_empty()
+  if not is_loss and not survivors.any(at => look_alikes[at].fit == :fits) {
+    return :tied(everyone)
+  }
 
-  remaining = everyone.filter(at => not @rules_out(roster.candidates[at].hints))
-  is_decisive = @lineup is none and roster.rivals.is_empty()
-  if is_decisive and remaining is [only] { :chosen(only) } else { :tied(remaining) }
+  if @lineup is none and remaining is [only] { :chosen(only) } else { :tied(remaining) }
 }
 
 // Every hint has to match. If the best partial match won, then a hint that all the candidates used
-// to share could decide.
-pub fn Clues.fits(self, hints: [Text]) -> Bool {
-  not @hints.is_empty() and @hints.all(hint => hints.has(hint))
+// to share could decide. A part that nobody described can't be ruled out, since the hints may be
+// true of it too.
+pub fn Clues.fit(self, hints: [Text]) -> Fit {
+  if hints.is_empty() { return :unknown }
+  if not @hints.is_empty() and @hints.all(hint => hints.has(hint)) { :fits } else { :ruled_out }
 }
-
-// A part that nobody described can't be ruled out, since the hints may be true of it too.
-pub fn Clues.rules_out(self, hints: [Text]) -> Bool { not hints.is_empty() and not @fits(hints) }
 
 fn Profile.summary(self) -> Digest { digest.of(@hints, [@fingerprint]) }
 
@@ -100,4 +109,8 @@ fn Roster.summary(self) -> Digest {
 
 fn summarize(profiles: [Profile]) -> Digest {
   digest.of([], profiles.map(profile => profile.summary()))
+}
+
+spec fn fares_like(one: LookAlike, other: LookAlike) -> Bool {
+  one.fit == other.fit and one.parts.is_empty() == other.parts.is_empty()
 }

@@ -15,7 +15,13 @@ pub data Findings {
   has_newcomers: Bool = false,
   // The nodes that would have been candidates, and the steps that removed them.
   removals: List<(NodeId, StepId)> = [],
+  // The pieces of each look-alike that was cut by a step that didn't cut the selection. They're
+  // candidates, removals or nodes that were cut again, and the oldest come first.
+  pieces: Map<NodeId, Piece> = Map(),
 }
+
+// The whole is the node whose split last made this piece.
+pub data Piece { whole: NodeId, is_widened: Bool }
 
 // Whether every candidate holds some of the selection. A lone candidate does if there's nowhere
 // else for the selection to be.
@@ -33,6 +39,12 @@ data Trail {
   is_widened: Bool = false,
   // It may hold none of the selection.
   is_doubtful: Bool = false,
+  // The sibling that it comes from, where the route couldn't say which of them it took.
+  look_alike: NodeId? = none,
+  // A merge has joined different look-alikes in it, or added something that's off the route.
+  is_mixed: Bool = false,
+  // It's a piece of a look-alike, and this is the node that was last split to make it.
+  whole: NodeId? = none,
   parents_reached: Size = 0,
 }
 
@@ -65,23 +77,39 @@ fn Search.visit(edit self, route: Route, ancestry: Ancestry, id: NodeId, take tr
   claim @stays_in_family(route, ancestry)
 
   node = ancestry.nodes[id]
-  if trail.parents_reached < node.parents.size { trail.is_widened = true }
+  if node.parents.size > 1 { trail.whole = none }
+  if trail.parents_reached < node.parents.size {
+    trail.is_widened = true
+    trail.is_mixed = true
+  }
+
   match node.fate {
     :present => {
       trail.skip_forks_before(ancestry.steps.size, route, ancestry)
+      @findings.add_piece(id, trail)
       @findings.candidates.push(id)
       if trail.is_doubtful { @findings.doubtful_count += 1 }
     }
     :became(child) => @reach(child, trail)
     :split(step, pieces) => {
       trail.skip_forks_before(step, route, ancestry)
-      @cross_split(route, ancestry.steps.key_at(step), pieces, trail)
+      name = ancestry.steps.key_at(step)
+      @findings.add_piece(id, trail)
+      is_new_cut = trail.meets_new_cut(route, name)
+      if trail.whole is not none or (is_new_cut and trail.is_look_alike()) { trail.whole = id }
+      @cross_split(route, name, pieces, trail)
     }
     :removed(step) => {
+      @findings.add_piece(id, trail)
       @findings.removals.push((id, step))
       @findings.may_be_gone = true
     }
   }
+}
+
+// Does nothing unless the node is a piece of a look-alike.
+fn Findings.add_piece(edit self, id: NodeId, trail: Trail) {
+  if trail.whole is some(whole) { @pieces[id] = Piece { whole, is_widened: trail.is_widened } }
 }
 
 fn Search.cross_split(edit self, route: Route, step: Str, pieces: Siblings, take trail: Trail) {
@@ -114,7 +142,12 @@ fn Search.choose_pieces(edit self, fork: Fork, pieces: Siblings, take trail: Tra
   } else {
     // The missing piece may have been renamed, taken in by another or cut away.
     @findings.may_be_gone = true
-    @reach_all(pieces, Trail { ..trail, ahead: Set.of(fork.exits()), is_doubtful: true })
+    @reach_all(pieces, Trail {
+      ..trail,
+      ahead: Set.of(fork.exits()),
+      is_doubtful: true,
+      whole: none,
+    })
   }
 }
 
@@ -133,9 +166,10 @@ fn Search.choose(edit self, fork: Fork, siblings: Siblings, trail: Trail) {
     matches = siblings.get(branch.role) else []
     if matches.size < branch.offered { @findings.may_be_gone = true }
     if matches.size > branch.offered { @findings.has_newcomers = true }
-    is_doubtful = trail.is_doubtful or not covers(branch, matches.size)
     for node in matches {
-      @reach(node, Trail { ..trail, ahead: Set.of(branch.next), is_doubtful })
+      var onward = Trail { ..trail, ahead: Set.of(branch.next) }
+      if not covers(branch, matches.size) { onward.start_look_alike(node) }
+      @reach(node, onward)
     }
   }
 }
@@ -169,7 +203,24 @@ fn Trail.join(edit self, other: Trail) {
   @is_divided = @is_divided or other.is_divided
   @is_widened = @is_widened or other.is_widened
   @is_doubtful = @is_doubtful or other.is_doubtful
+  @look_alike = @look_alike else other.look_alike
+  @is_mixed = @is_mixed or other.is_mixed
+  if other.look_alike is not none and other.look_alike != @look_alike { @is_mixed = true }
+  @whole = if @parents_reached == 0 or @whole == other.whole { other.whole } else { none }
   @parents_reached += 1
+}
+
+fn Trail.start_look_alike(edit self, node: NodeId) {
+  @is_doubtful = true
+  @look_alike = node
+  @whole = none
+}
+
+fn Trail.is_look_alike(self) -> Bool { @look_alike is not none and not @is_mixed }
+
+// Whether this step's split is one at which the route has no choice to make.
+fn Trail.meets_new_cut(self, route: Route, step: Str) -> Bool {
+  @ahead.size == 1 and @ahead.all(next => route.choice_at(step, next) is none)
 }
 
 // A node that has only some of what the fork once split may have none of the side that was chosen.

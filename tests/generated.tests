@@ -105,7 +105,9 @@ test "after an edit, answers are related, treat twins alike and ignore numbering
       expect found.size == parts_of(answer).size
       for face in found {
         expect face.origins.any(origin => selected.origins.has(origin))
-        expect edited.faces.all(other => found.has(other) or not other.is_twin_of(face))
+        for twin in edited.faces.filter(other => other.is_twin_of(face) and not found.has(other)) {
+          expect edited.lends_hints(face, selected) or edited.lends_hints(twin, selected)
+        }
       }
     }
   }

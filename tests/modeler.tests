@@ -26,10 +26,18 @@ pub data Face {
   // Everything that happened to it, written out in full.
   pedigree: Text,
   hints: Set<Text> = Set(),
+  // Each cut since its last merge, as the step and the cells of the face that it cut.
+  cuts: List<(Text, List<(Text, u8)>)> = [],
 }
 
 // The faces are in an order that doesn't depend on the seed.
-pub data Shape { history: History, faces: List<Face>, rng: random.Rng }
+pub data Shape {
+  history: History,
+  faces: List<Face>,
+  rng: random.Rng,
+  // The cells of every face that was ever described.
+  described: Set<(Text, u8)> = Set(),
+}
 
 // The seed decides how the parts are numbered, and the order in which they're reported.
 pub fn regenerate(steps: [Step], seed: u64) -> Shape {
@@ -43,6 +51,14 @@ pub fn Face.is_twin_of(self, other: Face) -> Bool {
 }
 
 pub fn Face.overlaps(self, other: Face) -> Bool { @cells.any(cell => other.cells.has(cell)) }
+
+// Whether the face may go by hints that aren't its own. It does if it's a piece of a cut that's new
+// to the selected face, and the uncut face or one of the pieces was described.
+pub fn Shape.lends_hints(self, face: Face, selected: Face) -> Bool {
+  not selected.hints.is_empty() and face.cuts.any(((step, cells)) => {
+    not selected.cuts.any(cut => cut.0 == step) and cells.any(cell => @described.has(cell))
+  })
+}
 
 fn Word.spelled(self) -> Text {
   if self is :blank { "" } else { @name }
@@ -90,6 +106,7 @@ fn Shape.run(edit self, step: Step) {
     @rng.shuffle(edit hints)
     face.hints = Set.of(hints)
     @history.describe(face.number, hints)
+    @described.extend(face.cells)
   }
 }
 
@@ -104,7 +121,13 @@ fn Shape.cut(edit self, step: Str, face: Face, axis: Axis, has_roles: Bool) -> E
   var pieces = List<(Int, Text)>()
   for side, cells in sides {
     role: Text = if has_roles { "side {side}" } else { "" }
-    piece = Face { cells, origins: face.origins, pedigree: "{step}:{role}({face.pedigree})" }
+    piece = Face {
+      cells,
+      origins: face.origins,
+      pedigree: "{step}:{role}({face.pedigree})",
+      cuts: face.cuts + [("{step}", face.cells)],
+    }
+
     pieces.push((@add(piece), role))
   }
 
