@@ -33,6 +33,10 @@
   removed piece with no hints doesn't keep the rest from being ruled out.
 - If the selected part was a piece, and its own split no longer cuts the look-alike that the hints
   leave, then that look-alike's new pieces are ambiguous, since some may hold none of it.
+- Hints that would keep only some pieces of a cut give an ambiguity with the rest, where a piece was
+  merged or split into new look-alikes, or the selected part was merged from look-alikes.
+- If an edit merges the selected part with another and then cuts that, or replaces the split of a
+  part that has no look-alike, each piece goes by its own hints, and one may be chosen.
 - When no look-alike remains, the loss names the step that removed the last of them all. But if one
   of them was cut up, only those that fit the hints count, if any do.
 - A look-alike is reported as lost if the part with its hints was removed, and its hints rule out

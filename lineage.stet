@@ -116,7 +116,7 @@ pub fn History.refer(self, part: Part) -> Reference fails SelectionError {
 
     // A lineup is slow to check, so it's only kept where the hints aren't enough.
     look_alikes = @look_alikes(reference.clues, findings)
-    if @go_by_hints(reference.clues, look_alikes) != :one(part) {
+    if @go_by_hints(reference.clues, findings, look_alikes) != :one(part) {
       reference.clues.lineup = Lineup(selected, @roster(findings, look_alikes))
     }
   }
@@ -153,18 +153,29 @@ pub fn History.resolve(self, reference: Reference) -> Resolution {
     }
   }
 
-  @go_by_hints(reference.clues, look_alikes)
+  @go_by_hints(reference.clues, findings, look_alikes)
 }
 
-fn History.go_by_hints(self, clues: Clues, look_alikes: [LookAlike]) -> Resolution {
+fn History.go_by_hints(
+  self,
+  clues: Clues,
+  findings: Findings,
+  look_alikes: [LookAlike],
+) -> Resolution {
   verdict = clues.judge(look_alikes)
-  remaining = verdict.positions()
-  parts = remaining.flat_map(at => look_alikes[at].parts)
+
+  // A piece that was merged, or was split into new look-alikes, is judged apart from the other
+  // pieces of its cut. The hints mustn't keep it without them, or them without it.
+  ends = verdict.positions().flat_map(at => look_alikes[at].nodes())
+  kept = @ancestry.with_other_pieces(ends, findings.cuts)
+  parts = findings.candidates.filter(node => kept.has(node))
   if parts.is_empty() {
-    return :lost(@loss(remaining.flat_map(at => look_alikes[at].removals)))
+    return :lost(@loss(findings.removals.filter(((node, _)) => kept.has(node))))
   }
 
-  if verdict is :chosen(at) and not look_alikes[at].has_doubtful_piece {
+  if verdict is :chosen(at)
+      and look_alikes[at].parts == parts
+      and not look_alikes[at].has_doubtful_piece {
     return @sure_answer(parts)
   }
 

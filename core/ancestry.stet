@@ -84,6 +84,37 @@ pub fn Ancestry.split(edit self, step: StepId, whole: NodeId, roles: [Text]) -> 
 
 pub fn Ancestry.remove(edit self, step: StepId, node: NodeId) { @nodes[node].fate = :removed(step) }
 
+// Returns these nodes, their ancestors, and all that came of the other pieces of each of the `cuts`
+// that's among those ancestors.
+pub fn Ancestry.with_other_pieces(self, ids: [NodeId], cuts: Set<NodeId>) -> Set<NodeId> {
+  var reached = Set.of(ids)
+  if cuts.is_empty() { return reached }
+
+  var pending = reached.keys()
+  while pending.pop() is some(id) {
+    for parent in @nodes[id].parents {
+      if reached.add(parent) { pending.push(parent) }
+    }
+  }
+
+  pending = reached.keys().filter(id => cuts.has(id))
+  while pending.pop() is some(id) {
+    for child in @nodes[id].fate.children() {
+      if reached.add(child) { pending.push(child) }
+    }
+  }
+
+  reached
+}
+
+fn Fate.children(self) -> List<NodeId> {
+  match self {
+    :became(child) => [child]
+    :split(_, pieces) => pieces.values().flat_map(ids => ids)
+    :present | :removed(_) => []
+  }
+}
+
 fn Ancestry.add_node(
   edit self,
   birth: Birth,

@@ -17,6 +17,8 @@ pub data LookAlike {
 
 pub fn LookAlike.is_removed(self) -> Bool { @parts.is_empty() }
 
+pub fn LookAlike.nodes(self) -> List<NodeId> { @parts + @removals.map(((node, _)) => node) }
+
 // Each candidate and each removal goes into exactly one look-alike.
 pub fn gather(findings: Findings, own_fit: fn(NodeId) -> Fit) -> List<LookAlike> {
   // For each piece, the uncut look-alike, and the fit that the piece goes by.

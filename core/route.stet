@@ -144,6 +144,17 @@ pub fn Fork.exits(self) -> List<Next> {
   Set.of(@branches.flat_map(branch => branch.next)).into_list()
 }
 
+// Whether the part was put together from several. A split that was healed leaves no sign of that.
+pub fn Route.has_merge(self) -> Bool {
+  @origins.size > 1
+    or @origins.any(fork => fork.takes_several())
+    or @forks.any(fork => fork.takes_several())
+}
+
+fn Fork.takes_several(self) -> Bool {
+  @branches.size > 1 or @branches.any(branch => branch.taken > 1)
+}
+
 // The choice to make when a step splits a part that has come as far as `start`, if there is one.
 pub fn Route.choice_at(self, step: Str, start: Next) -> Fork? {
   var at = try start

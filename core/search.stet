@@ -18,6 +18,8 @@ pub data Findings {
   // The pieces of each look-alike that was cut by a step that didn't cut the selection. They're
   // candidates, removals or nodes that were cut again, and the oldest come first.
   pieces: Map<NodeId, Piece> = Map(),
+  // The nodes whose splits would have cut up the selection, if it was in them.
+  cuts: Set<NodeId> = Set(),
 }
 
 // The whole is the node whose split last made this piece.
@@ -97,6 +99,7 @@ fn Search.visit(edit self, route: Route, ancestry: Ancestry, id: NodeId, take tr
       @findings.add_piece(id, trail)
       is_new_cut = trail.meets_new_cut(route, name)
       if trail.whole is not none or (is_new_cut and trail.is_look_alike()) { trail.whole = id }
+      if is_new_cut and trail.may_be_the_part(route) { @findings.cuts.add(id) }
       @cross_split(route, name, pieces, trail)
     }
     :removed(step) => {
@@ -217,6 +220,12 @@ fn Trail.start_look_alike(edit self, node: NodeId) {
 }
 
 fn Trail.is_look_alike(self) -> Bool { @look_alike is not none and not @is_mixed }
+
+// It isn't if an edit has merged it with something else, or has deleted the split that set it apart
+// from a lone whole. A merge of look-alikes may be the part's own, if it had one.
+fn Trail.may_be_the_part(self, route: Route) -> Bool {
+  @is_look_alike() or (not @is_widened and (not @is_mixed or route.has_merge()))
+}
 
 // Whether this step's split is one at which the route has no choice to make.
 fn Trail.meets_new_cut(self, route: Route, step: Str) -> Bool {

@@ -1,5 +1,5 @@
 import lineage { History }
-import ./shapes { drilled }
+import ./shapes { block, drilled }
 
 fn rows() -> History { drilled([["row 1"], ["row 2"]]) }
 
@@ -76,4 +76,39 @@ test "the pieces of a hole that an edit merged go by their own hints" {
   expect edited.resolve(rows().refer(11)) == :ambiguous([20, 21])
   edited.describe(21, ["row 1"])
   expect edited.resolve(rows().refer(11)) == :one(20)
+}
+
+test "hints don't drop a piece that was merged with something else" {
+  var edited = slotted(rows())
+  edited.record("blend", [:merged([1, 21], 30)])
+  edited.describe(30, ["flat"])
+  expect edited.resolve(rows().refer(11)) == :ambiguous([20, 30])
+  edited.record("plug", [:removed(20)])
+  expect edited.resolve(rows().refer(11)) == :ambiguous([30])
+}
+
+test "hints don't drop a piece of a hole that was merged before it was selected" {
+  var before = drilled([[], [], []])
+  before.record("join", [:merged([11, 12], 11)])
+  before.describe(10, ["row 1"])
+  before.describe(11, ["row 2"])
+  var edited = slotted(before)
+  edited.describe(20, ["row 2"])
+  edited.describe(21, ["lower"])
+  expect edited.resolve(before.refer(11)) == :ambiguous([20, 21])
+}
+
+test "hints don't drop the other half of a face that's cut before its look-alikes are made" {
+  var before = block(), edited = block()
+  before.record("slot", [:split(1, [(20, "side"), (21, "side")])])
+  edited.record("groove", [:split(1, [(30, "near"), (31, "far")])])
+  edited.record("slot", [
+    :split(30, [(20, "side"), (21, "side")]),
+    :split(31, [(22, "side"), (23, "side")]),
+  ])
+  for part in 20..=21 { before.describe(part, ["side {part}"]) }
+  for part in 20..=23 { edited.describe(part, ["side {part}"]) }
+  expect edited.resolve(before.refer(20)) == :ambiguous([20, 22, 23])
+  edited.describe(22, ["side 20"])
+  expect edited.resolve(before.refer(20)) == :ambiguous([20, 22])
 }
