@@ -221,10 +221,10 @@ fn Trail.start_look_alike(edit self, node: NodeId) {
 
 fn Trail.is_look_alike(self) -> Bool { @look_alike is not none and not @is_mixed }
 
-// It isn't if an edit has merged it with something else, or has deleted the split that set it apart
-// from a lone whole. A merge of look-alikes may be the part's own, if it had one.
+// Whether the node may be just what the route's part was at this point. A look-alike that's mixed
+// can only be if the part came of a merge too.
 fn Trail.may_be_the_part(self, route: Route) -> Bool {
-  @is_look_alike() or (not @is_widened and (not @is_mixed or route.has_merge()))
+  if @look_alike is none { not @is_widened } else { not @is_mixed or route.has_merge() }
 }
 
 // Whether this step's split is one at which the route has no choice to make.

@@ -112,3 +112,15 @@ test "hints don't drop the other half of a face that's cut before its look-alike
   edited.describe(22, ["side 20"])
   expect edited.resolve(before.refer(20)) == :ambiguous([20, 22])
 }
+
+test "hints don't drop a piece of a hole that was merged from unequal shares of look-alikes" {
+  var before = slotted(drilled([[], []]))
+  before.record("join", [:merged([10, 20], 10)])
+  before.describe(10, ["row 2"])
+  before.describe(21, ["offcut"])
+  var edited = copy before
+  edited.record("groove", [:split(10, [(30, "near"), (31, "far")])])
+  edited.describe(30, ["row 2"])
+  edited.describe(31, ["far"])
+  expect edited.resolve(before.refer(10)) == :ambiguous([30, 31])
+}
