@@ -67,6 +67,13 @@ fn Lineup.is_intact(self, roster: Roster) -> Bool {
 
 // Goes by the hints alone.
 pub fn Clues.judge(self, look_alikes: [LookAlike]) -> Verdict {
+  // Hints choose a look-alike exactly if they singled the part out at selection, it fits them, and
+  // they rule out every other. So one that fits them stands in the way even after it's removed.
+  claim every at in 0..look_alikes.size {
+    (result is :chosen(chosen) and chosen == at)
+      == (@lineup is none and is_sole_fit(look_alikes, at))
+  }
+
   // One that the hints can't tell from another is never chosen, and is never ruled out without it.
   claim if result is :chosen(at) {
     at < look_alikes.size and every other, look_alike in look_alikes {
@@ -85,10 +92,10 @@ pub fn Clues.judge(self, look_alikes: [LookAlike]) -> Verdict {
   everyone = List<Size>.filled_by(look_alikes.size, at => at)
   remaining = everyone.filter(at => look_alikes[at].fit != :ruled_out)
   survivors = remaining.filter(at => not look_alikes[at].is_removed())
-  is_loss = survivors.is_empty() and not remaining.is_empty()
-  if not is_loss and not survivors.any(at => look_alikes[at].fit == :fits) {
-    return :tied(everyone)
-  }
+
+  // The hints are ignored unless they fit a survivor, or leave only look-alikes that were removed.
+  witnesses = if survivors.is_empty() { remaining } else { survivors }
+  if not witnesses.any(at => look_alikes[at].fit == :fits) { return :tied(everyone) }
 
   if @lineup is none and remaining is [only] { :chosen(only) } else { :tied(remaining) }
 }
@@ -113,4 +120,10 @@ fn summarize(profiles: [Profile]) -> Digest {
 
 spec fn fares_like(one: LookAlike, other: LookAlike) -> Bool {
   one.fit == other.fit and one.parts.is_empty() == other.parts.is_empty()
+}
+
+spec fn is_sole_fit(look_alikes: [LookAlike], at: Size) -> Bool {
+  every other, look_alike in look_alikes {
+    if other == at { look_alike.fit == :fits } else { look_alike.fit == :ruled_out }
+  }
 }
