@@ -51,6 +51,24 @@ fn many_look_alikes(count: Size) {
   for part in 0..count { check_round_trip(history, part) }
 }
 
+// One hole is diced, and the other is shaved again and again. No piece is described.
+fn many_cuts(count: Size) {
+  var history = History.new()
+  history.record("drill", [:created(-1, "wall"), :created(-2, "wall")])
+  for part in [-1, -2] { history.describe(part, ["hole {part}"]) }
+  (diced, shaved) = (history.refer(-1), history.refer(-2))
+  tiles = List<Part>.filled_by(count, at => at)
+  history.record("dice", [:split(-1, tiles.map(tile => (tile, "tile")))])
+  for round in 0..count {
+    history.record("shave {round}", [:split(-2, [(-2, "rest"), (count + round, "shaving")])])
+  }
+
+  if history.resolve(diced) != :pieces(tiles) { panic("the diced hole wasn't found") }
+  if history.resolve(shaved) != :pieces(history.parts().filter(part => part < 0 or part >= count)) {
+    panic("the shaved hole wasn't found")
+  }
+}
+
 fn timed<E>(title: Str, work: fn() fails E) fails E {
   start = Clock.monotonic()
   work()
@@ -62,4 +80,5 @@ fn main() {
   timed("100,000 pieces of one part", () => many_pieces(100_000))
   timed("100,000 steps on one part", () => many_steps(50_000))
   timed("1,000 parts that only hints tell apart", () => many_look_alikes(1_000))
+  timed("2 look-alikes, cut into 100,000 pieces each", () => many_cuts(100_000))
 }
