@@ -59,6 +59,11 @@ You have two ways to tell parts apart, and both are compared as exact text.
   choose facts that edits won't change. Describe the parts in each regeneration, before you select
   or resolve. The results of a split or a merge start with no hints.
 
+Parts that ancestry can't tell apart are **look-alikes**. If one is cut up by a step that didn't cut
+the selected part, its pieces stand or fall together. They fit the hints if the uncut part did, or
+if any of them does. Otherwise a piece with no hints goes by those of the uncut part. So describe a
+part straight after the step that makes it, before a later one can cut or remove it.
+
 ## Selecting and resolving
 
 `history.refer(part)` returns a `Reference`, which can be saved as JSON or bytes. It fails with
@@ -75,6 +80,21 @@ called between steps:
 
 An ambiguity can have just one candidate, as when two parts looked alike and one was removed.
 
+## What hints can't settle
+
+- **Hints that another look-alike has too.** "M6" doesn't single out a hole beside one that's "M6"
+  and "threaded", or beside one with no hints. Its reference comes back under the same steps, but
+  after an edit to those look-alikes it's ambiguous, even if only one of them is left.
+- **A removed look-alike that fits.** The selected part may be the one that was removed, so the
+  survivors are ambiguous.
+- **Exact look-alikes.** A part whose ancestry and hints are exactly another's can't be selected.
+- **Hints that change hands.** If an edit gives your hole's hints to another, and yours is no longer
+  made or no longer has them, that looks like a renumbering, and the note follows the hints. So does
+  an edit that only swaps what happens to two holes with the same hints.
+- **Which pieces of a merged part are yours.** If an edit merges your part with another and then
+  cuts the result, each piece goes by its own hints, and one may be chosen though others hold some
+  of your part. The same goes if your part has no look-alike, and its split is replaced by another.
+
 ## Cost
 
 Selecting or resolving visits only the part's relatives, and a reference grows with the part's
@@ -90,9 +110,13 @@ Proved, for all histories and for every call that returns:
 - Every part in an answer, even an ambiguous one, shares an ancestor with the selected part: one
   that the same step created with the same role. That's by the family tree that the history keeps.
   That the tree matches your reports is only tested.
-- When hints or past steps break a tie, a candidate with the same hints and ancestry as another is
-  never chosen, and is never dropped without the other. Gathering the candidates, and summing up
-  their ancestry as a SHA-256 digest, are only tested.
+- Hints choose a look-alike exactly when it fits them, they rule out every other, and the reference
+  doesn't record that they fell short at selection. They never keep one and drop another that fits
+  them equally, unless just one of the two was removed. Gathering the look-alikes and their pieces,
+  working out how each fits, making that record and turning the choice into an answer are only
+  tested.
+- When past steps break a tie, a candidate with the same hints and ancestry as another is never
+  chosen. Summing up their ancestry as a SHA-256 digest is only tested.
 - A reference that's written as JSON or bytes reads back the same.
 - A refused `record` or `describe` changes nothing.
 
@@ -101,9 +125,15 @@ Only tested, on random designs and edits in a toy modeler that knows where each 
 - With the same steps, every reference resolves to its original part, however the parts are numbered
   or the events ordered. Only exact look-alikes can't be selected.
 - After steps are inserted, deleted or swapped, answers don't depend on numbering, and exact
-  look-alikes are returned together or not at all.
+  look-alikes are returned together or not at all, unless they're pieces that go by others' hints.
+- After cuts are added at the end, a sure answer that has any of the selection has exactly the parts
+  that hold it, whatever the hints.
 - Where siblings have different roles and there are no hints, an answer includes every part that
   holds some of the selection, and `:one` and `:pieces` include no others.
 
-The rules for hints, the reasons for a loss, and the refusal of bad reports and damaged references
-are tested by example. Freedom from panics isn't proved.
+Also only tested, on random rows of holes: a note never moves to another hole when holes are
+drilled, chamfered or plugged, unless the edit looks like a renumbering, and holes that are cut,
+described and plugged get the answers of a plain model.
+
+The other rules for hints, the reasons for a loss, and the refusal of bad reports and damaged
+references are tested by example. Freedom from panics isn't proved.

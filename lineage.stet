@@ -86,6 +86,7 @@ pub fn History.record(edit self, step: Str, events: [Event]) fails ReportError {
 
 // Replaces a part's hints, which are facts that set it apart from parts with the same ancestry,
 // such as "row 2". They stay with a part that's changed, but not with one that's split or merged.
+// The pieces of a look-alike may still be judged by the hints that it had when it was cut.
 pub fn History.describe(edit self, part: Part, hints: [Text]) fails ReportError {
   claim if fails { identical(self, old self) }
 
