@@ -1,7 +1,7 @@
 import bytes
 import json { Json }
 import lineage { History, Reference }
-import ./shapes { slotted_block }
+import ./shapes { drilled, slotted_block }
 
 data Note is Json { text: Text, face: Reference }
 
@@ -41,6 +41,15 @@ test "a reference that the first release saved after a look-alike was removed st
   history.record("chamfer", [:changed(10, 10)])
   history.record("plug", [:removed(12)])
   expect history.resolve(json.decode<Reference>(saved_survivor)) == :one(10)
+}
+
+// This is the open question in NOTES.md.
+test "a first-release reference that doesn't record a removed look-alike asks the user" {
+  (start, _) = saved_survivor.cut_text(`,"lineup"`)
+  var history = drilled([["M6"], ["M6"], ["M6"]])
+  history.record("plug", [:removed(11), :removed(12)])
+  expect history.resolve(json.decode<Reference>(start + "}}")) == :ambiguous([10])
+  expect history.resolve(history.refer(10)) == :one(10)
 }
 
 test "a reference whose route makes no sense is refused when it's read" {
