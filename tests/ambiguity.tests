@@ -1,5 +1,5 @@
 import lineage { History }
-import ./shapes { block, slotted_block }
+import ./shapes { block, drilled, slotted_block }
 
 test "a role that two pieces now share gives both" {
   var edited = block()
@@ -18,6 +18,17 @@ test "a split that no longer has the role gives all its pieces" {
   moved.record("slot", [:split(1, [(4, "right")])])
   expect turned.resolve(slotted_block().refer(3)) == :ambiguous([3, 4])
   expect moved.resolve(slotted_block().refer(3)) == :ambiguous([4])
+}
+
+test "a piece stands in for a missing role only in its own split" {
+  var history = drilled([[], []])
+  history.record("slot", [
+    :split(10, [(20, "upper"), (21, "middle")]),
+    :split(11, [(22, "middle"), (23, "lower")]),
+  ])
+  upper = history.refer(20)
+  history.record("draft", [:changed(20, 20)])
+  expect history.resolve(upper) == :ambiguous([20, 22, 23])
 }
 
 test "a split that's replaced by another step's gives all the new pieces" {

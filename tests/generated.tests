@@ -2,52 +2,8 @@
 import json
 import lineage { Reference, Resolution }
 import random
-import ./modeler { Action, Shape, Step, Word, regenerate }
-
-// With `has_roles`, no two siblings share a role and there are no hints.
-fn random_action(edit rng: random.Rng, has_roles: Bool) -> Action {
-  (a, b) = (u8(rng.below(256)), u8(rng.below(256)))
-  (first, second) = (Word.all[rng.below(3)], Word.all[rng.below(3)])
-  match rng.below(if has_roles { 10 } else { 13 }) {
-    0 => if has_roles {
-      :create(:red, :blue)
-    } else {
-      :create(first, if a < 64 { none } else { second })
-    }
-    1..=4 => :cut(a & b, rng.below(3), has_roles or rng.below(2) == 0)
-    5 => :change(a)
-    6..=8 => :merge(a, b)
-    9 => :remove(a)
-    else => :describe(a, first, second)
-  }
-}
-
-fn random_design(edit rng: random.Rng, has_roles: Bool) -> List<Step> {
-  second: Word = if has_roles or rng.below(2) == 0 { :blue } else { :red }
-  var steps: List<Step> = [Step { name: "base", action: :create(:red, second) }]
-  for at in 0..rng.below(9) {
-    steps.push(Step { name: "step {at}", action: random_action(edit rng, has_roles) })
-  }
-
-  steps
-}
-
-// Inserts, deletes and swaps steps.
-fn random_edit(edit rng: random.Rng, take steps: List<Step>, has_roles: Bool) -> List<Step> {
-  for count in 0..=rng.below(4) {
-    (at, other) = (rng.below(steps.size), rng.below(steps.size))
-    match rng.below(4) {
-      0 => if steps.size > 1 { _ = steps.remove(at) }
-      1 => steps.swap(at, other)
-      else => steps.insert(at + 1, Step {
-        name: "new {count}",
-        action: random_action(edit rng, has_roles),
-      })
-    }
-  }
-
-  steps
-}
+import ./designs { described, random_blade, random_design, random_edit }
+import ./modeler { Shape, Step, regenerate }
 
 fn parts_of(resolution: Resolution) -> List<Int> {
   match resolution {
@@ -74,7 +30,7 @@ const designs_per_seed = 20
 test "the same steps find every part again, and only exact twins are refused" (seed: u64) {
   var rng = random.new(seed)
   for _ in 0..designs_per_seed {
-    design = random_design(edit rng, has_roles: false)
+    design = described(edit rng, random_design(edit rng, has_roles: false))
     (first, again) = (regenerate(design, seed), regenerate(design, ~seed))
     for at, face in first.faces {
       twins = first.faces.filter(other => other.is_twin_of(face)).map(twin => twin.number).sorted()
@@ -93,8 +49,8 @@ test "the same steps find every part again, and only exact twins are refused" (s
 test "after an edit, answers are related, treat twins alike and ignore numbering" (seed: u64) {
   var rng = random.new(seed)
   for _ in 0..designs_per_seed {
-    design = random_design(edit rng, has_roles: false)
-    revision = random_edit(edit rng, design, has_roles: false)
+    design = described(edit rng, random_design(edit rng, has_roles: false))
+    revision = described(edit rng, random_edit(edit rng, design, has_roles: false))
     first = regenerate(design, seed)
     (edited, renumbered) = (regenerate(revision, seed), regenerate(revision, ~seed))
     for selected in first.faces {
@@ -106,6 +62,7 @@ test "after an edit, answers are related, treat twins alike and ignore numbering
       for face in found {
         expect face.origins.any(origin => selected.origins.has(origin))
         for twin in edited.faces.filter(other => other.is_twin_of(face) and not found.has(other)) {
+          if face.has_other_siblings(twin, selected) { continue }
           expect edited.lends_hints(face, selected) or edited.lends_hints(twin, selected)
         }
       }
@@ -130,23 +87,14 @@ test "after an edit, answers miss none of the selection, and sure ones hold some
   }
 }
 
-// Puts a few random descriptions after each step.
-fn described(edit rng: random.Rng, steps: [Step]) -> List<Step> {
-  steps.flat_map(
-    step => [step] + List.filled_by(rng.below(5), at => Step {
-      name: "{step.name}, hints {at}",
-      action: :describe(u8(rng.below(256)), Word.all[rng.below(3)], Word.all[rng.below(3)]),
-    })
-  )
-}
-
 test "after new cuts, a sure answer has all of the selection or none of it" (seed: u64) {
   var rng = random.new(seed)
   for _ in 0..designs_per_seed {
     design = described(edit rng, random_design(edit rng, has_roles: false))
     cuts = List.filled_by(1 + rng.below(2), at => Step {
       name: "new {at}",
-      action: :cut(u8(rng.below(256)), rng.below(3), rng.below(2) == 0),
+      actions: [:cut(u8(rng.below(256)))],
+      blade: random_blade(edit rng, has_roles: false),
     })
 
     revision = design + described(edit rng, cuts)

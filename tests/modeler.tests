@@ -6,28 +6,42 @@ import random
 pub type Word = blank | red | blue
 pub type Axis = Int where 0 <= it < 3
 
-// A u8 picks the faces that a step works on, by a bit for each position.
+// A u8 picks the faces that an action works on, by a bit for each position. It's only offered those
+// that the step's earlier actions left alone.
 pub type Action =
-  | create(Word, Word?)
-  | cut(skipped: u8, axis: Axis, has_roles: Bool)
-  | change(skipped: u8)
-  | merge(u8, u8)
+  | create(List<Word>)
+  | cut(u8)
+  | change(u8)
+  | merge(u8)
   | remove(u8)
-  | describe(u8, Word, Word)
+  | describe(position: u8, Word, Word)
 
-pub data Step { name: Text, action: Action }
+// A face has up to three layers along the axis. Each goes to a side, and each side has a role.
+pub data Blade {
+  axis: Axis = 0,
+  sides: List<Int> = [0, 1, 2],
+  roles: List<Word> = [:blank, :red, :blue],
+  // Whether a face that lies all on one side is reported as split into one piece.
+  reports_misses: Bool = false,
+}
+
+pub data Step { name: Text, actions: List<Action>, blade: Blade = Blade {} }
+
+// Each created face has 27 cells, whose digits in base 3 are their coordinates.
+pub type Cell = (Text, Int)
 
 pub data Face {
   number: Int = 0,
-  // Each created face has eight cells, whose bits are their coordinates.
-  cells: List<(Text, u8)>,
+  cells: List<Cell>,
   // The step and role of each created face that this one descends from.
   origins: List<Text>,
   // Everything that happened to it, written out in full.
   pedigree: Text,
   hints: Set<Text> = Set(),
   // Each cut since its last merge, as the step and the cells of the face that it cut.
-  cuts: List<(Text, List<(Text, u8)>)> = [],
+  cuts: List<(Text, List<Cell>)> = [],
+  // Each split that it came through, as the step, the whole's pedigree and the pieces' roles.
+  splits: List<(Text, Text, List<Text>)> = [],
 }
 
 // The faces are in an order that doesn't depend on the seed.
@@ -36,7 +50,7 @@ pub data Shape {
   faces: List<Face>,
   rng: random.Rng,
   // The cells of every face that was ever described.
-  described: Set<(Text, u8)> = Set(),
+  described: Set<Cell> = Set(),
 }
 
 // The seed decides how the parts are numbered, and the order in which they're reported.
@@ -48,6 +62,14 @@ pub fn regenerate(steps: [Step], seed: u64) -> Shape {
 
 pub fn Face.is_twin_of(self, other: Face) -> Bool {
   @pedigree == other.pedigree and @hints == other.hints
+}
+
+// Whether the steps that split the selected face gave these two siblings of different roles. That
+// tells them apart: one may lie beside a piece with the selected role, where the other has none.
+pub fn Face.has_other_siblings(self, twin: Face, selected: Face) -> Bool {
+  steps = selected.splits.map(split => split.0)
+  @splits.filter(split => steps.has(split.0)).sorted()
+    != twin.splits.filter(split => steps.has(split.0)).sorted()
 }
 
 pub fn Face.overlaps(self, other: Face) -> Bool { @cells.any(cell => other.cells.has(cell)) }
@@ -64,68 +86,85 @@ fn Word.spelled(self) -> Text {
   if self is :blank { "" } else { @name }
 }
 
-fn is_skipped(skipped: u8, at: Size) -> Bool { ((skipped >> (at % 8)) & 1) == 1 }
+// Moves the faces that are picked out of the list.
+fn pick(edit faces: List<Face>, picks: u8) -> List<Face> {
+  var picked = List<Face>()
+  for at, face in replace(edit faces, []) {
+    if ((picks >> (at % 8)) & 1) == 1 { picked.push(face) } else { faces.push(face) }
+  }
+
+  picked
+}
 
 fn Shape.run(edit self, step: Step) {
   name = step.name
-  before = replace(edit @faces, [])
-  var events = List<Event>()
-  match step.action {
-    :create(first, second) => {
-      events.push(@create("{name} 1", name, first.spelled()))
-      if second is some(role) { events.push(@create("{name} 2", name, role.spelled())) }
-    }
-    :cut(skipped, axis, has_roles) => for at, face in before {
-      if not is_skipped(skipped, at) and @cut(name, face, axis, has_roles) is some(event) {
-        events.push(event)
+  var idle = replace(edit @faces, []), events = List<Event>()
+  for action in step.actions {
+    match action {
+      :create(roles) => for at, role in roles {
+        events.push(@create("{name} {at}", name, role.spelled()))
       }
+      :cut(picks) => for face in pick(edit idle, picks) {
+        if @cut(name, face, step.blade) is some(event) {
+          events.push(event)
+        } else {
+          idle.push(face)
+        }
+      }
+      :change(picks) => for face in pick(edit idle, picks) {
+        events.push(:changed(face.number, @add(Face {
+          ..face,
+          pedigree: "{name}({face.pedigree})",
+        })))
+      }
+      :merge(picks) => {
+        faces = pick(edit idle, picks)
+        if not faces.is_empty() { events.push(@merge(name, faces)) }
+      }
+      :remove(picks) => for face in pick(edit idle, picks) { events.push(:removed(face.number)) }
+      :describe(_, _, _) => {}
     }
-    :change(skipped) => for at, face in before {
-      if is_skipped(skipped, at) { continue }
-      events.push(:changed(face.number, @add(Face { ..face, pedigree: "{name}({face.pedigree})" })))
-    }
-    :merge(a, b) => if not before.is_empty() and Int(a) % before.size != Int(b) % before.size {
-      events.push(@merge(name, before[Int(a) % before.size], before[Int(b) % before.size]))
-    }
-    :remove(at) => if not before.is_empty() {
-      events.push(:removed(before[Int(at) % before.size].number))
-    }
-    :describe(_, _, _) => {}
   }
 
-  used = events.flat_map(event => event.inputs())
-  for face in before {
-    if not used.has(face.number) { events.push(:renumbered(face.number, @add(face))) }
-  }
+  for face in idle { events.push(:renumbered(face.number, @add(face))) }
 
+  // A face that keeps its number needn't be mentioned.
+  events.retain(event => not (event is :renumbered(before, after) and before == after))
   @rng.shuffle(edit events)
   @history.record(name, events)
-  if step.action is :describe(at, a, b) and not @faces.is_empty() {
-    edit face = @faces[Int(at) % @faces.size]
-    var hints: List<Text> = [a.spelled(), b.spelled()]
-    @rng.shuffle(edit hints)
-    face.hints = Set.of(hints)
-    @history.describe(face.number, hints)
-    @described.extend(face.cells)
+  for action in step.actions {
+    if action is :describe(at, a, b) and not @faces.is_empty() {
+      @describe(Int(at) % @faces.size, [a.spelled(), b.spelled()])
+    }
   }
+}
+
+fn Shape.describe(edit self, at: Size, take hints: List<Text>) {
+  edit face = @faces[at]
+  @rng.shuffle(edit hints)
+  face.hints = Set.of(hints)
+  @history.describe(face.number, hints)
+  @described.extend(face.cells)
 }
 
 fn Shape.create(edit self, id: Str, step: Str, role: Str) -> Event {
-  cells = List.filled_by(8, at => ("{id}", u8(at)))
+  cells = List<Cell>.filled_by(27, at => ("{id}", at))
   :created(@add(Face { cells, origins: ["{step}:{role}"], pedigree: "{step}:{role}" }), role)
 }
 
-fn Shape.cut(edit self, step: Str, face: Face, axis: Axis, has_roles: Bool) -> Event? {
-  sides = List.filled_by(2, side => face.cells.filter(cell => Int((cell.1 >> axis) & 1) == side))
-  if sides.any(cells => cells.is_empty()) { return none }
+fn Shape.cut(edit self, step: Str, face: Face, blade: Blade) -> Event? {
+  sides = face.cells.group_by(cell => blade.sides[cell.1 / 3.pow(blade.axis) % 3])
+  if sides.size == 1 and not blade.reports_misses { return none }
+  roles = Set.of(sides.map((side, _) => blade.roles[side].spelled())).into_list().sorted()
   var pieces = List<(Int, Text)>()
   for side, cells in sides {
-    role: Text = if has_roles { "side {side}" } else { "" }
+    role = blade.roles[side].spelled()
     piece = Face {
       cells,
       origins: face.origins,
       pedigree: "{step}:{role}({face.pedigree})",
       cuts: face.cuts + [("{step}", face.cells)],
+      splits: face.splits + [("{step}", face.pedigree, roles)],
     }
 
     pieces.push((@add(piece), role))
@@ -135,11 +174,15 @@ fn Shape.cut(edit self, step: Str, face: Face, axis: Axis, has_roles: Bool) -> E
   :split(face.number, pieces)
 }
 
-fn Shape.merge(edit self, step: Str, a: Face, b: Face) -> Event {
-  var parts: List<Int> = [a.number, b.number]
+fn Shape.merge(edit self, step: Str, faces: [Face]) -> Event {
+  var parts = faces.map(face => face.number)
   @rng.shuffle(edit parts)
-  pedigree = "{step}({[a.pedigree, b.pedigree].sorted().join(",")})"
-  :merged(parts, @add(Face { cells: a.cells + b.cells, origins: a.origins + b.origins, pedigree }))
+  :merged(parts, @add(Face {
+    cells: faces.flat_map(face => face.cells),
+    splits: faces.flat_map(face => face.splits),
+    origins: faces.flat_map(face => face.origins),
+    pedigree: "{step}({faces.map(face => face.pedigree).sorted().join(",")})",
+  }))
 }
 
 // Numbers come from a small range, so that they're often reused for other faces.

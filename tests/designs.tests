@@ -1,0 +1,75 @@
+// Random designs for the toy modeler, and random edits of them. With `has_roles`, no two siblings
+// share a role.
+import random
+import ./modeler { Action, Blade, Step, Word }
+
+pub fn random_design(edit rng: random.Rng, has_roles: Bool) -> List<Step> {
+  base = Action.create(random_roles(edit rng, 2 + rng.below(2), has_roles))
+  [Step { name: "base", actions: [base] }]
+    + List.filled_by(rng.below(9), at => random_step(edit rng, "step {at}", has_roles))
+}
+
+// Inserts, deletes and swaps steps, and has them work on other faces.
+pub fn random_edit(edit rng: random.Rng, take steps: List<Step>, has_roles: Bool) -> List<Step> {
+  for count in 0..=rng.below(4) {
+    (at, other) = (rng.below(steps.size), rng.below(steps.size))
+    match rng.below(5) {
+      0 => if steps.size > 1 { _ = steps.remove(at) }
+      1 => steps.swap(at, other)
+      2 => steps[at].actions.insert(0, random_action(edit rng))
+      else => steps.insert(at + 1, random_step(edit rng, "new {count}", has_roles))
+    }
+  }
+
+  steps
+}
+
+// Adds a few random descriptions to each step. They needn't be true of anything.
+pub fn described(edit rng: random.Rng, take steps: List<Step>) -> List<Step> {
+  most = rng.below(7)
+  for edit step in steps {
+    for _ in 0..rng.below(most + 1) {
+      step.actions.push(:describe(u8(rng.below(256)), random_word(edit rng), random_word(edit rng)))
+    }
+  }
+
+  steps
+}
+
+// Half of the steps do several things at once.
+pub fn random_step(edit rng: random.Rng, name: Str, has_roles: Bool) -> Step {
+  count = if rng.below(2) == 0 { 1 } else { 2 + rng.below(3) }
+  var actions = List.filled_by(count, _ => random_action(edit rng))
+  if rng.below(8) == 0 {
+    actions[0] = :create(random_roles(edit rng, 1 + rng.below(4), has_roles))
+  }
+
+  Step { name, actions, blade: random_blade(edit rng, has_roles) }
+}
+
+pub fn random_blade(edit rng: random.Rng, has_roles: Bool) -> Blade {
+  Blade {
+    axis: rng.below(3),
+    sides: if rng.below(2) == 0 { [0, 1, 2] } else { [0, rng.below(2), 1] },
+    roles: random_roles(edit rng, 3, has_roles or rng.below(3) == 0),
+    reports_misses: rng.below(4) == 0,
+  }
+}
+
+fn random_action(edit rng: random.Rng) -> Action {
+  (a, b) = (u8(rng.below(256)), u8(rng.below(256)))
+  match rng.below(9) {
+    0..=3 => :cut(if rng.below(2) == 0 { a } else { a | b })
+    4 => :change(a)
+    5..=7 => :merge(a)
+    else => :remove(if rng.below(2) == 0 { a } else { a & b })
+  }
+}
+
+// There are only three different roles to give.
+fn random_roles(edit rng: random.Rng, count: Size, has_roles: Bool) -> List<Word> {
+  if has_roles { return Word.all.first_items(count) }
+  List.filled_by(count, _ => if rng.below(2) == 0 { Word.red } else { random_word(edit rng) })
+}
+
+fn random_word(edit rng: random.Rng) -> Word { Word.all[rng.below(3)] }
