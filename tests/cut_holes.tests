@@ -39,6 +39,17 @@ test "an ambiguity lists the pieces of each hole that fits" {
   expect edited.resolve(rows().refer(11)) == :ambiguous([10, 20, 21])
 }
 
+test "holes that are described and cut alike keep all their pieces" {
+  var edited = drilled(List.filled(2, each(List<Text>(), ["row 1"], ["row 2"])))
+  edited.record("slot", [
+    :split(10, [(20, "upper"), (21, "lower")]),
+    :split(11, [(22, "upper"), (23, "lower")]),
+  ])
+  for part in [20, 22] { edited.describe(part, ["row 2"]) }
+  for part in [21, 23] { edited.describe(part, ["lower"]) }
+  expect edited.resolve(rows().refer(11)) == :ambiguous([20, 21, 22, 23])
+}
+
 test "a note on a piece isn't disturbed by a cut to another hole" {
   var before = slotted(rows())
   before.describe(20, ["row 2"])

@@ -24,12 +24,25 @@ pub fn random_edit(edit rng: random.Rng, take steps: List<Step>, has_roles: Bool
   steps
 }
 
+// One or two steps that only cut.
+pub fn random_cuts(edit rng: random.Rng) -> List<Step> {
+  List.filled_by(1 + rng.below(2), at => Step {
+    name: "new {at}",
+    actions: [:cut(if rng.below(3) == 0 { 255 } else { u8(rng.below(256)) })],
+    blade: random_blade(edit rng, has_roles: false),
+  })
+}
+
 // Adds a few random descriptions to each step. They needn't be true of anything.
 pub fn described(edit rng: random.Rng, take steps: List<Step>) -> List<Step> {
-  most = rng.below(7)
+  (most, share_alike) = (rng.below(7), rng.below(4))
   for edit step in steps {
     for _ in 0..rng.below(most + 1) {
-      step.actions.push(:describe(u8(rng.below(256)), random_word(edit rng), random_word(edit rng)))
+      (position, a, b) = (u8(rng.below(256)), random_word(edit rng), random_word(edit rng))
+      is_alike = rng.below(3) < share_alike
+      step.actions.push(
+        if is_alike { :describe_alike(position, a, b) } else { :describe(position, a, b) }
+      )
     }
   }
 
@@ -47,7 +60,7 @@ pub fn random_step(edit rng: random.Rng, name: Str, has_roles: Bool) -> Step {
   Step { name, actions, blade: random_blade(edit rng, has_roles) }
 }
 
-pub fn random_blade(edit rng: random.Rng, has_roles: Bool) -> Blade {
+fn random_blade(edit rng: random.Rng, has_roles: Bool) -> Blade {
   Blade {
     axis: rng.below(3),
     sides: if rng.below(2) == 0 { [0, 1, 2] } else { [0, rng.below(2), 1] },

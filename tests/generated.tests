@@ -2,8 +2,8 @@
 import json
 import lineage { Reference, Resolution }
 import random
-import ./designs { described, random_blade, random_design, random_edit }
-import ./modeler { Shape, Step, regenerate }
+import ./designs { described, random_cuts, random_design, random_edit }
+import ./modeler { Face, Shape, regenerate }
 
 fn parts_of(resolution: Resolution) -> List<Int> {
   match resolution {
@@ -23,6 +23,17 @@ fn translated(resolution: Resolution, from: Shape, to: Shape) -> Resolution {
     :ambiguous(parts) => :ambiguous(parts.map(part => numbers[part]).sorted())
     :lost(loss) => :lost(loss)
   }
+}
+
+// Whether the answer has a face, and leaves out one that nothing tells from it.
+fn separates_twins(answer: Resolution, shape: Shape, selected: Face) -> Bool {
+  found = shape.faces.filter(face => parts_of(answer).has(face.number))
+  left_out = shape.faces.filter(face => not parts_of(answer).has(face.number))
+  found.any(face => left_out.any(twin => {
+    twin.is_twin_of(face)
+      and not face.has_other_siblings(twin, selected)
+      and not shape.has_other_kin(face, twin, selected)
+  }))
 }
 
 const designs_per_seed = 20
@@ -59,13 +70,8 @@ test "after an edit, answers are related, treat twins alike and ignore numbering
       expect renumbered.history.resolve(reference) == translated(answer, edited, renumbered)
       found = edited.faces.filter(face => parts_of(answer).has(face.number))
       expect found.size == parts_of(answer).size
-      for face in found {
-        expect face.origins.any(origin => selected.origins.has(origin))
-        for twin in edited.faces.filter(other => other.is_twin_of(face) and not found.has(other)) {
-          if face.has_other_siblings(twin, selected) { continue }
-          expect edited.lends_hints(face, selected) or edited.lends_hints(twin, selected)
-        }
-      }
+      expect found.all(face => face.origins.any(origin => selected.origins.has(origin)))
+      expect not separates_twins(answer, edited, selected)
     }
   }
 }
@@ -91,17 +97,12 @@ test "after new cuts, a sure answer has all of the selection or none of it" (see
   var rng = random.new(seed)
   for _ in 0..designs_per_seed {
     design = described(edit rng, random_design(edit rng, has_roles: false))
-    cuts = List.filled_by(1 + rng.below(2), at => Step {
-      name: "new {at}",
-      actions: [:cut(u8(rng.below(256)))],
-      blade: random_blade(edit rng, has_roles: false),
-    })
-
-    revision = design + described(edit rng, cuts)
+    revision = design + described(edit rng, random_cuts(edit rng))
     (first, edited) = (regenerate(design, seed), regenerate(revision, ~seed))
     for selected in first.faces {
       reference = first.history.refer(selected.number) catch :look_alikes(_) { continue }
       answer = edited.history.resolve(reference)
+      expect not separates_twins(answer, edited, selected)
       if answer is :ambiguous(_) { continue }
 
       // It may have none, since the edit may have given the selected part's hints to another.

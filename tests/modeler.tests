@@ -15,6 +15,8 @@ pub type Action =
   | merge(u8)
   | remove(u8)
   | describe(position: u8, Word, Word)
+  // Also describes every other face that has the same pedigree.
+  | describe_alike(position: u8, Word, Word)
 
 // A face has up to three layers along the axis. Each goes to a side, and each side has a role.
 pub data Blade {
@@ -37,20 +39,26 @@ pub data Face {
   origins: List<Text>,
   // Everything that happened to it, written out in full.
   pedigree: Text,
-  hints: Set<Text> = Set(),
-  // Each cut since its last merge, as the step and the cells of the face that it cut.
-  cuts: List<(Text, List<Cell>)> = [],
+  hints: List<Text> = [],
+  // Each cut since it was last merged with another face.
+  cuts: List<Cut> = [],
   // Each split that it came through, as the step, the whole's pedigree and the pieces' roles.
   splits: List<(Text, Text, List<Text>)> = [],
 }
+
+// The cells and hints are those of the uncut face. A miss left it in one piece.
+pub data Cut { step: Text, time: Size, cells: List<Cell>, hints: List<Text>, is_miss: Bool }
+
+pub data Removal { step: Text, time: Size, face: Face }
 
 // The faces are in an order that doesn't depend on the seed.
 pub data Shape {
   history: History,
   faces: List<Face>,
   rng: random.Rng,
-  // The cells of every face that was ever described.
-  described: Set<Cell> = Set(),
+  // How many steps have run.
+  time: Size = 0,
+  removals: List<Removal> = [],
 }
 
 // The seed decides how the parts are numbered, and the order in which they're reported.
@@ -74,12 +82,30 @@ pub fn Face.has_other_siblings(self, twin: Face, selected: Face) -> Bool {
 
 pub fn Face.overlaps(self, other: Face) -> Bool { @cells.any(cell => other.cells.has(cell)) }
 
-// Whether the face may go by hints that aren't its own. It does if it's a piece of a cut that's new
-// to the selected face, and the uncut face or one of the pieces was described.
-pub fn Shape.lends_hints(self, face: Face, selected: Face) -> Bool {
-  not selected.hints.is_empty() and face.cuts.any(((step, cells)) => {
-    not selected.cuts.any(cut => cut.0 == step) and cells.any(cell => @described.has(cell))
-  })
+// Whether hints that aren't their own can tell two twins apart. That takes a cut that's new to the
+// selected face, and from there on a difference in how the uncut faces or their pieces were
+// described.
+pub fn Shape.has_other_kin(self, face: Face, twin: Face, selected: Face) -> Bool {
+  if selected.hints.is_empty() { return false }
+  own_steps = selected.cuts.filter(cut => not cut.is_miss).map(cut => cut.step)
+  first_new = face.cuts.find_where(cut => not own_steps.has(cut.step)) else return false
+  for at in first_new..face.cuts.size {
+    (kin, other) = (@kin_hints(face.cuts[at]), @kin_hints(twin.cuts[at]))
+    is_described = (kin + other).any(((_, chain)) => chain.any(hints => not hints.is_empty()))
+    if is_described and kin != other { return true }
+  }
+
+  false
+}
+
+// For each face that came of a cut: whether it's still there, its uncut faces' hints, and its own.
+fn Shape.kin_hints(self, cut: Cut) -> List<(Bool, List<List<Text>>)> {
+  removed =
+    @removals.filter(removal => removal.time > cut.time).map(removal => (false, removal.face))
+  (@faces.map(face => (true, face)) + removed)
+    .filter(((_, face)) => face.cells.any(cell => cut.cells.has(cell)))
+    .map(((is_there, face)) => (is_there, face.cuts.map(uncut => uncut.hints) + [face.hints]))
+    .sorted()
 }
 
 fn Word.spelled(self) -> Text {
@@ -121,8 +147,11 @@ fn Shape.run(edit self, step: Step) {
         faces = pick(edit idle, picks)
         if not faces.is_empty() { events.push(@merge(name, faces)) }
       }
-      :remove(picks) => for face in pick(edit idle, picks) { events.push(:removed(face.number)) }
-      :describe(_, _, _) => {}
+      :remove(picks) => for face in pick(edit idle, picks) {
+        events.push(:removed(face.number))
+        @removals.push(Removal { step: name, time: @time, face })
+      }
+      :describe(_, _, _) | :describe_alike(_, _, _) => {}
     }
   }
 
@@ -132,19 +161,26 @@ fn Shape.run(edit self, step: Step) {
   events.retain(event => not (event is :renumbered(before, after) and before == after))
   @rng.shuffle(edit events)
   @history.record(name, events)
+  @time += 1
+  if @faces.is_empty() { return }
   for action in step.actions {
-    if action is :describe(at, a, b) and not @faces.is_empty() {
-      @describe(Int(at) % @faces.size, [a.spelled(), b.spelled()])
+    match action {
+      :describe(position, a, b) =>
+        @describe(Int(position) % @faces.size, [a.spelled(), b.spelled()])
+      :describe_alike(position, a, b) => for at in 0..@faces.size {
+        if @faces[at].pedigree == @faces[Int(position) % @faces.size].pedigree {
+          @describe(at, [a.spelled(), b.spelled()])
+        }
+      }
+      else => {}
     }
   }
 }
 
 fn Shape.describe(edit self, at: Size, take hints: List<Text>) {
-  edit face = @faces[at]
+  @faces[at].hints = Set.of(hints).into_list().sorted()
   @rng.shuffle(edit hints)
-  face.hints = Set.of(hints)
-  @history.describe(face.number, hints)
-  @described.extend(face.cells)
+  @history.describe(@faces[at].number, hints)
 }
 
 fn Shape.create(edit self, id: Str, step: Str, role: Str) -> Event {
@@ -156,6 +192,7 @@ fn Shape.cut(edit self, step: Str, face: Face, blade: Blade) -> Event? {
   sides = face.cells.group_by(cell => blade.sides[cell.1 / 3.pow(blade.axis) % 3])
   if sides.size == 1 and not blade.reports_misses { return none }
   roles = Set.of(sides.map((side, _) => blade.roles[side].spelled())).into_list().sorted()
+  cut = Cut { step, time: @time, cells: face.cells, hints: face.hints, is_miss: sides.size == 1 }
   var pieces = List<(Int, Text)>()
   for side, cells in sides {
     role = blade.roles[side].spelled()
@@ -163,7 +200,7 @@ fn Shape.cut(edit self, step: Str, face: Face, blade: Blade) -> Event? {
       cells,
       origins: face.origins,
       pedigree: "{step}:{role}({face.pedigree})",
-      cuts: face.cuts + [("{step}", face.cells)],
+      cuts: face.cuts + [cut],
       splits: face.splits + [("{step}", face.pedigree, roles)],
     }
 
@@ -179,6 +216,7 @@ fn Shape.merge(edit self, step: Str, faces: [Face]) -> Event {
   @rng.shuffle(edit parts)
   :merged(parts, @add(Face {
     cells: faces.flat_map(face => face.cells),
+    cuts: if faces is [only] { only.cuts } else { [] },
     splits: faces.flat_map(face => face.splits),
     origins: faces.flat_map(face => face.origins),
     pedigree: "{step}({faces.map(face => face.pedigree).sorted().join(",")})",
