@@ -166,9 +166,11 @@ fn History.go_by_hints(
   verdict = clues.judge(look_alikes)
 
   // A piece that was merged, or was split into new look-alikes, is judged apart from the other
-  // pieces of its cut. The hints mustn't keep it without them, or them without it.
+  // pieces of its cut. The hints mustn't keep it without them, or them without it. They only narrow
+  // down a piece in which something fits them.
   ends = verdict.positions().flat_map(at => look_alikes[at].nodes())
-  kept = @ancestry.with_other_pieces(ends, findings.cuts)
+  settled = look_alikes.filter(each => each.fit == :fits).flat_map(each => each.nodes())
+  kept = @ancestry.with_other_pieces(ends, settled, findings.cuts)
   parts = findings.candidates.filter(node => kept.has(node))
   if parts.is_empty() {
     return :lost(@loss(findings.removals.filter(((node, _)) => kept.has(node))))

@@ -84,23 +84,34 @@ pub fn Ancestry.split(edit self, step: StepId, whole: NodeId, roles: [Text]) -> 
 
 pub fn Ancestry.remove(edit self, step: StepId, node: NodeId) { @nodes[node].fate = :removed(step) }
 
-// Returns these nodes, their ancestors, and all that came of the other pieces of each of the `cuts`
-// that's among those ancestors.
-pub fn Ancestry.with_other_pieces(self, ids: [NodeId], cuts: Set<NodeId>) -> Set<NodeId> {
-  var reached = Set.of(ids)
-  if cuts.is_empty() { return reached }
+// Returns these nodes, their ancestors, and all that came of each of the `cuts` that's among those
+// ancestors. But it doesn't go down into a piece that one of the `settled` nodes is or came from.
+pub fn Ancestry.with_other_pieces(
+  self,
+  ids: [NodeId],
+  settled: [NodeId],
+  cuts: Set<NodeId>,
+) -> Set<NodeId> {
+  if cuts.is_empty() { return Set.of(ids) }
 
+  var reached = @with_ancestors(ids), closed = @with_ancestors(settled)
+  var pending = reached.keys().filter(id => cuts.has(id))
+  while pending.pop() is some(id) {
+    for child in @nodes[id].fate.children() {
+      reached.add(child)
+      if closed.add(child) { pending.push(child) }
+    }
+  }
+
+  reached
+}
+
+fn Ancestry.with_ancestors(self, ids: [NodeId]) -> Set<NodeId> {
+  var reached = Set.of(ids)
   var pending = reached.keys()
   while pending.pop() is some(id) {
     for parent in @nodes[id].parents {
       if reached.add(parent) { pending.push(parent) }
-    }
-  }
-
-  pending = reached.keys().filter(id => cuts.has(id))
-  while pending.pop() is some(id) {
-    for child in @nodes[id].fate.children() {
-      if reached.add(child) { pending.push(child) }
     }
   }
 

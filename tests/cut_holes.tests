@@ -120,6 +120,10 @@ test "hints don't drop the other half of a face that's cut before its look-alike
   for part in 20..=21 { before.describe(part, ["side {part}"]) }
   for part in 20..=23 { edited.describe(part, ["side {part}"]) }
   expect edited.resolve(before.refer(20)) == :ambiguous([20, 22, 23])
+
+  // Nothing in the far half fits, so a piece that nobody described mustn't stand for all of it.
+  edited.describe(22, [])
+  expect edited.resolve(before.refer(20)) == :ambiguous([20, 22, 23])
   edited.describe(22, ["side 20"])
   expect edited.resolve(before.refer(20)) == :ambiguous([20, 22])
 }
