@@ -1,12 +1,15 @@
 # Notes
 
-## Open question
+## Open questions
 - A reference that the first release saved doesn't record a look-alike that fitted its hints but was
   already removed, or already cut into pieces that didn't fit. If its hints singled the part out
   among the rest, the same steps now look just like an edit that removed or cut the selected part.
   Rule 1 can't hold there along with 7 and 8, so the answer is an ambiguity that includes the part,
   and selecting it again mends that. Would the owner rather trust such references, and risk moving
   a note?
+- If a part was merged from look-alikes and the merge is deleted, hints that fit just one of them
+  give it as a sure answer, and the others lose the note unasked. The owner said that merges stay as
+  they are, so it's been left. Should it be an ambiguity?
 
 ## What must always hold
 1. If I regenerate with the same steps, every note is back on its own part, however the parts are

@@ -94,6 +94,8 @@ An ambiguity can have just one candidate, as when two parts looked alike and one
 - **Which pieces of a merged part are yours.** If an edit merges your part with another and then
   cuts the result, each piece goes by its own hints, and one may be chosen though others hold some
   of your part. The same goes if your part has no look-alike, and its split is replaced by another.
+- **Which look-alikes your part was merged from.** If that merge is deleted, each goes by its own
+  hints, and one that has all of yours may be chosen without the others.
 
 ## Cost
 

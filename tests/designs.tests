@@ -49,6 +49,17 @@ pub fn described(edit rng: random.Rng, take steps: List<Step>) -> List<Step> {
   steps
 }
 
+// Has the steps describe none, some or all of their faces by the marked cells that they hold.
+pub fn surveyed(edit rng: random.Rng, take steps: List<Step>, marks: u32) -> List<Step> {
+  diligence = rng.below(4)
+  if diligence == 0 { return steps }
+  for edit step in steps {
+    step.actions.push(:survey(if diligence == 1 { u8(rng.below(256)) } else { 255 }, marks))
+  }
+
+  steps
+}
+
 // Half of the steps do several things at once.
 pub fn random_step(edit rng: random.Rng, name: Str, has_roles: Bool) -> Step {
   count = if rng.below(2) == 0 { 1 } else { 2 + rng.below(3) }

@@ -2,7 +2,7 @@
 import json
 import lineage { Reference, Resolution }
 import random
-import ./designs { described, random_cuts, random_design, random_edit }
+import ./designs { described, random_cuts, random_design, random_edit, surveyed }
 import ./modeler { Face, Shape, regenerate }
 
 fn parts_of(resolution: Resolution) -> List<Int> {
@@ -84,9 +84,9 @@ test "after an edit, answers miss none of the selection, and sure ones hold some
     (first, edited) = (regenerate(design, seed), regenerate(revision, ~seed))
     for selected in first.faces {
       answer = edited.history.resolve(first.history.refer(selected.number))
-      holders = edited.faces.filter(face => face.overlaps(selected)).map(face => face.number)
+      holders = edited.holders(selected)
       expect holders.all(part => parts_of(answer).has(part))
-      if answer is not :ambiguous(_) and parts_of(answer) != holders.sorted() {
+      if answer is not :ambiguous(_) and parts_of(answer) != holders {
         panic("{selected.pedigree} gave {answer} after {design} became {revision}")
       }
     }
@@ -106,10 +106,68 @@ test "after new cuts, a sure answer has all of the selection or none of it" (see
       if answer is :ambiguous(_) { continue }
 
       // It may have none, since the edit may have given the selected part's hints to another.
-      holders = edited.faces.filter(face => face.overlaps(selected)).map(face => face.number)
-      if holders.any(part => parts_of(answer).has(part)) {
-        expect parts_of(answer) == holders.sorted()
-      }
+      holders = edited.holders(selected)
+      if holders.any(part => parts_of(answer).has(part)) { expect parts_of(answer) == holders }
+    }
+  }
+}
+
+// Whether the answer is the selected face's twin, after an edit that at most had its look-alikes
+// trade places. That looks just like a renumbering.
+fn is_traded(answer: Resolution, first: Shape, edited: Shape, selected: Face) -> Bool {
+  edited.faces.any(face => answer == :one(face.number) and face.is_twin_of(selected))
+    and look_alikes(first, selected) == look_alikes(edited, selected)
+}
+
+fn look_alikes(shape: Shape, selected: Face) -> List<(Text, List<Text>)> {
+  shape.faces
+    .filter(face => face.path == selected.path)
+    .map(face => (face.pedigree, face.hints))
+    .sorted()
+}
+
+test "with shared roles and hints that name every cell, answers are whole and right" (seed: u64) {
+  var rng = random.new(seed)
+  for _ in 0..designs_per_seed {
+    design = random_design(edit rng, has_roles: false)
+    revision = random_edit(edit rng, design, has_roles: false)
+    first = regenerate(surveyed(edit rng, design, u32.max_value()), seed)
+    edited = regenerate(surveyed(edit rng, revision, u32.max_value()), ~seed)
+    for selected in first.faces {
+      reference = first.history.refer(selected.number) catch :look_alikes(_) { continue }
+      (answer, holders) = (edited.history.resolve(reference), edited.holders(selected))
+      if selected.hints.is_empty() and is_traded(answer, first, edited, selected) { continue }
+      expect holders.all(part => parts_of(answer).has(part))
+      expect answer is :ambiguous(_) or parts_of(answer) == holders
+    }
+  }
+}
+
+// Whether neither face was ever merged, and this one came through each cut that the selected did.
+fn is_plain_piece(face: Face, selected: Face) -> Bool {
+  selected.origins.size == 1
+    and face.origins.size == 1
+    and selected.cuts.all(own => face.cuts.any(cut => cut.step == own.step))
+}
+
+test "with hints that name a few cells, a sure answer holds some of the selection" (seed: u64) {
+  var rng = random.new(seed)
+  for _ in 0..designs_per_seed {
+    design = random_design(edit rng, has_roles: false)
+    revision = random_edit(edit rng, design, has_roles: false)
+    marks = (u32(1) << rng.below(27)) | (u32(1) << rng.below(27)) | (u32(1) << rng.below(27))
+    first = regenerate(surveyed(edit rng, design, marks), seed)
+    edited = regenerate(surveyed(edit rng, revision, marks), ~seed)
+    for selected in first.faces.filter(face => not face.hints.is_empty()) {
+      answer = edited.history.resolve(first.history.refer(selected.number))
+      holders = edited.faces.filter(face => face.overlaps(selected))
+      expect answer is :ambiguous(_)
+        or parts_of(answer).all(part => holders.any(face => face.number == part))
+
+      // README.md says when hints may leave out a part that holds some of the selection.
+      missed = holders.filter(face => not parts_of(answer).has(face.number))
+      expect not missed.any(face => selected.hints.all(hint => face.hints.has(hint)))
+      expect missed.is_empty() or not holders.all(face => is_plain_piece(face, selected))
     }
   }
 }

@@ -81,6 +81,17 @@ test "hints don't drop a part that's known to be a piece" {
   expect edited.resolve(joined.refer(1)) == :ambiguous([1, 10, 11])
 }
 
+// This is an open question in NOTES.md.
+test "when a merge of look-alikes is deleted, each of them goes by its own hints" {
+  apart = drilled([["row 1"], ["row 2"], ["row 3"]])
+  var joined = copy apart
+  joined.record("join", [:merged([10, 11], 10)])
+  joined.describe(10, ["row 1", "row 2"])
+  expect apart.resolve(joined.refer(10)) == :ambiguous([10, 11, 12])
+  joined.describe(10, ["row 1"])
+  expect apart.resolve(joined.refer(10)) == :one(10)
+}
+
 test "a look-alike is lost when the one with its hints is removed" {
   var history = drilled([["row 1"], ["row 2"]]), unsure = drilled([[], ["row 2"]])
   (first, second) = (history.refer(10), history.refer(11))

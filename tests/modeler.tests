@@ -17,6 +17,8 @@ pub type Action =
   | describe(position: u8, Word, Word)
   // Also describes every other face that has the same pedigree.
   | describe_alike(position: u8, Word, Word)
+  // Gives faces hints that are true: one for each of their cells whose bit is in the marks.
+  | survey(picks: u8, marks: u32)
 
 // A face has up to three layers along the axis. Each goes to a side, and each side has a role.
 pub data Blade {
@@ -39,6 +41,8 @@ pub data Face {
   origins: List<Text>,
   // Everything that happened to it, written out in full.
   pedigree: Text,
+  // The same without its changes, so that look-alikes share it.
+  path: Text,
   hints: List<Text> = [],
   // Each cut since it was last merged with another face.
   cuts: List<Cut> = [],
@@ -80,6 +84,11 @@ pub fn Face.has_other_siblings(self, twin: Face, selected: Face) -> Bool {
     != twin.splits.filter(split => steps.has(split.0)).sorted()
 }
 
+// The numbers of the faces that hold some of the selected one, in ascending order.
+pub fn Shape.holders(self, selected: Face) -> List<Int> {
+  @faces.filter(face => face.overlaps(selected)).map(face => face.number).sorted()
+}
+
 pub fn Face.overlaps(self, other: Face) -> Bool { @cells.any(cell => other.cells.has(cell)) }
 
 // Whether hints that aren't their own can tell two twins apart. That takes a cut that's new to the
@@ -112,11 +121,13 @@ fn Word.spelled(self) -> Text {
   if self is :blank { "" } else { @name }
 }
 
+fn is_picked(picks: u8, at: Size) -> Bool { ((picks >> (at % 8)) & 1) == 1 }
+
 // Moves the faces that are picked out of the list.
 fn pick(edit faces: List<Face>, picks: u8) -> List<Face> {
   var picked = List<Face>()
   for at, face in replace(edit faces, []) {
-    if ((picks >> (at % 8)) & 1) == 1 { picked.push(face) } else { faces.push(face) }
+    if is_picked(picks, at) { picked.push(face) } else { faces.push(face) }
   }
 
   picked
@@ -151,7 +162,7 @@ fn Shape.run(edit self, step: Step) {
         events.push(:removed(face.number))
         @removals.push(Removal { step: name, time: @time, face })
       }
-      :describe(_, _, _) | :describe_alike(_, _, _) => {}
+      :describe(_, _, _) | :describe_alike(_, _, _) | :survey(_, _) => {}
     }
   }
 
@@ -172,6 +183,11 @@ fn Shape.run(edit self, step: Step) {
           @describe(at, [a.spelled(), b.spelled()])
         }
       }
+      :survey(picks, marks) => for at in 0..@faces.size {
+        if not is_picked(picks, at) { continue }
+        marked = @faces[at].cells.filter(cell => ((marks >> cell.1) & 1) == 1)
+        @describe(at, marked.map(((face, cell)) => "{face}.{cell}"))
+      }
       else => {}
     }
   }
@@ -185,7 +201,8 @@ fn Shape.describe(edit self, at: Size, take hints: List<Text>) {
 
 fn Shape.create(edit self, id: Str, step: Str, role: Str) -> Event {
   cells = List<Cell>.filled_by(27, at => ("{id}", at))
-  :created(@add(Face { cells, origins: ["{step}:{role}"], pedigree: "{step}:{role}" }), role)
+  origin = "{step}:{role}"
+  :created(@add(Face { cells, origins: [origin], pedigree: origin, path: origin }), role)
 }
 
 fn Shape.cut(edit self, step: Str, face: Face, blade: Blade) -> Event? {
@@ -200,6 +217,7 @@ fn Shape.cut(edit self, step: Str, face: Face, blade: Blade) -> Event? {
       cells,
       origins: face.origins,
       pedigree: "{step}:{role}({face.pedigree})",
+      path: "{step}:{role}({face.path})",
       cuts: face.cuts + [cut],
       splits: face.splits + [("{step}", face.pedigree, roles)],
     }
@@ -220,6 +238,7 @@ fn Shape.merge(edit self, step: Str, faces: [Face]) -> Event {
     splits: faces.flat_map(face => face.splits),
     origins: faces.flat_map(face => face.origins),
     pedigree: "{step}({faces.map(face => face.pedigree).sorted().join(",")})",
+    path: faces.map(face => face.path).sorted().join(","),
   }))
 }
 

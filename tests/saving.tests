@@ -43,7 +43,7 @@ test "a reference that the first release saved after a look-alike was removed st
   expect history.resolve(json.decode<Reference>(saved_survivor)) == :one(10)
 }
 
-// This is the open question in NOTES.md.
+// This is an open question in NOTES.md.
 test "a first-release reference that doesn't record a removed look-alike asks the user" {
   (start, _) = saved_survivor.cut_text(`,"lineup"`)
   var history = drilled([["M6"], ["M6"], ["M6"]])
