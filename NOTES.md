@@ -37,7 +37,8 @@
 - If the selected part was a piece, and its own split no longer cuts the look-alike that the hints
   leave, then that look-alike's new pieces are ambiguous, since some may hold none of it.
 - Hints that would keep only some pieces of a cut give an ambiguity with the rest, where a piece was
-  merged or split into new look-alikes, or the selected part was merged from look-alikes.
+  merged or split into new look-alikes, or the selected part was merged from look-alikes. They only
+  narrow down those new look-alikes if one of them fits.
 - When no look-alike remains, the loss names the step that removed the last of them all. But if one
   of them was cut up, only those that fit the hints count, if any do.
 - A look-alike is reported as lost if the part with its hints was removed, and its hints rule out
@@ -45,6 +46,8 @@
 - A look-alike that was removed without ever being described doesn't keep hints from choosing a
   survivor.
 - Look-alikes that hints didn't settle at selection are told apart only while all of them have the
-  same ancestry and hints as then, and those that fit the hints were removed by the same steps.
-  After that the answer is ambiguous, even if the hints fit just one.
-- A split may have one piece and a merge one part, but neither may have none.
+  same ancestry and hints as then, those that were cut up had the same hints, and those that fit the
+  hints were removed by the same steps. After that the answer is ambiguous, even if the hints fit
+  just one. A reference from the first two releases doesn't record the hints of those that were cut.
+- A split may have one piece and a merge one part, but neither may have none. A split into one piece
+  doesn't count as having cut the selected part, and a merge of one is a change that drops its hints.

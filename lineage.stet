@@ -214,12 +214,18 @@ fn History.roster(self, findings: Findings, look_alikes: [LookAlike]) -> Roster 
     .filter(rival => rival.is_removed() and rival.fit == :fits)
     .flat_map(rival => rival.removals)
 
+  uncut = findings.cuts.map(node => Profile {
+    hints: @last_hints[node],
+    fingerprint: @ancestry.nodes[node].fingerprint,
+  })
+
   Roster {
     candidates: findings.candidates.map(node => @profile(node)),
     rivals: rivals.map(((node, step)) => Profile {
       hints: @last_hints[node],
       fingerprint: digest.of([@ancestry.steps.key_at(step)], [@ancestry.nodes[node].fingerprint]),
     }),
+    uncut,
     has_removals: not findings.removals.is_empty(),
     has_newcomers: findings.has_newcomers,
   }

@@ -19,6 +19,8 @@ pub data Roster {
   candidates: List<Profile>,
   // Those that fit the hints, but were removed.
   rivals: List<Profile>,
+  // Those that were cut up, since their pieces may have no hints to tell by.
+  uncut: List<Profile>,
   // Whether any was removed, whatever its hints.
   has_removals: Bool,
   // Whether more siblings share a role than did at selection.
@@ -36,7 +38,8 @@ pub fn Verdict.positions(self) -> List<Size> {
 }
 
 pub fn Lineup.new(selected: Profile, roster: Roster) -> Lineup {
-  everyone = if roster.has_removals { roster.summary() } else { summarize(roster.candidates) }
+  is_plain = not roster.has_removals and roster.uncut.is_empty()
+  everyone = if is_plain { summarize(roster.candidates) } else { roster.summary() }
   Lineup { everyone, selected: selected.summary() }
 }
 
@@ -61,7 +64,8 @@ fn Lineup.is_intact(self, roster: Roster) -> Bool {
   if @everyone == summarize(roster.candidates) {
     roster.rivals.is_empty() or not roster.has_newcomers
   } else {
-    @everyone == roster.summary()
+    // The second release left out the uncut look-alikes.
+    @everyone == roster.summary() or @everyone == roster.summary_with_rivals()
   }
 }
 
@@ -111,6 +115,11 @@ pub fn Clues.fit(self, hints: [Text]) -> Fit {
 fn Profile.summary(self) -> Digest { digest.of(@hints, [@fingerprint]) }
 
 fn Roster.summary(self) -> Digest {
+  if @uncut.is_empty() { return @summary_with_rivals() }
+  digest.of(["with uncut"], [@summary_with_rivals(), summarize(@uncut)])
+}
+
+fn Roster.summary_with_rivals(self) -> Digest {
   digest.of(["with rivals"], [summarize(@candidates + @rivals)])
 }
 

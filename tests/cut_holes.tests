@@ -139,3 +139,17 @@ test "hints don't drop a piece of a hole that was merged from unequal shares of 
   edited.describe(31, ["far"])
   expect edited.resolve(before.refer(10)) == :ambiguous([30, 31])
 }
+
+test "the pieces of another hole don't stand in for those that a tie was broken by" {
+  before = slotted(drilled([["M8"], ["M8", "deep"]]))
+  expect before.resolve(before.refer(10)) == :one(10)
+  expect slotted(drilled([["M8"], ["M6"]])).resolve(before.refer(10)) == :ambiguous([10])
+}
+
+test "a tie isn't broken once a hole with other hints is the one that's cut" {
+  var before = slotted(drilled([["M6"], [], ["M6"]]))
+  var edited = slotted(drilled([[], ["M6"], ["M6"]]))
+  before.record("chamfer", [:changed(10, 10)])
+  edited.record("chamfer", [:changed(12, 12)])
+  expect edited.resolve(before.refer(10)) == :ambiguous([10, 12, 20, 21])
+}

@@ -43,6 +43,14 @@ test "a reference that the first release saved after a look-alike was removed st
   expect history.resolve(json.decode<Reference>(saved_survivor)) == :one(10)
 }
 
+const saved_beside_pieces: Str = embed "saved_beside_pieces.json"
+
+test "a reference that the second release saved beside a cut look-alike still resolves" {
+  var history = drilled([["M6"], ["M6"], ["M6"]])
+  history.record("slot", [:split(11, [(20, "upper"), (21, "lower")]), :removed(12)])
+  expect history.resolve(json.decode<Reference>(saved_beside_pieces)) == :one(10)
+}
+
 // This is an open question in NOTES.md.
 test "a first-release reference that doesn't record a removed look-alike asks the user" {
   (start, _) = saved_survivor.cut_text(`,"lineup"`)
