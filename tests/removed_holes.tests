@@ -1,13 +1,17 @@
-// Drills, chamfers and plugs random rows of holes. A hole is known by its place in the row, which
-// the package is never told, so the test can see when a note has moved.
+// Drills, chamfers, slots, blends and plugs random rows of holes. A hole is known by its place in
+// the row, which the package is never told, so the test can see when a note has moved.
 import lineage { Event, History }
 import random
 
-type Fate = not_drilled | plain | chamfered | plugged | filled
+type Fate = not_drilled | plain | chamfered | slotted | blended | plugged | filled
+
+// What stands for each hole: its wall, a piece of one face, half of its wall, or its wall merged
+// with its floor.
+type Form = wall | tile | upper_half | cup
 
 data Hole { hints: List<Text>, fate: Fate }
 
-fn Hole.is_open(self) -> Bool { @fate is :plain | :chamfered }
+fn Hole.is_open(self) -> Bool { @fate is :plain | :chamfered | :slotted | :blended }
 
 fn random_fate(edit rng: random.Rng) -> Fate { Fate.all[rng.below(Fate.all.size)] }
 
@@ -22,24 +26,59 @@ fn random_numbers(edit rng: random.Rng, count: Size) -> List<Int> {
   numbers
 }
 
-// The numbers also decide the order in which the holes are reported.
-fn regenerate(holes: [Hole], numbers: [Int]) -> History {
+// A hole's parts all end in the digit that's its number. The numbers also decide the order in which
+// the holes are reported.
+fn regenerate(form: Form, holes: [Hole], numbers: [Int]) -> History {
   walls = List
     .filled_by(holes.size, at => (numbers[at], holes[at]))
     .filter(((_, hole)) => hole.fate != :not_drilled)
     .sorted_by(((number, _)) => number)
 
-  var history = History.new()
-  history.record("drill", walls.map(((number, _)) => Event.created(number, "wall")))
+  var history = drill(form, walls.map(((number, _)) => number))
   for (number, hole) in walls { history.describe(number, hole.hints) }
-  for fate in [Fate.chamfered, :plugged, :filled] {
+  history.record("rims", List.filled_by(holes.size, at => Event.created(20 + at, "rim")))
+  for fate in Fate.all {
     touched = walls.filter(((_, hole)) => hole.fate == fate)
-    history.record(fate.name, touched.map(((number, _)) => {
-      if fate == :chamfered { Event.changed(number, number) } else { Event.removed(number) }
-    }))
+    history.record(fate.name, touched.filter_map(((number, _)) => fate.event(number)))
+
+    // The pieces of a slotted hole are left to go by the hints that it had.
+    if fate == :blended {
+      for (number, hole) in touched { history.describe(number, hole.hints) }
+    }
   }
 
   history
+}
+
+fn drill(form: Form, numbers: [Int]) -> History {
+  var history = History.new()
+  if form == :tile {
+    history.record("sheet", [:created(-1, "top")])
+    history.record("dice", [:split(-1, [(-1, "border")] + numbers.map(number => (number, "tile")))])
+    return history
+  }
+
+  history.record("drill", numbers.map(number => Event.created(number, "wall")))
+  if form == :upper_half {
+    history.record("halve", numbers.map(number => {
+      Event.split(number, [(number, "upper"), (10 + number, "lower")])
+    }))
+  } else if form == :cup {
+    history.record("floors", numbers.map(number => Event.created(10 + number, "floor")))
+    history.record("round", numbers.map(number => Event.merged([number, 10 + number], number)))
+  }
+
+  history
+}
+
+fn Fate.event(self, number: Int) -> Event? {
+  match self {
+    :not_drilled | :plain => none
+    :chamfered => Event.changed(number, number)
+    :slotted => Event.split(number, [(number, "near"), (30 + number, "far")])
+    :blended => Event.merged([number, 20 + number], number)
+    :plugged | :filled => Event.removed(number)
+  }
 }
 
 fn Hole.fits(self, selected: Hole) -> Bool {
@@ -53,7 +92,8 @@ fn seen(holes: [Hole], selected: Hole) -> List<Text> {
 
 test "a note stays on its own hole, or on none" (seed: u64) {
   var rng = random.new(seed)
-  for _ in 0..40 {
+  for _ in 0..160 {
+    form = Form.all[rng.below(Form.all.size)]
     holes = List.filled_by(2 + rng.below(3), _ => random_hole(edit rng))
     edited = holes.map(hole => {
       if rng.below(2) == 0 { hole } else { Hole { ..hole, fate: random_fate(edit rng) } }
@@ -63,18 +103,29 @@ test "a note stays on its own hole, or on none" (seed: u64) {
     renumbered = random_numbers(edit rng, holes.size)
     for at, selected in holes {
       if not selected.is_open() { continue }
-      reference = regenerate(holes, numbers).refer(numbers[at]) catch :look_alikes(_) { continue }
-      expect regenerate(holes, renumbered).resolve(reference) == :one(renumbered[at])
+      reference = regenerate(form, holes, numbers).refer(numbers[at]) catch :look_alikes(_) {
+        continue
+      }
 
-      if selected.hints.is_empty() { continue }
-      :one(number) = regenerate(edited, renumbered).resolve(reference) else continue
-      found = renumbered.find(number) else panic("the answer isn't a hole")
+      expect regenerate(form, holes, renumbered).resolve(reference) == :one(renumbered[at])
 
-      // Two kinds of edit look just like a renumbering.
-      is_traded = seen(edited, selected) == seen(holes, selected)
-      is_replaced = edited[at].fate == :not_drilled and holes[found].fate == :not_drilled
-      if found != at and not is_traded and not is_replaced {
-        panic("hole {at}'s note moved to hole {found} when {holes} became {edited}")
+      // The selected piece of a slotted hole has no hints either.
+      if selected.hints.is_empty() or selected.fate == :slotted { continue }
+      parts: List<Int> = match regenerate(form, edited, renumbered).resolve(reference) {
+        :one(part) => [part]
+        :pieces(pieces) => pieces
+        :ambiguous(_) | :lost(_) => []
+      }
+
+      for part in parts {
+        found = renumbered.find(part % 10) else panic("the answer isn't a hole")
+
+        // Two kinds of edit look just like a renumbering.
+        is_traded = seen(edited, selected) == seen(holes, selected)
+        is_replaced = edited[at].fate == :not_drilled and holes[found].fate == :not_drilled
+        if found != at and not is_traded and not is_replaced {
+          panic("{form} {at}'s note moved to {found} when {holes} became {edited}")
+        }
       }
     }
   }
