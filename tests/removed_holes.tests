@@ -111,7 +111,9 @@ test "a note stays on its own hole, or on none" (seed: u64) {
 
       // The selected piece of a slotted hole has no hints either.
       if selected.hints.is_empty() or selected.fate == :slotted { continue }
-      parts: List<Int> = match regenerate(form, edited, renumbered).resolve(reference) {
+      answer = regenerate(form, edited, renumbered).resolve(reference)
+      expect not (answer is :lost(_) and edited[at].is_open())
+      parts: List<Int> = match answer {
         :one(part) => [part]
         :pieces(pieces) => pieces
         :ambiguous(_) | :lost(_) => []
