@@ -6,12 +6,11 @@ pub module
 import bytes { Bytes }
 import json { Json }
 import ./core/ancestry { Ancestry, NodeId, StepId }
-import ./core/clues { Clues, Lineup, Profile, Roster }
-import ./core/digest
-import ./core/look_alikes { LookAlike, gather }
+import ./core/clues { Clues }
+import ./core/matching
 import ./core/report
 import ./core/route { Route }
-import ./core/search { Findings }
+import ./core/search
 
 pub type Part = report.Part
 pub type Event = report.Event
@@ -53,20 +52,11 @@ SelectionError is Shown {
 }
 
 // What the steps of one regeneration have done so far. Start a new one for each regeneration.
-pub type History {
-  ancestry: Ancestry,
-  nodes: Map<Part, NodeId>,
-  labels: Map<NodeId, Label>,
-  // The hints that parts had when they were split or removed.
-  last_hints: Map<NodeId, List<Text>>,
-}
-  claim every node, label in @labels { @nodes.get(label.number) == node }
-
-// What the caller has said about a part that exists now.
-data Label { number: Part, hints: List<Text> }
+pub type History { ancestry: Ancestry, nodes: Map<Part, NodeId>, numbers: Map<NodeId, Part> }
+  claim every node, part in @numbers { @nodes.get(part) == node }
 
 pub fn History.new() -> History {
-  History { ancestry: Ancestry.new(), nodes: Map(), labels: Map(), last_hints: Map() }
+  History { ancestry: Ancestry.new(), nodes: Map(), numbers: Map() }
 }
 
 // Records the next step. Its name has to stay the same from one regeneration to the next, so use
@@ -79,9 +69,9 @@ pub fn History.record(edit self, step: Str, events: [Event]) fails ReportError {
 
   // Every old number is given up before a new one is taken, so that a step can reuse numbers.
   step_id = @ancestry.add_step(step)
-  var results = List<(NodeId, Label)>()
+  var results = List<(NodeId, Part)>()
   for event in events { results.append(@apply(step_id, event)) }
-  for (node, label) in take results { @place(node, label) }
+  for (node, part) in take results { @place(node, part) }
 }
 
 // Replaces a part's hints, which are facts that set it apart from parts with the same ancestry,
@@ -91,7 +81,7 @@ pub fn History.describe(edit self, part: Part, hints: [Text]) fails ReportError 
   claim if fails { identical(self, old self) }
 
   node = @nodes.get(part) else fail :unknown_part(part)
-  @labels[node].hints = Set.of(hints).into_list().sorted()
+  @ancestry.describe(node, hints)
 }
 
 // The parts that exist now, in ascending order.
@@ -104,25 +94,11 @@ pub fn History.refer(self, part: Part) -> Reference fails SelectionError {
   claim if succeeds { result.route.starts_at_ancestors_of(@ancestry, @nodes[part]) }
 
   node = @nodes.get(part) else fail :unknown_part(part)
-  selected = @profile(node)
-  var reference = Reference {
-    route: Route.to(@ancestry, node),
-    clues: Clues { hints: selected.hints },
-  }
-
-  findings = search.follow(reference.route, @ancestry)
-  if not findings.is_certain() {
-    twins = findings.candidates.filter(other => @profile(other) == selected)
-    if twins.size > 1 { fail :look_alikes(@numbers_of(twins)) }
-
-    // A lineup is slow to check, so it's only kept where the hints aren't enough.
-    look_alikes = @look_alikes(reference.clues, findings)
-    if @go_by_hints(reference.clues, findings, look_alikes) != :one(part) {
-      reference.clues.lineup = Lineup(selected, @roster(findings, look_alikes))
-    }
-  }
-
-  reference
+  route = Route.to(@ancestry, node)
+  findings = search.follow(route, @ancestry)
+  twins = matching.twins(@ancestry, findings, node)
+  if twins.size > 1 { fail :look_alikes(@numbers_of(twins)) }
+  Reference { route, clues: matching.clues_to(@ancestry, findings, node) }
 }
 
 // Finds what a reference stands for among the parts that exist now. A step can call this partway
@@ -136,58 +112,12 @@ pub fn History.resolve(self, reference: Reference) -> Resolution {
   }
 
   findings = search.follow(reference.route, @ancestry)
-  candidates = findings.candidates
-  if candidates.is_empty() {
-    // If a look-alike was cut up, the hints say whose last piece the loss should name.
-    if findings.pieces.is_empty() { return :lost(@loss(findings.removals)) }
-  } else if findings.is_certain() {
-    return @sure_answer(candidates)
+  match matching.decide(@ancestry, findings, reference.clues) {
+    :sure([only]) => :one(@numbers[only])
+    :sure(nodes) => :pieces(@numbers_of(nodes))
+    :ambiguous(nodes) => :ambiguous(@numbers_of(nodes))
+    :lost(removals) => :lost(@loss(removals))
   }
-
-  // Clues could rule out a part that's known to hold some of the selection.
-  if findings.doubtful_count < candidates.size { return :ambiguous(@numbers_of(candidates)) }
-
-  look_alikes = @look_alikes(reference.clues, findings)
-  if reference.clues.lineup is some(lineup) {
-    if lineup.find(@roster(findings, look_alikes)) is some(at) {
-      return :one(@labels[candidates[at]].number)
-    }
-  }
-
-  @go_by_hints(reference.clues, findings, look_alikes)
-}
-
-fn History.go_by_hints(
-  self,
-  clues: Clues,
-  findings: Findings,
-  look_alikes: [LookAlike],
-) -> Resolution {
-  verdict = clues.judge(look_alikes)
-
-  // A piece that was merged, or was split into new look-alikes, is judged apart from the other
-  // pieces of its cut. The hints mustn't keep it without them, or them without it. They only narrow
-  // down a piece in which something fits them.
-  ends = verdict.positions().flat_map(at => look_alikes[at].nodes())
-  settled = look_alikes.filter(each => each.fit == :fits).flat_map(each => each.nodes())
-  kept = @ancestry.with_other_pieces(ends, settled, findings.cuts)
-  parts = findings.candidates.filter(node => kept.has(node))
-  if parts.is_empty() {
-    return :lost(@loss(findings.removals.filter(((node, _)) => kept.has(node))))
-  }
-
-  if verdict is :chosen(at)
-      and look_alikes[at].parts == parts
-      and not look_alikes[at].has_doubtful_piece {
-    return @sure_answer(parts)
-  }
-
-  :ambiguous(@numbers_of(parts))
-}
-
-fn History.sure_answer(self, nodes: [NodeId]) -> Resolution {
-  parts = @numbers_of(nodes)
-  if parts is [only] { :one(only) } else { :pieces(parts) }
 }
 
 fn History.loss(self, removals: [(NodeId, StepId)]) -> Loss {
@@ -195,61 +125,19 @@ fn History.loss(self, removals: [(NodeId, StepId)]) -> Loss {
   :removed_by(@ancestry.steps.key_at(last))
 }
 
-fn History.profile(self, node: NodeId) -> Profile {
-  Profile { hints: @labels[node].hints, fingerprint: @ancestry.nodes[node].fingerprint }
-}
-
-fn History.look_alikes(self, clues: Clues, findings: Findings) -> List<LookAlike> {
-  gather(findings, node => {
-    if @labels.get(node) is some(label) {
-      clues.fit(label.hints)
-    } else {
-      clues.fit(@last_hints[node])
-    }
-  })
-}
-
-fn History.roster(self, findings: Findings, look_alikes: [LookAlike]) -> Roster {
-  rivals = look_alikes
-    .filter(rival => rival.is_removed() and rival.fit == :fits)
-    .flat_map(rival => rival.removals)
-
-  uncut = findings.cuts.map(node => Profile {
-    hints: @last_hints[node],
-    fingerprint: @ancestry.nodes[node].fingerprint,
-  })
-
-  Roster {
-    candidates: findings.candidates.map(node => @profile(node)),
-    rivals: rivals.map(((node, step)) => Profile {
-      hints: @last_hints[node],
-      fingerprint: digest.of([@ancestry.steps.key_at(step)], [@ancestry.nodes[node].fingerprint]),
-    }),
-    uncut,
-    has_removals: not findings.removals.is_empty(),
-    has_newcomers: findings.has_newcomers,
-  }
-}
-
 fn History.numbers_of(self, nodes: [NodeId]) -> List<Part> {
   claim every part in result { @nodes.get(part) is some(node) and nodes.has(node) }
 
-  nodes.map(node => @labels[node].number).sorted()
+  nodes.map(node => @numbers[node]).sorted()
 }
 
 // Takes the event's inputs away, and returns its outputs.
-fn History.apply(edit self, step: StepId, event: Event) -> List<(NodeId, Label)> {
-  var hints = List<Text>()
-  match event {
-    :changed(part, _) | :renumbered(part, _) => hints = @labels[@nodes[part]].hints
-    :split(part, _) | :removed(part) => @last_hints[@nodes[part]] = @labels[@nodes[part]].hints
-    :created(_, _) | :merged(_, _) => {}
-  }
-
+fn History.apply(edit self, step: StepId, event: Event) -> List<(NodeId, Part)> {
   inputs = event.inputs().map(part => @release(part))
   outputs: List<NodeId> = match event {
     :created(_, role) => [@ancestry.create(step, role)]
-    :changed(_, _) | :merged(_, _) => [@ancestry.derive(step, inputs)]
+    :changed(_, _) => [@ancestry.change(step, inputs[0])]
+    :merged(_, _) => [@ancestry.derive(step, inputs)]
     :split(_, pieces) => @ancestry.split(step, inputs[0], pieces.map(((_, role)) => role))
     :renumbered(_, _) => inputs
     :removed(_) => {
@@ -259,21 +147,21 @@ fn History.apply(edit self, step: StepId, event: Event) -> List<(NodeId, Label)>
   }
 
   numbers = event.outputs()
-  List.filled_by(outputs.size, at => (outputs[at], Label { number: numbers[at], hints }))
+  List.filled_by(outputs.size, at => (outputs[at], numbers[at]))
 }
 
 // Frees a part's number, and returns the node that had it.
 fn History.release(edit self, part: Part) -> NodeId {
   node = @nodes.swap_remove(part) else panic("a validated report only uses parts that exist")
-  @labels.swap_remove(node)
+  @numbers.swap_remove(node)
   node
 }
 
-fn History.place(edit self, node: NodeId, take label: Label) {
-  require not @nodes.has(label.number)
+fn History.place(edit self, node: NodeId, part: Part) {
+  require not @nodes.has(part)
 
-  @nodes[label.number] = node
-  @labels[node] = label
+  @nodes[part] = node
+  @numbers[node] = part
 }
 
 // Take any two histories, select a part in one, and resolve it in the other. Each part in the

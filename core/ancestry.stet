@@ -25,6 +25,8 @@ pub data Node {
   // Whether this node, or any that it descends from, came of a merge.
   follows_merge: Bool,
   fate: Fate = :present,
+  // Sorted, without repeats. A node that's split or removed keeps those that it had then.
+  hints: List<Text> = [],
 }
 
 pub type Ancestry {
@@ -59,6 +61,18 @@ pub fn Ancestry.add_step(edit self, name: Str) -> StepId {
 pub fn Ancestry.create(edit self, step: StepId, role: Str) -> NodeId {
   node = @add_node(:created, step, role, [])
   @steps.value_at(step).get_or_insert(role, []).push(node)
+  node
+}
+
+pub fn Ancestry.describe(edit self, node: NodeId, hints: [Text]) {
+  @nodes[node].hints = Set.of(hints).into_list().sorted()
+}
+
+// The part's hints move to its new node.
+pub fn Ancestry.change(edit self, step: StepId, before: NodeId) -> NodeId {
+  node = @derive(step, [before])
+  hints = replace(edit @nodes[before].hints, [])
+  @nodes[node].hints = hints
   node
 }
 

@@ -1,7 +1,7 @@
 // Narrows down candidates that a route has left in doubt. Clues never add a candidate.
 
 import ./digest { Digest }
-import ./look_alikes { Fit, LookAlike }
+import ./look_alikes { LookAlike }
 
 // All that's known about a candidate, apart from its number.
 pub data Profile { hints: List<Text>, fingerprint: Digest }
@@ -102,14 +102,6 @@ pub fn Clues.judge(self, look_alikes: [LookAlike]) -> Verdict {
   if not witnesses.any(at => look_alikes[at].fit == :fits) { return :tied(everyone) }
 
   if @lineup is none and remaining is [only] { :chosen(only) } else { :tied(remaining) }
-}
-
-// Every hint has to match. If the best partial match won, then a hint that all the candidates used
-// to share could decide. A part that nobody described can't be ruled out, since the hints may be
-// true of it too.
-pub fn Clues.fit(self, hints: [Text]) -> Fit {
-  if hints.is_empty() { return :unknown }
-  if not @hints.is_empty() and @hints.all(hint => hints.has(hint)) { :fits } else { :ruled_out }
 }
 
 fn Profile.summary(self) -> Digest { digest.of(@hints, [@fingerprint]) }
