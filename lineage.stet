@@ -8,6 +8,7 @@ import json { Json }
 import ./core/ancestry { Ancestry, NodeId, StepId }
 import ./core/clues { Clues }
 import ./core/matching
+import ./core/numbering { Numbering }
 import ./core/report
 import ./core/route { Route }
 import ./core/search
@@ -52,11 +53,10 @@ SelectionError is Shown {
 }
 
 // What the steps of one regeneration have done so far. Start a new one for each regeneration.
-pub type History { ancestry: Ancestry, nodes: Map<Part, NodeId>, numbers: Map<NodeId, Part> }
-  claim every node, part in @numbers { @nodes.get(part) == node }
+pub type History { ancestry: Ancestry, numbering: Numbering }
 
 pub fn History.new() -> History {
-  History { ancestry: Ancestry.new(), nodes: Map(), numbers: Map() }
+  History { ancestry: Ancestry.new(), numbering: Numbering.new() }
 }
 
 // Records the next step. Its name has to stay the same from one regeneration to the next, so use
@@ -65,13 +65,9 @@ pub fn History.record(edit self, step: Str, events: [Event]) fails ReportError {
   claim if fails { identical(self, old self) }
 
   if @ancestry.steps.has(step) { fail :repeated_step(step) }
-  report.validate(events, part => @nodes.has(part))
-
-  // Every old number is given up before a new one is taken, so that a step can reuse numbers.
-  step_id = @ancestry.add_step(step)
-  var results = List<(NodeId, Part)>()
-  for event in events { results.append(@apply(step_id, event)) }
-  for (node, part) in take results { @place(node, part) }
+  report.validate(events, part => @numbering.nodes.has(part))
+  results = @ancestry.record(step, events.map(event => @numbering.translate(event)))
+  @numbering.update(events, results)
 }
 
 // Replaces a part's hints, which are facts that set it apart from parts with the same ancestry,
@@ -80,24 +76,26 @@ pub fn History.record(edit self, step: Str, events: [Event]) fails ReportError {
 pub fn History.describe(edit self, part: Part, hints: [Text]) fails ReportError {
   claim if fails { identical(self, old self) }
 
-  node = @nodes.get(part) else fail :unknown_part(part)
+  node = @numbering.nodes.get(part) else fail :unknown_part(part)
   @ancestry.describe(node, hints)
 }
 
 // The parts that exist now, in ascending order.
-pub fn History.parts(self) -> List<Part> { @nodes.keys().sorted() }
+pub fn History.parts(self) -> List<Part> { @numbering.nodes.keys().sorted() }
 
 // Makes a reference to a part that exists now. It's refused if another part has exactly the same
 // ancestry and hints, since nothing but their numbers would set them apart.
 pub fn History.refer(self, part: Part) -> Reference fails SelectionError {
   // A reference names only what its part really came from.
-  claim if succeeds { result.route.starts_at_ancestors_of(@ancestry, @nodes[part]) }
+  claim if succeeds {
+    result.route.starts_at_ancestors_of(@ancestry, @numbering.nodes[part])
+  }
 
-  node = @nodes.get(part) else fail :unknown_part(part)
+  node = @numbering.nodes.get(part) else fail :unknown_part(part)
   route = Route.to(@ancestry, node)
   findings = search.follow(route, @ancestry)
   twins = matching.twins(@ancestry, findings, node)
-  if twins.size > 1 { fail :look_alikes(@numbers_of(twins)) }
+  if twins.size > 1 { fail :look_alikes(@numbering.parts_of(twins)) }
   Reference { route, clues: matching.clues_to(@ancestry, findings, node) }
 }
 
@@ -107,15 +105,15 @@ pub fn History.resolve(self, reference: Reference) -> Resolution {
   // Every part in the answer came from something that the reference names.
   claim every part: Part {
     if result.includes(part) {
-      @nodes.get(part) is some(node) and reference.route.is_related_to(@ancestry, node)
+      @numbering.nodes.get(part) is some(node) and reference.route.is_related_to(@ancestry, node)
     }
   }
 
   findings = search.follow(reference.route, @ancestry)
   match matching.decide(@ancestry, findings, reference.clues) {
-    :sure([only]) => :one(@numbers[only])
-    :sure(nodes) => :pieces(@numbers_of(nodes))
-    :ambiguous(nodes) => :ambiguous(@numbers_of(nodes))
+    :sure([only]) => :one(@numbering.parts[only])
+    :sure(nodes) => :pieces(@numbering.parts_of(nodes))
+    :ambiguous(nodes) => :ambiguous(@numbering.parts_of(nodes))
     :lost(removals) => :lost(@loss(removals))
   }
 }
@@ -123,45 +121,6 @@ pub fn History.resolve(self, reference: Reference) -> Resolution {
 fn History.loss(self, removals: [(NodeId, StepId)]) -> Loss {
   last = removals.map(((_, step)) => step).max() else return :not_created
   :removed_by(@ancestry.steps.key_at(last))
-}
-
-fn History.numbers_of(self, nodes: [NodeId]) -> List<Part> {
-  claim every part in result { @nodes.get(part) is some(node) and nodes.has(node) }
-
-  nodes.map(node => @numbers[node]).sorted()
-}
-
-// Takes the event's inputs away, and returns its outputs.
-fn History.apply(edit self, step: StepId, event: Event) -> List<(NodeId, Part)> {
-  inputs = event.inputs().map(part => @release(part))
-  outputs: List<NodeId> = match event {
-    :created(_, role) => [@ancestry.create(step, role)]
-    :changed(_, _) => [@ancestry.change(step, inputs[0])]
-    :merged(_, _) => [@ancestry.derive(step, inputs)]
-    :split(_, pieces) => @ancestry.split(step, inputs[0], pieces.map(((_, role)) => role))
-    :renumbered(_, _) => inputs
-    :removed(_) => {
-      @ancestry.remove(step, inputs[0])
-      []
-    }
-  }
-
-  numbers = event.outputs()
-  List.filled_by(outputs.size, at => (outputs[at], numbers[at]))
-}
-
-// Frees a part's number, and returns the node that had it.
-fn History.release(edit self, part: Part) -> NodeId {
-  node = @nodes.swap_remove(part) else panic("a validated report only uses parts that exist")
-  @numbers.swap_remove(node)
-  node
-}
-
-fn History.place(edit self, node: NodeId, part: Part) {
-  require not @nodes.has(part)
-
-  @nodes[part] = node
-  @numbers[node] = part
 }
 
 // Take any two histories, select a part in one, and resolve it in the other. Each part in the
@@ -186,7 +145,7 @@ pub proof fn references_read_back(reference: Reference) {
 
 // Whether a part is, or has among its ancestors, one that this step created with this role.
 pub spec fn History.descends_from(self, part: Part, step: Str, role: Str) -> Bool {
-  @nodes.get(part) is some(node) and @ancestry.descends_from(node, step, role)
+  @numbering.nodes.get(part) is some(node) and @ancestry.descends_from(node, step, role)
 }
 
 pub spec fn Resolution.includes(self, part: Part) -> Bool {

@@ -14,6 +14,15 @@ pub type Siblings = Map<Text, List<NodeId>>
 
 pub type Fate = present | became(NodeId) | split(StepId, Siblings) | removed(StepId)
 
+// One of a step's events, in terms of nodes. The texts are roles.
+pub type Change =
+  | created(Text)
+  | changed(NodeId)
+  | split(NodeId, List<Text>)
+  | merged(List<NodeId>)
+  | removed(NodeId)
+  | kept(NodeId)
+
 type Birth = created | derived | split
 
 pub data Node {
@@ -51,25 +60,43 @@ pub type Ancestry {
 
 pub fn Ancestry.new() -> Ancestry { Ancestry { steps: Map(), nodes: [] } }
 
-pub fn Ancestry.add_step(edit self, name: Str) -> StepId {
+// Records the next step, and returns the nodes that come out of each change.
+pub fn Ancestry.record(edit self, name: Str, changes: [Change]) -> List<List<NodeId>> {
   require not @steps.has(name)
 
+  step = @steps.size
   @steps[name] = Map()
-  @steps.size - 1
-}
-
-pub fn Ancestry.create(edit self, step: StepId, role: Str) -> NodeId {
-  node = @add_node(:created, step, role, [])
-  @steps.value_at(step).get_or_insert(role, []).push(node)
-  node
+  var results = List<List<NodeId>>()
+  for change in changes { results.push(@apply(step, change)) }
+  results
 }
 
 pub fn Ancestry.describe(edit self, node: NodeId, hints: [Text]) {
   @nodes[node].hints = Set.of(hints).into_list().sorted()
 }
 
+fn Ancestry.apply(edit self, step: StepId, change: Change) -> List<NodeId> {
+  match change {
+    :created(role) => [@create(step, role)]
+    :changed(node) => [@change(step, node)]
+    :split(whole, roles) => @split(step, whole, roles)
+    :merged(nodes) => [@derive(step, nodes)]
+    :kept(node) => [node]
+    :removed(node) => {
+      @remove(step, node)
+      []
+    }
+  }
+}
+
+fn Ancestry.create(edit self, step: StepId, role: Str) -> NodeId {
+  node = @add_node(:created, step, role, [])
+  @steps.value_at(step).get_or_insert(role, []).push(node)
+  node
+}
+
 // The part's hints move to its new node.
-pub fn Ancestry.change(edit self, step: StepId, before: NodeId) -> NodeId {
+fn Ancestry.change(edit self, step: StepId, before: NodeId) -> NodeId {
   node = @derive(step, [before])
   hints = replace(edit @nodes[before].hints, [])
   @nodes[node].hints = hints
@@ -77,14 +104,14 @@ pub fn Ancestry.change(edit self, step: StepId, before: NodeId) -> NodeId {
 }
 
 // Records a change, which has one parent, or a merge.
-pub fn Ancestry.derive(edit self, step: StepId, parents: [NodeId]) -> NodeId {
+fn Ancestry.derive(edit self, step: StepId, parents: [NodeId]) -> NodeId {
   node = @add_node(:derived, step, "", parents)
   for parent in parents { @nodes[parent].fate = :became(node) }
   node
 }
 
 // Returns a piece for each role, in the same order.
-pub fn Ancestry.split(edit self, step: StepId, whole: NodeId, roles: [Text]) -> List<NodeId> {
+fn Ancestry.split(edit self, step: StepId, whole: NodeId, roles: [Text]) -> List<NodeId> {
   var pieces = List<NodeId>(), siblings: Siblings = Map()
   for role in roles {
     piece = @add_node(:split, step, role, [whole])
@@ -96,7 +123,7 @@ pub fn Ancestry.split(edit self, step: StepId, whole: NodeId, roles: [Text]) -> 
   pieces
 }
 
-pub fn Ancestry.remove(edit self, step: StepId, node: NodeId) { @nodes[node].fate = :removed(step) }
+fn Ancestry.remove(edit self, step: StepId, node: NodeId) { @nodes[node].fate = :removed(step) }
 
 // Returns these nodes, their ancestors, and all that came of each of the `cuts` that's among those
 // ancestors. But it doesn't go down into a piece that one of the `settled` nodes is or came from.
