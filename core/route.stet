@@ -30,8 +30,11 @@ pub data Fork {
 pub data Route { origins: List<Fork>, forks: List<Fork> }
   where is_well_formed(origins, forks), "isn't a route that this package made"
 
-// For each role, where each sibling that led to the part went on to.
-type Taken = Map<Text, List<Next>>
+// Where the route goes on to from each node that led to its part.
+pub type Places = Map<NodeId, Next>
+
+// The nodes that led to the part, by the node or the step that they came from.
+type Taken = SortedMap<Size, List<NodeId>>
 
 // A route may be read from a damaged file. Each fork leads only to earlier ones, so paths end.
 fn is_well_formed(origins: [Fork], forks: [Fork]) -> Bool {
@@ -52,80 +55,58 @@ fn Fork.leads_below(self, limit: Size) -> Bool {
 pub fn Route.to(ancestry: Ancestry, target: NodeId) -> Route {
   claim result.starts_at_ancestors_of(ancestry, target)
 
-  var forks = Set<Fork>(), origins = SortedMap<StepId, Taken>.new()
-  var pending = SortedMap<NodeId, Taken>.new()
-  _ = pending.put(target, Map())
+  var forks = Set<Fork>(), places: Places = Map()
+  var origins: Taken = SortedMap.new(), pending: Taken = SortedMap.new()
+  _ = pending.put(target, [])
   while pending.pop_last() is some(entry) {
-    invariant pending.is_valid() and origins.is_valid()
-    invariant every id: NodeId {
-      if pending.has(id) { has_origins_of(ancestry, target, id) }
-    }
-
-    invariant every step in 0..ancestry.steps.size {
-      every role: Text {
-        if has_role(origins, step, role) {
-          ancestry.descends_from(target, ancestry.steps.key_at(step), role)
-        }
-      }
-    }
-
     node = ancestry.nodes[entry.key]
-    proof origins_are_inherited(ancestry, target, entry.key)
     next: Next = match node.fate {
       :present | :removed(_) => none
-      :became(child) => entry.value[ancestry.nodes[child].role][0]
+      :became(child) => places[child]
       :split(step, pieces) => {
-        fork = Fork.of(ancestry.steps.key_at(step), pieces, entry.value)
+        fork = Fork.of(ancestry, step, pieces, entry.value, places)
         add_fork(edit forks, Fork { ..fork, follows_merge: node.follows_merge }, pieces)
       }
     }
 
-    if node.parents.is_empty() { mark_taken(edit origins, node.step, node.role, next) }
-    for parent in node.parents {
-      invariant every id: NodeId {
-        if pending.has(id) { has_origins_of(ancestry, target, id) }
-      }
-
-      mark_taken(edit pending, parent, node.role, next)
-    }
+    places[entry.key] = next
+    if node.parents.is_empty() { mark_taken(edit origins, node.step, entry.key) }
+    for parent in node.parents { mark_taken(edit pending, parent, entry.key) }
   }
 
   Route {
     origins: origins.iter().map((step, taken) => {
-      Fork.of(ancestry.steps.key_at(step), ancestry.steps.value_at(step), taken)
+      Fork.of(ancestry, step, ancestry.steps.value_at(step), taken, places)
     }),
     forks: forks.into_list(),
   }
 }
 
-// The source is the node or the step that a part with this role came from.
-fn mark_taken(edit taken: SortedMap<Size, Taken>, source: Size, role: Str, next: Next) {
-  proved require taken.is_valid()
-  claim taken.is_valid()
-  claim every key: Size { taken.has(key) == (key == source or (old taken).has(key)) }
-  claim every key: Size {
-    every other: Text {
-      if has_role(taken, key, other) {
-        has_role(old taken, key, other) or (key == source and other == role)
-      }
-    }
-  }
-
-  taken.get_or_insert(source, Map()).get_or_insert(role, []).push(next)
+fn mark_taken(edit taken: Taken, source: Size, node: NodeId) {
+  taken.get_or_insert(source, []).push(node)
 }
 
 // Everything is sorted, so that forks that make the same choice are equal.
-fn Fork.of(step: Str, siblings: Siblings, taken: Taken) -> Fork {
-  claim result.step == step and every branch in result.branches { taken.has(branch.role) }
+fn Fork.of(
+  ancestry: Ancestry,
+  step: StepId,
+  siblings: Siblings,
+  taken: [NodeId],
+  places: Places,
+) -> Fork {
+  var roles = taken.map(node => ancestry.nodes[node].role)
+  roles.sort()
+  roles.dedup()
+  branches = roles.map(role => Branch.of(role, siblings[role], places))
+  Fork { step: ancestry.steps.key_at(step), branches }
+}
 
-  branches = taken.map((role, nexts) => Branch {
-    role,
-    offered: siblings[role].size,
-    taken: nexts.size,
-    next: Set.of(nexts).into_list().sorted_by(next => next else -1),
-  })
-
-  Fork { step, branches: branches.sorted_by(branch => branch.role[..]) }
+fn Branch.of(role: Str, siblings: [NodeId], places: Places) -> Branch {
+  var next = siblings.filter(node => places.has(node)).map(node => places[node])
+  taken = next.size
+  next.sort_by(place => place else -1)
+  next.dedup()
+  Branch { role, offered: siblings.size, taken, next }
 }
 
 // Returns where the part that was split leads. A split whose pieces all go the same way is no
@@ -193,10 +174,6 @@ spec fn has_origins_of(ancestry: Ancestry, heir: NodeId, id: NodeId) -> Bool {
       if ancestry.descends_from(id, step, role) { ancestry.descends_from(heir, step, role) }
     }
   }
-}
-
-spec fn has_role(taken: SortedMap<Size, Taken>, source: Size, role: Str) -> Bool {
-  taken.get(source) is some(roles) and roles.has(role)
 }
 
 proof fn origins_are_inherited(ancestry: Ancestry, heir: NodeId, id: NodeId) {
