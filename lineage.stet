@@ -3,13 +3,15 @@
 
 pub module
 
+part proofs/recording
+
 import bytes { Bytes }
 import json { Json }
-import ./core/ancestry { Ancestry, NodeId, StepId }
+import ./core/ancestry { Ancestry, Change, NodeId, StepId }
 import ./core/clues { Clues }
 import ./core/matching
 import ./core/numbering { Numbering }
-import ./core/report
+import ./core/report { is_possible }
 import ./core/route { Route }
 import ./core/search
 
@@ -54,8 +56,11 @@ SelectionError is Shown {
 
 // What the steps of one regeneration have done so far. Start a new one for each regeneration.
 pub type History { ancestry: Ancestry, numbering: Numbering }
+  claim every node: NodeId { @numbering.parts.has(node) == @ancestry.is_present(node) }
 
 pub fn History.new() -> History {
+  claim every part: Part { not result.has_part(part) }
+
   History { ancestry: Ancestry.new(), numbering: Numbering.new() }
 }
 
@@ -63,11 +68,39 @@ pub fn History.new() -> History {
 // the step's own id and not its position.
 pub fn History.record(edit self, step: Str, events: [Event]) fails ReportError {
   claim if fails { identical(self, old self) }
+  claim succeeds
+    == (not (old @ancestry).steps.has(step) and is_possible(events, old @numbering.nodes))
+
+  // The parts and their ancestors are those that the report gives.
+  claim if succeeds {
+    every part: Part {
+      @has_part(part)
+        == (report.makes(events, part)
+          or ((old self).has_part(part) and not report.uses(events, part)))
+    }
+  }
+
+  claim if succeeds {
+    every event in events { @descends_as_reported(old self, step, event) }
+  }
+
+  claim if succeeds {
+    every part: Part {
+      report.uses(events, part) or report.makes(events, part) or @descends_as_before(old self, part)
+    }
+  }
 
   if @ancestry.steps.has(step) { fail :repeated_step(step) }
-  report.validate(events, part => @numbering.nodes.has(part))
-  results = @ancestry.record(step, events.map(event => @numbering.translate(event)))
+  report.validate(events, @numbering.nodes)
+  changes = events.map(event => @numbering.translate(event))
+  proof possible_report_is_allowed(self, events, changes)
+  results = @ancestry.record(step, changes)
   @numbering.update(events, results)
+  proof present_nodes_are_numbered(old self, events, changes, results, @ancestry, @numbering)
+  proof ancestry.origins_are_kept(old @ancestry, @ancestry)
+  prove every at, event in events { @descends_as_reported(old self, step, event) } by {
+    outputs_descend_as_reported(old self, self, step, event, changes[at], results[at])
+  }
 }
 
 // Replaces a part's hints, which are facts that set it apart from parts with the same ancestry,
@@ -75,9 +108,14 @@ pub fn History.record(edit self, step: Str, events: [Event]) fails ReportError {
 // The pieces of a look-alike may still be judged by the hints that it had when it was cut.
 pub fn History.describe(edit self, part: Part, hints: [Text]) fails ReportError {
   claim if fails { identical(self, old self) }
+  claim succeeds == (old self).has_part(part)
+  claim every other: Part {
+    @has_part(other) == (old self).has_part(other) and @descends_as_before(old self, other)
+  }
 
   node = @numbering.nodes.get(part) else fail :unknown_part(part)
   @ancestry.describe(node, hints)
+  proof ancestry.origins_are_kept(old @ancestry, @ancestry)
 }
 
 // The parts that exist now, in ascending order.
@@ -146,6 +184,33 @@ pub proof fn references_read_back(reference: Reference) {
 // Whether a part is, or has among its ancestors, one that this step created with this role.
 pub spec fn History.descends_from(self, part: Part, step: Str, role: Str) -> Bool {
   @numbering.nodes.get(part) is some(node) and @ancestry.descends_from(node, step, role)
+}
+
+pub spec fn History.has_part(self, part: Part) -> Bool { @numbering.nodes.has(part) }
+
+// Whether a created part descends only from itself, and any other output from just what its inputs
+// did.
+spec fn History.descends_as_reported(self, before: History, name: Str, event: Event) -> Bool {
+  every part in event.made() {
+    every step: Text {
+      every role: Text {
+        @descends_from(part, step, role)
+          == if event is :created(_, own) {
+            step == name and role == own
+          } else {
+            any input in event.used() { before.descends_from(input, step, role) }
+          }
+      }
+    }
+  }
+}
+
+spec fn History.descends_as_before(self, before: History, part: Part) -> Bool {
+  every step: Text {
+    every role: Text {
+      @descends_from(part, step, role) == before.descends_from(part, step, role)
+    }
+  }
 }
 
 pub spec fn Resolution.includes(self, part: Part) -> Bool {

@@ -1,6 +1,8 @@
 // The family tree of one regeneration. It has a node for each state that each part has been in.
 // It's never given the caller's part numbers, so nothing that's worked out from it depends on them.
 
+part proofs/ancestry
+
 import ./digest { Digest }
 
 // A node's position. A parent always comes before its children.
@@ -43,9 +45,19 @@ pub type Ancestry {
   pub readonly steps: Map<Text, Siblings>,
   pub readonly nodes: List<Node>,
 }
+  // A node is younger than its parents, and can be reached from them or from the step that made it.
   claim every id, node in @nodes {
-    every parent in node.parents { parent < id }
+    every parent in node.parents {
+      parent < id
+        and @nodes[parent].step < node.step
+        and @nodes[parent].fate.made(id, node.step, node.role)
+    }
   }
+  claim every id, node in @nodes {
+    node.step < @steps.size
+      and (not node.parents.is_empty() or has_sibling(@steps.value_at(node.step), node.role, id))
+  }
+  claim every node in @nodes { node.fate.is_before(@steps.size) }
   // The links that lead forward agree with what each node says about its own birth.
   claim every step in 0..@steps.size {
     every role, created in @steps.value_at(step) {
@@ -63,19 +75,46 @@ pub fn Ancestry.new() -> Ancestry { Ancestry { steps: Map(), nodes: [] } }
 // Records the next step, and returns the nodes that come out of each change.
 pub fn Ancestry.record(edit self, name: Str, changes: [Change]) -> List<List<NodeId>> {
   require not @steps.has(name)
+  proved require @allows(changes)
+  claim @extends(old self) and @steps.position(name) == old @steps.size
+  claim @has_applied(old self, changes, result) and result.size == changes.size
 
   step = @steps.size
   @steps[name] = Map()
   var results = List<List<NodeId>>()
-  for change in changes { results.push(@apply(step, change)) }
+  for at, change in changes {
+    invariant results.size == at and @steps.size == step + 1 and @steps.key_at(step) == name
+    invariant @extends(old self)
+    invariant @has_applied(old self, changes, results)
+
+    results.push(@apply(step, change))
+  }
+
   results
 }
 
 pub fn Ancestry.describe(edit self, node: NodeId, hints: [Text]) {
+  claim @extends(old self) and every id: NodeId { @is_present(id) == (old self).is_present(id) }
+
   @nodes[node].hints = Set.of(hints).into_list().sorted()
 }
 
 fn Ancestry.apply(edit self, step: StepId, change: Change) -> List<NodeId> {
+  proved require step < @steps.size and change is not :merged([])
+  proved require every id: NodeId {
+    if change.takes(id) { @is_ready(id, step) }
+  }
+
+  claim @extends(old self) and @steps.size == old @steps.size
+  claim @came_of(change, step, result)
+  claim every id in result { change == :kept(id) or id >= old @nodes.size }
+  claim every i, id in result { id == result[0] + i }
+  claim every id in result { @is_present(id) }
+  claim every id in old @nodes.size..@nodes.size { result.get(id - old @nodes.size) == id }
+  claim every id in 0..old @nodes.size {
+    @is_present(id) == (change == :kept(id) or ((old self).is_present(id) and not change.takes(id)))
+  }
+
   match change {
     :created(role) => [@create(step, role)]
     :changed(node) => [@change(step, node)]
@@ -90,13 +129,22 @@ fn Ancestry.apply(edit self, step: StepId, change: Change) -> List<NodeId> {
 }
 
 fn Ancestry.create(edit self, step: StepId, role: Str) -> NodeId {
-  node = @add_node(:created, step, role, [])
+  proved require step < @steps.size
+  claim @has_added(old self, 1, []) and result == old @nodes.size
+  claim is_origin(@nodes, result, step, role)
+
+  node = @nodes.size
+  @nodes.push(@newborn(:created, step, role, []))
   @steps.value_at(step).get_or_insert(role, []).push(node)
   node
 }
 
 // The part's hints move to its new node.
 fn Ancestry.change(edit self, step: StepId, before: NodeId) -> NodeId {
+  proved require step < @steps.size and @is_ready(before, step)
+  claim @has_added(old self, 1, [before]) and result == old @nodes.size
+  claim @nodes[result].parents == [before]
+
   node = @derive(step, [before])
   hints = replace(edit @nodes[before].hints, [])
   @nodes[node].hints = hints
@@ -105,25 +153,67 @@ fn Ancestry.change(edit self, step: StepId, before: NodeId) -> NodeId {
 
 // Records a change, which has one parent, or a merge.
 fn Ancestry.derive(edit self, step: StepId, parents: [NodeId]) -> NodeId {
-  node = @add_node(:derived, step, "", parents)
-  for parent in parents { @nodes[parent].fate = :became(node) }
+  proved require step < @steps.size and not parents.is_empty()
+  proved require every parent in parents { @is_ready(parent, step) }
+  claim @has_added(old self, 1, parents) and result == old @nodes.size
+  claim @nodes[result].parents == parents
+
+  node = @nodes.size
+  child = @newborn(:derived, step, "", parents)
+  for at, parent in parents {
+    invariant @nodes.size == node and every id, was in old @nodes {
+      identical(
+        @nodes[id],
+        if parents[..at].has(id) { Node { ..was, fate: :became(node) } } else { was },
+      )
+    }
+
+    @nodes[parent].fate = :became(node)
+  }
+
+  @nodes.push(child)
   node
 }
 
 // Returns a piece for each role, in the same order.
 fn Ancestry.split(edit self, step: StepId, whole: NodeId, roles: [Text]) -> List<NodeId> {
-  var pieces = List<NodeId>(), siblings: Siblings = Map()
-  for role in roles {
-    piece = @add_node(:split, step, role, [whole])
-    pieces.push(piece)
-    siblings.get_or_insert(role, []).push(piece)
-  }
+  proved require step < @steps.size and @is_ready(whole, step)
+  claim @has_added(old self, roles.size, [whole]) and result.size == roles.size
+  claim every at, id in result { id == old @nodes.size + at and @nodes[id].parents == [whole] }
 
-  @nodes[whole].fate = :split(step, siblings)
-  pieces
+  first = @nodes.size
+  pieces = roles.map(role => @newborn(:split, step, role, [whole]))
+  @nodes.append(pieces)
+  @nodes[whole].fate = :split(step, by_role(roles, first))
+  List<NodeId>.filled_by(roles.size, at => first + at)
 }
 
-fn Ancestry.remove(edit self, step: StepId, node: NodeId) { @nodes[node].fate = :removed(step) }
+// Sorts out the nodes from `first` on, which have these roles.
+fn by_role(roles: [Text], first: NodeId) -> Siblings {
+  claim every at, role in roles { has_sibling(result, role, first + at) }
+  claim every id: NodeId {
+    if is_among(result, id) { first <= id < first + roles.size }
+  }
+
+  var siblings: Siblings = Map()
+  for at, role in roles {
+    invariant every done in 0..at { has_sibling(siblings, roles[done], first + done) }
+    invariant every _, ids in siblings {
+      every id in ids { first <= id < first + at }
+    }
+
+    siblings.get_or_insert(role, []).push(first + at)
+  }
+
+  siblings
+}
+
+fn Ancestry.remove(edit self, step: StepId, node: NodeId) {
+  proved require step < @steps.size and @is_ready(node, step)
+  claim @has_added(old self, 0, [node])
+
+  @nodes[node].fate = :removed(step)
+}
 
 // Returns these nodes, their ancestors, and all that came of each of the `cuts` that's among those
 // ancestors. But it doesn't go down into a piece that one of the `settled` nodes is or came from.
@@ -167,18 +257,14 @@ fn Fate.children(self) -> List<NodeId> {
   }
 }
 
-fn Ancestry.add_node(
-  edit self,
-  birth: Birth,
-  step: StepId,
-  role: Str,
-  parents: [NodeId],
-) -> NodeId {
+fn Ancestry.newborn(self, birth: Birth, step: StepId, role: Str, parents: [NodeId]) -> Node {
+  claim result.step == step and result.role == role and result.parents == parents
+  claim result.fate is :present
+
   inherited = parents.map(parent => @nodes[parent].fingerprint)
   fingerprint = digest.of([birth.name, @steps.key_at(step), role], inherited)
   follows_merge = parents.size > 1 or parents.any(parent => @nodes[parent].follows_merge)
-  @nodes.push(Node { step, role, parents, fingerprint, follows_merge })
-  @nodes.size - 1
+  Node { step, role, parents, fingerprint, follows_merge }
 }
 
 // The terms that claims about ancestry are written in.
@@ -215,5 +301,122 @@ pub spec fn Fate.leads_to(self, id: NodeId) -> Bool {
     :became(child) => child == id
     :split(_, pieces) => is_among(pieces, id)
     :present | :removed(_) => false
+  }
+}
+
+pub spec fn has_sibling(siblings: Siblings, role: Str, id: Int) -> Bool {
+  siblings.get(role) is some(ids) and any sibling in ids { sibling == id }
+}
+
+// Whether this is the fate of a parent of the node, which that step made with that role.
+pub spec fn Fate.made(self, id: NodeId, step: StepId, role: Str) -> Bool {
+  match self {
+    :became(child) => child == id
+    :split(split_by, pieces) => split_by == step and has_sibling(pieces, role, id)
+    :present | :removed(_) => false
+  }
+}
+
+pub spec fn Fate.is_before(self, step_count: Int) -> Bool {
+  match self {
+    :split(step, _) | :removed(step) => step < step_count
+    :present | :became(_) => true
+  }
+}
+
+pub spec fn Ancestry.is_present(self, id: NodeId) -> Bool {
+  id < @nodes.size and @nodes[id].fate is :present
+}
+
+// Whether this step can work on the node.
+spec fn Ancestry.is_ready(self, id: NodeId, step: StepId) -> Bool {
+  @is_present(id) and @nodes[id].step < step
+}
+
+pub spec fn Change.takes(self, id: NodeId) -> Bool {
+  match self {
+    :created(_) => false
+    :changed(node) | :split(node, _) | :removed(node) | :kept(node) => node == id
+    :merged(nodes) => nodes.has(id)
+  }
+}
+
+// Whether the changes work on parts that exist, and no two on the same one.
+pub spec fn Ancestry.allows(self, changes: [Change]) -> Bool {
+  every at, change in changes {
+    change is not :merged([]) and every id: NodeId {
+      if change.takes(id) {
+        @is_present(id) and every earlier in 0..at { not changes[earlier].takes(id) }
+      }
+    }
+  }
+}
+
+// Whether it still has the earlier tree's steps, and its nodes as they were born.
+pub spec fn Ancestry.extends(self, before: Ancestry) -> Bool {
+  before.steps.size <= @steps.size
+    and before.nodes.size <= @nodes.size
+    and (every step in 0..before.steps.size { @steps.key_at(step) == before.steps.key_at(step) })
+    and every id, node in before.nodes {
+      @nodes[id].step == node.step
+        and @nodes[id].role == node.role
+        and @nodes[id].parents == node.parents
+    }
+}
+
+// Whether it has `count` more nodes, which are present in place of the `ended` ones.
+spec fn Ancestry.has_added(self, before: Ancestry, count: Int, ended: [NodeId]) -> Bool {
+  @extends(before)
+    and @steps.size == before.steps.size
+    and @nodes.size == before.nodes.size + count
+    and every id in 0..@nodes.size {
+      @is_present(id) == (id >= before.nodes.size or (before.is_present(id) and not ended.has(id)))
+    }
+}
+
+// Whether these nodes were born as the change says.
+pub spec fn Ancestry.came_of(self, change: Change, step: StepId, ids: [NodeId]) -> Bool {
+  match change {
+    :created(role) => ids is [id] and is_origin(@nodes, id, step, role)
+    :changed(node) => ids is [id] and @has_parents(id, [node])
+    :split(whole, roles) => ids.size == roles.size and every id in ids { @has_parents(id, [whole]) }
+    :merged(nodes) => ids is [id] and @has_parents(id, nodes)
+    :removed(_) => ids.is_empty()
+    :kept(node) => ids is [id] and id == node
+  }
+}
+
+pub spec fn Ancestry.has_parents(self, id: NodeId, parents: [NodeId]) -> Bool {
+  id < @nodes.size and @nodes[id].parents == parents
+}
+
+// Whether each change that has results has put them in place of its inputs.
+pub spec fn Ancestry.has_applied(
+  self,
+  before: Ancestry,
+  changes: [Change],
+  results: [List<NodeId>],
+) -> Bool {
+  results.size <= changes.size
+    and (every at, ids in results {
+      @came_of(changes[at], before.steps.size, ids) and every id in ids {
+        changes[at] == :kept(id) or before.nodes.size <= id < @nodes.size
+      }
+    })
+    and has_no_repeats(results)
+    and every id: NodeId {
+      @is_present(id)
+        == ((any ids in results { ids.has(id) })
+          or (before.is_present(id) and every at in 0..results.size { not changes[at].takes(id) }))
+    }
+}
+
+pub spec fn has_no_repeats(lists: [List<NodeId>]) -> Bool {
+  every a, ids in lists {
+    every b, others in lists {
+      every i, id in ids {
+        every j, other in others { id != other or (a == b and i == j) }
+      }
+    }
   }
 }

@@ -1,5 +1,7 @@
 // What a generating step says that it did, and the check that this makes sense.
 
+import ./ancestry { NodeId }
+
 // The caller's number for a part. It only has to be unique among the parts that exist at one time.
 pub type Part = Int
 
@@ -38,6 +40,8 @@ ReportError is Shown {
 }
 
 pub fn Event.inputs(self) -> List<Part> {
+  claim result == @used()
+
   match self {
     :created(_, _) => []
     :changed(part, _) | :renumbered(part, _) | :split(part, _) | :removed(part) => [part]
@@ -46,6 +50,8 @@ pub fn Event.inputs(self) -> List<Part> {
 }
 
 pub fn Event.outputs(self) -> List<Part> {
+  claim result == @made()
+
   match self {
     :created(part, _) | :changed(_, part) | :renumbered(_, part) | :merged(_, part) => [part]
     :split(_, pieces) => pieces.map(((part, _)) => part)
@@ -54,21 +60,137 @@ pub fn Event.outputs(self) -> List<Part> {
 }
 
 // Fails unless the events can all happen to the parts that exist.
-pub fn validate(events: [Event], exists: fn(Part) -> Bool) fails ReportError {
-  var used = Set<Part>(), made = Set<Part>()
-  for event in events {
+pub fn validate(events: [Event], existing: Map<Part, NodeId>) fails ReportError {
+  claim succeeds == is_possible(events, existing)
+
+  check_outputs(events, existing, checked_inputs(events, existing))
+}
+
+fn checked_inputs(events: [Event], existing: Map<Part, NodeId>) -> Set<Part> fails ReportError {
+  claim succeeds == has_sound_inputs(events, existing)
+  claim if succeeds {
+    every part: Part { result.has(part) == uses(events, part) }
+  }
+
+  var used = Set<Part>()
+  for at, event in events {
+    invariant every done in 0..at { has_sound_inputs_at(events, done, existing) }
+    invariant every part: Part {
+      used.has(part) == any done in 0..at { events[done].used().has(part) }
+    }
+
+    prove if has_sound_inputs(events, existing) { has_sound_inputs_at(events, at, existing) }
     if event is :split(whole, []) { fail :split_into_nothing(whole) }
     if event is :merged([], whole) { fail :merged_from_nothing(whole) }
-    for part in event.inputs() {
-      if not exists(part) { fail :unknown_part(part) }
+    spec before = used
+    parts = event.inputs()
+    for i, part in parts {
+      invariant every other: Part {
+        used.has(other) == (before.has(other) or any j in 0..i { parts[j] == other })
+      }
+
+      invariant every j in 0..i {
+        existing.has(parts[j]) and not before.has(parts[j]) and is_first(parts, j)
+      }
+
+      if not existing.has(part) { fail :unknown_part(part) }
       if not used.add(part) { fail :used_twice(part) }
     }
   }
 
-  for event in events {
-    for part in event.outputs() {
-      stays = exists(part) and not used.has(part)
+  used
+}
+
+fn check_outputs(events: [Event], existing: Map<Part, NodeId>, used: Set<Part>) fails ReportError {
+  proved require every part: Part { used.has(part) == uses(events, part) }
+  claim succeeds == has_sound_outputs(events, existing)
+
+  var made = Set<Part>()
+  for at, event in events {
+    invariant every done in 0..at { has_sound_outputs_at(events, done, existing) }
+    invariant every part: Part {
+      made.has(part) == any done in 0..at { events[done].made().has(part) }
+    }
+
+    prove if has_sound_outputs(events, existing) { has_sound_outputs_at(events, at, existing) }
+    spec before = made
+    parts = event.outputs()
+    for i, part in parts {
+      invariant every other: Part {
+        made.has(other) == (before.has(other) or any j in 0..i { parts[j] == other })
+      }
+
+      invariant every j in 0..i {
+        (used.has(parts[j]) or not existing.has(parts[j]))
+          and not before.has(parts[j])
+          and is_first(parts, j)
+      }
+
+      stays = existing.has(part) and not used.has(part)
       if stays or not made.add(part) { fail :number_in_use(part) }
     }
   }
+}
+
+// The terms that claims about reports are written in.
+
+pub spec fn Event.used(self) -> [Part] {
+  match self {
+    :created(_, _) => []
+    :changed(part, _) | :renumbered(part, _) | :split(part, _) | :removed(part) => [part]
+    :merged(parts, _) => parts
+  }
+}
+
+pub spec fn Event.made(self) -> [Part] {
+  match self {
+    :created(part, _) | :changed(_, part) | :renumbered(_, part) | :merged(_, part) => [part]
+    :split(_, pieces) => pieces.map(((part, _)) => part)
+    :removed(_) => []
+  }
+}
+
+pub spec fn uses(events: [Event], part: Part) -> Bool {
+  any event in events { event.used().has(part) }
+}
+
+pub spec fn makes(events: [Event], part: Part) -> Bool {
+  any event in events { event.made().has(part) }
+}
+
+pub spec fn is_possible(events: [Event], existing: Map<Part, NodeId>) -> Bool {
+  has_sound_inputs(events, existing) and has_sound_outputs(events, existing)
+}
+
+spec fn has_sound_inputs(events: [Event], existing: Map<Part, NodeId>) -> Bool {
+  every at in 0..events.size { has_sound_inputs_at(events, at, existing) }
+}
+
+spec fn has_sound_outputs(events: [Event], existing: Map<Part, NodeId>) -> Bool {
+  every at in 0..events.size { has_sound_outputs_at(events, at, existing) }
+}
+
+// The event isn't an empty split or merge, and each part that goes in exists and hasn't yet gone
+// in.
+spec fn has_sound_inputs_at(events: [Event], at: Int, existing: Map<Part, NodeId>) -> Bool {
+  event = events.get(at) else return false
+  event is not :split(_, []) and event is not :merged([], _) and every i, part in event.used() {
+    existing.has(part)
+      and is_first(event.used(), i)
+      and every earlier in 0..at { not events[earlier].used().has(part) }
+  }
+}
+
+// Each number that comes out is new or was freed by this step, and hasn't yet come out.
+spec fn has_sound_outputs_at(events: [Event], at: Int, existing: Map<Part, NodeId>) -> Bool {
+  event = events.get(at) else return false
+  every i, part in event.made() {
+    (uses(events, part) or not existing.has(part))
+      and is_first(event.made(), i)
+      and every earlier in 0..at { not events[earlier].made().has(part) }
+  }
+}
+
+pub spec fn is_first(parts: [Part], at: Int) -> Bool {
+  0 <= at < parts.size and every earlier in 0..at { parts[earlier] != parts[at] }
 }
