@@ -2,8 +2,10 @@
 // it started from, and which pieces it took at each split. Changes and merges offer no choice, so
 // they're left out, and an edit can add or delete them freely.
 
+part proofs/route
+
 import sorted { SortedMap }
-import ./ancestry { Ancestry, NodeId, Siblings, StepId }
+import ./ancestry { Ancestry, NodeId, Siblings, StepId, has_sibling, is_among, is_child }
 
 // The position of a fork in its route, or none if no choices are left.
 pub type Next = Size?
@@ -53,36 +55,157 @@ fn Fork.leads_below(self, limit: Size) -> Bool {
 
 // Works back from a node to its origins, and visits each ancestor once.
 pub fn Route.to(ancestry: Ancestry, target: NodeId) -> Route {
+  proved require ancestry.is_present(target)
   claim result.starts_at_ancestors_of(ancestry, target)
+  claim any places: Places { result.leads_to(ancestry, target, places) }
 
   var forks = Set<Fork>(), places: Places = Map()
   var origins: Taken = SortedMap.new(), pending: Taken = SortedMap.new()
   _ = pending.put(target, [])
   while pending.pop_last() is some(entry) {
+    invariant is_frontier(ancestry, target, pending, places)
+    invariant are_origins(ancestry, target, origins, places)
+    invariant any source: Size { pending.has(source) or origins.has(source) }
+    invariant are_in_order(ancestry, forks.keys())
+    invariant every id, _ in places { is_well_placed(ancestry, target, forks.keys(), places, id) }
+
     node = ancestry.nodes[entry.key]
-    next: Next = match node.fate {
-      :present | :removed(_) => none
-      :became(child) => places[child]
-      :split(step, pieces) => {
-        fork = Fork.of(ancestry, step, pieces, entry.value, places)
-        add_fork(edit forks, Fork { ..fork, follows_merge: node.follows_merge }, pieces)
-      }
+    proof origins_are_inherited(ancestry, target, entry.key)
+    prove every id: NodeId {
+      if pending.has(id) { id < entry.key }
     }
 
-    places[entry.key] = next
+    place(ancestry, proof_only(target), entry.key, entry.value, edit forks, edit places)
+    prove is_frontier(ancestry, target, pending, places)
+    prove are_origins(ancestry, target, origins, places)
     if node.parents.is_empty() { mark_taken(edit origins, node.step, entry.key) }
-    for parent in node.parents { mark_taken(edit pending, parent, entry.key) }
+    for at, parent in node.parents {
+      invariant is_frontier(ancestry, target, pending, places)
+      invariant at == 0 or pending.has(node.parents[0])
+
+      mark_taken(edit pending, parent, entry.key)
+    }
+
+    prove if node.parents.is_empty() {
+      origins.has(node.step)
+    } else {
+      pending.has(node.parents[0])
+    }
   }
 
   Route {
-    origins: origins.iter().map((step, taken) => {
-      Fork.of(ancestry, step, ancestry.steps.value_at(step), taken, places)
-    }),
+    origins: origin_forks(ancestry, proof_only(target), proof_only(forks.keys()), origins, places),
     forks: forks.into_list(),
   }
 }
 
+// Works out where the route goes on to from a node, whose children on it have been placed.
+fn place(
+  ancestry: Ancestry,
+  target: ProofOnly<NodeId>,
+  id: NodeId,
+  children: [NodeId],
+  edit forks: Set<Fork>,
+  edit places: Places,
+) {
+  proved require ancestry.is_present(target)
+    and can_be_placed(ancestry, target, id, children, places)
+  proved require are_in_order(ancestry, forks.keys())
+  proved require every placed, _ in places {
+    id < placed and is_well_placed(ancestry, target, forks.keys(), places, placed)
+  }
+
+  claim are_in_order(ancestry, forks.keys())
+  claim every placed, _ in places {
+    is_well_placed(ancestry, target, forks.keys(), places, placed)
+  }
+
+  claim every other: NodeId {
+    places.has(other) == (other == id or (old places).has(other))
+  }
+
+  node = ancestry.nodes[id]
+  prove every child in children {
+    node.fate.made(child, ancestry.nodes[child].step, ancestry.nodes[child].role)
+  }
+
+  prove id == target or node.step < ancestry.nodes[children[0]].step
+  next: Next = match node.fate {
+    :present | :removed(_) => none
+    :became(child) => places[child]
+    :split(step, pieces) => {
+      prove every _, ids in pieces {
+        every piece in ids {
+          node.fate.leads_to(piece) and piece > id and ancestry.nodes[piece].step == step
+        }
+      }
+
+      fork = Fork {
+        ..Fork.of(ancestry, step, pieces, children, places),
+        follows_merge: node.follows_merge,
+      }
+
+      prove fork.goes_forward(ancestry, forks.keys(), forks.size)
+      add_fork(edit forks, fork, pieces, places)
+    }
+  }
+
+  places[id] = next
+  prove is_well_placed(ancestry, target, forks.keys(), places, id)
+  prove every placed, _ in old places {
+    is_well_placed(ancestry, target, forks.keys(), places, placed)
+  } by {
+    older_node_changes_nothing(
+      ancestry,
+      target,
+      (old forks).keys(),
+      old places,
+      forks.keys(),
+      places,
+      placed,
+    )
+  }
+}
+
+fn origin_forks(
+  ancestry: Ancestry,
+  target: ProofOnly<NodeId>,
+  forks: ProofOnly<List<Fork>>,
+  origins: Taken,
+  places: Places,
+) -> List<Fork> {
+  proved require are_origins(ancestry, target, origins, places)
+    and any step: StepId { origins.has(step) }
+  proved require every id, _ in places { is_well_placed(ancestry, target, forks, places, id) }
+  claim not result.is_empty()
+  claim every origin in result {
+    ancestry.steps.get(origin.step) is some(created) and origin.is_choice_among(created, places)
+  }
+
+  claim every origin in result { origin.goes_forward(ancestry, forks, forks.size) }
+  claim every origin in result {
+    every branch in origin.branches { ancestry.descends_from(target, origin.step, branch.role) }
+  }
+
+  origins.iter().map((step, taken) => {
+    prove origins.get(step) == taken
+    prove every id in taken {
+      ancestry.descends_from(id, ancestry.steps.key_at(step), ancestry.nodes[id].role)
+        and ancestry.descends_from(target, ancestry.steps.key_at(step), ancestry.nodes[id].role)
+    }
+
+    Fork.of(ancestry, step, ancestry.steps.value_at(step), taken, places)
+  })
+}
+
 fn mark_taken(edit taken: Taken, source: Size, node: NodeId) {
+  proved require taken.is_valid()
+  claim taken.is_valid()
+  claim taken.get(source) is some(nodes) and nodes == ((old taken).get(source) else []) + [node]
+  claim every other: Size {
+    other == source or taken.get(other) == (old taken).get(other)
+  }
+
   taken.get_or_insert(source, []).push(node)
 }
 
@@ -94,6 +217,16 @@ fn Fork.of(
   taken: [NodeId],
   places: Places,
 ) -> Fork {
+  proved require step < ancestry.steps.size and not taken.is_empty()
+  proved require every id in taken {
+    places.has(id) and ancestry.nodes.get(id) is some(node) and has_sibling(siblings, node.role, id)
+  }
+
+  claim result.step == ancestry.steps.key_at(step) and result.is_choice_among(siblings, places)
+  claim every branch in result.branches {
+    any id in taken { ancestry.nodes[id].role == branch.role }
+  }
+
   var roles = taken.map(node => ancestry.nodes[node].role)
   roles.sort()
   roles.dedup()
@@ -102,6 +235,9 @@ fn Fork.of(
 }
 
 fn Branch.of(role: Str, siblings: [NodeId], places: Places) -> Branch {
+  proved require any node in siblings { places.has(node) }
+  claim result.role == role and result.is_choice_among(siblings, places)
+
   var next = siblings.filter(node => places.has(node)).map(node => places[node])
   taken = next.size
   next.sort_by(place => place else -1)
@@ -111,17 +247,22 @@ fn Branch.of(role: Str, siblings: [NodeId], places: Places) -> Branch {
 
 // Returns where the part that was split leads. A split whose pieces all go the same way is no
 // choice, and gets no fork.
-fn add_fork(edit forks: Set<Fork>, fork: Fork, pieces: Siblings) -> Next {
-  takes_all = fork.branches.size == pieces.size
-    and fork.branches.all(branch => branch.taken == branch.offered)
+fn add_fork(edit forks: Set<Fork>, fork: Fork, pieces: Siblings, places: Places) -> Next {
+  proved require fork.is_choice_among(pieces, places)
+  claim forks.keys() == (old forks).keys() or forks.keys() == (old forks).keys() + [fork]
+  claim (result is some(at) and forks.keys().get(at) == fork)
+    or (fork.has_exit(result) and all_go_to(pieces, places, result))
 
-  if takes_all and fork.exits() is [only] { return only }
+  first = fork.branches[0].next[0]
+  if pieces.all((_, ids) => ids.all(id => places.has(id) and places[id] == first)) { return first }
   forks.add(fork)
   forks.position(fork) else panic("the fork was just added")
 }
 
 // Where the fork's branches go on to, without repeats.
 pub fn Fork.exits(self) -> List<Next> {
+  claim every next: Next { result.has(next) == @has_exit(next) }
+
   Set.of(@branches.flat_map(branch => branch.next)).into_list()
 }
 
@@ -168,15 +309,85 @@ pub spec fn Route.is_related_to(self, ancestry: Ancestry, id: NodeId) -> Bool {
   }
 }
 
-spec fn has_origins_of(ancestry: Ancestry, heir: NodeId, id: NodeId) -> Bool {
-  every step: Text {
-    every role: Text {
-      if ancestry.descends_from(id, step, role) { ancestry.descends_from(heir, step, role) }
+// Whether the route describes a way through this tree to the target. The places say which nodes lie
+// on that way, and how far along the route each of them is.
+pub spec fn Route.leads_to(self, ancestry: Ancestry, target: NodeId, places: Places) -> Bool {
+  are_in_order(ancestry, @forks)
+    and (every id, _ in places { is_well_placed(ancestry, target, @forks, places, id) })
+    and every origin in @origins {
+      ancestry.steps.get(origin.step) is some(created) and origin.is_choice_among(created, places)
+    }
+}
+
+// Whether the node is the target, or its place agrees with those of its children.
+pub spec fn is_well_placed(
+  ancestry: Ancestry,
+  target: NodeId,
+  forks: [Fork],
+  places: Places,
+  id: NodeId,
+) -> Bool {
+  node = ancestry.nodes.get(id) else return false
+  next = places.get(id) else return false
+  id <= target and comes_after(ancestry, forks, next, node.step) and match node.fate {
+    :present => id == target
+    :removed(_) => false
+    :became(child) => places.has(child) and places[child] == next
+    :split(step, pieces) => if comes_after(ancestry, forks, next, step) {
+      all_go_to(pieces, places, next)
+    } else {
+      next is some(at)
+        and at < forks.size
+        and ancestry.steps.position(forks[at].step) == step
+        and forks[at].is_choice_among(pieces, places)
     }
   }
 }
 
-proof fn origins_are_inherited(ancestry: Ancestry, heir: NodeId, id: NodeId) {
-  require id < ancestry.nodes.size and has_origins_of(ancestry, heir, id)
-  claim every parent in ancestry.nodes[id].parents { has_origins_of(ancestry, heir, parent) }
+pub spec fn all_go_to(pieces: Siblings, places: Places, next: Next) -> Bool {
+  (any _, ids in pieces { not ids.is_empty() }) and every _, ids in pieces {
+    every id in ids { places.has(id) and places[id] == next }
+  }
+}
+
+// Whether this place is the route's end, or the fork of a later step.
+pub spec fn comes_after(ancestry: Ancestry, forks: [Fork], next: Next, step: Int) -> Bool {
+  at = next else return true
+  at < forks.size and ancestry.steps.position(forks[at].step) is some(later) and later > step
+}
+
+pub spec fn are_in_order(ancestry: Ancestry, forks: [Fork]) -> Bool {
+  every at, fork in forks { fork.goes_forward(ancestry, forks, at) }
+}
+
+// Whether each branch leads on, to forks of later steps that are listed before the limit.
+spec fn Fork.goes_forward(self, ancestry: Ancestry, forks: [Fork], limit: Int) -> Bool {
+  step = ancestry.steps.position(@step) else return false
+  not @branches.is_empty() and every branch in @branches {
+    not branch.next.is_empty() and every next in branch.next {
+      (next else -1) < limit and comes_after(ancestry, forks, next, step)
+    }
+  }
+}
+
+pub spec fn Fork.has_exit(self, next: Next) -> Bool {
+  any branch in @branches { branch.next.has(next) }
+}
+
+pub spec fn Fork.is_choice_among(self, siblings: Siblings, places: Places) -> Bool {
+  not @branches.is_empty() and every branch in @branches {
+    siblings.get(branch.role) is some(ids) and branch.is_choice_among(ids, places)
+  }
+}
+
+// Whether the branch counts the siblings that have places, and leads to just those places.
+pub spec fn Branch.is_choice_among(self, ids: [NodeId], places: Places) -> Bool {
+  @offered == ids.size
+    and not @next.is_empty()
+    and (every next in @next {
+      any id in ids { places.has(id) and places[id] == next }
+    })
+    and every id in ids {
+      if places.has(id) { @next.has(places[id]) } else { @taken < @offered }
+    }
 }
