@@ -249,10 +249,27 @@ fn Ancestry.with_ancestors(self, ids: [NodeId]) -> Set<NodeId> {
   reached
 }
 
+pub fn members(siblings: Siblings) -> List<NodeId> {
+  claim every id: NodeId { result.has(id) == is_among(siblings, id) }
+
+  var found = List<NodeId>()
+  for at in 0..siblings.size {
+    invariant every id: NodeId {
+      found.has(id) == any done in 0..at { siblings.value_at(done).has(id) }
+    }
+
+    found.extend(siblings.value_at(at))
+  }
+
+  found
+}
+
 fn Fate.children(self) -> List<NodeId> {
+  claim every id: NodeId { result.has(id) == @leads_to(id) }
+
   match self {
     :became(child) => [child]
-    :split(_, pieces) => pieces.values().flat_map(ids => ids)
+    :split(_, pieces) => members(pieces)
     :present | :removed(_) => []
   }
 }

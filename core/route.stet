@@ -40,6 +40,11 @@ type Taken = SortedMap<Size, List<NodeId>>
 
 // A route may be read from a damaged file. Each fork leads only to earlier ones, so paths end.
 fn is_well_formed(origins: [Fork], forks: [Fork]) -> Bool {
+  claim result
+    == (not origins.is_empty()
+      and (every at, fork in forks { fork.is_below(at) })
+      and every origin in origins { origin.is_below(forks.size) })
+
   for at, fork in forks {
     if not fork.leads_below(at) { return false }
   }
@@ -279,11 +284,31 @@ fn Fork.takes_several(self) -> Bool {
 
 // The choice to make when a step splits a part that has come as far as `start`, if there is one.
 pub fn Route.choice_at(self, step: Str, start: Next) -> Fork? {
+  proved require @has_place(start)
+  claim if result is some(fork) { fork.is_below(@forks.size) }
+  claim if start is some(at) and @forks[at].step == step { result == @forks[at] }
+
+  // In its own tree, no step that's before a place has a fork after it.
+  claim every ancestry: Ancestry {
+    if are_in_order(ancestry, @forks) and ancestry.steps.position(step) is some(now) {
+      if comes_after(ancestry, @forks, start, now) { result is none }
+    }
+  }
+
   var at = try start
   if @forks[at].step == step { return @forks[at] }
 
   // The step may have been moved earlier. Its choice still applies if every path leads to it.
   while @forks[at].step != step {
+    invariant at < @forks.size
+    invariant every ancestry: Ancestry {
+      if are_in_order(ancestry, @forks) and ancestry.steps.position(step) is some(now) {
+        if comes_after(ancestry, @forks, start, now) { comes_after(ancestry, @forks, at, now) }
+      }
+    }
+
+    decreases at
+
     [some(following)] = @forks[at].exits() else return none
     at = following
   }
@@ -306,6 +331,15 @@ pub spec fn Route.starts_at_ancestors_of(self, ancestry: Ancestry, id: NodeId) -
 pub spec fn Route.is_related_to(self, ancestry: Ancestry, id: NodeId) -> Bool {
   any origin in @origins {
     any branch in origin.branches { ancestry.descends_from(id, origin.step, branch.role) }
+  }
+}
+
+pub spec fn Route.has_place(self, next: Next) -> Bool { (next else -1) < @forks.size }
+
+// Whether each branch leads on, and only to forks that are listed before the limit.
+pub spec fn Fork.is_below(self, limit: Int) -> Bool {
+  not @branches.is_empty() and every branch in @branches {
+    not branch.next.is_empty() and every next in branch.next { (next else -1) < limit }
   }
 }
 

@@ -1,9 +1,11 @@
 // Follows a route through another regeneration's ancestry, to the parts that exist at its end.
 // Here "the selection" is what the route's part was made of, wherever that is now.
 
-import sorted { SortedMap }
-import ./ancestry { Ancestry, NodeId, Siblings, StepId, is_among }
-import ./route { Branch, Fork, Next, Route }
+part proofs/search
+
+import sorted { Entry, SortedMap }
+import ./ancestry { Ancestry, NodeId, Siblings, StepId, has_sibling, is_among, members }
+import ./route { Branch, Fork, Next, Places, Route, all_go_to, are_in_order, comes_after }
 
 pub data Findings {
   candidates: List<NodeId> = [],
@@ -47,42 +49,118 @@ data Trail {
   is_mixed: Bool = false,
   // It's a piece of a look-alike, and this is the node that was last split to make it.
   whole: NodeId? = none,
-  parents_reached: Size = 0,
 }
 
-type Search { pending: SortedMap<NodeId, Trail>, findings: Findings }
+type Search {
+  pending: SortedMap<NodeId, Trail>,
+  findings: Findings,
+  // The nodes that it has followed into a merge.
+  merged: Set<NodeId> = Set(),
+}
 
 // Nodes are visited oldest first, so every path to a merge is known before the search goes past it.
 pub fn follow(route: Route, ancestry: Ancestry) -> Findings {
+  claim result.are_sound(ancestry)
   claim every id in result.candidates { route.is_related_to(ancestry, id) }
 
-  var search = Search { pending: SortedMap.new(), findings: Findings {} }
-  for origin in route.origins {
-    invariant search.stays_in_family(route, ancestry)
-
-    if ancestry.steps.get(origin.step) is some(created) {
-      search.choose(origin, created, Trail {})
-    } else {
-      search.findings.may_be_gone = true
+  // In the tree that a route was made in, it finds its part.
+  claim every target: NodeId {
+    every places: Places {
+      if route.leads_to(ancestry, target, places) { result.leave_open(target) }
     }
   }
 
-  while search.pending.pop_first() is some(entry) {
-    search.visit(route, ancestry, entry.key, entry.value)
+  var search = Search.start(route, ancestry)
+  while search.visit_oldest(route, ancestry) {
+    invariant search.is_sound(route, ancestry)
+    invariant every target: NodeId {
+      every places: Places {
+        if route.leads_to(ancestry, target, places) { search.is_on_course(target, places) }
+      }
+    }
   }
 
   search.findings
 }
 
+fn Search.start(route: Route, ancestry: Ancestry) -> Search {
+  claim result.is_sound(route, ancestry)
+  claim every target: NodeId {
+    every places: Places {
+      if route.leads_to(ancestry, target, places) { result.is_on_course(target, places) }
+    }
+  }
+
+  var search = Search { pending: SortedMap.new(), findings: Findings {} }
+  spec empty = search
+  for at, origin in route.origins {
+    invariant search.is_sound(route, ancestry) and search.has_same_findings(empty)
+    invariant at > 0 or not search.has_pending()
+    invariant at == 0 or every target: NodeId {
+      every places: Places {
+        if route.leads_to(ancestry, target, places) { search.is_on_course(target, places) }
+      }
+    }
+
+    if ancestry.steps.get(origin.step) is some(created) {
+      prove every branch in origin.branches {
+        every id in created.get(branch.role) else [] {
+          ancestry.descends_from(id, origin.step, branch.role)
+        }
+      }
+
+      search.choose(proof_only(route), origin, created, Trail {})
+    } else {
+      search.findings.may_be_gone = true
+    }
+  }
+
+  search
+}
+
+// Returns false if no node is left to visit.
+fn Search.visit_oldest(edit self, route: Route, ancestry: Ancestry) -> Bool {
+  proved require @is_sound(route, ancestry)
+  claim @is_sound(route, ancestry) and (result or not @has_pending())
+  claim every target: NodeId {
+    every places: Places {
+      if route.leads_to(ancestry, target, places) and (old self).is_on_course(target, places) {
+        @is_on_course(target, places)
+      }
+    }
+  }
+
+  Entry { key: id, value: trail } = @pending.pop_first() else return false
+  prove @lacks_only_oldest(old self, id, trail)
+  spec rest = self
+  spec arrival = (old @pending).get(id) else Trail {}
+  @visit(route, ancestry, id, trail)
+  prove every target: NodeId {
+    every places: Places {
+      if route.leads_to(ancestry, target, places) and (old self).is_on_course(target, places) {
+        @is_on_course(target, places)
+      }
+    }
+  } by {
+    visit_stays_on_course(old self, rest, self, route, ancestry, id, arrival, target, places)
+  }
+
+  true
+}
+
 fn Search.visit(edit self, route: Route, ancestry: Ancestry, id: NodeId, take trail: Trail) {
-  proved require @stays_in_family(route, ancestry) and route.is_related_to(ancestry, id)
-  claim @stays_in_family(route, ancestry)
+  proved require @is_sound(route, ancestry) and route.is_related_to(ancestry, id)
+  proved require trail.is_in_range(route, id) and @findings.are_older_than(id)
+  proved require every other: NodeId {
+    if @pending.has(other) { other > id }
+  }
+
+  claim @is_sound(route, ancestry)
+  claim @has_visited(old self, route, ancestry, id, old trail)
 
   node = ancestry.nodes[id]
-  if node.parents.size > 1 { trail.whole = none }
-  if trail.parents_reached < node.parents.size {
-    trail.is_widened = true
-    trail.is_mixed = true
+  if node.parents.size > 1 {
+    trail.pass_merge(node.parents.all(parent => @merged.has(parent)))
   }
 
   match node.fate {
@@ -92,15 +170,24 @@ fn Search.visit(edit self, route: Route, ancestry: Ancestry, id: NodeId, take tr
       @findings.candidates.push(id)
       if trail.is_doubtful { @findings.doubtful_count += 1 }
     }
-    :became(child) => @reach(child, trail)
+    :became(child) => {
+      prove node.fate.leads_to(child) and route.is_related_to(ancestry, child)
+      if ancestry.nodes[child].parents.size > 1 { @merged.add(id) }
+      @reach(child, trail)
+    }
     :split(step, pieces) => {
+      prove every piece: NodeId {
+        if is_among(pieces, piece) {
+          node.fate.leads_to(piece) and piece > id and route.is_related_to(ancestry, piece)
+        }
+      }
+
       trail.skip_forks_before(step, route, ancestry)
-      name = ancestry.steps.key_at(step)
       @findings.add_piece(id, trail)
-      is_new_cut = trail.meets_new_cut(route, name)
+      is_new_cut = trail.meets_new_cut(route, ancestry.steps.key_at(step))
       if trail.whole is not none or (is_new_cut and trail.is_look_alike()) { trail.whole = id }
       if is_new_cut and trail.may_be_the_part(route) { @findings.cuts.add(id) }
-      @cross_split(route, name, pieces, trail)
+      @cross_split(route, ancestry, step, pieces, trail)
     }
     :removed(step) => {
       @findings.add_piece(id, trail)
@@ -115,65 +202,168 @@ fn Findings.add_piece(edit self, id: NodeId, trail: Trail) {
   if trail.whole is some(whole) { @pieces[id] = Piece { whole, is_widened: trail.is_widened } }
 }
 
-fn Search.cross_split(edit self, route: Route, step: Str, pieces: Siblings, take trail: Trail) {
-  claim @only_reached(old self, pieces)
-
-  ahead = replace(edit trail.ahead, Set())
-
-  // Nothing says which of the paths that met in this node went into which piece.
-  if ahead.size > 1 { trail.is_doubtful = true }
-  for next in ahead {
-    if route.choice_at(step, next) is some(fork) {
-      @choose_pieces(fork, pieces, trail)
-    } else {
-      @reach_all(pieces, Trail {
-        ..trail,
-        ahead: Set.of([next]),
-        is_divided: true,
-        is_doubtful: trail.is_doubtful or trail.is_widened,
+fn Search.cross_split(
+  edit self,
+  route: Route,
+  ancestry: Ancestry,
+  step: StepId,
+  pieces: Siblings,
+  take trail: Trail,
+) {
+  proved require @pending.is_valid() and step < ancestry.steps.size
+  proved require every next in trail.ahead { route.has_place(next) }
+  claim @only_reached(old self, route, pieces, old trail.whole)
+  claim if are_in_order(ancestry, route.forks) {
+    every places: Places {
+      @has_gone_on(old self, places, old trail.is_doubtful, any next: Next {
+        (old trail).is_on(next) and is_crossing(route, ancestry, step, pieces, places, next)
       })
     }
   }
+
+  ahead = replace(edit trail.ahead, Set()).into_list()
+  prove every next: Next { ahead.has(next) == (old trail).ahead.has(next) }
+
+  // Nothing says which of the paths that met in this node went into which piece.
+  if ahead.size > 1 { trail.is_doubtful = true }
+  for at, next in ahead {
+    invariant @only_reached(old self, route, pieces, trail.whole)
+    invariant at > 0 or identical(self, old self)
+    invariant if are_in_order(ancestry, route.forks) {
+      every places: Places {
+        @has_gone_on(old self, places, trail.is_doubtful, any done in 0..at {
+          is_crossing(route, ancestry, step, pieces, places, ahead[done])
+        })
+      }
+    }
+
+    @cross_from(route, ancestry, step, pieces, trail, next)
+  }
 }
 
-fn Search.choose_pieces(edit self, fork: Fork, pieces: Siblings, take trail: Trail) {
-  claim @only_reached(old self, pieces)
+// Goes across a split from one place on the route.
+fn Search.cross_from(
+  edit self,
+  route: Route,
+  ancestry: Ancestry,
+  step: StepId,
+  pieces: Siblings,
+  trail: Trail,
+  next: Next,
+) {
+  proved require @pending.is_valid() and step < ancestry.steps.size and route.has_place(next)
+  claim @only_reached(old self, route, pieces, trail.whole)
+  claim if are_in_order(ancestry, route.forks) {
+    every places: Places {
+      @has_gone_on(
+        old self,
+        places,
+        trail.is_doubtful,
+        is_crossing(route, ancestry, step, pieces, places, next),
+      )
+    }
+  }
 
-  trail.arrive_at(fork)
-  if fork.branches.all(branch => pieces.has(branch.role)) {
-    @choose(fork, pieces, trail)
+  if route.choice_at(ancestry.steps.key_at(step), next) is some(fork) {
+    @choose_pieces(proof_only(route), fork, pieces, trail)
   } else {
-    // The missing piece may have been renamed, taken in by another or cut away.
-    @findings.may_be_gone = true
-    @reach_all(pieces, Trail {
+    @reach_all(proof_only(route), pieces, [next], Trail {
       ..trail,
-      ahead: Set.of(fork.exits()),
-      is_doubtful: true,
-      whole: none,
+      is_divided: true,
+      is_doubtful: trail.is_doubtful or trail.is_widened,
     })
   }
 }
 
+fn Search.choose_pieces(
+  edit self,
+  route: ProofOnly<Route>,
+  fork: Fork,
+  pieces: Siblings,
+  take trail: Trail,
+) {
+  proved require @pending.is_valid() and fork.is_below(route.forks.size)
+  claim @only_reached(old self, route, pieces, old trail.whole)
+  claim every places: Places {
+    @has_gone_on(old self, places, old trail.is_doubtful, fork.is_choice_among(pieces, places))
+  }
+
+  trail.arrive_at(fork)
+  if fork.branches.all(branch => pieces.has(branch.role)) {
+    @choose(route, fork, pieces, trail)
+  } else {
+    // The missing piece may have been renamed, taken in by another or cut away.
+    @findings.may_be_gone = true
+    @reach_all(route, pieces, fork.exits(), Trail { ..trail, is_doubtful: true, whole: none })
+  }
+}
+
 // Goes on to the siblings that have the fork's roles.
-fn Search.choose(edit self, fork: Fork, siblings: Siblings, trail: Trail) {
-  claim @only_reached(old self, siblings)
+fn Search.choose(edit self, route: ProofOnly<Route>, fork: Fork, siblings: Siblings, trail: Trail) {
+  proved require @pending.is_valid() and fork.is_below(route.forks.size)
+  claim @only_reached(old self, route, siblings, trail.whole)
   claim every id: NodeId {
-    if (old self).pending.is_valid() and @pending.has(id) and not (old self).pending.has(id) {
-      any branch in fork.branches {
-        siblings.get(branch.role) is some(matches) and matches.has(id)
-      }
+    if @pending.has(id) and not (old @pending).has(id) {
+      any branch in fork.branches { has_sibling(siblings, branch.role, id) }
     }
   }
 
-  for branch in fork.branches {
-    matches = siblings.get(branch.role) else []
-    if matches.size < branch.offered { @findings.may_be_gone = true }
-    if matches.size > branch.offered { @findings.has_newcomers = true }
-    for node in matches {
-      var onward = Trail { ..trail, ahead: Set.of(branch.next) }
-      if not covers(branch, matches.size) { onward.start_look_alike(node) }
-      @reach(node, onward)
+  claim every places: Places {
+    @has_gone_on(old self, places, trail.is_doubtful, fork.is_choice_among(siblings, places))
+  }
+
+  for at, branch in fork.branches {
+    invariant @only_reached(old self, route, siblings, trail.whole)
+    invariant every id: NodeId {
+      if @pending.has(id) and not (old @pending).has(id) {
+        any done in fork.branches { has_sibling(siblings, done.role, id) }
+      }
     }
+
+    invariant at > 0 or identical(self, old self)
+    invariant every places: Places {
+      @has_gone_on(
+        old self,
+        places,
+        trail.is_doubtful,
+        at > 0 and fork.is_choice_among(siblings, places),
+      )
+    }
+
+    matches = siblings.get(branch.role) else []
+    prove every id in matches { is_among(siblings, id) }
+    @take_branch(branch, matches, trail)
+  }
+}
+
+// The matches are the siblings that now have the branch's role.
+fn Search.take_branch(edit self, branch: Branch, matches: [NodeId], trail: Trail) {
+  proved require @pending.is_valid()
+  claim @has_reached(
+    old self,
+    matches,
+    branch.next,
+    trail.is_doubtful or not covers(branch, matches.size),
+    trail.whole,
+  )
+  claim every places: Places {
+    @has_gone_on(old self, places, trail.is_doubtful, branch.is_choice_among(matches, places))
+  }
+
+  if matches.size < branch.offered { @findings.may_be_gone = true }
+  if matches.size > branch.offered { @findings.has_newcomers = true }
+  for at, node in matches {
+    invariant @has_reached(
+      old self,
+      matches[..at],
+      branch.next,
+      trail.is_doubtful or not covers(branch, matches.size),
+      trail.whole,
+    )
+
+    var onward = Trail { ..trail, ahead: Set.of(branch.next) }
+    if not covers(branch, matches.size) { onward.start_look_alike(node) }
+    @reach(node, onward)
   }
 }
 
@@ -183,22 +373,47 @@ fn covers(branch: Branch, sibling_count: Size) -> Bool {
   branch.taken == branch.offered and sibling_count <= branch.taken and branch.next.size == 1
 }
 
-fn Search.reach_all(edit self, siblings: Siblings, trail: Trail) {
-  claim @only_reached(old self, siblings)
+fn Search.reach_all(
+  edit self,
+  route: ProofOnly<Route>,
+  siblings: Siblings,
+  ahead: [Next],
+  trail: Trail,
+) {
+  proved require @pending.is_valid() and every next in ahead { route.has_place(next) }
+  claim @only_reached(old self, route, siblings, trail.whole)
+  claim every places: Places {
+    @has_gone_on(
+      old self,
+      places,
+      trail.is_doubtful,
+      ahead is [next] and all_go_to(siblings, places, next),
+    )
+  }
 
-  for _, nodes in siblings {
-    for node in nodes { @reach(node, trail) }
+  nodes = members(siblings)
+  for at, node in nodes {
+    invariant @has_reached(old self, nodes[..at], ahead, trail.is_doubtful, trail.whole)
+
+    @reach(node, Trail { ..trail, ahead: Set.of(ahead) })
   }
 }
 
-fn Search.reach(edit self, node: NodeId, trail: Trail) {
-  claim if (old self).pending.is_valid() {
-    @pending.is_valid() and every id: NodeId {
-      @pending.has(id) == (id == node or (old self).pending.has(id))
-    }
-  }
+fn Search.reach(edit self, node: NodeId, take trail: Trail) {
+  proved require @pending.is_valid()
+  claim @has_reached(
+    old self,
+    [node],
+    (old trail).ahead.keys(),
+    old trail.is_doubtful,
+    old trail.whole,
+  )
 
-  @pending.get_or_insert(node, Trail {}).join(trail)
+  if edit @pending.get(node) is some(known) {
+    known.join(trail)
+  } else {
+    _ = @pending.put(node, trail)
+  }
 }
 
 fn Trail.join(edit self, other: Trail) {
@@ -209,8 +424,15 @@ fn Trail.join(edit self, other: Trail) {
   @look_alike = @look_alike else other.look_alike
   @is_mixed = @is_mixed or other.is_mixed
   if other.look_alike is not none and other.look_alike != @look_alike { @is_mixed = true }
-  @whole = if @parents_reached == 0 or @whole == other.whole { other.whole } else { none }
-  @parents_reached += 1
+  if @whole != other.whole { @whole = none }
+}
+
+fn Trail.pass_merge(edit self, has_every_parent: Bool) {
+  @whole = none
+  if not has_every_parent {
+    @is_widened = true
+    @is_mixed = true
+  }
 }
 
 fn Trail.start_look_alike(edit self, node: NodeId) {
@@ -229,6 +451,8 @@ fn Trail.may_be_the_part(self, route: Route) -> Bool {
 
 // Whether this step's split is one at which the route has no choice to make.
 fn Trail.meets_new_cut(self, route: Route, step: Str) -> Bool {
+  proved require every next in @ahead { route.has_place(next) }
+
   @ahead.size == 1 and @ahead.all(next => route.choice_at(step, next) is none)
 }
 
@@ -240,9 +464,30 @@ fn Trail.arrive_at(edit self, fork: Fork) {
 
 // Moves past the forks whose steps have been deleted, or have run without splitting this node.
 fn Trail.skip_forks_before(edit self, now: StepId, route: Route, ancestry: Ancestry) {
+  proved require every next in @ahead { route.has_place(next) }
+  claim every next in @ahead { route.has_place(next) }
+  claim @whole == old @whole and (@is_doubtful or not old @is_doubtful)
+  claim every place: Next {
+    if (old self).is_on(place) and comes_after(ancestry, route.forks, place, now - 1) {
+      @is_on(place)
+    }
+  }
+
   var seen = replace(edit @ahead, Set())
   var pending = seen.keys()
   while pending.pop() is some(next) {
+    invariant (every place in pending { route.has_place(place) })
+      and every place in @ahead { route.has_place(place) }
+    invariant @whole == old @whole and (@is_doubtful or not old @is_doubtful)
+    invariant every place: Next {
+      if (old self).is_on(place) and comes_after(ancestry, route.forks, place, now - 1) {
+        (pending.has(place) or @ahead.has(place))
+          and (@is_doubtful
+            or ((every other in pending { other == place })
+              and every other in @ahead { other == place }))
+      }
+    }
+
     if next is some(at) and not is_still_to_come(route.forks[at], now, ancestry) {
       @is_widened = true  // The node keeps what that split cut away.
       @arrive_at(route.forks[at])
@@ -259,20 +504,27 @@ fn is_still_to_come(fork: Fork, now: StepId, ancestry: Ancestry) -> Bool {
   ancestry.steps.position(fork.step) is some(step) and step >= now
 }
 
-// The terms that this module's proofs are written in.
+// The terms that claims about findings are written in.
 
-spec fn Search.stays_in_family(self, route: Route, ancestry: Ancestry) -> Bool {
-  @pending.is_valid()
-    and (every id: NodeId {
-      if @pending.has(id) { route.is_related_to(ancestry, id) }
+// Whether the candidates exist and are in order, and the other ids are the tree's own.
+pub spec fn Findings.are_sound(self, ancestry: Ancestry) -> Bool {
+  @doubtful_count <= @candidates.size
+    and (every at, id in @candidates {
+      ancestry.is_present(id) and every earlier in 0..at { @candidates[earlier] < id }
     })
-    and every id in @findings.candidates { route.is_related_to(ancestry, id) }
+    and (every removal in @removals {
+      removal.0 < ancestry.nodes.size
+        and removal.1 < ancestry.steps.size
+        and not ancestry.is_present(removal.0)
+    })
+    and (every id, piece in @pieces { piece.whole < id < ancestry.nodes.size })
+    and (every at in 0..@pieces.size {
+      every earlier in 0..at { @pieces.key_at(earlier) < @pieces.key_at(at) }
+    })
+    and every id in @cuts { id < ancestry.nodes.size }
 }
 
-// Whether the only nodes that are new to the search are some of these siblings.
-spec fn Search.only_reached(self, before: Search, siblings: Siblings) -> Bool {
-  if not before.pending.is_valid() { return true }
-  @pending.is_valid() and @findings.candidates == before.findings.candidates and every id: NodeId {
-    if @pending.has(id) { before.pending.has(id) or is_among(siblings, id) }
-  }
+// Whether the node is the only candidate, or is among candidates that are all doubtful.
+pub spec fn Findings.leave_open(self, id: NodeId) -> Bool {
+  @candidates == [id] or (@candidates.has(id) and @doubtful_count == @candidates.size)
 }

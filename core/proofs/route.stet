@@ -15,10 +15,6 @@ proof fn origins_are_inherited(ancestry: Ancestry, heir: NodeId, id: NodeId) {
   claim every parent in ancestry.nodes[id].parents { has_origins_of(ancestry, heir, parent) }
 }
 
-spec fn is_taken(taken: Taken, source: Size, node: NodeId) -> Bool {
-  taken.get(source) is some(nodes) and nodes.has(node)
-}
-
 // What holds of the ancestors that are still to be placed, and of their children that have been.
 spec fn is_frontier(ancestry: Ancestry, target: NodeId, pending: Taken, places: Places) -> Bool {
   pending.is_valid() and every id: NodeId {
