@@ -9,11 +9,12 @@ import bytes { Bytes }
 import json { Json }
 import ./core/ancestry { Ancestry, Change, NodeId, StepId }
 import ./core/clues { Clues }
-import ./core/matching
+import ./core/look_alikes { standing, uncut }
+import ./core/matching { Answer, are_twins }
 import ./core/numbering { Numbering }
 import ./core/report { is_possible }
 import ./core/route { Route }
-import ./core/search
+import ./core/search { Findings }
 
 pub type Part = report.Part
 pub type Event = report.Event
@@ -129,10 +130,19 @@ pub fn History.refer(self, part: Part) -> Reference fails SelectionError {
     result.route.starts_at_ancestors_of(@ancestry, @numbering.nodes[part])
   }
 
+  // Any part can be selected, unless it has a twin.
+  claim succeeds or not @has_part(part) or any other, node in @numbering.nodes {
+    other != part and are_twins(@ancestry, node, @numbering.nodes[part])
+  }
+
   node = @numbering.nodes.get(part) else fail :unknown_part(part)
   route = Route.to(@ancestry, node)
   findings = search.follow(route, @ancestry)
   twins = matching.twins(@ancestry, findings, node)
+  prove if twins.size > 1 {
+    twins[0] != twins[1] and @numbering.parts.has(twins[0]) and @numbering.parts.has(twins[1])
+  }
+
   if twins.size > 1 { fail :look_alikes(@numbering.parts_of(twins)) }
   Reference { route, clues: matching.clues_to(@ancestry, findings, node) }
 }
@@ -147,8 +157,44 @@ pub fn History.resolve(self, reference: Reference) -> Resolution {
     }
   }
 
+  spec found = search.follow(reference.route, @ancestry)
+  claim @keeps_twins_together(result, found, reference.clues.hints)
+
+  // These two leave out a tie that past steps break, whose answer is one part.
+  spec is_tie_broken = reference.clues.lineup is not none and result is :one(_)
+  claim is_tie_broken or every node in found.candidates {
+    @lists(result, node) or standing(@ancestry, found, reference.clues.hints, node) == :ruled_out
+  }
+
+  claim is_tie_broken
+    or found.is_certain()
+    or result is :ambiguous(_)
+    or every node in found.candidates {
+      if @lists(result, node) { @lists_sole_fit(result, found, reference.clues.hints, node) }
+    }
+
   findings = search.follow(reference.route, @ancestry)
-  match matching.decide(@ancestry, findings, reference.clues) {
+  @numbered(matching.decide(@ancestry, findings, reference.clues))
+}
+
+fn History.numbered(self, answer: Answer) -> Resolution {
+  proved require every node: NodeId {
+    if answer.includes(node) { @ancestry.is_present(node) }
+  }
+
+  proved require if answer is :lost(removals) {
+    every removal in removals { removal.1 < @ancestry.steps.size }
+  }
+
+  claim every part: Part {
+    result.includes(part) == (@numbering.nodes.get(part) is some(node) and answer.includes(node))
+  }
+
+  claim every node: NodeId { @lists(result, node) == answer.includes(node) }
+  claim (result is :one(_)) == (answer is :sure([_]))
+  claim (result is :ambiguous(_)) == (answer is :ambiguous(_))
+
+  match answer {
     :sure([only]) => :one(@numbering.parts[only])
     :sure(nodes) => :pieces(@numbering.parts_of(nodes))
     :ambiguous(nodes) => :ambiguous(@numbering.parts_of(nodes))
@@ -211,6 +257,54 @@ spec fn History.descends_as_before(self, before: History, part: Part) -> Bool {
       @descends_from(part, step, role) == before.descends_from(part, step, role)
     }
   }
+}
+
+spec fn History.lists(self, answer: Resolution, node: NodeId) -> Bool {
+  @numbering.parts.get(node) is some(part) and answer.includes(part)
+}
+
+// Whether candidates are listed together if they're twins, and the hints fit their look-alikes
+// equally. But an ambiguity may list one that's ruled out, for the sake of another piece of its
+// cut.
+spec fn History.keeps_twins_together(
+  self,
+  answer: Resolution,
+  found: Findings,
+  hints: [Text],
+) -> Bool {
+  every node in found.candidates {
+    fit = standing(@ancestry, found, hints, node)
+    is_spared =
+      answer is :ambiguous(_) and fit == :ruled_out and @ancestry.came_of_any(node, found.cuts)
+    is_spared or not @lists(answer, node) or every other in found.candidates {
+      if are_twins(@ancestry, node, other) and standing(@ancestry, found, hints, other) == fit {
+        @lists(answer, other)
+      }
+    }
+  }
+}
+
+// Whether the node's look-alike fits the hints and has all its pieces listed, and the hints rule
+// out every other, even one that was removed.
+spec fn History.lists_sole_fit(
+  self,
+  answer: Resolution,
+  found: Findings,
+  hints: [Text],
+  node: NodeId,
+) -> Bool {
+  standing(@ancestry, found, hints, node) == :fits
+    and (every other in found.candidates {
+      if uncut(found, other) == uncut(found, node) {
+        @lists(answer, other)
+      } else {
+        standing(@ancestry, found, hints, other) == :ruled_out
+      }
+    })
+    and every removal in found.removals {
+      uncut(found, removal.0) == uncut(found, node)
+        or standing(@ancestry, found, hints, removal.0) == :ruled_out
+    }
 }
 
 pub spec fn Resolution.includes(self, part: Part) -> Bool {

@@ -223,12 +223,26 @@ pub fn Ancestry.with_other_pieces(
   settled: [NodeId],
   cuts: Set<NodeId>,
 ) -> Set<NodeId> {
+  proved require (every id in ids { id < @nodes.size }) and every id in settled { id < @nodes.size }
+  claim every id in ids { result.has(id) }
+  claim every id in result { ids.has(id) or not @is_present(id) or @came_of_any(id, cuts) }
+
   if cuts.is_empty() { return Set.of(ids) }
 
   var reached = @with_ancestors(ids), closed = @with_ancestors(settled)
   var pending = reached.keys().filter(id => cuts.has(id))
   while pending.pop() is some(id) {
+    invariant every other in pending {
+      other < @nodes.size and (cuts.has(other) or @came_of_any(other, cuts))
+    }
+
+    invariant every other in ids { reached.has(other) }
+    invariant every other in reached {
+      ids.has(other) or not @is_present(other) or @came_of_any(other, cuts)
+    }
+
     for child in @nodes[id].fate.children() {
+      prove @nodes[id].fate.leads_to(child) and @came_of_any(child, cuts)
       reached.add(child)
       if closed.add(child) { pending.push(child) }
     }
@@ -238,9 +252,15 @@ pub fn Ancestry.with_other_pieces(
 }
 
 fn Ancestry.with_ancestors(self, ids: [NodeId]) -> Set<NodeId> {
+  proved require every id in ids { id < @nodes.size }
+  claim every id in ids { result.has(id) }
+  claim every id in result { id < @nodes.size and (ids.has(id) or not @is_present(id)) }
+
   var reached = Set.of(ids)
   var pending = reached.keys()
   while pending.pop() is some(id) {
+    invariant every other in pending { other < @nodes.size }
+
     for parent in @nodes[id].parents {
       if reached.add(parent) { pending.push(parent) }
     }
@@ -296,6 +316,16 @@ pub spec fn Ancestry.descends_from(self, id: NodeId, step: Str, role: Str) -> Bo
   }
 
   any parent in node.parents { parent < id and @descends_from(parent, step, role) }
+}
+
+// Whether one of the `sources` is among the node's ancestors.
+pub spec fn Ancestry.came_of_any(self, id: NodeId, sources: Set<NodeId>) -> Bool {
+  decreases id
+
+  node = @nodes.get(id) else return false
+  any parent in node.parents {
+    parent < id and (sources.has(parent) or @came_of_any(parent, sources))
+  }
 }
 
 pub spec fn is_origin(nodes: [Node], id: NodeId, step: StepId, role: Str) -> Bool {

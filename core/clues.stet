@@ -93,6 +93,11 @@ pub fn Clues.judge(self, look_alikes: [LookAlike]) -> Verdict {
     }
   }
 
+  // Only one that they rule out is dropped.
+  claim if result is :tied(remaining) {
+    every at, look_alike in look_alikes { remaining.has(at) or look_alike.fit == :ruled_out }
+  }
+
   everyone = List<Size>.filled_by(look_alikes.size, at => at)
   remaining = everyone.filter(at => look_alikes[at].fit != :ruled_out)
   survivors = remaining.filter(at => not look_alikes[at].is_removed())

@@ -1,5 +1,7 @@
 // Puts the pieces of each look-alike back together, so that hints judge it as a whole.
 
+part proofs/look_alikes
+
 import ./ancestry { Ancestry, NodeId, StepId }
 import ./search { Findings }
 
@@ -17,44 +19,104 @@ pub data LookAlike {
 
 pub fn LookAlike.is_removed(self) -> Bool { @parts.is_empty() }
 
-pub fn LookAlike.nodes(self) -> List<NodeId> { @parts + @removals.map(((node, _)) => node) }
+pub fn LookAlike.nodes(self) -> List<NodeId> {
+  claim every node: NodeId { result.has(node) == @has(node) }
+
+  @parts + @removals.map(((node, _)) => node)
+}
+
+// For each piece, the uncut look-alike, and the fit that the piece goes by.
+type Traced = Map<NodeId, (NodeId, Fit)>
 
 // Each candidate and each removal goes into exactly one look-alike.
 pub fn gather(ancestry: Ancestry, findings: Findings, wanted: [Text]) -> List<LookAlike> {
-  // For each piece, the uncut look-alike, and the fit that the piece goes by.
-  var traced = Map<NodeId, (NodeId, Fit)>()
-  for node, piece in findings.pieces {
-    (uncut, inherited) =
-      traced.get(piece.whole) else (piece.whole, Fit.of(ancestry.nodes[piece.whole].hints, wanted))
-    traced[node] = (uncut, Fit.of(ancestry.nodes[node].hints, wanted).as_piece_of(inherited))
-  }
+  proved require findings.are_sound(ancestry)
+  claim are_gathered(ancestry, findings, wanted, result)
 
+  traced = trace_pieces(ancestry, findings, wanted)
   var look_alikes = Map<NodeId, LookAlike>()
-  for node in findings.candidates {
-    (uncut, fit) = traced.get(node) else (node, Fit.of(ancestry.nodes[node].hints, wanted))
-    edit look_alike = look_alikes.get_or_insert(uncut, LookAlike {})
-    look_alike.parts.push(node)
-    if fit == :fits or look_alike.fit == :ruled_out { look_alike.fit = fit }
-    if findings.pieces.get(node) is some(piece) and piece.is_widened {
-      look_alike.has_doubtful_piece = true
+  for at, node in findings.candidates {
+    invariant every root, group in look_alikes {
+      group.is_group_of(ancestry, findings, wanted, root)
     }
+
+    invariant every done in 0..at { lists_part(look_alikes, findings, findings.candidates[done]) }
+
+    (root, fit) = trace_node(ancestry, proof_only(findings), wanted, traced, node)
+    is_doubtful = findings.pieces.get(node) is some(piece) and piece.is_widened
+    look_alikes.get_or_insert(root, LookAlike {}).add_part(node, fit, is_doubtful)
   }
 
-  // What was removed undescribed counts for nothing, since callers may only describe at the end.
-  for (node, step) in findings.removals {
-    (uncut, fit) = traced.get(node) else (node, Fit.of(ancestry.nodes[node].hints, wanted))
-    edit look_alike = look_alikes.get_or_insert(uncut, LookAlike {})
-    look_alike.removals.push((node, step))
-    if fit == :fits { look_alike.fit = fit }
+  for at, removal in findings.removals {
+    invariant every root, group in look_alikes {
+      group.is_group_of(ancestry, findings, wanted, root)
+    }
+
+    invariant every node in findings.candidates { lists_part(look_alikes, findings, node) }
+    invariant every done in 0..at {
+      lists_removal(look_alikes, findings, findings.removals[done])
+    }
+
+    (root, fit) = trace_node(ancestry, proof_only(findings), wanted, traced, removal.0)
+    look_alikes.get_or_insert(root, LookAlike {}).add_removal(removal, fit)
   }
 
-  look_alikes.values()
+  groups = look_alikes.values()
+  proof groups_are_gathered(ancestry, findings, wanted, look_alikes, groups)
+  groups
+}
+
+fn LookAlike.add_part(edit self, node: NodeId, fit: Fit, is_doubtful: Bool) {
+  @parts.push(node)
+  if fit == :fits or @fit == :ruled_out { @fit = fit }
+  if is_doubtful { @has_doubtful_piece = true }
+}
+
+// What was removed undescribed counts for nothing, since callers may only describe at the end.
+fn LookAlike.add_removal(edit self, removal: (NodeId, StepId), fit: Fit) {
+  @removals.push(removal)
+  if fit == :fits { @fit = fit }
+}
+
+fn trace_pieces(ancestry: Ancestry, findings: Findings, wanted: [Text]) -> Traced {
+  proved require findings.are_sound(ancestry)
+  claim every node, _ in findings.pieces { result.has(node) }
+  claim is_traced(ancestry, findings, wanted, result)
+
+  var traced: Traced = Map()
+  for at in 0..findings.pieces.size {
+    invariant every done in 0..at { traced.has(findings.pieces.key_at(done)) }
+    invariant is_traced(ancestry, findings, wanted, traced)
+
+    (node, whole) = (findings.pieces.key_at(at), findings.pieces.value_at(at).whole)
+    prove if findings.pieces.position(whole) is some(earlier) { earlier < at }
+    (root, inherited) = trace_node(ancestry, proof_only(findings), wanted, traced, whole)
+    traced[node] = (root, Fit.of(ancestry.nodes[node].hints, wanted).as_piece_of(inherited))
+  }
+
+  traced
+}
+
+fn trace_node(
+  ancestry: Ancestry,
+  findings: ProofOnly<Findings>,
+  wanted: [Text],
+  traced: Traced,
+  node: NodeId,
+) -> (NodeId, Fit) {
+  proved require node < ancestry.nodes.size and is_traced(ancestry, findings, wanted, traced)
+  proved require traced.has(node) or not findings.pieces.has(node)
+  claim result.0 == uncut(findings, node) and result.1 == goes_by(ancestry, findings, wanted, node)
+
+  traced.get(node) else (node, Fit.of(ancestry.nodes[node].hints, wanted))
 }
 
 // Every hint has to match. If the best partial match won, then a hint that all the candidates used
 // to share could decide. A part that nobody described can't be ruled out, since the hints may be
 // true of it too.
 fn Fit.of(hints: [Text], wanted: [Text]) -> Fit {
+  claim result == compared(hints, wanted)
+
   if hints.is_empty() { return :unknown }
   if not wanted.is_empty() and wanted.all(hint => hints.has(hint)) { :fits } else { :ruled_out }
 }
@@ -63,4 +125,90 @@ table Fit.as_piece_of(self, whole: Fit) -> Fit {
   _        | :fits => :fits
   :unknown | _     => whole
   _        | _     => self
+}
+
+// The terms that claims about look-alikes are written in.
+
+// The look-alike that the node is a piece of, or else the node itself.
+pub spec fn uncut(findings: Findings, node: NodeId) -> NodeId {
+  decreases node
+
+  if findings.pieces.get(node) is some(piece) and piece.whole < node {
+    uncut(findings, piece.whole)
+  } else {
+    node
+  }
+}
+
+spec fn compared(hints: [Text], wanted: [Text]) -> Fit {
+  if hints.size == 0 { return :unknown }
+  if wanted.size == 0 or any hint in wanted { not hints.has(hint) } { :ruled_out } else { :fits }
+}
+
+// A piece fits if the uncut part did. Otherwise it goes by its own hints, if it has any.
+spec fn goes_by(ancestry: Ancestry, findings: Findings, wanted: [Text], node: NodeId) -> Fit {
+  decreases node
+
+  own = compared(ancestry.nodes.get(node)?.hints else [], wanted)
+  piece = findings.pieces.get(node) else return own
+  if piece.whole >= node { return own }
+  inherited = goes_by(ancestry, findings, wanted, piece.whole)
+  if inherited == :fits or own == :unknown { inherited } else { own }
+}
+
+// How the whole look-alike that a node belongs to compares with the hints.
+pub spec fn standing(ancestry: Ancestry, findings: Findings, wanted: [Text], node: NodeId) -> Fit {
+  opaque
+
+  root = uncut(findings, node)
+  if (any part in findings.candidates {
+    uncut(findings, part) == root and goes_by(ancestry, findings, wanted, part) == :fits
+  })
+      or any removal in findings.removals {
+        uncut(findings, removal.0) == root
+          and goes_by(ancestry, findings, wanted, removal.0) == :fits
+      } {
+    return :fits
+  }
+
+  is_open = any part in findings.candidates {
+    uncut(findings, part) == root and goes_by(ancestry, findings, wanted, part) == :unknown
+  }
+
+  if is_open { :unknown } else { :ruled_out }
+}
+
+pub spec fn LookAlike.has(self, node: NodeId) -> Bool {
+  @parts.has(node) or any removal in @removals { removal.0 == node }
+}
+
+// Whether the findings are shared out by their uncut nodes, and each share has the fit of its
+// nodes.
+pub spec fn are_gathered(
+  ancestry: Ancestry,
+  findings: Findings,
+  wanted: [Text],
+  groups: [LookAlike],
+) -> Bool {
+  (every node in findings.candidates {
+    any group in groups { group.parts.has(node) }
+  })
+    and (every removal in findings.removals {
+      any group in groups { group.removals.has(removal) }
+    })
+    and every group in groups { group.is_whole(ancestry, findings, wanted) }
+}
+
+spec fn LookAlike.is_whole(self, ancestry: Ancestry, findings: Findings, wanted: [Text]) -> Bool {
+  (every removal in @removals {
+    findings.removals.has(removal) and standing(ancestry, findings, wanted, removal.0) == @fit
+  })
+    and every node in @parts {
+      findings.candidates.has(node)
+        and standing(ancestry, findings, wanted, node) == @fit
+        and (every removal in @removals { uncut(findings, removal.0) == uncut(findings, node) })
+        and every other in findings.candidates {
+          @parts.has(other) == (uncut(findings, other) == uncut(findings, node))
+        }
+    }
 }

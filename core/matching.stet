@@ -3,7 +3,7 @@
 import ./ancestry { Ancestry, NodeId, StepId }
 import ./clues { Clues, Lineup, Profile, Roster }
 import ./digest
-import ./look_alikes { LookAlike, gather }
+import ./look_alikes { LookAlike, are_gathered, gather, standing, uncut }
 import ./search { Findings }
 
 pub type Answer =
@@ -14,12 +14,23 @@ pub type Answer =
 
 // The candidates that have exactly this node's ancestry and hints, itself included.
 pub fn twins(ancestry: Ancestry, findings: Findings, node: NodeId) -> List<NodeId> {
+  proved require findings.are_sound(ancestry) and node < ancestry.nodes.size
+  claim every other: NodeId {
+    result.has(other) == (findings.candidates.has(other) and are_twins(ancestry, other, node))
+  }
+
+  claim every at, other in result {
+    every earlier in 0..at { result[earlier] != other }
+  }
+
   selected = profile(ancestry, node)
   findings.candidates.filter(other => profile(ancestry, other) == selected)
 }
 
 // What it takes to pick a node out of what its own route finds.
 pub fn clues_to(ancestry: Ancestry, findings: Findings, node: NodeId) -> Clues {
+  proved require findings.are_sound(ancestry) and node < ancestry.nodes.size
+
   clues = Clues { hints: ancestry.nodes[node].hints }
   if findings.is_certain() { return clues }
 
@@ -31,6 +42,12 @@ pub fn clues_to(ancestry: Ancestry, findings: Findings, node: NodeId) -> Clues {
 }
 
 pub fn decide(ancestry: Ancestry, findings: Findings, clues: Clues) -> Answer {
+  proved require findings.are_sound(ancestry)
+  claim result.is_drawn_from(findings)
+  claim result.has_everyone(findings)
+    or result.breaks_tie(ancestry, findings, clues)
+    or result.follows_hints(ancestry, findings, clues)
+
   candidates = findings.candidates
   if candidates.is_empty() {
     // If a look-alike was cut up, the hints say whose last piece the loss should name.
@@ -58,15 +75,48 @@ fn go_by_hints(
   clues: Clues,
   look_alikes: [LookAlike],
 ) -> Answer {
+  proved require findings.are_sound(ancestry)
+    and are_gathered(ancestry, findings, clues.hints, look_alikes)
+  claim result.is_drawn_from(findings) and result.follows_hints(ancestry, findings, clues)
+
   verdict = clues.judge(look_alikes)
 
   // A piece that was merged, or was split into new look-alikes, is judged apart from the other
   // pieces of its cut. The hints mustn't keep it without them, or them without it. They only narrow
   // down a piece in which something fits them.
-  ends = verdict.positions().flat_map(at => look_alikes[at].nodes())
-  settled = look_alikes.filter(each => each.fit == :fits).flat_map(each => each.nodes())
+  positions = verdict.positions()
+  ends = nodes_of(look_alikes, positions)
+  settled = nodes_of(look_alikes, positions.filter(at => look_alikes[at].fit == :fits))
+  prove every each in look_alikes {
+    every node: NodeId {
+      if each.has(node) { node < ancestry.nodes.size }
+    }
+  }
+
   kept = ancestry.with_other_pieces(ends, settled, findings.cuts)
   parts = findings.candidates.filter(node => kept.has(node))
+  prove every node: NodeId {
+    ends.has(node) == any at in positions { look_alikes[at].has(node) }
+  }
+
+  prove every node in findings.candidates {
+    ends.has(node) == any at in positions { look_alikes[at].parts.has(node) }
+  }
+
+  prove every node: NodeId {
+    parts.has(node) == (findings.candidates.has(node) and kept.has(node))
+  }
+
+  prove every node in findings.candidates {
+    ends.has(node) or standing(ancestry, findings, clues.hints, node) == :ruled_out
+  }
+
+  prove every node in findings.candidates {
+    if ends.has(node) and standing(ancestry, findings, clues.hints, node) == :ruled_out {
+      every other in findings.candidates { ends.has(other) }
+    }
+  }
+
   if parts.is_empty() {
     return :lost(findings.removals.filter(((node, _)) => kept.has(node)))
   }
@@ -80,11 +130,38 @@ fn go_by_hints(
   :ambiguous(parts)
 }
 
+fn nodes_of(look_alikes: [LookAlike], positions: [Size]) -> List<NodeId> {
+  proved require every at in positions { at < look_alikes.size }
+  claim every node: NodeId {
+    result.has(node) == any at in positions { look_alikes[at].has(node) }
+  }
+
+  var nodes = List<NodeId>()
+  for count, at in positions {
+    invariant every node: NodeId {
+      nodes.has(node) == any done in 0..count { look_alikes[positions[done]].has(node) }
+    }
+
+    nodes.append(look_alikes[at].nodes())
+  }
+
+  nodes
+}
+
 fn profile(ancestry: Ancestry, node: NodeId) -> Profile {
   Profile { hints: ancestry.nodes[node].hints, fingerprint: ancestry.nodes[node].fingerprint }
 }
 
 fn roster(ancestry: Ancestry, findings: Findings, look_alikes: [LookAlike]) -> Roster {
+  proved require findings.are_sound(ancestry)
+  proved require every each in look_alikes {
+    every removal in each.removals { findings.removals.has(removal) }
+  }
+
+  claim result.candidates.size == findings.candidates.size
+  claim every at, node in findings.candidates { result.candidates[at] == profile(ancestry, node) }
+  claim result.has_removals or result.rivals.is_empty()
+
   rivals = look_alikes
     .filter(rival => rival.is_removed() and rival.fit == :fits)
     .flat_map(rival => rival.removals)
@@ -99,4 +176,80 @@ fn roster(ancestry: Ancestry, findings: Findings, look_alikes: [LookAlike]) -> R
     has_removals: not findings.removals.is_empty(),
     has_newcomers: findings.has_newcomers,
   }
+}
+
+// The terms that claims about answers are written in.
+
+pub spec fn Answer.includes(self, node: NodeId) -> Bool {
+  match self {
+    :sure(nodes) | :ambiguous(nodes) => nodes.has(node)
+    :lost(_) => false
+  }
+}
+
+// Whether two nodes came to be in the same way, and have the same hints.
+pub spec fn are_twins(ancestry: Ancestry, one: NodeId, other: NodeId) -> Bool {
+  ancestry.nodes.get(one) is some(a)
+    and ancestry.nodes.get(other) is some(b)
+    and a.fingerprint == b.fingerprint
+    and a.hints == b.hints
+}
+
+spec fn Answer.is_drawn_from(self, findings: Findings) -> Bool {
+  match self {
+    :sure(nodes) | :ambiguous(nodes) => not nodes.is_empty()
+      and every node in nodes { findings.candidates.has(node) }
+    :lost(removals) => every removal in removals { findings.removals.has(removal) }
+  }
+}
+
+// Whether it has every candidate, and is sure of them only if their ancestry is.
+spec fn Answer.has_everyone(self, findings: Findings) -> Bool {
+  (every node in findings.candidates { @includes(node) })
+    and (self is not :sure(_) or findings.is_certain())
+}
+
+// Whether a lineup has picked one candidate, which has no twin.
+spec fn Answer.breaks_tie(self, ancestry: Ancestry, findings: Findings, clues: Clues) -> Bool {
+  clues.lineup is not none
+    and self is :sure([node])
+    and every other in findings.candidates { other == node or not are_twins(ancestry, node, other) }
+}
+
+spec fn Answer.follows_hints(self, ancestry: Ancestry, findings: Findings, clues: Clues) -> Bool {
+  every node in findings.candidates {
+    fit = standing(ancestry, findings, clues.hints, node)
+    if not @includes(node) {
+      fit == :ruled_out
+    } else if self is :sure(_) {
+      clues.lineup is none
+        and fit == :fits
+        and @is_all_of_sole_fit(ancestry, findings, clues.hints, node)
+    } else {
+      // One that's ruled out stays only if they all do, or with another piece of its cut.
+      fit != :ruled_out or @has_everyone(findings) or ancestry.came_of_any(node, findings.cuts)
+    }
+  }
+}
+
+// Whether it has every piece of the node's look-alike, and the hints rule out all the others,
+// even those that were removed.
+spec fn Answer.is_all_of_sole_fit(
+  self,
+  ancestry: Ancestry,
+  findings: Findings,
+  hints: [Text],
+  node: NodeId,
+) -> Bool {
+  (every other in findings.candidates {
+    if uncut(findings, other) == uncut(findings, node) {
+      @includes(other)
+    } else {
+      standing(ancestry, findings, hints, other) == :ruled_out
+    }
+  })
+    and every removal in findings.removals {
+      uncut(findings, removal.0) == uncut(findings, node)
+        or standing(ancestry, findings, hints, removal.0) == :ruled_out
+    }
 }
