@@ -192,6 +192,7 @@ fn History.numbered(self, answer: Answer) -> Resolution {
 
   claim every node: NodeId { @lists(result, node) == answer.includes(node) }
   claim (result is :one(_)) == (answer is :sure([_]))
+  claim (result is :lost(_)) == (answer is :lost(_))
   claim (result is :ambiguous(_)) == (answer is :ambiguous(_))
 
   match answer {
@@ -205,6 +206,44 @@ fn History.numbered(self, answer: Answer) -> Resolution {
 fn History.loss(self, removals: [(NodeId, StepId)]) -> Loss {
   last = removals.map(((_, step)) => step).max() else return :not_created
   :removed_by(@ancestry.steps.key_at(last))
+}
+
+// Select a part, and resolve it in a history that differs only in its numbers. The answer is that
+// part alone, under its other number.
+pub proof fn same_steps_find_the_part(
+  first: History,
+  again: History,
+  numbers: Map<Part, Part>,
+  part: Part,
+) {
+  require again.is_renumbering_of(first, numbers), matching.has_no_collisions(first.ancestry)
+  claim if first.refer(part) returns reference and again.resolve(reference) returns answer {
+    answer == :one(numbers[part])
+  }
+
+  if first.numbering.nodes.get(part) is some(node)
+      and Route.to(first.ancestry, node) returns route
+      and search.follow(route, first.ancestry) returns findings
+      and matching.twins(first.ancestry, findings, node) returns twins
+      and twins.size <= 1 {
+    prove findings.leave_open(node) and twins.has(node)
+    matching.clues_pick_their_node(first.ancestry, findings, node)
+  }
+}
+
+// Any reference, even one from before an edit, gets the same answer in two such histories.
+pub proof fn answers_ignore_numbering(
+  first: History,
+  again: History,
+  numbers: Map<Part, Part>,
+  reference: Reference,
+) {
+  require again.is_renumbering_of(first, numbers)
+  claim if first.resolve(reference) returns answer and again.resolve(reference) returns other {
+    other.is_same_kind_as(answer) and every part: Part {
+      if first.has_part(part) { other.includes(numbers[part]) == answer.includes(part) }
+    }
+  }
 }
 
 // Take any two histories, select a part in one, and resolve it in the other. Each part in the
@@ -230,6 +269,13 @@ pub proof fn references_read_back(reference: Reference) {
 // Whether a part is, or has among its ancestors, one that this step created with this role.
 pub spec fn History.descends_from(self, part: Part, step: Str, role: Str) -> Bool {
   @numbering.nodes.get(part) is some(node) and @ancestry.descends_from(node, step, role)
+}
+
+// Whether it's the other history, but with each part's number replaced as `numbers` says.
+pub spec fn History.is_renumbering_of(self, other: History, numbers: Map<Part, Part>) -> Bool {
+  identical(@ancestry, other.ancestry) and every part, node in other.numbering.nodes {
+    numbers.get(part) is some(number) and @numbering.nodes.get(number) == node
+  }
 }
 
 pub spec fn History.has_part(self, part: Part) -> Bool { @numbering.nodes.has(part) }
@@ -312,5 +358,14 @@ pub spec fn Resolution.includes(self, part: Part) -> Bool {
     :one(only) => only == part
     :pieces(parts) | :ambiguous(parts) => parts.has(part)
     :lost(_) => false
+  }
+}
+
+spec fn Resolution.is_same_kind_as(self, other: Resolution) -> Bool {
+  match self {
+    :one(_) => other is :one(_)
+    :pieces(_) => other is :pieces(_)
+    :ambiguous(_) => other is :ambiguous(_)
+    :lost(_) => other == self
   }
 }

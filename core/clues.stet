@@ -61,12 +61,11 @@ pub fn Lineup.find(self, roster: Roster) -> Size? {
 // A lineup of just the candidates was made before any removal, or else by the first release, which
 // left rivals out. So a rival only spoils it if a newcomer may be standing in that rival's place.
 fn Lineup.is_intact(self, roster: Roster) -> Bool {
-  if @everyone == summarize(roster.candidates) {
-    roster.rivals.is_empty() or not roster.has_newcomers
-  } else {
-    // The second release left out the uncut look-alikes.
-    @everyone == roster.summary() or @everyone == roster.summary_with_rivals()
-  }
+  may_leave_out_rivals = roster.rivals.is_empty() or not roster.has_newcomers
+  if may_leave_out_rivals and @everyone == summarize(roster.candidates) { return true }
+
+  // The second release left out the uncut look-alikes.
+  @everyone == roster.summary() or @everyone == roster.summary_with_rivals()
 }
 
 // Goes by the hints alone.
@@ -109,7 +108,7 @@ pub fn Clues.judge(self, look_alikes: [LookAlike]) -> Verdict {
   if @lineup is none and remaining is [only] { :chosen(only) } else { :tied(remaining) }
 }
 
-fn Profile.summary(self) -> Digest { digest.of(@hints, [@fingerprint]) }
+pub fn Profile.summary(self) -> Digest { digest.of(@hints, [@fingerprint]) }
 
 fn Roster.summary(self) -> Digest {
   if @uncut.is_empty() { return @summary_with_rivals() }
@@ -132,4 +131,22 @@ spec fn is_sole_fit(look_alikes: [LookAlike], at: Size) -> Bool {
   every other, look_alike in look_alikes {
     if other == at { look_alike.fit == :fits } else { look_alike.fit == :ruled_out }
   }
+}
+
+// A lineup finds its part in the roster that it was made from.
+pub proof fn lineup_finds_its_part(roster: Roster, at: Size) {
+  require at < roster.candidates.size, roster.has_removals or roster.rivals.is_empty()
+  require every other, candidate in roster.candidates {
+    other == at or not have_same_summary(candidate, roster.candidates[at])
+  }
+
+  claim if Lineup(roster.candidates[at], roster) returns lineup
+      and lineup.find(roster) returns found {
+    found == at
+  }
+}
+
+pub spec fn have_same_summary(one: Profile, other: Profile) -> Bool {
+  if one.summary() returns first and other.summary() returns second { return first == second }
+  false
 }

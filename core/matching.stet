@@ -1,7 +1,7 @@
 // Selects and resolves in terms of the family tree alone, so that no part number can sway either.
 
 import ./ancestry { Ancestry, NodeId, StepId }
-import ./clues { Clues, Lineup, Profile, Roster }
+import ./clues { Clues, Lineup, Profile, Roster, have_same_summary, lineup_finds_its_part }
 import ./digest
 import ./look_alikes { LookAlike, are_gathered, gather, standing, uncut }
 import ./search { Findings }
@@ -252,4 +252,33 @@ spec fn Answer.is_all_of_sole_fit(
       uncut(findings, removal.0) == uncut(findings, node)
         or standing(ancestry, findings, hints, removal.0) == :ruled_out
     }
+}
+
+// Whether SHA-256 gives different summaries to any two of the tree's parts that aren't twins.
+pub spec fn has_no_collisions(ancestry: Ancestry) -> Bool {
+  every one in 0..ancestry.nodes.size {
+    every other in 0..ancestry.nodes.size {
+      if have_same_summary(profile(ancestry, one), profile(ancestry, other)) {
+        are_twins(ancestry, one, other)
+      }
+    }
+  }
+}
+
+pub proof fn clues_pick_their_node(ancestry: Ancestry, findings: Findings, node: NodeId) {
+  require findings.are_sound(ancestry), findings.leave_open(node), has_no_collisions(ancestry)
+  require every other in findings.candidates {
+    other == node or not are_twins(ancestry, other, node)
+  }
+
+  claim if clues_to(ancestry, findings, node) returns clues
+      and decide(ancestry, findings, clues) returns answer {
+    answer == :sure([node])
+  }
+
+  if gather(ancestry, findings, ancestry.nodes[node].hints) returns look_alikes
+      and roster(ancestry, findings, look_alikes) returns everyone
+      and findings.candidates.find(node) is some(at) {
+    lineup_finds_its_part(everyone, at)
+  }
 }
