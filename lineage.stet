@@ -3,7 +3,7 @@
 
 pub module
 
-part proofs/recording
+part proofs/recording, proofs/renumbering
 
 import bytes { Bytes }
 import json { Json }
@@ -12,7 +12,7 @@ import ./core/clues { Clues }
 import ./core/look_alikes { standing, uncut }
 import ./core/matching { Answer, are_twins }
 import ./core/numbering { Numbering }
-import ./core/report { is_possible }
+import ./core/report { Renumbering, is_possible }
 import ./core/route { Route }
 import ./core/search { Findings }
 
@@ -91,6 +91,8 @@ pub fn History.record(edit self, step: Str, events: [Event]) fails ReportError {
     }
   }
 
+  claim if succeeds { @is_result_of(old self, step, events) }
+
   if @ancestry.steps.has(step) { fail :repeated_step(step) }
   report.validate(events, @numbering.nodes)
   changes = events.map(event => @numbering.translate(event))
@@ -99,6 +101,7 @@ pub fn History.record(edit self, step: Str, events: [Event]) fails ReportError {
   @numbering.update(events, results)
   proof present_nodes_are_numbered(old self, events, changes, results, @ancestry, @numbering)
   proof ancestry.origins_are_kept(old @ancestry, @ancestry)
+  prove @is_result_by(old self, step, events, changes)
   prove every at, event in events { @descends_as_reported(old self, step, event) } by {
     outputs_descend_as_reported(old self, self, step, event, changes[at], results[at])
   }
@@ -213,7 +216,7 @@ fn History.loss(self, removals: [(NodeId, StepId)]) -> Loss {
 pub proof fn same_steps_find_the_part(
   first: History,
   again: History,
-  numbers: Map<Part, Part>,
+  numbers: Renumbering,
   part: Part,
 ) {
   require again.is_renumbering_of(first, numbers), matching.has_no_collisions(first.ancestry)
@@ -235,7 +238,7 @@ pub proof fn same_steps_find_the_part(
 pub proof fn answers_ignore_numbering(
   first: History,
   again: History,
-  numbers: Map<Part, Part>,
+  numbers: Renumbering,
   reference: Reference,
 ) {
   require again.is_renumbering_of(first, numbers)
@@ -272,7 +275,7 @@ pub spec fn History.descends_from(self, part: Part, step: Str, role: Str) -> Boo
 }
 
 // Whether it's the other history, but with each part's number replaced as `numbers` says.
-pub spec fn History.is_renumbering_of(self, other: History, numbers: Map<Part, Part>) -> Bool {
+pub spec fn History.is_renumbering_of(self, other: History, numbers: Renumbering) -> Bool {
   identical(@ancestry, other.ancestry) and every part, node in other.numbering.nodes {
     numbers.get(part) is some(number) and @numbering.nodes.get(number) == node
   }

@@ -194,3 +194,31 @@ spec fn has_sound_outputs_at(events: [Event], at: Int, existing: Map<Part, NodeI
 pub spec fn is_first(parts: [Part], at: Int) -> Bool {
   0 <= at < parts.size and every earlier in 0..at { parts[earlier] != parts[at] }
 }
+
+// What each part of one regeneration is numbered in another.
+pub type Renumbering = Map<Part, Part>
+
+// Whether it's the other event, with its inputs renumbered by `before` and its outputs by `after`.
+pub spec fn Event.is_renumbering_of(
+  self,
+  other: Event,
+  before: Renumbering,
+  after: Renumbering,
+) -> Bool {
+  are_renumbered(@used(), other.used(), before)
+    and are_renumbered(@made(), other.made(), after)
+    and match other {
+      :created(_, role) => self is :created(_, same) and same == role
+      :changed(_, _) => self is :changed(_, _)
+      :split(_, pieces) => self is :split(_, same)
+        and same.size == pieces.size
+        and every at, piece in pieces { same[at].1 == piece.1 }
+      :merged(_, _) => self is :merged(_, _)
+      :removed(_) => self is :removed(_)
+      :renumbered(_, _) => self is :renumbered(_, _)
+    }
+}
+
+spec fn are_renumbered(parts: [Part], others: [Part], numbers: Renumbering) -> Bool {
+  parts.size == others.size and every at, other in others { numbers.get(other) == parts[at] }
+}
