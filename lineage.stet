@@ -5,6 +5,9 @@ pub module
 
 part proofs/recording, proofs/renumbering
 
+// `must not panic` would hold too, but for SortedMap's limit of 2^48 entries.
+must only panic explicitly
+
 import bytes { Bytes }
 import json { Json }
 import ./core/ancestry { Ancestry, Change, NodeId, StepId }
@@ -68,6 +71,7 @@ pub fn History.new() -> History {
 // Records the next step. Its name has to stay the same from one regeneration to the next, so use
 // the step's own id and not its position.
 pub fn History.record(edit self, step: Str, events: [Event]) fails ReportError {
+  claim never panics
   claim if fails { identical(self, old self) }
   claim succeeds
     == (not (old @ancestry).steps.has(step) and is_possible(events, old @numbering.nodes))
@@ -111,6 +115,7 @@ pub fn History.record(edit self, step: Str, events: [Event]) fails ReportError {
 // such as "row 2". They stay with a part that's changed, but not with one that's split or merged.
 // The pieces of a look-alike may still be judged by the hints that it had when it was cut.
 pub fn History.describe(edit self, part: Part, hints: [Text]) fails ReportError {
+  claim never panics
   claim if fails { identical(self, old self) }
   claim succeeds == (old self).has_part(part)
   claim every other: Part {
@@ -123,7 +128,12 @@ pub fn History.describe(edit self, part: Part, hints: [Text]) fails ReportError 
 }
 
 // The parts that exist now, in ascending order.
-pub fn History.parts(self) -> List<Part> { @numbering.nodes.keys().sorted() }
+pub fn History.parts(self) -> List<Part> {
+  claim never panics
+  claim result.is_sorted() and every part: Part { result.has(part) == @has_part(part) }
+
+  @numbering.nodes.keys().sorted()
+}
 
 // Makes a reference to a part that exists now. It's refused if another part has exactly the same
 // ancestry and hints, since nothing but their numbers would set them apart.
@@ -207,6 +217,8 @@ fn History.numbered(self, answer: Answer) -> Resolution {
 }
 
 fn History.loss(self, removals: [(NodeId, StepId)]) -> Loss {
+  proved require every removal in removals { removal.1 < @ancestry.steps.size }
+
   last = removals.map(((_, step)) => step).max() else return :not_created
   :removed_by(@ancestry.steps.key_at(last))
 }

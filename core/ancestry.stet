@@ -94,6 +94,7 @@ pub fn Ancestry.record(edit self, name: Str, changes: [Change]) -> List<List<Nod
 }
 
 pub fn Ancestry.describe(edit self, node: NodeId, hints: [Text]) {
+  proved require node < @nodes.size
   claim @extends(old self) and every id: NodeId { @is_present(id) == (old self).is_present(id) }
 
   @nodes[node].hints = Set.of(hints).into_list().sorted()
@@ -190,6 +191,7 @@ fn Ancestry.split(edit self, step: StepId, whole: NodeId, roles: [Text]) -> List
 
 // Sorts out the nodes from `first` on, which have these roles.
 fn by_role(roles: [Text], first: NodeId) -> Siblings {
+  proved require first + roles.size <= Size.max_items()
   claim every at, role in roles { has_sibling(result, role, first + at) }
   claim every id: NodeId {
     if is_among(result, id) { first <= id < first + roles.size }
@@ -295,6 +297,7 @@ fn Fate.children(self) -> List<NodeId> {
 }
 
 fn Ancestry.newborn(self, birth: Birth, step: StepId, role: Str, parents: [NodeId]) -> Node {
+  proved require step < @steps.size and every parent in parents { parent < @nodes.size }
   claim result.step == step and result.role == role and result.parents == parents
   claim result.fate is :present
 

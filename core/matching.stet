@@ -149,6 +149,8 @@ fn nodes_of(look_alikes: [LookAlike], positions: [Size]) -> List<NodeId> {
 }
 
 fn profile(ancestry: Ancestry, node: NodeId) -> Profile {
+  require node < ancestry.nodes.size
+
   Profile { hints: ancestry.nodes[node].hints, fingerprint: ancestry.nodes[node].fingerprint }
 }
 

@@ -211,7 +211,11 @@ fn mark_taken(edit taken: Taken, source: Size, node: NodeId) {
     other == source or taken.get(other) == (old taken).get(other)
   }
 
-  taken.get_or_insert(source, []).push(node)
+  if edit taken.get(source) is some(nodes) {
+    nodes.push(node)
+  } else {
+    _ = taken.put(source, [node])
+  }
 }
 
 // Everything is sorted, so that forks that make the same choice are equal.
@@ -224,7 +228,9 @@ fn Fork.of(
 ) -> Fork {
   proved require step < ancestry.steps.size and not taken.is_empty()
   proved require every id in taken {
-    places.has(id) and ancestry.nodes.get(id) is some(node) and has_sibling(siblings, node.role, id)
+    id < ancestry.nodes.size
+      and places.has(id)
+      and has_sibling(siblings, ancestry.nodes[id].role, id)
   }
 
   claim result.step == ancestry.steps.key_at(step) and result.is_choice_among(siblings, places)
@@ -232,7 +238,8 @@ fn Fork.of(
     any id in taken { ancestry.nodes[id].role == branch.role }
   }
 
-  var roles = taken.map(node => ancestry.nodes[node].role)
+  var roles = List<Text>()
+  for node in taken { roles.push(ancestry.nodes[node].role) }
   roles.sort()
   roles.dedup()
   branches = roles.map(role => Branch.of(role, siblings[role], places))
@@ -254,6 +261,7 @@ fn Branch.of(role: Str, siblings: [NodeId], places: Places) -> Branch {
 // choice, and gets no fork.
 fn add_fork(edit forks: Set<Fork>, fork: Fork, pieces: Siblings, places: Places) -> Next {
   proved require fork.is_choice_among(pieces, places)
+  claim never panics
   claim forks.keys() == (old forks).keys() or forks.keys() == (old forks).keys() + [fork]
   claim (result is some(at) and forks.keys().get(at) == fork)
     or (fork.has_exit(result) and all_go_to(pieces, places, result))
