@@ -138,6 +138,8 @@ pub fn History.parts(self) -> List<Part> {
 // Makes a reference to a part that exists now. It's refused if another part has exactly the same
 // ancestry and hints, since nothing but their numbers would set them apart.
 pub fn History.refer(self, part: Part) -> Reference fails SelectionError {
+  claim terminates
+
   // A reference names only what its part really came from.
   claim if succeeds {
     result.route.starts_at_ancestors_of(@ancestry, @numbering.nodes[part])
@@ -163,6 +165,8 @@ pub fn History.refer(self, part: Part) -> Reference fails SelectionError {
 // Finds what a reference stands for among the parts that exist now. A step can call this partway
 // through a regeneration, to find the parts that it works on.
 pub fn History.resolve(self, reference: Reference) -> Resolution {
+  claim terminates
+
   // Every part in the answer came from something that the reference names.
   claim every part: Part {
     if result.includes(part) {

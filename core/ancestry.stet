@@ -243,7 +243,12 @@ pub fn Ancestry.with_other_pieces(
       ids.has(other) or not @is_present(other) or @came_of_any(other, cuts)
     }
 
+    decreases pending.size + Size.max_items() - closed.size
+
+    spec done = closed.size - pending.size
     for child in @nodes[id].fate.children() {
+      invariant closed.size - pending.size == done
+
       prove @nodes[id].fate.leads_to(child) and @came_of_any(child, cuts)
       reached.add(child)
       if closed.add(child) { pending.push(child) }
@@ -262,8 +267,12 @@ fn Ancestry.with_ancestors(self, ids: [NodeId]) -> Set<NodeId> {
   var pending = reached.keys()
   while pending.pop() is some(id) {
     invariant every other in pending { other < @nodes.size }
+    decreases pending.size + Size.max_items() - reached.size
 
+    spec done = reached.size - pending.size
     for parent in @nodes[id].parents {
+      invariant reached.size - pending.size == done
+
       if reached.add(parent) { pending.push(parent) }
     }
   }

@@ -67,13 +67,20 @@ pub fn Route.to(ancestry: Ancestry, target: NodeId) -> Route {
   var forks = Set<Fork>(), places: Places = Map()
   var origins: Taken = SortedMap.new(), pending: Taken = SortedMap.new()
   _ = pending.put(target, [])
+  spec var oldest: Int = target + 1
   while pending.pop_last() is some(entry) {
+    decreases oldest
+    invariant every id: NodeId {
+      if pending.has(id) { id < oldest }
+    }
+
     invariant is_frontier(ancestry, target, pending, places)
     invariant are_origins(ancestry, target, origins, places)
     invariant any source: Size { pending.has(source) or origins.has(source) }
     invariant are_in_order(ancestry, forks.keys())
     invariant every id, _ in places { is_well_placed(ancestry, target, forks.keys(), places, id) }
 
+    spec oldest = entry.key
     node = ancestry.nodes[entry.key]
     proof origins_are_inherited(ancestry, target, entry.key)
     prove every id: NodeId {

@@ -72,6 +72,7 @@ pub fn follow(route: Route, ancestry: Ancestry) -> Findings {
 
   var search = Search.start(route, ancestry)
   while search.visit_oldest(route, ancestry) {
+    decreases search.nodes_left(ancestry)
     invariant search.is_sound(route, ancestry)
     invariant every target: NodeId {
       every places: Places {
@@ -122,6 +123,7 @@ fn Search.start(route: Route, ancestry: Ancestry) -> Search {
 fn Search.visit_oldest(edit self, route: Route, ancestry: Ancestry) -> Bool {
   proved require @is_sound(route, ancestry)
   claim @is_sound(route, ancestry) and (result or not @has_pending())
+  claim if result { 0 <= @nodes_left(ancestry) < (old self).nodes_left(ancestry) }
   claim every target: NodeId {
     every places: Places {
       if route.leads_to(ancestry, target, places) and (old self).is_on_course(target, places) {
@@ -488,10 +490,15 @@ fn Trail.skip_forks_before(edit self, now: StepId, route: Route, ancestry: Ances
       }
     }
 
+    decreases pending.size + Size.max_items() - seen.size
+
+    spec done = seen.size - pending.size
     if next is some(at) and not is_still_to_come(route.forks[at], now, ancestry) {
       @is_widened = true  // The node keeps what that split cut away.
       @arrive_at(route.forks[at])
       for exit in route.forks[at].exits() {
+        invariant seen.size - pending.size == done
+
         if seen.add(exit) { pending.push(exit) }
       }
     } else {

@@ -16,6 +16,10 @@ spec fn Search.is_sound(self, route: Route, ancestry: Ancestry) -> Bool {
     }
 }
 
+spec fn Search.nodes_left(self, ancestry: Ancestry) -> Int {
+  if @pending.entries().first() is some(oldest) { ancestry.nodes.size - oldest.key } else { 0 }
+}
+
 spec fn Findings.are_older_than(self, limit: Int) -> Bool {
   (every id in @candidates { id < limit }) and every id, _ in @pieces { id < limit }
 }
