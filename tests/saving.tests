@@ -44,11 +44,14 @@ test "a reference that the first release saved after a look-alike was removed st
 }
 
 const saved_beside_pieces: Str = embed "saved_beside_pieces.json"
+const saved_with_uncut: Str = embed "saved_with_uncut.json"
 
-test "a reference that the second release saved beside a cut look-alike still resolves" {
+test "a reference that the second or third release saved beside a cut look-alike still resolves" {
   var history = drilled([["M6"], ["M6"], ["M6"]])
   history.record("slot", [:split(11, [(20, "upper"), (21, "lower")]), :removed(12)])
   expect history.resolve(json.decode<Reference>(saved_beside_pieces)) == :one(10)
+  expect history.resolve(json.decode<Reference>(saved_with_uncut)) == :one(10)
+  expect json.encode(history.refer(10)) == saved_with_uncut.trim()
 }
 
 // This is an open question in NOTES.md.
