@@ -84,3 +84,11 @@ test "removing the likely candidate doesn't promote the doubtful one" {
   edited.record("trim", [:removed(5)])
   expect edited.resolve(slotted_block().refer(3)) == :ambiguous([4])
 }
+
+test "when a merge is moved before a split, nothing says which pieces the unsplit part went into" {
+  var joined = slotted_block(), edited = block()
+  joined.record("join", [:merged([2, 3], 5)])
+  edited.record("join", [:merged([1, 2], 5)])
+  edited.record("slot", [:split(5, [(3, "left"), (4, "right")])])
+  expect edited.resolve(joined.refer(5)) == :ambiguous([3, 4])
+}
