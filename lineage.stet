@@ -124,7 +124,6 @@ pub fn History.describe(edit self, part: Part, hints: [Text]) fails ReportError 
 
   node = @numbering.nodes.get(part) else fail :unknown_part(part)
   @ancestry.describe(node, hints)
-  proof ancestry.origins_are_kept(old @ancestry, @ancestry)
 }
 
 // The parts that exist now, in ascending order.

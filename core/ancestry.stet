@@ -284,13 +284,7 @@ pub fn members(siblings: Siblings) -> List<NodeId> {
   claim every id: NodeId { result.has(id) == is_among(siblings, id) }
 
   var found = List<NodeId>()
-  for at in 0..siblings.size {
-    invariant every id: NodeId {
-      found.has(id) == any done in 0..at { siblings.value_at(done).has(id) }
-    }
-
-    found.extend(siblings.value_at(at))
-  }
+  for at in 0..siblings.size { found.extend(siblings.value_at(at)) }
 
   found
 }

@@ -89,7 +89,6 @@ fn trace_pieces(ancestry: Ancestry, findings: Findings, wanted: [Text]) -> Trace
     invariant is_traced(ancestry, findings, wanted, traced)
 
     (node, whole) = (findings.pieces.key_at(at), findings.pieces.value_at(at).whole)
-    prove if findings.pieces.position(whole) is some(earlier) { earlier < at }
     (root, inherited) = trace_node(ancestry, proof_only(findings), wanted, traced, whole)
     traced[node] = (root, Fit.of(ancestry.nodes[node].hints, wanted).as_piece_of(inherited))
   }

@@ -137,13 +137,7 @@ fn nodes_of(look_alikes: [LookAlike], positions: [Size]) -> List<NodeId> {
   }
 
   var nodes = List<NodeId>()
-  for count, at in positions {
-    invariant every node: NodeId {
-      nodes.has(node) == any done in 0..count { look_alikes[positions[done]].has(node) }
-    }
-
-    nodes.append(look_alikes[at].nodes())
-  }
+  for at in positions { nodes.append(look_alikes[at].nodes()) }
 
   nodes
 }

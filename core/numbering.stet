@@ -45,7 +45,6 @@ pub fn Numbering.update(edit self, events: [Event], results: [List<NodeId>]) {
         or @nodes.get(part) == idle.nodes.get(part)
     }
 
-    invariant every part, node in idle.nodes { @nodes.get(part) == node }
     invariant every later in at..events.size {
       every node in results[later] { not @parts.has(node) }
     }
@@ -70,18 +69,7 @@ fn Numbering.release(edit self, events: [Event]) {
     @nodes.get(part) == if uses(events, part) { none } else { (old @nodes).get(part) }
   }
 
-  for at, event in events {
-    invariant every part: Part {
-      @nodes.get(part)
-        == if any done in 0..at { events[done].used().has(part) } {
-          none
-        } else {
-          (old @nodes).get(part)
-        }
-    }
-
-    @release_each(event.inputs())
-  }
+  for event in events { @release_each(event.inputs()) }
 }
 
 fn Numbering.release_each(edit self, parts: [Part]) {

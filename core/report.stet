@@ -74,12 +74,10 @@ fn checked_inputs(events: [Event], existing: Map<Part, NodeId>) -> Set<Part> fai
 
   var used = Set<Part>()
   for at, event in events {
-    invariant every done in 0..at { has_sound_inputs_at(events, done, existing) }
     invariant every part: Part {
       used.has(part) == any done in 0..at { events[done].used().has(part) }
     }
 
-    prove if has_sound_inputs(events, existing) { has_sound_inputs_at(events, at, existing) }
     if event is :split(whole, []) { fail :split_into_nothing(whole) }
     if event is :merged([], whole) { fail :merged_from_nothing(whole) }
     spec before = used

@@ -315,7 +315,6 @@ pub fn Route.choice_at(self, step: Str, start: Next) -> Fork? {
 
   // The step may have been moved earlier. Its choice still applies if every path leads to it.
   while @forks[at].step != step {
-    invariant at < @forks.size
     invariant every ancestry: Ancestry {
       if are_in_order(ancestry, @forks) and ancestry.steps.position(step) is some(now) {
         if comes_after(ancestry, @forks, start, now) { comes_after(ancestry, @forks, at, now) }

@@ -73,7 +73,6 @@ pub fn follow(route: Route, ancestry: Ancestry) -> Findings {
   var search = Search.start(route, ancestry)
   while search.visit_oldest(route, ancestry) {
     decreases search.nodes_left(ancestry)
-    invariant search.is_sound(route, ancestry)
     invariant every target: NodeId {
       every places: Places {
         if route.leads_to(ancestry, target, places) { search.is_on_course(target, places) }
@@ -229,7 +228,6 @@ fn Search.cross_split(
   // Nothing says which of the paths that met in this node went into which piece.
   if ahead.size > 1 { trail.is_doubtful = true }
   for at, next in ahead {
-    invariant @only_reached(old self, route, pieces, trail.whole)
     invariant at > 0 or identical(self, old self)
     invariant if are_in_order(ancestry, route.forks) {
       every places: Places {
@@ -315,13 +313,6 @@ fn Search.choose(edit self, route: ProofOnly<Route>, fork: Fork, siblings: Sibli
   }
 
   for at, branch in fork.branches {
-    invariant @only_reached(old self, route, siblings, trail.whole)
-    invariant every id: NodeId {
-      if @pending.has(id) and not (old @pending).has(id) {
-        any done in fork.branches { has_sibling(siblings, done.role, id) }
-      }
-    }
-
     invariant at > 0 or identical(self, old self)
     invariant every places: Places {
       @has_gone_on(
@@ -333,7 +324,6 @@ fn Search.choose(edit self, route: ProofOnly<Route>, fork: Fork, siblings: Sibli
     }
 
     matches = siblings.get(branch.role) else []
-    prove every id in matches { is_among(siblings, id) }
     @take_branch(branch, matches, trail)
   }
 }

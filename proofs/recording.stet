@@ -2,13 +2,6 @@
 
 part of lineage
 
-proof fn translation_takes_inputs(numbering: Numbering, event: Event, change: Change) {
-  require numbering.is_translation(event, change)
-  claim every node: NodeId {
-    change.takes(node) == (numbering.parts.get(node) is some(part) and event.used().has(part))
-  }
-}
-
 proof fn possible_report_is_allowed(history: History, events: [Event], changes: [Change]) {
   require is_possible(events, history.numbering.nodes),
     history.numbering.translates(events, changes)
@@ -25,8 +18,6 @@ proof fn possible_report_is_allowed(history: History, events: [Event], changes: 
       change.takes(node)
         == (history.numbering.parts.get(node) is some(part) and events[at].used().has(part))
     }
-  } by {
-    translation_takes_inputs(history.numbering, events[at], change)
   }
 }
 

@@ -44,7 +44,7 @@ proof fn same_events_make_same_changes(
 ) {
   require again.is_renumbering_of(first, before), same.is_renumbering_of(event, before, after)
   require first.numbering.is_translation(event, change), again.numbering.is_translation(same, other)
-  claim change == other by { cases event }
+  claim change == other
 }
 
 proof fn same_changes_keep_renumbering(

@@ -57,9 +57,6 @@ proof fn groups_are_gathered(
   prove every root, group in by_root { group.is_whole(ancestry, findings, wanted) } by {
     group_is_whole(ancestry, findings, wanted, group, root)
   }
-
-  prove every at in 0..by_root.size { groups[at] == by_root.value_at(at) }
-  prove every _, group in by_root { groups.has(group) }
 }
 
 proof fn group_is_whole(
@@ -79,10 +76,4 @@ proof fn group_is_whole(
   }
 
   claim group.is_whole(ancestry, findings, wanted)
-
-  prove every node: NodeId {
-    if uncut(findings, node) == root { standing(ancestry, findings, wanted, node) == group.fit }
-  } by {
-    unfold standing(ancestry, findings, wanted, node)
-  }
 }

@@ -70,10 +70,6 @@ proof fn older_node_changes_nothing(
   require is_well_placed(ancestry, target, forks, places, id)
   claim is_well_placed(ancestry, target, more_forks, more_places, id)
 
-  prove every child: NodeId {
-    if ancestry.nodes[id].fate.leads_to(child) { child > id }
-  }
-
   if ancestry.nodes[id].fate is :split(_, pieces) {
     prove every _, ids in pieces {
       every piece in ids { is_among(pieces, piece) and piece > id }

@@ -239,16 +239,8 @@ proof fn visit_stays_on_course(
   prove before.pending.has(id) and before.doubts(id) == trail.is_doubtful
   prove every next: Next { before.is_at(id, next) == trail.ahead.has(next) }
   prove trail.is_doubtful or is_on_way
-  prove every other: NodeId {
-    rest.pending.has(other) == (other != id and before.pending.has(other))
-  }
 
   prove every other: NodeId { rest.doubts(other) == (other != id and before.doubts(other)) }
-  prove every other: NodeId {
-    every next: Next {
-      rest.is_at(other, next) == (other != id and before.is_at(other, next))
-    }
-  }
 
   prove rest.doubts_all_strays(places)
   prove if before.doubts_the_way(places) {
@@ -261,11 +253,6 @@ proof fn visit_stays_on_course(
       if is_on_way and rest.pending.has(other) { before.doubts(other) }
     }
 
-    prove if before.findings.candidates.is_empty() { after.findings.candidates == [id] }
     prove if is_on_way { id == target and not rest.doubts_the_way(places) }
-    prove after.doubts_all_strays(places)
-      and after.doubts_the_way(places) == rest.doubts_the_way(places)
-  } else {
-    prove after.has_gone_on(rest, places, trail.is_doubtful, is_on_way)
   }
 }
