@@ -10,6 +10,8 @@ pub type Fit = fits | unknown | ruled_out
 
 // One of the things that the selected part may be. It's a single node unless it has been cut up.
 pub data LookAlike {
+  // Its node from before any cut.
+  root: NodeId,
   parts: List<NodeId> = [],
   removals: List<(NodeId, StepId)> = [],
   fit: Fit = :ruled_out,
@@ -44,7 +46,7 @@ pub fn gather(ancestry: Ancestry, findings: Findings, wanted: [Text]) -> List<Lo
 
     (root, fit) = trace_node(ancestry, proof_only(findings), wanted, traced, node)
     is_doubtful = findings.pieces.get(node) is some(piece) and piece.is_widened
-    look_alikes.get_or_insert(root, LookAlike {}).add_part(node, fit, is_doubtful)
+    look_alikes.get_or_insert(root, LookAlike { root }).add_part(node, fit, is_doubtful)
   }
 
   for at, removal in findings.removals {
@@ -58,7 +60,7 @@ pub fn gather(ancestry: Ancestry, findings: Findings, wanted: [Text]) -> List<Lo
     }
 
     (root, fit) = trace_node(ancestry, proof_only(findings), wanted, traced, removal.0)
-    look_alikes.get_or_insert(root, LookAlike {}).add_removal(removal, fit)
+    look_alikes.get_or_insert(root, LookAlike { root }).add_removal(removal, fit)
   }
 
   groups = look_alikes.values()
@@ -131,6 +133,7 @@ table Fit.as_piece_of(self, whole: Fit) -> Fit {
 // The look-alike that the node is a piece of, or else the node itself.
 pub spec fn uncut(findings: Findings, node: NodeId) -> NodeId {
   decreases node
+  claim result <= node
 
   if findings.pieces.get(node) is some(piece) and piece.whole < node {
     uncut(findings, piece.whole)
@@ -195,7 +198,9 @@ pub spec fn are_gathered(
     and (every removal in findings.removals {
       any group in groups { group.removals.has(removal) }
     })
-    and every group in groups { group.is_whole(ancestry, findings, wanted) }
+    and every group in groups {
+      group.root < ancestry.nodes.size and group.is_whole(ancestry, findings, wanted)
+    }
 }
 
 spec fn LookAlike.is_whole(self, ancestry: Ancestry, findings: Findings, wanted: [Text]) -> Bool {

@@ -86,7 +86,7 @@ fn go_by_hints(
   // down a piece in which something fits them.
   positions = verdict.positions()
   ends = nodes_of(look_alikes, positions)
-  settled = nodes_of(look_alikes, positions.filter(at => look_alikes[at].fit == :fits))
+  settled = look_alikes.filter(each => each.fit == :fits).map(each => each.root)
   prove every each in look_alikes {
     every node: NodeId {
       if each.has(node) { node < ancestry.nodes.size }

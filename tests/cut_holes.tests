@@ -153,3 +153,18 @@ test "a tie isn't broken once a hole with other hints is the one that's cut" {
   edited.record("chamfer", [:changed(12, 12)])
   expect edited.resolve(before.refer(10)) == :ambiguous([10, 12, 20, 21])
 }
+
+test "hints don't drop a merged piece whose sibling is still part of the selected hole" {
+  var before = rows(), edited = rows()
+  before.record("slot", [:split(11, [(20, "upper"), (21, "middle"), (22, "lower")])])
+  before.record("join", [:merged([20, 21], 20)])
+  before.describe(20, ["row 2"])
+  edited.record("groove", [:split(11, [(30, "near"), (31, "far")])])
+  edited.record("slot", [
+    :split(30, [(20, "upper"), (21, "middle"), (22, "lower")]),
+    :split(31, [(23, "upper"), (24, "middle"), (25, "lower")]),
+  ])
+  edited.record("blend", [:merged([1, 21], 40)])
+  edited.describe(40, ["flat"])
+  expect edited.resolve(before.refer(20)) == :ambiguous([20, 23, 24, 40])
+}

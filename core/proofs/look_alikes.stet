@@ -37,6 +37,8 @@ spec fn LookAlike.is_group_of(
     and (every removal in @removals {
       findings.removals.has(removal) and uncut(findings, removal.0) == root
     })
+    and @root == root
+    and root < ancestry.nodes.size
     and (@fit == :fits) == fits
     and (@fit == :unknown) == (is_open and not fits)
 }
