@@ -50,4 +50,4 @@
   hints were removed by the same steps. After that the answer is ambiguous, even if the hints fit
   just one. A reference from the first two releases doesn't record the hints of those that were cut.
 - A split may have one piece and a merge one part, but neither may have none. A split into one piece
-  doesn't count as having cut the selected part, and a merge of one is a change that drops its hints.
+  doesn't count as having cut the selected part, and a merge of one is a change that drops hints.

@@ -107,35 +107,60 @@ square of their number.
 
 ## What's proved, and what's tested
 
-Proved, for all histories and for every call that returns:
+These are proved for all histories. Each says where its proof stops.
 
-- Every part in an answer, even an ambiguous one, shares an ancestor with the selected part: one
-  that the same step created with the same role. That's by the family tree that the history keeps.
-  That the tree matches your reports is only tested.
-- Hints choose a look-alike exactly when it fits them, they rule out every other, and the reference
-  doesn't record that they fell short at selection. They never keep one and drop another that fits
-  them equally, unless just one of the two was removed. Gathering the look-alikes and their pieces,
-  working out how each fits, making that record and turning the choice into an answer are only
-  tested.
-- When past steps break a tie, a candidate with the same hints and ancestry as another is never
-  chosen. Summing up their ancestry as a SHA-256 digest is only tested.
-- A reference that's written as JSON or bytes reads back the same.
-- A refused `record` or `describe` changes nothing.
+- **The same steps give the same part.** Make the same calls with other numbers, and every reference
+  resolves to its own part alone. That supposes that SHA-256 doesn't give two of the history's parts
+  the same digest by chance. Any other reference also gets the same answer in both. Listing a step's
+  events, pieces or merged parts in another order is only tested, as are hints in another order and
+  `:renumbered` events that just one regeneration reports.
+- **Any part can be selected,** unless another has the same hints and ancestry. Here and below,
+  ancestry is compared by a digest. That this sums up a part's past rightly is only tested.
+- **Answers are related.** Every part in an answer, even an ambiguous one, shares an ancestor with
+  the selected part: one that the same step created with the same role. After each step, the parts
+  and the created parts that they descend from are just what your reports say.
+- **Candidates that can't be told apart are returned together,** or not at all. Those are ones with
+  the same hints and ancestry, whose look-alikes fit your hints equally if they're pieces. The one
+  exception is a piece that the hints rule out, which an ambiguity may list for the sake of its cut.
+- **Hints only drop a candidate that they rule out.** They only give a sure answer if it's all that
+  remains of one look-alike that fits them, and they rule out every other. A removed one that fits
+  stands in the way too. Neither holds where past steps broke a tie at selection and the answer is
+  one part. When such a tie still counts after an edit is only tested.
+- **A reference that's written as JSON or bytes reads back the same.**
+- **A report is refused exactly when it can't be true,** or repeats a step's name. A refused
+  `record` or `describe` changes nothing. Which error you get is only tested.
+- **No method of `History` panics,** short of running out of memory, and `refer` and `resolve`
+  always end. That holds for any reference that loads, however damaged. Loading one is only tested.
 
-Only tested, on random designs and edits in a toy modeler that knows where each bit of a face went:
+The two rules about candidates start from what the search through the ancestry found. After an edit,
+it's only tested that it finds the right candidates, traces each piece to the right look-alike, and
+is sure without hints only when it should be. So is keeping each part's hints as you gave them.
 
-- With the same steps, every reference resolves to its original part, however the parts are numbered
-  or the events ordered. Only exact look-alikes can't be selected.
-- After steps are inserted, deleted or swapped, answers don't depend on numbering, and exact
-  look-alikes are returned together or not at all, unless they're pieces that go by others' hints.
-- After cuts are added at the end, a sure answer that has any of the selection has exactly the parts
-  that hold it, whatever the hints.
-- Where siblings have different roles and there are no hints, an answer includes every part that
-  holds some of the selection, and `:one` and `:pieces` include no others.
+Only tested, on random designs and edits in a toy modeler that knows where each bit of a face went.
+One of its steps can create, change, split, merge and remove several faces at once.
 
-Also only tested, on random rows of holes: a note never moves to another hole when holes are
-drilled, chamfered or plugged, unless the edit looks like a renumbering, and holes that are cut,
-described and plugged get the answers of a plain model.
+- Neither numbering nor the order of events changes an answer, and exact look-alikes can't be
+  selected.
+- Exact look-alikes are returned together, unless their splits made siblings with different roles,
+  or they're pieces of new cuts whose faces were described differently.
+- With no hints, or hints that name all of a face, an answer includes every part that holds some of
+  the selection, and `:one` and `:pieces` include no others. Roles may be shared, but an edit that
+  only has look-alikes trade places can then move a note that has no hints.
+- With hints that are true of just a bit of a face, each part of a sure answer holds some of the
+  selection. A part that holds some is only left out after a merge, or if it missed one of the
+  selected part's splits.
+- With hints that may be false, after cuts are added at the end, a sure answer has exactly the parts
+  that hold the selection, or none of them.
+- A loss is `:not_created` exactly when no relative was made, and otherwise names a step that
+  removed one. Where siblings have different roles, none of the selection outlasts that step.
 
-The other rules for hints, the reasons for a loss, and the refusal of bad reports and damaged
-references are tested by example. Freedom from panics isn't proved.
+Also only tested, on random input:
+
+- In a row of holes, a note on a wall, a piece or a merged part never moves to another hole when
+  holes are drilled, chamfered, slotted, blended or plugged, unless the edit looks like a
+  renumbering. Holes that are cut, described and plugged get the answers of a plain model.
+- The error for a bad report is true of it.
+- A damaged reference loads only if its route makes sense, and then gets a well-formed answer. There
+  is no checksum, so it may name another part.
+
+The other rules for hints are tested by example, as are references that earlier releases saved.
