@@ -168,3 +168,15 @@ test "hints don't drop a merged piece whose sibling is still part of the selecte
   edited.describe(40, ["flat"])
   expect edited.resolve(before.refer(20)) == :ambiguous([20, 23, 24, 40])
 }
+
+test "of two merged twins, only the one with a piece of the selected hole is kept" {
+  var edited = drilled([["row 1"], ["row 2"], ["row 3"]])
+  edited.record("slot", [
+    :split(10, [(20, "upper"), (21, "lower")]),
+    :split(11, [(22, "upper"), (23, "lower")]),
+    :split(12, [(24, "upper"), (25, "lower")]),
+  ])
+  edited.record("blend", [:merged([20, 23], 30), :merged([24, 25], 31)])
+  for part in [30, 31] { edited.describe(part, ["flat"]) }
+  expect edited.resolve(rows().refer(11)) == :ambiguous([22, 30])
+}

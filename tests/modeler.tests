@@ -44,8 +44,9 @@ pub data Face {
   // The same without its changes, so that look-alikes share it.
   path: Text,
   hints: List<Text> = [],
-  // Each cut since it was last merged with another face.
+  // Each cut since it was last merged with another face, and each before that.
   cuts: List<Cut> = [],
+  earlier_cuts: List<Cut> = [],
   // Each split that it came through, as the step, the whole's pedigree and the pieces' roles.
   splits: List<(Text, Text, List<Text>)> = [],
 }
@@ -91,29 +92,38 @@ pub fn Shape.holders(self, selected: Face) -> List<Int> {
 
 pub fn Face.overlaps(self, other: Face) -> Bool { @cells.any(cell => other.cells.has(cell)) }
 
+// A face that came of a cut: whether it's still there, its path, and the hints of its uncut faces
+// and then its own.
+type Kin = (Bool, Text, List<List<Text>>)
+
 // Whether hints that aren't their own can tell two twins apart. That takes a cut that's new to the
-// selected face, and from there on a difference in how the uncut faces or their pieces were
-// described.
+// selected face, hints on something in it, and a difference in what came of it.
 pub fn Shape.has_other_kin(self, face: Face, twin: Face, selected: Face) -> Bool {
   if selected.hints.is_empty() { return false }
-  own_steps = selected.cuts.filter(cut => not cut.is_miss).map(cut => cut.step)
-  first_new = face.cuts.find_where(cut => not own_steps.has(cut.step)) else return false
-  for at in first_new..face.cuts.size {
-    (kin, other) = (@kin_hints(face.cuts[at]), @kin_hints(twin.cuts[at]))
-    is_described = (kin + other).any(((_, chain)) => chain.any(hints => not hints.is_empty()))
-    if is_described and kin != other { return true }
-  }
-
-  false
+  (kin, other) = (@kin_since_new_cut(face, selected), @kin_since_new_cut(twin, selected))
+  kin != other
+    and (kin + other).any(faces => faces.any(each => each.2.any(hints => not hints.is_empty())))
 }
 
-// For each face that came of a cut: whether it's still there, its uncut faces' hints, and its own.
-fn Shape.kin_hints(self, cut: Cut) -> List<(Bool, List<List<Text>>)> {
+fn Shape.kin_since_new_cut(self, face: Face, selected: Face) -> List<List<Kin>> {
+  own_steps = selected.cuts.filter(cut => not cut.is_miss).map(cut => cut.step)
+  cuts = face.earlier_cuts + face.cuts
+  start = cuts.filter(cut => not own_steps.has(cut.step)).map(cut => cut.time).min() else return []
+  cuts.filter(cut => cut.time >= start).map(cut => @kin(cut)).sorted()
+}
+
+fn Shape.kin(self, cut: Cut) -> List<Kin> {
   removed =
     @removals.filter(removal => removal.time > cut.time).map(removal => (false, removal.face))
   (@faces.map(face => (true, face)) + removed)
     .filter(((_, face)) => face.cells.any(cell => cut.cells.has(cell)))
-    .map(((is_there, face)) => (is_there, face.cuts.map(uncut => uncut.hints) + [face.hints]))
+    .map(
+      ((is_there, face)) => (
+        is_there,
+        face.path,
+        face.cuts.map(uncut => uncut.hints) + [face.hints],
+      )
+    )
     .sorted()
 }
 
@@ -235,6 +245,11 @@ fn Shape.merge(edit self, step: Str, faces: [Face]) -> Event {
   :merged(parts, @add(Face {
     cells: faces.flat_map(face => face.cells),
     cuts: if faces is [only] { only.cuts } else { [] },
+    earlier_cuts: if faces is [only] {
+      only.earlier_cuts
+    } else {
+      faces.flat_map(face => face.earlier_cuts + face.cuts)
+    },
     splits: faces.flat_map(face => face.splits),
     origins: faces.flat_map(face => face.origins),
     pedigree: "{step}({faces.map(face => face.pedigree).sorted().join(",")})",
