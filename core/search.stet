@@ -47,6 +47,8 @@ data Trail {
   look_alike: NodeId? = none,
   // A merge has joined different look-alikes in it, or added something that's off the route.
   is_mixed: Bool = false,
+  // Its look-alike was split while at several places on the route, of which just one can be right.
+  is_crossed: Bool = false,
   // It's a piece of a look-alike, and this is the node that was last split to make it.
   whole: NodeId? = none,
 }
@@ -226,7 +228,11 @@ fn Search.cross_split(
   prove every next: Next { ahead.has(next) == (old trail).ahead.has(next) }
 
   // Nothing says which of the paths that met in this node went into which piece.
-  if ahead.size > 1 { trail.is_doubtful = true }
+  if ahead.size > 1 {
+    trail.is_doubtful = true
+    trail.is_crossed = trail.look_alike is not none
+  }
+
   for at, next in ahead {
     invariant at > 0 or identical(self, old self)
     invariant if are_in_order(ancestry, route.forks) {
@@ -414,6 +420,7 @@ fn Trail.join(edit self, other: Trail) {
   @is_widened = @is_widened or other.is_widened
   @is_doubtful = @is_doubtful or other.is_doubtful
   @look_alike = @look_alike else other.look_alike
+  @is_crossed = @is_crossed or other.is_crossed
   @is_mixed = @is_mixed or other.is_mixed
   if other.look_alike is not none and other.look_alike != @look_alike { @is_mixed = true }
   if @whole != other.whole { @whole = none }
@@ -421,6 +428,7 @@ fn Trail.join(edit self, other: Trail) {
 
 fn Trail.pass_merge(edit self, has_every_parent: Bool) {
   @whole = none
+  if @is_crossed { @is_widened = true }
   if not has_every_parent {
     @is_widened = true
     @is_mixed = true

@@ -180,3 +180,19 @@ test "of two merged twins, only the one with a piece of the selected hole is kep
   for part in [30, 31] { edited.describe(part, ["flat"]) }
   expect edited.resolve(rows().refer(11)) == :ambiguous([22, 30])
 }
+
+test "a healed hole may hold more than a selection that took other pieces of two holes" {
+  var before = rows()
+  before.record("slot", [
+    :split(10, [(20, "upper"), (21, "lower")]),
+    :split(11, [(22, "upper"), (23, "lower")]),
+  ])
+  for part in 20..=23 { before.describe(part, ["piece {part}"]) }
+  var edited = copy before
+  before.record("join", [:merged([20, 23], 30)])
+  edited.record("join", [:merged([20, 21], 30)])
+  before.describe(30, ["piece 20"])
+  edited.describe(30, ["piece 20"])
+  edited.record("groove", [:split(30, [(40, "near"), (41, "far")])])
+  expect edited.resolve(before.refer(30)) == :ambiguous([40, 41])
+}
