@@ -106,7 +106,9 @@ pub fn Shape.has_other_kin(self, face: Face, twin: Face, selected: Face) -> Bool
 }
 
 fn Shape.kin_since_new_cut(self, face: Face, selected: Face) -> List<List<Kin>> {
-  own_steps = selected.cuts.filter(cut => not cut.is_miss).map(cut => cut.step)
+  // A cut of a merged face is new to the faces that it was merged from, if it's moved before that.
+  own_steps =
+    selected.cuts.filter(cut => not cut.is_miss and selected.origins.size == 1).map(cut => cut.step)
   cuts = face.earlier_cuts + face.cuts
   start = cuts.filter(cut => not own_steps.has(cut.step)).map(cut => cut.time).min() else return []
   cuts.filter(cut => cut.time >= start).map(cut => @kin(cut)).sorted()
@@ -229,6 +231,7 @@ fn Shape.cut(edit self, step: Str, face: Face, blade: Blade) -> Event? {
       pedigree: "{step}:{role}({face.pedigree})",
       path: "{step}:{role}({face.path})",
       cuts: face.cuts + [cut],
+      earlier_cuts: face.earlier_cuts,
       splits: face.splits + [("{step}", face.pedigree, roles)],
     }
 
