@@ -121,7 +121,8 @@ These are proved for all histories. Each says where its proof stops.
   and the created parts that they descend from are just what your reports say.
 - **Candidates that can't be told apart are returned together,** or not at all. Those are ones with
   the same hints and ancestry, whose look-alikes fit your hints equally if they're pieces. The one
-  exception is a piece that the hints rule out, which an ambiguity may list for the sake of its cut.
+  exception is a part that came of a cut and that the hints rule out. An ambiguity may list it
+  anyway, to keep it with the other pieces.
 - **Hints only drop a candidate that they rule out.** They only give a sure answer if it's all that
   remains of one look-alike that fits them, and they rule out every other. A removed one that fits
   stands in the way too. Neither holds where past steps broke a tie at selection and the answer is
@@ -142,7 +143,7 @@ One of its steps can create, change, split, merge and remove several faces at on
 - Neither numbering nor the order of events changes an answer, and exact look-alikes can't be
   selected.
 - Exact look-alikes are returned together, unless their splits made siblings with different roles,
-  or they're pieces of new cuts whose faces were described differently.
+  or they came of new cuts that have hints on them, and that were described or cut up differently.
 - With no hints, or hints that name all of a face, an answer includes every part that holds some of
   the selection, and `:one` and `:pieces` include no others. Roles may be shared, but an edit that
   only has look-alikes trade places can then move a note that has no hints.
