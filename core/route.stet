@@ -105,6 +105,7 @@ pub fn Route.to(ancestry: Ancestry, target: NodeId) -> Route {
     }
   }
 
+  // allow(slow-guard): it's one pass over the route, and the rule is part of the saved type.
   Route {
     origins: origin_forks(ancestry, proof_only(target), proof_only(forks.keys()), origins, places),
     forks: forks.into_list(),
