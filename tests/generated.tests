@@ -119,10 +119,12 @@ fn is_traded(answer: Resolution, first: Shape, edited: Shape, selected: Face) ->
     and look_alikes(first, selected) == look_alikes(edited, selected)
 }
 
-fn look_alikes(shape: Shape, selected: Face) -> List<(Text, List<Text>)> {
-  shape.faces
-    .filter(face => face.path == selected.path)
-    .map(face => (face.pedigree, face.hints))
+// Each one that was made, with the step that removed it, if any did.
+fn look_alikes(shape: Shape, selected: Face) -> List<(Text, List<Text>, Text)> {
+  standing: List<(Face, Text)> = shape.faces.map(face => (face, ""))
+  (standing + shape.removals.map(removal => (removal.face, removal.step)))
+    .filter(((face, _)) => face.path == selected.path)
+    .map(((face, step)) => (face.pedigree, face.hints, step))
     .sorted()
 }
 

@@ -81,8 +81,10 @@ fn Fate.event(self, number: Int) -> Event? {
   }
 }
 
+// The selected piece of a slotted hole has no hints, so every hole fits it.
 fn Hole.fits(self, selected: Hole) -> Bool {
-  @fate != :not_drilled and selected.hints.all(hint => @hints.has(hint))
+  @fate != :not_drilled
+    and (selected.fate == :slotted or selected.hints.all(hint => @hints.has(hint)))
 }
 
 // All that can be seen of the holes that have the selected one's hints.
@@ -109,8 +111,6 @@ test "a note stays on its own hole, or on none" (seed: u64) {
 
       expect regenerate(form, holes, renumbered).resolve(reference) == :one(renumbered[at])
 
-      // The selected piece of a slotted hole has no hints either.
-      if selected.hints.is_empty() or selected.fate == :slotted { continue }
       answer = regenerate(form, edited, renumbered).resolve(reference)
       expect not (answer is :lost(_) and edited[at].is_open())
       parts: List<Int> = match answer {
@@ -123,7 +123,7 @@ test "a note stays on its own hole, or on none" (seed: u64) {
         found = renumbered.find(part % 10) else panic("the answer isn't a hole")
 
         // Two kinds of edit look just like a renumbering.
-        is_traded = seen(edited, selected) == seen(holes, selected)
+        is_traded = edited[found] == selected and seen(edited, selected) == seen(holes, selected)
         is_replaced = edited[at].fate == :not_drilled and holes[found].fate == :not_drilled
         if found != at and not is_traded and not is_replaced {
           panic("{form} {at}'s note moved to {found} when {holes} became {edited}")
