@@ -46,8 +46,9 @@
 - A look-alike that was removed without ever being described doesn't keep hints from choosing a
   survivor.
 - Look-alikes that hints didn't settle at selection are told apart only while all of them have the
-  same ancestry and hints as then, those that were cut up had the same hints, and those that fit the
-  hints were removed by the same steps. After that the answer is ambiguous, even if the hints fit
-  just one. A reference from the first two releases doesn't record the hints of those that were cut.
+  same ancestry and hints as then, each had the same hints when it was cut or merged, and the same
+  steps removed those that the hints don't rule out. After that the answer is ambiguous, even if the
+  hints fit just one. A reference from the first three releases records less of this, so it may miss
+  an edit until its part is selected again.
 - A split may have one piece and a merge one part, but neither may have none. A split into one piece
   doesn't count as having cut the selected part, and a merge of one is a change that drops hints.

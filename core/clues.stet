@@ -17,12 +17,14 @@ pub data Lineup { everyone: Digest, selected: Digest }
 // The look-alikes as they are in one regeneration.
 pub data Roster {
   candidates: List<Profile>,
-  // Those that fit the hints, but were removed.
+  // A digest of all that each candidate went through, with the hints that it had on the way.
+  pasts: List<Digest>,
+  // Likewise for the removed ones that the hints don't rule out, with the steps that removed them.
+  removed_pasts: List<Digest>,
+  // The rest is only for lineups that the first three releases saved. These are the look-alikes
+  // that fit the hints but were removed, and those that were cut up.
   rivals: List<Profile>,
-  // Those that were cut up, since their pieces may have no hints to tell by.
   uncut: List<Profile>,
-  // Whether any was removed, whatever its hints.
-  has_removals: Bool,
   // Whether more siblings share a role than did at selection.
   has_newcomers: Bool,
 }
@@ -38,9 +40,7 @@ pub fn Verdict.positions(self) -> List<Size> {
 }
 
 pub fn Lineup.new(selected: Profile, roster: Roster) -> Lineup {
-  is_plain = not roster.has_removals and roster.uncut.is_empty()
-  everyone = if is_plain { summarize(roster.candidates) } else { roster.summary() }
-  Lineup { everyone, selected: selected.summary() }
+  Lineup { everyone: roster.summary(), selected: selected.summary() }
 }
 
 // Returns the selected part's position among the candidates, unless they've been edited.
@@ -52,7 +52,7 @@ pub fn Lineup.find(self, roster: Roster) -> Size? {
     }
   }
 
-  if not @is_intact(roster) { return none }
+  if @everyone != roster.summary() and not @is_older_summary_of(roster) { return none }
   everyone = List<Size>.filled_by(roster.candidates.size, at => at)
   matches = everyone.filter(at => roster.candidates[at].summary() == @selected)
   if matches is [only] { only } else { none }
@@ -60,12 +60,14 @@ pub fn Lineup.find(self, roster: Roster) -> Size? {
 
 // A lineup of just the candidates was made before any removal, or else by the first release, which
 // left rivals out. So a rival only spoils it if a newcomer may be standing in that rival's place.
-fn Lineup.is_intact(self, roster: Roster) -> Bool {
-  may_leave_out_rivals = roster.rivals.is_empty() or not roster.has_newcomers
+fn Lineup.is_older_summary_of(self, roster: Roster) -> Bool {
+  may_leave_out_rivals = roster.removed_pasts.is_empty() or not roster.has_newcomers
   if may_leave_out_rivals and @everyone == summarize(roster.candidates) { return true }
 
-  // The second release left out the uncut look-alikes.
-  @everyone == roster.summary() or @everyone == roster.summary_with_rivals()
+  // The second release added the rivals, and the third the uncut look-alikes.
+  with_rivals = digest.of(["with rivals"], [summarize(roster.candidates + roster.rivals)])
+  @everyone == with_rivals
+    or @everyone == digest.of(["with uncut"], [with_rivals, summarize(roster.uncut)])
 }
 
 // Goes by the hints alone.
@@ -110,14 +112,7 @@ pub fn Clues.judge(self, look_alikes: [LookAlike]) -> Verdict {
 
 pub fn Profile.summary(self) -> Digest { digest.of(@hints, [@fingerprint]) }
 
-fn Roster.summary(self) -> Digest {
-  if @uncut.is_empty() { return @summary_with_rivals() }
-  digest.of(["with uncut"], [@summary_with_rivals(), summarize(@uncut)])
-}
-
-fn Roster.summary_with_rivals(self) -> Digest {
-  digest.of(["with rivals"], [summarize(@candidates + @rivals)])
-}
+fn Roster.summary(self) -> Digest { digest.of(["pasts"], @pasts + @removed_pasts) }
 
 fn summarize(profiles: [Profile]) -> Digest {
   digest.of([], profiles.map(profile => profile.summary()))
@@ -135,7 +130,7 @@ spec fn is_sole_fit(look_alikes: [LookAlike], at: Size) -> Bool {
 
 // A lineup finds its part in the roster that it was made from.
 pub proof fn lineup_finds_its_part(roster: Roster, at: Size) {
-  require at < roster.candidates.size, roster.has_removals or roster.rivals.is_empty()
+  require at < roster.candidates.size
   require every other, candidate in roster.candidates {
     other == at or not have_same_summary(candidate, roster.candidates[at])
   }

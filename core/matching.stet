@@ -2,7 +2,7 @@
 
 import ./ancestry { Ancestry, NodeId, StepId }
 import ./clues { Clues, Lineup, Profile, Roster, have_same_summary, lineup_finds_its_part }
-import ./digest
+import ./digest { Digest }
 import ./look_alikes { LookAlike, are_gathered, gather, standing, uncut }
 import ./search { Findings }
 
@@ -37,7 +37,7 @@ pub fn clues_to(ancestry: Ancestry, findings: Findings, node: NodeId) -> Clues {
   // A lineup is slow to check, so it's only kept where the hints aren't enough.
   look_alikes = gather(ancestry, findings, clues.hints)
   if go_by_hints(ancestry, findings, clues, look_alikes) == :sure([node]) { return clues }
-  lineup = Lineup(profile(ancestry, node), roster(ancestry, findings, look_alikes))
+  lineup = Lineup(profile(ancestry, node), roster(ancestry, findings, clues.hints, look_alikes))
   Clues { ..clues, lineup }
 }
 
@@ -61,7 +61,7 @@ pub fn decide(ancestry: Ancestry, findings: Findings, clues: Clues) -> Answer {
 
   look_alikes = gather(ancestry, findings, clues.hints)
   if clues.lineup is some(lineup) {
-    if lineup.find(roster(ancestry, findings, look_alikes)) is some(at) {
+    if lineup.find(roster(ancestry, findings, clues.hints, look_alikes)) is some(at) {
       return :sure([candidates[at]])
     }
   }
@@ -148,7 +148,12 @@ fn profile(ancestry: Ancestry, node: NodeId) -> Profile {
   Profile { hints: ancestry.nodes[node].hints, fingerprint: ancestry.nodes[node].fingerprint }
 }
 
-fn roster(ancestry: Ancestry, findings: Findings, look_alikes: [LookAlike]) -> Roster {
+fn roster(
+  ancestry: Ancestry,
+  findings: Findings,
+  wanted: [Text],
+  look_alikes: [LookAlike],
+) -> Roster {
   proved require findings.are_sound(ancestry)
   proved require every each in look_alikes {
     every removal in each.removals { findings.removals.has(removal) }
@@ -156,22 +161,53 @@ fn roster(ancestry: Ancestry, findings: Findings, look_alikes: [LookAlike]) -> R
 
   claim result.candidates.size == findings.candidates.size
   claim every at, node in findings.candidates { result.candidates[at] == profile(ancestry, node) }
-  claim result.has_removals or result.rivals.is_empty()
 
+  // A removed part may have been the selected one, unless both have hints and those differ.
+  suspects = look_alikes.flat_map(each => each.removals.filter(((node, _)) => {
+    each.fit == :fits or wanted.is_empty() or ancestry.nodes[node].hints.is_empty()
+  }))
+
+  pasts = doubted_pasts(ancestry, findings)
   rivals = look_alikes
     .filter(rival => rival.is_removed() and rival.fit == :fits)
     .flat_map(rival => rival.removals)
 
   Roster {
     candidates: findings.candidates.map(node => profile(ancestry, node)),
+    pasts: findings.candidates.map(node => past(ancestry, pasts, node)),
+    removed_pasts: suspects.map(((node, step)) => {
+      digest.of([ancestry.steps.key_at(step)], [past(ancestry, pasts, node)])
+    }),
     rivals: rivals.map(((node, step)) => Profile {
       hints: ancestry.nodes[node].hints,
       fingerprint: digest.of([ancestry.steps.key_at(step)], [ancestry.nodes[node].fingerprint]),
     }),
     uncut: findings.cuts.map(node => profile(ancestry, node)),
-    has_removals: not findings.removals.is_empty(),
     has_newcomers: findings.has_newcomers,
   }
+}
+
+// The pasts of the look-alikes that were cut, merged or changed.
+fn doubted_pasts(ancestry: Ancestry, findings: Findings) -> Map<NodeId, Digest> {
+  proved require findings.are_sound(ancestry)
+
+  var pasts = Map<NodeId, Digest>()
+  for node in findings.doubted {
+    if ancestry.nodes[node].fate is :became(_) | :split(_, _) {
+      pasts[node] = past(ancestry, pasts, node)
+    }
+  }
+
+  pasts
+}
+
+// Sums up a node's ancestry and hints, and the hints of each look-alike that it came from. A piece
+// or a merged part starts with none of its own, so those may be all that sets it apart.
+fn past(ancestry: Ancestry, earlier: Map<NodeId, Digest>, id: NodeId) -> Digest {
+  proved require id < ancestry.nodes.size
+
+  node = ancestry.nodes[id]
+  digest.of(node.hints, [node.fingerprint] + node.parents.filter_map(parent => earlier.get(parent)))
 }
 
 // The terms that claims about answers are written in.
@@ -273,7 +309,7 @@ pub proof fn clues_pick_their_node(ancestry: Ancestry, findings: Findings, node:
   }
 
   if gather(ancestry, findings, ancestry.nodes[node].hints) returns look_alikes
-      and roster(ancestry, findings, look_alikes) returns everyone
+      and roster(ancestry, findings, ancestry.nodes[node].hints, look_alikes) returns everyone
       and findings.candidates.find(node) is some(at) {
     lineup_finds_its_part(everyone, at)
   }

@@ -22,6 +22,8 @@ pub data Findings {
   pieces: Map<NodeId, Piece> = Map(),
   // The nodes whose splits would have cut up the selection, if it was in them.
   cuts: Set<NodeId> = Set(),
+  // Every node on the way that may hold none of the selection, oldest first.
+  doubted: List<NodeId> = [],
 }
 
 // The whole is the node whose split last made this piece.
@@ -166,6 +168,7 @@ fn Search.visit(edit self, route: Route, ancestry: Ancestry, id: NodeId, take tr
     trail.pass_merge(node.parents.all(parent => @merged.has(parent)))
   }
 
+  if trail.is_doubtful { @findings.doubted.push(id) }
   match node.fate {
     :present => {
       trail.skip_forks_before(ancestry.steps.size, route, ancestry)
@@ -526,6 +529,7 @@ pub spec fn Findings.are_sound(self, ancestry: Ancestry) -> Bool {
     and (every at in 0..@pieces.size {
       every earlier in 0..at { @pieces.key_at(earlier) < @pieces.key_at(at) }
     })
+    and (every id in @doubted { id < ancestry.nodes.size })
     and every id in @cuts { id < ancestry.nodes.size }
 }
 

@@ -28,7 +28,6 @@ fn chamfered_twin() -> History {
 const saved_twin: Str = embed "saved_twin.json"
 
 test "a reference that the first release saved still resolves" {
-  expect json.encode(chamfered_twin().refer(5)) == saved_twin.trim()
   expect chamfered_twin().resolve(json.decode<Reference>(saved_twin)) == :one(5)
 }
 
@@ -51,7 +50,26 @@ test "a reference that the second or third release saved beside a cut look-alike
   history.record("slot", [:split(11, [(20, "upper"), (21, "lower")]), :removed(12)])
   expect history.resolve(json.decode<Reference>(saved_beside_pieces)) == :one(10)
   expect history.resolve(json.decode<Reference>(saved_with_uncut)) == :one(10)
-  expect json.encode(history.refer(10)) == saved_with_uncut.trim()
+}
+
+const saved_without_hints: Str = embed "saved_without_hints.json"
+
+test "an older reference with no hints doesn't move to a hole that takes the place of its own" {
+  reference = json.decode<Reference>(saved_without_hints)
+  var edited = drilled([[], ["M8"], []])
+  edited.record("plug", [:removed(10)])
+  expect drilled([[], ["M8"]]).resolve(reference) == :one(10)
+  expect edited.resolve(reference) == :ambiguous([11, 12])
+}
+
+const saved_with_pasts: Str = embed "saved_with_pasts.json"
+
+test "a reference is saved as the fourth release saved it" {
+  var history = chamfered_twin()
+  history.record("groove", [:split(4, [(6, "near"), (7, "far")])])
+  history.record("plug", [:removed(7)])
+  expect json.encode(history.refer(5)) == saved_with_pasts.trim()
+  expect history.resolve(json.decode<Reference>(saved_with_pasts)) == :one(5)
 }
 
 // This is an open question in NOTES.md.
