@@ -20,6 +20,26 @@ test "a split that no longer has the role gives all its pieces" {
   expect moved.resolve(slotted_block().refer(3)) == :ambiguous([4])
 }
 
+test "hints don't move a note to the neighbor of a piece that's been cut away" {
+  var before = slotted_block(), moved = block()
+  for part in [3, 4] { before.describe(part, ["flat"]) }
+  moved.record("slot", [:split(1, [(4, "right")])])
+  moved.describe(4, ["flat"])
+  expect moved.resolve(before.refer(3)) == :ambiguous([4])
+}
+
+test "hints don't choose among the pieces of a hole's split that no longer has the role" {
+  var before = drilled([["M6"], ["M8"]]), turned = copy before
+  before.record("slot", [:split(10, [(20, "upper"), (21, "lower")])])
+  before.describe(20, ["M6", "opens on top"])
+  turned.record("slot", [:split(10, [(20, "near"), (21, "far")])])
+  turned.describe(20, ["M6", "opens on top"])
+  turned.describe(21, ["M6"])
+  expect turned.resolve(before.refer(20)) == :ambiguous([11, 20, 21])
+  turned.record("plug", [:removed(20)])
+  expect turned.resolve(before.refer(20)) == :ambiguous([11, 21])
+}
+
 test "a piece stands in for a missing role only in its own split" {
   var history = drilled([[], []])
   history.record("slot", [
