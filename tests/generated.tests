@@ -3,7 +3,7 @@ import json
 import lineage { Reference, Resolution }
 import random
 import ./designs { described, random_cuts, random_design, random_edit, surveyed }
-import ./modeler { Face, Shape, regenerate }
+import ./modeler { Axis, Blade, Cell, Face, Shape, Step, Word, regenerate }
 
 fn parts_of(resolution: Resolution) -> List<Int> {
   match resolution {
@@ -172,4 +172,38 @@ test "with hints that name a few cells, a sure answer holds some of the selectio
       expect missed.is_empty() or not holders.all(face => is_plain_piece(face, selected))
     }
   }
+}
+
+// A step that cuts the faces that are picked, and gives all their pieces one role.
+fn slot(picks: u8, axis: Axis, role: Word) -> Step {
+  Step { name: "slot", actions: [:cut(picks)], blade: Blade { axis, roles: List.filled(3, role) } }
+}
+
+test "hints never choose among the pieces of a split that no longer has the role" (seed: u64) {
+  var rng = random.new(seed)
+  for _ in 0..designs_per_seed {
+    design = random_design(edit rng, has_roles: false)
+    picks = u8(rng.below(256))
+    first = regenerate(described(edit rng, design + [slot(picks, rng.below(3), :red)]), seed)
+    edited = regenerate(described(edit rng, design + [slot(picks, rng.below(3), :blue)]), ~seed)
+    for selected in first.faces.filter(face => slotted_whole(face) is not none) {
+      reference = first.history.refer(selected.number) catch :look_alikes(_) { continue }
+      answer = edited.history.resolve(reference)
+      found = edited.faces.filter(face => parts_of(answer).has(face.number))
+      pieces = found.filter(face => slotted_whole(face) is not none)
+      expect pieces.is_empty() or answer is :ambiguous(_)
+
+      // A piece that nobody described can't be ruled out, but needn't bring in its siblings.
+      for piece in pieces.filter(face => not face.hints.is_empty()) {
+        siblings = edited.faces.filter(face => slotted_whole(face) == slotted_whole(piece))
+        expect siblings.all(face => parts_of(answer).has(face.number))
+      }
+    }
+  }
+}
+
+// The cells of the face that the slot cut this one from.
+fn slotted_whole(face: Face) -> List<Cell>? {
+  cut = try face.cuts.last()
+  if cut.step == "slot" and not cut.is_miss { cut.cells } else { none }
 }
