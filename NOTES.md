@@ -28,6 +28,7 @@
 - A part created under a new step name or a new role is a different part, so its old references are
   lost, whatever its hints.
 - If a split no longer has a piece with the selected role, all its pieces are returned as ambiguous.
+  Hints can rule them out in favor of another look-alike, but are ignored if they fit one of them.
 - Hints never overrule ancestry. They're ignored if any candidate is known to hold some of the
   selection, or if no survivor has them all and there's no loss to report.
 - A candidate with no hints is never ruled out by hints, unless it's a piece that goes by those of

@@ -79,6 +79,11 @@ fn go_by_hints(
     and are_gathered(ancestry, findings, clues.hints, look_alikes)
   claim result.is_drawn_from(findings) and result.follows_hints(ancestry, findings, clues)
 
+  // A piece that only stands in for a missing role may have had the same hints all along, as the
+  // selected part's neighbor, or may share the selection with its siblings.
+  is_swayed = look_alikes.any(each => each.fit == :fits and findings.stand_ins.has(each.root))
+  if is_swayed and not findings.candidates.is_empty() { return :ambiguous(findings.candidates) }
+
   verdict = clues.judge(look_alikes)
 
   // A piece that was merged, or was split into new look-alikes, is judged apart from the other

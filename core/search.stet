@@ -24,6 +24,8 @@ pub data Findings {
   cuts: Set<NodeId> = Set(),
   // Every node on the way that may hold none of the selection, oldest first.
   doubted: List<NodeId> = [],
+  // Those that were only reached through a split that no longer has the route's role.
+  stand_ins: Set<NodeId> = Set(),
 }
 
 // The whole is the node whose split last made this piece.
@@ -45,6 +47,8 @@ data Trail {
   is_widened: Bool = false,
   // It may hold none of the selection.
   is_doubtful: Bool = false,
+  // Every path to it went through a split that no longer has the route's role.
+  is_stand_in: Bool = false,
   // The sibling that it comes from, where the route couldn't say which of them it took.
   look_alike: NodeId? = none,
   // A merge has joined different look-alikes in it, or added something that's off the route.
@@ -169,6 +173,7 @@ fn Search.visit(edit self, route: Route, ancestry: Ancestry, id: NodeId, take tr
   }
 
   if trail.is_doubtful { @findings.doubted.push(id) }
+  if trail.is_stand_in { @findings.stand_ins.add(id) }
   match node.fate {
     :present => {
       trail.skip_forks_before(ancestry.steps.size, route, ancestry)
@@ -303,7 +308,12 @@ fn Search.choose_pieces(
   } else {
     // The missing piece may have been renamed, taken in by another or cut away.
     @findings.may_be_gone = true
-    @reach_all(route, pieces, fork.exits(), Trail { ..trail, is_doubtful: true, whole: none })
+    @reach_all(route, pieces, fork.exits(), Trail {
+      ..trail,
+      is_doubtful: true,
+      is_stand_in: true,
+      whole: none,
+    })
   }
 }
 
@@ -422,6 +432,7 @@ fn Trail.join(edit self, other: Trail) {
   @is_divided = @is_divided or other.is_divided
   @is_widened = @is_widened or other.is_widened
   @is_doubtful = @is_doubtful or other.is_doubtful
+  @is_stand_in = @is_stand_in and other.is_stand_in
   @look_alike = @look_alike else other.look_alike
   @is_crossed = @is_crossed or other.is_crossed
   @is_mixed = @is_mixed or other.is_mixed
