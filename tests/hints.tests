@@ -1,4 +1,5 @@
-import ./shapes { block, drilled }
+import lineage { History }
+import ./shapes { block, drilled, slotted_block }
 
 test "hints tell apart parts with the same ancestry" {
   second = drilled([["row 1"], ["row 2"]]).refer(11)
@@ -144,4 +145,41 @@ test "a hole that takes the place of a removed one doesn't take its note" {
   var edited = drilled([["M6"], ["M6", "threaded"], ["M6"]])
   edited.record("plug", [:removed(10)])
   expect edited.resolve(plain) == :ambiguous([11, 12])
+}
+
+test "hints that never set a hole apart don't move its note to a copy when it's plugged" {
+  var edited = drilled([[], []])
+  edited.record("plug", [:removed(10)])
+  edited.describe(11, ["M6"])
+  expect edited.resolve(drilled([["M6"]]).refer(10)) == :ambiguous([11])
+}
+
+test "hints that every piece has don't move a note to the neighbor of a removed one" {
+  var before = slotted_block(), edited = block()
+  edited.record("groove", [:split(1, [(3, "near"), (4, "far")])])
+  edited.record("slot", [:split(3, [(5, "left"), (6, "right")])])
+  edited.record("trim", [:removed(5)])
+  for part in [3, 4] { before.describe(part, ["flat"]) }
+  for part in [4, 6] { edited.describe(part, ["flat"]) }
+  expect edited.resolve(before.refer(3)) == :ambiguous([4])
+}
+
+test "hints that every face has don't move a note off a face that's no longer made" {
+  var joined = block(), bottom_only = History.new()
+  joined.record("join", [:merged([1, 2], 1)])
+  joined.record("slot", [:split(1, [(3, "left"), (4, "right")])])
+  for part in [3, 4] { joined.describe(part, ["flat"]) }
+  bottom_only.record("block", [:created(2, "bottom")])
+  bottom_only.describe(2, ["flat"])
+  expect bottom_only.resolve(joined.refer(3)) == :ambiguous([2])
+}
+
+test "hints find a hole that had no look-alike, if they rule out each new one" {
+  var edited = drilled([["M6"], ["M8"], ["M8"]])
+  edited.record("slot", [
+    :split(10, [(20, "upper"), (21, "lower")]),
+    :split(11, [(22, "upper"), (23, "lower")]),
+  ])
+  edited.record("plug", [:removed(12), :removed(20), :removed(22)])
+  expect edited.resolve(drilled([["M6"]]).refer(10)) == :one(21)
 }
