@@ -207,3 +207,25 @@ fn slotted_whole(face: Face) -> List<Cell>? {
   cut = try face.cuts.last()
   if cut.step == "slot" and not cut.is_miss { cut.cells } else { none }
 }
+
+// Gives every face the same hint, when all the steps have run.
+fn all_flat(take shape: Shape) -> Shape {
+  for face in shape.faces { shape.history.describe(face.number, ["flat"]) }
+  shape
+}
+
+test "a hint that every face has changes no answer for a face with no look-alike" (seed: u64) {
+  var rng = random.new(seed)
+  for _ in 0..designs_per_seed {
+    design = random_design(edit rng, has_roles: true)
+    var with_copies = copy design
+    with_copies[0].actions.push(:create(Word.all.first_items(rng.below(3))))
+    revision = random_edit(edit rng, with_copies, has_roles: false)
+    (first, edited) = (regenerate(design, seed), regenerate(revision, ~seed))
+    (flat_first, flat_edited) = (all_flat(first), all_flat(edited))
+    for selected in first.faces {
+      expect flat_edited.history.resolve(flat_first.history.refer(selected.number))
+        == edited.history.resolve(first.history.refer(selected.number))
+    }
+  }
+}
