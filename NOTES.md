@@ -45,7 +45,9 @@
 - A look-alike is reported as lost if the part with its hints was removed, and its hints rule out
   all the others. If it's just no longer made, the others are returned as ambiguous.
 - A look-alike that was removed without ever being described doesn't keep hints from choosing a
-  survivor.
+  survivor, provided that the selected part had look-alikes too. If it had none, its hints have
+  never been put to the test. They then give no sure answer beside such a removal, or when something
+  that the part came from is no longer made.
 - Look-alikes that hints didn't settle at selection are told apart only while all of them have the
   same ancestry and hints as then, each had the same hints when it was cut or merged, and the same
   steps removed those that the hints don't rule out. After that the answer is ambiguous, even if the

@@ -17,6 +17,8 @@ pub data LookAlike {
   fit: Fit = :ruled_out,
   // It holds more than the selection, so a piece of it may hold none.
   has_doubtful_piece: Bool = false,
+  // Some of it was removed with no hints to go by.
+  has_undescribed_removal: Bool = false,
 }
 
 pub fn LookAlike.is_removed(self) -> Bool { @parts.is_empty() }
@@ -74,10 +76,11 @@ fn LookAlike.add_part(edit self, node: NodeId, fit: Fit, is_doubtful: Bool) {
   if is_doubtful { @has_doubtful_piece = true }
 }
 
-// What was removed undescribed counts for nothing, since callers may only describe at the end.
+// What was removed undescribed leaves the fit as it is, since callers may only describe at the end.
 fn LookAlike.add_removal(edit self, removal: (NodeId, StepId), fit: Fit) {
   @removals.push(removal)
   if fit == :fits { @fit = fit }
+  if fit == :unknown { @has_undescribed_removal = true }
 }
 
 fn trace_pieces(ancestry: Ancestry, findings: Findings, wanted: [Text]) -> Traced {

@@ -128,11 +128,20 @@ fn go_by_hints(
 
   if verdict is :chosen(at)
       and look_alikes[at].parts == parts
-      and not look_alikes[at].has_doubtful_piece {
+      and not look_alikes[at].has_doubtful_piece
+      and can_trust_hints(findings, look_alikes) {
     return :sure(parts)
   }
 
   :ambiguous(parts)
+}
+
+// Hints that had no look-alike to set the part apart from may be true of all its relatives. Then
+// they only count if they've ruled out every other place where the selection could have gone.
+fn can_trust_hints(findings: Findings, look_alikes: [LookAlike]) -> Bool {
+  if findings.had_look_alikes { return true }
+  not findings.has_gap
+    and look_alikes.all(each => each.fit == :fits or not each.has_undescribed_removal)
 }
 
 fn nodes_of(look_alikes: [LookAlike], positions: [Size]) -> List<NodeId> {

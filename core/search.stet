@@ -11,8 +11,10 @@ pub data Findings {
   candidates: List<NodeId> = [],
   // How many of them may hold none of the selection.
   doubtful_count: Size = 0,
-  // Whether the selection may have ended up in none of the candidates.
-  may_be_gone: Bool = false,
+  // Whether the route's part had look-alikes when it was selected.
+  had_look_alikes: Bool = false,
+  // Whether something on the route is no longer made, so that the selection may be nowhere.
+  has_gap: Bool = false,
   // Whether more siblings have one of the route's roles than did when it was made.
   has_newcomers: Bool = false,
   // The nodes that would have been candidates, and the steps that removed them.
@@ -34,7 +36,7 @@ pub data Piece { whole: NodeId, is_widened: Bool }
 // Whether every candidate holds some of the selection. A lone candidate does if there's nowhere
 // else for the selection to be.
 pub fn Findings.is_certain(self) -> Bool {
-  @doubtful_count == 0 or (@candidates.size == 1 and not @may_be_gone)
+  @doubtful_count == 0 or (@candidates.size == 1 and not @has_gap and @removals.is_empty())
 }
 
 // What's known about a node that the search has reached.
@@ -99,7 +101,8 @@ fn Search.start(route: Route, ancestry: Ancestry) -> Search {
     }
   }
 
-  var search = Search { pending: SortedMap.new(), findings: Findings {} }
+  had_look_alikes = route.origins.any(has_look_alikes) or route.forks.any(has_look_alikes)
+  var search = Search { pending: SortedMap.new(), findings: Findings { had_look_alikes } }
   spec empty = search
   for at, origin in route.origins {
     invariant search.is_sound(route, ancestry) and search.has_same_findings(empty)
@@ -119,7 +122,7 @@ fn Search.start(route: Route, ancestry: Ancestry) -> Search {
 
       search.choose(proof_only(route), origin, created, Trail {})
     } else {
-      search.findings.may_be_gone = true
+      search.findings.has_gap = true
     }
   }
 
@@ -203,7 +206,6 @@ fn Search.visit(edit self, route: Route, ancestry: Ancestry, id: NodeId, take tr
     :removed(step) => {
       @findings.add_piece(id, trail)
       @findings.removals.push((id, step))
-      @findings.may_be_gone = true
     }
   }
 }
@@ -307,7 +309,7 @@ fn Search.choose_pieces(
     @choose(route, fork, pieces, trail)
   } else {
     // The missing piece may have been renamed, taken in by another or cut away.
-    @findings.may_be_gone = true
+    @findings.has_gap = true
     @reach_all(route, pieces, fork.exits(), Trail {
       ..trail,
       is_doubtful: true,
@@ -361,7 +363,7 @@ fn Search.take_branch(edit self, branch: Branch, matches: [NodeId], trail: Trail
     @has_gone_on(old self, places, trail.is_doubtful, branch.is_choice_among(matches, places))
   }
 
-  if matches.size < branch.offered { @findings.may_be_gone = true }
+  if matches.size < branch.offered { @findings.has_gap = true }
   if matches.size > branch.offered { @findings.has_newcomers = true }
   for at, node in matches {
     invariant @has_reached(
@@ -382,6 +384,10 @@ fn Search.take_branch(edit self, branch: Branch, matches: [NodeId], trail: Trail
 // siblings look alike, so that's only known if it took them all, and all the same way.
 fn covers(branch: Branch, sibling_count: Size) -> Bool {
   branch.taken == branch.offered and sibling_count <= branch.taken and branch.next.size == 1
+}
+
+fn has_look_alikes(fork: Fork) -> Bool {
+  fork.branches.any(branch => not covers(branch, branch.offered))
 }
 
 fn Search.reach_all(

@@ -31,7 +31,7 @@ spec fn Trail.is_in_range(self, route: Route, limit: Int) -> Bool {
 spec fn Search.has_same_findings(self, before: Search) -> Bool {
   identical(@findings, Findings {
     ..before.findings,
-    may_be_gone: @findings.may_be_gone,
+    has_gap: @findings.has_gap,
     has_newcomers: @findings.has_newcomers,
   })
 }
