@@ -1,4 +1,5 @@
 // Runs histories that are wide, deep and full of look-alikes, and prints how long each takes.
+// Each needs about a second at most, and would need minutes if its time grew with the square.
 import json
 import lineage { Event, History, Part, Reference }
 
@@ -69,10 +70,29 @@ fn many_cuts(count: Size) {
   }
 }
 
+// An edit puts a new cut before each of those that made the selected piece.
+fn many_new_cuts(rounds: Size) {
+  var history = History.new()
+  history.record("sheet", [:created(0, "top")])
+  var edited = copy history
+  for round in 0..rounds {
+    cut: List<Event> = [:split(0, [(0, "rest"), (1 + round, "offcut")])]
+    history.record("cut {round}", cut)
+    edited.record("nick {round}", [:split(0, [(0, "rest"), (-1 - round, "chip")])])
+    edited.record("cut {round}", cut)
+  }
+
+  if edited.resolve(history.refer(0)) != :ambiguous(edited.parts().filter(part => part <= 0)) {
+    panic("the rest and its chips weren't found")
+  }
+}
+
 fn timed<E>(title: Str, work: fn() fails E) fails E {
   start = Clock.monotonic()
   work()
-  Console.print("{title}: {Clock.monotonic() - start}")
+  taken = Clock.monotonic() - start
+  Console.print("{title}: {taken}")
+  if taken > 30s { panic("that took too long") }
 }
 
 fn main() {
@@ -81,4 +101,5 @@ fn main() {
   timed("100,000 steps on one part", () => many_steps(50_000))
   timed("1,000 parts that only hints tell apart", () => many_look_alikes(1_000))
   timed("2 look-alikes, cut into 100,000 pieces each", () => many_cuts(100_000))
+  timed("50,000 new cuts among 50,000 old ones", () => many_new_cuts(50_000))
 }
