@@ -287,11 +287,32 @@ pub fn Fork.exits(self) -> List<Next> {
   Set.of(@branches.flat_map(branch => branch.next)).into_list()
 }
 
-// Whether the part was put together from several. A split that was healed leaves no sign of that.
-pub fn Route.has_merge(self) -> Bool {
-  @origins.size > 1
-    or @origins.any(fork => fork.takes_several())
-    or @forks.any(fork => fork.takes_several())
+// What a search needs to know about the whole route, which would be slow to work out at each split.
+pub data Overview {
+  // The steps that have forks.
+  steps: Set<Text>,
+  // The positions of the forks that follow a merge, or that lead to one that does.
+  up_to_merges: Set<Size>,
+  // Whether the part was put together from several. A split that was healed leaves no sign of that.
+  has_merge: Bool,
+}
+
+pub fn Route.overview(self) -> Overview {
+  var up_to_merges = Set<Size>()
+  for at, fork in @forks {
+    leads_to_one = fork.branches.any(
+      branch => branch.next.any(next => next is some(later) and up_to_merges.has(later))
+    )
+    if fork.follows_merge or leads_to_one { up_to_merges.add(at) }
+  }
+
+  Overview {
+    steps: Set.of(@forks.map(fork => fork.step)),
+    up_to_merges,
+    has_merge: @origins.size > 1
+      or @origins.any(fork => fork.takes_several())
+      or @forks.any(fork => fork.takes_several()),
+  }
 }
 
 fn Fork.takes_several(self) -> Bool {
@@ -299,7 +320,7 @@ fn Fork.takes_several(self) -> Bool {
 }
 
 // The choice to make when a step splits a part that has come as far as `start`, if there is one.
-pub fn Route.choice_at(self, step: Str, start: Next) -> Fork? {
+pub fn Route.choice_at(self, overview: Overview, step: Str, start: Next) -> Fork? {
   proved require @has_place(start)
   claim if result is some(fork) { fork.is_below(@forks.size) }
   claim if start is some(at) and @forks[at].step == step { result == @forks[at] }
@@ -313,6 +334,7 @@ pub fn Route.choice_at(self, step: Str, start: Next) -> Fork? {
 
   var at = try start
   if @forks[at].step == step { return @forks[at] }
+  if not overview.steps.has(step) { return none }
 
   // The step may have been moved earlier. Its choice still applies if every path leads to it.
   while @forks[at].step != step {

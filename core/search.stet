@@ -5,7 +5,7 @@ part proofs/search
 
 import sorted { Entry, SortedMap }
 import ./ancestry { Ancestry, NodeId, Siblings, StepId, has_sibling, is_among, members }
-import ./route { Branch, Fork, Next, Places, Route, all_go_to, are_in_order, comes_after }
+import ./route { Branch, Fork, Next, Overview, Places, Route, all_go_to, are_in_order, comes_after }
 
 pub data Findings {
   candidates: List<NodeId> = [],
@@ -62,6 +62,7 @@ data Trail {
 }
 
 type Search {
+  overview: Overview,
   pending: SortedMap<NodeId, Trail>,
   findings: Findings,
   // The nodes that it has followed into a merge.
@@ -102,7 +103,12 @@ fn Search.start(route: Route, ancestry: Ancestry) -> Search {
   }
 
   had_look_alikes = route.origins.any(has_look_alikes) or route.forks.any(has_look_alikes)
-  var search = Search { pending: SortedMap.new(), findings: Findings { had_look_alikes } }
+  var search = Search {
+    overview: route.overview(),
+    pending: SortedMap.new(),
+    findings: Findings { had_look_alikes },
+  }
+
   spec empty = search
   for at, origin in route.origins {
     invariant search.is_sound(route, ancestry) and search.has_same_findings(empty)
@@ -179,7 +185,7 @@ fn Search.visit(edit self, route: Route, ancestry: Ancestry, id: NodeId, take tr
   if trail.is_stand_in { @findings.stand_ins.add(id) }
   match node.fate {
     :present => {
-      trail.skip_forks_before(ancestry.steps.size, route, ancestry)
+      trail.skip_all_forks(@overview)
       @findings.add_piece(id, trail)
       @findings.candidates.push(id)
       if trail.is_doubtful { @findings.doubtful_count += 1 }
@@ -198,9 +204,9 @@ fn Search.visit(edit self, route: Route, ancestry: Ancestry, id: NodeId, take tr
 
       trail.skip_forks_before(step, route, ancestry)
       @findings.add_piece(id, trail)
-      is_new_cut = trail.meets_new_cut(route, ancestry.steps.key_at(step))
+      is_new_cut = trail.meets_new_cut(route, @overview, ancestry.steps.key_at(step))
       if trail.whole is not none or (is_new_cut and trail.is_look_alike()) { trail.whole = id }
-      if is_new_cut and trail.may_be_the_part(route) { @findings.cuts.add(id) }
+      if is_new_cut and trail.may_be_the_part(@overview) { @findings.cuts.add(id) }
       @cross_split(route, ancestry, step, pieces, trail)
     }
     :removed(step) => {
@@ -280,7 +286,7 @@ fn Search.cross_from(
     }
   }
 
-  if route.choice_at(ancestry.steps.key_at(step), next) is some(fork) {
+  if route.choice_at(@overview, ancestry.steps.key_at(step), next) is some(fork) {
     @choose_pieces(proof_only(route), fork, pieces, trail)
   } else {
     @reach_all(proof_only(route), pieces, [next], Trail {
@@ -304,7 +310,7 @@ fn Search.choose_pieces(
     @has_gone_on(old self, places, old trail.is_doubtful, fork.is_choice_among(pieces, places))
   }
 
-  trail.arrive_at(fork)
+  trail.arrive_at(fork.follows_merge)
   if fork.branches.all(branch => pieces.has(branch.role)) {
     @choose(route, fork, pieces, trail)
   } else {
@@ -465,21 +471,21 @@ fn Trail.is_look_alike(self) -> Bool { @look_alike is not none and not @is_mixed
 
 // Whether the node may be just what the route's part was at this point. A look-alike that's mixed
 // can only be if the part came of a merge too.
-fn Trail.may_be_the_part(self, route: Route) -> Bool {
-  if @look_alike is none { not @is_widened } else { not @is_mixed or route.has_merge() }
+fn Trail.may_be_the_part(self, overview: Overview) -> Bool {
+  if @look_alike is none { not @is_widened } else { not @is_mixed or overview.has_merge }
 }
 
 // Whether this step's split is one at which the route has no choice to make.
-fn Trail.meets_new_cut(self, route: Route, step: Str) -> Bool {
+fn Trail.meets_new_cut(self, route: Route, overview: Overview, step: Str) -> Bool {
   proved require every next in @ahead { route.has_place(next) }
 
-  @ahead.size == 1 and @ahead.all(next => route.choice_at(step, next) is none)
+  @ahead.size == 1 and @ahead.all(next => route.choice_at(overview, step, next) is none)
 }
 
 // A node that has only some of what the fork once split may have none of the side that was chosen.
 // Splitting it shows whether it does, but not if it also holds something else.
-fn Trail.arrive_at(edit self, fork: Fork) {
-  if @is_widened and (@is_divided or fork.follows_merge) { @is_doubtful = true }
+fn Trail.arrive_at(edit self, follows_merge: Bool) {
+  if @is_widened and (@is_divided or follows_merge) { @is_doubtful = true }
 }
 
 // Moves past the forks whose steps have been deleted, or have run without splitting this node.
@@ -513,7 +519,7 @@ fn Trail.skip_forks_before(edit self, now: StepId, route: Route, ancestry: Ances
     spec done = seen.size - pending.size
     if next is some(at) and not is_still_to_come(route.forks[at], now, ancestry) {
       @is_widened = true  // The node keeps what that split cut away.
-      @arrive_at(route.forks[at])
+      @arrive_at(route.forks[at].follows_merge)
       for exit in route.forks[at].exits() {
         invariant seen.size - pending.size == done
 
@@ -523,6 +529,16 @@ fn Trail.skip_forks_before(edit self, now: StepId, route: Route, ancestry: Ances
       @ahead.add(next)
     }
   }
+}
+
+// Does the same for a node that no step splits again, without visiting each fork that's left.
+fn Trail.skip_all_forks(edit self, overview: Overview) {
+  claim @whole == old @whole and (@is_doubtful or not old @is_doubtful)
+
+  places = replace(edit @ahead, Set()).into_list().filter_map(next => next)
+  if places.is_empty() { return }
+  @is_widened = true
+  @arrive_at(places.any(at => overview.up_to_merges.has(at)))
 }
 
 fn is_still_to_come(fork: Fork, now: StepId, ancestry: Ancestry) -> Bool {
