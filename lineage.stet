@@ -12,7 +12,7 @@ import bytes { Bytes }
 import json { Json }
 import ./core/ancestry { Ancestry, Change, NodeId, StepId }
 import ./core/clues { Clues }
-import ./core/look_alikes { standing, uncut }
+import ./core/look_alikes { has_any_fit, standing, uncut }
 import ./core/matching { Answer, are_twins }
 import ./core/numbering { Numbering }
 import ./core/report { Renumbering, is_possible }
@@ -176,11 +176,15 @@ pub fn History.resolve(self, reference: Reference) -> Resolution {
   spec found = search.follow(reference.route, @ancestry)
   claim @keeps_twins_together(result, found, reference.clues.hints)
 
-  // These two leave out a tie that past steps break, whose answer is one part.
+  // These three leave out a tie that past steps break, whose answer is one part.
   spec is_tie_broken = reference.clues.lineup is not none and result is :one(_)
   claim is_tie_broken or every node in found.candidates {
     @lists(result, node) or standing(@ancestry, found, reference.clues.hints, node) == :ruled_out
   }
+
+  claim is_tie_broken
+    or has_any_fit(@ancestry, found, reference.clues.hints)
+    or every node in found.candidates { @lists(result, node) }
 
   claim is_tie_broken
     or found.is_certain()

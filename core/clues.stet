@@ -99,6 +99,10 @@ pub fn Clues.judge(self, look_alikes: [LookAlike]) -> Verdict {
     every at, look_alike in look_alikes { remaining.has(at) or look_alike.fit == :ruled_out }
   }
 
+  // None is dropped unless they fit one.
+  claim (any look_alike in look_alikes { look_alike.fit == :fits })
+    or (result is :tied(remaining) and every at in 0..look_alikes.size { remaining.has(at) })
+
   everyone = List<Size>.filled_by(look_alikes.size, at => at)
   remaining = everyone.filter(at => look_alikes[at].fit != :ruled_out)
   survivors = remaining.filter(at => not look_alikes[at].is_removed())

@@ -153,6 +153,7 @@ spec fn compared(hints: [Text], wanted: [Text]) -> Fit {
 // A piece fits if the uncut part did. Otherwise it goes by its own hints, if it has any.
 spec fn goes_by(ancestry: Ancestry, findings: Findings, wanted: [Text], node: NodeId) -> Fit {
   decreases node
+  claim result != :fits or not wanted.is_empty()
 
   own = compared(ancestry.nodes.get(node)?.hints else [], wanted)
   piece = findings.pieces.get(node) else return own
@@ -183,6 +184,15 @@ pub spec fn standing(ancestry: Ancestry, findings: Findings, wanted: [Text], nod
   if is_open { :unknown } else { :ruled_out }
 }
 
+// Whether there are hints, and they fit a candidate or something that was removed.
+pub spec fn has_any_fit(ancestry: Ancestry, findings: Findings, wanted: [Text]) -> Bool {
+  not wanted.is_empty()
+    and ((any node in findings.candidates { goes_by(ancestry, findings, wanted, node) == :fits })
+      or any removal in findings.removals {
+        goes_by(ancestry, findings, wanted, removal.0) == :fits
+      })
+}
+
 pub spec fn LookAlike.has(self, node: NodeId) -> Bool {
   @parts.has(node) or any removal in @removals { removal.0 == node }
 }
@@ -201,6 +211,7 @@ pub spec fn are_gathered(
     and (every removal in findings.removals {
       any group in groups { group.removals.has(removal) }
     })
+    and (has_any_fit(ancestry, findings, wanted) or every group in groups { group.fit != :fits })
     and every group in groups {
       group.root < ancestry.nodes.size and group.is_whole(ancestry, findings, wanted)
     }

@@ -3,7 +3,7 @@
 import ./ancestry { Ancestry, NodeId, StepId }
 import ./clues { Clues, Lineup, Profile, Roster, have_same_summary, lineup_finds_its_part }
 import ./digest { Digest }
-import ./look_alikes { LookAlike, are_gathered, gather, standing, uncut }
+import ./look_alikes { LookAlike, are_gathered, gather, has_any_fit, standing, uncut }
 import ./search { Findings }
 
 pub type Answer =
@@ -263,19 +263,20 @@ spec fn Answer.breaks_tie(self, ancestry: Ancestry, findings: Findings, clues: C
 }
 
 spec fn Answer.follows_hints(self, ancestry: Ancestry, findings: Findings, clues: Clues) -> Bool {
-  every node in findings.candidates {
-    fit = standing(ancestry, findings, clues.hints, node)
-    if not @includes(node) {
-      fit == :ruled_out
-    } else if self is :sure(_) {
-      clues.lineup is none
-        and fit == :fits
-        and @is_all_of_sole_fit(ancestry, findings, clues.hints, node)
-    } else {
-      // One that's ruled out stays only if they all do, or with another piece of its cut.
-      fit != :ruled_out or @has_everyone(findings) or ancestry.came_of_any(node, findings.cuts)
+  (has_any_fit(ancestry, findings, clues.hints) or @has_everyone(findings))
+    and every node in findings.candidates {
+      fit = standing(ancestry, findings, clues.hints, node)
+      if not @includes(node) {
+        fit == :ruled_out
+      } else if self is :sure(_) {
+        clues.lineup is none
+          and fit == :fits
+          and @is_all_of_sole_fit(ancestry, findings, clues.hints, node)
+      } else {
+        // One that's ruled out stays only if they all do, or with another piece of its cut.
+        fit != :ruled_out or @has_everyone(findings) or ancestry.came_of_any(node, findings.cuts)
+      }
     }
-  }
 }
 
 // Whether it has every piece of the node's look-alike, and the hints rule out all the others,
