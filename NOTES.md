@@ -1,6 +1,11 @@
 # Notes
 
 ## Open questions
+- Rule 7 has a gap. Hints set my hole apart when I select it. An edit gives them to another hole
+  too, and removes mine while it has none, because I only describe at the end, or didn't describe it
+  again after a merge or its own split. The note then moves to the other hole. It could be an
+  ambiguity, but then a caller who describes at the end would be asked about every hole once any is
+  plugged, and some saved references would ask under the same steps. Which is wanted?
 - A reference that the first release saved doesn't record a look-alike that fitted its hints but was
   already removed, or already cut into pieces that didn't fit. If its hints singled the part out
   among the rest, the same steps now look just like an edit that removed or cut the selected part.
@@ -8,8 +13,14 @@
   and selecting it again mends that. Would the owner rather trust such references, and risk moving
   a note?
 - If a part was merged from look-alikes and the merge is deleted, hints that fit just one of them
-  give it as a sure answer, and the others lose the note unasked. The owner said that merges stay as
-  they are, so it's been left. Should it be an ambiguity?
+  give it as a sure answer, and the others lose the note unasked. If that one is removed, the note
+  is reported as lost though the others remain. The owner said that merges stay as they are, so it's
+  been left. Should both be ambiguities?
+- If an edit merges my part and cuts the result, or replaces its split with another, hints may
+  choose one new piece, though others hold some of my part (the exceptions to rule 8). Should hints
+  only ever choose among look-alikes? The user would then be asked after every such edit.
+- A saved reference has no checksum, so one with a changed letter may name another part. Is that
+  for the caller's storage to catch, or should the saved layout gain one?
 
 ## What must always hold
 1. If I regenerate with the same steps, every note is back on its own part, however the parts are
@@ -20,7 +31,8 @@
    move to its neighbor.
 5. A reference that I save means the same when I load it.
 6. A step whose report is refused leaves the history as it was.
-7. If a hole is removed, its note never settles on another hole that fitted the same hints.
+7. If a hole is removed, its note never settles on another hole that fitted the same hints. The
+   first open question has the exception.
 8. Hints never give me only some of the pieces of my cut hole as a sure answer. README.md has
    the two cases in which it can't be known that a cut went through my part.
 
@@ -53,5 +65,6 @@
   steps removed those that the hints don't rule out. After that the answer is ambiguous, even if the
   hints fit just one. A reference from the first three releases records less of this, so it may miss
   an edit until its part is selected again.
+- Two references to the same part need not be equal, if their steps listed events in other orders.
 - A split may have one piece and a merge one part, but neither may have none. A split into one piece
   doesn't count as having cut the selected part, and a merge of one is a change that drops hints.

@@ -62,7 +62,8 @@ You have two ways to tell parts apart, and both are compared as exact text.
 Parts that ancestry can't tell apart are **look-alikes**. If one is cut up by a step that didn't cut
 the selected part, its pieces stand or fall together. They fit the hints if the uncut part did, or
 if any of them does. Otherwise a piece with no hints goes by those of the uncut part. So describe a
-part straight after the step that makes it, before a later one can cut or remove it.
+part straight after the step that makes it, before a later one can cut or remove it, and do so at
+the same points in every regeneration.
 
 ## Selecting and resolving
 
@@ -91,11 +92,15 @@ An ambiguity can have just one candidate, as when two parts looked alike and one
 - **Hints that change hands.** If an edit gives your hole's hints to another, and yours is no longer
   made or no longer has them, that looks like a renumbering, and the note follows the hints. So does
   an edit that only swaps what happens to two holes with the same hints.
+- **A look-alike that was removed undescribed.** If your hole had look-alikes and is removed while
+  it has no hints, the note goes to another that now has yours. If it had no look-alikes, and a copy
+  is made and removed undescribed, you're asked.
 - **Which pieces of a merged part are yours.** If an edit merges your part with another and then
   cuts the result, each piece goes by its own hints, and one may be chosen though others hold some
   of your part. The same goes if your part has no look-alike, and its split is replaced by another.
 - **Which look-alikes your part was merged from.** If that merge is deleted, each goes by its own
-  hints, and one that has all of yours may be chosen without the others.
+  hints, and one that has all of yours may be chosen without the others. If that one was
+  removed, you're told of a loss.
 
 ## Cost
 
@@ -103,7 +108,9 @@ Selecting or resolving visits only the part's relatives, and a reference grows w
 origins and the splits that it came through. Recording ten changes to each of 100,000 parts, and
 then saving and resolving a reference to each, takes about a second. Siblings that share a role are
 all examined on each call, so doing the same for 1,000 of those takes 0.3 s, and that grows with the
-square of their number.
+square of their number. A single call can too, in odd cases: when thousands of look-alikes were each
+cut by a step of their own and then merged, or when an edit reverses thousands of cuts, or cuts up
+thousands of pieces that those cuts miss. A thousand of each takes under a second.
 
 ## What's proved, and what's tested
 
@@ -123,10 +130,11 @@ These are proved for all histories. Each says where its proof stops.
   the same hints and ancestry, whose look-alikes fit your hints equally if they're pieces. The one
   exception is a part that came of a cut and that the hints rule out. An ambiguity may list it
   anyway, to keep it with the other pieces.
-- **Hints only drop a candidate that they rule out.** They only give a sure answer if it's all that
-  remains of one look-alike that fits them, and they rule out every other. A removed one that fits
-  stands in the way too. Neither holds where past steps broke a tie at selection and the answer is
-  one part. When such a tie still counts after an edit is only tested.
+- **Hints only drop a candidate that they rule out,** and only if they fit another, or one that was
+  removed. They only give a sure answer if it's all that remains of one look-alike that fits them,
+  and they rule out every other that remains. A removed one that fits stands in the way too. None of
+  this holds where past steps broke a tie at selection and the answer is one part. When such a tie
+  still counts after an edit is only tested, as is that hints choose a part when they can.
 - **A reference that's written as JSON or bytes reads back the same.**
 - **A report is refused exactly when it can't be true,** or repeats a step's name. A refused
   `record` or `describe` changes nothing. Which error you get is only tested.
@@ -152,14 +160,17 @@ One of its steps can create, change, split, merge and remove several faces at on
   selected part's splits.
 - With hints that may be false, after cuts are added at the end, a sure answer has exactly the parts
   that hold the selection, or none of them.
+- Hints never choose among the pieces of a split that no longer has the selected role. For a face
+  that had no look-alike, a hint that every face has changes no answer.
 - A loss is `:not_created` exactly when no relative was made, and otherwise names a step that
   removed one. Where siblings have different roles, none of the selection outlasts that step.
 
 Also only tested, on random input:
 
-- In a row of holes, a note on a wall, a piece or a merged part never moves to another hole when
-  holes are drilled, chamfered, slotted, blended or plugged, unless the edit looks like a
-  renumbering. Holes that are cut, described and plugged get the answers of a plain model.
+- In a row of holes, a note on a wall, a piece or a merged part, with hints or without, never moves
+  to another hole when holes are drilled, chamfered, slotted, blended or plugged, unless the edit
+  looks like a renumbering. Holes that are cut, described and plugged get the answers of a plain
+  model.
 - The error for a bad report is true of it.
 - A damaged reference loads only if its route makes sense, and then gets a well-formed answer. There
   is no checksum, so it may name another part.

@@ -91,6 +91,33 @@ test "when a merge of look-alikes is deleted, each of them goes by its own hints
   expect apart.resolve(joined.refer(10)) == :ambiguous([10, 11, 12])
   joined.describe(10, ["row 1"])
   expect apart.resolve(joined.refer(10)) == :one(10)
+
+  // Wall 11 still holds half of the selection.
+  var plugged = copy apart
+  plugged.record("plug", [:removed(10)])
+  expect plugged.resolve(joined.refer(10)) == :lost(:removed_by("plug"))
+}
+
+// This is an open question in NOTES.md.
+test "hints that once set a hole apart follow another, if it's removed with none" {
+  reference = drilled([["M6"], ["M8"]]).refer(10)
+  var described_late = drilled([[], []]), blended = drilled([["M6"], ["M6"]])
+  described_late.record("plug", [:removed(10)])
+  described_late.describe(11, ["M6"])
+  blended.record("blend", [:merged([1, 10], 1)])
+  blended.record("plug", [:removed(1)])
+  expect described_late.resolve(reference) == :one(11)
+  expect blended.resolve(reference) == :one(11)
+}
+
+// This is an open question in NOTES.md.
+test "when a piece's split is replaced by another, hints may choose one of the new pieces" {
+  var before = slotted_block(), edited = block()
+  for part in [3, 4] { before.describe(part, ["flat"]) }
+  edited.record("groove", [:split(1, [(3, "near"), (4, "far")])])
+  edited.describe(3, ["flat"])
+  edited.describe(4, ["curved"])
+  expect edited.resolve(before.refer(3)) == :one(3)
 }
 
 test "a look-alike is lost when the one with its hints is removed" {

@@ -81,6 +81,13 @@ test "a first-release reference that doesn't record a removed look-alike asks th
   expect history.resolve(history.refer(10)) == :one(10)
 }
 
+// This is an open question in NOTES.md.
+test "a damaged reference that still makes sense may name another part" {
+  history = drilled([["row 1"], ["row 3"]])
+  damaged = json.encode(history.refer(10)).replace("row 1", "row 3")
+  expect history.resolve(json.decode<Reference>(damaged)) == :one(11)
+}
+
 test "a reference whose route makes no sense is refused when it's read" {
   (sound, damaged) = each(
     (`"next":[null]`, `"next":[0]`),  // A fork that leads to itself.
