@@ -237,7 +237,6 @@ proof fn visit_stays_on_course(
 
   is_on_way = places.has(id) and trail.is_on(places[id])
   prove before.pending.has(id) and before.doubts(id) == trail.is_doubtful
-  prove every next: Next { before.is_at(id, next) == trail.ahead.has(next) }
   prove trail.is_doubtful or is_on_way
 
   prove every other: NodeId { rest.doubts(other) == (other != id and before.doubts(other)) }
