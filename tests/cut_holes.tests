@@ -78,7 +78,7 @@ test "pieces that may hold none of the selection aren't a sure answer" {
   expect edited.resolve(before.refer(20)) == :ambiguous([30, 31])
 }
 
-test "the pieces of a hole that an edit merged go by their own hints" {
+test "the pieces of a hole that an edit merged stay together" {
   var edited = rows()
   edited.record("join", [:merged([each(1, 10), 11], 11)])
   edited.describe(11, ["row 2"])
@@ -86,7 +86,7 @@ test "the pieces of a hole that an edit merged go by their own hints" {
   edited.describe(20, ["row 2"])
   expect edited.resolve(rows().refer(11)) == :ambiguous([20, 21])
   edited.describe(21, ["row 1"])
-  expect edited.resolve(rows().refer(11)) == :one(20)
+  expect edited.resolve(rows().refer(11)) == :ambiguous([20, 21])
 }
 
 test "hints don't drop a piece that was merged with something else" {

@@ -110,16 +110,6 @@ test "hints that once set a hole apart follow another, if it's removed with none
   expect blended.resolve(reference) == :one(11)
 }
 
-// This is an open question in NOTES.md.
-test "when a piece's split is replaced by another, hints may choose one of the new pieces" {
-  var before = slotted_block(), edited = block()
-  for part in [3, 4] { before.describe(part, ["flat"]) }
-  edited.record("groove", [:split(1, [(3, "near"), (4, "far")])])
-  edited.describe(3, ["flat"])
-  edited.describe(4, ["curved"])
-  expect edited.resolve(before.refer(3)) == :one(3)
-}
-
 test "a look-alike is lost when the one with its hints is removed" {
   var history = drilled([["row 1"], ["row 2"]]), unsure = drilled([[], ["row 2"]])
   (first, second) = (history.refer(10), history.refer(11))

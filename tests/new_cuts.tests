@@ -1,0 +1,80 @@
+// Cuts that didn't make the selected part, through something that holds more than it.
+import lineage { History }
+import ./shapes { block, drilled }
+
+fn rows() -> History { drilled([["row 1"], ["row 2"]]) }
+
+// Wall 11 is blended into the top, and that's cut into 20 and 21.
+fn blended_and_slotted() -> History {
+  var history = rows()
+  history.record("blend", [:merged([1, 11], 30)])
+  history.record("slot", [:split(30, [(20, "upper"), (21, "lower")])])
+  history.describe(20, ["row 2"])
+  history.describe(21, ["flat"])
+  history
+}
+
+fn plugged(take history: History, part: Int) -> History {
+  history.record("plug", [:removed(part)])
+  history
+}
+
+test "hints don't choose among the pieces of a hole that an edit blends and then cuts" {
+  (edited, reference) = (blended_and_slotted(), rows().refer(11))
+  expect edited.resolve(reference) == :ambiguous([20, 21])
+  expect plugged(edited, 20).resolve(reference) == :ambiguous([21])
+  expect plugged(edited, 21).resolve(reference) == :ambiguous([20])
+}
+
+test "a hole that's blended and cut is lost with its last piece" {
+  var edited = plugged(blended_and_slotted(), 20)
+  edited.record("fill", [:removed(21)])
+  expect edited.resolve(rows().refer(11)) == :lost(:removed_by("fill"))
+}
+
+test "a hole that's blended and cut is found again when the cut is healed" {
+  var edited = blended_and_slotted()
+  edited.record("heal", [:merged([20, 21], 31)])
+  edited.describe(31, ["row 2"])
+  expect edited.resolve(rows().refer(11)) == :one(31)
+}
+
+test "hints rule out all the pieces of another hole that's blended and cut, or none" {
+  var edited = blended_and_slotted()
+  expect edited.resolve(rows().refer(10)) == :one(10)
+  expect plugged(edited, 20).resolve(rows().refer(10)) == :one(10)
+  edited.describe(20, [])
+  expect edited.resolve(rows().refer(10)) == :ambiguous([10, 20, 21])
+}
+
+test "hints don't choose among the pieces of a split that replaces the selected piece's" {
+  var before = block(), edited = block()
+  before.record("slot", [:split(1, [(20, "upper"), (21, "lower")])])
+  before.describe(20, ["west"])
+  before.describe(21, ["east"])
+  edited.record("groove", [:split(1, [(40, "near"), (41, "far")])])
+  edited.describe(40, ["west"])
+  edited.describe(41, ["east"])
+  expect edited.resolve(before.refer(20)) == :ambiguous([40, 41])
+  expect plugged(edited, 40).resolve(before.refer(20)) == :ambiguous([41])
+  expect plugged(edited, 41).resolve(before.refer(20)) == :ambiguous([40])
+}
+
+test "hints don't choose among the pieces of a split that a blend is moved before" {
+  var before = rows()
+  before.record("slot", [:split(11, [(20, "upper"), (21, "lower")])])
+  before.record("blend", [:merged([1, 20], 30)])
+  before.describe(30, ["row 2"])
+  expect blended_and_slotted().resolve(before.refer(30)) == :ambiguous([20, 21])
+}
+
+test "hints don't drop the stand-ins for a role when one of them is merged with another hole" {
+  var before = rows(), edited = rows()
+  before.record("slot", [:split(11, [(20, "upper"), (21, "lower")])])
+  before.describe(20, ["row 2"])
+  edited.record("slot", [:split(11, [(20, "near"), (21, "far")])])
+  edited.record("join", [:merged([10, 20], 30)])
+  edited.describe(30, ["row 2"])
+  edited.describe(21, ["flat"])
+  expect edited.resolve(before.refer(20)) == :ambiguous([21, 30])
+}
