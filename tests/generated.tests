@@ -2,7 +2,7 @@
 import json
 import lineage { Reference, Resolution }
 import random
-import ./designs { described, random_cuts, random_design, random_edit, surveyed }
+import ./designs { described, random_cuts, random_design, random_edit, random_step, surveyed }
 import ./modeler { Axis, Blade, Cell, Face, Shape, Step, Word, regenerate }
 
 fn parts_of(resolution: Resolution) -> List<Int> {
@@ -206,6 +206,41 @@ test "hints never choose among the pieces of a split that no longer has the role
 fn slotted_whole(face: Face) -> List<Cell>? {
   cut = try face.cuts.last()
   if cut.step == "slot" and not cut.is_miss { cut.cells } else { none }
+}
+
+// Whether the face came of a cut through the selected one, at this time or later.
+fn is_cut_from(face: Face, selected: Face, time: Size) -> Bool {
+  (face.earlier_cuts + face.cuts).any(cut => {
+    cut.time >= time and cut.cells.any(cell => selected.cells.has(cell))
+  })
+}
+
+test "whatever the hints, the pieces of a new cut stand or fall together" (seed: u64) {
+  var rng = random.new(seed)
+  for _ in 0..designs_per_seed {
+    // Any steps may be added at the end, and they may take the place of a last split.
+    start = described(edit rng, random_design(edit rng, has_roles: false))
+    last = List.filled(rng.below(2), slot(u8(rng.below(256)), rng.below(3), :red))
+    added = List.filled_by(1 + rng.below(4), at => random_step(edit rng, "new {at}", false))
+    first = regenerate(start + described(edit rng, last), seed)
+    edited = regenerate(start + described(edit rng, added), ~seed)
+    for selected in first.faces.filter(face => not face.hints.is_empty()) {
+      reference = first.history.refer(selected.number) catch :look_alikes(_) { continue }
+      answer = edited.history.resolve(reference)
+      if answer is :ambiguous(_) { continue }
+      chosen = if answer is :lost(_) {
+        edited.removals
+          .map(removal => removal.face)
+          .filter(face => selected.hints.all(hint => face.hints.has(hint)))
+      } else {
+        edited.faces.filter(face => parts_of(answer).has(face.number))
+      }
+
+      if chosen.any(face => is_cut_from(face, selected, start.size)) {
+        expect parts_of(answer) == edited.holders(selected)
+      }
+    }
+  }
 }
 
 // Gives every face the same hint, when all the steps have run.
