@@ -16,9 +16,6 @@
   give it as a sure answer, and the others lose the note unasked. If that one is removed, the note
   is reported as lost though the others remain. The owner said that merges stay as they are, so it's
   been left. Should both be ambiguities?
-- If an edit merges my part and cuts the result, or replaces its split with another, hints may
-  choose one new piece, though others hold some of my part (the exceptions to rule 8). Should hints
-  only ever choose among look-alikes? The user would then be asked after every such edit.
 - A saved reference has no checksum, so one with a changed letter may name another part. Is that
   for the caller's storage to catch, or should the saved layout gain one?
 
@@ -33,25 +30,27 @@
 6. A step whose report is refused leaves the history as it was.
 7. If a hole is removed, its note never settles on another hole that fitted the same hints. The
    first open question has the exception.
-8. Hints never give me only some of the pieces of my cut hole as a sure answer. README.md has
-   the two cases in which it can't be known that a cut went through my part.
+8. Hints never give me only some pieces of a cut through my part as a sure answer, or a loss while
+   one of them remains.
 
 ## Other rules that a user would notice
 - A part created under a new step name or a new role is a different part, so its old references are
   lost, whatever its hints.
 - If a split no longer has a piece with the selected role, all its pieces are returned as ambiguous.
-  Hints can rule them out in favor of another look-alike, but are ignored if they fit one of them.
+  Hints can rule them all out in favor of another look-alike, but are ignored if they fit one.
 - Hints never overrule ancestry. They're ignored if any candidate is known to hold some of the
   selection, or if no survivor has them all and there's no loss to report.
 - A candidate with no hints is never ruled out by hints, unless it's a piece that goes by those of
-  the uncut part. After several cuts, that's the last uncut part that had any.
+  the uncut part. After several cuts, that's the last uncut part that had any. The pieces of a
+  look-alike that was merged with something else don't go by the merged part's hints.
 - A cut look-alike fits the hints even if only a piece that has since been cut or removed did. A
   removed piece with no hints doesn't keep the rest from being ruled out.
 - If the selected part was a piece, and its own split no longer cuts the look-alike that the hints
   leave, then that look-alike's new pieces are ambiguous, since some may hold none of it.
-- Hints that would keep only some pieces of a cut give an ambiguity with the rest, where a piece was
-  merged or split into new look-alikes, or the selected part was merged from look-alikes. They only
-  narrow down those new look-alikes if one of them fits.
+- Hints that would keep only some pieces of a cut give an ambiguity with the rest. If a piece was
+  split into new look-alikes, they only narrow those down if one of them fits.
+- A piece that may hold none of the selection is still ambiguous once the others of its cut are
+  removed. If they all are, the loss names the step that removed the last.
 - When no look-alike remains, the loss names the step that removed the last of them all. But if one
   of them was cut up, only those that fit the hints count, if any do.
 - A look-alike is reported as lost if the part with its hints was removed, and its hints rule out

@@ -95,9 +95,10 @@ An ambiguity can have just one candidate, as when two parts looked alike and one
 - **A look-alike that was removed undescribed.** If your hole had look-alikes and is removed while
   it has no hints, the note goes to another that now has yours. If it had no look-alikes, and a copy
   is made and removed undescribed, you're asked.
-- **Which pieces of a merged part are yours.** If an edit merges your part with another and then
-  cuts the result, each piece goes by its own hints, and one may be chosen though others hold some
-  of your part. The same goes if your part has no look-alike, and its split is replaced by another.
+- **Which pieces of a cut are yours.** Hints never choose among the pieces of a cut that didn't make
+  your part, or of a split that no longer has its role. If some may hold none of your part, as when
+  an edit merges it and cuts the result, or replaces its split with another, you're asked about them
+  all. Hints still rule out other look-alikes.
 - **Which look-alikes your part was merged from.** If that merge is deleted, each goes by its own
   hints, and one that has all of yours may be chosen without the others. If that one was
   removed, you're told of a loss.

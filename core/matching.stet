@@ -86,9 +86,9 @@ fn go_by_hints(
 
   verdict = clues.judge(look_alikes)
 
-  // A piece that was merged, or was split into new look-alikes, is judged apart from the other
-  // pieces of its cut. The hints mustn't keep it without them, or them without it. They only narrow
-  // down a piece in which something fits them.
+  // Only the pieces of a plain look-alike are judged as one. Any other piece is judged apart from
+  // the rest of its cut, but the hints mustn't keep it without them, or them without it. They only
+  // narrow down a piece in which something fits them.
   positions = verdict.positions()
   ends = nodes_of(look_alikes, positions)
   settled = look_alikes.filter(each => each.fit == :fits).map(each => each.root)
@@ -122,13 +122,15 @@ fn go_by_hints(
     }
   }
 
-  if parts.is_empty() {
-    return :lost(findings.removals.filter(((node, _)) => kept.has(node)))
-  }
+  removals = findings.removals.filter(((node, _)) => kept.has(node))
+  if parts.is_empty() { return :lost(removals) }
 
+  // All of the selection may have been in the pieces that were removed.
+  may_be_gone = not removals.is_empty() and parts.any(node => findings.offcuts.has(node))
   if verdict is :chosen(at)
       and look_alikes[at].parts == parts
       and not look_alikes[at].has_doubtful_piece
+      and not may_be_gone
       and can_trust_hints(findings, look_alikes) {
     return :sure(parts)
   }

@@ -24,6 +24,9 @@ pub data Findings {
   pieces: Map<NodeId, Piece> = Map(),
   // The nodes whose splits would have cut up the selection, if it was in them.
   cuts: Set<NodeId> = Set(),
+  // The candidates that a split may have left with none of the selection, even if it was in what
+  // was split.
+  offcuts: Set<NodeId> = Set(),
   // Every node on the way that may hold none of the selection, oldest first.
   doubted: List<NodeId> = [],
   // Those that were only reached through a split that no longer has the route's role.
@@ -49,6 +52,8 @@ data Trail {
   is_widened: Bool = false,
   // It may hold none of the selection.
   is_doubtful: Bool = false,
+  // That's so even if it comes from the right look-alike.
+  may_be_offcut: Bool = false,
   // Every path to it went through a split that no longer has the route's role.
   is_stand_in: Bool = false,
   // The sibling that it comes from, where the route couldn't say which of them it took.
@@ -189,6 +194,7 @@ fn Search.visit(edit self, route: Route, ancestry: Ancestry, id: NodeId, take tr
       @findings.add_piece(id, trail)
       @findings.candidates.push(id)
       if trail.is_doubtful { @findings.doubtful_count += 1 }
+      if trail.may_be_offcut { @findings.offcuts.add(id) }
     }
     :became(child) => {
       prove node.fate.leads_to(child) and route.is_related_to(ancestry, child)
@@ -204,9 +210,12 @@ fn Search.visit(edit self, route: Route, ancestry: Ancestry, id: NodeId, take tr
 
       trail.skip_forks_before(step, route, ancestry)
       @findings.add_piece(id, trail)
-      is_new_cut = trail.meets_new_cut(route, @overview, ancestry.steps.key_at(step))
-      if trail.whole is not none or (is_new_cut and trail.is_look_alike()) { trail.whole = id }
-      if is_new_cut and trail.may_be_the_part(@overview) { @findings.cuts.add(id) }
+      choices = trail.choices_at(route, @overview, ancestry.steps.key_at(step))
+      if trail.whole is not none or (choices is [none] and trail.is_look_alike()) {
+        trail.whole = id
+      }
+
+      @findings.add_cut(id, node.follows_merge, pieces, choices)
       @cross_split(route, ancestry, step, pieces, trail)
     }
     :removed(step) => {
@@ -219,6 +228,23 @@ fn Search.visit(edit self, route: Route, ancestry: Ancestry, id: NodeId, take tr
 // Does nothing unless the node is a piece of a look-alike.
 fn Findings.add_piece(edit self, id: NodeId, trail: Trail) {
   if trail.whole is some(whole) { @pieces[id] = Piece { whole, is_widened: trail.is_widened } }
+}
+
+// Does nothing if the route says which pieces to take. It can't if a merge has brought different
+// paths here.
+fn Findings.add_cut(
+  edit self,
+  id: NodeId,
+  follows_merge: Bool,
+  pieces: Siblings,
+  choices: [Fork?],
+) {
+  forks = choices.filter_map(choice => choice).filter(fork => has_every_role(pieces, fork))
+  if forks.is_empty() or (follows_merge and choices.size > 1) { @cuts.add(id) }
+}
+
+fn has_every_role(pieces: Siblings, fork: Fork) -> Bool {
+  fork.branches.all(branch => pieces.has(branch.role))
 }
 
 fn Search.cross_split(
@@ -246,6 +272,7 @@ fn Search.cross_split(
   // Nothing says which of the paths that met in this node went into which piece.
   if ahead.size > 1 {
     trail.is_doubtful = true
+    trail.may_be_offcut = true
     trail.is_crossed = trail.look_alike is not none
   }
 
@@ -293,6 +320,7 @@ fn Search.cross_from(
       ..trail,
       is_divided: true,
       is_doubtful: trail.is_doubtful or trail.is_widened,
+      may_be_offcut: trail.may_be_offcut or trail.is_widened or trail.is_mixed,
     })
   }
 }
@@ -311,7 +339,7 @@ fn Search.choose_pieces(
   }
 
   trail.arrive_at(fork.follows_merge)
-  if fork.branches.all(branch => pieces.has(branch.role)) {
+  if has_every_role(pieces, fork) {
     @choose(route, fork, pieces, trail)
   } else {
     // The missing piece may have been renamed, taken in by another or cut away.
@@ -319,6 +347,7 @@ fn Search.choose_pieces(
     @reach_all(route, pieces, fork.exits(), Trail {
       ..trail,
       is_doubtful: true,
+      may_be_offcut: true,
       is_stand_in: true,
       whole: none,
     })
@@ -444,6 +473,7 @@ fn Trail.join(edit self, other: Trail) {
   @is_divided = @is_divided or other.is_divided
   @is_widened = @is_widened or other.is_widened
   @is_doubtful = @is_doubtful or other.is_doubtful
+  @may_be_offcut = @may_be_offcut or other.may_be_offcut
   @is_stand_in = @is_stand_in and other.is_stand_in
   @look_alike = @look_alike else other.look_alike
   @is_crossed = @is_crossed or other.is_crossed
@@ -469,23 +499,21 @@ fn Trail.start_look_alike(edit self, node: NodeId) {
 
 fn Trail.is_look_alike(self) -> Bool { @look_alike is not none and not @is_mixed }
 
-// Whether the node may be just what the route's part was at this point. A look-alike that's mixed
-// can only be if the part came of a merge too.
-fn Trail.may_be_the_part(self, overview: Overview) -> Bool {
-  if @look_alike is none { not @is_widened } else { not @is_mixed or overview.has_merge }
-}
-
-// Whether this step's split is one at which the route has no choice to make.
-fn Trail.meets_new_cut(self, route: Route, overview: Overview, step: Str) -> Bool {
+// The route's choice at this step's split, from each of the node's places. There's none for a cut
+// that's new.
+fn Trail.choices_at(self, route: Route, overview: Overview, step: Str) -> List<Fork?> {
   proved require every next in @ahead { route.has_place(next) }
 
-  @ahead.size == 1 and @ahead.all(next => route.choice_at(overview, step, next) is none)
+  @ahead.map(next => route.choice_at(overview, step, next))
 }
 
 // A node that has only some of what the fork once split may have none of the side that was chosen.
 // Splitting it shows whether it does, but not if it also holds something else.
 fn Trail.arrive_at(edit self, follows_merge: Bool) {
-  if @is_widened and (@is_divided or follows_merge) { @is_doubtful = true }
+  if @is_widened and (@is_divided or follows_merge) {
+    @is_doubtful = true
+    @may_be_offcut = true
+  }
 }
 
 // Moves past the forks whose steps have been deleted, or have run without splitting this node.
