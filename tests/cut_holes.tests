@@ -196,3 +196,47 @@ test "a healed hole may hold more than a selection that took other pieces of two
   edited.record("groove", [:split(30, [(40, "near"), (41, "far")])])
   expect edited.resolve(before.refer(30)) == :ambiguous([40, 41])
 }
+
+// Cuts wall 11 into three, and describes only the first piece as the hole was described.
+fn sliced(last_role: Text) -> History {
+  var history = rows()
+  history.record("slot", [:split(11, [(20, "upper"), (21, "middle"), (22, last_role)])])
+  history.describe(20, ["row 2"])
+  for part in [21, 22] { history.describe(part, ["flat"]) }
+  history
+}
+
+fn joined(take history: History) -> History {
+  history.record("join", [:merged([20, 21], 30)])
+  history.describe(30, ["row 2"])
+  history
+}
+
+test "hints don't choose among the pieces that the selected part is no longer merged from" {
+  var edited = sliced("lower")
+  reference = joined(edited).refer(30)
+  expect edited.resolve(reference) == :ambiguous([20, 21])
+  edited.record("plug", [:removed(20)])
+  expect edited.resolve(reference) == :ambiguous([21])
+}
+
+test "hints find a part that's still merged from its pieces, beside a look-alike of one" {
+  before = joined(sliced("middle"))
+  var edited = copy before
+  edited.record("chamfer", [:changed(22, 22)])
+  expect edited.resolve(before.refer(30)) == :one(30)
+}
+
+test "hints don't drop half of the selected piece because its offcut joins the other half" {
+  var before = slotted(drilled([[], []])), edited = drilled([[], []])
+  before.describe(10, ["row 1"])
+  before.describe(20, ["row 2"])
+  edited.record("groove", [:split(11, [(30, "near"), (31, "far")])])
+  edited.record("slot", [
+    :split(30, [(20, "upper"), (24, "lower")]),
+    :split(31, [(22, "upper"), (21, "lower")]),
+  ])
+  edited.describe(10, ["row 1"])
+  edited.describe(22, ["flat"])
+  expect joined(edited).resolve(before.refer(20)) == :ambiguous([22, 30])
+}
