@@ -243,6 +243,45 @@ test "whatever the hints, the pieces of a new cut stand or fall together" (seed:
   }
 }
 
+// The design's first step also makes look-alikes of some of its faces.
+fn with_look_alikes(edit rng: random.Rng, take design: List<Step>) -> List<Step> {
+  :create(roles) = design[0].actions[0] else panic("a design starts by creating faces")
+  design[0].actions[0] = :create(roles + roles.first_items(1 + rng.below(2)))
+  design
+}
+
+fn is_merged_from_look_alikes(face: Face) -> Bool {
+  Set.of(face.cells.map(cell => cell.0)).size > Set.of(face.origins).size
+}
+
+test "after any edit, a hint that names one bit of a face drops none that's cut from it" (
+  seed: u64,
+) {
+  var rng = random.new(seed)
+  for _ in 0..designs_per_seed {
+    design = with_look_alikes(edit rng, random_design(edit rng, has_roles: true))
+    var revision = random_edit(edit rng, design, has_roles: true)
+    revision[rng.below(revision.size)].actions.retain(action => action is not :merge(_))
+    survey = Step { name: "survey", actions: [:survey(255, u32.max_value())] }
+    (first, edited) = (regenerate(design + [survey], seed), regenerate(revision + [survey], ~seed))
+
+    // A reference doesn't say which look-alikes its part was merged from.
+    for selected in first.faces.filter(face => not is_merged_from_look_alikes(face)) {
+      bit = selected.cells[rng.below(selected.cells.size)]
+      var history = copy first.history
+      history.describe(selected.number, ["{bit.0}.{bit.1}"])
+      answer = edited.history.resolve(history.refer(selected.number))
+      if answer is :ambiguous(_) { continue }
+      for face in edited.faces.filter(face => not parts_of(answer).has(face.number)) {
+        missed = face.cells.filter(cell => selected.cells.has(cell))
+        expect not (face.earlier_cuts + face.cuts).any(cut => {
+          cut.cells.has(bit) and missed.any(cell => cut.cells.has(cell))
+        })
+      }
+    }
+  }
+}
+
 // Gives every face the same hint, when all the steps have run.
 fn all_flat(take shape: Shape) -> Shape {
   for face in shape.faces { shape.history.describe(face.number, ["flat"]) }
