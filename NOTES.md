@@ -48,7 +48,8 @@
 - If the selected part was a piece, and its own split no longer cuts the look-alike that the hints
   leave, then that look-alike's new pieces are ambiguous, since some may hold none of it.
 - Hints that would keep only some pieces of a cut give an ambiguity with the rest. If a piece was
-  split into new look-alikes, they only narrow those down if one of them fits.
+  split into new look-alikes, they only narrow those down if one of them fits. The same goes for
+  pieces with different roles that the selected part was merged from, and no longer is.
 - A piece that may hold none of the selection is still ambiguous once the others of its cut are
   removed. If they all are, the loss names the step that removed the last.
 - When no look-alike remains, the loss names the step that removed the last of them all. But if one

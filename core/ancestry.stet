@@ -218,21 +218,22 @@ fn Ancestry.remove(edit self, step: StepId, node: NodeId) {
 }
 
 // Returns these nodes, their ancestors, and all that came of each of the `cuts` that's among those
-// ancestors. But it doesn't go down into a piece that one of the `settled` nodes is or came from.
+// ancestors and isn't `healed`. But it doesn't go down into a piece that's `settled`.
 pub fn Ancestry.with_other_pieces(
   self,
   ids: [NodeId],
-  settled: [NodeId],
+  settled: Set<NodeId>,
   cuts: Set<NodeId>,
+  healed: Set<NodeId>,
 ) -> Set<NodeId> {
-  proved require (every id in ids { id < @nodes.size }) and every id in settled { id < @nodes.size }
+  proved require every id in ids { id < @nodes.size }
   claim every id in ids { result.has(id) }
   claim every id in result { ids.has(id) or not @is_present(id) or @came_of_any(id, cuts) }
 
   if cuts.is_empty() { return Set.of(ids) }
 
-  var reached = @with_ancestors(ids), closed = @with_ancestors(settled)
-  var pending = reached.keys().filter(id => cuts.has(id))
+  var reached = @with_ancestors(ids), closed = copy settled
+  var pending = reached.keys().filter(id => cuts.has(id) and not healed.has(id))
   while pending.pop() is some(id) {
     invariant every other in pending {
       other < @nodes.size and (cuts.has(other) or @came_of_any(other, cuts))
@@ -258,7 +259,8 @@ pub fn Ancestry.with_other_pieces(
   reached
 }
 
-fn Ancestry.with_ancestors(self, ids: [NodeId]) -> Set<NodeId> {
+// It doesn't go up through the nodes that are `skipped`.
+pub fn Ancestry.with_ancestors(self, ids: [NodeId], skipped: Set<NodeId> = Set()) -> Set<NodeId> {
   proved require every id in ids { id < @nodes.size }
   claim every id in ids { result.has(id) }
   claim every id in result { id < @nodes.size and (ids.has(id) or not @is_present(id)) }
@@ -273,7 +275,7 @@ fn Ancestry.with_ancestors(self, ids: [NodeId]) -> Set<NodeId> {
     for parent in @nodes[id].parents {
       invariant reached.size - pending.size == done
 
-      if reached.add(parent) { pending.push(parent) }
+      if not skipped.has(parent) and reached.add(parent) { pending.push(parent) }
     }
   }
 

@@ -79,9 +79,11 @@ fn go_by_hints(
     and are_gathered(ancestry, findings, clues.hints, look_alikes)
   claim result.is_drawn_from(findings) and result.follows_hints(ancestry, findings, clues)
 
+  fitting = look_alikes.filter(each => each.fit == :fits).map(each => each.root)
+
   // A piece that only stands in for a missing role may have had the same hints all along, as the
   // selected part's neighbor, or may share the selection with its siblings.
-  is_swayed = look_alikes.any(each => each.fit == :fits and findings.stand_ins.has(each.root))
+  is_swayed = fitting.any(root => findings.stand_ins.has(root))
   if is_swayed and not findings.candidates.is_empty() { return :ambiguous(findings.candidates) }
 
   verdict = clues.judge(look_alikes)
@@ -91,14 +93,14 @@ fn go_by_hints(
   // narrow down a piece in which something fits them.
   positions = verdict.positions()
   ends = nodes_of(look_alikes, positions)
-  settled = look_alikes.filter(each => each.fit == :fits).map(each => each.root)
+  settled = ancestry.with_ancestors(fitting, findings.strangers)
   prove every each in look_alikes {
     every node: NodeId {
       if each.has(node) { node < ancestry.nodes.size }
     }
   }
 
-  kept = ancestry.with_other_pieces(ends, settled, findings.cuts)
+  kept = ancestry.with_other_pieces(ends, settled, findings.cuts, healed_seams(findings, settled))
   parts = findings.candidates.filter(node => kept.has(node))
   prove every node: NodeId {
     ends.has(node) == any at in positions { look_alikes[at].has(node) }
@@ -136,6 +138,16 @@ fn go_by_hints(
   }
 
   :ambiguous(parts)
+}
+
+// The seams at which the hints have found a piece for each role.
+fn healed_seams(findings: Findings, settled: Set<NodeId>) -> Set<NodeId> {
+  var healed = Set<NodeId>()
+  for seam, roles in findings.seams {
+    if roles.all(pieces => pieces.any(piece => settled.has(piece))) { healed.add(seam) }
+  }
+
+  healed
 }
 
 // Hints that had no look-alike to set the part apart from may be true of all its relatives. Then

@@ -24,6 +24,8 @@ pub data Findings {
   pieces: Map<NodeId, Piece> = Map(),
   // The nodes whose splits would have cut up the selection, if it was in them.
   cuts: Set<NodeId> = Set(),
+  // The cuts whose pieces the route's part was merged from, and the pieces with each of its roles.
+  seams: Map<NodeId, List<List<NodeId>>> = Map(),
   // The candidates that a split may have left with none of the selection, even if it was in what
   // was split.
   offcuts: Set<NodeId> = Set(),
@@ -31,6 +33,8 @@ pub data Findings {
   doubted: List<NodeId> = [],
   // Those that were only reached through a split that no longer has the route's role.
   stand_ins: Set<NodeId> = Set(),
+  // The nodes that are off the route, but were merged with one that's on it.
+  strangers: Set<NodeId> = Set(),
 }
 
 // The whole is the node whose split last made this piece.
@@ -60,6 +64,8 @@ data Trail {
   look_alike: NodeId? = none,
   // A merge has joined different look-alikes in it, or added something that's off the route.
   is_mixed: Bool = false,
+  // The route took several of its look-alikes different ways, and can't say which way this went.
+  is_undecided: Bool = false,
   // Its look-alike was split while at several places on the route, of which just one can be right.
   is_crossed: Bool = false,
   // It's a piece of a look-alike, and this is the node that was last split to make it.
@@ -183,7 +189,9 @@ fn Search.visit(edit self, route: Route, ancestry: Ancestry, id: NodeId, take tr
 
   node = ancestry.nodes[id]
   if node.parents.size > 1 {
-    trail.pass_merge(node.parents.all(parent => @merged.has(parent)))
+    strangers = node.parents.filter(parent => not @merged.has(parent))
+    trail.pass_merge(strangers.is_empty())
+    @findings.strangers.extend(strangers)
   }
 
   if trail.is_doubtful { @findings.doubted.push(id) }
@@ -215,7 +223,8 @@ fn Search.visit(edit self, route: Route, ancestry: Ancestry, id: NodeId, take tr
         trail.whole = id
       }
 
-      @findings.add_cut(id, node.follows_merge, pieces, choices)
+      have_paths_met = choices.size > 1 and (node.follows_merge or not trail.is_undecided)
+      @findings.add_cut(id, pieces, choices, have_paths_met)
       @cross_split(route, ancestry, step, pieces, trail)
     }
     :removed(step) => {
@@ -230,17 +239,22 @@ fn Findings.add_piece(edit self, id: NodeId, trail: Trail) {
   if trail.whole is some(whole) { @pieces[id] = Piece { whole, is_widened: trail.is_widened } }
 }
 
-// Does nothing if the route says which pieces to take. It can't if a merge has brought different
-// paths here.
+// Does nothing if the route says which one role to take. It can't where a merge or a deleted split
+// has brought different paths together.
 fn Findings.add_cut(
   edit self,
   id: NodeId,
-  follows_merge: Bool,
   pieces: Siblings,
   choices: [Fork?],
+  have_paths_met: Bool,
 ) {
   forks = choices.filter_map(choice => choice).filter(fork => has_every_role(pieces, fork))
-  if forks.is_empty() or (follows_merge and choices.size > 1) { @cuts.add(id) }
+  if forks.is_empty() or have_paths_met {
+    @cuts.add(id)
+  } else if forks is [fork] and fork.branches.size > 1 {
+    @cuts.add(id)
+    @seams[id] = fork.branches.filter_map(branch => pieces.get(branch.role))
+  }
 }
 
 fn has_every_role(pieces: Siblings, fork: Fork) -> Bool {
@@ -411,6 +425,7 @@ fn Search.take_branch(edit self, branch: Branch, matches: [NodeId], trail: Trail
 
     var onward = Trail { ..trail, ahead: Set.of(branch.next) }
     if not covers(branch, matches.size) { onward.start_look_alike(node) }
+    if branch.next.size > 1 { onward.is_undecided = true }
     @reach(node, onward)
   }
 }
@@ -476,6 +491,7 @@ fn Trail.join(edit self, other: Trail) {
   @may_be_offcut = @may_be_offcut or other.may_be_offcut
   @is_stand_in = @is_stand_in and other.is_stand_in
   @look_alike = @look_alike else other.look_alike
+  @is_undecided = @is_undecided or other.is_undecided
   @is_crossed = @is_crossed or other.is_crossed
   @is_mixed = @is_mixed or other.is_mixed
   if other.look_alike is not none and other.look_alike != @look_alike { @is_mixed = true }

@@ -240,3 +240,16 @@ test "hints don't drop half of the selected piece because its offcut joins the o
   edited.describe(22, ["flat"])
   expect joined(edited).resolve(before.refer(20)) == :ambiguous([22, 30])
 }
+
+test "hints don't choose among the pieces that the selected part took from each half of a face" {
+  var before = block(), edited = block()
+  before.record("groove", [:split(1, [(30, "near"), (31, "far")])])
+  before.record("slot", [
+    :split(30, [(20, "upper"), (24, "lower")]),
+    :split(31, [(22, "upper"), (21, "lower")]),
+  ])
+  edited.record("slot", [:split(1, [(20, "upper"), (21, "lower")])])
+  edited.describe(20, ["row 2"])
+  edited.describe(21, ["flat"])
+  expect edited.resolve(joined(before).refer(30)) == :ambiguous([20, 21])
+}

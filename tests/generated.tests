@@ -251,7 +251,7 @@ fn with_look_alikes(edit rng: random.Rng, take design: List<Step>) -> List<Step>
 }
 
 fn is_merged_from_look_alikes(face: Face) -> Bool {
-  Set.of(face.cells.map(cell => cell.0)).size > Set.of(face.origins).size
+  Set.of(face.sources).size > Set.of(face.origins).size
 }
 
 test "after any edit, a hint that names one bit of a face drops none that's cut from it" (

@@ -39,6 +39,8 @@ pub data Face {
   cells: List<Cell>,
   // The step and role of each created face that this one descends from.
   origins: List<Text>,
+  // Which faces those were. Look-alikes differ in this.
+  sources: List<Text>,
   // Everything that happened to it, written out in full.
   pedigree: Text,
   // The same without its changes, so that look-alikes share it.
@@ -214,7 +216,10 @@ fn Shape.describe(edit self, at: Size, take hints: List<Text>) {
 fn Shape.create(edit self, id: Str, step: Str, role: Str) -> Event {
   cells = List<Cell>.filled_by(27, at => ("{id}", at))
   origin = "{step}:{role}"
-  :created(@add(Face { cells, origins: [origin], pedigree: origin, path: origin }), role)
+  :created(
+    @add(Face { cells, origins: [origin], sources: ["{id}"], pedigree: origin, path: origin }),
+    role,
+  )
 }
 
 fn Shape.cut(edit self, step: Str, face: Face, blade: Blade) -> Event? {
@@ -228,6 +233,7 @@ fn Shape.cut(edit self, step: Str, face: Face, blade: Blade) -> Event? {
     piece = Face {
       cells,
       origins: face.origins,
+      sources: face.sources,
       pedigree: "{step}:{role}({face.pedigree})",
       path: "{step}:{role}({face.path})",
       cuts: face.cuts + [cut],
@@ -255,6 +261,7 @@ fn Shape.merge(edit self, step: Str, faces: [Face]) -> Event {
     },
     splits: faces.flat_map(face => face.splits),
     origins: faces.flat_map(face => face.origins),
+    sources: faces.flat_map(face => face.sources),
     pedigree: "{step}({faces.map(face => face.pedigree).sorted().join(",")})",
     path: faces.map(face => face.path).sorted().join(","),
   }))
