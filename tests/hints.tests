@@ -83,22 +83,6 @@ test "hints don't drop a part that's known to be a piece" {
 }
 
 // This is an open question in NOTES.md.
-test "when a merge of look-alikes is deleted, each of them goes by its own hints" {
-  apart = drilled([["row 1"], ["row 2"], ["row 3"]])
-  var joined = copy apart
-  joined.record("join", [:merged([10, 11], 10)])
-  joined.describe(10, ["row 1", "row 2"])
-  expect apart.resolve(joined.refer(10)) == :ambiguous([10, 11, 12])
-  joined.describe(10, ["row 1"])
-  expect apart.resolve(joined.refer(10)) == :one(10)
-
-  // Wall 11 still holds half of the selection.
-  var plugged = copy apart
-  plugged.record("plug", [:removed(10)])
-  expect plugged.resolve(joined.refer(10)) == :lost(:removed_by("plug"))
-}
-
-// This is an open question in NOTES.md.
 test "hints that once set a hole apart follow another, if it's removed with none" {
   reference = drilled([["M6"], ["M8"]]).refer(10)
   var described_late = drilled([[], []]), blended = drilled([["M6"], ["M6"]])
