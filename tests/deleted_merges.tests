@@ -1,6 +1,7 @@
 // Parts that were merged from look-alikes, after an edit to that merge.
-import lineage { History }
-import ./shapes { drilled }
+import lineage { Event, History }
+import random
+import ./shapes { Form, drill, drilled }
 
 fn rows(count: Size = 3) -> History { drilled(List.filled_by(count, at => ["row {at + 1}"])) }
 
@@ -65,4 +66,47 @@ test "hints still count if the deleted merge had just one look-alike in it" {
 test "a merge that now takes other look-alikes goes by its hints" {
   reference = joined(rows(4), [10, 11, 12]).refer(30)
   expect joined(rows(4), [10, 13]).resolve(reference) == :one(30)
+}
+
+// Does something at random to each hole, but never merges two. Each keeps its number while it
+// lasts.
+fn rework(edit history: History, edit rng: random.Rng, step: Str) {
+  holes = history.parts().filter(part => 0 <= part < 10)
+  history.record("{step} rims", holes.map(hole => Event.created(20 + hole, "rim")))
+  for hole in holes {
+    (name, rim, half) = ("{step} {hole}", 20 + hole, 30 + hole)
+    match rng.below(6) {
+      0 => history.record(name, [:merged([hole, rim], hole)])
+      1 => history.record(name, [:removed(hole), :removed(rim)])
+      2 | 3 => {
+        history.record(name, [:split(hole, [(hole, "half"), (half, "half")]), :removed(rim)])
+        is_healed = rng.below(2) == 0
+        history.record("after {name}", [
+          if is_healed { :merged([hole, half], hole) } else { :removed(half) },
+        ])
+      }
+      else => history.record(name, [:changed(hole, hole), :removed(rim)])
+    }
+  }
+}
+
+test "once its merge of look-alikes is gone, a part gets what it would with no hints" (seed: u64) {
+  var rng = random.new(seed)
+  for _ in 0..20 {
+    holes = List<Int>.filled_by(2 + rng.below(4), at => at)
+    form = Form.all[rng.below(Form.all.size)]
+    var before = drill(form, holes)
+    for hole in holes { before.describe(hole, ["row {hole + rng.below(2)}"]) }
+    reference = joined(before, copy holes[..2 + rng.below(holes.size - 1)]).refer(30)
+
+    // The same edit is made twice, and only one of them is described.
+    var bare = drill(form, List.filled_by(1 + rng.below(5), at => at)), edited = copy bare
+    for round in 0..3 {
+      for part in edited.parts() { edited.describe(part, ["row {rng.below(3)}"]) }
+      expect edited.resolve(reference) == bare.resolve(reference)
+      var same = copy rng
+      rework(edit bare, edit same, "round {round}")
+      rework(edit edited, edit rng, "round {round}")
+    }
+  }
 }

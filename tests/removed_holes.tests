@@ -2,12 +2,9 @@
 // the row, which the package is never told, so the test can see when a note has moved.
 import lineage { Event, History }
 import random
+import ./shapes { Form, drill }
 
 type Fate = not_drilled | plain | chamfered | slotted | blended | plugged | filled
-
-// What stands for each hole: its wall, a piece of one face, half of its wall, or its wall merged
-// with its floor.
-type Form = wall | tile | upper_half | cup
 
 data Hole { hints: List<Text>, fate: Fate }
 
@@ -45,27 +42,6 @@ fn regenerate(form: Form, holes: [Hole], numbers: [Int]) -> History {
     if fate == :blended {
       for (number, hole) in touched { history.describe(number, hole.hints) }
     }
-  }
-
-  history
-}
-
-fn drill(form: Form, numbers: [Int]) -> History {
-  var history = History.new()
-  if form == :tile {
-    history.record("sheet", [:created(-1, "top")])
-    history.record("dice", [:split(-1, [(-1, "border")] + numbers.map(number => (number, "tile")))])
-    return history
-  }
-
-  history.record("drill", numbers.map(number => Event.created(number, "wall")))
-  if form == :upper_half {
-    history.record("halve", numbers.map(number => {
-      Event.split(number, [(number, "upper"), (10 + number, "lower")])
-    }))
-  } else if form == :cup {
-    history.record("floors", numbers.map(number => Event.created(10 + number, "floor")))
-    history.record("round", numbers.map(number => Event.merged([number, 10 + number], number)))
   }
 
   history

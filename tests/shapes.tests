@@ -22,3 +22,29 @@ pub fn drilled(holes: [List<Text>]) -> History {
   for at, hints in holes { history.describe(10 + at, hints) }
   history
 }
+
+// What stands for each hole: its wall, a piece of one face, half of its wall, or its wall merged
+// with its floor.
+pub type Form = wall | tile | upper_half | cup
+
+// A hole with each of these numbers, which have to be below 10. None is described.
+pub fn drill(form: Form, numbers: [Int]) -> History {
+  var history = History.new()
+  if form == :tile {
+    history.record("sheet", [:created(-1, "top")])
+    history.record("dice", [:split(-1, [(-1, "border")] + numbers.map(number => (number, "tile")))])
+    return history
+  }
+
+  history.record("drill", numbers.map(number => Event.created(number, "wall")))
+  if form == :upper_half {
+    history.record("halve", numbers.map(number => {
+      Event.split(number, [(number, "upper"), (10 + number, "lower")])
+    }))
+  } else if form == :cup {
+    history.record("floors", numbers.map(number => Event.created(10 + number, "floor")))
+    history.record("round", numbers.map(number => Event.merged([number, 10 + number], number)))
+  }
+
+  history
+}
