@@ -12,10 +12,6 @@
   Rule 1 can't hold there along with 7 and 8, so the answer is an ambiguity that includes the part,
   and selecting it again mends that. Would the owner rather trust such references, and risk moving
   a note?
-- If a part was merged from look-alikes and the merge is deleted, hints that fit just one of them
-  give it as a sure answer, and the others lose the note unasked. If that one is removed, the note
-  is reported as lost though the others remain. The owner said that merges stay as they are, so it's
-  been left. Should both be ambiguities?
 - A saved reference has no checksum, so one with a changed letter may name another part. Is that
   for the caller's storage to catch, or should the saved layout gain one?
 
@@ -52,6 +48,10 @@
   pieces with different roles that the selected part was merged from, and no longer is.
 - A piece that may hold none of the selection is still ambiguous once the others of its cut are
   removed. If they all are, the loss names the step that removed the last.
+- A part came of a merge of look-alikes if it descends from two that look like each other, or from
+  two that each have others, such as a wall and a floor in a row of holes. Its hints are ignored
+  unless they fit something that's still merged from each of those kinds, and from two of a kind
+  where it was. A look-alike that was healed from its own pieces can only narrow an ambiguity.
 - When no look-alike remains, the loss names the step that removed the last of them all. But if one
   of them was cut up, only those that fit the hints count, if any do.
 - A look-alike is reported as lost if the part with its hints was removed, and its hints rule out

@@ -99,9 +99,13 @@ An ambiguity can have just one candidate, as when two parts looked alike and one
   your part, or of a split that no longer has its role. If some may hold none of your part, as when
   an edit merges it and cuts the result, or replaces its split with another, you're asked about them
   all. Hints still rule out other look-alikes.
-- **Which look-alikes your part was merged from.** If that merge is deleted, each goes by its own
-  hints, and one that has all of yours may be chosen without the others. If that one was
-  removed, you're told of a loss.
+- **Which look-alikes your part was merged from.** If your hints only fit parts that came of no such
+  merge, they're ignored, and you get what ancestry alone gives. But if two or more are still merged
+  and the result has your hints, it's taken for your part, even if the merge now takes fewer
+  look-alikes, other ones or other pieces of them.
+- **Which of the merged parts a piece came from.** Your part is a piece of a merged one, at most one
+  look-alike went into that merge, and an edit deletes it. Each of the parts then goes by its own
+  hints, and one may be chosen though another holds some of yours.
 
 ## Cost
 

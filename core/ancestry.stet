@@ -33,12 +33,17 @@ pub data Node {
   parents: List<NodeId>,
   // Equal for nodes that came to be in exactly the same way, even in different regenerations.
   fingerprint: Digest,
-  // Whether this node, or any that it descends from, came of a merge.
-  follows_merge: Bool,
+  // The youngest node that a merge made, out of this one and those that it descends from.
+  last_merge: NodeId?,
   fate: Fate = :present,
   // Sorted, without repeats. A node that's split or removed keeps those that it had then.
   hints: List<Text> = [],
 }
+
+pub fn Node.follows_merge(self) -> Bool { @last_merge is not none }
+
+// A number of nodes for each step's name and role.
+pub type Tally = Map<(Text, Text), Int>
 
 pub type Ancestry {
   // What each step created, by the step's name.
@@ -282,6 +287,20 @@ pub fn Ancestry.with_ancestors(self, ids: [NodeId], skipped: Set<NodeId> = Set()
   reached
 }
 
+// Whether one of these nodes came of a merge of at least what's `wanted`, without the `skipped`.
+pub fn Ancestry.has_merge_of(self, ids: [NodeId], wanted: Tally, skipped: Set<NodeId>) -> Bool {
+  proved require every id in ids { id < @nodes.size }
+
+  Set.of(ids.filter_map(id => @nodes[id].last_merge)).any(merge => {
+    var found: Tally = Map()
+    for id in @with_ancestors([merge], skipped) {
+      found.increment((@steps.key_at(@nodes[id].step), @nodes[id].role))
+    }
+
+    wanted.all((kind, count) => (found.get(kind) else 0) >= count)
+  })
+}
+
 pub fn members(siblings: Siblings) -> List<NodeId> {
   claim every id: NodeId { result.has(id) == is_among(siblings, id) }
 
@@ -308,8 +327,13 @@ fn Ancestry.newborn(self, birth: Birth, step: StepId, role: Str, parents: [NodeI
 
   inherited = parents.map(parent => @nodes[parent].fingerprint)
   fingerprint = digest.of([birth.name, @steps.key_at(step), role], inherited)
-  follows_merge = parents.size > 1 or parents.any(parent => @nodes[parent].follows_merge)
-  Node { step, role, parents, fingerprint, follows_merge }
+  last_merge: NodeId? = match parents {
+    [] => none
+    [parent] => @nodes[parent].last_merge
+    else => @nodes.size
+  }
+
+  Node { step, role, parents, fingerprint, last_merge }
 }
 
 // The terms that claims about ancestry are written in.

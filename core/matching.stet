@@ -79,12 +79,17 @@ fn go_by_hints(
     and are_gathered(ancestry, findings, clues.hints, look_alikes)
   claim result.is_drawn_from(findings) and result.follows_hints(ancestry, findings, clues)
 
-  fitting = look_alikes.filter(each => each.fit == :fits).map(each => each.root)
+  fitting = fitting_roots(look_alikes)
 
   // A piece that only stands in for a missing role may have had the same hints all along, as the
   // selected part's neighbor, or may share the selection with its siblings.
   is_swayed = fitting.any(root => findings.stand_ins.has(root))
   if is_swayed and not findings.candidates.is_empty() { return :ambiguous(findings.candidates) }
+
+  if fit_only_a_share(ancestry, findings, look_alikes) {
+    if findings.candidates.is_empty() { return :lost(findings.removals) }
+    return :ambiguous(findings.candidates)
+  }
 
   verdict = clues.judge(look_alikes)
 
@@ -140,6 +145,27 @@ fn go_by_hints(
   :ambiguous(parts)
 }
 
+// Whether the part was merged from look-alikes, and nothing that fits its hints was. The rest of it
+// is then in other look-alikes, and the hints don't say which.
+fn fit_only_a_share(ancestry: Ancestry, findings: Findings, look_alikes: [LookAlike]) -> Bool {
+  proved require every each in look_alikes { each.root < ancestry.nodes.size }
+
+  if findings.merged_from.is_empty() { return false }
+
+  // The pieces that one was healed from may be the very ones that the part was merged from. That's
+  // only enough to narrow an ambiguity.
+  is_healed_and_in_doubt = look_alikes.any(each => {
+    each.fit == :fits and each.has_doubtful_piece and ancestry.nodes[each.root].parents.size > 1
+  })
+
+  not is_healed_and_in_doubt
+    and not ancestry.has_merge_of(
+      fitting_roots(look_alikes),
+      findings.merged_from,
+      findings.strangers,
+    )
+}
+
 // The seams at which the hints have found a piece for each role.
 fn healed_seams(findings: Findings, settled: Set<NodeId>) -> Set<NodeId> {
   var healed = Set<NodeId>()
@@ -156,6 +182,10 @@ fn can_trust_hints(findings: Findings, look_alikes: [LookAlike]) -> Bool {
   if findings.had_look_alikes { return true }
   not findings.has_gap
     and look_alikes.all(each => each.fit == :fits or not each.has_undescribed_removal)
+}
+
+fn fitting_roots(look_alikes: [LookAlike]) -> List<NodeId> {
+  look_alikes.filter(each => each.fit == :fits).map(each => each.root)
 }
 
 fn nodes_of(look_alikes: [LookAlike], positions: [Size]) -> List<NodeId> {

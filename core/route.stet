@@ -5,7 +5,7 @@
 part proofs/route
 
 import sorted { SortedMap }
-import ./ancestry { Ancestry, NodeId, Siblings, StepId, has_sibling, is_among, is_child }
+import ./ancestry { Ancestry, NodeId, Siblings, StepId, Tally, has_sibling, is_among, is_child }
 
 // The position of a fork in its route, or none if no choices are left.
 pub type Next = Size?
@@ -155,7 +155,7 @@ fn place(
 
       fork = Fork {
         ..Fork.of(ancestry, step, pieces, children, places),
-        follows_merge: node.follows_merge,
+        follows_merge: node.follows_merge(),
       }
 
       prove fork.goes_forward(ancestry, forks.keys(), forks.size)
@@ -305,6 +305,32 @@ pub fn Route.overview(self) -> Overview {
   }
 
   Overview { steps: Set.of(@forks.map(fork => fork.step)), up_to_merges }
+}
+
+// The look-alikes that the part was merged from, counting up to two of each kind. They may look
+// like each other, as two walls do, or each like others, as a wall and a floor do in a row of
+// holes. It's empty unless there are at least two.
+pub fn Route.merged_look_alikes(self) -> Tally {
+  var tally: Tally = Map(), within = Set<Next>()
+  for origin in @origins { origin.count_look_alikes(true, edit tally, edit within) }
+  for at, fork in reverse @forks {
+    fork.count_look_alikes(not fork.follows_merge and not within.has(at), edit tally, edit within)
+  }
+
+  if tally.values() == [1] { Map() } else { tally }
+}
+
+// Taking one sibling only counts if it's the first such choice on its path, and comes before any
+// merge. `within` has the places that are past such a choice.
+fn Fork.count_look_alikes(self, is_first: Bool, edit tally: Tally, edit within: Set<Next>) {
+  for branch in @branches {
+    if branch.taken > 1 or (is_first and branch.offered > 1) {
+      kind: (Text, Text) = (@step, branch.role)
+      tally[kind] = if branch.taken > 1 or tally.has(kind) { 2 } else { 1 }
+    }
+
+    if not is_first or branch.offered > 1 { within.extend(branch.next) }
+  }
 }
 
 // The choice to make when a step splits a part that has come as far as `start`, if there is one.

@@ -4,7 +4,7 @@
 part proofs/search
 
 import sorted { Entry, SortedMap }
-import ./ancestry { Ancestry, NodeId, Siblings, StepId, has_sibling, is_among, members }
+import ./ancestry { Ancestry, NodeId, Siblings, StepId, Tally, has_sibling, is_among, members }
 import ./route { Branch, Fork, Next, Overview, Places, Route, all_go_to, are_in_order, comes_after }
 
 pub data Findings {
@@ -13,6 +13,8 @@ pub data Findings {
   doubtful_count: Size = 0,
   // Whether the route's part had look-alikes when it was selected.
   had_look_alikes: Bool = false,
+  // The look-alikes that it was merged from, if it was.
+  merged_from: Tally = Map(),
   // Whether something on the route is no longer made, so that the selection may be nowhere.
   has_gap: Bool = false,
   // Whether more siblings have one of the route's roles than did when it was made.
@@ -117,7 +119,7 @@ fn Search.start(route: Route, ancestry: Ancestry) -> Search {
   var search = Search {
     overview: route.overview(),
     pending: SortedMap.new(),
-    findings: Findings { had_look_alikes },
+    findings: Findings { had_look_alikes, merged_from: route.merged_look_alikes() },
   }
 
   spec empty = search
@@ -223,7 +225,7 @@ fn Search.visit(edit self, route: Route, ancestry: Ancestry, id: NodeId, take tr
         trail.whole = id
       }
 
-      have_paths_met = choices.size > 1 and (node.follows_merge or not trail.is_undecided)
+      have_paths_met = choices.size > 1 and (node.follows_merge() or not trail.is_undecided)
       @findings.add_cut(id, pieces, choices, have_paths_met)
       @cross_split(route, ancestry, step, pieces, trail)
     }

@@ -87,6 +87,23 @@ fn many_new_cuts(rounds: Size) {
   }
 }
 
+// All the holes but one are welded, and that's diced. Two of the tiles are joined, and then aren't.
+fn many_merged(count: Size) {
+  var history = History.new()
+  parts = List<Part>.filled_by(count, at => at)
+  history.record("drill", (parts + [-1]).map(part => Event.created(part, "wall")))
+  history.record("weld", [:merged(parts, 0)])
+  history.record("dice", [:split(0, parts.map(part => (part, "tile")))])
+  for part in parts { history.describe(part, ["flat"]) }
+  var joined = copy history
+  joined.record("join", [:merged([0, 1], 0)])
+  joined.describe(0, ["flat"])
+  check_round_trip(joined, 0)
+  if history.resolve(joined.refer(0)) != :ambiguous(history.parts()) {
+    panic("the hints weren't ignored")
+  }
+}
+
 fn timed<E>(title: Str, work: fn() fails E) fails E {
   start = Clock.monotonic()
   work()
@@ -102,4 +119,5 @@ fn main() {
   timed("1,000 parts that only hints tell apart", () => many_look_alikes(1_000))
   timed("2 look-alikes, cut into 100,000 pieces each", () => many_cuts(100_000))
   timed("50,000 new cuts among 50,000 old ones", () => many_new_cuts(50_000))
+  timed("100,000 look-alikes, welded and diced", () => many_merged(100_000))
 }
