@@ -82,16 +82,12 @@ test "hints don't drop a part that's known to be a piece" {
   expect edited.resolve(joined.refer(1)) == :ambiguous([1, 10, 11])
 }
 
-// This is an open question in NOTES.md.
-test "hints that once set a hole apart follow another, if it's removed with none" {
-  reference = drilled([["M6"], ["M8"]]).refer(10)
-  var described_late = drilled([[], []]), blended = drilled([["M6"], ["M6"]])
-  described_late.record("plug", [:removed(10)])
-  described_late.describe(11, ["M6"])
-  blended.record("blend", [:merged([1, 10], 1)])
-  blended.record("plug", [:removed(1)])
-  expect described_late.resolve(reference) == :one(11)
-  expect blended.resolve(reference) == :one(11)
+// README.md gives this limit.
+test "hints that once set a hole apart follow another, if it's removed before it's described" {
+  var edited = drilled([[], []])
+  edited.record("plug", [:removed(10)])
+  edited.describe(11, ["M6"])
+  expect edited.resolve(drilled([["M6"], ["M8"]]).refer(10)) == :one(11)
 }
 
 test "a look-alike is lost when the one with its hints is removed" {
