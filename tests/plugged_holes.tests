@@ -1,6 +1,7 @@
 // Holes that fitted the hints, and were merged or split before they were removed.
 import json
-import lineage { History, Reference }
+import lineage { Event, History, Reference }
+import random
 import ./shapes { drilled }
 
 // The wall is blended into the top, and that's described and then plugged.
@@ -83,4 +84,86 @@ test "a hole isn't its own rival when one of its pieces is removed" {
   slotted.describe(21, ["offcut"])
   expect buried(slotted, 20).resolve(before.refer(10)) == :one(21)
   expect buried(slotted, 21).resolve(slotted.refer(20)) == :one(20)
+}
+
+// README.md gives this limit.
+test "a hole that's given other hints before it's plugged no longer fits" {
+  var edited = drilled([["M6"], ["M6"]])
+  edited.record("ream", [:changed(10, 10)])
+  edited.describe(10, ["M8"])
+  expect buried(edited, 10).resolve(drilled([["M6"], ["M8"]]).refer(10)) == :one(11)
+}
+
+// Each of these steps may work on a hole, which is described again afterward.
+type Work = drill | round | halve | chamfer | blend | groove
+
+// The hints that the hole has after each step that works on it, and the step that removes it.
+data Hole { hints: Map<Work, List<Text>>, removed_by: Text? }
+
+fn random_hole(edit rng: random.Rng) -> Hole {
+  choices: List<List<Text>> = [[], ["M6"], ["M6"], ["M6", "threaded"], ["flat"]]
+  var hints = Map<Work, List<Text>>()
+  for work in Work.all {
+    if work == :drill or rng.below(3) == 0 { hints[work] = choices[rng.below(choices.size)] }
+  }
+
+  Hole { hints, removed_by: if rng.below(4) == 0 { "plug" } else { none } }
+}
+
+// A hole's parts all end in the digit that's its number.
+fn Work.event(self, hole: Int) -> Event {
+  match self {
+    :drill => :created(hole, "wall")
+    :round => :merged([hole, 40 + hole], hole)
+    :halve => :split(hole, [(hole, "upper"), (10 + hole, "lower")])
+    :chamfer => :changed(hole, hole)
+    :blend => :merged([hole, 50 + hole], hole)
+    :groove => :split(hole, [(hole, "near"), (30 + hole, "far")])
+  }
+}
+
+fn regenerate(holes: [Hole]) -> History {
+  var history = History.new()
+  numbers = List<Int>.filled_by(holes.size, at => at)
+  history.record("floors", numbers.map(at => Event.created(40 + at, "floor")))
+  history.record("rims", numbers.map(at => Event.created(50 + at, "rim")))
+  for work in Work.all {
+    touched = numbers.filter(at => holes[at].hints.has(work))
+    history.record(work.name, touched.map(at => work.event(at)))
+    for at in touched { history.describe(at, holes[at].hints[work]) }
+  }
+
+  for step in ["plug", "fill"] {
+    gone = numbers.filter(at => holes[at].removed_by == step)
+    parts = history.parts().filter(part => gone.has(part % 10))
+    history.record(step, parts.map(part => Event.removed(part)))
+  }
+
+  history
+}
+
+test "a removed hole that fitted the hints never gives its note to another" (seed: u64) {
+  var rng = random.new(seed)
+  for _ in 0..60 {
+    // The first hole is selected. An edit may add a copy of it, and rework any of them.
+    holes = List.filled_by(1 + rng.below(3), _ => random_hole(edit rng))
+    if holes[0].removed_by is not none { continue }
+    reference = regenerate(holes).refer(0) catch :look_alikes(_) { continue }
+    expect regenerate(holes.reversed()).resolve(reference) == :one(holes.size - 1)
+
+    var edited = holes + List.filled(rng.below(2), holes[0])
+    for edit hole in edited {
+      if rng.below(2) == 0 { hole = random_hole(edit rng) }
+    }
+
+    // At some point it's merged, split or removed while it has the selected part's hints. A chamfer
+    // is none of those, so hints that are given after one just replace the earlier ones.
+    wanted = holes[0].hints.value_at(holes[0].hints.size - 1)
+    works = edited[0].hints.keys()
+    when = rng.below(works.size)
+    edited[0].hints[if works.get(when + 1) is some(:chamfer) { :chamfer } else { works[when] }] =
+      wanted
+    edited[0].removed_by = "fill"
+    expect regenerate(edited).resolve(reference) is :ambiguous(_) | :lost(_)
+  }
 }
