@@ -1,11 +1,6 @@
 # Notes
 
 ## Open questions
-- Rule 7 has a gap. Hints set my hole apart when I select it. An edit gives them to another hole
-  too, and removes mine while it has none, because I only describe at the end, or didn't describe it
-  again after a merge or its own split. The note then moves to the other hole. It could be an
-  ambiguity, but then a caller who describes at the end would be asked about every hole once any is
-  plugged, and some saved references would ask under the same steps. Which is wanted?
 - A reference that the first release saved doesn't record a look-alike that fitted its hints but was
   already removed, or already cut into pieces that didn't fit. If its hints singled the part out
   among the rest, the same steps now look just like an edit that removed or cut the selected part.
@@ -16,16 +11,16 @@
   for the caller's storage to catch, or should the saved layout gain one?
 
 ## What must always hold
-1. If I regenerate with the same steps, every note is back on its own part, however the parts are
-   numbered.
+1. If I regenerate with the same steps, every newly saved reference is back on its own part, however
+   the parts are numbered. An older one may give an ambiguity that includes its part.
 2. My note never lands on a part that has no ancestor in common with the one I selected.
 3. If the candidates can't be told apart, I get all of them, and none is chosen for me.
 4. If my part is cut up, I get all its pieces. If it's removed, I'm told so, and my note doesn't
    move to its neighbor.
 5. A reference that I save means the same when I load it.
 6. A step whose report is refused leaves the history as it was.
-7. If a hole is removed, its note never settles on another hole that fitted the same hints. The
-   first open question has the exception.
+7. If a described hole is removed, its note never settles on another hole that fitted the same
+   hints, even where a merge or a split came in between.
 8. Hints never give me only some pieces of a cut through my part as a sure answer, or a loss while
    one of them remains.
 
@@ -56,6 +51,9 @@
   of them was cut up, only those that fit the hints count, if any do.
 - A look-alike is reported as lost if the part with its hints was removed, and its hints rule out
   all the others. If it's just no longer made, the others are returned as ambiguous.
+- A look-alike that fitted, and lost its hints in a merge or its own split, still stands in the way
+  once it's removed, or is cut in a way that the selected part wasn't. What remains of that cut is
+  listed too. That's never enough for a loss, so the others are ambiguous if none of them fits.
 - A look-alike that was removed without ever being described doesn't keep hints from choosing a
   survivor, provided that the selected part had look-alikes too. If it had none, its hints have
   never been put to the test. They then give no sure answer beside such a removal, or when something

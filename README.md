@@ -87,14 +87,15 @@ An ambiguity can have just one candidate, as when two parts looked alike and one
   and "threaded", or beside one with no hints. Its reference comes back under the same steps, but
   after an edit to those look-alikes it's ambiguous, even if only one of them is left.
 - **A removed look-alike that fits.** The selected part may be the one that was removed, so the
-  survivors are ambiguous.
+  survivors are ambiguous. It's enough that it fitted before it was merged or split.
 - **Exact look-alikes.** A part whose ancestry and hints are exactly another's can't be selected.
 - **Hints that change hands.** If an edit gives your hole's hints to another, and yours is no longer
-  made or no longer has them, that looks like a renumbering, and the note follows the hints. So does
-  an edit that only swaps what happens to two holes with the same hints.
-- **A look-alike that was removed undescribed.** If your hole had look-alikes and is removed while
-  it has no hints, the note goes to another that now has yours. If it had no look-alikes, and a copy
-  is made and removed undescribed, you're asked.
+  made or no longer has them, that looks like a renumbering, and the note follows the hints. Yours
+  no longer has them if `describe` replaced them, or if it remains in a merged part that's described
+  otherwise. An edit that only swaps what happens to two holes with the same hints moves a note too.
+- **A look-alike that was removed undescribed.** If your hole had look-alikes and is removed before
+  it has been given your hints, the note goes to another that now has them. If it had no look-alikes,
+  and a copy is made and removed undescribed, you're asked.
 - **Which pieces of a cut are yours.** Hints never choose among the pieces of a cut that didn't make
   your part, or of a split that no longer has its role. If some may hold none of your part, as when
   an edit merges it and cuts the result, or replaces its split with another, you're asked about them

@@ -27,6 +27,8 @@ pub data Roster {
   uncut: List<Profile>,
   // Whether more siblings share a role than did at selection.
   has_newcomers: Bool,
+  // Whether a rival only fitted before a merge or a split, which none of those releases noticed.
+  has_hidden_rival: Bool,
 }
 
 // The numbers are positions among the look-alikes.
@@ -61,6 +63,7 @@ pub fn Lineup.find(self, roster: Roster) -> Size? {
 // A lineup of just the candidates was made before any removal, or else by the first release, which
 // left rivals out. So a rival only spoils it if a newcomer may be standing in that rival's place.
 fn Lineup.is_older_summary_of(self, roster: Roster) -> Bool {
+  if roster.has_hidden_rival { return false }
   may_leave_out_rivals = roster.removed_pasts.is_empty() or not roster.has_newcomers
   if may_leave_out_rivals and @everyone == summarize(roster.candidates) { return true }
 

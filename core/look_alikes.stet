@@ -115,6 +115,30 @@ fn trace_node(
   traced.get(node) else (node, Fit.of(ancestry.nodes[node].hints, wanted))
 }
 
+// All that came of the look-alikes that fitted the hints on the way, whatever merges and splits
+// have done to their hints since. It leaves out the past of those that are `fitting` now, which
+// their siblings share, and their own pieces.
+pub fn once_fitting(
+  ancestry: Ancestry,
+  findings: Findings,
+  wanted: [Text],
+  fitting: [NodeId],
+) -> Set<NodeId> {
+  proved require findings.are_sound(ancestry)
+  proved require every node in fitting { node < ancestry.nodes.size }
+
+  past = ancestry.with_ancestors(fitting, findings.strangers)
+  var own = Set.of(fitting), found = Set<NodeId>()
+  for id in findings.doubted {
+    node = ancestry.nodes[id]
+    if node.parents.any(parent => own.has(parent)) { own.add(id) }
+    is_rival = Fit.of(node.hints, wanted) == :fits and not past.has(id) and not own.has(id)
+    if is_rival or node.parents.any(parent => found.has(parent)) { found.add(id) }
+  }
+
+  found
+}
+
 // Every hint has to match. If the best partial match won, then a hint that all the candidates used
 // to share could decide. A part that nobody described can't be ruled out, since the hints may be
 // true of it too.

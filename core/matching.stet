@@ -3,7 +3,7 @@
 import ./ancestry { Ancestry, NodeId, StepId }
 import ./clues { Clues, Lineup, Profile, Roster, have_same_summary, lineup_finds_its_part }
 import ./digest { Digest }
-import ./look_alikes { LookAlike, are_gathered, gather, has_any_fit, standing, uncut }
+import ./look_alikes { LookAlike, are_gathered, gather, has_any_fit, once_fitting, standing, uncut }
 import ./search { Findings }
 
 pub type Answer =
@@ -92,20 +92,10 @@ fn go_by_hints(
   }
 
   verdict = clues.judge(look_alikes)
-
-  // Only the pieces of a plain look-alike are judged as one. Any other piece is judged apart from
-  // the rest of its cut, but the hints mustn't keep it without them, or them without it. They only
-  // narrow down a piece in which something fits them.
   positions = verdict.positions()
   ends = nodes_of(look_alikes, positions)
-  settled = ancestry.with_ancestors(fitting, findings.strangers)
-  prove every each in look_alikes {
-    every node: NodeId {
-      if each.has(node) { node < ancestry.nodes.size }
-    }
-  }
-
-  kept = ancestry.with_other_pieces(ends, settled, findings.cuts, healed_seams(findings, settled))
+  fitted = once_fitting(ancestry, findings, clues.hints, fitting)
+  kept = in_the_running(ancestry, findings, ends, fitting, fitted)
   parts = findings.candidates.filter(node => kept.has(node))
   prove every node: NodeId {
     ends.has(node) == any at in positions { look_alikes[at].has(node) }
@@ -132,8 +122,9 @@ fn go_by_hints(
   removals = findings.removals.filter(((node, _)) => kept.has(node))
   if parts.is_empty() { return :lost(removals) }
 
-  // All of the selection may have been in the pieces that were removed.
-  may_be_gone = not removals.is_empty() and parts.any(node => findings.offcuts.has(node))
+  // All of the selection may have been in what was removed.
+  may_be_gone = removals.any(((node, _)) => fitted.has(node))
+    or (not removals.is_empty() and parts.any(node => findings.offcuts.has(node)))
   if verdict is :chosen(at)
       and look_alikes[at].parts == parts
       and not look_alikes[at].has_doubtful_piece
@@ -166,14 +157,33 @@ fn fit_only_a_share(ancestry: Ancestry, findings: Findings, look_alikes: [LookAl
     )
 }
 
-// The seams at which the hints have found a piece for each role.
-fn healed_seams(findings: Findings, settled: Set<NodeId>) -> Set<NodeId> {
+// Widens the `ends` that the hints leave. Only a plain look-alike's pieces were judged as one, but
+// the hints mustn't keep any piece without the rest of its cut. They only narrow down a piece in
+// which something is `fitting`. What once `fitted` stays too, if it was cut or removed.
+fn in_the_running(
+  ancestry: Ancestry,
+  findings: Findings,
+  ends: [NodeId],
+  fitting: [NodeId],
+  fitted: Set<NodeId>,
+) -> Set<NodeId> {
+  proved require findings.are_sound(ancestry)
+  proved require every node in ends { node < ancestry.nodes.size }
+  proved require every node in fitting { node < ancestry.nodes.size }
+  claim every node in ends { result.has(node) }
+  claim every node in result {
+    ends.has(node) or not ancestry.is_present(node) or ancestry.came_of_any(node, findings.cuts)
+  }
+
+  settled = ancestry.with_ancestors(fitting, findings.strangers)
   var healed = Set<NodeId>()
   for seam, roles in findings.seams {
     if roles.all(pieces => pieces.any(piece => settled.has(piece))) { healed.add(seam) }
   }
 
-  healed
+  cut_or_removed = findings.cuts.keys() + findings.removals.map(((node, _)) => node)
+  rivals = cut_or_removed.filter(node => fitted.has(node))
+  ancestry.with_other_pieces(rivals + ends, settled, findings.cuts, healed)
 }
 
 // Hints that had no look-alike to set the part apart from may be true of all its relatives. Then
@@ -214,15 +224,20 @@ fn roster(
 ) -> Roster {
   proved require findings.are_sound(ancestry)
   proved require every each in look_alikes {
-    every removal in each.removals { findings.removals.has(removal) }
+    each.root < ancestry.nodes.size
+      and every removal in each.removals { findings.removals.has(removal) }
   }
 
   claim result.candidates.size == findings.candidates.size
   claim every at, node in findings.candidates { result.candidates[at] == profile(ancestry, node) }
 
-  // A removed part may have been the selected one, unless both have hints and those differ.
+  // A removed part may have been the selected one, unless both have hints and it never fitted.
+  fitted = once_fitting(ancestry, findings, wanted, fitting_roots(look_alikes))
   suspects = look_alikes.flat_map(each => each.removals.filter(((node, _)) => {
-    each.fit == :fits or wanted.is_empty() or ancestry.nodes[node].hints.is_empty()
+    each.fit == :fits
+      or fitted.has(node)
+      or wanted.is_empty()
+      or ancestry.nodes[node].hints.is_empty()
   }))
 
   pasts = doubted_pasts(ancestry, findings)
@@ -242,6 +257,9 @@ fn roster(
     }),
     uncut: findings.cuts.map(node => profile(ancestry, node)),
     has_newcomers: findings.has_newcomers,
+    has_hidden_rival: look_alikes.any(each => {
+      each.fit != :fits and each.removals.any(((node, _)) => fitted.has(node))
+    }),
   }
 }
 

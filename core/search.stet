@@ -609,7 +609,7 @@ pub spec fn Findings.are_sound(self, ancestry: Ancestry) -> Bool {
       every earlier in 0..at { @pieces.key_at(earlier) < @pieces.key_at(at) }
     })
     and (every id in @doubted { id < ancestry.nodes.size })
-    and every id in @cuts { id < ancestry.nodes.size }
+    and every id in @cuts { id < ancestry.nodes.size and not ancestry.is_present(id) }
 }
 
 // Whether the node is the only candidate, or is among candidates that are all doubtful.

@@ -2,15 +2,7 @@
 import json
 import lineage { Event, History, Reference }
 import random
-import ./shapes { drilled }
-
-// The wall is blended into the top, and that's described and then plugged.
-fn buried(take history: History, wall: Int, hints: [Text] = []) -> History {
-  history.record("blend", [:merged([1, wall], 30)])
-  history.describe(30, hints)
-  history.record("plug", [:removed(30)])
-  history
-}
+import ./shapes { buried, drilled }
 
 fn both_slotted(take history: History) -> History {
   history.record("slot", [

@@ -1,7 +1,7 @@
 import bytes
 import json { Json }
 import lineage { History, Reference }
-import ./shapes { drilled, slotted_block }
+import ./shapes { buried, drilled, slotted_block }
 
 data Note is Json { text: Text, face: Reference }
 
@@ -50,6 +50,16 @@ test "a reference that the second or third release saved beside a cut look-alike
   history.record("slot", [:split(11, [(20, "upper"), (21, "lower")]), :removed(12)])
   expect history.resolve(json.decode<Reference>(saved_beside_pieces)) == :one(10)
   expect history.resolve(json.decode<Reference>(saved_with_uncut)) == :one(10)
+}
+
+test "an older release's tie doesn't move off a hole that's blended and then plugged" {
+  var chamfered = drilled([["M6"], ["M6"], ["M6"]]), slotted = drilled(List.filled(4, ["M6"]))
+  chamfered.record("chamfer", [:changed(12, 12)])
+  slotted.record("slot", [:split(11, [(20, "upper"), (21, "lower")]), :removed(12)])
+  expect buried(chamfered, 10).resolve(json.decode<Reference>(saved_survivor))
+    == :ambiguous([11, 12])
+  reference = json.decode<Reference>(each(saved_beside_pieces, saved_with_uncut))
+  expect buried(slotted, 10).resolve(reference) == :ambiguous([13, 20, 21])
 }
 
 const saved_without_hints: Str = embed "saved_without_hints.json"

@@ -23,6 +23,14 @@ pub fn drilled(holes: [List<Text>]) -> History {
   history
 }
 
+// The wall is blended into the top, and that's described and then plugged.
+pub fn buried(take history: History, wall: Int, hints: [Text] = []) -> History {
+  history.record("blend", [:merged([1, wall], 30)])
+  history.describe(30, hints)
+  history.record("plug", [:removed(30)])
+  history
+}
+
 // What stands for each hole: its wall, a piece of one face, half of its wall, or its wall merged
 // with its floor.
 pub type Form = wall | tile | upper_half | cup
