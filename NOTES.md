@@ -1,15 +1,5 @@
 # Notes
 
-## Open questions
-- A reference that the first release saved doesn't record a look-alike that fitted its hints but was
-  already removed, or already cut into pieces that didn't fit. If its hints singled the part out
-  among the rest, the same steps now look just like an edit that removed or cut the selected part.
-  Rule 1 can't hold there along with 7 and 8, so the answer is an ambiguity that includes the part,
-  and selecting it again mends that. Would the owner rather trust such references, and risk moving
-  a note?
-- A saved reference has no checksum, so one with a changed letter may name another part. Is that
-  for the caller's storage to catch, or should the saved layout gain one?
-
 ## What must always hold
 1. If I regenerate with the same steps, every newly saved reference is back on its own part, however
    the parts are numbered. An older one may give an ambiguity that includes its part.

@@ -108,6 +108,15 @@ An ambiguity can have just one candidate, as when two parts looked alike and one
   look-alike went into that merge, and an edit deletes it. Each of the parts then goes by its own
   hints, and one may be chosen though another holds some of yours.
 
+## Saved references
+
+- **They have no checksum.** One with a changed letter may name another part, so your storage has to
+  catch damage.
+- **Those from earlier releases still load,** but record less. Where one can't tell the same steps
+  from an edit that removed or cut its part, it gives an ambiguity that includes the part, until
+  that's selected again. This can happen if a look-alike that had fitted its hints was already
+  removed or cut up, or if the part was merged from look-alikes that were cut in different ways.
+
 ## Cost
 
 Selecting or resolving visits only the part's relatives, and a reference grows with the part's

@@ -82,7 +82,7 @@ test "a reference is saved as the fourth release saved it" {
   expect history.resolve(json.decode<Reference>(saved_with_pasts)) == :one(5)
 }
 
-// This is an open question in NOTES.md.
+// README.md gives this limit.
 test "a first-release reference that doesn't record a removed look-alike asks the user" {
   (start, _) = saved_survivor.cut_text(`,"lineup"`)
   var history = drilled([["M6"], ["M6"], ["M6"]])
@@ -91,7 +91,7 @@ test "a first-release reference that doesn't record a removed look-alike asks th
   expect history.resolve(history.refer(10)) == :one(10)
 }
 
-// This is an open question in NOTES.md.
+// README.md gives this limit.
 test "a damaged reference that still makes sense may name another part" {
   history = drilled([["row 1"], ["row 3"]])
   damaged = json.encode(history.refer(10)).replace("row 1", "row 3")
