@@ -63,6 +63,7 @@ pub type Ancestry {
       and (not node.parents.is_empty() or has_sibling(@steps.value_at(node.step), node.role, id))
   }
   claim every node in @nodes { node.fate.is_before(@steps.size) }
+  claim every id, node in @nodes { (node.last_merge else 0) <= id }
   // The links that lead forward agree with what each node says about its own birth.
   claim every step in 0..@steps.size {
     every role, created in @steps.value_at(step) {
@@ -323,7 +324,7 @@ fn Fate.children(self) -> List<NodeId> {
 fn Ancestry.newborn(self, birth: Birth, step: StepId, role: Str, parents: [NodeId]) -> Node {
   proved require step < @steps.size and every parent in parents { parent < @nodes.size }
   claim result.step == step and result.role == role and result.parents == parents
-  claim result.fate is :present
+  claim result.fate is :present and (result.last_merge else 0) <= @nodes.size
 
   inherited = parents.map(parent => @nodes[parent].fingerprint)
   fingerprint = digest.of([birth.name, @steps.key_at(step), role], inherited)

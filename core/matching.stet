@@ -231,15 +231,8 @@ fn roster(
   claim result.candidates.size == findings.candidates.size
   claim every at, node in findings.candidates { result.candidates[at] == profile(ancestry, node) }
 
-  // A removed part may have been the selected one, unless both have hints and it never fitted.
   fitted = once_fitting(ancestry, findings, wanted, fitting_roots(look_alikes))
-  suspects = look_alikes.flat_map(each => each.removals.filter(((node, _)) => {
-    each.fit == :fits
-      or fitted.has(node)
-      or wanted.is_empty()
-      or ancestry.nodes[node].hints.is_empty()
-  }))
-
+  suspects = suspect_removals(ancestry, wanted, look_alikes, fitted)
   pasts = doubted_pasts(ancestry, findings)
   rivals = look_alikes
     .filter(rival => rival.is_removed() and rival.fit == :fits)
@@ -261,6 +254,29 @@ fn roster(
       each.fit != :fits and each.removals.any(((node, _)) => fitted.has(node))
     }),
   }
+}
+
+// A removed part may have been the selected one, unless both have hints and it never fitted.
+fn suspect_removals(
+  ancestry: Ancestry,
+  wanted: [Text],
+  look_alikes: [LookAlike],
+  fitted: Set<NodeId>,
+) -> List<(NodeId, StepId)> {
+  proved require every each in look_alikes {
+    every removal in each.removals { removal.0 < ancestry.nodes.size }
+  }
+
+  claim every removal in result {
+    any each in look_alikes { each.removals.has(removal) }
+  }
+
+  look_alikes.flat_map(each => each.removals.filter(((node, _)) => {
+    each.fit == :fits
+      or fitted.has(node)
+      or wanted.is_empty()
+      or ancestry.nodes[node].hints.is_empty()
+  }))
 }
 
 // The pasts of the look-alikes that were cut, merged or changed.
