@@ -150,15 +150,19 @@ These are proved for all histories. Each says where its proof stops.
   and they rule out every other that remains. A removed one that fits stands in the way too. None of
   this holds where past steps broke a tie at selection and the answer is one part. When such a tie
   still counts after an edit is only tested, as is that hints choose a part when they can.
+- **Hints keep a cut's pieces together.** If they fit a piece of a cut that didn't make your part,
+  even a removed one, the answer has every other candidate that the same split made. That leaves out
+  a broken tie, as above. For pieces that were later changed, merged or cut again, it's only tested.
 - **A reference that's written as JSON or bytes reads back the same.**
 - **A report is refused exactly when it can't be true,** or repeats a step's name. A refused
   `record` or `describe` changes nothing. Which error you get is only tested.
 - **No method of `History` panics,** short of running out of memory, and `refer` and `resolve`
   always end. That holds for any reference that loads, however damaged. Loading one is only tested.
 
-The two rules about candidates start from what the search through the ancestry found. After an edit,
-it's only tested that it finds the right candidates, traces each piece to the right look-alike, and
-is sure without hints only when it should be. So is keeping each part's hints as you gave them.
+The three rules about candidates start from what the search through the ancestry found. After an
+edit, it's only tested that it finds the right candidates and cuts, traces each piece to the right
+look-alike, and is sure without hints only when it should be. So is keeping each part's hints as you
+gave them.
 
 Only tested, on random designs and edits in a toy modeler that knows where each bit of a face went.
 One of its steps can create, change, split, merge and remove several faces at once.

@@ -13,7 +13,7 @@ import json { Json }
 import ./core/ancestry { Ancestry, Change, NodeId, StepId }
 import ./core/clues { Clues }
 import ./core/look_alikes { has_any_fit, standing, uncut }
-import ./core/matching { Answer, are_twins }
+import ./core/matching { Answer, are_twins, is_cut_from_a_fit }
 import ./core/numbering { Numbering }
 import ./core/report { Renumbering, is_possible }
 import ./core/route { Route }
@@ -176,10 +176,14 @@ pub fn History.resolve(self, reference: Reference) -> Resolution {
   spec found = search.follow(reference.route, @ancestry)
   claim @keeps_twins_together(result, found, reference.clues.hints)
 
-  // These three leave out a tie that past steps break, whose answer is one part.
+  // These four leave out a tie that past steps break, whose answer is one part.
   spec is_tie_broken = reference.clues.lineup is not none and result is :one(_)
   claim is_tie_broken or every node in found.candidates {
     @lists(result, node) or standing(@ancestry, found, reference.clues.hints, node) == :ruled_out
+  }
+
+  claim is_tie_broken or every node in found.candidates {
+    if is_cut_from_a_fit(@ancestry, found, reference.clues.hints, node) { @lists(result, node) }
   }
 
   claim is_tie_broken

@@ -235,6 +235,11 @@ pub fn Ancestry.with_other_pieces(
   proved require every id in ids { id < @nodes.size }
   claim every id in ids { result.has(id) }
   claim every id in result { ids.has(id) or not @is_present(id) or @came_of_any(id, cuts) }
+  claim every id in ids {
+    every cut in @nodes[id].parents {
+      if cuts.has(cut) and not healed.has(cut) { @has_children_in(cut, result) }
+    }
+  }
 
   if cuts.is_empty() { return Set.of(ids) }
 
@@ -250,11 +255,25 @@ pub fn Ancestry.with_other_pieces(
       ids.has(other) or not @is_present(other) or @came_of_any(other, cuts)
     }
 
+    invariant every other in ids {
+      every cut in @nodes[other].parents {
+        if cuts.has(cut) and not healed.has(cut) {
+          pending.has(cut) or @has_children_in(cut, reached)
+        }
+      }
+    }
+
     decreases pending.size + Size.max_items() - closed.size
 
     spec done = closed.size - pending.size
-    for child in @nodes[id].fate.children() {
+    spec had = reached
+    spec waiting = pending
+    children = @nodes[id].fate.children()
+    for at, child in children {
       invariant closed.size - pending.size == done
+      invariant (every other in had { reached.has(other) })
+        and every other in waiting { pending.has(other) }
+      invariant every earlier in 0..at { reached.has(children[earlier]) }
 
       prove @nodes[id].fate.leads_to(child) and @came_of_any(child, cuts)
       reached.add(child)
@@ -270,16 +289,32 @@ pub fn Ancestry.with_ancestors(self, ids: [NodeId], skipped: Set<NodeId> = Set()
   proved require every id in ids { id < @nodes.size }
   claim every id in ids { result.has(id) }
   claim every id in result { id < @nodes.size and (ids.has(id) or not @is_present(id)) }
+  claim every id in ids {
+    every parent in @nodes[id].parents { result.has(parent) or skipped.has(parent) }
+  }
 
   var reached = Set.of(ids)
   var pending = reached.keys()
   while pending.pop() is some(id) {
     invariant every other in pending { other < @nodes.size }
+    invariant every other in ids {
+      pending.has(other)
+        or every parent in @nodes[other].parents { reached.has(parent) or skipped.has(parent) }
+    }
+
     decreases pending.size + Size.max_items() - reached.size
 
     spec done = reached.size - pending.size
-    for parent in @nodes[id].parents {
+    spec had = reached
+    spec waiting = pending
+    parents = @nodes[id].parents
+    for at, parent in parents {
       invariant reached.size - pending.size == done
+      invariant (every other in had { reached.has(other) })
+        and every other in waiting { pending.has(other) }
+      invariant every earlier in 0..at {
+        reached.has(parents[earlier]) or skipped.has(parents[earlier])
+      }
 
       if not skipped.has(parent) and reached.add(parent) { pending.push(parent) }
     }
@@ -358,6 +393,12 @@ pub spec fn Ancestry.came_of_any(self, id: NodeId, sources: Set<NodeId>) -> Bool
   node = @nodes.get(id) else return false
   any parent in node.parents {
     parent < id and (sources.has(parent) or @came_of_any(parent, sources))
+  }
+}
+
+pub spec fn Ancestry.has_children_in(self, id: NodeId, ids: Set<NodeId>) -> Bool {
+  @nodes.get(id) is some(node) and every child: NodeId {
+    if node.fate.leads_to(child) { ids.has(child) }
   }
 }
 

@@ -1,5 +1,7 @@
 // Selects and resolves in terms of the family tree alone, so that no part number can sway either.
 
+part proofs/matching
+
 import ./ancestry { Ancestry, NodeId, StepId }
 import ./clues { Clues, Lineup, Profile, Roster, have_same_summary, lineup_finds_its_part }
 import ./digest { Digest }
@@ -47,6 +49,8 @@ pub fn decide(ancestry: Ancestry, findings: Findings, clues: Clues) -> Answer {
   claim result.has_everyone(findings)
     or result.breaks_tie(ancestry, findings, clues)
     or result.follows_hints(ancestry, findings, clues)
+  claim result.breaks_tie(ancestry, findings, clues)
+    or result.keeps_cuts_whole(ancestry, findings, clues.hints)
 
   candidates = findings.candidates
   if candidates.is_empty() {
@@ -78,6 +82,7 @@ fn go_by_hints(
   proved require findings.are_sound(ancestry)
     and are_gathered(ancestry, findings, clues.hints, look_alikes)
   claim result.is_drawn_from(findings) and result.follows_hints(ancestry, findings, clues)
+  claim result.keeps_cuts_whole(ancestry, findings, clues.hints)
 
   fitting = fitting_roots(look_alikes)
 
@@ -94,29 +99,16 @@ fn go_by_hints(
   verdict = clues.judge(look_alikes)
   positions = verdict.positions()
   ends = nodes_of(look_alikes, positions)
+  proof ends_follow_hints(ancestry, findings, clues.hints, look_alikes, positions, ends)
   fitted = once_fitting(ancestry, findings, clues.hints, fitting)
   kept = in_the_running(ancestry, findings, ends, fitting, fitted)
   parts = findings.candidates.filter(node => kept.has(node))
-  prove every node: NodeId {
-    ends.has(node) == any at in positions { look_alikes[at].has(node) }
-  }
-
-  prove every node in findings.candidates {
-    ends.has(node) == any at in positions { look_alikes[at].parts.has(node) }
-  }
-
   prove every node: NodeId {
     parts.has(node) == (findings.candidates.has(node) and kept.has(node))
   }
 
   prove every node in findings.candidates {
-    ends.has(node) or standing(ancestry, findings, clues.hints, node) == :ruled_out
-  }
-
-  prove every node in findings.candidates {
-    if ends.has(node) and standing(ancestry, findings, clues.hints, node) == :ruled_out {
-      every other in findings.candidates { ends.has(other) }
-    }
+    if is_cut_from_a_fit(ancestry, findings, clues.hints, node) { parts.has(node) }
   }
 
   removals = findings.removals.filter(((node, _)) => kept.has(node))
@@ -171,6 +163,12 @@ fn in_the_running(
   proved require every node in ends { node < ancestry.nodes.size }
   proved require every node in fitting { node < ancestry.nodes.size }
   claim every node in ends { result.has(node) }
+  claim every node in ends {
+    every other: NodeId {
+      if are_cut_apart(ancestry, findings, node, other) { result.has(other) }
+    }
+  }
+
   claim every node in result {
     ends.has(node) or not ancestry.is_present(node) or ancestry.came_of_any(node, findings.cuts)
   }
@@ -178,6 +176,8 @@ fn in_the_running(
   settled = ancestry.with_ancestors(fitting, findings.strangers)
   var healed = Set<NodeId>()
   for seam, roles in findings.seams {
+    invariant every node in healed { findings.seams.has(node) }
+
     if roles.all(pieces => pieces.any(piece => settled.has(piece))) { healed.add(seam) }
   }
 
@@ -377,6 +377,41 @@ spec fn Answer.is_all_of_sole_fit(
       uncut(findings, removal.0) == uncut(findings, node)
         or standing(ancestry, findings, hints, removal.0) == :ruled_out
     }
+}
+
+// Whether one split made both nodes, and the route had no choice among its pieces.
+spec fn are_cut_apart(ancestry: Ancestry, findings: Findings, one: NodeId, other: NodeId) -> Bool {
+  ancestry.nodes.get(one) is some(node) and any cut in node.parents {
+    findings.cuts.has(cut)
+      and not findings.seams.has(cut)
+      and ancestry.nodes.get(cut) is some(whole)
+      and whole.fate.leads_to(other)
+  }
+}
+
+// Whether such a split parted the node from one that fits the hints, even one that was removed.
+pub spec fn is_cut_from_a_fit(
+  ancestry: Ancestry,
+  findings: Findings,
+  hints: [Text],
+  node: NodeId,
+) -> Bool {
+  any other: NodeId {
+    (findings.candidates.has(other) or any removal in findings.removals { removal.0 == other })
+      and standing(ancestry, findings, hints, other) == :fits
+      and are_cut_apart(ancestry, findings, other, node)
+  }
+}
+
+spec fn Answer.keeps_cuts_whole(
+  self,
+  ancestry: Ancestry,
+  findings: Findings,
+  hints: [Text],
+) -> Bool {
+  every node in findings.candidates {
+    if is_cut_from_a_fit(ancestry, findings, hints, node) { @includes(node) }
+  }
 }
 
 // Whether SHA-256 gives different summaries to any two of the tree's parts that aren't twins.
