@@ -99,7 +99,8 @@ An ambiguity can have just one candidate, as when two parts looked alike and one
 - **Which pieces of a cut are yours.** Hints never choose among the pieces of a cut that didn't make
   your part, or of a split that no longer has its role. If some may hold none of your part, as when
   an edit merges it and cuts the result, or replaces its split with another, you're asked about them
-  all. Hints still rule out other look-alikes.
+  all. Hints still rule out other look-alikes. If your part's own split now makes more pieces with its
+  role, those are look-alikes, and hints may choose one though another holds some of your part.
 - **Which look-alikes your part was merged from.** If your hints only fit parts that came of no such
   merge, they're ignored, and you get what ancestry alone gives. But if two or more are still merged
   and the result has your hints, it's taken for your part, even if the merge now takes fewer
@@ -125,7 +126,9 @@ then saving and resolving a reference to each, takes about a second. Siblings th
 all examined on each call, so doing the same for 1,000 of those takes 0.3 s, and that grows with the
 square of their number. A single call can too, in odd cases: when thousands of look-alikes were each
 cut by a step of their own and then merged, or when an edit reverses thousands of cuts, or cuts up
-thousands of pieces that those cuts miss. A thousand of each takes under a second.
+thousands of pieces that those cuts miss. So can resolving a merge of look-alikes that's been
+deleted, if its hints fit thousands of other merged parts that share thousands of ancestors. A
+thousand of each takes under a second.
 
 ## What's proved, and what's tested
 
@@ -178,7 +181,11 @@ One of its steps can create, change, split, merge and remove several faces at on
   selection. A part that holds some is only left out after a merge, or if it missed one of the
   selected part's splits.
 - With hints that may be false, after cuts are added at the end, a sure answer has exactly the parts
-  that hold the selection, or none of them.
+  that hold the selection, or none of them. After any steps are added, or replace a last split, a
+  sure answer or a loss that goes by a piece of a new cut through the selection has exactly those.
+- After any edit, a hint that names one bit of a face never drops, unasked, more of the face that a
+  cut has parted from that bit. This is tried where a split's pieces have different roles, and the
+  face didn't come of a merge of look-alikes.
 - Hints never choose among the pieces of a split that no longer has the selected role. For a face
   that had no look-alike, a hint that every face has changes no answer.
 - A loss is `:not_created` exactly when no relative was made, and otherwise names a step that
@@ -190,6 +197,10 @@ Also only tested, on random input:
   to another hole when holes are drilled, chamfered, slotted, blended or plugged, unless the edit
   looks like a renumbering. Holes that are cut, described and plugged get the answers of a plain
   model.
+- A hole that had the hints when it was merged, split or removed, and of which nothing remains,
+  never gives its note to another.
+- Once a merge of holes is deleted, describing them changes no answer for the merged part.
+- Hints that fit what became of the stand-ins for a missing role leave every candidate.
 - The error for a bad report is true of it.
 - A damaged reference loads only if its route makes sense, and then gets a well-formed answer. There
   is no checksum, so it may name another part.
