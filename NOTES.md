@@ -41,9 +41,10 @@
   of them was cut up, only those that fit the hints count, if any do.
 - A look-alike is reported as lost if the part with its hints was removed, and its hints rule out
   all the others. If it's just no longer made, the others are returned as ambiguous.
-- A look-alike that fitted, and lost its hints in a merge or its own split, still stands in the way
-  once it's removed, or is cut in a way that the selected part wasn't. What remains of that cut is
-  listed too. That's never enough for a loss, so the others are ambiguous if none of them fits.
+- A look-alike that fitted, and lost its hints in a merge or its own split, stands in the way of a
+  sure answer once any of it is removed. If that was a piece, the rest of its cut is listed too. It's
+  never enough for a loss, so the others are ambiguous if none of them fits. And there's no loss
+  while a piece of a new cut through it remains.
 - A look-alike that was removed without ever being described doesn't keep hints from choosing a
   survivor, provided that the selected part had look-alikes too. If it had none, its hints have
   never been put to the test. They then give no sure answer beside such a removal, or when something

@@ -116,7 +116,7 @@ An ambiguity can have just one candidate, as when two parts looked alike and one
 - **Those from earlier releases still load,** but record less. Where one can't tell the same steps
   from an edit that removed or cut its part, it gives an ambiguity that includes the part, until
   that's selected again. This can happen if a look-alike that had fitted its hints was already
-  removed or cut up, or if the part was merged from look-alikes that were cut in different ways.
+  removed (or, for the first release, cut up), or if the part was merged from look-alikes that were cut in different ways.
 
 ## Cost
 

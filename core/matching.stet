@@ -151,7 +151,7 @@ fn fit_only_a_share(ancestry: Ancestry, findings: Findings, look_alikes: [LookAl
 
 // Widens the `ends` that the hints leave. Only a plain look-alike's pieces were judged as one, but
 // the hints mustn't keep any piece without the rest of its cut. They only narrow down a piece in
-// which something is `fitting`. What once `fitted` stays too, if it was cut or removed.
+// which something is `fitting`. What once `fitted` stays too, if it was removed.
 fn in_the_running(
   ancestry: Ancestry,
   findings: Findings,
@@ -181,8 +181,14 @@ fn in_the_running(
     if roles.all(pieces => pieces.any(piece => settled.has(piece))) { healed.add(seam) }
   }
 
-  cut_or_removed = findings.cuts.keys() + findings.removals.map(((node, _)) => node)
-  rivals = cut_or_removed.filter(node => fitted.has(node))
+  var rivals = findings.removals.map(((node, _)) => node)
+
+  // Nor is the part lost while a piece remains of something that once fitted.
+  if ends.all(node => ancestry.nodes[node].fate is :removed(_)) {
+    rivals.extend(findings.cuts.keys())
+  }
+
+  rivals.retain(node => fitted.has(node))
   ancestry.with_other_pieces(rivals + ends, settled, findings.cuts, healed)
 }
 

@@ -39,14 +39,32 @@ test "a note doesn't move off a piece that's plugged before it has its hints" {
   expect edited.resolve(upper_piece()) == :ambiguous([22])
 }
 
-test "a note doesn't move off a piece that its own split cuts away" {
+test "a note isn't lost while a piece remains of a hole that once fitted" {
   var edited = drilled([["M6"], ["M6"]])
   edited.record("slot", [:split(10, [(21, "lower")]), :split(11, [(22, "upper"), (23, "lower")])])
   edited.describe(21, ["flat"])
   edited.describe(22, ["M6"])
-  expect edited.resolve(upper_piece()) == :ambiguous([21, 22])
+
+  // Nothing has been removed yet. README.md gives this limit, as hints that change hands.
+  expect edited.resolve(upper_piece()) == :one(22)
   edited.record("plug", [:removed(22)])
   expect edited.resolve(upper_piece()) == :ambiguous([21])
+}
+
+test "cutting pieces that the hints rule out doesn't disturb a note, though their holes fitted" {
+  var history = drilled([["M6"], ["M6"]])
+  history.record("slot", [
+    :split(10, [(20, "side"), (21, "side")]),
+    :split(11, [(22, "side"), (23, "side")]),
+  ])
+  history.describe(20, ["M6"])
+  for part in 21..=23 { history.describe(part, ["flat"]) }
+  reference = history.refer(20)
+  history.record("groove", [
+    :split(21, [(40, "near"), (41, "far")]),
+    :split(22, [(42, "near"), (43, "far")]),
+  ])
+  expect history.resolve(reference) == :one(20)
 }
 
 test "a hole that takes the place of a blended and plugged one doesn't win its tie" {
