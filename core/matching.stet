@@ -254,7 +254,7 @@ fn roster(
       hints: ancestry.nodes[node].hints,
       fingerprint: digest.of([ancestry.steps.key_at(step)], [ancestry.nodes[node].fingerprint]),
     }),
-    uncut: findings.cuts.map(node => profile(ancestry, node)),
+    uncut: findings.plain_cuts.map(node => profile(ancestry, node)),
     has_newcomers: findings.has_newcomers,
     has_hidden_rival: look_alikes.any(each => {
       each.fit != :fits and each.removals.any(((node, _)) => fitted.has(node))

@@ -293,6 +293,8 @@ pub data Overview {
   steps: Set<Text>,
   // The positions of the forks that follow a merge, or that lead to one that does.
   up_to_merges: Set<Size>,
+  // Whether the part was put together from several. A split that was healed leaves no sign of that.
+  has_merge: Bool,
 }
 
 pub fn Route.overview(self) -> Overview {
@@ -304,7 +306,17 @@ pub fn Route.overview(self) -> Overview {
     if fork.follows_merge or leads_to_one { up_to_merges.add(at) }
   }
 
-  Overview { steps: Set.of(@forks.map(fork => fork.step)), up_to_merges }
+  Overview {
+    steps: Set.of(@forks.map(fork => fork.step)),
+    up_to_merges,
+    has_merge: @origins.size > 1
+      or @origins.any(fork => fork.takes_several())
+      or @forks.any(fork => fork.takes_several()),
+  }
+}
+
+fn Fork.takes_several(self) -> Bool {
+  @branches.size > 1 or @branches.any(branch => branch.taken > 1)
 }
 
 // The look-alikes that the part was merged from, counting up to two of each kind. They may look

@@ -26,6 +26,9 @@ pub data Findings {
   pieces: Map<NodeId, Piece> = Map(),
   // The nodes whose splits would have cut up the selection, if it was in them.
   cuts: Set<NodeId> = Set(),
+  // The new ones through what may be just the route's part. The third release's lineups sum these
+  // up, so which they are has to stay as it is.
+  plain_cuts: List<NodeId> = [],
   // The cuts whose pieces the route's part was merged from, and the pieces with each of its roles.
   seams: Map<NodeId, List<List<NodeId>>> = Map(),
   // The candidates that a split may have left with none of the selection, even if it was in what
@@ -227,6 +230,7 @@ fn Search.visit(edit self, route: Route, ancestry: Ancestry, id: NodeId, take tr
 
       have_paths_met = choices.size > 1 and (node.follows_merge() or not trail.is_undecided)
       @findings.add_cut(id, pieces, choices, have_paths_met)
+      if choices is [none] and trail.may_be_the_part(@overview) { @findings.plain_cuts.push(id) }
       @cross_split(route, ancestry, step, pieces, trail)
     }
     :removed(step) => {
@@ -517,6 +521,12 @@ fn Trail.start_look_alike(edit self, node: NodeId) {
 
 fn Trail.is_look_alike(self) -> Bool { @look_alike is not none and not @is_mixed }
 
+// Whether the node may be just what the route's part was at this point. A look-alike that's mixed
+// can only be if the part came of a merge too.
+fn Trail.may_be_the_part(self, overview: Overview) -> Bool {
+  if @look_alike is none { not @is_widened } else { not @is_mixed or overview.has_merge }
+}
+
 // The route's choice at this step's split, from each of the node's places. There's none for a cut
 // that's new.
 fn Trail.choices_at(self, route: Route, overview: Overview, step: Str) -> List<Fork?> {
@@ -609,6 +619,7 @@ pub spec fn Findings.are_sound(self, ancestry: Ancestry) -> Bool {
       every earlier in 0..at { @pieces.key_at(earlier) < @pieces.key_at(at) }
     })
     and (every id in @doubted { id < ancestry.nodes.size })
+    and (every id in @plain_cuts { id < ancestry.nodes.size })
     and every id in @cuts { id < ancestry.nodes.size and not ancestry.is_present(id) }
 }
 

@@ -52,6 +52,18 @@ test "a reference that the second or third release saved beside a cut look-alike
   expect history.resolve(json.decode<Reference>(saved_with_uncut)) == :one(10)
 }
 
+const saved_beside_cut_blend: Str = embed "saved_beside_cut_blend.json"
+
+test "a reference that the third release saved beside a blended and cut hole still resolves" {
+  var history = drilled([["M6"], ["M6"], ["M6"]])
+  history.record("blend", [:merged([1, 12], 30)])
+  history.record("slot", [
+    :split(11, [(20, "upper"), (21, "lower")]),
+    :split(30, [(22, "upper"), (23, "lower")]),
+  ])
+  expect history.resolve(json.decode<Reference>(saved_beside_cut_blend)) == :one(10)
+}
+
 test "an older release's tie doesn't move off a hole that's blended and then plugged" {
   var chamfered = drilled([["M6"], ["M6"], ["M6"]]), slotted = drilled(List.filled(4, ["M6"]))
   chamfered.record("chamfer", [:changed(12, 12)])
