@@ -10,9 +10,11 @@
 5. A reference that I save means the same when I load it.
 6. A step whose report is refused leaves the history as it was.
 7. If a described hole is removed, its note never settles on another hole that fitted the same
-   hints, even where a merge or a split came in between.
+   hints, even where a merge or a split came in between. README.md has the limits for holes that are
+   undescribed or described anew.
 8. Hints never give me only some pieces of a cut through my part as a sure answer, or a loss while
-   one of them remains.
+   one of them remains. Pieces that my part's own split gives the same role are look-alikes, and
+   README.md says what can't be known of those.
 
 ## Other rules that a user would notice
 - A part created under a new step name or a new role is a different part, so its old references are
@@ -42,9 +44,9 @@
 - A look-alike is reported as lost if the part with its hints was removed, and its hints rule out
   all the others. If it's just no longer made, the others are returned as ambiguous.
 - A look-alike that fitted, and lost its hints in a merge or its own split, stands in the way of a
-  sure answer once any of it is removed. If that was a piece, the rest of its cut is listed too. It's
-  never enough for a loss, so the others are ambiguous if none of them fits. And there's no loss
-  while a piece of a new cut through it remains.
+  sure answer once any of it is removed. If that was a piece, the rest of its cut is listed too.
+  It's never enough for a loss, so the others are ambiguous if none of them fits. And there's no
+  loss while a piece of a new cut through it remains.
 - A look-alike that was removed without ever being described doesn't keep hints from choosing a
   survivor, provided that the selected part had look-alikes too. If it had none, its hints have
   never been put to the test. They then give no sure answer beside such a removal, or when something

@@ -94,13 +94,13 @@ An ambiguity can have just one candidate, as when two parts looked alike and one
   no longer has them if `describe` replaced them, or if it remains in a merged part that's described
   otherwise. An edit that only swaps what happens to two holes with the same hints moves a note too.
 - **A look-alike that was removed undescribed.** If your hole had look-alikes and is removed before
-  it has been given your hints, the note goes to another that now has them. If it had no look-alikes,
-  and a copy is made and removed undescribed, you're asked.
+  it has been given your hints, the note goes to another that now has them. If it had no
+  look-alikes, and a copy is made and removed undescribed, you're asked.
 - **Which pieces of a cut are yours.** Hints never choose among the pieces of a cut that didn't make
   your part, or of a split that no longer has its role. If some may hold none of your part, as when
   an edit merges it and cuts the result, or replaces its split with another, you're asked about them
-  all. Hints still rule out other look-alikes. If your part's own split now makes more pieces with its
-  role, those are look-alikes, and hints may choose one though another holds some of your part.
+  all. Hints still rule out other look-alikes. If your part's own split now makes more pieces with
+  its role, those are look-alikes, and hints may choose one though another holds some of your part.
 - **Which look-alikes your part was merged from.** If your hints only fit parts that came of no such
   merge, they're ignored, and you get what ancestry alone gives. But if two or more are still merged
   and the result has your hints, it's taken for your part, even if the merge now takes fewer
@@ -116,7 +116,8 @@ An ambiguity can have just one candidate, as when two parts looked alike and one
 - **Those from earlier releases still load,** but record less. Where one can't tell the same steps
   from an edit that removed or cut its part, it gives an ambiguity that includes the part, until
   that's selected again. This can happen if a look-alike that had fitted its hints was already
-  removed (or, for the first release, cut up), or if the part was merged from look-alikes that were cut in different ways.
+  removed (or, for the first release, cut up), or if the part was merged from look-alikes that were
+  cut in different ways.
 
 ## Cost
 
