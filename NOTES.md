@@ -3,7 +3,8 @@
 ## What must always hold
 1. If I regenerate with the same steps, every newly saved reference is back on its own part, however
    the parts are numbered. An older one may give an ambiguity that includes its part.
-2. My note never lands on a part that has no ancestor in common with the one I selected.
+2. My note never lands on a part that has no ancestor in common with the one I selected. If a step
+   created an ancestor, and now only generates parts in that role, those stand for it.
 3. If the candidates can't be told apart, I get all of them, and none is chosen for me.
 4. If my part is cut up, I get all its pieces. If it's removed, I'm told so, and my note doesn't
    move to its neighbor.
@@ -15,6 +16,12 @@
 8. Hints never give me only some pieces of a cut through my part as a sure answer, or a loss while
    one of them remains. Pieces that my part's own split gives the same role are look-alikes, and
    README.md says what can't be known of those.
+9. A note never moves from a source to a part generated from it, or back, unless a merge joined
+   them.
+10. A note on a generated part never lands on one generated only from unrelated sources, unless a
+    merge joined them.
+11. With the same steps, a note on a generated part is back on it, however parts are numbered or
+    sources are listed. Rules 2 to 8 cover generated parts too.
 
 ## Other rules that a user would notice
 - A part created under a new step name or a new role is a different part, so its old references are
@@ -59,3 +66,10 @@
 - Two references to the same part need not be equal, if their steps listed events in other orders.
 - A split may have one piece and a merge one part, but neither may have none. A split into one piece
   doesn't count as having cut the selected part, and a merge of one is a change that drops hints.
+- A generated part is found by its sources, each resolved as of just before the generating step. A
+  match has its role, only sources that are in those answers, and one from each. Matches are as sure
+  as the answers. With no match, those that have any such source are ambiguous, or else it's lost.
+- A generated part's own hints only choose among matches that have the same sources, or whose
+  sources were exact look-alikes. They never choose between new pieces of one source.
+- A reference to a created part takes generated parts for created ones, if their step no longer
+  creates any in that role. A reference to a generated part never takes a created one.
