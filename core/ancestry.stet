@@ -4,6 +4,7 @@
 part proofs/ancestry
 
 import ./digest { Digest }
+import ./offspring { Offspring }
 
 // A node's position. A parent always comes before its children.
 pub type NodeId = Size
@@ -19,6 +20,7 @@ pub type Fate = present | became(NodeId) | split(StepId, Siblings) | removed(Ste
 // One of a step's events, in terms of nodes. The texts are roles.
 pub type Change =
   | created(Text)
+  | generated(List<NodeId>, Text)
   | changed(NodeId)
   | split(NodeId, List<Text>)
   | merged(List<NodeId>)
@@ -30,7 +32,10 @@ type Birth = created | derived | split
 pub data Node {
   step: StepId,
   role: Text,
+  // It holds some of its parents, and none of the sources that it was generated from. A node never
+  // has both, and its sources are sorted.
   parents: List<NodeId>,
+  sources: List<NodeId> = [],
   // Equal for nodes that came to be in exactly the same way, even in different regenerations.
   fingerprint: Digest,
   // The youngest node that a merge made, out of this one and those that it descends from.
@@ -49,6 +54,7 @@ pub type Ancestry {
   // What each step created, by the step's name.
   pub readonly steps: Map<Text, Siblings>,
   pub readonly nodes: List<Node>,
+  pub readonly offspring: Offspring,
 }
   // A node is younger than its parents, and can be reached from them or from the step that made it.
   claim every id, node in @nodes {
@@ -76,7 +82,9 @@ pub type Ancestry {
     }
   }
 
-pub fn Ancestry.new() -> Ancestry { Ancestry { steps: Map(), nodes: [] } }
+pub fn Ancestry.new() -> Ancestry {
+  Ancestry { steps: Map(), nodes: [], offspring: Offspring.new() }
+}
 
 // Records the next step, and returns the nodes that come out of each change.
 pub fn Ancestry.record(edit self, name: Str, changes: [Change]) -> List<List<NodeId>> {
@@ -124,6 +132,7 @@ fn Ancestry.apply(edit self, step: StepId, change: Change) -> List<NodeId> {
 
   match change {
     :created(role) => [@create(step, role)]
+    :generated(sources, role) => [@generate(step, role, sources)]
     :changed(node) => [@change(step, node)]
     :split(whole, roles) => @split(step, whole, roles)
     :merged(nodes) => [@derive(step, nodes)]
@@ -143,6 +152,13 @@ fn Ancestry.create(edit self, step: StepId, role: Str) -> NodeId {
   node = @nodes.size
   @nodes.push(@newborn(:created, step, role, []))
   @steps.value_at(step).get_or_insert(role, []).push(node)
+  node
+}
+
+fn Ancestry.generate(edit self, step: StepId, role: Text, sources: [NodeId]) -> NodeId {
+  node = @nodes.size
+  @nodes.push(Node { ..@newborn(:created, step, role, []), sources: sources.sorted() })
+  @offspring.add(step, role, sources, node)
   node
 }
 
@@ -221,6 +237,14 @@ fn Ancestry.remove(edit self, step: StepId, node: NodeId) {
   claim @has_added(old self, 0, [node])
 
   @nodes[node].fate = :removed(step)
+}
+
+// What the step created in this role. If that's nothing, what it generated counts as created.
+pub fn Ancestry.created(self, step: StepId, role: Text) -> [NodeId] {
+  from self
+  proved require step < @steps.size
+
+  @steps.value_at(step).get(role) else @offspring.in_role(step, role)
 }
 
 // Returns these nodes, their ancestors, and all that came of each of the `cuts` that's among those
@@ -456,7 +480,7 @@ spec fn Ancestry.is_ready(self, id: NodeId, step: StepId) -> Bool {
 
 pub spec fn Change.takes(self, id: NodeId) -> Bool {
   match self {
-    :created(_) => false
+    :created(_) | :generated(_, _) => false
     :changed(node) | :split(node, _) | :removed(node) | :kept(node) => node == id
     :merged(nodes) => nodes.has(id)
   }
@@ -499,6 +523,7 @@ spec fn Ancestry.has_added(self, before: Ancestry, count: Int, ended: [NodeId]) 
 pub spec fn Ancestry.came_of(self, change: Change, step: StepId, ids: [NodeId]) -> Bool {
   match change {
     :created(role) => ids is [id] and is_origin(@nodes, id, step, role)
+    :generated(_, role) => ids is [id] and is_origin(@nodes, id, step, role)
     :changed(node) => ids is [id] and @has_parents(id, [node])
     :split(whole, roles) => ids.size == roles.size and every id in ids { @has_parents(id, [whole]) }
     :merged(nodes) => ids is [id] and @has_parents(id, nodes)

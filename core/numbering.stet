@@ -12,10 +12,15 @@ pub fn Numbering.new() -> Numbering { Numbering { nodes: Map(), parts: Map() } }
 // Says what an event does, without its numbers.
 pub fn Numbering.translate(self, event: Event) -> Change {
   proved require every part in event.used() { @nodes.has(part) }
+  proved require if event is :generated(sources, _, _) {
+    every part in sources { @nodes.has(part) }
+  }
+
   claim @is_translation(event, result)
 
   match event {
     :created(_, role) => :created(role)
+    :generated(sources, _, role) => :generated(sources.map(part => @nodes[part]), role)
     :changed(part, _) => :changed(@nodes[part])
     :split(whole, pieces) => :split(@nodes[whole], pieces.map(((_, role)) => role))
     :merged(parts, _) => :merged(parts.map(part => @nodes[part]))
@@ -126,6 +131,8 @@ pub spec fn Numbering.translates(self, events: [Event], changes: [Change]) -> Bo
 pub spec fn Numbering.is_translation(self, event: Event, change: Change) -> Bool {
   match event {
     :created(_, role) => change is :created(same) and same == role
+    :generated(sources, _, role) =>
+      change is :generated(nodes, same) and same == role and @gives(sources, nodes)
     :changed(part, _) => change is :changed(node) and @nodes.get(part) == node
     :split(whole, pieces) => change is :split(node, roles)
       and @nodes.get(whole) == node

@@ -10,8 +10,11 @@ pub type Part = Int
 //
 // A role says what a new part is to the step that made it, such as "top" or "left of the blade".
 // It may be empty, and several parts may share one.
+//
+// A generated part's sources have their numbers from before the step too. They aren't used up.
 pub type Event =
   | created(part: Part, role: Text)
+  | generated(sources: List<Part>, part: Part, role: Text)
   | changed(before: Part, after: Part)
   | split(whole: Part, pieces: List<(Part, Text)>)
   | merged(parts: List<Part>, whole: Part)
@@ -25,6 +28,7 @@ pub type ReportError =
   | number_in_use(Part)
   | split_into_nothing(Part)
   | merged_from_nothing(Part)
+  | generated_from_nothing(Part)
 
 ReportError is Shown {
   fn text(self) -> Text {
@@ -35,6 +39,7 @@ ReportError is Shown {
       :number_in_use(part) => "two parts would have the number {part} after this step"
       :split_into_nothing(part) => "part {part} is split into no pieces"
       :merged_from_nothing(part) => "part {part} is merged from no parts"
+      :generated_from_nothing(part) => "part {part} is generated from no sources"
     }
   }
 }
@@ -43,7 +48,7 @@ pub fn Event.inputs(self) -> List<Part> {
   claim result == @used()
 
   match self {
-    :created(_, _) => []
+    :created(_, _) | :generated(_, _, _) => []
     :changed(part, _) | :renumbered(part, _) | :split(part, _) | :removed(part) => [part]
     :merged(parts, _) => parts
   }
@@ -54,6 +59,7 @@ pub fn Event.outputs(self) -> List<Part> {
 
   match self {
     :created(part, _) | :changed(_, part) | :renumbered(_, part) | :merged(_, part) => [part]
+    :generated(_, part, _) => [part]
     :split(_, pieces) => pieces.map(((part, _)) => part)
     :removed(_) => []
   }
@@ -63,7 +69,22 @@ pub fn Event.outputs(self) -> List<Part> {
 pub fn validate(events: [Event], existing: Map<Part, NodeId>) fails ReportError {
   claim succeeds == is_possible(events, existing)
 
+  for event in events {
+    if event is :generated(sources, part, _) { check_sources(sources, part, existing) }
+  }
+
   check_outputs(events, existing, checked_inputs(events, existing))
+}
+
+fn check_sources(sources: [Part], part: Part, existing: Map<Part, NodeId>) fails ReportError {
+  claim succeeds == are_sound_sources(sources, existing)
+
+  if sources.is_empty() { fail :generated_from_nothing(part) }
+  var seen = Set<Part>()
+  for source in sources {
+    if not existing.has(source) { fail :unknown_part(source) }
+    if not seen.add(source) { fail :used_twice(source) }
+  }
 }
 
 fn checked_inputs(events: [Event], existing: Map<Part, NodeId>) -> Set<Part> fails ReportError {
@@ -134,7 +155,7 @@ fn check_outputs(events: [Event], existing: Map<Part, NodeId>, used: Set<Part>) 
 
 pub spec fn Event.used(self) -> [Part] {
   match self {
-    :created(_, _) => []
+    :created(_, _) | :generated(_, _, _) => []
     :changed(part, _) | :renumbered(part, _) | :split(part, _) | :removed(part) => [part]
     :merged(parts, _) => parts
   }
@@ -143,6 +164,7 @@ pub spec fn Event.used(self) -> [Part] {
 pub spec fn Event.made(self) -> [Part] {
   match self {
     :created(part, _) | :changed(_, part) | :renumbered(_, part) | :merged(_, part) => [part]
+    :generated(_, part, _) => [part]
     :split(_, pieces) => pieces.map(((part, _)) => part)
     :removed(_) => []
   }
@@ -157,7 +179,16 @@ pub spec fn makes(events: [Event], part: Part) -> Bool {
 }
 
 pub spec fn is_possible(events: [Event], existing: Map<Part, NodeId>) -> Bool {
-  has_sound_inputs(events, existing) and has_sound_outputs(events, existing)
+  has_sound_inputs(events, existing)
+    and has_sound_outputs(events, existing)
+    and every event in events {
+      if event is :generated(sources, _, _) { are_sound_sources(sources, existing) }
+    }
+}
+
+spec fn are_sound_sources(sources: [Part], existing: Map<Part, NodeId>) -> Bool {
+  not sources.is_empty()
+    and every at, source in sources { existing.has(source) and is_first(sources, at) }
 }
 
 spec fn has_sound_inputs(events: [Event], existing: Map<Part, NodeId>) -> Bool {
@@ -207,6 +238,8 @@ pub spec fn Event.is_renumbering_of(
     and are_renumbered(@made(), other.made(), after)
     and match other {
       :created(_, role) => self is :created(_, same) and same == role
+      :generated(sources, _, role) =>
+        self is :generated(own, _, same) and same == role and are_renumbered(own, sources, before)
       :changed(_, _) => self is :changed(_, _)
       :split(_, pieces) => self is :split(_, same)
         and same.size == pieces.size

@@ -64,7 +64,7 @@ pub fn Route.to(ancestry: Ancestry, target: NodeId) -> Route {
   claim result.starts_at_ancestors_of(ancestry, target)
   claim any places: Places { result.leads_to(ancestry, target, places) }
 
-  var forks = Set<Fork>(), places: Places = Map()
+  var forks = Set<Fork>(), places: Places = Map(), generated = List<NodeId>()
   var origins: Taken = SortedMap.new(), pending: Taken = SortedMap.new()
   _ = pending.put(target, [])
   spec var oldest: Int = target + 1
@@ -90,7 +90,12 @@ pub fn Route.to(ancestry: Ancestry, target: NodeId) -> Route {
     place(ancestry, proof_only(target), entry.key, entry.value, edit forks, edit places)
     prove is_frontier(ancestry, target, pending, places)
     prove are_origins(ancestry, target, origins, places)
-    if node.parents.is_empty() { mark_taken(edit origins, node.step, entry.key) }
+    if not node.sources.is_empty() {
+      generated.push(entry.key)
+    } else if node.parents.is_empty() {
+      mark_taken(edit origins, node.step, entry.key)
+    }
+
     for at, parent in node.parents {
       invariant is_frontier(ancestry, target, pending, places)
       invariant at == 0 or pending.has(node.parents[0])
@@ -107,7 +112,8 @@ pub fn Route.to(ancestry: Ancestry, target: NodeId) -> Route {
 
   // allow(slow-guard): it's one pass over the route, and the rule is part of the saved type.
   Route {
-    origins: origin_forks(ancestry, proof_only(target), proof_only(forks.keys()), origins, places),
+    origins: origin_forks(ancestry, proof_only(target), proof_only(forks.keys()), origins, places)
+      + Set.of(generated.map(id => generated_fork(ancestry, id, places))).into_list(),
     forks: forks.into_list(),
   }
 }
@@ -209,6 +215,14 @@ fn origin_forks(
 
     Fork.of(ancestry, step, ancestry.steps.value_at(step), taken, places)
   })
+}
+
+fn generated_fork(ancestry: Ancestry, id: NodeId, places: Places) -> Fork {
+  node = ancestry.nodes[id]
+  Fork {
+    step: ancestry.steps.key_at(node.step),
+    branches: [Branch.of(node.role, ancestry.offspring.in_role(node.step, node.role), places)],
+  }
 }
 
 fn mark_taken(edit taken: Taken, source: Size, node: NodeId) {

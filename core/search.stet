@@ -135,14 +135,10 @@ fn Search.start(route: Route, ancestry: Ancestry) -> Search {
       }
     }
 
-    if ancestry.steps.get(origin.step) is some(created) {
-      prove every branch in origin.branches {
-        every id in created.get(branch.role) else [] {
-          ancestry.descends_from(id, origin.step, branch.role)
-        }
+    if ancestry.steps.position(origin.step) is some(step) {
+      for branch in origin.branches {
+        search.take_branch(branch, ancestry.created(step, branch.role), Trail {})
       }
-
-      search.choose(proof_only(route), origin, created, Trail {})
     } else {
       search.findings.has_gap = true
     }

@@ -14,7 +14,7 @@ fn random_event(edit rng: random.Rng) -> Drawn {
   (a, b) = (random_part(edit rng), random_part(edit rng))
   several = List.filled_by(rng.below(4), _ => random_part(edit rng))
   role: Text = if rng.below(2) == 0 { "" } else { "side" }
-  match rng.below(7) {
+  match rng.below(8) {
     0 | 1 => Drawn { event: :created(a, role), inputs: [], outputs: [a] }
     2 => Drawn { event: :changed(a, b), inputs: [a], outputs: [b] }
     3 => Drawn {
@@ -24,6 +24,7 @@ fn random_event(edit rng: random.Rng) -> Drawn {
     }
     4 => Drawn { event: :merged(several, a), inputs: several, outputs: [a] }
     5 => Drawn { event: :removed(a), inputs: [a], outputs: [] }
+    6 => Drawn { event: :generated(several, a, "copy"), inputs: [], outputs: [a] }
     else => Drawn { event: :renumbered(a, b), inputs: [a], outputs: [b] }
   }
 }
@@ -49,6 +50,13 @@ fn faults(parts: [Int], report: [Drawn]) -> List<ReportError> {
   for drawn in report {
     if drawn.event is :split(whole, []) { found.push(:split_into_nothing(whole)) }
     if drawn.event is :merged([], whole) { found.push(:merged_from_nothing(whole)) }
+    if drawn.event is :generated(sources, part, _) {
+      if sources.is_empty() { found.push(:generated_from_nothing(part)) }
+      for source in sources {
+        if not parts.has(source) { found.push(:unknown_part(source)) }
+        if sources.count(other => other == source) > 1 { found.push(:used_twice(source)) }
+      }
+    }
   }
 
   found

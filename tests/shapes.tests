@@ -56,3 +56,31 @@ pub fn drill(form: Form, numbers: [Int]) -> History {
 
   history
 }
+
+// Lines 1, 2 and 3.
+pub fn sketch() -> History {
+  var history = History.new()
+  history.record("sketch", [:created(1, "a"), :created(2, "b"), :created(3, "c")])
+  history
+}
+
+// The history, with one more step.
+pub fn followed_by(take history: History, step: Str, events: [Event]) -> History {
+  history.record(step, events)
+  history
+}
+
+// Gives each of these parts one hint.
+pub fn hinted(take history: History, hints: [(Int, Text)]) -> History {
+  for (part, hint) in hints { history.describe(part, [hint]) }
+  history
+}
+
+// Generates a face 10 + n from each line n.
+pub fn extruded(history: History) -> History {
+  followed_by(
+    history,
+    "extrude",
+    history.parts().map(line => :generated([line], 10 + line, "side")),
+  )
+}

@@ -1,0 +1,38 @@
+// A step that used to report its parts as created now generates them.
+import bytes
+import codec
+import json
+import lineage { History, Reference }
+import ./shapes { extruded, followed_by, hinted, sketch }
+
+fn with_created_sides() -> History {
+  followed_by(sketch(), "extrude", [
+    :created(11, "side"),
+    :created(12, "side"),
+    :created(13, "side"),
+  ])
+}
+
+fn lettered(history: History) -> History { hinted(history, [(11, "a"), (12, "b"), (13, "c")]) }
+
+// The last release that had no generated parts saved these, for the lettered face 11.
+const saved_json: Str = embed "saved_created_side.json"
+const saved_bytes = "ggSNFsCCq1OreqEDBgf6w0vdoQTmPQRPXtHB9kRzaWRlAWHgAwBHZXh0cnVkZWCCsWN2fOBhQWE="
+
+test "a saved reference to a created part finds it once it's generated" {
+  reference = json.decode<Reference>(saved_json)
+  expect bytes.try_decode<Reference>(try codec.from_base64(saved_bytes)) == reference
+  expect lettered(with_created_sides()).refer(11) == reference
+  expect lettered(extruded(sketch())).resolve(reference) == :one(11)
+}
+
+test "generated parts only count as created in a role in which the step creates nothing" {
+  before = followed_by(sketch(), "extrude", [:created(11, "side"), :created(12, "cap")])
+  after = followed_by(sketch(), "extrude", [
+    :generated([1], 11, "side"),
+    :generated([1], 12, "cap"),
+    :created(13, "side"),
+  ])
+  expect after.resolve(before.refer(11)) == :one(13)
+  expect after.resolve(before.refer(12)) == :one(12)
+}
