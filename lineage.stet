@@ -146,12 +146,12 @@ pub fn History.refer(self, part: Part) -> Reference fails SelectionError {
 
   // Any part can be selected, unless it has a twin.
   claim succeeds or not @has_part(part) or any other, node in @numbering.nodes {
-    other != part and are_twins(@ancestry, node, @numbering.nodes[part])
+    other != part and are_twins(@ancestry, @ancestry.steps.size, node, @numbering.nodes[part])
   }
 
   node = @numbering.nodes.get(part) else fail :unknown_part(part)
   route = Route.to(@ancestry, node)
-  findings = search.follow(route, @ancestry)
+  findings = search.follow(route, @ancestry, @ancestry.steps.size)
   twins = matching.twins(@ancestry, findings, node)
   prove if twins.size > 1 {
     twins[0] != twins[1] and @numbering.parts.has(twins[0]) and @numbering.parts.has(twins[1])
@@ -173,7 +173,7 @@ pub fn History.resolve(self, reference: Reference) -> Resolution {
     }
   }
 
-  spec found = search.follow(reference.route, @ancestry)
+  spec found = search.follow(reference.route, @ancestry, @ancestry.steps.size)
   claim @keeps_twins_together(result, found, reference.clues.hints)
 
   // These four leave out a tie that past steps break, whose answer is one part.
@@ -197,7 +197,7 @@ pub fn History.resolve(self, reference: Reference) -> Resolution {
       if @lists(result, node) { @lists_sole_fit(result, found, reference.clues.hints, node) }
     }
 
-  findings = search.follow(reference.route, @ancestry)
+  findings = search.follow(reference.route, @ancestry, @ancestry.steps.size)
   @numbered(matching.decide(@ancestry, findings, reference.clues))
 }
 
@@ -249,7 +249,7 @@ pub proof fn same_steps_find_the_part(
 
   if first.numbering.nodes.get(part) is some(node)
       and Route.to(first.ancestry, node) returns route
-      and search.follow(route, first.ancestry) returns findings
+      and search.follow(route, first.ancestry, first.ancestry.steps.size) returns findings
       and matching.twins(first.ancestry, findings, node) returns twins
       and twins.size <= 1 {
     prove findings.leave_open(node) and twins.has(node)
@@ -349,7 +349,8 @@ spec fn History.keeps_twins_together(
     is_spared =
       answer is :ambiguous(_) and fit == :ruled_out and @ancestry.came_of_any(node, found.cuts)
     is_spared or not @lists(answer, node) or every other in found.candidates {
-      if are_twins(@ancestry, node, other) and standing(@ancestry, found, hints, other) == fit {
+      if are_twins(@ancestry, found.horizon, node, other)
+          and standing(@ancestry, found, hints, other) == fit {
         @lists(answer, other)
       }
     }

@@ -5,6 +5,7 @@ part proofs/ancestry
 
 import ./digest { Digest }
 import ./offspring { Offspring }
+import ./old_hints { OldHints }
 
 // A node's position. A parent always comes before its children.
 pub type NodeId = Size
@@ -55,6 +56,7 @@ pub type Ancestry {
   pub readonly steps: Map<Text, Siblings>,
   pub readonly nodes: List<Node>,
   pub readonly offspring: Offspring,
+  old_hints: OldHints,
 }
   // A node is younger than its parents, and can be reached from them or from the step that made it.
   claim every id, node in @nodes {
@@ -83,7 +85,7 @@ pub type Ancestry {
   }
 
 pub fn Ancestry.new() -> Ancestry {
-  Ancestry { steps: Map(), nodes: [], offspring: Offspring.new() }
+  Ancestry { steps: Map(), nodes: [], offspring: Offspring.new(), old_hints: OldHints.new() }
 }
 
 // Records the next step, and returns the nodes that come out of each change.
@@ -95,6 +97,7 @@ pub fn Ancestry.record(edit self, name: Str, changes: [Change]) -> List<List<Nod
 
   step = @steps.size
   @steps[name] = Map()
+  if changes.any(change => change is :generated(_, _)) { @old_hints.start_generating(step) }
   var results = List<List<NodeId>>()
   for at, change in changes {
     invariant results.size == at and @steps.size == step + 1 and @steps.key_at(step) == name
@@ -111,6 +114,7 @@ pub fn Ancestry.describe(edit self, node: NodeId, hints: [Text]) {
   proved require node < @nodes.size
   claim @extends(old self) and every id: NodeId { @is_present(id) == (old self).is_present(id) }
 
+  @old_hints.keep(node, @nodes[node].step, @nodes[node].hints)
   @nodes[node].hints = Set.of(hints).into_list().sorted()
 }
 
@@ -170,6 +174,7 @@ fn Ancestry.change(edit self, step: StepId, before: NodeId) -> NodeId {
 
   node = @derive(step, [before])
   hints = replace(edit @nodes[before].hints, [])
+  @old_hints.keep(before, @nodes[before].step, hints)
   @nodes[node].hints = hints
   node
 }
@@ -237,6 +242,27 @@ fn Ancestry.remove(edit self, step: StepId, node: NodeId) {
   claim @has_added(old self, 0, [node])
 
   @nodes[node].fate = :removed(step)
+}
+
+const still_present: Fate = :present
+
+// A horizon is the first step to ignore. It generated parts, or else it's the one to come next.
+pub fn Ancestry.fate_before(self, id: NodeId, horizon: StepId) -> read Fate {
+  proved require id < @nodes.size
+
+  has_happened = match @nodes[id].fate {
+    :present => false
+    :became(child) => @nodes[child].step < horizon
+    :split(step, _) | :removed(step) => step < horizon
+  }
+
+  if has_happened { @nodes[id].fate } else { still_present }
+}
+
+pub fn Ancestry.hints_before(self, id: NodeId, horizon: StepId) -> [Text] {
+  require id < @nodes.size
+
+  @old_hints.before(id, horizon) else @nodes[id].hints
 }
 
 // What the step created in this role. If that's nothing, what it generated counts as created.
@@ -471,6 +497,18 @@ pub spec fn Fate.is_before(self, step_count: Int) -> Bool {
 
 pub spec fn Ancestry.is_present(self, id: NodeId) -> Bool {
   id < @nodes.size and @nodes[id].fate is :present
+}
+
+pub spec fn Ancestry.exists_before(self, id: NodeId, horizon: StepId) -> Bool {
+  @nodes.get(id) is some(node) and node.step < horizon and not @ended_before(id, horizon)
+}
+
+pub spec fn Ancestry.ended_before(self, id: NodeId, horizon: StepId) -> Bool {
+  @nodes.get(id) is some(node) and match node.fate {
+    :present => false
+    :became(child) => @nodes.get(child) is some(heir) and heir.step < horizon
+    :split(step, _) | :removed(step) => step < horizon
+  }
 }
 
 // Whether this step can work on the node.

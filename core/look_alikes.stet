@@ -46,7 +46,7 @@ pub fn gather(ancestry: Ancestry, findings: Findings, wanted: [Text]) -> List<Lo
 
     invariant every done in 0..at { lists_part(look_alikes, findings, findings.candidates[done]) }
 
-    (root, fit) = trace_node(ancestry, proof_only(findings), wanted, traced, node)
+    (root, fit) = trace_node(ancestry, findings, wanted, traced, node)
     is_doubtful = findings.pieces.get(node) is some(piece) and piece.is_widened
     look_alikes.get_or_insert(root, LookAlike { root }).add_part(node, fit, is_doubtful)
   }
@@ -61,7 +61,7 @@ pub fn gather(ancestry: Ancestry, findings: Findings, wanted: [Text]) -> List<Lo
       lists_removal(look_alikes, findings, findings.removals[done])
     }
 
-    (root, fit) = trace_node(ancestry, proof_only(findings), wanted, traced, removal.0)
+    (root, fit) = trace_node(ancestry, findings, wanted, traced, removal.0)
     look_alikes.get_or_insert(root, LookAlike { root }).add_removal(removal, fit)
   }
 
@@ -94,8 +94,9 @@ fn trace_pieces(ancestry: Ancestry, findings: Findings, wanted: [Text]) -> Trace
     invariant is_traced(ancestry, findings, wanted, traced)
 
     (node, whole) = (findings.pieces.key_at(at), findings.pieces.value_at(at).whole)
-    (root, inherited) = trace_node(ancestry, proof_only(findings), wanted, traced, whole)
-    traced[node] = (root, Fit.of(ancestry.nodes[node].hints, wanted).as_piece_of(inherited))
+    (root, inherited) = trace_node(ancestry, findings, wanted, traced, whole)
+    traced[node] =
+      (root, Fit.of(ancestry.hints_before(node, findings.horizon), wanted).as_piece_of(inherited))
   }
 
   traced
@@ -103,7 +104,7 @@ fn trace_pieces(ancestry: Ancestry, findings: Findings, wanted: [Text]) -> Trace
 
 fn trace_node(
   ancestry: Ancestry,
-  findings: ProofOnly<Findings>,
+  findings: Findings,
   wanted: [Text],
   traced: Traced,
   node: NodeId,
@@ -112,7 +113,7 @@ fn trace_node(
   proved require traced.has(node) or not findings.pieces.has(node)
   claim result.0 == uncut(findings, node) and result.1 == goes_by(ancestry, findings, wanted, node)
 
-  traced.get(node) else (node, Fit.of(ancestry.nodes[node].hints, wanted))
+  traced.get(node) else (node, Fit.of(ancestry.hints_before(node, findings.horizon), wanted))
 }
 
 // All that came of the look-alikes that fitted the hints on the way, whatever merges and splits
@@ -132,7 +133,9 @@ pub fn once_fitting(
   for id in findings.doubted {
     node = ancestry.nodes[id]
     if node.parents.any(parent => own.has(parent)) { own.add(id) }
-    is_rival = Fit.of(node.hints, wanted) == :fits and not past.has(id) and not own.has(id)
+    is_rival = Fit.of(ancestry.hints_before(id, findings.horizon), wanted) == :fits
+      and not past.has(id)
+      and not own.has(id)
     if is_rival or node.parents.any(parent => found.has(parent)) { found.add(id) }
   }
 
@@ -179,7 +182,12 @@ spec fn goes_by(ancestry: Ancestry, findings: Findings, wanted: [Text], node: No
   decreases node
   claim result != :fits or not wanted.is_empty()
 
-  own = compared(ancestry.nodes.get(node)?.hints else [], wanted)
+  own: Fit = if node < ancestry.nodes.size {
+    compared(ancestry.hints_before(node, findings.horizon), wanted)
+  } else {
+    :unknown
+  }
+
   piece = findings.pieces.get(node) else return own
   if piece.whole >= node { return own }
   inherited = goes_by(ancestry, findings, wanted, piece.whole)

@@ -18,28 +18,32 @@ pub type Answer =
 pub fn twins(ancestry: Ancestry, findings: Findings, node: NodeId) -> List<NodeId> {
   proved require findings.are_sound(ancestry) and node < ancestry.nodes.size
   claim every other: NodeId {
-    result.has(other) == (findings.candidates.has(other) and are_twins(ancestry, other, node))
+    result.has(other)
+      == (findings.candidates.has(other) and are_twins(ancestry, findings.horizon, other, node))
   }
 
   claim every at, other in result {
     every earlier in 0..at { result[earlier] != other }
   }
 
-  selected = profile(ancestry, node)
-  findings.candidates.filter(other => profile(ancestry, other) == selected)
+  selected = profile(ancestry, findings.horizon, node)
+  findings.candidates.filter(other => profile(ancestry, findings.horizon, other) == selected)
 }
 
 // What it takes to pick a node out of what its own route finds.
 pub fn clues_to(ancestry: Ancestry, findings: Findings, node: NodeId) -> Clues {
   proved require findings.are_sound(ancestry) and node < ancestry.nodes.size
 
-  clues = Clues { hints: ancestry.nodes[node].hints }
+  clues = Clues { hints: ancestry.hints_before(node, findings.horizon) }
   if findings.is_certain() { return clues }
 
   // A lineup is slow to check, so it's only kept where the hints aren't enough.
   look_alikes = gather(ancestry, findings, clues.hints)
   if go_by_hints(ancestry, findings, clues, look_alikes) == :sure([node]) { return clues }
-  lineup = Lineup(profile(ancestry, node), roster(ancestry, findings, clues.hints, look_alikes))
+  lineup = Lineup(
+    profile(ancestry, findings.horizon, node),
+    roster(ancestry, findings, clues.hints, look_alikes),
+  )
   Clues { ..clues, lineup }
 }
 
@@ -184,7 +188,7 @@ fn in_the_running(
   var rivals = findings.removals.map(((node, _)) => node)
 
   // Nor is the part lost while a piece remains of something that once fitted.
-  if ends.all(node => ancestry.nodes[node].fate is :removed(_)) {
+  if ends.all(node => ancestry.fate_before(node, findings.horizon) is :removed(_)) {
     rivals.extend(findings.cuts.keys())
   }
 
@@ -216,10 +220,13 @@ fn nodes_of(look_alikes: [LookAlike], positions: [Size]) -> List<NodeId> {
   nodes
 }
 
-fn profile(ancestry: Ancestry, node: NodeId) -> Profile {
+fn profile(ancestry: Ancestry, horizon: StepId, node: NodeId) -> Profile {
   require node < ancestry.nodes.size
 
-  Profile { hints: ancestry.nodes[node].hints, fingerprint: ancestry.nodes[node].fingerprint }
+  Profile {
+    hints: ancestry.hints_before(node, horizon),
+    fingerprint: ancestry.nodes[node].fingerprint,
+  }
 }
 
 fn roster(
@@ -235,26 +242,28 @@ fn roster(
   }
 
   claim result.candidates.size == findings.candidates.size
-  claim every at, node in findings.candidates { result.candidates[at] == profile(ancestry, node) }
+  claim every at, node in findings.candidates {
+    result.candidates[at] == profile(ancestry, findings.horizon, node)
+  }
 
   fitted = once_fitting(ancestry, findings, wanted, fitting_roots(look_alikes))
-  suspects = suspect_removals(ancestry, wanted, look_alikes, fitted)
+  suspects = suspect_removals(ancestry, findings.horizon, wanted, look_alikes, fitted)
   pasts = doubted_pasts(ancestry, findings)
   rivals = look_alikes
     .filter(rival => rival.is_removed() and rival.fit == :fits)
     .flat_map(rival => rival.removals)
 
   Roster {
-    candidates: findings.candidates.map(node => profile(ancestry, node)),
-    pasts: findings.candidates.map(node => past(ancestry, pasts, node)),
+    candidates: findings.candidates.map(node => profile(ancestry, findings.horizon, node)),
+    pasts: findings.candidates.map(node => past(ancestry, findings.horizon, pasts, node)),
     removed_pasts: suspects.map(((node, step)) => {
-      digest.of([ancestry.steps.key_at(step)], [past(ancestry, pasts, node)])
+      digest.of([ancestry.steps.key_at(step)], [past(ancestry, findings.horizon, pasts, node)])
     }),
     rivals: rivals.map(((node, step)) => Profile {
-      hints: ancestry.nodes[node].hints,
+      hints: ancestry.hints_before(node, findings.horizon),
       fingerprint: digest.of([ancestry.steps.key_at(step)], [ancestry.nodes[node].fingerprint]),
     }),
-    uncut: findings.plain_cuts.map(node => profile(ancestry, node)),
+    uncut: findings.plain_cuts.map(node => profile(ancestry, findings.horizon, node)),
     has_newcomers: findings.has_newcomers,
     has_hidden_rival: look_alikes.any(each => {
       each.fit != :fits and each.removals.any(((node, _)) => fitted.has(node))
@@ -265,6 +274,7 @@ fn roster(
 // A removed part may have been the selected one, unless both have hints and it never fitted.
 fn suspect_removals(
   ancestry: Ancestry,
+  horizon: StepId,
   wanted: [Text],
   look_alikes: [LookAlike],
   fitted: Set<NodeId>,
@@ -281,7 +291,7 @@ fn suspect_removals(
     each.fit == :fits
       or fitted.has(node)
       or wanted.is_empty()
-      or ancestry.nodes[node].hints.is_empty()
+      or ancestry.hints_before(node, horizon).is_empty()
   }))
 }
 
@@ -291,8 +301,8 @@ fn doubted_pasts(ancestry: Ancestry, findings: Findings) -> Map<NodeId, Digest> 
 
   var pasts = Map<NodeId, Digest>()
   for node in findings.doubted {
-    if ancestry.nodes[node].fate is :became(_) | :split(_, _) {
-      pasts[node] = past(ancestry, pasts, node)
+    if ancestry.fate_before(node, findings.horizon) is :became(_) | :split(_, _) {
+      pasts[node] = past(ancestry, findings.horizon, pasts, node)
     }
   }
 
@@ -301,11 +311,12 @@ fn doubted_pasts(ancestry: Ancestry, findings: Findings) -> Map<NodeId, Digest> 
 
 // Sums up a node's ancestry and hints, and the hints of each look-alike that it came from. A piece
 // or a merged part starts with none of its own, so those may be all that sets it apart.
-fn past(ancestry: Ancestry, earlier: Map<NodeId, Digest>, id: NodeId) -> Digest {
+fn past(ancestry: Ancestry, horizon: StepId, earlier: Map<NodeId, Digest>, id: NodeId) -> Digest {
   proved require id < ancestry.nodes.size
 
   node = ancestry.nodes[id]
-  digest.of(node.hints, [node.fingerprint] + node.parents.filter_map(parent => earlier.get(parent)))
+  inherited = node.parents.filter_map(parent => earlier.get(parent))
+  digest.of(ancestry.hints_before(id, horizon), [node.fingerprint] + inherited)
 }
 
 // The terms that claims about answers are written in.
@@ -318,11 +329,11 @@ pub spec fn Answer.includes(self, node: NodeId) -> Bool {
 }
 
 // Whether two nodes came to be in the same way, and have the same hints.
-pub spec fn are_twins(ancestry: Ancestry, one: NodeId, other: NodeId) -> Bool {
+pub spec fn are_twins(ancestry: Ancestry, horizon: StepId, one: NodeId, other: NodeId) -> Bool {
   ancestry.nodes.get(one) is some(a)
     and ancestry.nodes.get(other) is some(b)
     and a.fingerprint == b.fingerprint
-    and a.hints == b.hints
+    and ancestry.hints_before(one, horizon) == ancestry.hints_before(other, horizon)
 }
 
 spec fn Answer.is_drawn_from(self, findings: Findings) -> Bool {
@@ -341,9 +352,9 @@ spec fn Answer.has_everyone(self, findings: Findings) -> Bool {
 
 // Whether a lineup has picked one candidate, which has no twin.
 spec fn Answer.breaks_tie(self, ancestry: Ancestry, findings: Findings, clues: Clues) -> Bool {
-  clues.lineup is not none
-    and self is :sure([node])
-    and every other in findings.candidates { other == node or not are_twins(ancestry, node, other) }
+  clues.lineup is not none and self is :sure([node]) and every other in findings.candidates {
+    other == node or not are_twins(ancestry, findings.horizon, node, other)
+  }
 }
 
 spec fn Answer.follows_hints(self, ancestry: Ancestry, findings: Findings, clues: Clues) -> Bool {
@@ -422,10 +433,12 @@ spec fn Answer.keeps_cuts_whole(
 
 // Whether SHA-256 gives different summaries to any two of the tree's parts that aren't twins.
 pub spec fn has_no_collisions(ancestry: Ancestry) -> Bool {
-  every one in 0..ancestry.nodes.size {
-    every other in 0..ancestry.nodes.size {
-      if have_same_summary(profile(ancestry, one), profile(ancestry, other)) {
-        are_twins(ancestry, one, other)
+  every horizon: StepId {
+    every one in 0..ancestry.nodes.size {
+      every other in 0..ancestry.nodes.size {
+        if have_same_summary(profile(ancestry, horizon, one), profile(ancestry, horizon, other)) {
+          are_twins(ancestry, horizon, one, other)
+        }
       }
     }
   }
@@ -434,7 +447,7 @@ pub spec fn has_no_collisions(ancestry: Ancestry) -> Bool {
 pub proof fn clues_pick_their_node(ancestry: Ancestry, findings: Findings, node: NodeId) {
   require findings.are_sound(ancestry), findings.leave_open(node), has_no_collisions(ancestry)
   require every other in findings.candidates {
-    other == node or not are_twins(ancestry, other, node)
+    other == node or not are_twins(ancestry, findings.horizon, other, node)
   }
 
   claim if clues_to(ancestry, findings, node) returns clues
@@ -442,8 +455,13 @@ pub proof fn clues_pick_their_node(ancestry: Ancestry, findings: Findings, node:
     answer == :sure([node])
   }
 
-  if gather(ancestry, findings, ancestry.nodes[node].hints) returns look_alikes
-      and roster(ancestry, findings, ancestry.nodes[node].hints, look_alikes) returns everyone
+  if gather(ancestry, findings, ancestry.hints_before(node, findings.horizon)) returns look_alikes
+      and roster(
+        ancestry,
+        findings,
+        ancestry.hints_before(node, findings.horizon),
+        look_alikes,
+      ) returns everyone
       and findings.candidates.find(node) is some(at) {
     lineup_finds_its_part(everyone, at)
   }

@@ -58,9 +58,10 @@ fn Fork.leads_below(self, limit: Size) -> Bool {
   })
 }
 
-// Works back from a node to its origins, and visits each ancestor once.
+// Works back from a node to its origins, and visits each ancestor once. What later became of the
+// node makes no difference.
 pub fn Route.to(ancestry: Ancestry, target: NodeId) -> Route {
-  proved require ancestry.is_present(target)
+  proved require target < ancestry.nodes.size
   claim result.starts_at_ancestors_of(ancestry, target)
   claim any places: Places { result.leads_to(ancestry, target, places) }
 
@@ -87,7 +88,7 @@ pub fn Route.to(ancestry: Ancestry, target: NodeId) -> Route {
       if pending.has(id) { id < entry.key }
     }
 
-    place(ancestry, proof_only(target), entry.key, entry.value, edit forks, edit places)
+    place(ancestry, target, entry.key, entry.value, edit forks, edit places)
     prove is_frontier(ancestry, target, pending, places)
     prove are_origins(ancestry, target, origins, places)
     if not node.sources.is_empty() {
@@ -121,13 +122,13 @@ pub fn Route.to(ancestry: Ancestry, target: NodeId) -> Route {
 // Works out where the route goes on to from a node, whose children on it have been placed.
 fn place(
   ancestry: Ancestry,
-  target: ProofOnly<NodeId>,
+  target: NodeId,
   id: NodeId,
   children: [NodeId],
   edit forks: Set<Fork>,
   edit places: Places,
 ) {
-  proved require ancestry.is_present(target)
+  proved require target < ancestry.nodes.size
     and can_be_placed(ancestry, target, id, children, places)
   proved require are_in_order(ancestry, forks.keys())
   proved require every placed, _ in places {
@@ -150,6 +151,7 @@ fn place(
 
   prove id == target or node.step < ancestry.nodes[children[0]].step
   next: Next = match node.fate {
+    _ if id == target => none
     :present | :removed(_) => none
     :became(child) => places[child]
     :split(step, pieces) => {

@@ -8,6 +8,8 @@ import ./ancestry { Ancestry, NodeId, Siblings, StepId, Tally, has_sibling, is_a
 import ./route { Branch, Fork, Next, Overview, Places, Route, all_go_to, are_in_order, comes_after }
 
 pub data Findings {
+  // All of this is as it was just before this step.
+  horizon: StepId,
   candidates: List<NodeId> = [],
   // How many of them may hold none of the selection.
   doubtful_count: Size = 0,
@@ -86,7 +88,7 @@ type Search {
 }
 
 // Nodes are visited oldest first, so every path to a merge is known before the search goes past it.
-pub fn follow(route: Route, ancestry: Ancestry) -> Findings {
+pub fn follow(route: Route, ancestry: Ancestry, horizon: StepId) -> Findings {
   claim result.are_sound(ancestry)
   claim every id in result.candidates { route.is_related_to(ancestry, id) }
 
@@ -97,7 +99,7 @@ pub fn follow(route: Route, ancestry: Ancestry) -> Findings {
     }
   }
 
-  var search = Search.start(route, ancestry)
+  var search = Search.start(route, ancestry, horizon)
   while search.visit_oldest(route, ancestry) {
     decreases search.nodes_left(ancestry)
     invariant every target: NodeId {
@@ -110,7 +112,7 @@ pub fn follow(route: Route, ancestry: Ancestry) -> Findings {
   search.findings
 }
 
-fn Search.start(route: Route, ancestry: Ancestry) -> Search {
+fn Search.start(route: Route, ancestry: Ancestry, horizon: StepId) -> Search {
   claim result.is_sound(route, ancestry)
   claim every target: NodeId {
     every places: Places {
@@ -122,7 +124,7 @@ fn Search.start(route: Route, ancestry: Ancestry) -> Search {
   var search = Search {
     overview: route.overview(),
     pending: SortedMap.new(),
-    findings: Findings { had_look_alikes, merged_from: route.merged_look_alikes() },
+    findings: Findings { horizon, had_look_alikes, merged_from: route.merged_look_alikes() },
   }
 
   spec empty = search
@@ -135,7 +137,7 @@ fn Search.start(route: Route, ancestry: Ancestry) -> Search {
       }
     }
 
-    if ancestry.steps.position(origin.step) is some(step) {
+    if ancestry.steps.position(origin.step) is some(step) and step < horizon {
       for branch in origin.branches {
         search.take_branch(branch, ancestry.created(step, branch.role), Trail {})
       }
@@ -197,7 +199,7 @@ fn Search.visit(edit self, route: Route, ancestry: Ancestry, id: NodeId, take tr
 
   if trail.is_doubtful { @findings.doubted.push(id) }
   if trail.is_stand_in { @findings.stand_ins.add(id) }
-  match node.fate {
+  match ancestry.fate_before(id, @findings.horizon) {
     :present => {
       trail.skip_all_forks(@overview)
       @findings.add_piece(id, trail)
@@ -217,7 +219,7 @@ fn Search.visit(edit self, route: Route, ancestry: Ancestry, id: NodeId, take tr
         }
       }
 
-      trail.skip_forks_before(step, route, ancestry)
+      trail.skip_forks_before(step, @findings.horizon, route, ancestry)
       @findings.add_piece(id, trail)
       choices = trail.choices_at(route, @overview, ancestry.steps.key_at(step))
       if trail.whole is not none or (choices is [none] and trail.is_look_alike()) {
@@ -541,7 +543,13 @@ fn Trail.arrive_at(edit self, follows_merge: Bool) {
 }
 
 // Moves past the forks whose steps have been deleted, or have run without splitting this node.
-fn Trail.skip_forks_before(edit self, now: StepId, route: Route, ancestry: Ancestry) {
+fn Trail.skip_forks_before(
+  edit self,
+  now: StepId,
+  horizon: StepId,
+  route: Route,
+  ancestry: Ancestry,
+) {
   proved require every next in @ahead { route.has_place(next) }
   claim every next in @ahead { route.has_place(next) }
   claim @whole == old @whole and (@is_doubtful or not old @is_doubtful)
@@ -569,7 +577,7 @@ fn Trail.skip_forks_before(edit self, now: StepId, route: Route, ancestry: Ances
     decreases pending.size + Size.max_items() - seen.size
 
     spec done = seen.size - pending.size
-    if next is some(at) and not is_still_to_come(route.forks[at], now, ancestry) {
+    if next is some(at) and not is_still_to_come(route.forks[at], now, horizon, ancestry) {
       @is_widened = true  // The node keeps what that split cut away.
       @arrive_at(route.forks[at].follows_merge)
       for exit in route.forks[at].exits() {
@@ -593,8 +601,8 @@ fn Trail.skip_all_forks(edit self, overview: Overview) {
   @arrive_at(places.any(at => overview.up_to_merges.has(at)))
 }
 
-fn is_still_to_come(fork: Fork, now: StepId, ancestry: Ancestry) -> Bool {
-  ancestry.steps.position(fork.step) is some(step) and step >= now
+fn is_still_to_come(fork: Fork, now: StepId, horizon: StepId, ancestry: Ancestry) -> Bool {
+  ancestry.steps.position(fork.step) is some(step) and now <= step < horizon
 }
 
 // The terms that claims about findings are written in.
