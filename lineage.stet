@@ -13,18 +13,22 @@ import json { Json }
 import ./core/ancestry { Ancestry, Change, NodeId, StepId }
 import ./core/clues { Clues }
 import ./core/look_alikes { has_any_fit, standing, uncut }
+import ./core/lookup { Lookup }
 import ./core/matching { Answer, are_twins, is_cut_from_a_fit }
 import ./core/numbering { Numbering }
 import ./core/report { Renumbering, is_possible }
 import ./core/route { Route }
 import ./core/search { Findings }
+import ./core/sources { Source, are_well_formed, resolve_all, select_all }
 
 pub type Part = report.Part
 pub type Event = report.Event
 pub type ReportError = report.ReportError
 
 // A lasting name for a part. It holds no part numbers, and doesn't need the history it came from.
-pub type Reference { route: Route, clues: Clues }
+// It only has sources if the part descends from a generated one.
+pub type Reference { route: Route, clues: Clues, sources: List<Source>? = none }
+  where are_well_formed(route, sources else []), "names a source that it doesn't have"
 
 pub Reference is Equal
 pub Reference is Json, Bytes { is_saved = true }
@@ -39,7 +43,7 @@ pub type Resolution =
   | lost(Loss)
 
 pub type Loss =
-  // No step creates anything that the part came from.
+  // No step creates or generates anything that the part was made of.
   | not_created
   // This step removed the last of it.
   | removed_by(Text)
@@ -150,15 +154,22 @@ pub fn History.refer(self, part: Part) -> Reference fails SelectionError {
   }
 
   node = @numbering.nodes.get(part) else fail :unknown_part(part)
-  route = Route.to(@ancestry, node)
-  findings = search.follow(route, @ancestry, @ancestry.steps.size)
+  selection = select_all(@ancestry, node)
+  route = Route.to(@ancestry, node, selection.families)
+  findings = Lookup(@ancestry, @ancestry.steps.size, route, selection.answers).findings
   twins = matching.twins(@ancestry, findings, node)
   prove if twins.size > 1 {
     twins[0] != twins[1] and @numbering.parts.has(twins[0]) and @numbering.parts.has(twins[1])
   }
 
   if twins.size > 1 { fail :look_alikes(@numbering.parts_of(twins)) }
-  Reference { route, clues: matching.clues_to(@ancestry, findings, node) }
+
+  // allow(slow-guard): it's one pass over the routes, and the rule is part of the saved type.
+  Reference {
+    route,
+    clues: matching.clues_to(@ancestry, findings, node),
+    sources: if selection.sources.is_empty() { none } else { selection.sources },
+  }
 }
 
 // Finds what a reference stands for among the parts that exist now. A step can call this partway
@@ -173,7 +184,7 @@ pub fn History.resolve(self, reference: Reference) -> Resolution {
     }
   }
 
-  spec found = search.follow(reference.route, @ancestry, @ancestry.steps.size)
+  spec found = @look_up(reference).findings
   claim @keeps_twins_together(result, found, reference.clues.hints)
 
   // These four leave out a tie that past steps break, whose answer is one part.
@@ -197,8 +208,12 @@ pub fn History.resolve(self, reference: Reference) -> Resolution {
       if @lists(result, node) { @lists_sole_fit(result, found, reference.clues.hints, node) }
     }
 
-  findings = search.follow(reference.route, @ancestry, @ancestry.steps.size)
-  @numbered(matching.decide(@ancestry, findings, reference.clues))
+  @numbered(@look_up(reference).answer(@ancestry, reference.clues))
+}
+
+fn History.look_up(self, reference: Reference) -> Lookup {
+  answers = resolve_all(@ancestry, reference.sources else [])
+  Lookup(@ancestry, @ancestry.steps.size, reference.route, answers)
 }
 
 fn History.numbered(self, answer: Answer) -> Resolution {
@@ -248,8 +263,8 @@ pub proof fn same_steps_find_the_part(
   }
 
   if first.numbering.nodes.get(part) is some(node)
-      and Route.to(first.ancestry, node) returns route
-      and search.follow(route, first.ancestry, first.ancestry.steps.size) returns findings
+      and Route.to(first.ancestry, node, Map()) returns route
+      and search.follow(route, first.ancestry, first.ancestry.steps.size, []) returns findings
       and matching.twins(first.ancestry, findings, node) returns twins
       and twins.size <= 1 {
     prove findings.leave_open(node) and twins.has(node)

@@ -38,7 +38,10 @@ pub data Node {
   parents: List<NodeId>,
   sources: List<NodeId> = [],
   // Equal for nodes that came to be in exactly the same way, even in different regenerations.
+  // It takes generated parts for created ones, and the provenance sums up what those were generated
+  // from. A node that holds nothing generated has none.
   fingerprint: Digest,
+  provenance: Digest?,
   // The youngest node that a merge made, out of this one and those that it descends from.
   last_merge: NodeId?,
   fate: Fate = :present,
@@ -47,6 +50,11 @@ pub data Node {
 }
 
 pub fn Node.follows_merge(self) -> Bool { @last_merge is not none }
+
+// Together, these sum up all of its ancestry.
+pub fn Node.digests(self) -> List<Digest> {
+  if @provenance is some(provenance) { [@fingerprint, provenance] } else { [@fingerprint] }
+}
 
 // A number of nodes for each step's name and role.
 pub type Tally = Map<(Text, Text), Int>
@@ -161,7 +169,13 @@ fn Ancestry.create(edit self, step: StepId, role: Str) -> NodeId {
 
 fn Ancestry.generate(edit self, step: StepId, role: Text, sources: [NodeId]) -> NodeId {
   node = @nodes.size
-  @nodes.push(Node { ..@newborn(:created, step, role, []), sources: sources.sorted() })
+  summaries = sources.map(id => digest.of(@hints_before(id, step), @nodes[id].digests()))
+  @nodes.push(Node {
+    ..@newborn(:created, step, role, []),
+    sources: sources.sorted(),
+    provenance: digest.of(["sources"], summaries),
+  })
+
   @offspring.add(step, role, sources, node)
   node
 }
@@ -373,6 +387,23 @@ pub fn Ancestry.with_ancestors(self, ids: [NodeId], skipped: Set<NodeId> = Set()
   reached
 }
 
+// Those that have a provenance, out of the node and its ancestors by way of parents and sources.
+pub fn Ancestry.with_provenance(self, id: NodeId) -> Set<NodeId> {
+  proved require id < @nodes.size
+
+  var reached = Set<NodeId>(), done: Size = 0
+  if @nodes[id].provenance is not none { reached.add(id) }
+  while done < reached.size {
+    node = @nodes[reached.key_at(done)]
+    reached.extend(
+      (node.parents + node.sources).filter(each => @nodes[each].provenance is not none)
+    )
+    done += 1
+  }
+
+  reached
+}
+
 // Whether one of these nodes came of a merge of at least what's `wanted`, without the `skipped`.
 pub fn Ancestry.has_merge_of(self, ids: [NodeId], wanted: Tally, skipped: Set<NodeId>) -> Bool {
   proved require every id in ids { id < @nodes.size }
@@ -419,7 +450,15 @@ fn Ancestry.newborn(self, birth: Birth, step: StepId, role: Str, parents: [NodeI
     else => @nodes.size
   }
 
-  Node { step, role, parents, fingerprint, last_merge }
+  Node { step, role, parents, fingerprint, provenance: @inherited_provenance(parents), last_merge }
+}
+
+fn Ancestry.inherited_provenance(self, parents: [NodeId]) -> Digest? {
+  proved require every parent in parents { parent < @nodes.size }
+
+  if parents is [parent] { return @nodes[parent].provenance }
+  if parents.all(parent => @nodes[parent].provenance is none) { return none }
+  digest.of(["parents"], parents.map(parent => digest.of([], @nodes[parent].digests())))
 }
 
 // The terms that claims about ancestry are written in.

@@ -4,7 +4,7 @@ import ./digest { Digest }
 import ./look_alikes { LookAlike }
 
 // All that's known about a candidate, apart from its number.
-pub data Profile { hints: List<Text>, fingerprint: Digest }
+pub data Profile { hints: List<Text>, fingerprint: Digest, provenance: Digest? = none }
 
 // What a reference remembers about the selected part, to tell it from others. It has a lineup if
 // the hints didn't single the part out.
@@ -117,7 +117,10 @@ pub fn Clues.judge(self, look_alikes: [LookAlike]) -> Verdict {
   if @lineup is none and remaining is [only] { :chosen(only) } else { :tied(remaining) }
 }
 
-pub fn Profile.summary(self) -> Digest { digest.of(@hints, [@fingerprint]) }
+pub fn Profile.summary(self) -> Digest {
+  provenance = @provenance else return digest.of(@hints, [@fingerprint])
+  digest.of(@hints, [@fingerprint, provenance])
+}
 
 fn Roster.summary(self) -> Digest { digest.of(["pasts"], @pasts + @removed_pasts) }
 

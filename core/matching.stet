@@ -14,6 +14,17 @@ pub type Answer =
   // These are the removals to blame. There are none if nothing on the route was created.
   | lost(List<(NodeId, StepId)>)
 
+pub fn Answer.nodes(self) -> [NodeId] {
+  match self {
+    :sure(nodes) | :ambiguous(nodes) => nodes
+    :lost(_) => []
+  }
+}
+
+pub fn Answer.doubted(take self) -> Answer {
+  if self is :sure(nodes) { :ambiguous(nodes) } else { self }
+}
+
 // The candidates that have exactly this node's ancestry and hints, itself included.
 pub fn twins(ancestry: Ancestry, findings: Findings, node: NodeId) -> List<NodeId> {
   proved require findings.are_sound(ancestry) and node < ancestry.nodes.size
@@ -226,6 +237,7 @@ fn profile(ancestry: Ancestry, horizon: StepId, node: NodeId) -> Profile {
   Profile {
     hints: ancestry.hints_before(node, horizon),
     fingerprint: ancestry.nodes[node].fingerprint,
+    provenance: ancestry.nodes[node].provenance,
   }
 }
 
@@ -316,7 +328,7 @@ fn past(ancestry: Ancestry, horizon: StepId, earlier: Map<NodeId, Digest>, id: N
 
   node = ancestry.nodes[id]
   inherited = node.parents.filter_map(parent => earlier.get(parent))
-  digest.of(ancestry.hints_before(id, horizon), [node.fingerprint] + inherited)
+  digest.of(ancestry.hints_before(id, horizon), node.digests() + inherited)
 }
 
 // The terms that claims about answers are written in.
@@ -333,6 +345,7 @@ pub spec fn are_twins(ancestry: Ancestry, horizon: StepId, one: NodeId, other: N
   ancestry.nodes.get(one) is some(a)
     and ancestry.nodes.get(other) is some(b)
     and a.fingerprint == b.fingerprint
+    and a.provenance == b.provenance
     and ancestry.hints_before(one, horizon) == ancestry.hints_before(other, horizon)
 }
 

@@ -19,14 +19,29 @@ pub data Branch {
   next: List<Next>,
 } where 1 <= taken <= offered
 
-// A choice among the parts that a step created, or among the pieces of one split.
+// Whether each of the siblings that now have the branch's role is one that the route took. Such
+// siblings look alike, so that's only known if it took them all, and all the same way.
+pub fn Branch.covers(self, sibling_count: Size) -> Bool {
+  @taken == @offered and sibling_count <= @taken and @next.size == 1
+}
+
+// A choice among the parts that a step created or generated, or among the pieces of one split.
 pub data Fork {
   step: Text,
   branches: List<Branch>,
   // The part that was split came of a merge, so the chosen pieces may owe nothing to some of the
   // paths that lead here.
   follows_merge: Bool = false,
+  // For a generated origin. Its siblings are just the parts that match its sources.
+  generated: Generated? = none,
 }
+
+// The sources are positions in the reference's list of them.
+pub data Generated { sources: List<Size> }
+
+// What a route needs to know of a generated node. The matches include the node itself.
+pub data Family { generated: Generated, matches: List<NodeId> }
+pub type Families = Map<NodeId, Family>
 
 // Paths that meet again share their forks. Listed one by one, they could double with each split.
 pub data Route { origins: List<Fork>, forks: List<Fork> }
@@ -58,9 +73,16 @@ fn Fork.leads_below(self, limit: Size) -> Bool {
   })
 }
 
+pub fn Route.has_sources_below(self, limit: Size) -> Bool {
+  @origins.all(origin => {
+    generated = origin.generated else return true
+    not generated.sources.is_empty() and generated.sources.all(at => at < limit)
+  })
+}
+
 // Works back from a node to its origins, and visits each ancestor once. What later became of the
 // node makes no difference.
-pub fn Route.to(ancestry: Ancestry, target: NodeId) -> Route {
+pub fn Route.to(ancestry: Ancestry, target: NodeId, families: Families = Map()) -> Route {
   proved require target < ancestry.nodes.size
   claim result.starts_at_ancestors_of(ancestry, target)
   claim any places: Places { result.leads_to(ancestry, target, places) }
@@ -114,7 +136,7 @@ pub fn Route.to(ancestry: Ancestry, target: NodeId) -> Route {
   // allow(slow-guard): it's one pass over the route, and the rule is part of the saved type.
   Route {
     origins: origin_forks(ancestry, proof_only(target), proof_only(forks.keys()), origins, places)
-      + Set.of(generated.map(id => generated_fork(ancestry, id, places))).into_list(),
+      + Set.of(generated.map(id => generated_fork(ancestry, id, families[id], places))).into_list(),
     forks: forks.into_list(),
   }
 }
@@ -219,11 +241,12 @@ fn origin_forks(
   })
 }
 
-fn generated_fork(ancestry: Ancestry, id: NodeId, places: Places) -> Fork {
+fn generated_fork(ancestry: Ancestry, id: NodeId, family: Family, places: Places) -> Fork {
   node = ancestry.nodes[id]
   Fork {
     step: ancestry.steps.key_at(node.step),
-    branches: [Branch.of(node.role, ancestry.offspring.in_role(node.step, node.role), places)],
+    branches: [Branch.of(node.role, family.matches, places)],
+    generated: family.generated,
   }
 }
 

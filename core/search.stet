@@ -5,6 +5,7 @@ part proofs/search
 
 import sorted { Entry, SortedMap }
 import ./ancestry { Ancestry, NodeId, Siblings, StepId, Tally, has_sibling, is_among, members }
+import ./origins { Start }
 import ./route { Branch, Fork, Next, Overview, Places, Route, all_go_to, are_in_order, comes_after }
 
 pub data Findings {
@@ -88,7 +89,7 @@ type Search {
 }
 
 // Nodes are visited oldest first, so every path to a merge is known before the search goes past it.
-pub fn follow(route: Route, ancestry: Ancestry, horizon: StepId) -> Findings {
+pub fn follow(route: Route, ancestry: Ancestry, horizon: StepId, starts: [Start]) -> Findings {
   claim result.are_sound(ancestry)
   claim every id in result.candidates { route.is_related_to(ancestry, id) }
 
@@ -99,7 +100,7 @@ pub fn follow(route: Route, ancestry: Ancestry, horizon: StepId) -> Findings {
     }
   }
 
-  var search = Search.start(route, ancestry, horizon)
+  var search = Search.start(route, ancestry, horizon, starts)
   while search.visit_oldest(route, ancestry) {
     decreases search.nodes_left(ancestry)
     invariant every target: NodeId {
@@ -112,7 +113,7 @@ pub fn follow(route: Route, ancestry: Ancestry, horizon: StepId) -> Findings {
   search.findings
 }
 
-fn Search.start(route: Route, ancestry: Ancestry, horizon: StepId) -> Search {
+fn Search.start(route: Route, ancestry: Ancestry, horizon: StepId, starts: [Start]) -> Search {
   claim result.is_sound(route, ancestry)
   claim every target: NodeId {
     every places: Places {
@@ -128,7 +129,7 @@ fn Search.start(route: Route, ancestry: Ancestry, horizon: StepId) -> Search {
   }
 
   spec empty = search
-  for at, origin in route.origins {
+  for at, start in starts {
     invariant search.is_sound(route, ancestry) and search.has_same_findings(empty)
     invariant at > 0 or not search.has_pending()
     invariant at == 0 or every target: NodeId {
@@ -137,13 +138,12 @@ fn Search.start(route: Route, ancestry: Ancestry, horizon: StepId) -> Search {
       }
     }
 
-    if ancestry.steps.position(origin.step) is some(step) and step < horizon {
-      for branch in origin.branches {
-        search.take_branch(branch, ancestry.created(step, branch.role), Trail {})
-      }
-    } else {
-      search.findings.has_gap = true
-    }
+    is_doubtful = start.confidence != :sure
+    if is_doubtful or start.has_gap { search.findings.has_gap = true }
+    search.take_branch(start.branch, start.nodes, Trail {
+      is_divided: start.is_divided,
+      is_doubtful,
+    })
   }
 
   search
@@ -409,7 +409,7 @@ fn Search.take_branch(edit self, branch: Branch, matches: [NodeId], trail: Trail
     old self,
     matches,
     branch.next,
-    trail.is_doubtful or not covers(branch, matches.size),
+    trail.is_doubtful or not branch.covers(matches.size),
     trail.whole,
   )
   claim every places: Places {
@@ -423,25 +423,19 @@ fn Search.take_branch(edit self, branch: Branch, matches: [NodeId], trail: Trail
       old self,
       matches[..at],
       branch.next,
-      trail.is_doubtful or not covers(branch, matches.size),
+      trail.is_doubtful or not branch.covers(matches.size),
       trail.whole,
     )
 
     var onward = Trail { ..trail, ahead: Set.of(branch.next) }
-    if not covers(branch, matches.size) { onward.start_look_alike(node) }
+    if not branch.covers(matches.size) { onward.start_look_alike(node) }
     if branch.next.size > 1 { onward.is_undecided = true }
     @reach(node, onward)
   }
 }
 
-// Whether each of the siblings that now have the branch's role is one that the route took. Such
-// siblings look alike, so that's only known if it took them all, and all the same way.
-fn covers(branch: Branch, sibling_count: Size) -> Bool {
-  branch.taken == branch.offered and sibling_count <= branch.taken and branch.next.size == 1
-}
-
 fn has_look_alikes(fork: Fork) -> Bool {
-  fork.branches.any(branch => not covers(branch, branch.offered))
+  fork.branches.any(branch => not branch.covers(branch.offered))
 }
 
 fn Search.reach_all(

@@ -24,7 +24,7 @@ fn random_event(edit rng: random.Rng) -> Drawn {
     }
     4 => Drawn { event: :merged(several, a), inputs: several, outputs: [a] }
     5 => Drawn { event: :removed(a), inputs: [a], outputs: [] }
-    6 => Drawn { event: :generated(several, a, "copy"), inputs: [], outputs: [a] }
+    6 => Drawn { event: :generated(several, a, role), inputs: [], outputs: [a] }
     else => Drawn { event: :renumbered(a, b), inputs: [a], outputs: [b] }
   }
 }

@@ -2,7 +2,7 @@
 import bytes
 import codec
 import json
-import lineage { History, Reference }
+import lineage { Event, History, Reference }
 import ./shapes { extruded, followed_by, hinted, sketch }
 
 fn with_created_sides() -> History {
@@ -35,4 +35,15 @@ test "generated parts only count as created in a role in which the step creates 
   ])
   expect after.resolve(before.refer(11)) == :one(13)
   expect after.resolve(before.refer(12)) == :one(12)
+}
+
+test "a reference to a generated part doesn't find a created one" {
+  reference = lettered(extruded(sketch())).refer(11)
+  expect lettered(with_created_sides()).resolve(reference) == :lost(:not_created)
+}
+
+test "a part follows a source that was created, and is now generated" {
+  events: List<Event> = [:generated([11], 21, "copy"), :generated([12], 22, "copy")]
+  reference = followed_by(lettered(with_created_sides()), "pattern", events).refer(22)
+  expect followed_by(lettered(extruded(sketch())), "pattern", events).resolve(reference) == :one(22)
 }

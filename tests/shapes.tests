@@ -84,3 +84,36 @@ pub fn extruded(history: History) -> History {
     history.parts().map(line => :generated([line], 10 + line, "side")),
   )
 }
+
+// The part is cut into 4 and 5.
+pub fn cut(history: History, part: Int) -> History {
+  followed_by(history, "cut", [:split(part, [(4, "left"), (5, "right")])])
+}
+
+// The part is cut into 30 and 31.
+pub fn slotted(history: History, part: Int) -> History {
+  followed_by(history, "slot", [:split(part, [(30, "upper"), (31, "lower")])])
+}
+
+// Parts 1 and 2 are merged into 6.
+pub fn joined(history: History) -> History { followed_by(history, "join", [:merged([1, 2], 6)]) }
+
+// Walls 1, 2 and so on, with one hint each. An empty one leaves its wall undescribed.
+pub fn walls(hints: [Text]) -> History {
+  var history = History.new()
+  history.record("drill", List.filled_by(hints.size, at => Event.created(1 + at, "wall")))
+  for at, hint in hints {
+    if not hint.is_empty() { history.describe(1 + at, [hint]) }
+  }
+
+  history
+}
+
+// Generates a cone 10 + n from each wall n.
+pub fn chamfered(history: History) -> History {
+  followed_by(
+    history,
+    "chamfer",
+    history.parts().map(wall => :generated([wall], 10 + wall, "cone")),
+  )
+}
