@@ -208,7 +208,7 @@ pub fn History.resolve(self, reference: Reference) -> Resolution {
       if @lists(result, node) { @lists_sole_fit(result, found, reference.clues.hints, node) }
     }
 
-  @numbered(@look_up(reference).answer(@ancestry, reference.clues))
+  @numbered(@look_up(reference).answer(@ancestry, reference.route, reference.clues))
 }
 
 fn History.look_up(self, reference: Reference) -> Lookup {

@@ -14,6 +14,11 @@ pub type Answer =
   // These are the removals to blame. There are none if nothing on the route was created.
   | lost(List<(NodeId, StepId)>)
 
+// An ambiguity, or a loss if no part is left.
+pub fn Answer.doubting(take parts: List<NodeId>, take removals: List<(NodeId, StepId)>) -> Answer {
+  if parts.is_empty() { :lost(removals) } else { :ambiguous(parts) }
+}
+
 pub fn Answer.nodes(self) -> [NodeId] {
   match self {
     :sure(nodes) | :ambiguous(nodes) => nodes
@@ -213,6 +218,14 @@ fn can_trust_hints(findings: Findings, look_alikes: [LookAlike]) -> Bool {
   if findings.had_look_alikes { return true }
   not findings.has_gap
     and look_alikes.all(each => each.fit == :fits or not each.has_undescribed_removal)
+}
+
+// The uncut nodes of the look-alikes that fit the hints.
+pub fn fitting_now(ancestry: Ancestry, findings: Findings, hints: [Text]) -> List<NodeId> {
+  proved require findings.are_sound(ancestry)
+  claim every node in result { node < ancestry.nodes.size }
+
+  fitting_roots(gather(ancestry, findings, hints))
 }
 
 fn fitting_roots(look_alikes: [LookAlike]) -> List<NodeId> {

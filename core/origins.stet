@@ -19,6 +19,8 @@ pub type Confidence = sure | ambiguous | near_miss
 pub data Start {
   branch: Branch,
   nodes: List<NodeId> = [],
+  // The matches, by which pieces or candidates their sources are. Hints only choose within a share.
+  shares: List<List<NodeId>> = [],
   confidence: Confidence = :sure,
   // A source is now in pieces, so each node may have just a share of the selection.
   is_divided: Bool = false,
@@ -53,25 +55,34 @@ fn Start.at_matches(
   nodes: [NodeId],
 ) -> Start {
   known = all_nodes(sources.filter(source => not source.had_twins))
-  sizes = nodes
-    .group_by(id => ancestry.nodes[id].sources.filter(source => known.has(source)))
-    .map((_, alike) => alike.size)
-
-  // What was generated from different pieces of a source isn't in doubt for being more.
-  takes_all = sizes.all(size => branch.covers(size))
+  shares =
+    nodes.group_by(id => ancestry.nodes[id].sources.filter(source => known.has(source))).values()
+  has_gap = shares.any(share => share.size < branch.offered)
   Start {
-    branch: if takes_all {
-      Branch { ..branch, offered: nodes.size, taken: nodes.size }
-    } else {
-      branch
-    },
+    branch,
     nodes,
+    shares,
     confidence: if sources.all(source => source.is_sure) { :sure } else { :ambiguous },
     is_divided: sources.any(
       source => source.is_sure and not source.had_twins and source.nodes.size > 1
     ),
-    has_gap: sizes.any(size => size < branch.offered),
+    has_gap,
   }
+}
+
+// Whether its nodes are just look-alikes, as created ones are.
+pub fn Start.is_plain(self) -> Bool { @shares.size <= 1 }
+
+// The nodes that hints can't rule out, since nothing that came of their share has `fitted`.
+pub fn Start.spared(self, fitted: Set<NodeId>) -> List<NodeId> {
+  if @is_plain() { return [] }
+  @shares.filter(share => not share.any(node => fitted.has(node))).flat_map(share => share)
+}
+
+// The branch for all the shares together. Their nodes aren't in doubt just for being more.
+pub fn Start.joint_branch(self) -> Branch {
+  if @is_plain() or not @shares.all(share => @branch.covers(share.size)) { return @branch }
+  Branch { ..@branch, offered: @nodes.size, taken: @nodes.size }
 }
 
 // Sums up a generated node whose sources have the answers at these positions.

@@ -140,7 +140,7 @@ fn Search.start(route: Route, ancestry: Ancestry, horizon: StepId, starts: [Star
 
     is_doubtful = start.confidence != :sure
     if is_doubtful or start.has_gap { search.findings.has_gap = true }
-    search.take_branch(start.branch, start.nodes, Trail {
+    search.take_branch(start.joint_branch(), start.nodes, Trail {
       is_divided: start.is_divided,
       is_doubtful,
     })

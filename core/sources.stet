@@ -31,7 +31,7 @@ pub fn resolve_all(ancestry: Ancestry, sources: [Source]) -> List<SourceAnswer> 
 fn Source.resolve(self, ancestry: Ancestry, earlier: [SourceAnswer]) -> SourceAnswer {
   horizon = ancestry.steps.position(@step) else return SourceAnswer {}
   lookup = Lookup(ancestry, horizon, @route, earlier)
-  answer = lookup.answer(ancestry, @clues)
+  answer = lookup.answer(ancestry, @route, @clues)
   nodes = Set.of(answer.nodes())
   if not @had_twins {
     return SourceAnswer { nodes, is_sure: answer is not :ambiguous(_) }
