@@ -4,8 +4,9 @@ import ./ancestry { Ancestry, NodeId, StepId }
 import ./clues { Clues }
 import ./matching { Answer }
 import ./origins { Confidence, SourceAnswer, Start }
-import ./route { Route }
+import ./route { Branch, Route }
 import ./search { Findings }
+import ./shares { Rival }
 
 pub data Lookup { starts: List<Start>, findings: Findings }
 
@@ -39,28 +40,50 @@ pub fn Lookup.confidence(self) -> Confidence {
   if @starts.all(start => start.confidence == :sure) { :sure } else { :ambiguous }
 }
 
+// Whether all that's in doubt is which look-alike the part is.
+pub fn Lookup.is_plain(self) -> Bool { @starts.all(start => start.shares.is_empty()) }
+
 // The clues judge all the candidates as look-alikes, and then what they had no right to rule out is
 // put back.
 fn Lookup.go_by(self, ancestry: Ancestry, route: Route, clues: Clues) -> Answer {
   answer = matching.decide(ancestry, @findings, clues)
   is_tie_broken = clues.lineup is not none and answer is :sure(_)
-  if @findings.is_certain() or is_tie_broken or @starts.all(start => start.is_plain()) {
-    return answer
-  }
+  if @is_plain() or @findings.is_certain() or is_tie_broken { return answer }
 
-  fitted = ancestry.with_ancestors(
+  fitting = ancestry.with_ancestors(
     matching.fitting_now(ancestry, @findings, clues.hints),
     @findings.strangers,
   )
-  spared = @starts.flat_map(start => start.spared(fitted))
-  if answer is not :ambiguous(_) and spared.is_empty() { return answer }
+  left = ancestry.with_ancestors(answer.nodes(), @findings.strangers)
+  rivals =
+    @starts.flat_map(start => start.shares.flat_map(share => share.contenders(fitting, left)))
+  spared = rivals.flat_map(rival => rival.spared(fitting))
+  is_doubtful = rivals.any(rival => rival.is_doubtful)
+  if answer is not :ambiguous(_) and spared.is_empty() and not is_doubtful { return answer }
 
   widened = @widened(ancestry, answer, spared)
-  if widened is :ambiguous(parts) and @is_each_share_settled(ancestry, route, clues, parts) {
+  if widened is :ambiguous(parts)
+      and not is_doubtful
+      and @starts is [start]
+      and rivals.size == start.shares.size
+      and (not start.has_twins or @are_chosen(ancestry, clues, rivals, fitting))
+      and @is_each_batch_settled(ancestry, route, clues, start.batch_branch(), rivals, parts) {
     return :sure(parts)
   }
 
   widened
+}
+
+// Whether the hints say that these rivals came from the right twins.
+fn Lookup.are_chosen(
+  self,
+  ancestry: Ancestry,
+  clues: Clues,
+  rivals: [Rival],
+  fitting: Set<NodeId>,
+) -> Bool {
+  rivals.all(rival => rival.has_any(fitting))
+    and matching.is_a_fit_enough(ancestry, @findings, clues)
 }
 
 // Adds all that came of the spared nodes.
@@ -74,22 +97,22 @@ fn Lookup.widened(self, ancestry: Ancestry, answer: Answer, spared: [NodeId]) ->
   )
 }
 
-// Whether each share gives a sure answer or a loss by itself, and those add up to these parts.
-fn Lookup.is_each_share_settled(
+// Whether each batch gives a sure answer or a loss by itself, and those add up to these parts.
+fn Lookup.is_each_batch_settled(
   self,
   ancestry: Ancestry,
   route: Route,
   clues: Clues,
+  branch: Branch,
+  rivals: [Rival],
   parts: [NodeId],
 ) -> Bool {
-  [start] = @starts else return false
   if parts.any(node => @findings.offcuts.has(node)) { return false }
 
   var settled = Set<NodeId>()
-  for nodes in start.shares {
-    alone = Start { branch: start.branch, nodes, is_divided: true }
-    answer =
-      matching.decide(ancestry, search.follow(route, ancestry, @findings.horizon, [alone]), clues)
+  for nodes in rivals.flat_map(rival => rival.batches) {
+    findings = search.follow(route, ancestry, @findings.horizon, [Start { branch, nodes }])
+    answer = matching.decide(ancestry, findings, clues)
     if answer is :ambiguous(_) { return false }
     settled.extend(answer.nodes())
   }

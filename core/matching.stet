@@ -228,6 +228,18 @@ pub fn fitting_now(ancestry: Ancestry, findings: Findings, hints: [Text]) -> Lis
   fitting_roots(gather(ancestry, findings, hints))
 }
 
+// Whether what fits the hints has to be the part, once they've ruled out the other candidates.
+pub fn is_a_fit_enough(ancestry: Ancestry, findings: Findings, clues: Clues) -> Bool {
+  proved require findings.are_sound(ancestry)
+
+  look_alikes = gather(ancestry, findings, clues.hints)
+  fitted = once_fitting(ancestry, findings, clues.hints, fitting_roots(look_alikes))
+  clues.lineup is none
+    and findings.merged_from.is_empty()
+    and can_trust_hints(findings, look_alikes)
+    and not findings.removals.any(((node, _)) => fitted.has(node))
+}
+
 fn fitting_roots(look_alikes: [LookAlike]) -> List<NodeId> {
   look_alikes.filter(each => each.fit == :fits).map(each => each.root)
 }

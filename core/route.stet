@@ -36,8 +36,14 @@ pub data Fork {
   generated: Generated? = none,
 }
 
-// The sources are positions in the reference's list of them.
-pub data Generated { sources: List<Size> }
+pub data Generated {
+  // Positions in the reference's list of sources.
+  sources: List<Size>,
+  // A source had twins, and no other match had exactly these sources.
+  is_one_per_twin: Bool,
+  // A source had twins, and one of its look-alikes had no match.
+  skips_twins: Bool,
+}
 
 // What a route needs to know of a generated node. The matches include the node itself.
 pub data Family { generated: Generated, matches: List<NodeId> }

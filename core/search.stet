@@ -138,11 +138,11 @@ fn Search.start(route: Route, ancestry: Ancestry, horizon: StepId, starts: [Star
       }
     }
 
-    is_doubtful = start.confidence != :sure
-    if is_doubtful or start.has_gap { search.findings.has_gap = true }
+    if start.has_gap() { search.findings.has_gap = true }
     search.take_branch(start.joint_branch(), start.nodes, Trail {
       is_divided: start.is_divided,
-      is_doubtful,
+      is_doubtful: start.is_doubtful,
+      look_alike: if start.is_doubtful and start.nodes is [only] { only } else { none },
     })
   }
 
@@ -436,6 +436,7 @@ fn Search.take_branch(edit self, branch: Branch, matches: [NodeId], trail: Trail
 
 fn has_look_alikes(fork: Fork) -> Bool {
   fork.branches.any(branch => not branch.covers(branch.offered))
+    or (fork.generated is some(generated) and generated.skips_twins)
 }
 
 fn Search.reach_all(

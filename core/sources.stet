@@ -7,6 +7,7 @@ import ./lookup { Lookup }
 import ./matching
 import ./origins { SourceAnswer, family }
 import ./route { Families, Route }
+import ./twins { kin_among }
 
 // A reference to a part as it was just before this step generated something from it. It couldn't
 // have been selected if it had twins, so its answer is then all the look-alikes that it may be.
@@ -33,11 +34,12 @@ fn Source.resolve(self, ancestry: Ancestry, earlier: [SourceAnswer]) -> SourceAn
   lookup = Lookup(ancestry, horizon, @route, earlier)
   answer = lookup.answer(ancestry, @route, @clues)
   nodes = Set.of(answer.nodes())
-  if not @had_twins {
+  if not @had_twins or lookup.findings.is_certain() {
     return SourceAnswer { nodes, is_sure: answer is not :ambiguous(_) }
   }
 
-  SourceAnswer { nodes, is_sure: lookup.confidence() == :sure, had_twins: true }
+  twins = kin_among(ancestry, lookup, answer.nodes())
+  SourceAnswer { nodes, is_sure: lookup.confidence() == :sure, twins }
 }
 
 // All the sources in a node's ancestry, and what they resolve to in its own tree.

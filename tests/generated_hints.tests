@@ -1,20 +1,7 @@
 // What a generated part's own hints may settle.
-import lineage { Event, History }
-import ./shapes { chamfered, cut, extruded, followed_by, hinted, joined, sketch, slotted, walls }
-
-// Generates two look-alikes from each of these parts n: a "near" 40 + n and a "far" 50 + n.
-fn offset(history: History, parts: [Int]) -> History {
-  events = parts.flat_map(n => [
-    Event.generated([n], 40 + n, "copy"),
-    Event.generated([n], 50 + n, "copy"),
-  ])
-  var result = followed_by(history, "offset", events)
-  for n in parts {
-    result.describe(40 + n, ["near"])
-    result.describe(50 + n, ["far"])
-  }
-
-  result
+import lineage { Event }
+import ./shapes {
+  chamfered, cut, extruded, followed_by, hinted, joined, offset, sketch, slotted, walls,
 }
 
 test "hints tell apart what was generated from the same sources" {

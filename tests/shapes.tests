@@ -117,3 +117,18 @@ pub fn chamfered(history: History) -> History {
     history.parts().map(wall => :generated([wall], 10 + wall, "cone")),
   )
 }
+
+// Generates two look-alikes from each of these parts n: a "near" 40 + n and a "far" 50 + n.
+pub fn offset(history: History, parts: [Int]) -> History {
+  events = parts.flat_map(n => [
+    Event.generated([n], 40 + n, "copy"),
+    Event.generated([n], 50 + n, "copy"),
+  ])
+  var result = followed_by(history, "offset", events)
+  for n in parts {
+    result.describe(40 + n, ["near"])
+    result.describe(50 + n, ["far"])
+  }
+
+  result
+}

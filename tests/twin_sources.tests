@@ -1,10 +1,105 @@
 // Parts that are generated from sources that had exact look-alikes.
-import ./shapes { chamfered, hinted, walls }
+import lineage { History, Reference }
+import ./shapes { chamfered, cut, followed_by, hinted, joined, offset, sketch, slotted, walls }
+
+// The near one of two cones, on walls that nothing tells apart.
+fn near_cone() -> Reference {
+  hinted(chamfered(walls(["", ""])), [(11, "near"), (12, "far")]).refer(11)
+}
+
+// Generates a part 100 + n from each of these parts n.
+fn edged(history: History, parts: [Int]) -> History {
+  followed_by(history, "edges", parts.map(part => :generated([part], 100 + part, "edge")))
+}
 
 test "chamfers on undescribed holes go by their own hints" {
-  before = chamfered(walls(["", ""]))
-  expect before.refer(11) fails :look_alikes([11, 12])
-  near = hinted(before, [(11, "near"), (12, "far")]).refer(11)
+  expect chamfered(walls(["", ""])).refer(11) fails :look_alikes([11, 12])
   edited = hinted(chamfered(walls(["", "", ""])), [(11, "far"), (12, "middle"), (13, "near")])
+  expect edited.resolve(near_cone()) == :one(13)
+}
+
+test "a note doesn't move to the chamfer of a twin that remains" {
+  plugged = followed_by(walls(["", ""]), "plug", [:removed(1)])
+  expect hinted(chamfered(plugged), [(12, "far")]).resolve(near_cone()) == :ambiguous([12])
+  expect chamfered(plugged).resolve(near_cone()) == :ambiguous([12])
+}
+
+test "twins that are merged into one leave no doubt" {
+  expect chamfered(joined(walls(["", ""]))).resolve(near_cone()) == :one(16)
+}
+
+test "twins' own hints still rule out other holes" {
+  near = hinted(chamfered(walls(["M6", "M6", "M8"])), [(11, "near"), (12, "far")]).refer(11)
+  edited = hinted(chamfered(walls(["M8", "M6", "M6"])), [(11, "near"), (12, "far"), (13, "near")])
   expect edited.resolve(near) == :one(13)
+  last_twin = hinted(chamfered(walls(["M8", "M6"])), [(11, "near"), (12, "far")])
+  expect last_twin.resolve(near) == :ambiguous([12])
+}
+
+test "a lone part on a twin comes back, but doesn't move to a look-alike that differs" {
+  holes = walls(["", "", "M8"])
+  edge = edged(holes, [1]).refer(101)
+  expect edged(holes, [1]).resolve(edge) == :one(101)
+  expect edged(holes, [3]).resolve(edge) == :ambiguous([103])
+  expect edged(holes, [1, 2]).resolve(edge) == :ambiguous([101, 102])
+
+  sharp = hinted(edged(holes, [1]), [(101, "sharp")])
+  both = hinted(edged(holes, [1, 2]), [(101, "blunt"), (102, "sharp")])
+  expect both.resolve(sharp.refer(101)) == :one(102)
+  expect slotted(sharp, 101).resolve(sharp.refer(101)) == :pieces([30, 31])
+}
+
+test "the chamfers on the pieces of one twin stand or fall together" {
+  edited = hinted(chamfered(cut(walls(["", ""]), 1)), [
+    (14, "near"),
+    (15, each("near", "low")),
+    (12, "far"),
+  ])
+  expect edited.resolve(near_cone()) == :pieces([14, 15])
+  expect followed_by(edited, "plug", [:removed(14)]).resolve(near_cone()) == :one(15)
+  expect hinted(edited, [(12, "near")]).resolve(near_cone()) == :ambiguous([12, 14, 15])
+  expect hinted(edited, [(12, "near"), (14, "far"), (15, "far")]).resolve(near_cone()) == :one(12)
+}
+
+test "they're ambiguous if a piece may hold none of the twin" {
+  edited = chamfered(cut(joined(walls(["", "", ""])), 6))
+  expect hinted(edited, [(14, "near"), (15, "low"), (13, "far")]).resolve(near_cone())
+    == :ambiguous([14, 15])
+
+  welded = followed_by(slotted(cut(walls(["", "", ""]), 1), 2), "weld", [:merged([5, 30], 6)])
+  cones = hinted(chamfered(welded), [(14, "low"), (16, "near"), (41, "low"), (13, "far")])
+  expect cones.resolve(near_cone()) == :ambiguous([14, 16, 41])
+}
+
+test "a cut that was healed before the twins were made doesn't tie them together" {
+  healed = followed_by(cut(sketch(), 1), "heal", [:merged([4, 5], 1)])
+  histories = [sketch(), healed].map(lines => {
+    diced = followed_by(lines, "dice", [:split(1, [(7, "tile"), (8, "tile")])])
+    hinted(edged(diced, [7, 8]), [(107, "near"), (108, "far")])
+  })
+
+  expect histories[1].resolve(histories[0].refer(107)) == :one(107)
+}
+
+test "a twin's pieces stay together through parts that are twins in turn" {
+  before = hinted(edged(chamfered(walls(["", ""])), [11, 12]), [(111, "near"), (112, "far")])
+  edited = edged(chamfered(cut(walls(["", ""]), 1)), [12, 14, 15])
+  expect hinted(edited, [(114, "near"), (115, "low"), (112, "far")]).resolve(before.refer(111))
+    == :pieces([114, 115])
+}
+
+// Has twins 40 + n and 50 + n on each of these parts n, with a near and a far edge on those.
+fn with_edged_twins(history: History, parts: [Int]) -> History {
+  copies = parts.flat_map(n => [40 + n, 50 + n])
+  twins = hinted(offset(history, parts), copies.map(part => (part, "flat")))
+  hinted(edged(twins, copies), parts.flat_map(n => [(140 + n, "near"), (150 + n, "far")]))
+}
+
+test "hints choose among twins, and settle nothing about what those were generated from" {
+  holes = walls(["row 1", "row 2"])
+  near = with_edged_twins(holes, [1]).refer(141)
+  halved = with_edged_twins(cut(holes, 1), [4, 5])
+  expect halved.resolve(near) == :pieces([144, 145])
+  expect hinted(halved, [(145, "low")]).resolve(near) == :ambiguous([144, 145, 155])
+  expect with_edged_twins(walls(["row 1", "row 1"]), [1, 2]).resolve(near) == :ambiguous([141, 142])
 }
