@@ -58,7 +58,7 @@ pub fn clues_to(ancestry: Ancestry, findings: Findings, node: NodeId) -> Clues {
   if go_by_hints(ancestry, findings, clues, look_alikes) == :sure([node]) { return clues }
   lineup = Lineup(
     profile(ancestry, findings.horizon, node),
-    roster(ancestry, findings, clues.hints, look_alikes),
+    roster(ancestry, findings, clues.hints, look_alikes, :as_reported),
   )
   Clues { ..clues, lineup }
 }
@@ -85,7 +85,13 @@ pub fn decide(ancestry: Ancestry, findings: Findings, clues: Clues) -> Answer {
 
   look_alikes = gather(ancestry, findings, clues.hints)
   if clues.lineup is some(lineup) {
-    if lineup.find(roster(ancestry, findings, clues.hints, look_alikes)) is some(at) {
+    if lineup.find(roster(ancestry, findings, clues.hints, look_alikes, :as_reported)) is some(at) {
+      return :sure([candidates[at]])
+    }
+
+    if findings.doubted.any(node => ancestry.nodes[node].provenance is not none)
+        and lineup.find(roster(ancestry, findings, clues.hints, look_alikes, :as_created))
+          is some(at) {
       return :sure([candidates[at]])
     }
   }
@@ -256,13 +262,21 @@ fn nodes_of(look_alikes: [LookAlike], positions: [Size]) -> List<NodeId> {
   nodes
 }
 
-fn profile(ancestry: Ancestry, horizon: StepId, node: NodeId) -> Profile {
+// A lineup may be from when the parts that are now generated were reported as created.
+type View = as_reported | as_created
+
+fn profile(
+  ancestry: Ancestry,
+  horizon: StepId,
+  node: NodeId,
+  view: View = :as_reported,
+) -> Profile {
   require node < ancestry.nodes.size
 
   Profile {
     hints: ancestry.hints_before(node, horizon),
     fingerprint: ancestry.nodes[node].fingerprint,
-    provenance: ancestry.nodes[node].provenance,
+    provenance: if view == :as_created { none } else { ancestry.nodes[node].provenance },
   }
 }
 
@@ -271,6 +285,7 @@ fn roster(
   findings: Findings,
   wanted: [Text],
   look_alikes: [LookAlike],
+  view: View,
 ) -> Roster {
   proved require findings.are_sound(ancestry)
   proved require every each in look_alikes {
@@ -280,27 +295,30 @@ fn roster(
 
   claim result.candidates.size == findings.candidates.size
   claim every at, node in findings.candidates {
-    result.candidates[at] == profile(ancestry, findings.horizon, node)
+    result.candidates[at] == profile(ancestry, findings.horizon, node, view)
   }
 
   fitted = once_fitting(ancestry, findings, wanted, fitting_roots(look_alikes))
   suspects = suspect_removals(ancestry, findings.horizon, wanted, look_alikes, fitted)
-  pasts = doubted_pasts(ancestry, findings)
+  pasts = doubted_pasts(ancestry, findings, view)
   rivals = look_alikes
     .filter(rival => rival.is_removed() and rival.fit == :fits)
     .flat_map(rival => rival.removals)
 
   Roster {
-    candidates: findings.candidates.map(node => profile(ancestry, findings.horizon, node)),
-    pasts: findings.candidates.map(node => past(ancestry, findings.horizon, pasts, node)),
+    candidates: findings.candidates.map(node => profile(ancestry, findings.horizon, node, view)),
+    pasts: findings.candidates.map(node => past(ancestry, findings.horizon, view, pasts, node)),
     removed_pasts: suspects.map(((node, step)) => {
-      digest.of([ancestry.steps.key_at(step)], [past(ancestry, findings.horizon, pasts, node)])
+      digest.of(
+        [ancestry.steps.key_at(step)],
+        [past(ancestry, findings.horizon, view, pasts, node)],
+      )
     }),
     rivals: rivals.map(((node, step)) => Profile {
       hints: ancestry.hints_before(node, findings.horizon),
       fingerprint: digest.of([ancestry.steps.key_at(step)], [ancestry.nodes[node].fingerprint]),
     }),
-    uncut: findings.plain_cuts.map(node => profile(ancestry, findings.horizon, node)),
+    uncut: findings.plain_cuts.map(node => profile(ancestry, findings.horizon, node, view)),
     has_newcomers: findings.has_newcomers,
     has_hidden_rival: look_alikes.any(each => {
       each.fit != :fits and each.removals.any(((node, _)) => fitted.has(node))
@@ -333,13 +351,13 @@ fn suspect_removals(
 }
 
 // The pasts of the look-alikes that were cut, merged or changed.
-fn doubted_pasts(ancestry: Ancestry, findings: Findings) -> Map<NodeId, Digest> {
+fn doubted_pasts(ancestry: Ancestry, findings: Findings, view: View) -> Map<NodeId, Digest> {
   proved require findings.are_sound(ancestry)
 
   var pasts = Map<NodeId, Digest>()
   for node in findings.doubted {
     if ancestry.fate_before(node, findings.horizon) is :became(_) | :split(_, _) {
-      pasts[node] = past(ancestry, findings.horizon, pasts, node)
+      pasts[node] = past(ancestry, findings.horizon, view, pasts, node)
     }
   }
 
@@ -348,12 +366,19 @@ fn doubted_pasts(ancestry: Ancestry, findings: Findings) -> Map<NodeId, Digest> 
 
 // Sums up a node's ancestry and hints, and the hints of each look-alike that it came from. A piece
 // or a merged part starts with none of its own, so those may be all that sets it apart.
-fn past(ancestry: Ancestry, horizon: StepId, earlier: Map<NodeId, Digest>, id: NodeId) -> Digest {
+fn past(
+  ancestry: Ancestry,
+  horizon: StepId,
+  view: View,
+  earlier: Map<NodeId, Digest>,
+  id: NodeId,
+) -> Digest {
   proved require id < ancestry.nodes.size
 
   node = ancestry.nodes[id]
   inherited = node.parents.filter_map(parent => earlier.get(parent))
-  digest.of(ancestry.hints_before(id, horizon), node.digests() + inherited)
+  own: List<Digest> = if view == :as_created { [node.fingerprint] } else { node.digests() }
+  digest.of(ancestry.hints_before(id, horizon), own + inherited)
 }
 
 // The terms that claims about answers are written in.
@@ -499,6 +524,7 @@ pub proof fn clues_pick_their_node(ancestry: Ancestry, findings: Findings, node:
         findings,
         ancestry.hints_before(node, findings.horizon),
         look_alikes,
+        :as_reported,
       ) returns everyone
       and findings.candidates.find(node) is some(at) {
     lineup_finds_its_part(everyone, at)

@@ -47,3 +47,9 @@ test "a part follows a source that was created, and is now generated" {
   reference = followed_by(lettered(with_created_sides()), "pattern", events).refer(22)
   expect followed_by(lettered(extruded(sketch())), "pattern", events).resolve(reference) == :one(22)
 }
+
+test "a tie between created parts is still broken once they're generated" {
+  reference = followed_by(with_created_sides(), "draft", [:changed(12, 12)]).refer(12)
+  expect followed_by(extruded(sketch()), "draft", [:changed(12, 12)]).resolve(reference) == :one(12)
+  expect extruded(sketch()).resolve(reference) == :ambiguous([11, 12, 13])
+}
