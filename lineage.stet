@@ -156,8 +156,8 @@ pub fn History.refer(self, part: Part) -> Reference fails SelectionError {
   node = @numbering.nodes.get(part) else fail :unknown_part(part)
   selection = select_all(@ancestry, node)
   route = Route.to(@ancestry, node, selection.families)
-  findings = Lookup(@ancestry, @ancestry.steps.size, route, selection.answers).findings
-  twins = matching.twins(@ancestry, findings, node)
+  lookup = Lookup(@ancestry, @ancestry.steps.size, route, selection.answers)
+  twins = matching.twins(@ancestry, lookup.findings, node)
   prove if twins.size > 1 {
     twins[0] != twins[1] and @numbering.parts.has(twins[0]) and @numbering.parts.has(twins[1])
   }
@@ -167,7 +167,7 @@ pub fn History.refer(self, part: Part) -> Reference fails SelectionError {
   // allow(slow-guard): it's one pass over the routes, and the rule is part of the saved type.
   Reference {
     route,
-    clues: matching.clues_to(@ancestry, findings, node),
+    clues: lookup.clues_to(@ancestry, route, node),
     sources: if selection.sources.is_empty() { none } else { selection.sources },
   }
 }

@@ -2,6 +2,7 @@
 
 import ./ancestry { Ancestry, NodeId, StepId }
 import ./clues { Clues }
+import ./look_alikes { gather }
 import ./matching { Answer }
 import ./origins { Confidence, SourceAnswer, Start }
 import ./route { Branch, Route }
@@ -25,6 +26,13 @@ pub fn Lookup.new(
 
   findings = search.follow(route, ancestry, horizon, starts)
   Lookup { starts, findings }
+}
+
+// What it takes to pick a node out of what its own route finds.
+pub fn Lookup.clues_to(self, ancestry: Ancestry, route: Route, node: NodeId) -> Clues {
+  clues = matching.clues_to(ancestry, @findings, node)
+  if @is_plain() or @answer(ancestry, route, clues) == :sure([node]) { return clues }
+  matching.with_lineup(ancestry, @findings, node, gather(ancestry, @findings, clues.hints))
 }
 
 pub fn Lookup.answer(self, ancestry: Ancestry, route: Route, clues: Clues) -> Answer {

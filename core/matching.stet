@@ -56,11 +56,27 @@ pub fn clues_to(ancestry: Ancestry, findings: Findings, node: NodeId) -> Clues {
   // A lineup is slow to check, so it's only kept where the hints aren't enough.
   look_alikes = gather(ancestry, findings, clues.hints)
   if go_by_hints(ancestry, findings, clues, look_alikes) == :sure([node]) { return clues }
-  lineup = Lineup(
-    profile(ancestry, findings.horizon, node),
-    roster(ancestry, findings, clues.hints, look_alikes, :as_reported),
+  with_lineup(ancestry, findings, node, look_alikes)
+}
+
+// The look-alikes have to be those that the node's own hints gather.
+pub fn with_lineup(
+  ancestry: Ancestry,
+  findings: Findings,
+  node: NodeId,
+  look_alikes: [LookAlike],
+) -> Clues {
+  proved require findings.are_sound(ancestry) and node < ancestry.nodes.size
+  proved require are_gathered(
+    ancestry,
+    findings,
+    ancestry.hints_before(node, findings.horizon),
+    look_alikes,
   )
-  Clues { ..clues, lineup }
+
+  selected = profile(ancestry, findings.horizon, node)
+  lineup = Lineup(selected, roster(ancestry, findings, selected.hints, look_alikes, :as_reported))
+  Clues { hints: selected.hints, lineup }
 }
 
 pub fn decide(ancestry: Ancestry, findings: Findings, clues: Clues) -> Answer {

@@ -72,12 +72,12 @@ fn Selection.select(edit self, ancestry: Ancestry, id: NodeId, step: StepId) -> 
   if @selected.position((id, step)) is some(at) { return at }
 
   route = Route.to(ancestry, id, @families)
-  findings = Lookup(ancestry, step, route, @answers).findings
-  had_twins = matching.twins(ancestry, findings, id).size > 1
+  lookup = Lookup(ancestry, step, route, @answers)
+  had_twins = matching.twins(ancestry, lookup.findings, id).size > 1
   clues = if had_twins {
     Clues { hints: ancestry.hints_before(id, step) }
   } else {
-    matching.clues_to(ancestry, findings, id)
+    lookup.clues_to(ancestry, route, id)
   }
 
   source = Source { step: ancestry.steps.key_at(step), route, clues, had_twins }

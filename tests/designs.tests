@@ -24,6 +24,18 @@ pub fn random_edit(edit rng: random.Rng, take steps: List<Step>, has_roles: Bool
   steps
 }
 
+// Has about one in `rarity` of the steps generate faces too.
+pub fn generating(edit rng: random.Rng, take steps: List<Step>, rarity: Size = 3) -> List<Step> {
+  for edit step in steps {
+    if rng.below(rarity) != 0 { continue }
+    shared = if rng.below(3) == 0 { u8(1) << rng.below(3) } else { u8(0) }
+    roles = random_roles(edit rng, if rng.below(3) == 0 { 2 } else { 1 }, has_roles: false)
+    step.actions.push(:generate(u8(rng.below(256)), shared, roles))
+  }
+
+  steps
+}
+
 // One or two steps that only cut.
 pub fn random_cuts(edit rng: random.Rng) -> List<Step> {
   List.filled_by(1 + rng.below(2), at => Step {

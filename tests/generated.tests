@@ -3,27 +3,7 @@ import json
 import lineage { Reference, Resolution }
 import random
 import ./designs { described, random_cuts, random_design, random_edit, random_step, surveyed }
-import ./modeler { Axis, Blade, Cell, Face, Shape, Step, Word, regenerate }
-
-fn parts_of(resolution: Resolution) -> List<Int> {
-  match resolution {
-    :one(part) => [part]
-    :pieces(parts) | :ambiguous(parts) => parts
-    :lost(_) => []
-  }
-}
-
-// Puts an answer about one shape in the numbers of another that was built by the same steps.
-fn translated(resolution: Resolution, from: Shape, to: Shape) -> Resolution {
-  var numbers = Map<Int, Int>()
-  for at, face in from.faces { numbers[face.number] = to.faces[at].number }
-  match resolution {
-    :one(part) => :one(numbers[part])
-    :pieces(parts) => :pieces(parts.map(part => numbers[part]).sorted())
-    :ambiguous(parts) => :ambiguous(parts.map(part => numbers[part]).sorted())
-    :lost(loss) => :lost(loss)
-  }
-}
+import ./modeler { Axis, Blade, Cell, Face, Shape, Step, Word, parts_of, regenerate, translated }
 
 // Whether the answer has a face, and leaves out one that nothing tells from it.
 fn separates_twins(answer: Resolution, shape: Shape, selected: Face) -> Bool {

@@ -1,6 +1,6 @@
 // A toy modeler for generated tests. A face is a set of cells, so the modeler knows where each bit
 // of a selection really went, which the package can only infer.
-import lineage { Event, History }
+import lineage { Event, History, Resolution }
 import random
 
 pub type Word = blank | red | blue
@@ -10,6 +10,9 @@ pub type Axis = Int where 0 <= it < 3
 // that the step's earlier actions left alone.
 pub type Action =
   | create(List<Word>)
+  // Generates a face in each role from each face that's picked, together with all the shared ones.
+  // These pick among all the faces from before the step.
+  | generate(picks: u8, shared: u8, roles: List<Word>)
   | cut(u8)
   | change(u8)
   | merge(u8)
@@ -37,10 +40,12 @@ pub type Cell = (Text, Int)
 pub data Face {
   number: Int = 0,
   cells: List<Cell>,
-  // The step and role of each created face that this one descends from.
+  // The step and role of each created or generated face that this one holds some of.
   origins: List<Text>,
   // Which faces those were. Look-alikes differ in this.
   sources: List<Text>,
+  // The step and role of each created face that it descends from, even by being generated.
+  ancestors: List<Text>,
   // Everything that happened to it, written out in full.
   pedigree: Text,
   // The same without its changes, so that look-alikes share it.
@@ -58,6 +63,17 @@ pub data Cut { step: Text, time: Size, cells: List<Cell>, hints: List<Text>, is_
 
 pub data Removal { step: Text, time: Size, face: Face }
 
+// The id is as in a face's `sources`, and the parts have their numbers from before the step.
+pub data Generation { id: Text, step: Text, role: Text, parts: List<Int> }
+
+// Other ways to report the same faces.
+pub type Reporting =
+  | plain
+  // Every created face is generated from one part that's outside the shape.
+  | all_generated
+  // The generated faces with these ids are created, in a role of their own.
+  | created(List<Text>)
+
 // The faces are in an order that doesn't depend on the seed.
 pub data Shape {
   history: History,
@@ -66,13 +82,36 @@ pub data Shape {
   // How many steps have run.
   time: Size = 0,
   removals: List<Removal> = [],
+  generations: List<Generation> = [],
+  reporting: Reporting,
 }
 
 // The seed decides how the parts are numbered, and the order in which they're reported.
-pub fn regenerate(steps: [Step], seed: u64) -> Shape {
-  var shape = Shape { history: History.new(), faces: [], rng: random.new(seed) }
+pub fn regenerate(steps: [Step], seed: u64, reporting: Reporting = :plain) -> Shape {
+  var shape = Shape { history: History.new(), faces: [], rng: random.new(seed), reporting }
+  if reporting == :all_generated { shape.history.record("datum", [:created(-1, "plane")]) }
   for step in steps { shape.run(step) }
   shape
+}
+
+pub fn parts_of(resolution: Resolution) -> List<Int> {
+  match resolution {
+    :one(part) => [part]
+    :pieces(parts) | :ambiguous(parts) => parts
+    :lost(_) => []
+  }
+}
+
+// Puts an answer about one shape in the numbers of another that was built by the same steps.
+pub fn translated(resolution: Resolution, from: Shape, to: Shape) -> Resolution {
+  var numbers = Map<Int, Int>()
+  for at, face in from.faces { numbers[face.number] = to.faces[at].number }
+  match resolution {
+    :one(part) => :one(numbers[part])
+    :pieces(parts) => :pieces(parts.map(part => numbers[part]).sorted())
+    :ambiguous(parts) => :ambiguous(parts.map(part => numbers[part]).sorted())
+    :lost(loss) => :lost(loss)
+  }
 }
 
 pub fn Face.is_twin_of(self, other: Face) -> Bool {
@@ -149,11 +188,20 @@ fn pick(edit faces: List<Face>, picks: u8) -> List<Face> {
 
 fn Shape.run(edit self, step: Step) {
   name = step.name
+  earlier = copy @faces
   var idle = replace(edit @faces, []), events = List<Event>()
-  for action in step.actions {
+  for turn, action in step.actions {
     match action {
       :create(roles) => for at, role in roles {
         events.push(@create("{name} {at}", name, role.spelled()))
+      }
+      :generate(picks, shared, roles) => for at in 0..earlier.size {
+        if not is_picked(picks, at) or at >= 8 { continue }
+        var others = copy earlier.first_items(8)
+        sources = pick(edit others, shared | (u8(1) << at))
+        for count, role in roles {
+          events.push(@generate("{name} {turn}.{at}.{count}", name, role.spelled(), sources))
+        }
       }
       :cut(picks) => for face in pick(edit idle, picks) {
         if @cut(name, face, step.blade) is some(event) {
@@ -213,13 +261,41 @@ fn Shape.describe(edit self, at: Size, take hints: List<Text>) {
   @history.describe(@faces[at].number, hints)
 }
 
-fn Shape.create(edit self, id: Str, step: Str, role: Str) -> Event {
+fn new_face(id: Str, step: Str, role: Str) -> Face {
   cells = List<Cell>.filled_by(27, at => ("{id}", at))
   origin = "{step}:{role}"
-  :created(
-    @add(Face { cells, origins: [origin], sources: ["{id}"], pedigree: origin, path: origin }),
-    role,
-  )
+  Face {
+    cells,
+    origins: [origin],
+    sources: ["{id}"],
+    ancestors: [origin],
+    pedigree: origin,
+    path: origin,
+  }
+}
+
+fn ancestors_of(faces: [Face]) -> List<Text> {
+  Set.of(faces.flat_map(face => face.ancestors)).into_list()
+}
+
+fn Shape.create(edit self, id: Str, step: Str, role: Str) -> Event {
+  number = @add(new_face(id, step, role))
+  if @reporting == :all_generated { :generated([-1], number, role) } else { :created(number, role) }
+}
+
+fn Shape.generate(edit self, id: Text, step: Str, role: Str, sources: [Face]) -> Event {
+  pasts = sources.map(face => "{face.pedigree} {face.hints}").sorted()
+  number = @add(Face {
+    ..new_face(id, step, role),
+    ancestors: ancestors_of(sources),
+    pedigree: "{step}:{role}<{pasts.join(",")}>",
+  })
+
+  var parts = sources.map(face => face.number).sorted()
+  @generations.push(Generation { id, step, role, parts })
+  @rng.shuffle(edit parts)
+  if @reporting is :created(ids) and ids.has(id) { return :created(number, "own") }
+  :generated(parts, number, role)
 }
 
 fn Shape.cut(edit self, step: Str, face: Face, blade: Blade) -> Event? {
@@ -234,6 +310,7 @@ fn Shape.cut(edit self, step: Str, face: Face, blade: Blade) -> Event? {
       cells,
       origins: face.origins,
       sources: face.sources,
+      ancestors: face.ancestors,
       pedigree: "{step}:{role}({face.pedigree})",
       path: "{step}:{role}({face.path})",
       cuts: face.cuts + [cut],
@@ -262,6 +339,7 @@ fn Shape.merge(edit self, step: Str, faces: [Face]) -> Event {
     splits: faces.flat_map(face => face.splits),
     origins: faces.flat_map(face => face.origins),
     sources: faces.flat_map(face => face.sources),
+    ancestors: ancestors_of(faces),
     pedigree: "{step}({faces.map(face => face.pedigree).sorted().join(",")})",
     path: faces.map(face => face.path).sorted().join(","),
   }))
