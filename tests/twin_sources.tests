@@ -104,14 +104,10 @@ test "hints choose among twins, and settle nothing about what those were generat
   expect with_edged_twins(walls(["row 1", "row 1"]), [1, 2]).resolve(near) == :ambiguous([141, 142])
 }
 
-test "a part comes back even if its source's twins were merged from the same cuts" {
-  var history = walls(["", ""])
-  history.record("slot", [1, 2].map(n => :split(n, [
-    (10 + n, "top"),
-    (20 + n, "middle"),
-    (30 + n, "foot"),
-  ])))
-  history.record("weld", [:merged([11, 22], 1), :merged([12, 21], 2)])
+test "a part comes back even if its source's twins were merged from the same cut" {
+  var history = walls([""])
+  history.record("slot", [:split(1, [(11, "top"), (12, "top"), (21, "foot"), (22, "foot")])])
+  history.record("weld", [:merged([11, 21], 1), :merged([12, 22], 2)])
   history = hinted(edged(history, [1, 2]), [(101, "near"), (102, "far")])
   expect history.resolve(history.refer(101)) == :one(101)
 }
