@@ -119,7 +119,8 @@ fn Lookup.is_each_batch_settled(
 
   var settled = Set<NodeId>()
   for nodes in rivals.flat_map(rival => rival.batches) {
-    findings = search.follow(route, ancestry, @findings.horizon, [Start { branch, nodes }])
+    findings =
+      search.follow(route, ancestry, @findings.horizon, [Start { branch: copy branch, nodes }])
     answer = matching.decide(ancestry, findings, clues)
     if answer is :ambiguous(_) { return false }
     settled.extend(answer.nodes())

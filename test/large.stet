@@ -104,6 +104,64 @@ fn many_merged(count: Size) {
   }
 }
 
+// Each face is swept from its own line and one path. The path is then cut in two.
+fn many_generated(count: Size) {
+  var history = History.new()
+  lines = List<Part>.filled_by(count, at => at)
+  history.record("sketch", (lines + [-1]).map(line => Event.created(line, "line {line}")))
+  var edited = copy history
+  faces = lines.map(line => Event.generated([-1, line], count + line, "side"))
+  history.record("sweep", faces)
+  edited.record("cut", [:split(-1, [(-1, "left"), (-2, "right")])])
+  edited.record(
+    "sweep",
+    faces + lines.map(line => Event.generated([line, -2], 2 * count + line, "side")),
+  )
+  for face in count..2 * count {
+    check_round_trip(history, face)
+    if edited.resolve(history.refer(face)) != :pieces([face, count + face]) {
+      panic("the pieces of face {face} weren't found")
+    }
+  }
+
+  history.record("weld", [
+    :merged(lines.map(line => count + line), count),
+    :generated(lines, -3, "cap"),
+  ])
+  for part in [Int(count), -3] { check_round_trip(history, part) }
+}
+
+// Each step generates two parts from both of the previous two, so the paths double.
+fn many_generations(rounds: Size, roles: [Text; 2]) {
+  var history = History.new()
+  history.record("sketch", [:created(0, roles[0]), :created(1, roles[1])])
+  for round in 0..rounds {
+    sources: List<Part> = [2 * round, 2 * round + 1]
+    history.record(
+      "loft {round}",
+      [0, 1].map(at => :generated(sources, 2 * round + 2 + at, roles[at])),
+    )
+  }
+
+  history.describe(2 * rounds, ["last"])
+  check_round_trip(history, 2 * rounds)
+}
+
+fn many_chamfers(count: Size, are_holes_described: Bool) {
+  var history = History.new()
+  history.record("drill", List.filled_by(count, part => Event.created(part, "wall")))
+  if are_holes_described {
+    for part in 0..count { history.describe(part, ["hole {part}"]) }
+  }
+
+  history.record(
+    "chamfer",
+    List.filled_by(count, part => Event.generated([part], count + part, "cone")),
+  )
+  for part in count..2 * count { history.describe(part, ["cone {part}"]) }
+  for part in count..2 * count { check_round_trip(history, part) }
+}
+
 fn timed<E>(title: Str, work: fn() fails E) fails E {
   start = Clock.monotonic()
   work()
@@ -120,4 +178,9 @@ fn main() {
   timed("2 look-alikes, cut into 100,000 pieces each", () => many_cuts(100_000))
   timed("50,000 new cuts among 50,000 old ones", () => many_new_cuts(50_000))
   timed("100,000 look-alikes, welded and diced", () => many_merged(100_000))
+  timed("20,000 generated parts that share a source", () => many_generated(20_000))
+  timed("20,000 generations of two parts", () => many_generations(20_000, ["a", "b"]))
+  timed("20,000 generations of twins", () => many_generations(20_000, ["a", "a"]))
+  timed("1,000 chamfers on described holes", () => many_chamfers(1_000, true))
+  timed("1,000 chamfers on undescribed holes", () => many_chamfers(1_000, false))
 }
