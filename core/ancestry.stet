@@ -33,15 +33,13 @@ type Birth = created | derived | split
 pub data Node {
   step: StepId,
   role: Text,
-  // It holds some of its parents, and none of the sources that it was generated from. A node never
-  // has both, and its sources are sorted.
+  // The nodes that it holds some of. A generated one has none.
   parents: List<NodeId>,
-  sources: List<NodeId> = [],
   // Equal for nodes that came to be in exactly the same way, even in different regenerations.
-  // It takes generated parts for created ones, and the provenance sums up what those were generated
-  // from. A node that holds nothing generated has none.
+  // It takes generated parts for created ones.
   fingerprint: Digest,
-  provenance: Digest?,
+  // The rest of its ancestry, if it holds anything generated. A pointer keeps other nodes small.
+  provenance: Frozen<Provenance>?,
   // The youngest node that a merge made, out of this one and those that it descends from.
   last_merge: NodeId?,
   fate: Fate = :present,
@@ -49,11 +47,20 @@ pub data Node {
   hints: List<Text> = [],
 }
 
+// The digest sums up the ancestry of the sources, and the hints that they had. A node with one
+// parent shares its provenance, so the sources are only a node's own if it has no parents.
+pub data Provenance { digest: Digest, sources: List<NodeId> = [] }
+
+// What the node was generated from, if it was, in ascending order.
+pub fn Node.sources(self) -> [NodeId] {
+  if @parents.is_empty() and @provenance is some(provenance) { provenance.sources } else { [] }
+}
+
 pub fn Node.follows_merge(self) -> Bool { @last_merge is not none }
 
 // Together, these sum up all of its ancestry.
 pub fn Node.digests(self) -> List<Digest> {
-  if @provenance is some(provenance) { [@fingerprint, provenance] } else { [@fingerprint] }
+  if @provenance is some(provenance) { [@fingerprint, provenance.digest] } else { [@fingerprint] }
 }
 
 // A number of nodes for each step's name and role.
@@ -172,8 +179,10 @@ fn Ancestry.generate(edit self, step: StepId, role: Text, sources: [NodeId]) -> 
   summaries = sources.map(id => digest.of(@hints_before(id, step), @nodes[id].digests()))
   @nodes.push(Node {
     ..@newborn(:created, step, role, []),
-    sources: sources.sorted(),
-    provenance: digest.of(["sources"], summaries),
+    provenance: Frozen.of(Provenance {
+      digest: digest.of(["sources"], summaries),
+      sources: sources.sorted(),
+    }),
   })
 
   @offspring.add(step, role, sources, node)
@@ -396,7 +405,7 @@ pub fn Ancestry.with_provenance(self, id: NodeId) -> Set<NodeId> {
   while done < reached.size {
     node = @nodes[reached.key_at(done)]
     reached.extend(
-      (node.parents + node.sources).filter(each => @nodes[each].provenance is not none)
+      (node.parents + node.sources()).filter(each => @nodes[each].provenance is not none)
     )
     done += 1
   }
@@ -453,12 +462,13 @@ fn Ancestry.newborn(self, birth: Birth, step: StepId, role: Str, parents: [NodeI
   Node { step, role, parents, fingerprint, provenance: @inherited_provenance(parents), last_merge }
 }
 
-fn Ancestry.inherited_provenance(self, parents: [NodeId]) -> Digest? {
+fn Ancestry.inherited_provenance(self, parents: [NodeId]) -> Frozen<Provenance>? {
   proved require every parent in parents { parent < @nodes.size }
 
   if parents is [parent] { return @nodes[parent].provenance }
   if parents.all(parent => @nodes[parent].provenance is none) { return none }
-  digest.of(["parents"], parents.map(parent => digest.of([], @nodes[parent].digests())))
+  summaries = parents.map(parent => digest.of([], @nodes[parent].digests()))
+  Frozen.of(Provenance { digest: digest.of(["parents"], summaries) })
 }
 
 // The terms that claims about ancestry are written in.

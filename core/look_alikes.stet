@@ -102,7 +102,7 @@ fn trace_pieces(ancestry: Ancestry, findings: Findings, wanted: [Text]) -> Trace
   traced
 }
 
-fn trace_node(
+inline fn trace_node(
   ancestry: Ancestry,
   findings: Findings,
   wanted: [Text],

@@ -43,7 +43,11 @@ pub fn twins(ancestry: Ancestry, findings: Findings, node: NodeId) -> List<NodeI
   }
 
   selected = profile(ancestry, findings.horizon, node)
-  findings.candidates.filter(other => profile(ancestry, findings.horizon, other) == selected)
+  findings.candidates.filter(other => {
+    // This first test spares most candidates a copy of their hints.
+    ancestry.hints_before(other, findings.horizon) == selected.hints
+      and profile(ancestry, findings.horizon, other) == selected
+  })
 }
 
 // What it takes to pick a node out of what its own route finds.
@@ -292,7 +296,7 @@ fn profile(
   Profile {
     hints: ancestry.hints_before(node, horizon),
     fingerprint: ancestry.nodes[node].fingerprint,
-    provenance: if view == :as_created { none } else { ancestry.nodes[node].provenance },
+    provenance: if view == :as_created { none } else { ancestry.nodes[node].provenance?.digest },
   }
 }
 
@@ -411,7 +415,7 @@ pub spec fn are_twins(ancestry: Ancestry, horizon: StepId, one: NodeId, other: N
   ancestry.nodes.get(one) is some(a)
     and ancestry.nodes.get(other) is some(b)
     and a.fingerprint == b.fingerprint
-    and a.provenance == b.provenance
+    and a.provenance?.digest == b.provenance?.digest
     and ancestry.hints_before(one, horizon) == ancestry.hints_before(other, horizon)
 }
 

@@ -21,6 +21,7 @@ pub fn OldHints.keep(edit self, node: NodeId, made_by: StepId, hints: [Text]) {
 
 // Returns none if the node's hints are still what they were just before the step.
 pub fn OldHints.before(self, node: NodeId, step: StepId) -> [Text]? {
+  if @replaced.is_empty() { return none }
   entries = try @replaced.get(node)
   (try entries.get(entries.partition_point(entry => entry.last_used_by < step))).hints
 }

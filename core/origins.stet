@@ -102,7 +102,7 @@ fn have_twins(sources: [SourceAnswer]) -> Bool { sources.any(source => source.tw
 
 fn skips_twins(ancestry: Ancestry, sources: [SourceAnswer], nodes: [NodeId]) -> Bool {
   var used = Set<NodeId>()
-  for id in nodes { used.extend(ancestry.nodes[id].sources) }
+  for id in nodes { used.extend(ancestry.nodes[id].sources()) }
 
   sources.any(source => source.twins is not none and not used.has_all(source.nodes))
 }
@@ -153,7 +153,7 @@ pub fn family(
   generated = Generated {
     sources: positions,
     is_one_per_twin: have_twins(sources)
-      and found.all(other => other == id or ancestry.nodes[other].sources != node.sources),
+      and found.all(other => other == id or ancestry.nodes[other].sources() != node.sources()),
     skips_twins: skips_twins(ancestry, sources, found),
   }
 
@@ -169,7 +169,7 @@ fn matches(ancestry: Ancestry, step: StepId, role: Text, sources: [SourceAnswer]
 
   allowed = all_nodes(sources)
   generated_from_any(ancestry, step, role, sources[rarest].nodes).filter(id => {
-    own = Set.of(ancestry.nodes[id].sources)
+    own = Set.of(ancestry.nodes[id].sources())
     allowed.has_all(own) and sources.all(source => source.nodes.has_any(own))
   })
 }

@@ -119,7 +119,7 @@ pub fn Route.to(ancestry: Ancestry, target: NodeId, families: Families = Map()) 
     place(ancestry, target, entry.key, entry.value, edit forks, edit places)
     prove is_frontier(ancestry, target, pending, places)
     prove are_origins(ancestry, target, origins, places)
-    if not node.sources.is_empty() {
+    if not node.sources().is_empty() {
       generated.push(entry.key)
     } else if node.parents.is_empty() {
       mark_taken(edit origins, node.step, entry.key)

@@ -24,7 +24,7 @@ pub fn shares_of(
   kin: Map<NodeId, List<Kin>>,
 ) -> List<Share> {
   var shares = Map<List<NodeId>, Map<List<NodeId>, Rival>>()
-  for sources, batch in matches.group_by(id => ancestry.nodes[id].sources) {
+  for sources, batch in matches.group_by(id => ancestry.nodes[id].sources()) {
     labels = sources.flat_map(id => kin.get(id) else [Kin { share: none, look_alike: id }])
     edit rival = shares
       .get_or_insert(as_key(labels.filter_map(label => label.share)), Map())

@@ -55,9 +55,9 @@ pub fn select_all(ancestry: Ancestry, target: NodeId) -> Selection {
   var selection = Selection {}
   for id in ancestry.with_provenance(target).into_list().sorted() {
     node = ancestry.nodes[id]
-    if node.sources.is_empty() { continue }
+    if node.sources().is_empty() { continue }
     var positions = List<Size>()
-    for source in node.sources {
+    for source in node.sources() {
       positions.push(selection.select(ancestry, source, node.step))
     }
 
