@@ -1,4 +1,5 @@
-// A note is attached to the top of a plate, and then the plate's early steps are edited.
+// Notes are attached to the top of a plate and to the paint on it, and then the plate's early steps
+// are edited.
 import json
 import lineage { History, Reference, Resolution }
 
@@ -6,7 +7,7 @@ data Design { has_slot: Bool = false, has_wing: Bool = false, is_hollow: Bool = 
 
 // Stands in for a modeler, which would report what its geometry kernel did at each step.
 fn regenerate(design: Design) -> History {
-  var history = History.new()
+  var history = History.new(), tops: List<Int> = [1]
   history.record("plate", [:created(1, "top"), :created(2, "bottom")])
   if design.has_wing {
     history.record("wing", [:created(3, "top")])
@@ -15,10 +16,14 @@ fn regenerate(design: Design) -> History {
 
   if design.is_hollow {
     history.record("hollow", [:removed(1), :created(1, "inside")])
+    tops = []
   } else if design.has_slot {
     history.record("slot", [:split(1, [(4, "left"), (5, "right")]), :created(1, "floor")])
+    tops = [4, 5]
   }
 
+  // The coats all have one role, and are told apart by the faces that they're generated from.
+  history.record("paint", (tops + [2]).map(face => :generated([face], face + 20, "coat")))
   history.record("round the edges", history.parts().map(face => :changed(face, face + 10)))
   history
 }
@@ -34,8 +39,14 @@ fn explain(resolution: Resolution) -> Text {
 }
 
 fn main() {
-  // The user clicks face 11. The document keeps the reference, and not that number.
-  saved = json.encode(regenerate(Design {}).refer(11))
+  follow_note("the top", 11)
+  follow_note("the top's paint", 31)
+}
+
+fn follow_note(place: Str, face: Int) {
+  // The user clicks a face. The document keeps the reference, and not that number.
+  saved = json.encode(regenerate(Design {}).refer(face))
+  Console.print("A note on {place}")
 
   note = json.decode<Reference>(saved)
   edits = [
