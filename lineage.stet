@@ -13,17 +13,20 @@ import json { Json }
 import ./core/ancestry { Ancestry, Change, NodeId, StepId }
 import ./core/clues { Clues }
 import ./core/look_alikes { has_any_fit, standing, uncut }
-import ./core/lookup { Lookup }
+import ./core/lookup { Lookup, is_related_to, own_clues_pick_their_node }
 import ./core/matching { Answer, are_twins, is_cut_from_a_fit }
 import ./core/numbering { Numbering }
 import ./core/report { Renumbering, is_possible }
 import ./core/route { Route }
 import ./core/search { Findings }
-import ./core/sources { Source, are_well_formed, resolve_all, select_all }
+import ./core/sources {
+  Source, answers_are_unique, are_well_formed, relatives_share_an_ancestor, resolve_all, select_all,
+}
 
 pub type Part = report.Part
 pub type Event = report.Event
 pub type ReportError = report.ReportError
+pub type Descent = ancestry.Descent
 
 // A lasting name for a part. It holds no part numbers, and doesn't need the history it came from.
 // It only has sources if the part descends from a generated one.
@@ -145,7 +148,8 @@ pub fn History.refer(self, part: Part) -> Reference fails SelectionError {
 
   // A reference names only what its part really came from.
   claim if succeeds {
-    result.route.starts_at_ancestors_of(@ancestry, @numbering.nodes[part])
+    select_all(@ancestry, @numbering.nodes[part])
+      .names_ancestors_of(result.route, @ancestry, @numbering.nodes[part])
   }
 
   // Any part can be selected, unless it has a twin.
@@ -155,8 +159,8 @@ pub fn History.refer(self, part: Part) -> Reference fails SelectionError {
 
   node = @numbering.nodes.get(part) else fail :unknown_part(part)
   selection = select_all(@ancestry, node)
-  route = Route.to(@ancestry, node, selection.families)
-  lookup = Lookup(@ancestry, @ancestry.steps.size, route, selection.answers)
+  (route, lookup) = selection.look_up(@ancestry, node, @ancestry.steps.size)
+  proof ancestry.present_nodes_exist(@ancestry)
   twins = matching.twins(@ancestry, lookup.findings, node)
   prove if twins.size > 1 {
     twins[0] != twins[1] and @numbering.parts.has(twins[0]) and @numbering.parts.has(twins[1])
@@ -177,15 +181,27 @@ pub fn History.refer(self, part: Part) -> Reference fails SelectionError {
 pub fn History.resolve(self, reference: Reference) -> Resolution {
   claim terminates
 
+  spec answers = resolve_all(@ancestry, reference.sources else [])
+  spec lookup = reference.look_up(@ancestry)
+  spec found = lookup.findings
+
   // Every part in the answer came from something that the reference names.
   claim every part: Part {
     if result.includes(part) {
-      @numbering.nodes.get(part) is some(node) and reference.route.is_related_to(@ancestry, node)
+      @numbering.nodes.get(part) is some(node)
+        and is_related_to(reference.route, @ancestry, answers, node)
     }
   }
 
-  spec found = @look_up(reference).findings
-  claim @keeps_twins_together(result, found, reference.clues.hints)
+  // The search starts from just the matches, if there are any. The answer is never sure if a
+  // source's is ambiguous, or if near misses stand in.
+  claim lookup.is_lookup_of(@ancestry, reference.route, answers)
+  claim result is :ambiguous(_) | :lost(_)
+    or every start in lookup.starts { start.confidence == :sure }
+
+  // Two of the claims below allow more if a source is in pieces or in doubt, which isn't plain.
+  claim lookup.is_plain() or reference.sources is not none
+  claim @keeps_twins_together(result, lookup, reference.clues.hints)
 
   // These four leave out a tie that past steps break, whose answer is one part.
   spec is_tie_broken = reference.clues.lineup is not none and result is :one(_)
@@ -203,17 +219,30 @@ pub fn History.resolve(self, reference: Reference) -> Resolution {
 
   claim is_tie_broken
     or found.is_certain()
+    or not lookup.is_plain()
     or result is :ambiguous(_)
     or every node in found.candidates {
       if @lists(result, node) { @lists_sole_fit(result, found, reference.clues.hints, node) }
     }
 
-  @numbered(@look_up(reference).answer(@ancestry, reference.route, reference.clues))
+  @numbered(reference.answer_in(@ancestry))
 }
 
-fn History.look_up(self, reference: Reference) -> Lookup {
-  answers = resolve_all(@ancestry, reference.sources else [])
-  Lookup(@ancestry, @ancestry.steps.size, reference.route, answers)
+fn Reference.answer_in(self, tree: Ancestry) -> Answer {
+  claim every node: NodeId {
+    if result.includes(node) { tree.is_present(node) }
+  }
+
+  claim if result is :lost(removals) {
+    every removal in removals { removal.1 < tree.steps.size }
+  }
+
+  proof ancestry.present_nodes_exist(tree)
+  @look_up(tree).answer(tree, @route, @clues)
+}
+
+fn Reference.look_up(self, tree: Ancestry) -> Lookup {
+  Lookup(tree, tree.steps.size, @route, resolve_all(tree, @sources else []))
 }
 
 fn History.numbered(self, answer: Answer) -> Resolution {
@@ -262,13 +291,17 @@ pub proof fn same_steps_find_the_part(
     answer == :one(numbers[part])
   }
 
+  tree = first.ancestry
   if first.numbering.nodes.get(part) is some(node)
-      and Route.to(first.ancestry, node, Map()) returns route
-      and search.follow(route, first.ancestry, first.ancestry.steps.size, []) returns findings
-      and matching.twins(first.ancestry, findings, node) returns twins
-      and twins.size <= 1 {
-    prove findings.leave_open(node) and twins.has(node)
-    matching.clues_pick_their_node(first.ancestry, findings, node)
+      and select_all(tree, node) returns selection
+      and selection.look_up(tree, node, tree.steps.size) returns own
+      and matching.twins(tree, own.1.findings, node) returns twins
+      and twins.size <= 1
+      and resolve_all(tree, selection.sources) returns answers {
+    answers_are_unique(tree, selection.sources, answers, selection.answers, answers.size)
+    prove identical(answers, selection.answers)
+    prove own.1.finds(node) and twins.has(node)
+    own_clues_pick_their_node(own.1, own.0, tree, node)
   }
 }
 
@@ -285,17 +318,59 @@ pub proof fn answers_ignore_numbering(
       if first.has_part(part) { other.includes(numbers[part]) == answer.includes(part) }
     }
   }
+
+  if reference.answer_in(first.ancestry) returns found
+      and first.numbered(found) returns answer
+      and again.numbered(found) returns other {
+    prove every part, node in first.numbering.nodes {
+      answer.includes(part) == found.includes(node)
+        and other.includes(numbers[part]) == found.includes(node)
+    }
+  }
 }
 
 // Take any two histories, select a part in one, and resolve it in the other. Each part in the
-// answer shares an ancestor with the selected one: a part that the same step created with the same
-// role.
+// answer shares an ancestor with the selected one: a part that a step created with some role, and
+// now creates or generates. So it was never generated from unrelated sources alone.
 pub proof fn answers_are_related(before: History, selected: Part, after: History, found: Part) {
   claim if before.refer(selected) returns reference and after.resolve(reference) returns answer {
     if answer.includes(found) {
       any step: Text {
         any role: Text {
-          before.descends_from(selected, step, role) and after.descends_from(found, step, role)
+          before.descends_from(selected, step, role)
+            and after.has_ancestor(found, step, role, :made)
+        }
+      }
+    }
+  }
+
+  if before.numbering.nodes.get(selected) is some(node)
+      and after.numbering.nodes.get(found) is some(other)
+      and before.refer(selected) returns reference
+      and select_all(before.ancestry, node) returns selection
+      and resolve_all(after.ancestry, selection.sources) returns answers
+      and is_related_to(reference.route, after.ancestry, answers, other) {
+    relatives_share_an_ancestor(
+      selection, reference.route, answers.size, before.ancestry, node, after.ancestry, answers,
+      other,
+    )
+  }
+}
+
+// Each also holds some of what one step made in one role, as the selected part did. A generated
+// part holds none of its sources, so a note only passes between them if a merge has joined them.
+pub proof fn answers_hold_the_same_origin(
+  before: History,
+  selected: Part,
+  after: History,
+  found: Part,
+) {
+  claim if before.refer(selected) returns reference and after.resolve(reference) returns answer {
+    if answer.includes(found) {
+      any step: Text {
+        any role: Text {
+          before.has_ancestor(selected, step, role, :held)
+            and after.has_ancestor(found, step, role, :held)
         }
       }
     }
@@ -309,7 +384,11 @@ pub proof fn references_read_back(reference: Reference) {
 
 // Whether a part is, or has among its ancestors, one that this step created with this role.
 pub spec fn History.descends_from(self, part: Part, step: Str, role: Str) -> Bool {
-  @numbering.nodes.get(part) is some(node) and @ancestry.descends_from(node, step, role)
+  @has_ancestor(part, step, role, :created)
+}
+
+pub spec fn History.has_ancestor(self, part: Part, step: Str, role: Str, descent: Descent) -> Bool {
+  @numbering.nodes.get(part) is some(node) and @ancestry.descends_from(node, step, role, descent)
 }
 
 // Whether it's the other history, but with each part's number replaced as `numbers` says.
@@ -321,18 +400,21 @@ pub spec fn History.is_renumbering_of(self, other: History, numbers: Renumbering
 
 pub spec fn History.has_part(self, part: Part) -> Bool { @numbering.nodes.has(part) }
 
-// Whether a created part descends only from itself, and any other output from just what its inputs
-// did.
+// Whether a created part descends only from itself, a generated one from its sources too, and any
+// other output from just what its inputs did.
 spec fn History.descends_as_reported(self, before: History, name: Str, event: Event) -> Bool {
   every part in event.made() {
     every step: Text {
       every role: Text {
-        @descends_from(part, step, role)
-          == if event is :created(_, own) {
-            step == name and role == own
-          } else {
-            any input in event.used() { before.descends_from(input, step, role) }
+        every descent: Descent {
+          @has_ancestor(part, step, role, descent) == match event {
+            :created(_, own) => step == name and role == own
+            :generated(sources, _, own) => (descent != :created and step == name and role == own)
+              or (descent != :held
+                and any source in sources { before.has_ancestor(source, step, role, descent) })
+            else => any input in event.used() { before.has_ancestor(input, step, role, descent) }
           }
+        }
       }
     }
   }
@@ -341,7 +423,9 @@ spec fn History.descends_as_reported(self, before: History, name: Str, event: Ev
 spec fn History.descends_as_before(self, before: History, part: Part) -> Bool {
   every step: Text {
     every role: Text {
-      @descends_from(part, step, role) == before.descends_from(part, step, role)
+      every descent: Descent {
+        @has_ancestor(part, step, role, descent) == before.has_ancestor(part, step, role, descent)
+      }
     }
   }
 }
@@ -352,17 +436,19 @@ spec fn History.lists(self, answer: Resolution, node: NodeId) -> Bool {
 
 // Whether candidates are listed together if they're twins, and the hints fit their look-alikes
 // equally. But an ambiguity may list one that's ruled out, for the sake of another piece of its
-// cut.
+// cut, and any answer may for the sake of another piece or candidate of a source.
 spec fn History.keeps_twins_together(
   self,
   answer: Resolution,
-  found: Findings,
+  lookup: Lookup,
   hints: [Text],
 ) -> Bool {
+  found = lookup.findings
   every node in found.candidates {
     fit = standing(@ancestry, found, hints, node)
-    is_spared =
-      answer is :ambiguous(_) and fit == :ruled_out and @ancestry.came_of_any(node, found.cuts)
+    is_spared = fit == :ruled_out
+      and (not lookup.is_plain()
+        or (answer is :ambiguous(_) and @ancestry.came_of_any(node, found.cuts)))
     is_spared or not @lists(answer, node) or every other in found.candidates {
       if are_twins(@ancestry, found.horizon, node, other)
           and standing(@ancestry, found, hints, other) == fit {

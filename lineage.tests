@@ -15,4 +15,12 @@ test "two real regenerations meet the conditions of the claims about renumbering
   record_in_both(edit first, edit again, "slot", slot, slot_again, drilled, slotted)
   claim again.is_renumbering_of(first, slotted) and matching.has_no_collisions(first.ancestry)
   expect again.resolve(first.refer(4)) == :one(9)
+
+  edged: Renumbering = Map.of_pairs([(2, 1), (3, 2), (4, 9), (5, 7)])
+  edge: List<Event> = [:generated([3, 4], 5, "edge")]
+  edge_again: List<Event> = [:generated([2, 9], 7, "edge")]
+  claim first.is_same_step(edge, edge_again, slotted, edged)
+  record_in_both(edit first, edit again, "edge", edge, edge_again, slotted, edged)
+  claim again.is_renumbering_of(first, edged) and matching.has_no_collisions(first.ancestry)
+  expect again.resolve(first.refer(5)) == :one(7)
 }

@@ -70,7 +70,7 @@ pub type Ancestry {
   // What each step created, by the step's name.
   pub readonly steps: Map<Text, Siblings>,
   pub readonly nodes: List<Node>,
-  pub readonly offspring: Offspring,
+  offspring: Offspring,
   old_hints: OldHints,
 }
   // A node is younger than its parents, and can be reached from them or from the step that made it.
@@ -83,14 +83,42 @@ pub type Ancestry {
   }
   claim every id, node in @nodes {
     node.step < @steps.size
-      and (not node.parents.is_empty() or has_sibling(@steps.value_at(node.step), node.role, id))
+      and (not node.parents.is_empty()
+        or not node.sources().is_empty()
+        or has_sibling(@steps.value_at(node.step), node.role, id))
+  }
+  // A generated one is younger than its sources, and can be reached from each of them.
+  claim every id, node in @nodes {
+    every source in node.sources() {
+      source < id
+        and @nodes[source].step < node.step
+        and not @nodes[source].fate.happens_before(@nodes, node.step)
+    }
+  }
+  claim every id, node in @nodes {
+    every source in node.sources() { @offspring.lists(node.step, node.role, source, id) }
+  }
+  claim every node in @nodes {
+    node.provenance is not none or every parent in node.parents {
+      @nodes.get(parent) is some(each) and each.provenance is none
+    }
+  }
+  claim every key, ids in @offspring.by_role {
+    every id in ids { is_origin(@nodes, id, key.0, key.1) }
+  }
+  claim every key, ids in @offspring.by_source {
+    every id in ids {
+      is_origin(@nodes, id, key.0, key.1) and @nodes[id].sources().has(key.2)
+    }
   }
   claim every node in @nodes { node.fate.is_before(@steps.size) }
   claim every id, node in @nodes { (node.last_merge else 0) <= id }
   // The links that lead forward agree with what each node says about its own birth.
   claim every step in 0..@steps.size {
     every role, created in @steps.value_at(step) {
-      every id in created { is_origin(@nodes, id, step, role) }
+      every id in created {
+        is_origin(@nodes, id, step, role) and @nodes[id].sources().is_empty()
+      }
     }
   }
   claim every id, node in @nodes {
@@ -118,6 +146,9 @@ pub fn Ancestry.record(edit self, name: Str, changes: [Change]) -> List<List<Nod
     invariant results.size == at and @steps.size == step + 1 and @steps.key_at(step) == name
     invariant @extends(old self)
     invariant @has_applied(old self, changes, results)
+    invariant every id: NodeId {
+      if (old self).is_present(id) { @exists_before(id, step) }
+    }
 
     results.push(@apply(step, change))
   }
@@ -134,11 +165,16 @@ pub fn Ancestry.describe(edit self, node: NodeId, hints: [Text]) {
 }
 
 fn Ancestry.apply(edit self, step: StepId, change: Change) -> List<NodeId> {
-  proved require step < @steps.size and change is not :merged([])
+  proved require step == @steps.size - 1 and change is not :merged([])
   proved require every id: NodeId {
     if change.takes(id) { @is_ready(id, step) }
   }
 
+  proved require if change is :generated(sources, _) {
+    not sources.is_empty() and every id in sources { @exists_before(id, step) }
+  }
+
+  claim @keeps_the_past(old self)
   claim @extends(old self) and @steps.size == old @steps.size
   claim @came_of(change, step, result)
   claim every id in result { change == :kept(id) or id >= old @nodes.size }
@@ -164,9 +200,9 @@ fn Ancestry.apply(edit self, step: StepId, change: Change) -> List<NodeId> {
 }
 
 fn Ancestry.create(edit self, step: StepId, role: Str) -> NodeId {
-  proved require step < @steps.size
+  proved require step == @steps.size - 1
   claim @has_added(old self, 1, []) and result == old @nodes.size
-  claim is_origin(@nodes, result, step, role)
+  claim is_origin(@nodes, result, step, role) and @nodes[result].sources().is_empty()
 
   node = @nodes.size
   @nodes.push(@newborn(:created, step, role, []))
@@ -175,6 +211,11 @@ fn Ancestry.create(edit self, step: StepId, role: Str) -> NodeId {
 }
 
 fn Ancestry.generate(edit self, step: StepId, role: Text, sources: [NodeId]) -> NodeId {
+  proved require step == @steps.size - 1 and not sources.is_empty()
+  proved require every id in sources { @exists_before(id, step) }
+  claim @has_added(old self, 1, []) and result == old @nodes.size
+  claim is_origin(@nodes, result, step, role) and @has_sources(result, sources)
+
   node = @nodes.size
   summaries = sources.map(id => digest.of(@hints_before(id, step), @nodes[id].digests()))
   @nodes.push(Node {
@@ -191,7 +232,7 @@ fn Ancestry.generate(edit self, step: StepId, role: Text, sources: [NodeId]) -> 
 
 // The part's hints move to its new node.
 fn Ancestry.change(edit self, step: StepId, before: NodeId) -> NodeId {
-  proved require step < @steps.size and @is_ready(before, step)
+  proved require step == @steps.size - 1 and @is_ready(before, step)
   claim @has_added(old self, 1, [before]) and result == old @nodes.size
   claim @nodes[result].parents == [before]
 
@@ -204,7 +245,7 @@ fn Ancestry.change(edit self, step: StepId, before: NodeId) -> NodeId {
 
 // Records a change, which has one parent, or a merge.
 fn Ancestry.derive(edit self, step: StepId, parents: [NodeId]) -> NodeId {
-  proved require step < @steps.size and not parents.is_empty()
+  proved require step == @steps.size - 1 and not parents.is_empty()
   proved require every parent in parents { @is_ready(parent, step) }
   claim @has_added(old self, 1, parents) and result == old @nodes.size
   claim @nodes[result].parents == parents
@@ -228,7 +269,7 @@ fn Ancestry.derive(edit self, step: StepId, parents: [NodeId]) -> NodeId {
 
 // Returns a piece for each role, in the same order.
 fn Ancestry.split(edit self, step: StepId, whole: NodeId, roles: [Text]) -> List<NodeId> {
-  proved require step < @steps.size and @is_ready(whole, step)
+  proved require step == @steps.size - 1 and @is_ready(whole, step)
   claim @has_added(old self, roles.size, [whole]) and result.size == roles.size
   claim every at, id in result { id == old @nodes.size + at and @nodes[id].parents == [whole] }
 
@@ -261,7 +302,7 @@ fn by_role(roles: [Text], first: NodeId) -> Siblings {
 }
 
 fn Ancestry.remove(edit self, step: StepId, node: NodeId) {
-  proved require step < @steps.size and @is_ready(node, step)
+  proved require step == @steps.size - 1 and @is_ready(node, step)
   claim @has_added(old self, 0, [node])
 
   @nodes[node].fate = :removed(step)
@@ -272,7 +313,13 @@ const still_present: Fate = :present
 // A horizon is the first step to ignore. It generated parts, or else it's the one to come next.
 pub fn Ancestry.fate_before(self, id: NodeId, horizon: StepId) -> read Fate {
   proved require id < @nodes.size
+  claim if @nodes[id].fate.happens_before(@nodes, horizon) {
+    identical(result, @nodes[id].fate)
+  } else {
+    result is :present
+  }
 
+  prove if @nodes[id].fate is :became(child) { @nodes[id].fate.leads_to(child) }
   has_happened = match @nodes[id].fate {
     :present => false
     :became(child) => @nodes[child].step < horizon
@@ -292,8 +339,23 @@ pub fn Ancestry.hints_before(self, id: NodeId, horizon: StepId) -> [Text] {
 pub fn Ancestry.created(self, step: StepId, role: Text) -> [NodeId] {
   from self
   proved require step < @steps.size
+  claim every id in result { is_origin(@nodes, id, step, role) }
 
   @steps.value_at(step).get(role) else @offspring.in_role(step, role)
+}
+
+// What the step generated in this role, from the source and perhaps others.
+pub fn Ancestry.generated_from(self, step: StepId, role: Text, source: NodeId) -> [NodeId] {
+  from self
+  claim every id in result {
+    is_origin(@nodes, id, step, role) and @nodes[id].sources().has(source)
+  }
+
+  claim every id, node in @nodes {
+    if node.step == step and node.role == role and node.sources().has(source) { result.has(id) }
+  }
+
+  @offspring.of(step, role, source)
 }
 
 // Returns these nodes, their ancestors, and all that came of each of the `cuts` that's among those
@@ -307,7 +369,10 @@ pub fn Ancestry.with_other_pieces(
 ) -> Set<NodeId> {
   proved require every id in ids { id < @nodes.size }
   claim every id in ids { result.has(id) }
-  claim every id in result { ids.has(id) or not @is_present(id) or @came_of_any(id, cuts) }
+  claim every id in result {
+    ids.has(id) or @ended_by_any(id, ids) or @came_of_any(id, cuts)
+  }
+
   claim every id in ids {
     every cut in @nodes[id].parents {
       if cuts.has(cut) and not healed.has(cut) { @has_children_in(cut, result) }
@@ -325,7 +390,7 @@ pub fn Ancestry.with_other_pieces(
 
     invariant every other in ids { reached.has(other) }
     invariant every other in reached {
-      ids.has(other) or not @is_present(other) or @came_of_any(other, cuts)
+      ids.has(other) or @ended_by_any(other, ids) or @came_of_any(other, cuts)
     }
 
     invariant every other in ids {
@@ -361,7 +426,7 @@ pub fn Ancestry.with_other_pieces(
 pub fn Ancestry.with_ancestors(self, ids: [NodeId], skipped: Set<NodeId> = Set()) -> Set<NodeId> {
   proved require every id in ids { id < @nodes.size }
   claim every id in ids { result.has(id) }
-  claim every id in result { id < @nodes.size and (ids.has(id) or not @is_present(id)) }
+  claim every id in result { id < @nodes.size and (ids.has(id) or @ended_by_any(id, ids)) }
   claim every id in ids {
     every parent in @nodes[id].parents { result.has(parent) or skipped.has(parent) }
   }
@@ -369,7 +434,11 @@ pub fn Ancestry.with_ancestors(self, ids: [NodeId], skipped: Set<NodeId> = Set()
   var reached = Set.of(ids)
   var pending = reached.keys()
   while pending.pop() is some(id) {
-    invariant every other in pending { other < @nodes.size }
+    invariant every other in pending { reached.has(other) }
+    invariant every other in reached {
+      other < @nodes.size and (ids.has(other) or @ended_by_any(other, ids))
+    }
+
     invariant every other in ids {
       pending.has(other)
         or every parent in @nodes[other].parents { reached.has(parent) or skipped.has(parent) }
@@ -389,6 +458,7 @@ pub fn Ancestry.with_ancestors(self, ids: [NodeId], skipped: Set<NodeId> = Set()
         reached.has(parents[earlier]) or skipped.has(parents[earlier])
       }
 
+      prove @ended_by_any(parent, ids)
       if not skipped.has(parent) and reached.add(parent) { pending.push(parent) }
     }
   }
@@ -399,10 +469,17 @@ pub fn Ancestry.with_ancestors(self, ids: [NodeId], skipped: Set<NodeId> = Set()
 // Those that have a provenance, out of the node and its ancestors by way of parents and sources.
 pub fn Ancestry.with_provenance(self, id: NodeId) -> Set<NodeId> {
   proved require id < @nodes.size
+  claim @nodes[id].provenance is none or result.has(id)
+  claim every each in result { @has_inputs_in(each, result) }
 
   var reached = Set<NodeId>(), done: Size = 0
   if @nodes[id].provenance is not none { reached.add(id) }
   while done < reached.size {
+    invariant done <= reached.size and every each in reached { each < @nodes.size }
+    invariant @nodes[id].provenance is none or reached.has(id)
+    invariant every at in 0..done { @has_inputs_in(reached.key_at(at), reached) }
+    decreases Size.max_items() - done
+
     node = @nodes[reached.key_at(done)]
     reached.extend(
       (node.parents + node.sources()).filter(each => @nodes[each].provenance is not none)
@@ -450,6 +527,7 @@ fn Ancestry.newborn(self, birth: Birth, step: StepId, role: Str, parents: [NodeI
   proved require step < @steps.size and every parent in parents { parent < @nodes.size }
   claim result.step == step and result.role == role and result.parents == parents
   claim result.fate is :present and (result.last_merge else 0) <= @nodes.size
+  claim (result.provenance is none) == every parent in parents { @nodes[parent].provenance is none }
 
   inherited = parents.map(parent => @nodes[parent].fingerprint)
   fingerprint = digest.of([birth.name, @steps.key_at(step), role], inherited)
@@ -473,25 +551,59 @@ fn Ancestry.inherited_provenance(self, parents: [NodeId]) -> Frozen<Provenance>?
 
 // The terms that claims about ancestry are written in.
 
-// Whether a node is, or has among its ancestors, a part that this step created with this role.
-pub spec fn Ancestry.descends_from(self, id: NodeId, step: Str, role: Str) -> Bool {
+// Which of a part's ancestors count: those that were created, those that were created or
+// generated, or just those of the latter that it holds some of.
+pub type Descent = created | made | held
+
+// Whether a node is, or has among its ancestors, a part that this step made with this role.
+pub spec fn Ancestry.descends_from(
+  self,
+  id: NodeId,
+  step: Str,
+  role: Str,
+  descent: Descent,
+) -> Bool {
   decreases id
 
   node = @nodes.get(id) else return false
-  if node.parents.is_empty() {
-    return @steps.position(step) == node.step and node.role == role
-  }
-
-  any parent in node.parents { parent < id and @descends_from(parent, step, role) }
+  (node.parents.is_empty()
+      and @steps.position(step) == node.step
+      and node.role == role
+      and (descent != :created or node.sources().is_empty()))
+    or (any parent in node.parents { parent < id and @descends_from(parent, step, role, descent) })
+    or (descent != :held and any source in node.sources() {
+      source < id and @descends_from(source, step, role, descent)
+    })
 }
 
-// Whether one of the `sources` is among the node's ancestors.
-pub spec fn Ancestry.came_of_any(self, id: NodeId, sources: Set<NodeId>) -> Bool {
+// Whether a node is the other, or came of it by changes, splits and merges alone.
+pub spec fn Ancestry.holds(self, id: NodeId, other: NodeId) -> Bool {
+  decreases id
+  claim if result { other <= id < @nodes.size }
+
+  node = @nodes.get(id) else return false
+  id == other or any parent in node.parents { parent < id and @holds(parent, other) }
+}
+
+// Whether a node holds one that was generated from the source.
+pub spec fn Ancestry.is_generated_from(self, id: NodeId, source: NodeId) -> Bool {
+  any origin: NodeId { @holds(id, origin) and @nodes[origin].sources().has(source) }
+}
+
+// Whether the set has each of the node's parents and sources that has a provenance.
+pub spec fn Ancestry.has_inputs_in(self, id: NodeId, ids: Set<NodeId>) -> Bool {
+  node = @nodes.get(id) else return false
+  (every parent in node.parents { ids.has(parent) or @nodes[parent].provenance is none })
+    and every source in node.sources() { ids.has(source) or @nodes[source].provenance is none }
+}
+
+// Whether one of the `others` is among the node's ancestors.
+pub spec fn Ancestry.came_of_any(self, id: NodeId, others: Set<NodeId>) -> Bool {
   decreases id
 
   node = @nodes.get(id) else return false
   any parent in node.parents {
-    parent < id and (sources.has(parent) or @came_of_any(parent, sources))
+    parent < id and (others.has(parent) or @came_of_any(parent, others))
   }
 }
 
@@ -548,14 +660,29 @@ pub spec fn Ancestry.is_present(self, id: NodeId) -> Bool {
   id < @nodes.size and @nodes[id].fate is :present
 }
 
-pub spec fn Ancestry.exists_before(self, id: NodeId, horizon: StepId) -> Bool {
-  @nodes.get(id) is some(node) and node.step < horizon and not @ended_before(id, horizon)
+pub spec fn Ancestry.exists_before(self, id: NodeId, horizon: Int) -> Bool {
+  @is_made_before(id, horizon) and not @nodes[id].fate.happens_before(@nodes, horizon)
 }
 
-pub spec fn Ancestry.ended_before(self, id: NodeId, horizon: StepId) -> Bool {
-  @nodes.get(id) is some(node) and match node.fate {
+pub spec fn Ancestry.is_gone_before(self, id: NodeId, horizon: Int) -> Bool {
+  @is_made_before(id, horizon) and @nodes[id].fate.happens_before(@nodes, horizon)
+}
+
+pub spec fn Ancestry.is_made_before(self, id: NodeId, horizon: Int) -> Bool {
+  id < @nodes.size and @nodes[id].step < horizon
+}
+
+// Whether the node was gone by the time that one of the others had been made.
+pub spec fn Ancestry.ended_by_any(self, id: NodeId, others: [NodeId]) -> Bool {
+  any other in others {
+    @nodes.get(other) is some(node) and @is_gone_before(id, node.step + 1)
+  }
+}
+
+pub spec fn Fate.happens_before(self, nodes: [Node], horizon: Int) -> Bool {
+  match self {
     :present => false
-    :became(child) => @nodes.get(child) is some(heir) and heir.step < horizon
+    :became(child) => nodes.get(child) is some(heir) and heir.step < horizon
     :split(step, _) | :removed(step) => step < horizon
   }
 }
@@ -576,11 +703,15 @@ pub spec fn Change.takes(self, id: NodeId) -> Bool {
 // Whether the changes work on parts that exist, and no two on the same one.
 pub spec fn Ancestry.allows(self, changes: [Change]) -> Bool {
   every at, change in changes {
-    change is not :merged([]) and every id: NodeId {
-      if change.takes(id) {
-        @is_present(id) and every earlier in 0..at { not changes[earlier].takes(id) }
+    change is not :merged([])
+      and (if change is :generated(sources, _) {
+        not sources.is_empty() and every id in sources { @is_present(id) }
+      })
+      and every id: NodeId {
+        if change.takes(id) {
+          @is_present(id) and every earlier in 0..at { not changes[earlier].takes(id) }
+        }
       }
-    }
   }
 }
 
@@ -593,6 +724,7 @@ pub spec fn Ancestry.extends(self, before: Ancestry) -> Bool {
       @nodes[id].step == node.step
         and @nodes[id].role == node.role
         and @nodes[id].parents == node.parents
+        and @nodes[id].sources() == node.sources()
     }
 }
 
@@ -600,23 +732,39 @@ pub spec fn Ancestry.extends(self, before: Ancestry) -> Bool {
 spec fn Ancestry.has_added(self, before: Ancestry, count: Int, ended: [NodeId]) -> Bool {
   @extends(before)
     and @steps.size == before.steps.size
+    and @keeps_the_past(before)
     and @nodes.size == before.nodes.size + count
     and every id in 0..@nodes.size {
       @is_present(id) == (id >= before.nodes.size or (before.is_present(id) and not ended.has(id)))
     }
 }
 
+// Whether what existed before the last step still did.
+spec fn Ancestry.keeps_the_past(self, before: Ancestry) -> Bool {
+  every id: NodeId {
+    if before.exists_before(id, @steps.size - 1) { @exists_before(id, @steps.size - 1) }
+  }
+}
+
 // Whether these nodes were born as the change says.
 pub spec fn Ancestry.came_of(self, change: Change, step: StepId, ids: [NodeId]) -> Bool {
   match change {
-    :created(role) => ids is [id] and is_origin(@nodes, id, step, role)
-    :generated(_, role) => ids is [id] and is_origin(@nodes, id, step, role)
+    :created(role) =>
+      ids is [id] and is_origin(@nodes, id, step, role) and @nodes[id].sources().is_empty()
+    :generated(sources, role) =>
+      ids is [id] and is_origin(@nodes, id, step, role) and @has_sources(id, sources)
     :changed(node) => ids is [id] and @has_parents(id, [node])
     :split(whole, roles) => ids.size == roles.size and every id in ids { @has_parents(id, [whole]) }
     :merged(nodes) => ids is [id] and @has_parents(id, nodes)
     :removed(_) => ids.is_empty()
     :kept(node) => ids is [id] and id == node
   }
+}
+
+spec fn Ancestry.has_sources(self, id: NodeId, sources: [NodeId]) -> Bool {
+  id < @nodes.size
+    and @nodes[id].sources().size == sources.size
+    and every source: NodeId { @nodes[id].sources().has(source) == sources.has(source) }
 }
 
 pub spec fn Ancestry.has_parents(self, id: NodeId, parents: [NodeId]) -> Bool {

@@ -262,3 +262,9 @@ spec fn LookAlike.is_whole(self, ancestry: Ancestry, findings: Findings, wanted:
         }
     }
 }
+
+pub proof fn own_hints_fit(ancestry: Ancestry, findings: Findings, node: NodeId, hints: [Text]) {
+  require node < ancestry.nodes.size, findings.candidates.has(node)
+  require hints == ancestry.hints_before(node, findings.horizon)
+  claim hints.is_empty() or standing(ancestry, findings, hints, node) == :fits
+}

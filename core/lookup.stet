@@ -1,12 +1,14 @@
 // Resolves one route, given the answers for the sources of its generated origins.
 
-import ./ancestry { Ancestry, NodeId, StepId }
+part proofs/lookup
+
+import ./ancestry { Ancestry, NodeId, StepId, origins_are_inherited }
 import ./clues { Clues }
 import ./look_alikes { gather }
-import ./matching { Answer }
-import ./origins { Confidence, SourceAnswer, Start }
-import ./route { Branch, Route }
-import ./search { Findings }
+import ./matching { Answer, are_twins, has_no_collisions }
+import ./origins { Confidence, SourceAnswer, Start, is_answered, is_family_of, is_match }
+import ./route { Branch, Families, Fork, Places, Route }
+import ./search { Findings, are_on_way, holds_a_start, is_way }
 import ./shares { Rival }
 
 pub data Lookup { starts: List<Start>, findings: Findings }
@@ -17,25 +19,58 @@ pub fn Lookup.new(
   route: Route,
   answers: [SourceAnswer],
 ) -> Lookup {
+  proved require route.needs_sources_below(answers.size)
+  claim result.is_sound(ancestry, route) and result.findings.horizon == horizon
+  claim result.is_lookup_of(ancestry, route, answers)
+  claim every id in result.findings.candidates { is_related_to(route, ancestry, answers, id) }
+  claim result.is_plain() or not answers.is_empty()
+
   var starts = List<Start>()
-  for origin in route.origins {
-    for branch in origin.branches {
+  for at, origin in route.origins {
+    invariant at == 0 or not starts.is_empty()
+    invariant every earlier in route.origins[..at] {
+      has_starts(earlier, earlier.branches.size, ancestry, horizon, answers, starts)
+    }
+
+    invariant are_starts_of(route, ancestry, horizon, answers, starts)
+
+    for done, branch in origin.branches {
+      invariant done == 0 or not starts.is_empty()
+      invariant every earlier in route.origins[..at] {
+        has_starts(earlier, earlier.branches.size, ancestry, horizon, answers, starts)
+      }
+
+      invariant has_starts(origin, done, ancestry, horizon, answers, starts)
+      invariant are_starts_of(route, ancestry, horizon, answers, starts)
+
       starts.push(Start.of(ancestry, horizon, answers, origin, branch))
     }
   }
 
   findings = search.follow(route, ancestry, horizon, starts)
+  prove every id in findings.candidates { is_related_to(route, ancestry, answers, id) } by {
+    starts_lead_to_relatives(route, ancestry, horizon, answers, starts, id)
+  }
+
   Lookup { starts, findings }
 }
 
 // What it takes to pick a node out of what its own route finds.
 pub fn Lookup.clues_to(self, ancestry: Ancestry, route: Route, node: NodeId) -> Clues {
+  proved require @is_sound(ancestry, route) and node < ancestry.nodes.size
+
   clues = matching.clues_to(ancestry, @findings, node)
   if @is_plain() or @answer(ancestry, route, clues) == :sure([node]) { return clues }
   matching.with_lineup(ancestry, @findings, node, gather(ancestry, @findings, clues.hints))
 }
 
 pub fn Lookup.answer(self, ancestry: Ancestry, route: Route, clues: Clues) -> Answer {
+  proved require @is_sound(ancestry, route)
+  claim result.is_drawn_from(@findings) and @is_fair(ancestry, clues, result)
+  claim if result is :sure(_) {
+    every start in @starts { start.confidence == :sure }
+  }
+
   match @confidence() {
     :sure => @go_by(ancestry, route, clues)
     :ambiguous => @go_by(ancestry, route, Clues { hints: clues.hints }).doubted()
@@ -54,6 +89,9 @@ pub fn Lookup.is_plain(self) -> Bool { @starts.all(start => start.shares.is_empt
 // The clues judge all the candidates as look-alikes, and then what they had no right to rule out is
 // put back.
 fn Lookup.go_by(self, ancestry: Ancestry, route: Route, clues: Clues) -> Answer {
+  proved require @is_sound(ancestry, route)
+  claim result.is_drawn_from(@findings) and @is_fair(ancestry, clues, result)
+
   answer = matching.decide(ancestry, @findings, clues)
   is_tie_broken = clues.lineup is not none and answer is :sure(_)
   if @is_plain() or @findings.is_certain() or is_tie_broken { return answer }
@@ -63,8 +101,7 @@ fn Lookup.go_by(self, ancestry: Ancestry, route: Route, clues: Clues) -> Answer 
     @findings.strangers,
   )
   left = ancestry.with_ancestors(answer.nodes(), @findings.strangers)
-  rivals =
-    @starts.flat_map(start => start.shares.flat_map(share => share.contenders(fitting, left)))
+  rivals = @contenders(proof_only(ancestry), fitting, left)
   spared = rivals.flat_map(rival => rival.spared(fitting))
   is_doubtful = rivals.any(rival => rival.is_doubtful)
   if answer is not :ambiguous(_) and spared.is_empty() and not is_doubtful { return answer }
@@ -82,6 +119,28 @@ fn Lookup.go_by(self, ancestry: Ancestry, route: Route, clues: Clues) -> Answer 
   widened
 }
 
+fn Lookup.contenders(
+  self,
+  ancestry: ProofOnly<Ancestry>,
+  fitting: Set<NodeId>,
+  left: Set<NodeId>,
+) -> List<Rival> {
+  proved require every start in @starts {
+    every share in start.shares {
+      every rival in share.rivals { rival.is_made_before(ancestry, @findings.horizon) }
+    }
+  }
+
+  claim every rival in result { rival.is_made_before(ancestry, @findings.horizon) }
+
+  var rivals = List<Rival>()
+  for start in @starts {
+    for share in start.shares { rivals.append(share.contenders(fitting, left)) }
+  }
+
+  rivals
+}
+
 // Whether the hints say that these rivals came from the right twins.
 fn Lookup.are_chosen(
   self,
@@ -90,12 +149,18 @@ fn Lookup.are_chosen(
   rivals: [Rival],
   fitting: Set<NodeId>,
 ) -> Bool {
+  proved require @findings.are_sound(ancestry)
+
   rivals.all(rival => rival.has_any(fitting))
     and matching.is_a_fit_enough(ancestry, @findings, clues)
 }
 
 // Adds all that came of the spared nodes.
 fn Lookup.widened(self, ancestry: Ancestry, answer: Answer, spared: [NodeId]) -> Answer {
+  proved require every node in spared { node < ancestry.nodes.size }
+  claim result.is_drawn_from(@findings)
+  claim every node in @findings.candidates { result.includes(node) or not answer.includes(node) }
+
   var kept = ancestry.with_other_pieces(spared, Set(), Set.of(spared), Set())
   kept.extend(answer.nodes())
   if answer is :lost(removals) { kept.extend(removals.map(((node, _)) => node)) }
@@ -115,6 +180,9 @@ fn Lookup.is_each_batch_settled(
   rivals: [Rival],
   parts: [NodeId],
 ) -> Bool {
+  proved require every next in branch.next { route.has_place(next) }
+  proved require every rival in rivals { rival.is_made_before(ancestry, @findings.horizon) }
+
   if parts.any(node => @findings.offcuts.has(node)) { return false }
 
   var settled = Set<NodeId>()
@@ -127,4 +195,109 @@ fn Lookup.is_each_batch_settled(
   }
 
   settled == Set.of(parts)
+}
+
+// The terms that claims about lookups are written in.
+
+pub spec fn Lookup.is_sound(self, ancestry: Ancestry, route: Route) -> Bool {
+  @findings.are_sound(ancestry)
+    and every start in @starts { start.is_in_range(route, ancestry, @findings.horizon) }
+}
+
+// Whether it started from the route's origins, and would have found the route's own part.
+pub spec fn Lookup.is_lookup_of(
+  self,
+  ancestry: Ancestry,
+  route: Route,
+  answers: [SourceAnswer],
+) -> Bool {
+  not @starts.is_empty()
+    and are_starts_of(route, ancestry, @findings.horizon, answers, @starts)
+    and (every origin in route.origins {
+      has_starts(origin, origin.branches.size, ancestry, @findings.horizon, answers, @starts)
+    })
+    and every target: NodeId {
+      every places: Places {
+        if is_way(route, ancestry, @findings.horizon, target, places)
+            and are_on_way(@starts, places) {
+          @findings.leave_open(target)
+        }
+      }
+    }
+}
+
+spec fn are_starts_of(
+  route: Route,
+  ancestry: Ancestry,
+  horizon: StepId,
+  answers: [SourceAnswer],
+  starts: [Start],
+) -> Bool {
+  every start in starts {
+    (start.shares.is_empty() or not answers.is_empty()) and any origin in route.origins {
+      any branch in origin.branches {
+        start.is_start_of(ancestry, horizon, answers, origin, branch)
+      }
+    }
+  }
+}
+
+// Whether each of the origin's first `count` branches has a start.
+spec fn has_starts(
+  origin: Fork,
+  count: Int,
+  ancestry: Ancestry,
+  horizon: StepId,
+  answers: [SourceAnswer],
+  starts: [Start],
+) -> Bool {
+  every at, branch in origin.branches {
+    at >= count or any start in starts {
+      start.is_start_of(ancestry, horizon, answers, origin, branch)
+    }
+  }
+}
+
+// Whether the answer keeps the rules for hints. One that isn't plain may keep more candidates.
+pub spec fn Lookup.is_fair(self, ancestry: Ancestry, clues: Clues, answer: Answer) -> Bool {
+  answer.breaks_tie(ancestry, @findings, clues)
+    or (answer.keeps_all_that_may_fit(ancestry, @findings, clues.hints)
+      and (not @is_plain()
+        or answer.has_everyone(@findings)
+        or answer.follows_hints(ancestry, @findings, clues)))
+}
+
+// Whether the node holds something that one of the route's origins names. If that origin is a
+// generated one, it was generated from something in the answers for its sources.
+pub spec fn is_related_to(
+  route: Route,
+  ancestry: Ancestry,
+  answers: [SourceAnswer],
+  id: NodeId,
+) -> Bool {
+  any origin in route.origins {
+    any branch in origin.branches { is_related_by(origin, branch, ancestry, answers, id) }
+  }
+}
+
+pub spec fn is_related_by(
+  origin: Fork,
+  branch: Branch,
+  ancestry: Ancestry,
+  answers: [SourceAnswer],
+  id: NodeId,
+) -> Bool {
+  ancestry.descends_from(id, origin.step, branch.role, :held)
+    and if origin.generated is some(generated) {
+      any source: NodeId {
+        is_answered(answers, generated.sources, source) and ancestry.is_generated_from(id, source)
+      }
+    } else {
+      ancestry.descends_from(id, origin.step, branch.role, :made)
+    }
+}
+
+// Whether nothing is in doubt but which of its look-alikes the node is.
+pub spec fn Lookup.finds(self, id: NodeId) -> Bool {
+  @findings.leave_open(id) and every start in @starts { start.confidence == :sure }
 }

@@ -53,6 +53,7 @@ pub fn twins(ancestry: Ancestry, findings: Findings, node: NodeId) -> List<NodeI
 // What it takes to pick a node out of what its own route finds.
 pub fn clues_to(ancestry: Ancestry, findings: Findings, node: NodeId) -> Clues {
   proved require findings.are_sound(ancestry) and node < ancestry.nodes.size
+  claim result.hints == ancestry.hints_before(node, findings.horizon)
 
   clues = Clues { hints: ancestry.hints_before(node, findings.horizon) }
   if findings.is_certain() { return clues }
@@ -90,7 +91,7 @@ pub fn decide(ancestry: Ancestry, findings: Findings, clues: Clues) -> Answer {
     or result.breaks_tie(ancestry, findings, clues)
     or result.follows_hints(ancestry, findings, clues)
   claim result.breaks_tie(ancestry, findings, clues)
-    or result.keeps_cuts_whole(ancestry, findings, clues.hints)
+    or result.keeps_all_that_may_fit(ancestry, findings, clues.hints)
 
   candidates = findings.candidates
   if candidates.is_empty() {
@@ -206,7 +207,7 @@ fn in_the_running(
   fitted: Set<NodeId>,
 ) -> Set<NodeId> {
   proved require findings.are_sound(ancestry)
-  proved require every node in ends { node < ancestry.nodes.size }
+  proved require every node in ends { ancestry.is_made_before(node, findings.horizon) }
   proved require every node in fitting { node < ancestry.nodes.size }
   claim every node in ends { result.has(node) }
   claim every node in ends {
@@ -216,7 +217,9 @@ fn in_the_running(
   }
 
   claim every node in result {
-    ends.has(node) or not ancestry.is_present(node) or ancestry.came_of_any(node, findings.cuts)
+    ends.has(node)
+      or not ancestry.exists_before(node, findings.horizon)
+      or ancestry.came_of_any(node, findings.cuts)
   }
 
   settled = ancestry.with_ancestors(fitting, findings.strangers)
@@ -419,7 +422,7 @@ pub spec fn are_twins(ancestry: Ancestry, horizon: StepId, one: NodeId, other: N
     and ancestry.hints_before(one, horizon) == ancestry.hints_before(other, horizon)
 }
 
-spec fn Answer.is_drawn_from(self, findings: Findings) -> Bool {
+pub spec fn Answer.is_drawn_from(self, findings: Findings) -> Bool {
   match self {
     :sure(nodes) | :ambiguous(nodes) => not nodes.is_empty()
       and every node in nodes { findings.candidates.has(node) }
@@ -428,19 +431,24 @@ spec fn Answer.is_drawn_from(self, findings: Findings) -> Bool {
 }
 
 // Whether it has every candidate, and is sure of them only if their ancestry is.
-spec fn Answer.has_everyone(self, findings: Findings) -> Bool {
+pub spec fn Answer.has_everyone(self, findings: Findings) -> Bool {
   (every node in findings.candidates { @includes(node) })
     and (self is not :sure(_) or findings.is_certain())
 }
 
 // Whether a lineup has picked one candidate, which has no twin.
-spec fn Answer.breaks_tie(self, ancestry: Ancestry, findings: Findings, clues: Clues) -> Bool {
+pub spec fn Answer.breaks_tie(self, ancestry: Ancestry, findings: Findings, clues: Clues) -> Bool {
   clues.lineup is not none and self is :sure([node]) and every other in findings.candidates {
     other == node or not are_twins(ancestry, findings.horizon, node, other)
   }
 }
 
-spec fn Answer.follows_hints(self, ancestry: Ancestry, findings: Findings, clues: Clues) -> Bool {
+pub spec fn Answer.follows_hints(
+  self,
+  ancestry: Ancestry,
+  findings: Findings,
+  clues: Clues,
+) -> Bool {
   (has_any_fit(ancestry, findings, clues.hints) or @has_everyone(findings))
     and every node in findings.candidates {
       fit = standing(ancestry, findings, clues.hints, node)
@@ -514,6 +522,20 @@ spec fn Answer.keeps_cuts_whole(
   }
 }
 
+// Whether it only leaves out what the hints rule out, and keeps the pieces of a cut together.
+pub spec fn Answer.keeps_all_that_may_fit(
+  self,
+  ancestry: Ancestry,
+  findings: Findings,
+  hints: [Text],
+) -> Bool {
+  @keeps_cuts_whole(ancestry, findings, hints) and every node in findings.candidates {
+    @includes(node)
+      or (has_any_fit(ancestry, findings, hints)
+        and standing(ancestry, findings, hints, node) == :ruled_out)
+  }
+}
+
 // Whether SHA-256 gives different summaries to any two of the tree's parts that aren't twins.
 pub spec fn has_no_collisions(ancestry: Ancestry) -> Bool {
   every horizon: StepId {
@@ -538,14 +560,30 @@ pub proof fn clues_pick_their_node(ancestry: Ancestry, findings: Findings, node:
     answer == :sure([node])
   }
 
-  if gather(ancestry, findings, ancestry.hints_before(node, findings.horizon)) returns look_alikes
-      and roster(
-        ancestry,
-        findings,
-        ancestry.hints_before(node, findings.horizon),
-        look_alikes,
-        :as_reported,
-      ) returns everyone
+  if gather(ancestry, findings, ancestry.hints_before(node, findings.horizon)) returns look_alikes {
+    lineup_picks_its_node(ancestry, findings, node, look_alikes)
+  }
+}
+
+pub proof fn lineup_picks_its_node(
+  ancestry: Ancestry,
+  findings: Findings,
+  node: NodeId,
+  look_alikes: [LookAlike],
+) {
+  require findings.are_sound(ancestry), findings.leave_open(node), has_no_collisions(ancestry)
+  require gather(ancestry, findings, ancestry.hints_before(node, findings.horizon)) == look_alikes
+  require every other in findings.candidates {
+    other == node or not are_twins(ancestry, findings.horizon, other, node)
+  }
+
+  claim if with_lineup(ancestry, findings, node, look_alikes) returns clues
+      and decide(ancestry, findings, clues) returns answer {
+    answer == :sure([node])
+  }
+
+  hints = ancestry.hints_before(node, findings.horizon)
+  if roster(ancestry, findings, hints, look_alikes, :as_reported) returns everyone
       and findings.candidates.find(node) is some(at) {
     lineup_finds_its_part(everyone, at)
   }

@@ -1,8 +1,8 @@
 // Finds the nodes that a route's origins now stand for. A created one goes by its step and role,
 // and a generated one by its sources too.
 
-import ./ancestry { Ancestry, NodeId, StepId }
-import ./route { Branch, Family, Fork, Generated }
+import ./ancestry { Ancestry, NodeId, StepId, is_origin }
+import ./route { Branch, Family, Fork, Generated, Route }
 import ./shares { Kin, Share, shares_of }
 
 // What a source resolves to, just before the step that generated something from it.
@@ -40,18 +40,22 @@ pub fn Start.of(
   origin: Fork,
   branch: Branch,
 ) -> Start {
+  proved require origin.needs_sources_below(answers.size)
+  claim result.is_start_of(ancestry, horizon, answers, origin, branch)
+  claim origin.generated is not none or result.shares.is_empty()
+
   step = ancestry.steps.position(origin.step) else return Start { branch }
   if step >= horizon { return Start { branch } }
   generated = origin.generated
     else return Start { branch, nodes: ancestry.created(step, branch.role) }
 
-  sources = generated.sources.map(at => answers[at])
-  nodes = matches(ancestry, step, branch.role, sources)
+  nodes = matches(ancestry, step, branch.role, answers, generated.sources)
   if not nodes.is_empty() {
+    sources = generated.sources.map(at => answers[at])
     return Start.at_matches(ancestry, branch, generated, sources, nodes)
   }
 
-  misses = generated_from_any(ancestry, step, branch.role, all_nodes(sources))
+  misses = generated_from_any(ancestry, step, branch.role, all_nodes(answers, generated.sources))
   if misses.is_empty() { return Start { branch } }
   Start { branch, nodes: misses, confidence: :near_miss, is_doubtful: true }
 }
@@ -63,6 +67,13 @@ fn Start.at_matches(
   sources: [SourceAnswer],
   nodes: [NodeId],
 ) -> Start {
+  proved require every id in nodes { id < ancestry.nodes.size }
+  claim result.nodes == nodes and every share in result.shares { share.is_within(nodes) }
+  claim (result.confidence == :sure) == every source in sources { source.is_sure }
+  claim result.branch.next == branch.next
+  claim result.branch == branch
+    or (generated.is_one_per_twin and every source in sources { source.twins is none })
+
   kin = kin_in(sources)
   var shares: List<Share> = if kin.is_empty() { [] } else { shares_of(ancestry, nodes, kin) }
   rivals = shares.flat_map(share => share.rivals)
@@ -101,6 +112,8 @@ fn SourceAnswer.is_in_pieces(self) -> Bool {
 fn have_twins(sources: [SourceAnswer]) -> Bool { sources.any(source => source.twins is not none) }
 
 fn skips_twins(ancestry: Ancestry, sources: [SourceAnswer], nodes: [NodeId]) -> Bool {
+  proved require every id in nodes { id < ancestry.nodes.size }
+
   var used = Set<NodeId>()
   for id in nodes { used.extend(ancestry.nodes[id].sources()) }
 
@@ -130,6 +143,8 @@ pub fn Start.batch_branch(self) -> Branch {
 
 // The branch for all the shares together. Their nodes aren't in doubt just for being more.
 pub fn Start.joint_branch(self) -> Branch {
+  claim result.next == @branch.next and (result == @branch or @branch.taken == @branch.offered)
+
   takes_all = @shares.size > 1 and @shares.all(share => @branch.covers(share.nodes().size))
   if not takes_all or @nodes.size <= @branch.offered { return @branch }
   Branch { ..@branch, offered: @nodes.size, taken: @nodes.size }
@@ -141,15 +156,31 @@ pub fn Start.has_gap(self) -> Bool {
 }
 
 // Sums up a generated node whose sources have the answers at these positions.
-pub fn family(
+pub fn family_of(
   ancestry: Ancestry,
   id: NodeId,
   answers: [SourceAnswer],
   positions: [Size],
 ) -> Family {
+  proved require id < ancestry.nodes.size
+    and not positions.is_empty()
+    and every at in positions { at < answers.size }
+  claim result.generated.sources == positions and result.is_around(ancestry, id)
+  claim if is_match(
+    ancestry,
+    ancestry.nodes[id].step,
+    ancestry.nodes[id].role,
+    answers,
+    positions,
+    id,
+  ) {
+    is_family_of(ancestry, id, answers, result)
+  }
+
   node = ancestry.nodes[id]
   sources = positions.map(at => answers[at])
-  found = matches(ancestry, node.step, node.role, sources)
+  var found = matches(ancestry, node.step, node.role, answers, positions)
+  found.push_unique(id)  // It's already there, unless two digests have collided.
   generated = Generated {
     sources: positions,
     is_one_per_twin: have_twins(sources)
@@ -160,35 +191,200 @@ pub fn family(
   Family { generated, matches: found }
 }
 
-// A match has only sources that are in the answers, and has one from each.
-fn matches(ancestry: Ancestry, step: StepId, role: Text, sources: [SourceAnswer]) -> List<NodeId> {
+fn matches(
+  ancestry: Ancestry,
+  step: StepId,
+  role: Text,
+  answers: [SourceAnswer],
+  positions: [Size],
+) -> List<NodeId> {
+  proved require not positions.is_empty() and every at in positions { at < answers.size }
+  claim every id: NodeId {
+    result.has(id) == is_match(ancestry, step, role, answers, positions, id)
+  }
+
   // Thousands of parts may share one source, so this starts from the one that the fewest have.
-  rarest = sources.find_min_by(source => {
-    source.nodes.keys().sum(id => i128(ancestry.offspring.of(step, role, id).size))
+  rarest = positions.min_by(at => {
+    answers[at].nodes.keys().sum(id => i128(ancestry.generated_from(step, role, id).size))
   }) else return []
 
-  allowed = all_nodes(sources)
-  generated_from_any(ancestry, step, role, sources[rarest].nodes).filter(id => {
-    own = Set.of(ancestry.nodes[id].sources())
-    allowed.has_all(own) and sources.all(source => source.nodes.has_any(own))
-  })
+  allowed = all_nodes(answers, positions)
+  near = generated_from_any(ancestry, step, role, answers[rarest].nodes)
+  prove every id: NodeId {
+    if is_match(ancestry, step, role, answers, positions, id) { near.has(id) }
+  }
+
+  var found = List<NodeId>()
+  for at, id in near {
+    invariant every other in found { is_match(ancestry, step, role, answers, positions, other) }
+    invariant every done in 0..at {
+      found.has(near[done]) or not is_match(ancestry, step, role, answers, positions, near[done])
+    }
+
+    if are_matching(ancestry.nodes[id].sources(), answers, positions, allowed) { found.push(id) }
+  }
+
+  found
+}
+
+// All the nodes of the answers are `allowed`.
+fn are_matching(
+  sources: [NodeId],
+  answers: [SourceAnswer],
+  positions: [Size],
+  allowed: Set<NodeId>,
+) -> Bool {
+  proved require every at in positions { at < answers.size }
+  proved require every id: NodeId { allowed.has(id) == is_answered(answers, positions, id) }
+  claim result == match_answers(sources, answers, positions)
+
+  own = Set.of(sources)
+  prove every at in positions {
+    answers[at].nodes.has_any(own) == any source in sources { answers[at].nodes.has(source) }
+  }
+
+  sources.all(source => allowed.has(source)) and positions.all(at => answers[at].nodes.has_any(own))
 }
 
 fn generated_from_any(
   ancestry: Ancestry,
   step: StepId,
   role: Text,
-  ids: Set<NodeId>,
+  sources: Set<NodeId>,
 ) -> List<NodeId> {
+  claim every id: NodeId {
+    result.has(id)
+      == (is_origin(ancestry.nodes, id, step, role)
+        and any source in ancestry.nodes[id].sources() { sources.has(source) })
+  }
+
   var found = Set<NodeId>()
-  for id in ids { found.extend(ancestry.offspring.of(step, role, id)) }
+  for at in 0..sources.size {
+    invariant every id: NodeId {
+      found.has(id)
+        == (is_origin(ancestry.nodes, id, step, role)
+          and any done in 0..at { ancestry.nodes[id].sources().has(sources.key_at(done)) })
+    }
+
+    found.extend(ancestry.generated_from(step, role, sources.key_at(at)))
+  }
 
   found.into_list()
 }
 
-fn all_nodes(sources: [SourceAnswer]) -> Set<NodeId> {
+fn all_nodes(answers: [SourceAnswer], positions: [Size]) -> Set<NodeId> {
+  proved require every at in positions { at < answers.size }
+  claim every id: NodeId { result.has(id) == is_answered(answers, positions, id) }
+
   var nodes = Set<NodeId>()
-  for source in sources { nodes.add_all(source.nodes) }
+  for at in positions { nodes.add_all(answers[at].nodes) }
 
   nodes
+}
+
+// The terms that claims about origins are written in.
+
+// Whether the node is in one of the answers at these positions.
+pub spec fn is_answered(answers: [SourceAnswer], positions: [Size], id: NodeId) -> Bool {
+  any at in positions { at < answers.size and answers[at].nodes.has(id) }
+}
+
+// A match has only sources that are in the answers, and has one from each.
+pub spec fn is_match(
+  ancestry: Ancestry,
+  step: StepId,
+  role: Str,
+  answers: [SourceAnswer],
+  positions: [Size],
+  id: NodeId,
+) -> Bool {
+  is_origin(ancestry.nodes, id, step, role)
+    and match_answers(ancestry.nodes[id].sources(), answers, positions)
+}
+
+spec fn match_answers(sources: [NodeId], answers: [SourceAnswer], positions: [Size]) -> Bool {
+  (every source in sources { is_answered(answers, positions, source) }) and every at in positions {
+    at < answers.size and any source in sources { answers[at].nodes.has(source) }
+  }
+}
+
+pub spec fn is_family_of(
+  ancestry: Ancestry,
+  id: NodeId,
+  answers: [SourceAnswer],
+  family: Family,
+) -> Bool {
+  node = ancestry.nodes.get(id) else return false
+  positions = family.generated.sources
+  not positions.is_empty()
+    and (every at in positions { at < answers.size })
+    and keeps_twins(answers, family.generated)
+    and every other: NodeId {
+      family.matches.has(other)
+        == is_match(ancestry, node.step, node.role, answers, positions, other)
+    }
+}
+
+pub spec fn keeps_twins(answers: [SourceAnswer], generated: Generated) -> Bool {
+  not generated.is_one_per_twin
+    or any at in generated.sources { at < answers.size and answers[at].twins is not none }
+}
+
+pub spec fn Start.is_in_range(self, route: Route, ancestry: Ancestry, horizon: StepId) -> Bool {
+  (every next in @branch.next { route.has_place(next) })
+    and (every id in @nodes { ancestry.is_made_before(id, horizon) })
+    and every share in @shares { share.is_within(@nodes) }
+}
+
+// Whether it has the nodes that this branch of the origin now stands for.
+pub spec fn Start.is_start_of(
+  self,
+  ancestry: Ancestry,
+  horizon: StepId,
+  answers: [SourceAnswer],
+  origin: Fork,
+  branch: Branch,
+) -> Bool {
+  if @branch.next != branch.next or any share in @shares { not share.is_within(@nodes) } {
+    return false
+  }
+
+  step = ancestry.steps.position(origin.step) else return @nodes.is_empty()
+  if step >= horizon { return @nodes.is_empty() }
+  (every id in @nodes { is_origin(ancestry.nodes, id, step, branch.role) })
+    and if origin.generated is some(generated) {
+      @follows_sources(ancestry, step, answers, generated, branch)
+    } else {
+      @branch == branch
+        and @confidence == :sure
+        and if ancestry.steps.value_at(step).get(branch.role) is some(created) { @nodes == created }
+    }
+}
+
+// Whether each node has a source in the answers, and they're just the matches if there are any.
+pub spec fn Start.follows_sources(
+  self,
+  ancestry: Ancestry,
+  step: StepId,
+  answers: [SourceAnswer],
+  generated: Generated,
+  branch: Branch,
+) -> Bool {
+  positions = generated.sources
+  (every id in @nodes {
+    id < ancestry.nodes.size
+      and any source in ancestry.nodes[id].sources() { is_answered(answers, positions, source) }
+  })
+    and if any id: NodeId {
+      is_match(ancestry, step, branch.role, answers, positions, id)
+    } {
+      (every id: NodeId {
+        @nodes.has(id) == is_match(ancestry, step, branch.role, answers, positions, id)
+      })
+        and (@branch == branch or not keeps_twins(answers, generated))
+        and (@confidence == :sure)
+          == every at in positions { at < answers.size and answers[at].is_sure }
+    } else {
+      @nodes.is_empty() or @confidence == :near_miss
+    }
 }

@@ -5,7 +5,9 @@
 part proofs/route
 
 import sorted { SortedMap }
-import ./ancestry { Ancestry, NodeId, Siblings, StepId, Tally, has_sibling, is_among, is_child }
+import ./ancestry {
+  Ancestry, NodeId, Siblings, StepId, Tally, has_sibling, is_among, is_child, parents_are_held,
+}
 
 // The position of a fork in its route, or none if no choices are left.
 pub type Next = Size?
@@ -80,6 +82,8 @@ fn Fork.leads_below(self, limit: Size) -> Bool {
 }
 
 pub fn Route.has_sources_below(self, limit: Size) -> Bool {
+  claim result == @needs_sources_below(limit)
+
   @origins.all(origin => {
     generated = origin.generated else return true
     not generated.sources.is_empty() and generated.sources.all(at => at < limit)
@@ -90,8 +94,8 @@ pub fn Route.has_sources_below(self, limit: Size) -> Bool {
 // node makes no difference.
 pub fn Route.to(ancestry: Ancestry, target: NodeId, families: Families = Map()) -> Route {
   proved require target < ancestry.nodes.size
-  claim result.starts_at_ancestors_of(ancestry, target)
-  claim any places: Places { result.leads_to(ancestry, target, places) }
+  proved require has_families_of(ancestry, target, families)
+  claim any places: Places { result.is_made_for(ancestry, target, families, places) }
 
   var forks = Set<Fork>(), places: Places = Map(), generated = List<NodeId>()
   var origins: Taken = SortedMap.new(), pending: Taken = SortedMap.new()
@@ -104,21 +108,27 @@ pub fn Route.to(ancestry: Ancestry, target: NodeId, families: Families = Map()) 
     }
 
     invariant is_frontier(ancestry, target, pending, places)
-    invariant are_origins(ancestry, target, origins, places)
-    invariant any source: Size { pending.has(source) or origins.has(source) }
+    invariant are_origins(ancestry, origins, places)
+    invariant every id in generated {
+      places.has(id) and ancestry.holds(target, id) and not ancestry.nodes[id].sources().is_empty()
+    }
+
+    invariant every id, _ in places { ancestry.holds(target, id) }
+    invariant not generated.is_empty()
+      or any source: Size { pending.has(source) or origins.has(source) }
     invariant are_in_order(ancestry, forks.keys())
     invariant every id, _ in places { is_well_placed(ancestry, target, forks.keys(), places, id) }
 
     spec oldest = entry.key
     node = ancestry.nodes[entry.key]
-    proof origins_are_inherited(ancestry, target, entry.key)
+    proof parents_are_held(ancestry, target, entry.key)
     prove every id: NodeId {
       if pending.has(id) { id < entry.key }
     }
 
     place(ancestry, target, entry.key, entry.value, edit forks, edit places)
     prove is_frontier(ancestry, target, pending, places)
-    prove are_origins(ancestry, target, origins, places)
+    prove are_origins(ancestry, origins, places)
     if not node.sources().is_empty() {
       generated.push(entry.key)
     } else if node.parents.is_empty() {
@@ -133,7 +143,7 @@ pub fn Route.to(ancestry: Ancestry, target: NodeId, families: Families = Map()) 
     }
 
     prove if node.parents.is_empty() {
-      origins.has(node.step)
+      origins.has(node.step) or not generated.is_empty()
     } else {
       pending.has(node.parents[0])
     }
@@ -142,7 +152,14 @@ pub fn Route.to(ancestry: Ancestry, target: NodeId, families: Families = Map()) 
   // allow(slow-guard): it's one pass over the route, and the rule is part of the saved type.
   Route {
     origins: origin_forks(ancestry, proof_only(target), proof_only(forks.keys()), origins, places)
-      + Set.of(generated.map(id => generated_fork(ancestry, id, families[id], places))).into_list(),
+      + generated_forks(
+        ancestry,
+        proof_only(target),
+        proof_only(forks.keys()),
+        generated,
+        families,
+        places,
+      ),
     forks: forks.into_list(),
   }
 }
@@ -223,31 +240,54 @@ fn origin_forks(
   origins: Taken,
   places: Places,
 ) -> List<Fork> {
-  proved require are_origins(ancestry, target, origins, places)
-    and any step: StepId { origins.has(step) }
+  proved require are_origins(ancestry, origins, places)
   proved require every id, _ in places { is_well_placed(ancestry, target, forks, places, id) }
-  claim not result.is_empty()
-  claim every origin in result {
-    ancestry.steps.get(origin.step) is some(created) and origin.is_choice_among(created, places)
-  }
-
+  claim if any step: StepId { origins.has(step) } { not result.is_empty() }
+  claim every origin in result { origin.is_created_on(ancestry, places) }
   claim every origin in result { origin.goes_forward(ancestry, forks, forks.size) }
-  claim every origin in result {
-    every branch in origin.branches { ancestry.descends_from(target, origin.step, branch.role) }
-  }
 
   origins.iter().map((step, taken) => {
     prove origins.get(step) == taken
-    prove every id in taken {
-      ancestry.descends_from(id, ancestry.steps.key_at(step), ancestry.nodes[id].role)
-        and ancestry.descends_from(target, ancestry.steps.key_at(step), ancestry.nodes[id].role)
-    }
-
     Fork.of(ancestry, step, ancestry.steps.value_at(step), taken, places)
   })
 }
 
+// Look-alikes share one fork.
+fn generated_forks(
+  ancestry: Ancestry,
+  target: ProofOnly<NodeId>,
+  forks: ProofOnly<List<Fork>>,
+  ids: [NodeId],
+  families: Families,
+  places: Places,
+) -> List<Fork> {
+  proved require every id in ids { places.has(id) and has_family(ancestry, id, families) }
+  proved require every id, _ in places { is_well_placed(ancestry, target, forks, places, id) }
+  claim ids.is_empty() or not result.is_empty()
+  claim every origin in result {
+    origin.is_generated_on(ancestry, families, places)
+      and origin.goes_forward(ancestry, forks, forks.size)
+  }
+
+  origins = ids.map(id => {
+    origin = generated_fork(ancestry, id, families[id], places)
+    prove every other in families[id].matches {
+      if places.has(other) {
+        comes_after(ancestry, forks, places[other], ancestry.nodes[id].step)
+      }
+    }
+
+    prove origin.goes_forward(ancestry, forks, forks.size)
+    origin
+  })
+
+  Set.of(origins).into_list()
+}
+
 fn generated_fork(ancestry: Ancestry, id: NodeId, family: Family, places: Places) -> Fork {
+  proved require id < ancestry.nodes.size and places.has(id) and family.matches.has(id)
+  claim result.is_fork_of(ancestry, id, family, places)
+
   node = ancestry.nodes[id]
   Fork {
     step: ancestry.steps.key_at(node.step),
@@ -287,9 +327,7 @@ fn Fork.of(
   }
 
   claim result.step == ancestry.steps.key_at(step) and result.is_choice_among(siblings, places)
-  claim every branch in result.branches {
-    any id in taken { ancestry.nodes[id].role == branch.role }
-  }
+  claim result.generated is none
 
   var roles = List<Text>()
   for node in taken { roles.push(ancestry.nodes[node].role) }
@@ -428,17 +466,31 @@ pub fn Route.choice_at(self, overview: Overview, step: Str, start: Next) -> Fork
 
 // The terms that claims about routes are written in.
 
-// Whether the node descends from every one of the route's origins.
-pub spec fn Route.starts_at_ancestors_of(self, ancestry: Ancestry, id: NodeId) -> Bool {
-  every origin in @origins {
-    every branch in origin.branches { ancestry.descends_from(id, origin.step, branch.role) }
+pub spec fn Route.needs_sources_below(self, limit: Int) -> Bool {
+  every origin in @origins { origin.needs_sources_below(limit) }
+}
+
+pub spec fn Fork.needs_sources_below(self, limit: Int) -> Bool {
+  generated = @generated else return true
+  not generated.sources.is_empty() and every at in generated.sources { at < limit }
+}
+
+pub spec fn has_families_of(ancestry: Ancestry, target: NodeId, families: Families) -> Bool {
+  every id: NodeId {
+    if ancestry.holds(target, id) and not ancestry.nodes[id].sources().is_empty() {
+      has_family(ancestry, id, families)
+    }
   }
 }
 
-// Whether the node descends from at least one of the route's origins.
-pub spec fn Route.is_related_to(self, ancestry: Ancestry, id: NodeId) -> Bool {
-  any origin in @origins {
-    any branch in origin.branches { ancestry.descends_from(id, origin.step, branch.role) }
+pub spec fn has_family(ancestry: Ancestry, id: NodeId, families: Families) -> Bool {
+  families.get(id) is some(family) and family.is_around(ancestry, id)
+}
+
+// Whether the node is one of the matches, and its step made them all.
+pub spec fn Family.is_around(self, ancestry: Ancestry, id: NodeId) -> Bool {
+  id < ancestry.nodes.size and @matches.has(id) and every other in @matches {
+    other < ancestry.nodes.size and ancestry.nodes[other].step == ancestry.nodes[id].step
   }
 }
 
@@ -455,10 +507,53 @@ pub spec fn Fork.is_below(self, limit: Int) -> Bool {
 // on that way, and how far along the route each of them is.
 pub spec fn Route.leads_to(self, ancestry: Ancestry, target: NodeId, places: Places) -> Bool {
   are_in_order(ancestry, @forks)
-    and (every id, _ in places { is_well_placed(ancestry, target, @forks, places, id) })
+    and every id, _ in places { is_well_placed(ancestry, target, @forks, places, id) }
+}
+
+// Whether it also starts from just the origins on that way.
+pub spec fn Route.is_made_for(
+  self,
+  ancestry: Ancestry,
+  target: NodeId,
+  families: Families,
+  places: Places,
+) -> Bool {
+  @leads_to(ancestry, target, places)
+    and (every id, _ in places { ancestry.holds(target, id) })
     and every origin in @origins {
-      ancestry.steps.get(origin.step) is some(created) and origin.is_choice_among(created, places)
+      origin.is_created_on(ancestry, places) or origin.is_generated_on(ancestry, families, places)
     }
+}
+
+pub spec fn Fork.is_created_on(self, ancestry: Ancestry, places: Places) -> Bool {
+  @generated is none
+    and ancestry.steps.get(@step) is some(created)
+    and @is_choice_among(created, places)
+}
+
+pub spec fn Fork.is_generated_on(
+  self,
+  ancestry: Ancestry,
+  families: Families,
+  places: Places,
+) -> Bool {
+  any id, family in families { @is_fork_of(ancestry, id, family, places) }
+}
+
+pub spec fn Fork.is_fork_of(
+  self,
+  ancestry: Ancestry,
+  id: NodeId,
+  family: Family,
+  places: Places,
+) -> Bool {
+  node = ancestry.nodes.get(id) else return false
+  places.has(id)
+    and ancestry.steps.position(@step) == node.step
+    and @generated == family.generated
+    and @branches is [branch]
+    and branch.role == node.role
+    and branch.is_choice_among(family.matches, places)
 }
 
 // Whether the node is the target, or its place agrees with those of its children.
@@ -471,19 +566,26 @@ pub spec fn is_well_placed(
 ) -> Bool {
   node = ancestry.nodes.get(id) else return false
   next = places.get(id) else return false
-  id <= target and comes_after(ancestry, forks, next, node.step) and match node.fate {
-    :present => id == target
-    :removed(_) => false
-    :became(child) => places.has(child) and places[child] == next
-    :split(step, pieces) => if comes_after(ancestry, forks, next, step) {
-      all_go_to(pieces, places, next)
-    } else {
-      next is some(at)
-        and at < forks.size
-        and ancestry.steps.position(forks[at].step) == step
-        and forks[at].is_choice_among(pieces, places)
+  end = ancestry.nodes.get(target) else return false
+  last = end.step
+  if id == target { return next is none }
+  id < target
+    and node.step < last
+    and comes_after(ancestry, forks, next, node.step)
+    and (next is none or not comes_after(ancestry, forks, next, last))
+    and node.fate.happens_before(ancestry.nodes, last + 1)
+    and match node.fate {
+      :present | :removed(_) => false
+      :became(child) => places.has(child) and places[child] == next
+      :split(step, pieces) => if comes_after(ancestry, forks, next, step) {
+        all_go_to(pieces, places, next)
+      } else {
+        next is some(at)
+          and at < forks.size
+          and ancestry.steps.position(forks[at].step) == step
+          and forks[at].is_choice_among(pieces, places)
+      }
     }
-  }
 }
 
 pub spec fn all_go_to(pieces: Siblings, places: Places, next: Next) -> Bool {
@@ -522,10 +624,9 @@ pub spec fn Fork.is_choice_among(self, siblings: Siblings, places: Places) -> Bo
   }
 }
 
-// Whether the branch counts the siblings that have places, and leads to just those places.
+// Whether the branch leads to just the siblings' places, and only takes all if they all have one.
 pub spec fn Branch.is_choice_among(self, ids: [NodeId], places: Places) -> Bool {
-  @offered == ids.size
-    and not @next.is_empty()
+  not @next.is_empty()
     and (every next in @next {
       any id in ids { places.has(id) and places[id] == next }
     })

@@ -4,13 +4,14 @@
 part proofs/search
 
 import sorted { Entry, SortedMap }
-import ./ancestry { Ancestry, NodeId, Siblings, StepId, Tally, has_sibling, is_among, members }
+import ./ancestry { Ancestry, NodeId, Siblings, StepId, Tally, is_among, members }
 import ./origins { Start }
 import ./route { Branch, Fork, Next, Overview, Places, Route, all_go_to, are_in_order, comes_after }
 
 pub data Findings {
   // All of this is as it was just before this step.
   horizon: StepId,
+  starts: ProofOnly<List<Start>>,
   candidates: List<NodeId> = [],
   // How many of them may hold none of the selection.
   doubtful_count: Size = 0,
@@ -90,22 +91,28 @@ type Search {
 
 // Nodes are visited oldest first, so every path to a merge is known before the search goes past it.
 pub fn follow(route: Route, ancestry: Ancestry, horizon: StepId, starts: [Start]) -> Findings {
-  claim result.are_sound(ancestry)
-  claim every id in result.candidates { route.is_related_to(ancestry, id) }
+  proved require every start in starts { start.is_in_range(route, ancestry, horizon) }
+  claim result.are_sound(ancestry) and result.horizon == horizon
+  claim every id in result.candidates { holds_a_start(ancestry, starts, id) }
 
   // In the tree that a route was made in, it finds its part.
   claim every target: NodeId {
     every places: Places {
-      if route.leads_to(ancestry, target, places) { result.leave_open(target) }
+      if is_way(route, ancestry, horizon, target, places) and are_on_way(starts, places) {
+        result.leave_open(target)
+      }
     }
   }
 
   var search = Search.start(route, ancestry, horizon, starts)
   while search.visit_oldest(route, ancestry) {
     decreases search.nodes_left(ancestry)
+    invariant search.findings.horizon == horizon and identical(search.findings.starts, starts)
     invariant every target: NodeId {
       every places: Places {
-        if route.leads_to(ancestry, target, places) { search.is_on_course(target, places) }
+        if is_way(route, ancestry, horizon, target, places) and are_on_way(starts, places) {
+          search.is_on_course(target, places)
+        }
       }
     }
   }
@@ -114,10 +121,12 @@ pub fn follow(route: Route, ancestry: Ancestry, horizon: StepId, starts: [Start]
 }
 
 fn Search.start(route: Route, ancestry: Ancestry, horizon: StepId, starts: [Start]) -> Search {
+  proved require every start in starts { start.is_in_range(route, ancestry, horizon) }
   claim result.is_sound(route, ancestry)
+  claim result.findings.horizon == horizon and identical(result.findings.starts, starts)
   claim every target: NodeId {
     every places: Places {
-      if route.leads_to(ancestry, target, places) { result.is_on_course(target, places) }
+      if are_on_way(starts, places) { result.is_on_course(target, places) }
     }
   }
 
@@ -125,7 +134,12 @@ fn Search.start(route: Route, ancestry: Ancestry, horizon: StepId, starts: [Star
   var search = Search {
     overview: route.overview(),
     pending: SortedMap.new(),
-    findings: Findings { horizon, had_look_alikes, merged_from: route.merged_look_alikes() },
+    findings: Findings {
+      horizon,
+      starts: proof_only(starts),
+      had_look_alikes,
+      merged_from: route.merged_look_alikes(),
+    },
   }
 
   spec empty = search
@@ -134,7 +148,7 @@ fn Search.start(route: Route, ancestry: Ancestry, horizon: StepId, starts: [Star
     invariant at > 0 or not search.has_pending()
     invariant at == 0 or every target: NodeId {
       every places: Places {
-        if route.leads_to(ancestry, target, places) { search.is_on_course(target, places) }
+        if are_on_way(starts, places) { search.is_on_course(target, places) }
       }
     }
 
@@ -153,10 +167,12 @@ fn Search.start(route: Route, ancestry: Ancestry, horizon: StepId, starts: [Star
 fn Search.visit_oldest(edit self, route: Route, ancestry: Ancestry) -> Bool {
   proved require @is_sound(route, ancestry)
   claim @is_sound(route, ancestry) and (result or not @has_pending())
+  claim @has_same_start(old self)
   claim if result { 0 <= @nodes_left(ancestry) < (old self).nodes_left(ancestry) }
   claim every target: NodeId {
     every places: Places {
-      if route.leads_to(ancestry, target, places) and (old self).is_on_course(target, places) {
+      if is_way(route, ancestry, @findings.horizon, target, places)
+          and (old self).is_on_course(target, places) {
         @is_on_course(target, places)
       }
     }
@@ -169,7 +185,8 @@ fn Search.visit_oldest(edit self, route: Route, ancestry: Ancestry) -> Bool {
   @visit(route, ancestry, id, trail)
   prove every target: NodeId {
     every places: Places {
-      if route.leads_to(ancestry, target, places) and (old self).is_on_course(target, places) {
+      if is_way(route, ancestry, @findings.horizon, target, places)
+          and (old self).is_on_course(target, places) {
         @is_on_course(target, places)
       }
     }
@@ -181,13 +198,13 @@ fn Search.visit_oldest(edit self, route: Route, ancestry: Ancestry) -> Bool {
 }
 
 fn Search.visit(edit self, route: Route, ancestry: Ancestry, id: NodeId, take trail: Trail) {
-  proved require @is_sound(route, ancestry) and route.is_related_to(ancestry, id)
+  proved require @is_sound(route, ancestry) and @findings.can_reach(ancestry, id)
   proved require trail.is_in_range(route, id) and @findings.are_older_than(id)
   proved require every other: NodeId {
     if @pending.has(other) { other > id }
   }
 
-  claim @is_sound(route, ancestry)
+  claim @is_sound(route, ancestry) and @has_same_start(old self)
   claim @has_visited(old self, route, ancestry, id, old trail)
 
   node = ancestry.nodes[id]
@@ -208,14 +225,14 @@ fn Search.visit(edit self, route: Route, ancestry: Ancestry, id: NodeId, take tr
       if trail.may_be_offcut { @findings.offcuts.add(id) }
     }
     :became(child) => {
-      prove node.fate.leads_to(child) and route.is_related_to(ancestry, child)
+      prove node.fate.leads_to(child) and @findings.can_reach(ancestry, child)
       if ancestry.nodes[child].parents.size > 1 { @merged.add(id) }
       @reach(child, trail)
     }
     :split(step, pieces) => {
       prove every piece: NodeId {
         if is_among(pieces, piece) {
-          node.fate.leads_to(piece) and piece > id and route.is_related_to(ancestry, piece)
+          node.fate.leads_to(piece) and piece > id and @findings.can_reach(ancestry, piece)
         }
       }
 
@@ -376,12 +393,6 @@ fn Search.choose_pieces(
 fn Search.choose(edit self, route: ProofOnly<Route>, fork: Fork, siblings: Siblings, trail: Trail) {
   proved require @pending.is_valid() and fork.is_below(route.forks.size)
   claim @only_reached(old self, route, siblings, trail.whole)
-  claim every id: NodeId {
-    if @pending.has(id) and not (old @pending).has(id) {
-      any branch in fork.branches { has_sibling(siblings, branch.role, id) }
-    }
-  }
-
   claim every places: Places {
     @has_gone_on(old self, places, trail.is_doubtful, fork.is_choice_among(siblings, places))
   }
@@ -549,7 +560,7 @@ fn Trail.skip_forks_before(
   claim every next in @ahead { route.has_place(next) }
   claim @whole == old @whole and (@is_doubtful or not old @is_doubtful)
   claim every place: Next {
-    if (old self).is_on(place) and comes_after(ancestry, route.forks, place, now - 1) {
+    if (old self).is_on(place) and is_between(route, ancestry, place, now, horizon) {
       @is_on(place)
     }
   }
@@ -561,7 +572,7 @@ fn Trail.skip_forks_before(
       and every place in @ahead { route.has_place(place) }
     invariant @whole == old @whole and (@is_doubtful or not old @is_doubtful)
     invariant every place: Next {
-      if (old self).is_on(place) and comes_after(ancestry, route.forks, place, now - 1) {
+      if (old self).is_on(place) and is_between(route, ancestry, place, now, horizon) {
         (pending.has(place) or @ahead.has(place))
           and (@is_doubtful
             or ((every other in pending { other == place })
@@ -606,12 +617,10 @@ fn is_still_to_come(fork: Fork, now: StepId, horizon: StepId, ancestry: Ancestry
 pub spec fn Findings.are_sound(self, ancestry: Ancestry) -> Bool {
   @doubtful_count <= @candidates.size
     and (every at, id in @candidates {
-      ancestry.is_present(id) and every earlier in 0..at { @candidates[earlier] < id }
+      ancestry.exists_before(id, @horizon) and every earlier in 0..at { @candidates[earlier] < id }
     })
     and (every removal in @removals {
-      removal.0 < ancestry.nodes.size
-        and removal.1 < ancestry.steps.size
-        and not ancestry.is_present(removal.0)
+      ancestry.is_gone_before(removal.0, @horizon) and removal.1 < ancestry.steps.size
     })
     and (every id, piece in @pieces { piece.whole < id < ancestry.nodes.size })
     and (every at in 0..@pieces.size {
@@ -619,10 +628,32 @@ pub spec fn Findings.are_sound(self, ancestry: Ancestry) -> Bool {
     })
     and (every id in @doubted { id < ancestry.nodes.size })
     and (every id in @plain_cuts { id < ancestry.nodes.size })
-    and every id in @cuts { id < ancestry.nodes.size and not ancestry.is_present(id) }
+    and every id in @cuts { ancestry.is_gone_before(id, @horizon) }
 }
 
 // Whether the node is the only candidate, or is among candidates that are all doubtful.
 pub spec fn Findings.leave_open(self, id: NodeId) -> Bool {
   @candidates == [id] or (@candidates.has(id) and @doubtful_count == @candidates.size)
+}
+
+pub spec fn holds_a_start(ancestry: Ancestry, starts: [Start], id: NodeId) -> Bool {
+  any start in starts {
+    any origin in start.nodes { ancestry.holds(id, origin) }
+  }
+}
+
+// Whether the places mark the route's way to a node that still exists at the horizon.
+pub spec fn is_way(
+  route: Route,
+  ancestry: Ancestry,
+  horizon: StepId,
+  target: NodeId,
+  places: Places,
+) -> Bool {
+  ancestry.exists_before(target, horizon) and route.leads_to(ancestry, target, places)
+}
+
+pub spec fn are_on_way(starts: [Start], places: Places) -> Bool {
+  not starts.is_empty()
+    and every start in starts { start.branch.is_choice_among(start.nodes, places) }
 }

@@ -23,8 +23,16 @@ pub fn shares_of(
   matches: [NodeId],
   kin: Map<NodeId, List<Kin>>,
 ) -> List<Share> {
+  proved require every id in matches { id < ancestry.nodes.size }
+  claim every share in result { share.is_within(matches) }
+
   var shares = Map<List<NodeId>, Map<List<NodeId>, Rival>>()
   for sources, batch in matches.group_by(id => ancestry.nodes[id].sources()) {
+    invariant every _, rivals in shares {
+      every _, each in rivals { each.is_within(matches) }
+    }
+
+    prove every id in batch { matches.has(id) }
     labels = sources.flat_map(id => kin.get(id) else [Kin { share: none, look_alike: id }])
     edit rival = shares
       .get_or_insert(as_key(labels.filter_map(label => label.share)), Map())
@@ -53,6 +61,8 @@ pub fn Rival.has_any(self, nodes: Set<NodeId>) -> Bool {
 // The rivals that are still in the running. These are the nodes that led to something that's
 // `fitting`, and to something that the hints `left`. They rule out nothing unless they fit one.
 pub fn Share.contenders(self, fitting: Set<NodeId>, left: Set<NodeId>) -> List<Rival> {
+  claim every rival in result { @rivals.has(rival) }
+
   if not @rivals.any(rival => rival.has_any(fitting)) { return @rivals }
   @rivals.filter(rival => rival.has_any(fitting) or rival.has_any(left))
 }
@@ -60,4 +70,20 @@ pub fn Share.contenders(self, fitting: Set<NodeId>, left: Set<NodeId>) -> List<R
 // The nodes that hints can't rule out, since nothing that came of their batch is fitting.
 pub fn Rival.spared(self, fitting: Set<NodeId>) -> List<NodeId> {
   @batches.filter(batch => not batch.any(node => fitting.has(node))).flat_map(batch => batch)
+}
+
+pub spec fn Share.is_within(self, nodes: [NodeId]) -> Bool {
+  every rival in @rivals { rival.is_within(nodes) }
+}
+
+spec fn Rival.is_within(self, nodes: [NodeId]) -> Bool {
+  every batch in @batches {
+    every id in batch { nodes.has(id) }
+  }
+}
+
+pub spec fn Rival.is_made_before(self, ancestry: Ancestry, horizon: Int) -> Bool {
+  every batch in @batches {
+    every id in batch { ancestry.is_made_before(id, horizon) }
+  }
 }

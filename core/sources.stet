@@ -1,12 +1,19 @@
 // Selects and resolves the sources that a part's ancestors were generated from. Each is listed once
 // for each step that used it, however many paths lead to it, and after the sources that it needs.
 
-import ./ancestry { Ancestry, NodeId, StepId }
+part proofs/sources
+
+import ./ancestry {
+  Ancestry, NodeId, StepId, origins_are_inherited, provenance_is_reached, sources_are_ancestors,
+}
 import ./clues { Clues }
-import ./lookup { Lookup }
-import ./matching
-import ./origins { SourceAnswer, family }
-import ./route { Families, Route }
+import ./look_alikes { own_hints_fit }
+import ./lookup {
+  Lookup, is_related_by, is_related_to, own_clues_pick_their_node, own_route_finds_its_node,
+}
+import ./matching { has_no_collisions }
+import ./origins { SourceAnswer, family_of, is_answered, is_family_of }
+import ./route { Branch, Families, Fork, Places, Route }
 import ./twins { kin_among }
 
 // A reference to a part as it was just before this step generated something from it. It couldn't
@@ -15,6 +22,8 @@ pub data Source { step: Text, route: Route, clues: Clues, had_twins: Bool }
 
 // A reference may be read from a damaged file. Each source needs only earlier ones.
 pub fn are_well_formed(route: Route, sources: [Source]) -> Bool {
+  claim result == (are_in_order(sources) and route.needs_sources_below(sources.size))
+
   for at, source in sources {
     if not source.route.has_sources_below(at) { return false }
   }
@@ -23,13 +32,27 @@ pub fn are_well_formed(route: Route, sources: [Source]) -> Bool {
 }
 
 pub fn resolve_all(ancestry: Ancestry, sources: [Source]) -> List<SourceAnswer> {
+  proved require are_in_order(sources)
+  claim are_resolved(ancestry, sources, result) and are_related(ancestry, sources, result)
+  claim result.size == sources.size
+
   var answers = List<SourceAnswer>()
-  for source in sources { answers.push(source.resolve(ancestry, answers)) }
+  for at, source in sources {
+    invariant answers.size == at
+    invariant are_resolved(ancestry, sources, answers) and are_related(ancestry, sources, answers)
+
+    spec earlier = answers
+    answers.push(source.resolve(ancestry, answers))
+    prove every done in 0..=at { identical(answers[..done], earlier[..done]) }
+  }
 
   answers
 }
 
 fn Source.resolve(self, ancestry: Ancestry, earlier: [SourceAnswer]) -> SourceAnswer {
+  proved require @route.needs_sources_below(earlier.size)
+  claim every id in result.nodes { is_related_to(@route, ancestry, earlier, id) }
+
   horizon = ancestry.steps.position(@step) else return SourceAnswer {}
   lookup = Lookup(ancestry, horizon, @route, earlier)
   answer = lookup.answer(ancestry, @route, @clues)
@@ -52,28 +75,100 @@ pub data Selection {
 }
 
 pub fn select_all(ancestry: Ancestry, target: NodeId) -> Selection {
+  proved require target < ancestry.nodes.size
+  claim result.is_sound(ancestry) and result.is_ready_for(ancestry, target)
+  claim if has_no_collisions(ancestry) { result.is_exact(ancestry) }
+
   var selection = Selection {}
-  for id in ancestry.with_provenance(target).into_list().sorted() {
-    node = ancestry.nodes[id]
-    if node.sources().is_empty() { continue }
-    var positions = List<Size>()
-    for source in node.sources() {
-      positions.push(selection.select(ancestry, source, node.step))
+  reached = ancestry.with_provenance(target)
+  oldest_first = reached.keys().sorted()
+  for at, id in oldest_first {
+    invariant selection.is_sound(ancestry)
+    invariant if has_no_collisions(ancestry) { selection.is_exact(ancestry) }
+    invariant every done in 0..at { selection.knows(ancestry, oldest_first[done]) }
+
+    prove reached.has(id)
+    if ancestry.nodes[id].sources().is_empty() { continue }
+    prove every older in reached { older >= id or selection.knows(ancestry, older) }
+    prove every source in ancestry.nodes[id].sources() {
+      selection.is_ready_for(ancestry, source)
+    } by {
+      older_nodes_are_enough(selection, ancestry, reached, source)
     }
 
-    selection.families[id] = family(ancestry, id, selection.answers, positions)
+    selection.add_family(ancestry, id)
   }
 
+  proof older_nodes_are_enough(selection, ancestry, reached, target)
   selection
+}
+
+fn Selection.add_family(edit self, ancestry: Ancestry, id: NodeId) {
+  proved require @is_sound(ancestry)
+    and id < ancestry.nodes.size
+    and not ancestry.nodes[id].sources().is_empty()
+  proved require every source in ancestry.nodes[id].sources() { @is_ready_for(ancestry, source) }
+  claim @is_sound(ancestry) and @stays_exact(old self, ancestry)
+  claim @families.has(id) and every other, _ in old @families { @families.has(other) }
+
+  sources = ancestry.nodes[id].sources()
+  var positions = List<Size>()
+  for at, source in sources {
+    invariant @is_sound(ancestry) and @stays_exact(old self, ancestry)
+    invariant identical(@families, old @families) and positions.size == at
+    invariant every done, position in positions {
+      position < @selected.size and @selected.key_at(position).0 == sources[done]
+    }
+
+    positions.push(@select(ancestry, source, ancestry.nodes[id].step))
+  }
+
+  prove if @is_exact(ancestry) {
+    every at, source in sources {
+      @answers[positions[at]].nodes.has(source) and is_answered(@answers, positions, source)
+    }
+  }
+
+  @families[id] = family_of(ancestry, id, @answers, positions)
 }
 
 // Returns the source's position in the list.
 fn Selection.select(edit self, ancestry: Ancestry, id: NodeId, step: StepId) -> Size {
+  proved require @is_sound(ancestry) and @is_ready_for(ancestry, id)
+  proved require step < ancestry.steps.size and ancestry.exists_before(id, step)
+  claim @is_sound(ancestry) and @stays_exact(old self, ancestry)
+  claim identical(@families, old @families)
+    and (old @selected).keys().is_prefix_of(@selected.keys())
+  claim result < @selected.size and @selected.key_at(result).0 == id
+
   if @selected.position((id, step)) is some(at) { return at }
 
-  route = Route.to(ancestry, id, @families)
-  lookup = Lookup(ancestry, step, route, @answers)
-  had_twins = matching.twins(ancestry, lookup.findings, id).size > 1
+  (source, answer) = @source_for(ancestry, id, step)
+  @answers.push(answer)
+  @sources.push(source)
+  @selected.add((id, step))
+  prove every done in 0..@answers.size { identical(@answers[..done], (old @answers)[..done]) }
+  @sources.size - 1
+}
+
+fn Selection.source_for(
+  self,
+  ancestry: Ancestry,
+  id: NodeId,
+  step: StepId,
+) -> (Source, SourceAnswer) {
+  proved require @is_sound(ancestry) and @is_ready_for(ancestry, id)
+  proved require step < ancestry.steps.size and ancestry.exists_before(id, step)
+  claim result.0.route.needs_sources_below(@sources.size)
+    and @names_ancestors_of(result.0.route, ancestry, id)
+  claim result.0.resolves_to(ancestry, @answers, result.1)
+  claim if has_no_collisions(ancestry) and @is_exact(ancestry) {
+    result.1.is_sure and result.1.nodes.has(id)
+  }
+
+  (route, lookup) = @look_up(ancestry, id, step)
+  twins = matching.twins(ancestry, lookup.findings, id)
+  had_twins = twins.size > 1
   clues = if had_twins {
     Clues { hints: ancestry.hints_before(id, step) }
   } else {
@@ -81,8 +176,155 @@ fn Selection.select(edit self, ancestry: Ancestry, id: NodeId, step: StepId) -> 
   }
 
   source = Source { step: ancestry.steps.key_at(step), route, clues, had_twins }
-  @answers.push(source.resolve(ancestry, @answers))
-  @sources.push(source)
-  @selected.add((id, step))
-  @sources.size - 1
+  answer = source.resolve(ancestry, @answers)
+  prove if has_no_collisions(ancestry) and @is_exact(ancestry) {
+    answer.is_sure and answer.nodes.has(id)
+  } by {
+    prove twins.has(id) and lookup.confidence() == :sure
+    if had_twins {
+      own_hints_fit(ancestry, lookup.findings, id, source.clues.hints)
+      prove twins.has(twins[0]) and twins.has(twins[1]) and twins[0] != twins[1]
+      prove not lookup.findings.is_certain()
+    } else {
+      own_clues_pick_their_node(lookup, source.route, ancestry, id)
+    }
+  }
+
+  (source, answer)
+}
+
+// Makes the route to a node, and follows it.
+pub fn Selection.look_up(self, ancestry: Ancestry, id: NodeId, horizon: StepId) -> (Route, Lookup) {
+  proved require @is_sound(ancestry)
+    and @is_ready_for(ancestry, id)
+    and ancestry.exists_before(id, horizon)
+  claim result.0.needs_sources_below(@sources.size) and @names_ancestors_of(result.0, ancestry, id)
+  claim result.1.is_sound(ancestry, result.0) and result.1.findings.horizon == horizon
+  claim if @is_exact(ancestry) { result.1.finds(id) }
+
+  route = Route.to(ancestry, id, @families)
+  prove every places: Places {
+    if route.is_made_for(ancestry, id, @families, places) {
+      route.needs_sources_below(@sources.size) and @names_ancestors_of(route, ancestry, id)
+    }
+  } by {
+    own_route_names_ancestors(self, route, ancestry, id, places)
+  }
+
+  lookup = Lookup(ancestry, horizon, route, @answers)
+  prove every places: Places {
+    if @is_exact(ancestry) and route.is_made_for(ancestry, id, @families, places) {
+      lookup.finds(id)
+    }
+  } by {
+    own_route_finds_its_node(lookup, route, ancestry, @answers, @families, id, places)
+  }
+
+  (route, lookup)
+}
+
+// The terms that claims about sources are written in.
+
+pub spec fn are_in_order(sources: [Source]) -> Bool {
+  every at, source in sources { source.route.needs_sources_below(at) }
+}
+
+// Whether each answer is what its source resolves to, given those before it.
+pub spec fn are_resolved(ancestry: Ancestry, sources: [Source], answers: [SourceAnswer]) -> Bool {
+  answers.size <= sources.size
+    and every at, answer in answers { sources[at].resolves_to(ancestry, answers[..at], answer) }
+}
+
+spec fn Source.resolves_to(
+  self,
+  ancestry: Ancestry,
+  earlier: [SourceAnswer],
+  answer: SourceAnswer,
+) -> Bool {
+  opaque
+
+  if earlier.size > Size.max_items() or not @route.needs_sources_below(earlier.size) {
+    return false
+  }
+
+  if @resolve(ancestry, earlier) returns resolved { return identical(resolved, answer) }
+  false
+}
+
+pub spec fn are_related(ancestry: Ancestry, sources: [Source], answers: [SourceAnswer]) -> Bool {
+  answers.size <= sources.size and every at, answer in answers {
+    every id in answer.nodes {
+      is_related_to(sources[at].route, ancestry, answers[..at], id)
+    }
+  }
+}
+
+// Whether each source and each family names only what its node really came from.
+pub spec fn Selection.is_sound(self, ancestry: Ancestry) -> Bool {
+  @answers.size == @sources.size
+    and @selected.size == @sources.size
+    and are_in_order(@sources)
+    and (every at, source in @sources {
+      @names_ancestors_of(source.route, ancestry, @selected.key_at(at).0)
+    })
+    and every id, family in @families {
+      family.is_around(ancestry, id)
+        and not family.generated.sources.is_empty()
+        and every at in family.generated.sources {
+          at < @selected.size and ancestry.nodes[id].sources().has(@selected.key_at(at).0)
+        }
+    }
+}
+
+// Whether each source resolves to its own node, if perhaps among its look-alikes.
+pub spec fn Selection.is_exact(self, ancestry: Ancestry) -> Bool {
+  are_resolved(ancestry, @sources, @answers)
+    and (every at, answer in @answers {
+      answer.is_sure and at < @selected.size and answer.nodes.has(@selected.key_at(at).0)
+    })
+    and every id, family in @families { is_family_of(ancestry, id, @answers, family) }
+}
+
+spec fn Selection.stays_exact(self, before: Selection, ancestry: Ancestry) -> Bool {
+  if has_no_collisions(ancestry) and before.is_exact(ancestry) { @is_exact(ancestry) }
+}
+
+spec fn Selection.knows(self, ancestry: Ancestry, id: NodeId) -> Bool {
+  @families.has(id) or (ancestry.nodes.get(id) is some(node) and node.sources().is_empty())
+}
+
+pub spec fn Selection.is_ready_for(self, ancestry: Ancestry, target: NodeId) -> Bool {
+  every id: NodeId {
+    if ancestry.holds(target, id) { @knows(ancestry, id) }
+  }
+}
+
+// Whether the node holds each of the route's origins, which was created, or else was generated from
+// the nodes that were selected as its sources.
+pub spec fn Selection.names_ancestors_of(
+  self,
+  route: Route,
+  ancestry: Ancestry,
+  id: NodeId,
+) -> Bool {
+  every origin in route.origins {
+    every branch in origin.branches { @names_ancestor_by(origin, branch, ancestry, id) }
+  }
+}
+
+spec fn Selection.names_ancestor_by(
+  self,
+  origin: Fork,
+  branch: Branch,
+  ancestry: Ancestry,
+  id: NodeId,
+) -> Bool {
+  ancestry.descends_from(id, origin.step, branch.role, :held)
+    and if origin.generated is some(generated) {
+      every at in generated.sources {
+        at < @selected.size and ancestry.is_generated_from(id, @selected.key_at(at).0)
+      }
+    } else {
+      ancestry.descends_from(id, origin.step, branch.role, :created)
+    }
 }

@@ -18,6 +18,8 @@ data Trace {
 
 // Leaves out the nodes that are plain look-alikes.
 pub fn kin_among(ancestry: Ancestry, lookup: Lookup, nodes: [NodeId]) -> Map<NodeId, Kin> {
+  proved require every id in nodes { id < ancestry.nodes.size }
+
   findings = lookup.findings
   if findings.cuts.is_empty() and lookup.is_plain() { return Map() }
 
@@ -70,6 +72,8 @@ fn Trace.join(edit self, other: Trace, node: NodeId, edit tangled: Set<NodeId>) 
 
 // The splits whose pieces on the way weren't all merged together again. The oldest node is first.
 fn open_splits(ancestry: Ancestry, way: [NodeId]) -> Set<NodeId> {
+  proved require every id in way { id < ancestry.nodes.size }
+
   // What each node became, up to its next open split.
   var heirs = Map<NodeId, NodeId>(), open = Set<NodeId>()
   for id in reverse way {

@@ -56,7 +56,8 @@ proof fn outputs_descend_as_reported(
   change: Change,
   nodes: [NodeId],
 ) {
-  require event is not :merged([], _), before.numbering.is_translation(event, change)
+  require event is not :merged([], _), event is not :generated([], _, _)
+  require before.numbering.is_translation(event, change)
   require after.ancestry.extends(before.ancestry),
     after.ancestry.steps.position(step) == before.ancestry.steps.size
   require after.ancestry.came_of(change, before.ancestry.steps.size, nodes)
@@ -64,5 +65,26 @@ proof fn outputs_descend_as_reported(
   claim after.descends_as_reported(before, step, event)
 
   ancestry.origins_are_kept(before.ancestry, after.ancestry)
+  if nodes is [node] and after.ancestry.nodes.get(node) is some(born) {
+    if event is :generated(sources, _, _) {
+      prove every source in sources {
+        before.numbering.nodes.get(source) is some(id) and born.sources().has(id) and id < node
+      }
+
+      prove every id in born.sources() {
+        id < node and any source in sources { before.numbering.nodes.get(source) == id }
+      }
+    } else if event is :changed(_, _) | :merged(_, _) {
+      prove not born.parents.is_empty() and born.sources().is_empty()
+      prove every input in event.used() {
+        before.numbering.nodes.get(input) is some(id) and born.parents.has(id) and id < node
+      }
+
+      prove every id in born.parents {
+        id < node and any input in event.used() { before.numbering.nodes.get(input) == id }
+      }
+    }
+  }
+
   prove after.descends_as_reported(before, step, event) by { cases event }
 }

@@ -19,7 +19,7 @@ proof fn ends_follow_hints(
     ends.has(node) == any at in positions { look_alikes[at].has(node) }
   }
 
-  claim every node in ends { node < ancestry.nodes.size }
+  claim every node in ends { ancestry.is_made_before(node, findings.horizon) }
   claim every node in findings.candidates {
     ends.has(node) == any at in positions { look_alikes[at].parts.has(node) }
   }

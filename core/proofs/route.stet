@@ -2,24 +2,11 @@
 
 part of route
 
-spec fn has_origins_of(ancestry: Ancestry, heir: NodeId, id: NodeId) -> Bool {
-  every step: Text {
-    every role: Text {
-      if ancestry.descends_from(id, step, role) { ancestry.descends_from(heir, step, role) }
-    }
-  }
-}
-
-proof fn origins_are_inherited(ancestry: Ancestry, heir: NodeId, id: NodeId) {
-  require id < ancestry.nodes.size and has_origins_of(ancestry, heir, id)
-  claim every parent in ancestry.nodes[id].parents { has_origins_of(ancestry, heir, parent) }
-}
-
 // What holds of the ancestors that are still to be placed, and of their children that have been.
 spec fn is_frontier(ancestry: Ancestry, target: NodeId, pending: Taken, places: Places) -> Bool {
   pending.is_valid() and every id: NodeId {
     if pending.get(id) is some(children) {
-      has_origins_of(ancestry, target, id)
+      ancestry.holds(target, id)
         and can_be_placed(ancestry, target, id, children, places)
         and every placed, _ in places { id < placed }
     }
@@ -38,15 +25,15 @@ spec fn can_be_placed(
     and every child in children { places.has(child) and is_child(ancestry.nodes, child, id) }
 }
 
-spec fn are_origins(ancestry: Ancestry, target: NodeId, origins: Taken, places: Places) -> Bool {
+spec fn are_origins(ancestry: Ancestry, origins: Taken, places: Places) -> Bool {
   origins.is_valid() and every step: StepId {
     if origins.get(step) is some(ids) {
       not ids.is_empty() and every id in ids {
         places.has(id)
-          and has_origins_of(ancestry, target, id)
           and ancestry.nodes.get(id) is some(node)
           and node.step == step
           and node.parents.is_empty()
+          and node.sources().is_empty()
       }
     }
   }

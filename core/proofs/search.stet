@@ -6,14 +6,23 @@ part of search
 spec fn Search.is_sound(self, route: Route, ancestry: Ancestry) -> Bool {
   @pending.is_valid()
     and @findings.are_sound(ancestry)
-    and (every id in @findings.candidates { route.is_related_to(ancestry, id) })
+    and (every id in @findings.candidates { @findings.can_reach(ancestry, id) })
     and every id: NodeId {
       if @pending.get(id) is some(trail) {
-        route.is_related_to(ancestry, id)
+        @findings.can_reach(ancestry, id)
           and trail.is_in_range(route, id)
           and @findings.are_older_than(id)
       }
     }
+}
+
+spec fn Findings.can_reach(self, ancestry: Ancestry, id: NodeId) -> Bool {
+  ancestry.is_made_before(id, @horizon) and holds_a_start(ancestry, @starts, id)
+}
+
+spec fn Search.has_same_start(self, before: Search) -> Bool {
+  @findings.horizon == before.findings.horizon
+    and identical(@findings.starts, before.findings.starts)
 }
 
 spec fn Search.nodes_left(self, ancestry: Ancestry) -> Int {
@@ -157,6 +166,12 @@ spec fn Trail.is_on(self, place: Next) -> Bool {
   @ahead.has(place) and (@is_doubtful or every next in @ahead { next == place })
 }
 
+// Whether this place is the route's end, or the fork of a step from `now` up to the horizon.
+spec fn is_between(route: Route, ancestry: Ancestry, place: Next, now: Int, horizon: Int) -> Bool {
+  comes_after(ancestry, route.forks, place, now - 1)
+    and (place is none or not comes_after(ancestry, route.forks, place, horizon - 1))
+}
+
 // Whether the choice that the route makes at this split, from this place, is the way on.
 spec fn is_crossing(
   route: Route,
@@ -192,7 +207,7 @@ spec fn Search.has_visited(
   id: NodeId,
   trail: Trail,
 ) -> Bool {
-  if ancestry.is_present(id) {
+  if ancestry.exists_before(id, @findings.horizon) {
     return identical(@pending, before.pending)
       and @findings.candidates == before.findings.candidates + [id]
       and if trail.is_doubtful {
@@ -204,7 +219,7 @@ spec fn Search.has_visited(
     and @findings.doubtful_count == before.findings.doubtful_count
     and every target: NodeId {
       every places: Places {
-        if route.leads_to(ancestry, target, places) {
+        if is_way(route, ancestry, @findings.horizon, target, places) {
           @has_gone_on(
             before,
             places,
@@ -232,7 +247,8 @@ proof fn visit_stays_on_course(
   require before.findings.doubtful_count <= before.findings.candidates.size
   require rest.lacks_only_oldest(before, id, trail),
     after.has_visited(rest, route, ancestry, id, trail)
-  require route.leads_to(ancestry, target, places), before.is_on_course(target, places)
+  require is_way(route, ancestry, after.findings.horizon, target, places),
+    before.is_on_course(target, places)
   claim after.is_on_course(target, places)
 
   is_on_way = places.has(id) and trail.is_on(places[id])
@@ -246,7 +262,7 @@ proof fn visit_stays_on_course(
     rest.doubts_the_way(places) or (trail.is_doubtful and is_on_way)
   }
 
-  if ancestry.is_present(id) {
+  if ancestry.exists_before(id, after.findings.horizon) {
     prove every other, _ in places { other <= target }
     prove every other: NodeId {
       if is_on_way and rest.pending.has(other) { before.doubts(other) }
