@@ -26,7 +26,7 @@ pub data Start {
   confidence: Confidence = :sure,
   // Even a lone node may have come from the wrong source.
   is_doubtful: Bool = false,
-  // A source is now in pieces, so each node may have just some of the selection.
+  // The nodes came of different pieces of a source, so each may have just some of the selection.
   is_divided: Bool = false,
   // It isn't known which of its twins a source was.
   has_twins: Bool = false,
@@ -84,13 +84,14 @@ fn Start.at_matches(
   is_sure = sources.all(source => source.is_sure)
   may_be_other_twin =
     have_twins(sources) and (generated.skips_twins or skips_twins(ancestry, sources, nodes))
+  is_divided = has_cut_twin or shares.size > 1
   var start = Start {
     branch,
     nodes,
     shares,
     confidence: if is_sure { :sure } else { :ambiguous },
     is_doubtful: not is_sure or may_be_other_twin or has_doubtful_twin,
-    is_divided: has_cut_twin or sources.any(source => source.is_in_pieces()),
+    is_divided,
     has_twins: have_twins(sources),
     is_one_per_twin: generated.is_one_per_twin,
   }
@@ -98,15 +99,6 @@ fn Start.at_matches(
   // The twins may have been merged into one.
   if not start.has_twins { start.branch = start.batch_branch() }
   start
-}
-
-fn SourceAnswer.is_in_pieces(self) -> Bool {
-  @is_sure
-    and if @twins is some(kin) {
-      kin.any((_, each) => each.share is not none)
-    } else {
-      @nodes.size > 1
-    }
 }
 
 fn have_twins(sources: [SourceAnswer]) -> Bool { sources.any(source => source.twins is not none) }

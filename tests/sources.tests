@@ -46,6 +46,19 @@ test "a piece of a face is in doubt if its split misses a piece of the line" {
   expect slotted(extruded(cut(sketch(), 1)), 14).resolve(upper) == :ambiguous([15, 30])
 }
 
+test "a sure match counts as the whole part, whatever became of its source" {
+  face = extruded(sketch()).refer(11)
+  expect slotted(extruded(joined(sketch())), 16).resolve(face) == :pieces([30, 31])
+
+  // Only one piece of the line is left, and its face is blended before the slot.
+  upper = hinted(slotted(extruded(sketch()), 11), [(30, "flat")]).refer(30)
+  var edited = extruded(followed_by(cut(sketch(), 1), "trim", [:removed(5)]))
+  edited.record("blend", [:merged([14, 12], 20)])
+  edited.record("slot", [:split(20, [(30, "upper"), (31, "upper")])])
+  edited = followed_by(hinted(edited, [(30, "flat"), (31, "curved")]), "plug", [:removed(31)])
+  expect edited.resolve(upper) == :one(30)
+}
+
 test "a merge of generated parts follows the sources of each" {
   welded = followed_by(extruded(sketch()), "weld", [:merged([11, 12, 3], 20)]).refer(20)
   expect extruded(cut(sketch(), 1)).resolve(welded) == :pieces([3, 12, 14, 15])
@@ -88,7 +101,9 @@ test "an edge matches by both of its faces" {
     == :one(20)
   expect followed_by(before, "plug", [:removed(20)]).resolve(edge) == :lost(:removed_by("plug"))
   expect cornered(sketch(), [([12, 13], 21), ([13, 11], 22)]).resolve(edge) == :ambiguous([21, 22])
-  expect cornered(sketch(), [([11, 12, 13], 21)]).resolve(edge) == :ambiguous([21])
+  near_miss = cornered(sketch(), [([11, 12, 13], 21)])
+  expect near_miss.resolve(edge) == :ambiguous([21])
+  expect followed_by(near_miss, "plug", [:removed(21)]).resolve(edge) == :lost(:removed_by("plug"))
   edited =
     cornered(cut(sketch(), 1), [([12, 13], 21), ([14, 12], 23), ([15, 12], 24), ([14, 15], 25)])
   expect edited.resolve(edge) == :pieces([23, 24])
