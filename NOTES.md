@@ -1,5 +1,10 @@
 # Notes
 
+## Open questions
+- Two lines are joined, and the one face that's extruded from them is then split. Should a note on
+  the first line's face be ambiguous, as it is when faces are merged and split? Today it's on all
+  the pieces, since the ticket makes the match sure and has later steps treat it as a created part.
+
 ## What must always hold
 1. If I regenerate with the same steps, every newly saved reference is back on its own part, however
    the parts are numbered. An older one may give an ambiguity that includes its part.
@@ -73,3 +78,9 @@
   sources were exact look-alikes. They never choose between new pieces of one source.
 - A reference to a created part takes generated parts for created ones, if their step no longer
   creates any in that role. A reference to a generated part never takes a created one.
+- If all the ambiguous matches, or all the parts that stand in for a match, are later removed, the
+  loss names the step that removed the last.
+- Where a source is in pieces, hints judge each piece's matches separately. The answer is sure only
+  if each of those is sure or removed.
+- If a source's exact look-alikes are all merged into one, its answer is sure.
+- No sources is the error `:generated_from_nothing`, and a repeated one is `:used_twice`.

@@ -39,6 +39,7 @@ be unique and stay the same across edits, so use its id and not its position.
 | Event | Meaning |
 |-|-|
 | `:created(part, role)` | A part with no ancestors |
+| `:generated([source, …], part, role)` | A part that descends from its sources, but holds none of them |
 | `:changed(before, after)` | The same part, altered |
 | `:split(whole, [(piece, role), …])` | One part became several |
 | `:merged([part, …], whole)` | Several parts became one |
@@ -47,7 +48,9 @@ be unique and stay the same across edits, so use its id and not its position.
 
 A step's events happen all at once, so it may swap or reuse numbers, and parts that it doesn't
 mention stay as they are. If an operation splits parts and then merges the pieces, record it as two
-steps. A report that can't be true fails with a `ReportError`.
+steps. Sources have their numbers from before the step, in any order, and aren't used up: many parts
+may share one, and another event may alter or remove it. A report that can't be true fails with a
+`ReportError`.
 
 You have two ways to tell parts apart, and both are compared as exact text.
 
@@ -81,6 +84,37 @@ called between steps:
 
 An ambiguity can have just one candidate, as when two parts looked alike and one was removed.
 
+## Generated parts
+
+Report a face that's extruded from a line, a fillet on an edge or a copy of a face as generated.
+
+```stet
+history.record("sketch", [:created(1, "a"), :created(2, "b")])
+history.record("extrude", [:generated([1], 11, "side"), :generated([2], 12, "side")])
+history.record("corner", [:generated([11, 12], 20, "edge")])
+history.record("fillet", [:removed(20), :generated([20], 21, "round")])
+```
+
+If an edit cuts line 1, a note on face 11 goes to the faces of both pieces. If the fillet moves to
+an edge between other faces, a note on 21 is lost. A part's ancestry includes the hints that its
+sources had just before its step, so chamfers on described holes needn't be described themselves.
+
+Each source is resolved as if it had been selected, as of just before the generating step. A part
+that the step now generates in your role **matches** if each of its sources is in one of those
+answers, and each answer has one of its sources.
+
+- The matches are sure if all those answers are, and otherwise ambiguous. Later steps then treat
+  them as they do created parts. A sure match is taken for your part even if its source was merged
+  with another, so a later split of it gives `:pieces`.
+- If nothing matches, those that have any source in the answers are ambiguous, whatever their hints.
+  If there are none, your part is `:not_created`, even if its source was removed.
+- Matches with the same sources are look-alikes, and so are those for a source that had exact
+  look-alikes. Your part's own hints tell those apart. They settle no other doubt about sources, and
+  never choose between what was generated from different new pieces of one.
+- If a step no longer creates anything in a role, but generates parts in it, a reference to a
+  created part takes those for created ones. It goes by their hints and not their sources, until you
+  select its part again. The reverse is a loss.
+
 ## What hints can't settle
 
 - **Hints that another look-alike has too.** "M6" doesn't single out a hole beside one that's "M6"
@@ -108,6 +142,16 @@ An ambiguity can have just one candidate, as when two parts looked alike and one
 - **Which of the merged parts a piece came from.** Your part is a piece of a merged one, at most one
   look-alike went into that merge, and an edit deletes it. Each of the parts then goes by its own
   hints, and one may be chosen though another holds some of yours.
+- **Which exact look-alike your part was generated from.** Only your part's own hints can say, even
+  if it's the only match. Without them it's a tie, which counts while the matches have the same
+  ancestry and hints. So a note follows a step that's moved to a look-alike, if that's an exact one
+  or the new part has your hints. Describe the sources to prevent that. If those look-alikes came of
+  a cut whose pieces were then merged, or split by the source's own split, you may be asked about
+  all that was generated from that cut.
+- **A tie whose sources were edited.** Look-alikes that hints didn't settle are ambiguous once their
+  sources have another ancestry or other hints, as when a created source is now generated.
+- **A merged part with a source in pieces.** If your part was merged from different kinds of part,
+  and hints are needed, they only give a sure answer if it has a match from every piece.
 
 ## Saved references
 
@@ -118,6 +162,8 @@ An ambiguity can have just one candidate, as when two parts looked alike and one
   that's selected again. This can happen if a look-alike that had fitted its hints was already
   removed (or, for the first release, cut up), or if the part was merged from look-alikes that were
   cut in different ways.
+- **Earlier releases can't use one that has sources.** They refuse its bytes, and drop the sources
+  from its JSON. A reference to a part with no generated ancestors is saved as it always was.
 
 ## Cost
 
@@ -131,6 +177,14 @@ thousands of pieces that those cuts miss. So can resolving a merge of look-alike
 deleted, if its hints fit thousands of other merged parts that share thousands of ancestors. A
 thousand of each takes under a second.
 
+A reference lists each source in its part's ancestry once for each step that used it, however many
+paths lead there. Selecting and resolving each of 20,000 parts that share a role and a second source
+takes under a second, and so does one part after 20,000 generations. But each source costs what
+selecting it would. So a reference grows with the square where many sources share many origins or
+splits: generating a part from a face and merging it back takes 0.2 MB of JSON after 50 rounds, and
+6 MB after 250. Time does too for a part that's generated from many look-alikes (0.4 s for 1,000),
+and for one that was merged from many parts that share a source and are no longer generated.
+
 ## What's proved, and what's tested
 
 These are proved for all histories. Each says where its proof stops.
@@ -138,22 +192,31 @@ These are proved for all histories. Each says where its proof stops.
 - **The same steps give the same part.** Make the same calls with other numbers, and every reference
   resolves to its own part alone. That supposes that SHA-256 doesn't give two of the history's parts
   the same digest by chance. Any other reference also gets the same answer in both. Listing a step's
-  events, pieces or merged parts in another order is only tested, as are hints in another order and
-  `:renumbered` events that just one regeneration reports.
+  events, pieces, sources or merged parts in another order is only tested, as are hints in another
+  order and `:renumbered` events that just one regeneration reports.
 - **Any part can be selected,** unless another has the same hints and ancestry. Here and below,
   ancestry is compared by a digest. That this sums up a part's past rightly is only tested.
 - **Answers are related.** Every part in an answer, even an ambiguous one, shares an ancestor with
-  the selected part: one that the same step created with the same role. After each step, the parts
-  and the created parts that they descend from are just what your reports say.
+  the selected part: one that a step created with some role, and now creates or generates with it.
+  So a note never lands on a part that was generated only from unrelated sources. After each step,
+  the parts, their ancestors and which of those they hold are just what your reports say.
+- **A note doesn't pass between a source and what's generated from it,** unless a merge joined them.
+  Every part in an answer holds some of what a step made in a role, as the selected part did.
+- **A generated part is searched for from just its matches,** if it has any, given the answers for
+  its sources. It's never sure if nothing matches, or if one of those answers is ambiguous for a
+  reason other than exact look-alikes. A merged part may still be sure by its other origins, if
+  nothing stands in for the missing one. That the sources get the right answers after an edit is only
+  tested.
 - **Candidates that can't be told apart are returned together,** or not at all. Those are ones with
-  the same hints and ancestry, whose look-alikes fit your hints equally if they're pieces. The one
-  exception is a part that came of a cut and that the hints rule out. An ambiguity may list it
-  anyway, to keep it with the other pieces.
+  the same hints and ancestry, whose look-alikes fit your hints equally if they're pieces. The
+  exceptions are parts that the hints rule out. An ambiguity may list one that came of a cut, to
+  keep it with the other pieces, and any answer may list one if a source is in pieces or in doubt.
 - **Hints only drop a candidate that they rule out,** and only if they fit another, or one that was
   removed. They only give a sure answer if it's all that remains of one look-alike that fits them,
   and they rule out every other that remains. A removed one that fits stands in the way too. None of
   this holds where past steps broke a tie at selection and the answer is one part. When such a tie
-  still counts after an edit is only tested, as is that hints choose a part when they can.
+  still counts after an edit is only tested, as is that hints choose a part when they can. So is
+  when they give a sure answer for a part whose source is in pieces, or has a look-alike that is.
 - **Hints keep a cut's pieces together.** If they fit a piece of a cut that didn't make your part,
   even a removed one, the answer has every other candidate that the same split made. That leaves out
   a broken tie, as above. For pieces that were later changed, merged or cut again, it's only tested.
@@ -191,6 +254,16 @@ One of its steps can create, change, split, merge and remove several faces at on
   that had no look-alike, a hint that every face has changes no answer.
 - A loss is `:not_created` exactly when no relative was made, and otherwise names a step that
   removed one. Where siblings have different roles, none of the selection outlasts that step.
+
+Those designs have no generated parts. These are tested on designs that do:
+
+- The same steps find every part, exact look-alikes can't be selected, and neither numbering nor the
+  order of events or sources changes an answer.
+- A generated part gets the answer of a plain model, which selects and resolves its sources and has
+  hints judge only matches with the same sources. Later steps treat a sure match as a created part.
+- Hints that name one bit of a source with exact look-alikes never drop, unasked, what was generated
+  from the rest of that source.
+- Generating all the parts that used to be created changes no answer.
 
 Also only tested, on random input:
 
