@@ -39,7 +39,7 @@ be unique and stay the same across edits, so use its id and not its position.
 | Event | Meaning |
 |-|-|
 | `:created(part, role)` | A part with no ancestors |
-| `:generated([source, …], part, role)` | A part that descends from its sources, but holds none of them |
+| `:generated([source, …], part, role)` | It descends from its sources, but holds none of them |
 | `:changed(before, after)` | The same part, altered |
 | `:split(whole, [(piece, role), …])` | One part became several |
 | `:merged([part, …], whole)` | Several parts became one |
@@ -205,8 +205,8 @@ These are proved for all histories. Each says where its proof stops.
 - **A generated part is searched for from just its matches,** if it has any, given the answers for
   its sources. It's never sure if nothing matches, or if one of those answers is ambiguous for a
   reason other than exact look-alikes. A merged part may still be sure by its other origins, if
-  nothing stands in for the missing one. That the sources get the right answers after an edit is only
-  tested.
+  nothing stands in for the missing one. That the sources get the right answers after an edit is
+  only tested.
 - **Candidates that can't be told apart are returned together,** or not at all. Those are ones with
   the same hints and ancestry, whose look-alikes fit your hints equally if they're pieces. The
   exceptions are parts that the hints rule out. An ambiguity may list one that came of a cut, to

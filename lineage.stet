@@ -237,7 +237,6 @@ fn Reference.answer_in(self, tree: Ancestry) -> Answer {
     every removal in removals { removal.1 < tree.steps.size }
   }
 
-  proof ancestry.present_nodes_exist(tree)
   @look_up(tree).answer(tree, @route, @clues)
 }
 

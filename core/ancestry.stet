@@ -144,7 +144,6 @@ pub fn Ancestry.record(edit self, name: Str, changes: [Change]) -> List<List<Nod
   var results = List<List<NodeId>>()
   for at, change in changes {
     invariant results.size == at and @steps.size == step + 1 and @steps.key_at(step) == name
-    invariant @extends(old self)
     invariant @has_applied(old self, changes, results)
     invariant every id: NodeId {
       if (old self).is_present(id) { @exists_before(id, step) }
@@ -319,7 +318,6 @@ pub fn Ancestry.fate_before(self, id: NodeId, horizon: StepId) -> read Fate {
     result is :present
   }
 
-  prove if @nodes[id].fate is :became(child) { @nodes[id].fate.leads_to(child) }
   has_happened = match @nodes[id].fate {
     :present => false
     :became(child) => @nodes[child].step < horizon

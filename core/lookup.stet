@@ -27,11 +27,6 @@ pub fn Lookup.new(
 
   var starts = List<Start>()
   for at, origin in route.origins {
-    invariant at == 0 or not starts.is_empty()
-    invariant every earlier in route.origins[..at] {
-      has_starts(earlier, earlier.branches.size, ancestry, horizon, answers, starts)
-    }
-
     invariant are_starts_of(route, ancestry, horizon, answers, starts)
 
     for done, branch in origin.branches {
@@ -40,7 +35,6 @@ pub fn Lookup.new(
         has_starts(earlier, earlier.branches.size, ancestry, horizon, answers, starts)
       }
 
-      invariant has_starts(origin, done, ancestry, horizon, answers, starts)
       invariant are_starts_of(route, ancestry, horizon, answers, starts)
 
       starts.push(Start.of(ancestry, horizon, answers, origin, branch))

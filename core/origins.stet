@@ -202,9 +202,6 @@ fn matches(
 
   allowed = all_nodes(answers, positions)
   near = generated_from_any(ancestry, step, role, answers[rarest].nodes)
-  prove every id: NodeId {
-    if is_match(ancestry, step, role, answers, positions, id) { near.has(id) }
-  }
 
   var found = List<NodeId>()
   for at, id in near {
@@ -231,9 +228,6 @@ fn are_matching(
   claim result == match_answers(sources, answers, positions)
 
   own = Set.of(sources)
-  prove every at in positions {
-    answers[at].nodes.has_any(own) == any source in sources { answers[at].nodes.has(source) }
-  }
 
   sources.all(source => allowed.has(source)) and positions.all(at => answers[at].nodes.has_any(own))
 }

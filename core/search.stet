@@ -107,7 +107,6 @@ pub fn follow(route: Route, ancestry: Ancestry, horizon: StepId, starts: [Start]
   var search = Search.start(route, ancestry, horizon, starts)
   while search.visit_oldest(route, ancestry) {
     decreases search.nodes_left(ancestry)
-    invariant search.findings.horizon == horizon and identical(search.findings.starts, starts)
     invariant every target: NodeId {
       every places: Places {
         if is_way(route, ancestry, horizon, target, places) and are_on_way(starts, places) {

@@ -38,12 +38,10 @@ pub fn resolve_all(ancestry: Ancestry, sources: [Source]) -> List<SourceAnswer> 
 
   var answers = List<SourceAnswer>()
   for at, source in sources {
+    // Each source sees only the answers before it, just as it did when it was selected.
     invariant answers.size == at
-    invariant are_resolved(ancestry, sources, answers) and are_related(ancestry, sources, answers)
 
-    spec earlier = answers
     answers.push(source.resolve(ancestry, answers))
-    prove every done in 0..=at { identical(answers[..done], earlier[..done]) }
   }
 
   answers

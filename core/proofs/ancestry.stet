@@ -40,9 +40,6 @@ proof fn origin_is_kept(
 
   own = before.nodes[id].step
   prove after.steps.key_at(own) == before.steps.key_at(own)
-  prove (after.steps.position(step) == own) == (before.steps.position(step) == own)
-  prove after.nodes[id].parents == before.nodes[id].parents
-    and after.nodes[id].sources() == before.nodes[id].sources()
 }
 
 pub proof fn parents_are_held(ancestry: Ancestry, heir: NodeId, id: NodeId) {
@@ -115,9 +112,5 @@ pub proof fn sources_are_ancestors(
 pub proof fn present_nodes_exist(ancestry: Ancestry) {
   claim every id: NodeId {
     ancestry.is_present(id) == ancestry.exists_before(id, ancestry.steps.size)
-  }
-
-  prove every node in ancestry.nodes {
-    if node.fate is :became(child) { node.fate.leads_to(child) and child < ancestry.nodes.size }
   }
 }

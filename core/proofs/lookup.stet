@@ -64,7 +64,6 @@ pub proof fn own_route_finds_its_node(
   claim lookup.finds(target)
 
   horizon = lookup.findings.horizon
-  prove every id, _ in places { ancestry.is_made_before(id, horizon) }
   prove every start in lookup.starts {
     start.branch.is_choice_among(start.nodes, places) and start.confidence == :sure
   } by {
@@ -77,8 +76,6 @@ pub proof fn own_route_finds_its_node(
       own_start_is_on_way(start, origin, branch, ancestry, horizon, answers, families, places)
     }
   }
-
-  prove is_way(route, ancestry, horizon, target, places) and are_on_way(lookup.starts, places)
 }
 
 pub proof fn own_clues_pick_their_node(

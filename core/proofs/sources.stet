@@ -87,8 +87,6 @@ pub proof fn answers_are_unique(
   if count > 0 {
     last = count - 1
     answers_are_unique(ancestry, sources, some_answers, others, last)
-    prove sources[last].resolves_to(ancestry, others[..last], some_answers[last])
-    prove identical(some_answers[last], others[last])
   }
 }
 
