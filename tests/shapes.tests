@@ -85,6 +85,25 @@ pub fn extruded(history: History) -> History {
   )
 }
 
+// Extrudes the lines, and generates each edge from its faces.
+pub fn cornered(lines: History, edges: [(List<Int>, Int)]) -> History {
+  followed_by(
+    extruded(lines),
+    "corners",
+    edges.map(((faces, edge)) => :generated(faces, edge, "edge")),
+  )
+}
+
+// Generates coats 40, 41 and so on from these faces.
+pub fn painted(history: History, faces: [Int]) -> History {
+  coats = List.filled_by(faces.size, at => Event.generated([faces[at]], 40 + at, "coat"))
+  followed_by(history, "paint", coats)
+}
+
+pub fn plugged(history: History, parts: [Int]) -> History {
+  followed_by(history, "plug", parts.map(part => :removed(part)))
+}
+
 // The part is cut into 4 and 5.
 pub fn cut(history: History, part: Int) -> History {
   followed_by(history, "cut", [:split(part, [(4, "left"), (5, "right")])])

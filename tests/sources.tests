@@ -1,7 +1,9 @@
 // Generated parts follow their sources.
 import json
 import lineage { Event, History, Reference }
-import ./shapes { chamfered, cut, extruded, followed_by, hinted, joined, sketch, slotted, walls }
+import ./shapes {
+  chamfered, cornered, cut, extruded, followed_by, hinted, joined, sketch, slotted, walls,
+}
 
 test "a face follows the pieces of its line, and a note on the line stays on those" {
   edited = extruded(cut(sketch(), 1))
@@ -84,14 +86,6 @@ test "a hole's hints count even if the chamfer's own step changes it first" {
   cone = followed_by(walls(["row 1", "row 2"]), "chamfer", events).refer(12)
   expect followed_by(walls(["row 2", "row 1"]), "chamfer", events.reversed()).resolve(cone)
     == :one(11)
-}
-
-fn cornered(lines: History, edges: [(List<Int>, Int)]) -> History {
-  followed_by(
-    extruded(lines),
-    "corners",
-    edges.map(((faces, edge)) => :generated(faces, edge, "edge")),
-  )
 }
 
 test "an edge matches by both of its faces" {
