@@ -13,6 +13,8 @@ pub type Action =
   // Generates a face in each role from each face that's picked, together with all the shared ones.
   // These pick among all the faces from before the step.
   | generate(picks: u8, shared: u8, roles: List<Word>)
+  // Replaces each face with one that's generated from it, and that has a cell for each of its own.
+  | extrude(u8)
   | cut(u8)
   | change(u8)
   | merge(u8)
@@ -203,6 +205,9 @@ fn Shape.run(edit self, step: Step) {
           events.push(@generate("{name} {turn}.{at}.{count}", name, role.spelled(), sources))
         }
       }
+      :extrude(picks) => for face in pick(edit idle, picks) {
+        events.extend([@extrude(name, face), :removed(face.number)])
+      }
       :cut(picks) => for face in pick(edit idle, picks) {
         if @cut(name, face, step.blade) is some(event) {
           events.push(event)
@@ -296,6 +301,11 @@ fn Shape.generate(edit self, id: Text, step: Str, role: Str, sources: [Face]) ->
   @rng.shuffle(edit parts)
   if @reporting is :created(ids) and ids.has(id) { return :created(number, "own") }
   :generated(parts, number, role)
+}
+
+fn Shape.extrude(edit self, step: Str, source: Face) -> Event {
+  number = @add(Face { ..source, pedigree: "{step}<{source.pedigree} {source.hints}>", hints: [] })
+  :generated([source.number], number, "side")
 }
 
 fn Shape.cut(edit self, step: Str, face: Face, blade: Blade) -> Event? {
