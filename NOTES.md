@@ -1,10 +1,5 @@
 # Notes
 
-## Open questions
-- Two lines are joined, and the one face that's extruded from them is then split. Should a note on
-  the first line's face be ambiguous, as it is when faces are merged and split? Today it's on all
-  the pieces, since the ticket makes the match sure and has later steps treat it as a created part.
-
 ## What must always hold
 1. If I regenerate with the same steps, every newly saved reference is back on its own part, however
    the parts are numbered. An older one may give an ambiguity that includes its part.
@@ -27,6 +22,8 @@
     merge joined them.
 11. With the same steps, a note on a generated part is back on it, however parts are numbered or
     sources are listed. Rules 2 to 8 cover generated parts too.
+12. If the reports can't say which piece of a generated part holds my selection, I'm asked, as I am
+    for a created part.
 
 ## Other rules that a user would notice
 - A part created under a new step name or a new role is a different part, so its old references are

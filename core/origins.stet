@@ -2,6 +2,7 @@
 // and a generated one by its sources too.
 
 import ./ancestry { Ancestry, NodeId, StepId, is_origin }
+import ./extent { Extents, add_extent }
 import ./route { Branch, Family, Fork, Generated, Route }
 import ./shares { Kin, Share, shares_of }
 
@@ -12,6 +13,8 @@ pub data SourceAnswer {
   is_sure: Bool = true,
   // If that isn't known, the nodes are its look-alikes, and this says how they're related.
   twins: Map<NodeId, Kin>? = none,
+  // How each node compares with the source.
+  extents: Extents = Map(),
 }
 
 // Whether the sources' answers were all sure. Near misses stand in where nothing matches.
@@ -23,6 +26,8 @@ pub data Start {
   nodes: List<NodeId> = [],
   // The same nodes, sorted out. It's empty if they're just look-alikes, as created ones are.
   shares: List<Share> = [],
+  // How each node compares with the origin.
+  extents: Extents = Map(),
   confidence: Confidence = :sure,
   // Even a lone node may have come from the wrong source.
   is_doubtful: Bool = false,
@@ -89,6 +94,7 @@ fn Start.at_matches(
     branch,
     nodes,
     shares,
+    extents: extents_of(ancestry, sources, nodes),
     confidence: if is_sure { :sure } else { :ambiguous },
     is_doubtful: not is_sure or may_be_other_twin or has_doubtful_twin,
     is_divided,
@@ -99,6 +105,33 @@ fn Start.at_matches(
   // The twins may have been merged into one.
   if not start.has_twins { start.branch = start.batch_branch() }
   start
+}
+
+// A match holds more if any of its sources does.
+fn extents_of(ancestry: Ancestry, sources: [SourceAnswer], nodes: [NodeId]) -> Extents {
+  proved require every id in nodes { id < ancestry.nodes.size }
+
+  var inputs: Extents = Map(), extents: Extents = Map()
+  for source in sources {
+    for id, extent in source.extents { add_extent(edit inputs, id, extent) }
+  }
+
+  for id in nodes {
+    for input in ancestry.nodes[id].sources() {
+      if inputs.get(input) is some(extent) { add_extent(edit extents, id, extent) }
+    }
+  }
+
+  extents
+}
+
+pub fn extents_in(starts: [Start]) -> Extents {
+  var extents: Extents = Map()
+  for start in starts {
+    for id, extent in start.extents { add_extent(edit extents, id, extent) }
+  }
+
+  extents
 }
 
 fn have_twins(sources: [SourceAnswer]) -> Bool { sources.any(source => source.twins is not none) }

@@ -5,7 +5,8 @@ part proofs/search
 
 import sorted { Entry, SortedMap }
 import ./ancestry { Ancestry, NodeId, Siblings, StepId, Tally, is_among, members }
-import ./origins { Start }
+import ./extent { Extent, Extents }
+import ./origins { Start, extents_in }
 import ./route { Branch, Fork, Next, Overview, Places, Route, all_go_to, are_in_order, comes_after }
 
 pub data Findings {
@@ -44,6 +45,8 @@ pub data Findings {
   stand_ins: Set<NodeId> = Set(),
   // The nodes that are off the route, but were merged with one that's on it.
   strangers: Set<NodeId> = Set(),
+  // The candidates that hold more than the selection, if they hold any of it.
+  oversized: Set<NodeId> = Set(),
 }
 
 // The whole is the node whose split last made this piece.
@@ -87,6 +90,8 @@ type Search {
   findings: Findings,
   // The nodes that it has followed into a merge.
   merged: Set<NodeId> = Set(),
+  // Those of the matches that it started from.
+  extents: Extents = Map(),
 }
 
 // Nodes are visited oldest first, so every path to a merge is known before the search goes past it.
@@ -139,6 +144,7 @@ fn Search.start(route: Route, ancestry: Ancestry, horizon: StepId, starts: [Star
       had_look_alikes,
       merged_from: route.merged_look_alikes(),
     },
+    extents: extents_in(starts),
   }
 
   spec empty = search
@@ -211,6 +217,8 @@ fn Search.visit(edit self, route: Route, ancestry: Ancestry, id: NodeId, take tr
     strangers = node.parents.filter(parent => not @merged.has(parent))
     trail.pass_merge(strangers.is_empty())
     @findings.strangers.extend(strangers)
+  } else if node.parents.is_empty() and @extents.get(id) is some(extent) {
+    trail.start_as(extent)
   }
 
   if trail.is_doubtful { @findings.doubted.push(id) }
@@ -222,6 +230,7 @@ fn Search.visit(edit self, route: Route, ancestry: Ancestry, id: NodeId, take tr
       @findings.candidates.push(id)
       if trail.is_doubtful { @findings.doubtful_count += 1 }
       if trail.may_be_offcut { @findings.offcuts.add(id) }
+      if trail.holds_more(@overview) { @findings.oversized.add(id) }
     }
     :became(child) => {
       prove node.fate.leads_to(child) and @findings.can_reach(ancestry, child)
@@ -507,6 +516,11 @@ fn Trail.join(edit self, other: Trail) {
   if @whole != other.whole { @whole = none }
 }
 
+// A match is treated as if what became of its sources had happened to it.
+fn Trail.start_as(edit self, extent: Extent) {
+  if extent.holds_more { @is_widened = true }
+}
+
 fn Trail.pass_merge(edit self, has_every_parent: Bool) {
   @whole = none
   if @is_crossed { @is_widened = true }
@@ -523,6 +537,10 @@ fn Trail.start_look_alike(edit self, node: NodeId) {
 }
 
 fn Trail.is_look_alike(self) -> Bool { @look_alike is not none and not @is_mixed }
+
+fn Trail.holds_more(self, overview: Overview) -> Bool {
+  @may_be_offcut or @is_widened or (@is_mixed and not overview.has_merge)
+}
 
 // Whether the node may be just what the route's part was at this point. A look-alike that's mixed
 // can only be if the part came of a merge too.

@@ -7,6 +7,7 @@ import ./ancestry {
   Ancestry, NodeId, StepId, origins_are_inherited, provenance_is_reached, sources_are_ancestors,
 }
 import ./clues { Clues }
+import ./extent { Extent }
 import ./look_alikes { own_hints_fit }
 import ./lookup {
   Lookup, is_related_by, is_related_to, own_clues_pick_their_node, own_route_finds_its_node,
@@ -55,12 +56,14 @@ fn Source.resolve(self, ancestry: Ancestry, earlier: [SourceAnswer]) -> SourceAn
   lookup = Lookup(ancestry, horizon, @route, earlier)
   answer = lookup.answer(ancestry, @route, @clues)
   nodes = Set.of(answer.nodes())
+  oversized = answer.nodes().filter(id => lookup.findings.oversized.has(id))
+  extents = Map.of(oversized, id => (id, Extent { holds_more: true }))
   if not @had_twins or lookup.findings.is_certain() {
-    return SourceAnswer { nodes, is_sure: answer is not :ambiguous(_) }
+    return SourceAnswer { nodes, is_sure: answer is not :ambiguous(_), extents }
   }
 
   twins = kin_among(ancestry, lookup, answer.nodes())
-  SourceAnswer { nodes, is_sure: lookup.confidence() == :sure, twins }
+  SourceAnswer { nodes, is_sure: lookup.confidence() == :sure, twins, extents }
 }
 
 // All the sources in a node's ancestry, and what they resolve to in its own tree.

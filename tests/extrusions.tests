@@ -1,9 +1,8 @@
 // Random designs whose faces are extruded, so that the modeler knows which bit of a source each bit
 // of a generated face came from.
-import lineage { Resolution }
 import random
 import ./designs { random_design, random_edit, random_step }
-import ./modeler { Step, parts_of, regenerate, translated }
+import ./modeler { Face, Shape, Step, parts_of, regenerate, translated }
 
 const designs_per_seed = 10
 
@@ -46,9 +45,21 @@ fn as_changes(take steps: List<Step>) -> List<Step> {
   steps
 }
 
-// A generated part whose source was removed is just no longer created.
-fn without_reason(answer: Resolution) -> Resolution {
-  if answer is :lost(_) { :lost(:not_created) } else { answer }
+// Each source is judged by itself, as of its step. So a face may be in more doubt than a changed
+// one if a source is ambiguous, or if it shares its answer with another.
+fn may_ask_more(selected: Face, design: [Step], revision: [Step]) -> Bool {
+  design.filter(step => step.actions[0] is :extrude(_)).any(step => {
+    (before, between) = (just_before(step.name, design), just_before(step.name, revision))
+    answers =
+      before.holders(selected).map(part => between.history.resolve(before.history.refer(part)))
+    parts = answers.flat_map(answer => parts_of(answer))
+    answers.any(answer => answer is :ambiguous(_)) or Set.of(parts).size < parts.size
+  })
+}
+
+fn just_before(name: Str, steps: [Step]) -> Shape {
+  end = steps.find_where(step => step.name == name) else panic("there's no such step")
+  regenerate(steps[..end], 0)
 }
 
 test "an extruded face gets the answer of a changed one, and a sure answer is right" (seed: u64) {
@@ -61,8 +72,12 @@ test "an extruded face gets the answer of a changed one, and a sure answer is ri
     for at, selected in first.faces {
       answer = edited.history.resolve(first.history.refer(selected.number))
       expect answer is :ambiguous(_) or parts_of(answer) == edited.holders(selected)
-      expected = rechanged.history.resolve(changed.history.refer(changed.faces[at].number))
-      expect without_reason(answer) == without_reason(translated(expected, rechanged, edited))
+      reference = changed.history.refer(changed.faces[at].number)
+      expected = translated(rechanged.history.resolve(reference), rechanged, edited)
+      expect parts_of(answer) == parts_of(expected)
+      if answer != expected and answer is not :lost(_) {
+        expect answer is :ambiguous(_) and may_ask_more(selected, design, revision)
+      }
     }
   }
 }

@@ -294,6 +294,7 @@ fn Shape.generate(edit self, id: Text, step: Str, role: Str, sources: [Face]) ->
     ..new_face(id, step, role),
     ancestors: ancestors_of(sources),
     pedigree: "{step}:{role}<{pasts.join(",")}>",
+    path: "{step}:{role}<{sources.map(face => face.path).sorted().join(";")}>",
   })
 
   var parts = sources.map(face => face.number).sorted()

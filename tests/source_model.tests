@@ -113,6 +113,21 @@ fn pasts(before: Shape, generation: Generation) -> List<(Text, List<Text>)> {
     .sorted()
 }
 
+// Whether the match's sources came through other splits or merges, or may have been merged from
+// other look-alikes. extrusions.tests checks just when that has to give an ambiguity.
+fn may_differ_in_extent(before: Shape, own: Generation, between: Shape, found: Generation) -> Bool {
+  was = before.faces.filter(face => own.parts.has(face.number))
+  now = between.faces.filter(face => found.parts.has(face.number))
+  was.map(face => face.path).sorted() != now.map(face => face.path).sorted()
+    or was.any(face => has_merge_and_look_alikes(before, face))
+    or now.any(face => has_merge_and_look_alikes(between, face))
+}
+
+fn has_merge_and_look_alikes(shape: Shape, face: Face) -> Bool {
+  saved = json.encode(shape.history.refer(face.number) catch :look_alikes(_) { return true })
+  face.path.contains(",") and saved.count(`"offered":`) > saved.count(`"offered":1,`)
+}
+
 // A tie only counts while the ancestry is the same, and a generated part's includes its sources.
 fn with_stale_tie(reference: Reference) -> Reference {
   saved = json.encode(reference)
@@ -121,7 +136,7 @@ fn with_stale_tie(reference: Reference) -> Reference {
   json.decode<Reference>(start + `"everyone":"AAAAAAAA` + digest[8..])
 }
 
-test "later steps treat a sure match as they would a created part" (seed: u64) {
+test "later steps treat a sure match as a created part, unless its extent may differ" (seed: u64) {
   var rng = random.new(seed)
   for _ in 0..designs_per_seed {
     (start, revised) = start_and_edit(edit rng)
@@ -150,8 +165,12 @@ test "later steps treat a sure match as they would a created part" (seed: u64) {
         reference = with_stale_tie(reference)
       }
 
-      expect edited.history.resolve(first.history.refer(face.number))
-        == recreated.history.resolve(reference)
+      answer = edited.history.resolve(first.history.refer(face.number))
+      as_created = recreated.history.resolve(reference)
+      if answer != as_created {
+        expect answer == :ambiguous(parts_of(as_created))
+        expect may_differ_in_extent(before, own, between, expected.found[0])
+      }
     }
   }
 }

@@ -48,10 +48,7 @@ test "a piece of a face is in doubt if its split misses a piece of the line" {
   expect slotted(extruded(cut(sketch(), 1)), 14).resolve(upper) == :ambiguous([15, 30])
 }
 
-test "a sure match counts as the whole part, whatever became of its source" {
-  face = extruded(sketch()).refer(11)
-  expect slotted(extruded(joined(sketch())), 16).resolve(face) == :pieces([30, 31])
-
+test "the only match for a cut source counts as the whole part" {
   // Only one piece of the line is left, and its face is blended before the slot.
   upper = hinted(slotted(extruded(sketch()), 11), [(30, "flat")]).refer(30)
   var edited = extruded(followed_by(cut(sketch(), 1), "trim", [:removed(5)]))

@@ -1,0 +1,15 @@
+// A source's answer, or a match, may hold more than the part that it stands for.
+
+import ./ancestry { NodeId }
+
+pub data Extent { holds_more: Bool = false }
+
+// Leaves out the nodes that are exactly what they stand for.
+pub type Extents = Map<NodeId, Extent>
+
+pub fn Extent.join(edit self, other: Extent) { @holds_more = @holds_more or other.holds_more }
+
+// Adds to what's known of the node.
+pub fn add_extent(edit extents: Extents, node: NodeId, extent: Extent) {
+  if extent != Extent {} { extents.get_or_insert(node, Extent {}).join(extent) }
+}
