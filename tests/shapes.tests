@@ -104,6 +104,10 @@ pub fn plugged(history: History, parts: [Int]) -> History {
   followed_by(history, "plug", parts.map(part => :removed(part)))
 }
 
+pub fn trimmed(history: History, line: Int) -> History {
+  followed_by(history, "trim", [:removed(line)])
+}
+
 // The part is cut into 4 and 5.
 pub fn cut(history: History, part: Int) -> History {
   followed_by(history, "cut", [:split(part, [(4, "left"), (5, "right")])])
