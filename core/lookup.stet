@@ -54,7 +54,8 @@ pub fn Lookup.clues_to(self, ancestry: Ancestry, route: Route, node: NodeId) -> 
   proved require @is_sound(ancestry, route) and node < ancestry.nodes.size
 
   clues = matching.clues_to(ancestry, @findings, node)
-  if @is_plain() or @answer(ancestry, route, clues) == :sure([node]) { return clues }
+  is_simple = @is_plain() and not @findings.may_have_missed(node)
+  if is_simple or @answer(ancestry, route, clues) == :sure([node]) { return clues }
   matching.with_lineup(ancestry, @findings, node, gather(ancestry, @findings, clues.hints))
 }
 
@@ -66,10 +67,21 @@ pub fn Lookup.answer(self, ancestry: Ancestry, route: Route, clues: Clues) -> An
   }
 
   match @confidence() {
-    :sure => @go_by(ancestry, route, clues)
+    :sure => {
+      answer = @go_by(ancestry, route, clues)
+      if @may_be_off(ancestry, clues, answer) { answer.doubted() } else { answer }
+    }
     :ambiguous => @go_by(ancestry, route, Clues { hints: clues.hints }).doubted()
     :near_miss => Answer.doubting(@findings.candidates, @findings.removals)
   }
+}
+
+// Whether a part of the answer may hold none of the selection, given what its match holds.
+fn Lookup.may_be_off(self, ancestry: Ancestry, clues: Clues, answer: Answer) -> Bool {
+  proved require @findings.are_sound(ancestry) and answer.is_drawn_from(@findings)
+
+  answer.nodes().any(id => @findings.may_have_missed(id))
+    and not matching.is_unchanged(ancestry, @findings, clues, answer)
 }
 
 pub fn Lookup.confidence(self) -> Confidence {

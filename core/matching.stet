@@ -120,6 +120,15 @@ pub fn decide(ancestry: Ancestry, findings: Findings, clues: Clues) -> Answer {
   go_by_hints(ancestry, findings, clues, look_alikes)
 }
 
+// Whether a lineup shows that the answer has exactly the selected part's ancestry and hints.
+pub fn is_unchanged(ancestry: Ancestry, findings: Findings, clues: Clues, answer: Answer) -> Bool {
+  proved require findings.are_sound(ancestry) and answer.is_drawn_from(findings)
+
+  clues.lineup is some(lineup)
+    and answer is :sure([node])
+    and profile(ancestry, findings.horizon, node).summary() == lineup.selected
+}
+
 fn go_by_hints(
   ancestry: Ancestry,
   findings: Findings,

@@ -2,7 +2,7 @@
 // and a generated one by its sources too.
 
 import ./ancestry { Ancestry, NodeId, StepId, is_origin }
-import ./extent { Extents, add_extent }
+import ./extent { Extent, Extents, add_extent }
 import ./route { Branch, Family, Fork, Generated, Route }
 import ./shares { Kin, Share, shares_of }
 
@@ -13,7 +13,7 @@ pub data SourceAnswer {
   is_sure: Bool = true,
   // If that isn't known, the nodes are its look-alikes, and this says how they're related.
   twins: Map<NodeId, Kin>? = none,
-  // How each node compares with the source.
+  // How each node compares with the source. A piece only holds less if the rest isn't here too.
   extents: Extents = Map(),
 }
 
@@ -26,7 +26,7 @@ pub data Start {
   nodes: List<NodeId> = [],
   // The same nodes, sorted out. It's empty if they're just look-alikes, as created ones are.
   shares: List<Share> = [],
-  // How each node compares with the origin.
+  // How each node compares with the origin, in the same sense.
   extents: Extents = Map(),
   confidence: Confidence = :sure,
   // Even a lone node may have come from the wrong source.
@@ -107,13 +107,15 @@ fn Start.at_matches(
   start
 }
 
-// A match holds more if any of its sources does.
+// A match holds more or less if any of its sources does, and less if a piece of one has no match.
 fn extents_of(ancestry: Ancestry, sources: [SourceAnswer], nodes: [NodeId]) -> Extents {
   proved require every id in nodes { id < ancestry.nodes.size }
 
+  used = sources_of(ancestry, nodes)
   var inputs: Extents = Map(), extents: Extents = Map()
   for source in sources {
     for id, extent in source.extents { add_extent(edit inputs, id, extent) }
+    for id in source.partly_used(used) { add_extent(edit inputs, id, Extent { holds_less: true }) }
   }
 
   for id in nodes {
@@ -123,6 +125,17 @@ fn extents_of(ancestry: Ancestry, sources: [SourceAnswer], nodes: [NodeId]) -> E
   }
 
   extents
+}
+
+// The pieces of the source, or of each of its look-alikes, unless they're all used.
+fn SourceAnswer.partly_used(self, used: Set<NodeId>) -> List<NodeId> {
+  if @twins is some(twins) and twins.all((_, kin) => kin.share is none) {
+    skipped =
+      Set.of(twins.filter_map((id, kin) => if used.has(id) { none } else { kin.look_alike }))
+    return twins.filter_map((id, kin) => if skipped.has(kin.look_alike) { id } else { none })
+  }
+
+  if used.has_all(@nodes) { [] } else { @nodes.keys() }
 }
 
 pub fn extents_in(starts: [Start]) -> Extents {
@@ -139,10 +152,17 @@ fn have_twins(sources: [SourceAnswer]) -> Bool { sources.any(source => source.tw
 fn skips_twins(ancestry: Ancestry, sources: [SourceAnswer], nodes: [NodeId]) -> Bool {
   proved require every id in nodes { id < ancestry.nodes.size }
 
-  var used = Set<NodeId>()
-  for id in nodes { used.extend(ancestry.nodes[id].sources()) }
-
+  used = sources_of(ancestry, nodes)
   sources.any(source => source.twins is not none and not used.has_all(source.nodes))
+}
+
+fn sources_of(ancestry: Ancestry, nodes: [NodeId]) -> Set<NodeId> {
+  proved require every id in nodes { id < ancestry.nodes.size }
+
+  var sources = Set<NodeId>()
+  for id in nodes { sources.extend(ancestry.nodes[id].sources()) }
+
+  sources
 }
 
 // Each piece or candidate of a source that had no twins is a share of its own.

@@ -5,7 +5,7 @@ part proofs/search
 
 import sorted { Entry, SortedMap }
 import ./ancestry { Ancestry, NodeId, Siblings, StepId, Tally, is_among, members }
-import ./extent { Extent, Extents }
+import ./extent { Extent, Extents, add_extent }
 import ./origins { Start, extents_in }
 import ./route { Branch, Fork, Next, Overview, Places, Route, all_go_to, are_in_order, comes_after }
 
@@ -45,8 +45,8 @@ pub data Findings {
   stand_ins: Set<NodeId> = Set(),
   // The nodes that are off the route, but were merged with one that's on it.
   strangers: Set<NodeId> = Set(),
-  // The candidates that hold more than the selection, if they hold any of it.
-  oversized: Set<NodeId> = Set(),
+  // How the candidates compare with the selection. They only hold less here if their matches did.
+  extents: Extents = Map(),
 }
 
 // The whole is the node whose split last made this piece.
@@ -58,12 +58,20 @@ pub fn Findings.is_certain(self) -> Bool {
   @doubtful_count == 0 or (@candidates.size == 1 and not @has_gap and @removals.is_empty())
 }
 
+// Whether the selection may be in none of this candidate, and all in some of a source that has no
+// match. The search never sees that, as it does a piece that was removed.
+pub fn Findings.may_have_missed(self, id: NodeId) -> Bool {
+  @offcuts.has(id) and @extents.get(id) is some(extent) and extent.holds_less
+}
+
 // What's known about a node that the search has reached.
 data Trail {
   // The node's place on the route. It has several once different paths have met.
   ahead: Set<Next> = Set(),
   // It came through a split at which the route has no choice to make.
   is_divided: Bool = false,
+  // It came of a match that was generated from only some of a source, with no match for the rest.
+  is_remnant: Bool = false,
   // It holds more than the route's part did at this point.
   is_widened: Bool = false,
   // It may hold none of the selection.
@@ -230,7 +238,7 @@ fn Search.visit(edit self, route: Route, ancestry: Ancestry, id: NodeId, take tr
       @findings.candidates.push(id)
       if trail.is_doubtful { @findings.doubtful_count += 1 }
       if trail.may_be_offcut { @findings.offcuts.add(id) }
-      if trail.holds_more(@overview) { @findings.oversized.add(id) }
+      add_extent(edit @findings.extents, id, trail.extent(@overview))
     }
     :became(child) => {
       prove node.fate.leads_to(child) and @findings.can_reach(ancestry, child)
@@ -504,6 +512,7 @@ fn Search.reach(edit self, node: NodeId, take trail: Trail) {
 fn Trail.join(edit self, other: Trail) {
   @ahead.add_all(other.ahead)
   @is_divided = @is_divided or other.is_divided
+  @is_remnant = @is_remnant or other.is_remnant
   @is_widened = @is_widened or other.is_widened
   @is_doubtful = @is_doubtful or other.is_doubtful
   @may_be_offcut = @may_be_offcut or other.may_be_offcut
@@ -519,6 +528,10 @@ fn Trail.join(edit self, other: Trail) {
 // A match is treated as if what became of its sources had happened to it.
 fn Trail.start_as(edit self, extent: Extent) {
   if extent.holds_more { @is_widened = true }
+  if extent.holds_less {
+    @is_divided = true
+    @is_remnant = true
+  }
 }
 
 fn Trail.pass_merge(edit self, has_every_parent: Bool) {
@@ -538,8 +551,11 @@ fn Trail.start_look_alike(edit self, node: NodeId) {
 
 fn Trail.is_look_alike(self) -> Bool { @look_alike is not none and not @is_mixed }
 
-fn Trail.holds_more(self, overview: Overview) -> Bool {
-  @may_be_offcut or @is_widened or (@is_mixed and not overview.has_merge)
+fn Trail.extent(self, overview: Overview) -> Extent {
+  Extent {
+    holds_more: @may_be_offcut or @is_widened or (@is_mixed and not overview.has_merge),
+    holds_less: @is_remnant,
+  }
 }
 
 // Whether the node may be just what the route's part was at this point. A look-alike that's mixed

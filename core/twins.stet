@@ -21,7 +21,7 @@ pub fn kin_among(ancestry: Ancestry, lookup: Lookup, nodes: [NodeId]) -> Map<Nod
   proved require every id in nodes { id < ancestry.nodes.size }
 
   findings = lookup.findings
-  if findings.cuts.is_empty() and lookup.is_plain() { return Map() }
+  if findings.cuts.is_empty() and findings.extents.is_empty() and lookup.is_plain() { return Map() }
 
   way = ancestry.with_ancestors(nodes, findings.strangers).into_list().sorted()
   open = open_splits(ancestry, way)
@@ -48,7 +48,10 @@ pub fn kin_among(ancestry: Ancestry, lookup: Lookup, nodes: [NodeId]) -> Map<Nod
     var trace = copy traces.get(id) else Trace {}
     may_hold_none =
       findings.offcuts.has(id) and (trace.cut is not none or not findings.removals.is_empty())
-    if may_hold_none or findings.stand_ins.has(id) { trace.is_doubtful = true }
+    if may_hold_none or findings.may_have_missed(id) or findings.stand_ins.has(id) {
+      trace.is_doubtful = true
+    }
+
     if trace == Trace {} { continue }
 
     label = trace.cut else id

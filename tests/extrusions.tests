@@ -70,12 +70,19 @@ test "an extruded face gets the answer of a changed one, and a sure answer is ri
     rechanged = regenerate(as_changes(revision), ~seed)
     for at, selected in first.faces {
       answer = edited.history.resolve(first.history.refer(selected.number))
-      expect answer is :ambiguous(_) or parts_of(answer) == edited.holders(selected)
+      holders = edited.holders(selected)
+      expect holders.all(part => parts_of(answer).has(part))
+      expect answer is :ambiguous(_) or parts_of(answer) == holders
+
       reference = changed.history.refer(changed.faces[at].number)
       expected = translated(rechanged.history.resolve(reference), rechanged, edited)
-      expect parts_of(answer) == parts_of(expected)
-      if answer != expected and answer is not :lost(_) {
-        expect answer is :ambiguous(_) and may_ask_more(selected, design, revision)
+      if answer == expected or (answer is :lost(_) and expected is :lost(_)) { continue }
+      if expected is :ambiguous(_) {
+        // The sources' own answers may show that a cut was healed, or what went into a merge.
+        found = edited.faces.filter(face => parts_of(answer).has(face.number))
+        expect (found + [selected]).any(face => face.origins.size > 1)
+      } else {
+        expect answer == :ambiguous(parts_of(expected)) and may_ask_more(selected, design, revision)
       }
     }
   }

@@ -48,14 +48,14 @@ test "a piece of a face is in doubt if its split misses a piece of the line" {
   expect slotted(extruded(cut(sketch(), 1)), 14).resolve(upper) == :ambiguous([15, 30])
 }
 
-test "the only match for a cut source counts as the whole part" {
+test "the only match for a cut source is in doubt if it's merged before its split" {
   // Only one piece of the line is left, and its face is blended before the slot.
   upper = hinted(slotted(extruded(sketch()), 11), [(30, "flat")]).refer(30)
   var edited = extruded(followed_by(cut(sketch(), 1), "trim", [:removed(5)]))
   edited.record("blend", [:merged([14, 12], 20)])
   edited.record("slot", [:split(20, [(30, "upper"), (31, "upper")])])
   edited = followed_by(hinted(edited, [(30, "flat"), (31, "curved")]), "plug", [:removed(31)])
-  expect edited.resolve(upper) == :one(30)
+  expect edited.resolve(upper) == :ambiguous([30])
 }
 
 test "a merge of generated parts follows the sources of each" {

@@ -1,0 +1,85 @@
+// Works out whether some of a route's part went elsewhere than the parts that were found for it.
+
+import ./ancestry { Ancestry, NodeId, Tally, members }
+import ./lookup { Lookup }
+import ./origins { Start }
+import ./route { Route }
+import ./search { Findings }
+
+// Those of an answer's nodes that hold less than the part, even with its other pieces among them.
+pub fn falling_short(
+  ancestry: Ancestry,
+  route: Route,
+  lookup: Lookup,
+  nodes: [NodeId],
+) -> Set<NodeId> {
+  proved require every id in nodes { id < ancestry.nodes.size }
+
+  findings = lookup.findings
+  if findings.is_certain() {
+    return if findings.has_gap or not findings.removals.is_empty() { Set.of(nodes) } else { Set() }
+  }
+
+  // What's missing may belong to other look-alikes, so each node goes by its own past.
+  var short = Set.of(lacking_an_origin(ancestry, route, findings, nodes))
+  if findings.cuts.is_empty() and lookup.is_plain() { return short }
+
+  way = ancestry.with_ancestors(nodes, findings.strangers)
+  var parted = way.filter(id => has_stray_piece(ancestry, findings, way, id))
+  for start in lookup.starts { parted.extend(lacking_a_match(start, way)) }
+  for id in way.keys().sorted() {
+    if ancestry.nodes[id].parents.any(parent => parted.has(parent)) { parted.add(id) }
+  }
+
+  short.extend(nodes.filter(id => parted.has(id)))
+  short
+}
+
+// The nodes that weren't merged from all that the part was.
+fn lacking_an_origin(
+  ancestry: Ancestry,
+  route: Route,
+  findings: Findings,
+  nodes: [NodeId],
+) -> List<NodeId> {
+  proved require every id in nodes { id < ancestry.nodes.size }
+
+  if route.origins is [origin] and origin.branches.size == 1 { return [] }
+
+  var origins: Tally = Map()
+  for fork in route.origins {
+    for branch in fork.branches { origins.increment((fork.step, branch.role)) }
+  }
+
+  var verdicts = Map<NodeId?, Bool>(), lacking = List<NodeId>()
+  for id in nodes {
+    has_all = verdicts.get_or_insert_by(
+      ancestry.nodes[id].last_merge,
+      () => ancestry.has_merge_of([id], origins, findings.strangers),
+    )
+    if not has_all { lacking.push(id) }
+  }
+
+  lacking
+}
+
+// Whether the node was cut, and a piece that would hold some of the part is off the way.
+fn has_stray_piece(ancestry: Ancestry, findings: Findings, way: Set<NodeId>, id: NodeId) -> Bool {
+  proved require id < ancestry.nodes.size
+
+  if findings.seams.get(id) is some(roles) { return roles.any(pieces => is_off(way, pieces)) }
+  findings.cuts.has(id)
+    and ancestry.nodes[id].fate is :split(_, pieces)
+    and members(pieces).any(piece => not way.has(piece))
+}
+
+// The matches for a source, if those for another piece of it are all off the way.
+fn lacking_a_match(start: Start, way: Set<NodeId>) -> List<NodeId> {
+  if start.shares.any(share => is_off(way, share.nodes())) { return start.nodes }
+  start.shares
+    .flat_map(share => share.rivals)
+    .filter(rival => rival.batches.any(batch => is_off(way, batch)))
+    .flat_map(rival => rival.nodes())
+}
+
+fn is_off(way: Set<NodeId>, nodes: [NodeId]) -> Bool { not nodes.any(id => way.has(id)) }
