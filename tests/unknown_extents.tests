@@ -1,0 +1,56 @@
+// A reference doesn't say which look-alikes a source was merged from, so the reports can't say
+// whether its match holds more or less.
+import json
+import lineage { History, Reference }
+import ./shapes { cut, followed_by, hinted, painted, plugged, slotted, walls }
+
+// Some of four walls are welded into 6, whose coat is 40.
+fn welded(parts: [Int]) -> History {
+  history = followed_by(walls(["a", "b", "c", "d"]), "weld", [:merged(parts, 6)])
+  painted(hinted(history, [(6, "wide")]), [6])
+}
+
+fn rewelded() -> History { welded(each([1, 2, 3], [1, 2], [1, 2, 4])) }
+
+test "a new split is ambiguous if the source may have been merged from other look-alikes" {
+  (coat, edited) = (welded(each([1, 2], [1, 2, 3])).refer(40), rewelded())
+  expect edited.resolve(coat) == :one(40)
+  expect slotted(edited, 40).resolve(coat) == :ambiguous([30, 31])
+  expect plugged(slotted(edited, 40), [31]).resolve(coat) == :ambiguous([30])
+  expect followed_by(slotted(edited, 40), "heal", [:merged([30, 31], 7)]).resolve(coat) == :one(7)
+}
+
+// The last release that took every sure match for the whole part saved this, for the upper
+// piece 30.
+const saved_upper: Str = embed "saved_on_weld.json"
+
+test "so is a deleted split, but a note stays on its own piece" {
+  upper = json.decode<Reference>(saved_upper)
+  expect slotted(welded([1, 2, 3]), 40).refer(30) == upper
+  edited = rewelded()
+  expect edited.resolve(upper) == :ambiguous([40])
+  expect slotted(edited, 40).resolve(upper) == :one(30)
+}
+
+fn varnished(history: History) -> History {
+  followed_by(history, "varnish", [:generated([40], 50, "film")])
+}
+
+test "what's generated from such a match is in the same doubt" {
+  (before, edited) = (varnished(welded([1, 2, 3])), varnished(rewelded()))
+  expect edited.resolve(before.refer(50)) == :one(50)
+  expect slotted(edited, 50).resolve(before.refer(50)) == :ambiguous([30, 31])
+  expect edited.resolve(slotted(before, 50).refer(30)) == :ambiguous([50])
+}
+
+test "a source that's still merged from all its look-alikes leaves no doubt" {
+  all = welded([1, 2, 3, 4])
+  expect slotted(all, 40).resolve(all.refer(40)) == :pieces([30, 31])
+  expect all.resolve(slotted(all, 40).refer(30)) == :one(40)
+}
+
+test "one that's now merged from them all holds no less" {
+  (before, all) = (welded([1, 2]), welded([1, 2, 3, 4]))
+  expect slotted(all, 40).resolve(before.refer(40)) == :ambiguous([30, 31])
+  expect all.resolve(slotted(before, 40).refer(30)) == :one(40)
+}
