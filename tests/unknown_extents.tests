@@ -54,3 +54,20 @@ test "one that's now merged from them all holds no less" {
   expect slotted(all, 40).resolve(before.refer(40)) == :ambiguous([30, 31])
   expect all.resolve(slotted(before, 40).refer(30)) == :one(40)
 }
+
+fn picked_walls(picks: Int) -> List<Int> { [1, 2, 3, 4].filter(n => ((picks >> (n - 1)) & 1) == 1) }
+
+test "whichever walls are welded before and after an edit, a sure answer holds the selection" {
+  (was, now) = (picked_walls(each(1..16)), picked_walls(each(1..16)))
+
+  // A lone wall whose hints change hands looks renumbered, as README.md says.
+  if was.size == 1 { return }
+  (before, edited) = (welded(was), welded(now))
+  if slotted(edited, 40).resolve(before.refer(40)) is :pieces(_) {
+    expect now.all(wall => was.has(wall))
+  }
+
+  if edited.resolve(slotted(before, 40).refer(30)) is :one(_) {
+    expect was.all(wall => now.has(wall))
+  }
+}
