@@ -1,10 +1,46 @@
-// Works out whether some of a route's part went elsewhere than the parts that were found for it.
+// Works out whether the parts that were found for a route hold more or less than its own part.
 
 import ./ancestry { Ancestry, NodeId, Tally, members }
+import ./extent { Extent, Extents, add_extent }
 import ./lookup { Lookup }
-import ./origins { Start }
+import ./origins { Start, extents_in }
 import ./route { Route }
 import ./search { Findings }
+
+// How each of an answer's nodes compares with the part.
+pub fn extents_among(ancestry: Ancestry, route: Route, lookup: Lookup, nodes: [NodeId]) -> Extents {
+  proved require every id in nodes { id < ancestry.nodes.size }
+
+  findings = lookup.findings
+  short = falling_short(ancestry, route, lookup, nodes)
+  var extents: Extents = Map()
+  for id in nodes {
+    var extent = findings.extents.get(id) else Extent {}
+    if short.has(id) { extent.less = :yes }
+
+    // A look-alike that the part was merged from may be among those that are left out.
+    if not findings.is_certain()
+        and (extent.more == :maybe or not findings.merged_from.is_empty()) {
+      extent.join(Extent { less: :maybe })
+    }
+
+    add_extent(edit extents, id, extent)
+  }
+
+  extents
+}
+
+// The same for a node that has exactly the part's ancestry, so that only its sources leave doubt.
+pub fn doubts_among(lookup: Lookup, nodes: [NodeId]) -> Extents {
+  var doubt = Extent {}, extents: Extents = Map()
+  for _, extent in extents_in(lookup.starts) {
+    if extent.more == :maybe { doubt.more = :maybe }
+    if extent.less == :maybe { doubt.less = :maybe }
+  }
+
+  for id in nodes { add_extent(edit extents, id, doubt) }
+  extents
+}
 
 // Those of an answer's nodes that hold less than the part, even with its other pieces among them.
 pub fn falling_short(

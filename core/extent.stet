@@ -2,14 +2,19 @@
 
 import ./ancestry { NodeId }
 
-pub data Extent { holds_more: Bool = false, holds_less: Bool = false }
+// A route doesn't say which look-alikes its part was merged from, so the reports may not tell.
+// That's so even with the same steps, so `maybe` only casts doubt once later steps have been
+// edited.
+pub type Chance = no | maybe | yes
+
+pub data Extent { more: Chance = :no, less: Chance = :no }
 
 // Leaves out the nodes that are exactly what they stand for.
 pub type Extents = Map<NodeId, Extent>
 
 pub fn Extent.join(edit self, other: Extent) {
-  @holds_more = @holds_more or other.holds_more
-  @holds_less = @holds_less or other.holds_less
+  if @more == :no or other.more == :yes { @more = other.more }
+  if @less == :no or other.less == :yes { @less = other.less }
 }
 
 // Adds to what's known of the node.

@@ -4,6 +4,7 @@ part proofs/lookup
 
 import ./ancestry { Ancestry, NodeId, StepId, origins_are_inherited }
 import ./clues { Clues }
+import ./coverage { falling_short }
 import ./look_alikes { gather }
 import ./matching { Answer, are_twins, has_no_collisions }
 import ./origins { Confidence, SourceAnswer, Start, is_answered, is_family_of, is_match }
@@ -54,7 +55,7 @@ pub fn Lookup.clues_to(self, ancestry: Ancestry, route: Route, node: NodeId) -> 
   proved require @is_sound(ancestry, route) and node < ancestry.nodes.size
 
   clues = matching.clues_to(ancestry, @findings, node)
-  is_simple = @is_plain() and not @findings.may_have_missed(node)
+  is_simple = @is_plain() and not @has_inexact_match()
   if is_simple or @answer(ancestry, route, clues) == :sure([node]) { return clues }
   matching.with_lineup(ancestry, @findings, node, gather(ancestry, @findings, clues.hints))
 }
@@ -69,7 +70,7 @@ pub fn Lookup.answer(self, ancestry: Ancestry, route: Route, clues: Clues) -> An
   match @confidence() {
     :sure => {
       answer = @go_by(ancestry, route, clues)
-      if @may_be_off(ancestry, clues, answer) { answer.doubted() } else { answer }
+      if @may_be_off(ancestry, route, clues, answer) { answer.doubted() } else { answer }
     }
     :ambiguous => @go_by(ancestry, route, Clues { hints: clues.hints }).doubted()
     :near_miss => Answer.doubting(@findings.candidates, @findings.removals)
@@ -77,12 +78,19 @@ pub fn Lookup.answer(self, ancestry: Ancestry, route: Route, clues: Clues) -> An
 }
 
 // Whether a part of the answer may hold none of the selection, given what its match holds.
-fn Lookup.may_be_off(self, ancestry: Ancestry, clues: Clues, answer: Answer) -> Bool {
+fn Lookup.may_be_off(self, ancestry: Ancestry, route: Route, clues: Clues, answer: Answer) -> Bool {
   proved require @findings.are_sound(ancestry) and answer.is_drawn_from(@findings)
 
-  answer.nodes().any(id => @findings.may_have_missed(id))
-    and not matching.is_unchanged(ancestry, @findings, clues, answer)
+  if not @has_inexact_match() or matching.is_unchanged(ancestry, @findings, clues, answer) {
+    return false
+  }
+
+  nodes = answer.nodes()
+  is_parted = nodes.size > 1 or not falling_short(ancestry, route, self, nodes).is_empty()
+  nodes.any(id => @findings.may_have_missed(id, is_parted))
 }
+
+pub fn Lookup.has_inexact_match(self) -> Bool { @starts.any(start => not start.extents.is_empty()) }
 
 pub fn Lookup.confidence(self) -> Confidence {
   if @starts.any(start => start.confidence == :near_miss) { return :near_miss }

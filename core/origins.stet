@@ -115,7 +115,7 @@ fn extents_of(ancestry: Ancestry, sources: [SourceAnswer], nodes: [NodeId]) -> E
   var inputs: Extents = Map(), extents: Extents = Map()
   for source in sources {
     for id, extent in source.extents { add_extent(edit inputs, id, extent) }
-    for id in source.partly_used(used) { add_extent(edit inputs, id, Extent { holds_less: true }) }
+    for id in source.partly_used(used) { add_extent(edit inputs, id, Extent { less: :yes }) }
   }
 
   for id in nodes {

@@ -5,7 +5,7 @@ part proofs/search
 
 import sorted { Entry, SortedMap }
 import ./ancestry { Ancestry, NodeId, Siblings, StepId, Tally, is_among, members }
-import ./extent { Extent, Extents, add_extent }
+import ./extent { Chance, Extent, Extents, add_extent }
 import ./origins { Start, extents_in }
 import ./route { Branch, Fork, Next, Overview, Places, Route, all_go_to, are_in_order, comes_after }
 
@@ -39,6 +39,8 @@ pub data Findings {
   // The candidates that a split may have left with none of the selection, even if it was in what
   // was split.
   offcuts: Set<NodeId> = Set(),
+  // Those that would be offcuts if their matches held more, as those may.
+  possible_offcuts: Set<NodeId> = Set(),
   // Every node on the way that may hold none of the selection, oldest first.
   doubted: List<NodeId> = [],
   // Those that were only reached through a split that no longer has the route's role.
@@ -58,10 +60,17 @@ pub fn Findings.is_certain(self) -> Bool {
   @doubtful_count == 0 or (@candidates.size == 1 and not @has_gap and @removals.is_empty())
 }
 
-// Whether the selection may be in none of this candidate, and all in some of a source that has no
-// match. The search never sees that, as it does a piece that was removed.
-pub fn Findings.may_have_missed(self, id: NodeId) -> Bool {
-  @offcuts.has(id) and @extents.get(id) is some(extent) and extent.holds_less
+// Whether the candidate may hold none of the selection, for reasons that lie in its match's
+// sources. It `is_parted` if some of that match went elsewhere.
+pub fn Findings.may_have_missed(self, id: NodeId, is_parted: Bool) -> Bool {
+  extent = @extents.get(id) else return false
+  if @possible_offcuts.has(id) and (is_parted or extent.less == :yes) { return true }
+  @offcuts.has(id) and match extent.less {
+    :no => false
+    // A part that was merged from look-alikes can be an offcut even with the same steps.
+    :maybe => extent.more == :yes or @is_certain()
+    :yes => true
+  }
 }
 
 // What's known about a node that the search has reached.
@@ -70,14 +79,16 @@ data Trail {
   ahead: Set<Next> = Set(),
   // It came through a split at which the route has no choice to make.
   is_divided: Bool = false,
-  // It came of a match that was generated from only some of a source, with no match for the rest.
-  is_remnant: Bool = false,
+  // What the matches that it came of hold.
+  inherited: Extent = Extent {},
   // It holds more than the route's part did at this point.
   is_widened: Bool = false,
   // It may hold none of the selection.
   is_doubtful: Bool = false,
   // That's so even if it comes from the right look-alike.
   may_be_offcut: Bool = false,
+  // It would be if its match held more, as that may.
+  is_possible_offcut: Bool = false,
   // Every path to it went through a split that no longer has the route's role.
   is_stand_in: Bool = false,
   // The sibling that it comes from, where the route couldn't say which of them it took.
@@ -238,6 +249,7 @@ fn Search.visit(edit self, route: Route, ancestry: Ancestry, id: NodeId, take tr
       @findings.candidates.push(id)
       if trail.is_doubtful { @findings.doubtful_count += 1 }
       if trail.may_be_offcut { @findings.offcuts.add(id) }
+      if trail.is_possible_offcut { @findings.possible_offcuts.add(id) }
       add_extent(edit @findings.extents, id, trail.extent(@overview))
     }
     :became(child) => {
@@ -372,6 +384,7 @@ fn Search.cross_from(
       is_divided: true,
       is_doubtful: trail.is_doubtful or trail.is_widened,
       may_be_offcut: trail.may_be_offcut or trail.is_widened or trail.is_mixed,
+      is_possible_offcut: trail.inherited.more == :maybe,
     })
   }
 }
@@ -512,10 +525,11 @@ fn Search.reach(edit self, node: NodeId, take trail: Trail) {
 fn Trail.join(edit self, other: Trail) {
   @ahead.add_all(other.ahead)
   @is_divided = @is_divided or other.is_divided
-  @is_remnant = @is_remnant or other.is_remnant
+  @inherited.join(other.inherited)
   @is_widened = @is_widened or other.is_widened
   @is_doubtful = @is_doubtful or other.is_doubtful
   @may_be_offcut = @may_be_offcut or other.may_be_offcut
+  @is_possible_offcut = @is_possible_offcut or other.is_possible_offcut
   @is_stand_in = @is_stand_in and other.is_stand_in
   @look_alike = @look_alike else other.look_alike
   @is_undecided = @is_undecided or other.is_undecided
@@ -527,11 +541,9 @@ fn Trail.join(edit self, other: Trail) {
 
 // A match is treated as if what became of its sources had happened to it.
 fn Trail.start_as(edit self, extent: Extent) {
-  if extent.holds_more { @is_widened = true }
-  if extent.holds_less {
-    @is_divided = true
-    @is_remnant = true
-  }
+  @inherited = extent
+  if extent.more == :yes { @is_widened = true }
+  if extent.less != :no { @is_divided = true }
 }
 
 fn Trail.pass_merge(edit self, has_every_parent: Bool) {
@@ -552,10 +564,16 @@ fn Trail.start_look_alike(edit self, node: NodeId) {
 fn Trail.is_look_alike(self) -> Bool { @look_alike is not none and not @is_mixed }
 
 fn Trail.extent(self, overview: Overview) -> Extent {
-  Extent {
-    holds_more: @may_be_offcut or @is_widened or (@is_mixed and not overview.has_merge),
-    holds_less: @is_remnant,
-  }
+  Extent { more: @holds_more(overview), less: @inherited.less }
+}
+
+// The route's own part is mixed if it was merged from look-alikes, even in healing a split. It can
+// seem widened too if they went different ways.
+fn Trail.holds_more(self, overview: Overview) -> Chance {
+  if @is_undecided { return :maybe }
+  if @is_widened { return :yes }
+  if @is_mixed and (overview.has_merge or @is_divided) { return :maybe }
+  if @is_mixed or @may_be_offcut { :yes } else { @inherited.more }
 }
 
 // Whether the node may be just what the route's part was at this point. A look-alike that's mixed
@@ -575,7 +593,9 @@ fn Trail.choices_at(self, route: Route, overview: Overview, step: Str) -> List<F
 // A node that has only some of what the fork once split may have none of the side that was chosen.
 // Splitting it shows whether it does, but not if it also holds something else.
 fn Trail.arrive_at(edit self, follows_merge: Bool) {
-  if @is_widened and (@is_divided or follows_merge) {
+  if not @is_divided and not follows_merge { return }
+  if @inherited.more == :maybe { @is_possible_offcut = true }
+  if @is_widened {
     @is_doubtful = true
     @may_be_offcut = true
   }

@@ -7,13 +7,12 @@ import ./ancestry {
   Ancestry, NodeId, StepId, origins_are_inherited, provenance_is_reached, sources_are_ancestors,
 }
 import ./clues { Clues }
-import ./coverage { falling_short }
-import ./extent { Extent, Extents, add_extent }
+import ./coverage { doubts_among, extents_among }
 import ./look_alikes { own_hints_fit }
 import ./lookup {
   Lookup, is_related_by, is_related_to, own_clues_pick_their_node, own_route_finds_its_node,
 }
-import ./matching { Answer, has_no_collisions }
+import ./matching { has_no_collisions }
 import ./origins { SourceAnswer, family_of, is_answered, is_family_of }
 import ./route { Branch, Families, Fork, Places, Route }
 import ./twins { kin_among }
@@ -57,31 +56,19 @@ fn Source.resolve(self, ancestry: Ancestry, earlier: [SourceAnswer]) -> SourceAn
   lookup = Lookup(ancestry, horizon, @route, earlier)
   answer = lookup.answer(ancestry, @route, @clues)
   nodes = Set.of(answer.nodes())
-  extents = @extents(ancestry, lookup, answer)
+  is_unchanged = matching.is_unchanged(ancestry, lookup.findings, @clues, answer)
+  extents = if is_unchanged {
+    doubts_among(lookup, answer.nodes())
+  } else {
+    extents_among(ancestry, @route, lookup, answer.nodes())
+  }
+
   if not @had_twins or lookup.findings.is_certain() {
     return SourceAnswer { nodes, is_sure: answer is not :ambiguous(_), extents }
   }
 
-  twins = kin_among(ancestry, lookup, answer.nodes())
+  twins = kin_among(ancestry, lookup, answer.nodes(), extents)
   SourceAnswer { nodes, is_sure: lookup.confidence() == :sure, twins, extents }
-}
-
-fn Source.extents(self, ancestry: Ancestry, lookup: Lookup, answer: Answer) -> Extents {
-  proved require lookup.findings.are_sound(ancestry) and answer.is_drawn_from(lookup.findings)
-
-  if matching.is_unchanged(ancestry, lookup.findings, @clues, answer) { return Map() }
-
-  nodes = answer.nodes()
-  var extents: Extents = Map()
-  for id in nodes {
-    if lookup.findings.extents.get(id) is some(extent) { extents[id] = extent }
-  }
-
-  for id in falling_short(ancestry, @route, lookup, nodes) {
-    add_extent(edit extents, id, Extent { holds_less: true })
-  }
-
-  extents
 }
 
 // All the sources in a node's ancestry, and what they resolve to in its own tree.
