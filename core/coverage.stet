@@ -9,6 +9,7 @@ import ./search { Findings }
 
 // How each of an answer's nodes compares with the part.
 pub fn extents_among(ancestry: Ancestry, route: Route, lookup: Lookup, nodes: [NodeId]) -> Extents {
+  proved require lookup.findings.are_sound(ancestry)
   proved require every id in nodes { id < ancestry.nodes.size }
 
   findings = lookup.findings
@@ -49,6 +50,7 @@ pub fn falling_short(
   lookup: Lookup,
   nodes: [NodeId],
 ) -> Set<NodeId> {
+  proved require lookup.findings.are_sound(ancestry)
   proved require every id in nodes { id < ancestry.nodes.size }
 
   findings = lookup.findings
@@ -61,7 +63,7 @@ pub fn falling_short(
   if findings.cuts.is_empty() and lookup.is_plain() { return short }
 
   way = ancestry.with_ancestors(nodes, findings.strangers)
-  var parted = way.filter(id => has_stray_piece(ancestry, findings, way, id))
+  var parted = lacking_a_piece(ancestry, findings, way)
   for start in lookup.starts { parted.extend(lacking_a_match(start, way)) }
   for id in way.keys().sorted() {
     if ancestry.nodes[id].parents.any(parent => parted.has(parent)) { parted.add(id) }
@@ -99,14 +101,18 @@ fn lacking_an_origin(
   lacking
 }
 
-// Whether the node was cut, and a piece that would hold some of the part is off the way.
-fn has_stray_piece(ancestry: Ancestry, findings: Findings, way: Set<NodeId>, id: NodeId) -> Bool {
-  proved require id < ancestry.nodes.size
+// The cuts on the way, of which the search followed a piece that's off it.
+fn lacking_a_piece(ancestry: Ancestry, findings: Findings, way: Set<NodeId>) -> Set<NodeId> {
+  proved require findings.are_sound(ancestry)
 
-  if findings.seams.get(id) is some(roles) { return roles.any(pieces => is_off(way, pieces)) }
-  findings.cuts.has(id)
-    and ancestry.nodes[id].fate is :split(_, pieces)
-    and members(pieces).any(piece => not way.has(piece))
+  ends = findings.candidates + findings.removals.map(((id, _)) => id)
+  followed = ancestry.with_ancestors(ends, findings.strangers)
+  findings.cuts.filter(id => {
+    if not way.has(id) { return false }
+    if findings.seams.get(id) is some(roles) { return roles.any(pieces => is_off(way, pieces)) }
+    ancestry.nodes[id].fate is :split(_, pieces)
+      and members(pieces).any(piece => followed.has(piece) and not way.has(piece))
+  })
 }
 
 // The matches for a source, if those for another piece of it are all off the way.

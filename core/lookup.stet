@@ -7,7 +7,9 @@ import ./clues { Clues }
 import ./coverage { falling_short }
 import ./look_alikes { gather }
 import ./matching { Answer, are_twins, has_no_collisions }
-import ./origins { Confidence, SourceAnswer, Start, is_answered, is_family_of, is_match }
+import ./origins {
+  Confidence, SourceAnswer, Start, has_inexact_match, is_answered, is_family_of, is_match,
+}
 import ./route { Branch, Families, Fork, Places, Route }
 import ./search { Findings, are_on_way, holds_a_start, is_way }
 import ./shares { Rival }
@@ -55,7 +57,7 @@ pub fn Lookup.clues_to(self, ancestry: Ancestry, route: Route, node: NodeId) -> 
   proved require @is_sound(ancestry, route) and node < ancestry.nodes.size
 
   clues = matching.clues_to(ancestry, @findings, node)
-  is_simple = @is_plain() and not @has_inexact_match()
+  is_simple = @is_plain() and not has_inexact_match(@starts)
   if is_simple or @answer(ancestry, route, clues) == :sure([node]) { return clues }
   matching.with_lineup(ancestry, @findings, node, gather(ancestry, @findings, clues.hints))
 }
@@ -81,7 +83,7 @@ pub fn Lookup.answer(self, ancestry: Ancestry, route: Route, clues: Clues) -> An
 fn Lookup.may_be_off(self, ancestry: Ancestry, route: Route, clues: Clues, answer: Answer) -> Bool {
   proved require @findings.are_sound(ancestry) and answer.is_drawn_from(@findings)
 
-  if not @has_inexact_match() or matching.is_unchanged(ancestry, @findings, clues, answer) {
+  if not has_inexact_match(@starts) or matching.is_unchanged(ancestry, @findings, clues, answer) {
     return false
   }
 
@@ -89,8 +91,6 @@ fn Lookup.may_be_off(self, ancestry: Ancestry, route: Route, clues: Clues, answe
   is_parted = nodes.size > 1 or not falling_short(ancestry, route, self, nodes).is_empty()
   nodes.any(id => @findings.may_have_missed(id, is_parted))
 }
-
-pub fn Lookup.has_inexact_match(self) -> Bool { @starts.any(start => not start.extents.is_empty()) }
 
 pub fn Lookup.confidence(self) -> Confidence {
   if @starts.any(start => start.confidence == :near_miss) { return :near_miss }

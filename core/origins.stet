@@ -2,7 +2,7 @@
 // and a generated one by its sources too.
 
 import ./ancestry { Ancestry, NodeId, StepId, is_origin }
-import ./extent { Extent, Extents, add_extent }
+import ./extent { Extent, Extents, Reading, add_extent, combined }
 import ./route { Branch, Family, Fork, Generated, Route }
 import ./shares { Kin, Share, shares_of }
 
@@ -111,13 +111,11 @@ fn Start.at_matches(
 fn extents_of(ancestry: Ancestry, sources: [SourceAnswer], nodes: [NodeId]) -> Extents {
   proved require every id in nodes { id < ancestry.nodes.size }
 
-  used = sources_of(ancestry, nodes)
-  var inputs: Extents = Map(), extents: Extents = Map()
-  for source in sources {
-    for id, extent in source.extents { add_extent(edit inputs, id, extent) }
-    for id in source.partly_used(used) { add_extent(edit inputs, id, Extent { less: :yes }) }
-  }
+  if sources.all(source => source.nodes.size == 1 and source.extents.is_empty()) { return Map() }
 
+  used = sources_of(ancestry, nodes)
+  inputs = combined(sources.map(source => source.reading(used)))
+  var extents: Extents = Map()
   for id in nodes {
     for input in ancestry.nodes[id].sources() {
       if inputs.get(input) is some(extent) { add_extent(edit extents, id, extent) }
@@ -127,24 +125,32 @@ fn extents_of(ancestry: Ancestry, sources: [SourceAnswer], nodes: [NodeId]) -> E
   extents
 }
 
-// The pieces of the source, or of each of its look-alikes, unless they're all used.
-fn SourceAnswer.partly_used(self, used: Set<NodeId>) -> List<NodeId> {
+// The pieces of the source, or of one of its look-alikes, hold less unless they're all used.
+fn SourceAnswer.reading(self, used: Set<NodeId>) -> Reading {
+  var extents = copy @extents
   if @twins is some(twins) and twins.all((_, kin) => kin.share is none) {
+    // Twins that were merged from the same cut count as its pieces, even with the same steps.
     skipped =
       Set.of(twins.filter_map((id, kin) => if used.has(id) { none } else { kin.look_alike }))
-    return twins.filter_map((id, kin) => if skipped.has(kin.look_alike) { id } else { none })
+    for id, kin in twins {
+      if skipped.has(kin.look_alike) { add_extent(edit extents, id, Extent { less: :maybe }) }
+    }
+  } else if not used.has_all(@nodes) {
+    for id in @nodes { add_extent(edit extents, id, Extent { less: :yes }) }
   }
 
-  if used.has_all(@nodes) { [] } else { @nodes.keys() }
+  Reading { nodes: @nodes.keys(), extents, has_twins: @twins is not none }
 }
 
 pub fn extents_in(starts: [Start]) -> Extents {
-  var extents: Extents = Map()
-  for start in starts {
-    for id, extent in start.extents { add_extent(edit extents, id, extent) }
-  }
+  if not has_inexact_match(starts) { return Map() }
+  combined(starts.map(start => {
+    Reading { nodes: start.nodes, extents: start.extents, has_twins: start.has_twins }
+  }))
+}
 
-  extents
+pub fn has_inexact_match(starts: [Start]) -> Bool {
+  starts.any(start => not start.extents.is_empty())
 }
 
 fn have_twins(sources: [SourceAnswer]) -> Bool { sources.any(source => source.twins is not none) }

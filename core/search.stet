@@ -39,7 +39,7 @@ pub data Findings {
   // The candidates that a split may have left with none of the selection, even if it was in what
   // was split.
   offcuts: Set<NodeId> = Set(),
-  // Those that would be offcuts if their matches held more, as those may.
+  // Those that may be offcuts because their matches hold more or less.
   possible_offcuts: Set<NodeId> = Set(),
   // Every node on the way that may hold none of the selection, oldest first.
   doubted: List<NodeId> = [],
@@ -64,11 +64,13 @@ pub fn Findings.is_certain(self) -> Bool {
 // sources. It `is_parted` if some of that match went elsewhere.
 pub fn Findings.may_have_missed(self, id: NodeId, is_parted: Bool) -> Bool {
   extent = @extents.get(id) else return false
-  if @possible_offcuts.has(id) and (is_parted or extent.less == :yes) { return true }
-  @offcuts.has(id) and match extent.less {
+  is_offcut = @offcuts.has(id) or @possible_offcuts.has(id)
+  if extent.may_hold_none or (is_offcut and is_parted) { return true }
+  is_offcut and match extent.less {
     :no => false
-    // A part that was merged from look-alikes can be an offcut even with the same steps.
-    :maybe => extent.more == :yes or @is_certain()
+    // Look-alikes that went different ways make an offcut even with the same steps, but then they
+    // leave another candidate or a cut.
+    :maybe => extent.more == :yes or (@offcuts.has(id) and @is_certain() and @cuts.is_empty())
     :yes => true
   }
 }
@@ -87,7 +89,7 @@ data Trail {
   is_doubtful: Bool = false,
   // That's so even if it comes from the right look-alike.
   may_be_offcut: Bool = false,
-  // It would be if its match held more, as that may.
+  // It would be if what became of its match's sources had happened to the match.
   is_possible_offcut: Bool = false,
   // Every path to it went through a split that no longer has the route's role.
   is_stand_in: Bool = false,
@@ -237,7 +239,7 @@ fn Search.visit(edit self, route: Route, ancestry: Ancestry, id: NodeId, take tr
     trail.pass_merge(strangers.is_empty())
     @findings.strangers.extend(strangers)
   } else if node.parents.is_empty() and @extents.get(id) is some(extent) {
-    trail.start_as(extent)
+    trail.inherited = extent
   }
 
   if trail.is_doubtful { @findings.doubted.push(id) }
@@ -384,7 +386,7 @@ fn Search.cross_from(
       is_divided: true,
       is_doubtful: trail.is_doubtful or trail.is_widened,
       may_be_offcut: trail.may_be_offcut or trail.is_widened or trail.is_mixed,
-      is_possible_offcut: trail.inherited.more == :maybe,
+      is_possible_offcut: trail.is_possible_offcut or trail.inherited.more != :no,
     })
   }
 }
@@ -539,13 +541,6 @@ fn Trail.join(edit self, other: Trail) {
   if @whole != other.whole { @whole = none }
 }
 
-// A match is treated as if what became of its sources had happened to it.
-fn Trail.start_as(edit self, extent: Extent) {
-  @inherited = extent
-  if extent.more == :yes { @is_widened = true }
-  if extent.less != :no { @is_divided = true }
-}
-
 fn Trail.pass_merge(edit self, has_every_parent: Bool) {
   @whole = none
   if @is_crossed { @is_widened = true }
@@ -564,7 +559,7 @@ fn Trail.start_look_alike(edit self, node: NodeId) {
 fn Trail.is_look_alike(self) -> Bool { @look_alike is not none and not @is_mixed }
 
 fn Trail.extent(self, overview: Overview) -> Extent {
-  Extent { more: @holds_more(overview), less: @inherited.less }
+  Extent { ..@inherited, more: @holds_more(overview) }
 }
 
 // The route's own part is mixed if it was merged from look-alikes, even in healing a split. It can
@@ -593,12 +588,17 @@ fn Trail.choices_at(self, route: Route, overview: Overview, step: Str) -> List<F
 // A node that has only some of what the fork once split may have none of the side that was chosen.
 // Splitting it shows whether it does, but not if it also holds something else.
 fn Trail.arrive_at(edit self, follows_merge: Bool) {
-  if not @is_divided and not follows_merge { return }
-  if @inherited.more == :maybe { @is_possible_offcut = true }
-  if @is_widened {
+  is_partial = @is_divided or follows_merge
+  if @is_widened and is_partial {
     @is_doubtful = true
     @may_be_offcut = true
   }
+
+  if @inherited.more != :no and (is_partial or @inherited.less != :no) {
+    @is_possible_offcut = true
+  }
+
+  if @inherited.less != :no and @is_widened { @is_possible_offcut = true }
 }
 
 // Moves past the forks whose steps have been deleted, or have run without splitting this node.

@@ -8,6 +8,7 @@ import ./ancestry {
 }
 import ./clues { Clues }
 import ./coverage { doubts_among, extents_among }
+import ./extent { Extent, add_extent }
 import ./look_alikes { own_hints_fit }
 import ./lookup {
   Lookup, is_related_by, is_related_to, own_clues_pick_their_node, own_route_finds_its_node,
@@ -57,7 +58,7 @@ fn Source.resolve(self, ancestry: Ancestry, earlier: [SourceAnswer]) -> SourceAn
   answer = lookup.answer(ancestry, @route, @clues)
   nodes = Set.of(answer.nodes())
   is_unchanged = matching.is_unchanged(ancestry, lookup.findings, @clues, answer)
-  extents = if is_unchanged {
+  var extents = if is_unchanged {
     doubts_among(lookup, answer.nodes())
   } else {
     extents_among(ancestry, @route, lookup, answer.nodes())
@@ -67,7 +68,14 @@ fn Source.resolve(self, ancestry: Ancestry, earlier: [SourceAnswer]) -> SourceAn
     return SourceAnswer { nodes, is_sure: answer is not :ambiguous(_), extents }
   }
 
-  twins = kin_among(ancestry, lookup, answer.nodes(), extents)
+  twins = kin_among(ancestry, lookup, answer.nodes())
+  for id in nodes {
+    is_piece = twins.get(id) is some(kin) and (kin.share is not none or kin.look_alike != id)
+    if lookup.findings.may_have_missed(id, is_piece or extents.get(id)?.less == :yes) {
+      add_extent(edit extents, id, Extent { may_hold_none: true })
+    }
+  }
+
   SourceAnswer { nodes, is_sure: lookup.confidence() == :sure, twins, extents }
 }
 

@@ -2,7 +2,6 @@
 // of one, so that hints on what's generated from them don't choose between the pieces.
 
 import ./ancestry { Ancestry, NodeId }
-import ./extent { Extents }
 import ./lookup { Lookup }
 import ./origins { Start }
 import ./shares { Kin }
@@ -18,18 +17,11 @@ data Trace {
 }
 
 // Leaves out the nodes that are plain look-alikes.
-pub fn kin_among(
-  ancestry: Ancestry,
-  lookup: Lookup,
-  nodes: [NodeId],
-  extents: Extents,
-) -> Map<NodeId, Kin> {
+pub fn kin_among(ancestry: Ancestry, lookup: Lookup, nodes: [NodeId]) -> Map<NodeId, Kin> {
   proved require every id in nodes { id < ancestry.nodes.size }
 
   findings = lookup.findings
-  if findings.cuts.is_empty() and lookup.is_plain() and not lookup.has_inexact_match() {
-    return Map()
-  }
+  if findings.cuts.is_empty() and lookup.is_plain() { return Map() }
 
   way = ancestry.with_ancestors(nodes, findings.strangers).into_list().sorted()
   open = open_splits(ancestry, way)
@@ -56,11 +48,7 @@ pub fn kin_among(
     var trace = copy traces.get(id) else Trace {}
     may_hold_none =
       findings.offcuts.has(id) and (trace.cut is not none or not findings.removals.is_empty())
-    is_parted = trace.cut is not none or trace.share is not none or extents.get(id)?.less == :yes
-    if may_hold_none or findings.may_have_missed(id, is_parted) or findings.stand_ins.has(id) {
-      trace.is_doubtful = true
-    }
-
+    if may_hold_none or findings.stand_ins.has(id) { trace.is_doubtful = true }
     if trace == Trace {} { continue }
 
     label = trace.cut else id

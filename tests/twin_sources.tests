@@ -1,6 +1,9 @@
 // Parts that are generated from sources that had exact look-alikes.
+import json
 import lineage { History, Reference }
-import ./shapes { chamfered, cut, followed_by, hinted, joined, offset, sketch, slotted, walls }
+import ./shapes {
+  chamfered, cut, followed_by, hinted, joined, offset, sketch, slotted, trimmed, walls,
+}
 
 // The near one of two cones, on walls that nothing tells apart.
 fn near_cone() -> Reference {
@@ -110,4 +113,39 @@ test "a part comes back even if its source's twins were merged from the same cut
   history.record("weld", [:merged([11, 21], 1), :merged([12, 22], 2)])
   history = hinted(edged(history, [1, 2]), [(101, "near"), (102, "far")])
   expect history.resolve(history.refer(101)) == :one(101)
+}
+
+test "what's generated from a twin's cut chamfer is ambiguous if that twin holds more" {
+  holes = followed_by(walls(["", ""]), "floor", [:created(3, "floor")])
+  before = hinted(edged(chamfered(holes), [11, 12]), [(111, "near"), (112, "far")])
+  blended = chamfered(followed_by(holes, "blend", [:merged([1, 3], 6)]))
+  edited =
+    hinted(edged(slotted(blended, 16), [30, 31, 12]), [(130, "near"), (131, "low"), (112, "far")])
+  expect edited.resolve(before.refer(111)) == :ambiguous([130, 131])
+  expect edited.resolve(before.refer(112)) == :one(112)
+}
+
+test "a note doesn't move to what's left of a part that was merged and then cut into twins" {
+  diced = followed_by(joined(sketch()), "dice", [:split(6, [(7, "tile"), (8, "tile")])])
+  near = hinted(edged(diced, [7, 8]), [(107, "near"), (108, "far")]).refer(107)
+  expect hinted(edged(trimmed(sketch(), 2), [1]), [(101, "near")]).resolve(near)
+    == :ambiguous([101])
+}
+
+test "another source isn't taken for a twin that now holds more" {
+  holes = followed_by(walls(["", "", ""]), "floor", [:created(4, "floor")])
+  blended = followed_by(holes, "blend", [:merged([3, 4], 6)])
+  bridged = followed_by(blended, "bridge", [:generated([1, 2, 6], 40, "span")])
+  span = hinted(bridged, [(40, "flat")])
+  expect slotted(span, 40).resolve(span.refer(40)) == :pieces([30, 31])
+}
+
+// The last release that took every sure match for the whole part saved this.
+const saved_among_twins: Str = embed "saved_among_twins.json"
+
+test "a saved reference comes back even if a whole wall looks like its twins, uncut" {
+  halved = followed_by(walls(["", ""]), "halve", [:split(1, [(3, "half"), (4, "half")])])
+  diced = followed_by(chamfered(halved), "dice", [:split(12, [(7, "tile"), (8, "tile")])])
+  welded = followed_by(edged(diced, [7, 8, 13, 14]), "weld", [:merged([107, 108, 113, 114], 9)])
+  expect welded.resolve(json.decode<Reference>(saved_among_twins)) == :one(9)
 }
