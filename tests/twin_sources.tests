@@ -149,3 +149,9 @@ test "a saved reference comes back even if a whole wall looks like its twins, un
   welded = followed_by(edged(diced, [7, 8, 13, 14]), "weld", [:merged([107, 108, 113, 114], 9)])
   expect welded.resolve(json.decode<Reference>(saved_among_twins)) == :one(9)
 }
+
+test "the pieces of one twin don't stand in for another that was removed" {
+  halved = chamfered(cut(trimmed(walls(["", ""]), 1), 2))
+  edited = hinted(followed_by(halved, "heal", [:merged([14, 15], 20)]), [(20, "far")])
+  expect edited.resolve(near_cone()) == :ambiguous([20])
+}
