@@ -155,3 +155,25 @@ test "the pieces of one twin don't stand in for another that was removed" {
   edited = hinted(followed_by(halved, "heal", [:merged([14, 15], 20)]), [(20, "far")])
   expect edited.resolve(near_cone()) == :ambiguous([20])
 }
+
+type Change = kept | removed | halved
+
+test "whichever twins are cut or removed, a note only settles on a weld that holds it" {
+  var holes = walls(["", "", ""])
+  near = hinted(chamfered(holes), [(11, "near"), (12, "middle"), (13, "far")]).refer(11)
+  upper = slotted(followed_by(chamfered(holes), "weld", [:merged([11, 12, 13], 20)]), 20).refer(30)
+  changes = [each(Change.all), each(Change.all), each(Change.all)]
+  for at, change in changes {
+    match change {
+      :kept => {}
+      :removed => holes.record("plug {at}", [:removed(1 + at)])
+      :halved => holes.record("cut {at}", [:split(1 + at, [(1 + at, "left"), (4 + at, "right")])])
+    }
+  }
+
+  cones = holes.parts().map(wall => 10 + wall)
+  if cones.is_empty() { return }
+  welded = followed_by(chamfered(holes), "weld", [:merged(cones, 20)])
+  expect welded.resolve(each(near, upper))
+    == if changes.has(:removed) { :ambiguous([20]) } else { :one(20) }
+}
