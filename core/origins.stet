@@ -203,7 +203,11 @@ pub fn Start.joint_branch(self) -> Branch {
 
 // Whether the selection, or a share of it, may be in none of the nodes.
 pub fn Start.has_gap(self) -> Bool {
-  @is_doubtful or @shares.any(share => share.nodes().size < @branch.offered)
+  if @is_doubtful or @shares.any(share => share.nodes().size < @branch.offered) { return true }
+
+  // Twins that were merged from the same cut count as its pieces, even with the same steps.
+  @shares.any(share => share.uncut_size() < @branch.offered)
+    and not @extents.any((_, extent) => extent.more == :maybe)
 }
 
 // Sums up a generated node whose sources have the answers at these positions.

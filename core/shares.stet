@@ -52,6 +52,11 @@ fn as_key(labels: [NodeId]) -> List<NodeId> { Set.of(labels).into_list().sorted(
 
 pub fn Share.nodes(self) -> List<NodeId> { @rivals.flat_map(rival => rival.nodes()) }
 
+// How many matches it would have if none of its rivals were in pieces.
+pub fn Share.uncut_size(self) -> Size {
+  @rivals.flat_map(rival => rival.batches.max_by(batch => batch.size) else []).size
+}
+
 pub fn Rival.nodes(self) -> List<NodeId> { @batches.flat_map(batch => batch) }
 
 pub fn Rival.has_any(self, nodes: Set<NodeId>) -> Bool {
