@@ -162,6 +162,72 @@ fn many_chamfers(count: Size, are_holes_described: Bool) {
   for part in count..2 * count { check_round_trip(history, part) }
 }
 
+// Each line is joined to a spare, or else cut and trimmed. Only the joined ones are still slotted.
+fn many_edited_sources(count: Size) {
+  var history = History.new()
+  lines = List<Part>.filled_by(count, at => at)
+  spares = lines.map(line => count + line)
+  history.record("sketch", (lines + spares).map(line => Event.created(line, "line {line}")))
+  var joined = copy history, trimmed = copy history
+  joined.record("join", lines.map(line => :merged([line, count + line], line)))
+  trimmed.record("cut", lines.map(line => :split(line, [(line, "left"), (-1 - line, "right")])))
+  trimmed.record("trim", lines.map(line => :removed(-1 - line)))
+
+  faces = lines.map(line => 2 * count + line)
+  extrude = lines.map(line => Event.generated([line], 2 * count + line, "side"))
+  slot = faces.map(face => Event.split(face, [(face, "upper"), (count + face, "lower")]))
+  history.record("extrude", extrude)
+  trimmed.record("extrude", extrude)
+  joined.record("extrude", extrude)
+  joined.record("slot", slot)
+  var slotted = copy history
+  slotted.record("slot", slot)
+  for face in faces {
+    if joined.resolve(history.refer(face)) != :ambiguous([face, count + face])
+        or trimmed.resolve(slotted.refer(face)) != :ambiguous([face]) {
+      panic("face {face} isn't ambiguous")
+    }
+  }
+}
+
+// Each part is generated from the last, and an edit joins the first to another.
+fn many_wide_generations(rounds: Size) {
+  var history = History.new()
+  history.record("sketch", [:created(0, "a"), :created(-1, "b")])
+  var edited = copy history
+  edited.record("join", [:merged([0, -1], 0)])
+  for round in 0..rounds {
+    offset: List<Event> = [:generated([round], round + 1, "copy")]
+    history.record("offset {round}", offset)
+    edited.record("offset {round}", offset)
+  }
+
+  edited.record("slot", [:split(rounds, [(-2, "upper"), (-1, "lower")])])
+  if edited.resolve(history.refer(rounds)) != :ambiguous([-2, -1]) {
+    panic("the last part doesn't hold more")
+  }
+}
+
+// One of two holes is diced, and all of its tiles but one are chamfered.
+fn many_pieces_of_a_source(count: Size, are_holes_described: Bool) {
+  var history = History.new()
+  history.record("drill", [:created(-1, "wall"), :created(-2, "wall")])
+  if are_holes_described {
+    for part in [-1, -2] { history.describe(part, ["hole {part}"]) }
+  }
+
+  var edited = copy history
+  history.record("chamfer", [:generated([-1], -3, "cone"), :generated([-2], -4, "cone")])
+  history.describe(-3, ["near"])
+  history.describe(-4, ["far"])
+  tiles = List<Part>.filled_by(count, at => at)
+  edited.record("dice", [:split(-1, tiles.map(tile => (tile, "tile")))])
+  edited.record("chamfer", tiles[1..].map(tile => :generated([tile], count + tile, "cone")))
+  cones = tiles[1..].map(tile => count + tile)
+  for cone in cones { edited.describe(cone, ["near"]) }
+  if edited.resolve(history.refer(-3)) != :pieces(cones) { panic("the cones weren't found") }
+}
+
 fn timed<E>(title: Str, work: fn() fails E) fails E {
   start = Clock.monotonic()
   work()
@@ -183,4 +249,8 @@ fn main() {
   timed("20,000 generations of twins", () => many_generations(20_000, ["a", "a"]))
   timed("1,000 chamfers on described holes", () => many_chamfers(1_000, true))
   timed("1,000 chamfers on undescribed holes", () => many_chamfers(1_000, false))
+  timed("20,000 faces of joined or trimmed lines", () => many_edited_sources(20_000))
+  timed("20,000 generations that hold more", () => many_wide_generations(20_000))
+  timed("100,000 pieces of a described source", () => many_pieces_of_a_source(100_000, true))
+  timed("100,000 pieces of a twin", () => many_pieces_of_a_source(100_000, false))
 }
