@@ -13,7 +13,7 @@ import json { Json }
 import ./core/ancestry { Ancestry, Change, NodeId, StepId }
 import ./core/clues { Clues }
 import ./core/look_alikes { has_any_fit, standing, uncut }
-import ./core/lookup { Lookup, is_related_to, own_clues_pick_their_node }
+import ./core/lookup { Lookup, has_single_sources, is_related_to, own_clues_pick_their_node }
 import ./core/matching { Answer, are_twins, is_cut_from_a_fit }
 import ./core/numbering { Numbering }
 import ./core/report { Renumbering, is_possible }
@@ -152,6 +152,11 @@ pub fn History.refer(self, part: Part) -> Reference fails SelectionError {
       .names_ancestors_of(result.route, @ancestry, @numbering.nodes[part])
   }
 
+  // It only says that a source had twins if it did.
+  claim if succeeds {
+    select_all(@ancestry, @numbering.nodes[part]).has_real_twins(@ancestry, result.sources else [])
+  }
+
   // Any part can be selected, unless it has a twin.
   claim succeeds or not @has_part(part) or any other, node in @numbering.nodes {
     other != part and are_twins(@ancestry, @ancestry.steps.size, node, @numbering.nodes[part])
@@ -199,8 +204,13 @@ pub fn History.resolve(self, reference: Reference) -> Resolution {
   claim result is :ambiguous(_) | :lost(_)
     or every start in lookup.starts { start.confidence == :sure }
 
-  // Two of the claims below allow more if a source is in pieces or in doubt, which isn't plain.
-  claim lookup.is_plain() or reference.sources is not none
+  // Two of the claims below allow more unless the lookup is plain. It is wherever each source's
+  // answer is one part with no twins, and an answer only has twins if its source had.
+  claim if has_single_sources(reference.route, answers) { lookup.is_plain() }
+  claim every at, source in (reference.sources else []) {
+    source.had_twins or answers[at].twins is none
+  }
+
   claim @keeps_twins_together(result, lookup, reference.clues.hints)
 
   // These four leave out a tie that past steps break, whose answer is one part.

@@ -1,18 +1,29 @@
 // Works out whether the parts that were found for a route hold more or less than its own part.
 
 import ./ancestry { Ancestry, NodeId, Tally, members }
+import ./clues { Clues }
 import ./extent { Extent, Extents, add_extent }
 import ./lookup { Lookup }
+import ./matching { Answer, is_unchanged }
 import ./origins { Start, extents_in }
 import ./route { Route }
 import ./search { Findings }
+import ./shares { Kin }
 
 // How each of an answer's nodes compares with the part.
-pub fn extents_among(ancestry: Ancestry, route: Route, lookup: Lookup, nodes: [NodeId]) -> Extents {
-  proved require lookup.findings.are_sound(ancestry)
-  proved require every id in nodes { id < ancestry.nodes.size }
+pub fn extents_among(
+  ancestry: Ancestry,
+  route: Route,
+  clues: Clues,
+  lookup: Lookup,
+  answer: Answer,
+) -> Extents {
+  proved require lookup.findings.are_sound(ancestry) and answer.is_drawn_from(lookup.findings)
 
   findings = lookup.findings
+  nodes = answer.nodes()
+  if is_unchanged(ancestry, findings, clues, answer) { return doubts_among(lookup, nodes) }
+
   short = falling_short(ancestry, route, lookup, nodes)
   var extents: Extents = Map()
   for id in nodes {
@@ -32,7 +43,7 @@ pub fn extents_among(ancestry: Ancestry, route: Route, lookup: Lookup, nodes: [N
 }
 
 // The same for a node that has exactly the part's ancestry, so that only its sources leave doubt.
-pub fn doubts_among(lookup: Lookup, nodes: [NodeId]) -> Extents {
+fn doubts_among(lookup: Lookup, nodes: [NodeId]) -> Extents {
   var doubt = Extent {}, extents: Extents = Map()
   for _, extent in extents_in(lookup.starts) {
     if extent.more == :maybe { doubt.more = :maybe }
@@ -40,6 +51,16 @@ pub fn doubts_among(lookup: Lookup, nodes: [NodeId]) -> Extents {
   }
 
   for id in nodes { add_extent(edit extents, id, doubt) }
+  extents
+}
+
+// Marks the look-alikes of a twin that may hold none of it, even if they come from the right one.
+pub fn with_offcuts(take extents: Extents, findings: Findings, twins: Map<NodeId, Kin>) -> Extents {
+  for id, edit extent in extents {
+    is_piece = twins.get(id) is some(kin) and (kin.share is not none or kin.look_alike != id)
+    extent.may_hold_none = findings.may_have_missed(id, is_piece or extent.less == :yes)
+  }
+
   extents
 }
 

@@ -8,7 +8,8 @@ import ./coverage { falling_short }
 import ./look_alikes { gather }
 import ./matching { Answer, are_twins, has_no_collisions }
 import ./origins {
-  Confidence, SourceAnswer, Start, has_inexact_match, is_answered, is_family_of, is_match,
+  Confidence, SourceAnswer, Start, are_single, has_inexact_match, is_answered, is_family_of,
+  is_match,
 }
 import ./route { Branch, Families, Fork, Places, Route }
 import ./search { Findings, are_on_way, holds_a_start, is_way }
@@ -26,7 +27,7 @@ pub fn Lookup.new(
   claim result.is_sound(ancestry, route) and result.findings.horizon == horizon
   claim result.is_lookup_of(ancestry, route, answers)
   claim every id in result.findings.candidates { is_related_to(route, ancestry, answers, id) }
-  claim result.is_plain() or not answers.is_empty()
+  claim if has_single_sources(route, answers) { result.is_plain() }
 
   var starts = List<Start>()
   for at, origin in route.origins {
@@ -72,7 +73,10 @@ pub fn Lookup.answer(self, ancestry: Ancestry, route: Route, clues: Clues) -> An
   match @confidence() {
     :sure => {
       answer = @go_by(ancestry, route, clues)
-      if @may_be_off(ancestry, route, clues, answer) { answer.doubted() } else { answer }
+      if answer is not :sure(_) or not @may_be_off(ancestry, route, clues, answer) { return answer }
+
+      // A lineup only rules out the other candidates for the sake of a sure answer.
+      if clues.lineup is none { answer.doubted() } else { :ambiguous(@findings.candidates) }
     }
     :ambiguous => @go_by(ancestry, route, Clues { hints: clues.hints }).doubted()
     :near_miss => Answer.doubting(@findings.candidates, @findings.removals)
@@ -218,6 +222,11 @@ pub spec fn Lookup.is_sound(self, ancestry: Ancestry, route: Route) -> Bool {
     and every start in @starts { start.is_in_range(route, ancestry, @findings.horizon) }
 }
 
+// Whether no source of the route's own origins has several parts in its answer, or twins.
+pub spec fn has_single_sources(route: Route, answers: [SourceAnswer]) -> Bool {
+  every origin in route.origins { are_single(origin, answers) }
+}
+
 // Whether it started from the route's origins, and would have found the route's own part.
 pub spec fn Lookup.is_lookup_of(
   self,
@@ -248,7 +257,7 @@ spec fn are_starts_of(
   starts: [Start],
 ) -> Bool {
   every start in starts {
-    (start.shares.is_empty() or not answers.is_empty()) and any origin in route.origins {
+    any origin in route.origins {
       any branch in origin.branches {
         start.is_start_of(ancestry, horizon, answers, origin, branch)
       }

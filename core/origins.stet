@@ -47,7 +47,6 @@ pub fn Start.of(
 ) -> Start {
   proved require origin.needs_sources_below(answers.size)
   claim result.is_start_of(ancestry, horizon, answers, origin, branch)
-  claim origin.generated is not none or result.shares.is_empty()
 
   step = ancestry.steps.position(origin.step) else return Start { branch }
   if step >= horizon { return Start { branch } }
@@ -75,6 +74,7 @@ fn Start.at_matches(
   proved require every id in nodes { id < ancestry.nodes.size }
   claim result.nodes == nodes and every share in result.shares { share.is_within(nodes) }
   claim (result.confidence == :sure) == every source in sources { source.is_sure }
+  claim result.shares.is_empty() or any source in sources { not source.is_single() }
   claim result.branch.next == branch.next
   claim result.branch == branch
     or (generated.is_one_per_twin and every source in sources { source.twins is none })
@@ -173,6 +173,8 @@ fn sources_of(ancestry: Ancestry, nodes: [NodeId]) -> Set<NodeId> {
 
 // Each piece or candidate of a source that had no twins is a share of its own.
 fn kin_in(sources: [SourceAnswer]) -> Map<NodeId, List<Kin>> {
+  claim result.is_empty() or any source in sources { not source.is_single() }
+
   var kin = Map<NodeId, List<Kin>>()
   for source in sources {
     if source.twins is some(twins) {
@@ -338,6 +340,14 @@ pub spec fn is_answered(answers: [SourceAnswer], positions: [Size], id: NodeId) 
   any at in positions { at < answers.size and answers[at].nodes.has(id) }
 }
 
+spec fn SourceAnswer.is_single(self) -> Bool { @nodes.size <= 1 and @twins is none }
+
+// Whether each of the origin's sources has at most one part in its answer, and no twins.
+pub spec fn are_single(origin: Fork, answers: [SourceAnswer]) -> Bool {
+  generated = origin.generated else return true
+  every at in generated.sources { at < answers.size and answers[at].is_single() }
+}
+
 // A match has only sources that are in the answers, and has one from each.
 pub spec fn is_match(
   ancestry: Ancestry,
@@ -398,6 +408,7 @@ pub spec fn Start.is_start_of(
     return false
   }
 
+  if are_single(origin, answers) and not @shares.is_empty() { return false }
   step = ancestry.steps.position(origin.step) else return @nodes.is_empty()
   if step >= horizon { return @nodes.is_empty() }
   (every id in @nodes { is_origin(ancestry.nodes, id, step, branch.role) })

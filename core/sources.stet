@@ -7,13 +7,12 @@ import ./ancestry {
   Ancestry, NodeId, StepId, origins_are_inherited, provenance_is_reached, sources_are_ancestors,
 }
 import ./clues { Clues }
-import ./coverage { doubts_among, extents_among }
-import ./extent { Extent, add_extent }
+import ./coverage { extents_among, with_offcuts }
 import ./look_alikes { own_hints_fit }
 import ./lookup {
   Lookup, is_related_by, is_related_to, own_clues_pick_their_node, own_route_finds_its_node,
 }
-import ./matching { has_no_collisions }
+import ./matching { are_twins, has_no_collisions }
 import ./origins { SourceAnswer, family_of, is_answered, is_family_of }
 import ./route { Branch, Families, Fork, Places, Route }
 import ./twins { kin_among }
@@ -37,11 +36,12 @@ pub fn resolve_all(ancestry: Ancestry, sources: [Source]) -> List<SourceAnswer> 
   proved require are_in_order(sources)
   claim are_resolved(ancestry, sources, result) and are_related(ancestry, sources, result)
   claim result.size == sources.size
+  claim every at, source in sources { source.had_twins or result[at].twins is none }
 
   var answers = List<SourceAnswer>()
   for at, source in sources {
     // Each source sees only the answers before it, just as it did when it was selected.
-    invariant answers.size == at
+    invariant answers.size == at and are_resolved(ancestry, sources, answers)
 
     answers.push(source.resolve(ancestry, answers))
   }
@@ -52,31 +52,24 @@ pub fn resolve_all(ancestry: Ancestry, sources: [Source]) -> List<SourceAnswer> 
 fn Source.resolve(self, ancestry: Ancestry, earlier: [SourceAnswer]) -> SourceAnswer {
   proved require @route.needs_sources_below(earlier.size)
   claim every id in result.nodes { is_related_to(@route, ancestry, earlier, id) }
+  claim @had_twins or result.twins is none
 
   horizon = ancestry.steps.position(@step) else return SourceAnswer {}
   lookup = Lookup(ancestry, horizon, @route, earlier)
   answer = lookup.answer(ancestry, @route, @clues)
   nodes = Set.of(answer.nodes())
-  is_unchanged = matching.is_unchanged(ancestry, lookup.findings, @clues, answer)
-  var extents = if is_unchanged {
-    doubts_among(lookup, answer.nodes())
-  } else {
-    extents_among(ancestry, @route, lookup, answer.nodes())
-  }
-
+  extents = extents_among(ancestry, @route, @clues, lookup, answer)
   if not @had_twins or lookup.findings.is_certain() {
     return SourceAnswer { nodes, is_sure: answer is not :ambiguous(_), extents }
   }
 
   twins = kin_among(ancestry, lookup, answer.nodes())
-  for id in nodes {
-    is_piece = twins.get(id) is some(kin) and (kin.share is not none or kin.look_alike != id)
-    if lookup.findings.may_have_missed(id, is_piece or extents.get(id)?.less == :yes) {
-      add_extent(edit extents, id, Extent { may_hold_none: true })
-    }
+  SourceAnswer {
+    nodes,
+    is_sure: lookup.confidence() == :sure,
+    twins,
+    extents: with_offcuts(extents, lookup.findings, twins),
   }
-
-  SourceAnswer { nodes, is_sure: lookup.confidence() == :sure, twins, extents }
 }
 
 // All the sources in a node's ancestry, and what they resolve to in its own tree.
@@ -176,6 +169,7 @@ fn Selection.source_for(
   claim result.0.route.needs_sources_below(@sources.size)
     and @names_ancestors_of(result.0.route, ancestry, id)
   claim result.0.resolves_to(ancestry, @answers, result.1)
+  claim not result.0.had_twins or has_twin(ancestry, id, step)
   claim if has_no_collisions(ancestry) and @is_exact(ancestry) {
     result.1.is_sure and result.1.nodes.has(id)
   }
@@ -183,6 +177,11 @@ fn Selection.source_for(
   (route, lookup) = @look_up(ancestry, id, step)
   twins = matching.twins(ancestry, lookup.findings, id)
   had_twins = twins.size > 1
+  prove if had_twins {
+    twins.has(twins[0]) and twins.has(twins[1]) and twins[0] != twins[1]
+  }
+
+  prove if had_twins { has_twin(ancestry, id, step) }
   clues = if had_twins {
     Clues { hints: ancestry.hints_before(id, step) }
   } else {
@@ -190,6 +189,7 @@ fn Selection.source_for(
   }
 
   source = Source { step: ancestry.steps.key_at(step), route, clues, had_twins }
+  prove ancestry.steps.position(source.step) == step
   answer = source.resolve(ancestry, @answers)
   prove if has_no_collisions(ancestry) and @is_exact(ancestry) {
     answer.is_sure and answer.nodes.has(id)
@@ -197,10 +197,13 @@ fn Selection.source_for(
     prove twins.has(id) and lookup.confidence() == :sure
     if had_twins {
       own_hints_fit(ancestry, lookup.findings, id, source.clues.hints)
-      prove twins.has(twins[0]) and twins.has(twins[1]) and twins[0] != twins[1]
       prove not lookup.findings.is_certain()
+      prove answer.is_sure
+      prove answer.nodes.has(id)
     } else {
       own_clues_pick_their_node(lookup, source.route, ancestry, id)
+      prove answer.is_sure
+      prove answer.nodes.has(id)
     }
   }
 
@@ -278,6 +281,7 @@ pub spec fn Selection.is_sound(self, ancestry: Ancestry) -> Bool {
   @answers.size == @sources.size
     and @selected.size == @sources.size
     and are_in_order(@sources)
+    and @has_real_twins(ancestry, @sources)
     and (every at, source in @sources {
       @names_ancestors_of(source.route, ancestry, @selected.key_at(at).0)
     })
@@ -288,6 +292,20 @@ pub spec fn Selection.is_sound(self, ancestry: Ancestry) -> Bool {
           at < @selected.size and ancestry.nodes[id].sources().has(@selected.key_at(at).0)
         }
     }
+}
+
+pub spec fn Selection.has_real_twins(self, ancestry: Ancestry, sources: [Source]) -> Bool {
+  sources.size <= @selected.size and every at, source in sources {
+    not source.had_twins or has_twin(ancestry, @selected.key_at(at).0, @selected.key_at(at).1)
+  }
+}
+
+spec fn has_twin(ancestry: Ancestry, id: NodeId, horizon: StepId) -> Bool {
+  any other: NodeId {
+    other != id
+      and ancestry.exists_before(other, horizon)
+      and are_twins(ancestry, horizon, other, id)
+  }
 }
 
 // Whether each source resolves to its own node, if perhaps among its look-alikes.
