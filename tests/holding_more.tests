@@ -80,3 +80,16 @@ test "hints still tell apart the matches that hold more" {
   expect slotted(edited, 46).resolve(near) == :ambiguous([30, 31])
   expect slotted(edited, 56).resolve(near) == :one(46)
 }
+
+test "each source counts as something else to the others" {
+  edge = cornered(sketch(), [([11, 12], 40)]).refer(40)
+  edited = cornered(joined(sketch()), [([16], 40)])
+  expect edited.resolve(edge) == :one(40)
+  expect slotted(edited, 40).resolve(edge) == :ambiguous([30, 31])
+}
+
+test "a split that leaves one piece, or is healed, hasn't cut a match that holds more" {
+  (face, wide) = (extruded(sketch()).refer(11), extruded(joined(sketch())))
+  expect followed_by(wide, "slot", [:split(16, [(30, "upper")])]).resolve(face) == :one(30)
+  expect followed_by(slotted(wide, 16), "heal", [:merged([30, 31], 7)]).resolve(face) == :one(7)
+}

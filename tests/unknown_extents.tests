@@ -71,3 +71,17 @@ test "whichever walls are welded before and after an edit, a sure answer holds t
     expect was.all(wall => now.has(wall))
   }
 }
+
+// Half of wall 1 is welded to wall 2, or else all of it is.
+fn half_welded(is_cut: Bool) -> History {
+  holes = if is_cut { hinted(cut(walls(["a", "b"]), 1), [(5, "rest")]) } else { walls(["a", "b"]) }
+  history = followed_by(holes, "weld", [:merged([if is_cut { 4 } else { 1 }, 2], 6)])
+  painted(hinted(history, [(6, "wide")]), [6])
+}
+
+test "a source whose look-alikes were cut in different ways may hold more" {
+  (before, edited) = (half_welded(true), half_welded(each(true, false)))
+  expect edited.resolve(before.refer(40)) == :one(40)
+  expect slotted(edited, 40).resolve(before.refer(40)) == :ambiguous([30, 31])
+  expect slotted(edited, 40).resolve(slotted(before, 40).refer(30)) == :one(30)
+}
