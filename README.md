@@ -104,8 +104,16 @@ that the step now generates in your role **matches** if each of its sources is i
 answers, and each answer has one of its sources.
 
 - The matches are sure if all those answers are, and otherwise ambiguous. Later steps then treat
-  them as they do created parts. A sure match is taken for your part even if its source was merged
-  with another, so a later split of it gives `:pieces`.
+  them as they do created parts.
+- A match **holds more** than your part if one of your sources was merged with something else, or a
+  split that made that source no longer cuts it. It's still sure, but is treated as a part that
+  yours was merged into. So a split that didn't make your part gives an ambiguity, even if only one
+  piece remains, and hints don't choose among its pieces.
+- A match **holds less** if it came from only some of a source, after a new cut or a deleted merge.
+  It's treated as a piece of your part. So a note on the whole part goes to it, but a note on a
+  piece of a later split is ambiguous if that split no longer cuts it. If a match holds both more
+  and less, that note is ambiguous even with the split, as it would be on a created part.
+- What's generated from such a match holds more or less too.
 - If nothing matches, those that have any source in the answers are ambiguous, whatever their hints.
   If there are none, your part is `:not_created`, even if its source was removed.
 - Matches with the same sources are look-alikes, and so are those for a source that had exact
@@ -148,6 +156,13 @@ answers, and each answer has one of its sources.
   or the new part has your hints. Describe the sources to prevent that. If those look-alikes came of
   a cut whose pieces were then merged, or split by the source's own split, you may be asked about
   all that was generated from that cut.
+- **Whether a source that was merged from look-alikes holds more or less.** If it was merged from
+  only some of them, or from ones that were cut in different ways, hints can find it but can't say
+  what's in it now. That includes a wall merged with its floor, in a row of holes. Its match is
+  sure, but you're asked after a new split of it, even if the source wasn't edited. A note on a
+  piece of it is ambiguous if that split is deleted, or if something else is merged in. Otherwise
+  the note stays on the piece with its role, even if the merge now takes other look-alikes. Give
+  them different roles to avoid this.
 - **A tie whose sources were edited.** Look-alikes that hints didn't settle are ambiguous once their
   sources have another ancestry or other hints, as when a created source is now generated.
 - **A merged part with a source in pieces.** If your part was merged from different kinds of part,
@@ -183,7 +198,8 @@ takes under a second, and so does one part after 20,000 generations. But each so
 selecting it would. So a reference grows with the square where many sources share many origins or
 splits: generating a part from a face and merging it back takes 0.2 MB of JSON after 50 rounds, and
 6 MB after 250. Time does too for a part that's generated from many look-alikes (0.4 s for 1,000),
-and for one that was merged from many parts that share a source and are no longer generated.
+for one that was merged from many parts that share a source and are no longer generated, and for one
+whose source has thousands of exact look-alikes that were each merged and share as many ancestors.
 
 ## What's proved, and what's tested
 
@@ -206,17 +222,17 @@ These are proved for all histories. Each says where its proof stops.
   its sources. It's never sure if nothing matches, or if one of those answers is ambiguous for a
   reason other than exact look-alikes. A merged part may still be sure by its other origins, if
   nothing stands in for the missing one. That the sources get the right answers after an edit is
-  only tested.
+  only tested, as are the rules for a match that holds more or less.
 - **Candidates that can't be told apart are returned together,** or not at all. Those are ones with
   the same hints and ancestry, whose look-alikes fit your hints equally if they're pieces. The
   exceptions are parts that the hints rule out. An ambiguity may list one that came of a cut, to
-  keep it with the other pieces, and any answer may list one if a source is in pieces or in doubt.
+  keep it with the other pieces, and any answer may list one if a source isn't single (see below).
 - **Hints only drop a candidate that they rule out,** and only if they fit another, or one that was
   removed. They only give a sure answer if it's all that remains of one look-alike that fits them,
   and they rule out every other that remains. A removed one that fits stands in the way too. None of
   this holds where past steps broke a tie at selection and the answer is one part. When such a tie
   still counts after an edit is only tested, as is that hints choose a part when they can. So is
-  when they give a sure answer for a part whose source is in pieces, or has a look-alike that is.
+  when they give a sure answer for a part with a source that isn't single.
 - **Hints keep a cut's pieces together.** If they fit a piece of a cut that didn't make your part,
   even a removed one, the answer has every other candidate that the same split made. That leaves out
   a broken tie, as above. For pieces that were later changed, merged or cut again, it's only tested.
@@ -225,6 +241,10 @@ These are proved for all histories. Each says where its proof stops.
   `record` or `describe` changes nothing. Which error you get is only tested.
 - **No method of `History` panics,** short of running out of memory, and `refer` and `resolve`
   always end. That holds for any reference that loads, however damaged. Loading one is only tested.
+
+A source is **single** unless its answer has several parts, or it had exact look-alikes when you
+selected your part. Where each source that your part was generated from is single, the two rules
+that mention this are proved in full, just as for a created part.
 
 The three rules about candidates start from what the search through the ancestry found. After an
 edit, it's only tested that it finds the right candidates and cuts, traces each piece to the right
@@ -260,7 +280,13 @@ Those designs have no generated parts. These are tested on designs that do:
 - The same steps find every part, exact look-alikes can't be selected, and neither numbering nor the
   order of events or sources changes an answer.
 - A generated part gets the answer of a plain model, which selects and resolves its sources and has
-  hints judge only matches with the same sources. Later steps treat a sure match as a created part.
+  hints judge only matches with the same sources. Later steps treat a sure match as a created part,
+  but may ask if a source was cut or merged differently, or came of a merge among look-alikes.
+- After any edit, a sure answer for an extruded face is just the faces that hold some of it. This is
+  tried with different roles, and with shared roles and hints that name all of each face. With
+  different roles, an ambiguity has all those faces too, and the answer is the one that you'd get if
+  the extrude changed each face. The exceptions are that you're also asked if a source is ambiguous
+  or was merged with another of yours, and that a merged face may be in less doubt.
 - Hints that name one bit of a source with exact look-alikes never drop, unasked, what was generated
   from the rest of that source.
 - Generating all the parts that used to be created changes no answer.
