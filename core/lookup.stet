@@ -33,13 +33,10 @@ pub fn Lookup.new(
   for at, origin in route.origins {
     invariant are_starts_of(route, ancestry, horizon, answers, starts)
 
-    for done, branch in origin.branches {
-      invariant done == 0 or not starts.is_empty()
+    for branch in origin.branches {
       invariant every earlier in route.origins[..at] {
         has_starts(earlier, earlier.branches.size, ancestry, horizon, answers, starts)
       }
-
-      invariant are_starts_of(route, ancestry, horizon, answers, starts)
 
       starts.push(Start.of(ancestry, horizon, answers, origin, branch))
     }

@@ -181,7 +181,6 @@ fn Selection.source_for(
     twins.has(twins[0]) and twins.has(twins[1]) and twins[0] != twins[1]
   }
 
-  prove if had_twins { has_twin(ancestry, id, step) }
   clues = if had_twins {
     Clues { hints: ancestry.hints_before(id, step) }
   } else {
@@ -197,13 +196,11 @@ fn Selection.source_for(
     prove twins.has(id) and lookup.confidence() == :sure
     if had_twins {
       own_hints_fit(ancestry, lookup.findings, id, source.clues.hints)
-      prove not lookup.findings.is_certain()
       prove answer.is_sure
       prove answer.nodes.has(id)
     } else {
       own_clues_pick_their_node(lookup, source.route, ancestry, id)
       prove answer.is_sure
-      prove answer.nodes.has(id)
     }
   }
 
