@@ -83,7 +83,7 @@
 - Each match holds more or less by what it was generated from. So if just one piece of a source was
   merged, only that piece's match holds more. One from all the pieces of a source holds no less.
 - Each source is judged by itself, so a match holds more even if two of my sources were only merged
-  with each other.
+  with each other, or are just no longer cut apart.
 - As for a created part, a split that leaves one piece with my role, or my source's, still makes
   that piece. And a new cut that's healed leaves no doubt about a match that holds more.
 - No sources is the error `:generated_from_nothing`, and a repeated one is `:used_twice`.

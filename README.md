@@ -285,8 +285,9 @@ Those designs have no generated parts. These are tested on designs that do:
 - After any edit, a sure answer for an extruded face is just the faces that hold some of it. This is
   tried with different roles, and with shared roles and hints that name all of each face. With
   different roles, an ambiguity has all those faces too, and the answer is the one that you'd get if
-  the extrude changed each face. The exceptions are that you're also asked if a source is ambiguous
-  or was merged with another of yours, and that a merged face may be in less doubt.
+  the extrude changed each face. The exceptions are that you're also asked if a source is ambiguous,
+  is now in one part with another of yours, or has lost a merge and your face was merged too. A
+  merged face may also be in less doubt.
 - Hints that name one bit of a source with exact look-alikes never drop, unasked, what was generated
   from the rest of that source.
 - Generating all the parts that used to be created changes no answer.

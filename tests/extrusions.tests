@@ -45,14 +45,22 @@ fn as_changes(take steps: List<Step>) -> List<Step> {
 }
 
 // Each source is judged by itself, as of its step. So a face may be in more doubt than a changed
-// one if a source is ambiguous, or if it shares its answer with another.
+// one if a source is ambiguous, or if it shares its answer with another. And a merged face holds
+// less if one of its sources does, even by a deleted merge, which a changed one only does by a cut.
 fn may_ask_more(selected: Face, design: [Step], revision: [Step]) -> Bool {
   design.filter(step => step.actions[0] is :extrude(_)).any(step => {
     (before, between) = (just_before(step.name, design), just_before(step.name, revision))
-    answers =
-      before.holders(selected).map(part => between.history.resolve(before.history.refer(part)))
+    sources =
+      before.faces.filter(face => selected.pedigree.contains("{step.name}<{face.pedigree} []>"))
+    answers = sources.map(source => between.history.resolve(before.history.refer(source.number)))
     parts = answers.flat_map(answer => parts_of(answer))
-    answers.any(answer => answer is :ambiguous(_)) or Set.of(parts).size < parts.size
+    is_unmerged = sources.any(source => {
+      source.origins.size > 1 and not between.faces.any(face => face.path == source.path)
+    })
+
+    answers.any(answer => answer is :ambiguous(_))
+      or Set.of(parts).size < parts.size
+      or (is_unmerged and sources.all(source => source.origins.size < selected.origins.size))
   })
 }
 
