@@ -84,6 +84,7 @@
   merged, only that piece's match holds more. One from all the pieces of a source holds no less.
 - Each source is judged by itself, so a match holds more even if two of my sources were only merged
   with each other, or are just no longer cut apart.
+- A source holds no more if the splits that made it only run in another order.
 - As for a created part, a split that leaves one piece with my role, or my source's, still makes
   that piece. And a new cut that's healed leaves no doubt about a match that holds more.
 - No sources is the error `:generated_from_nothing`, and a repeated one is `:used_twice`.

@@ -287,7 +287,7 @@ Those designs have no generated parts. These are tested on designs that do:
   different roles, an ambiguity has all those faces too, and the answer is the one that you'd get if
   the extrude changed each face. The exceptions are that you're also asked if a source is ambiguous,
   is now in one part with another of yours, or has lost a merge and your face was merged too. A
-  merged face may also be in less doubt.
+  face may also be in less doubt if it was merged, or if its splits swapped places.
 - Hints that name one bit of a source with exact look-alikes never drop, unasked, what was generated
   from the rest of that source.
 - Generating all the parts that used to be created changes no answer.

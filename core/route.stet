@@ -370,6 +370,22 @@ pub fn Fork.exits(self) -> List<Next> {
   Set.of(@branches.flat_map(branch => branch.next)).into_list()
 }
 
+// Counts the forks at these places, and those that they lead to.
+pub fn Route.has_more_forks_than(self, limit: Size, places: [Size]) -> Bool {
+  proved require every at in places { at < @forks.size }
+
+  if places.size > limit { return true }
+  var reached = Set.of(places)
+  for done in 0..limit {
+    invariant every at in reached { at < @forks.size }
+
+    if done >= reached.size { return false }
+    reached.extend(@forks[reached.key_at(done)].exits().filter_map(next => next))
+  }
+
+  reached.size > limit
+}
+
 // What a search needs to know about the whole route, which would be slow to work out at each split.
 pub data Overview {
   // The steps that have forks.

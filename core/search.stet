@@ -85,6 +85,11 @@ data Trail {
   inherited: Extent = Extent {},
   // It holds more than the route's part did at this point.
   is_widened: Bool = false,
+  // It has taken in something that may not be the part's. Passing over a fork that was taken early
+  // widens it, but adds no surplus.
+  has_surplus: Bool = false,
+  // How many of the forks ahead were taken early, because their steps were moved.
+  early_forks: Size = 0,
   // It may hold none of the selection.
   is_doubtful: Bool = false,
   // That's so even if it comes from the right look-alike.
@@ -246,7 +251,7 @@ fn Search.visit(edit self, route: Route, ancestry: Ancestry, id: NodeId, take tr
   if trail.is_stand_in { @findings.stand_ins.add(id) }
   match ancestry.fate_before(id, @findings.horizon) {
     :present => {
-      trail.skip_all_forks(@overview)
+      trail.skip_all_forks(route, @overview)
       @findings.add_piece(id, trail)
       @findings.candidates.push(id)
       if trail.is_doubtful { @findings.doubtful_count += 1 }
@@ -338,6 +343,7 @@ fn Search.cross_split(
   if ahead.size > 1 {
     trail.is_doubtful = true
     trail.may_be_offcut = true
+    trail.has_surplus = true
     trail.is_crossed = trail.look_alike is not none
   }
 
@@ -379,7 +385,9 @@ fn Search.cross_from(
   }
 
   if route.choice_at(@overview, ancestry.steps.key_at(step), next) is some(fork) {
-    @choose_pieces(proof_only(route), fork, pieces, trail)
+    var onward = copy trail
+    if next is some(at) and route.forks[at].step != fork.step { onward.early_forks += 1 }
+    @choose_pieces(proof_only(route), fork, pieces, onward)
   } else {
     @reach_all(proof_only(route), pieces, [next], Trail {
       ..trail,
@@ -414,6 +422,7 @@ fn Search.choose_pieces(
       ..trail,
       is_doubtful: true,
       may_be_offcut: true,
+      has_surplus: true,
       is_stand_in: true,
       whole: none,
     })
@@ -525,6 +534,15 @@ fn Search.reach(edit self, node: NodeId, take trail: Trail) {
 }
 
 fn Trail.join(edit self, other: Trail) {
+  @has_surplus = @has_surplus or other.has_surplus
+  if @early_forks != other.early_forks and other.has_forks_ahead() {
+    @early_forks = if @has_forks_ahead() {
+      min(@early_forks, other.early_forks)
+    } else {
+      other.early_forks
+    }
+  }
+
   @ahead.add_all(other.ahead)
   @is_divided = @is_divided or other.is_divided
   @inherited.join(other.inherited)
@@ -541,11 +559,14 @@ fn Trail.join(edit self, other: Trail) {
   if @whole != other.whole { @whole = none }
 }
 
+fn Trail.has_forks_ahead(self) -> Bool { @ahead.any(next => next is not none) }
+
 fn Trail.pass_merge(edit self, has_every_parent: Bool) {
   @whole = none
   if @is_crossed { @is_widened = true }
   if not has_every_parent {
     @is_widened = true
+    @has_surplus = true
     @is_mixed = true
   }
 }
@@ -566,9 +587,9 @@ fn Trail.extent(self, overview: Overview) -> Extent {
 // seem widened too if they went different ways.
 fn Trail.holds_more(self, overview: Overview) -> Chance {
   if @is_undecided { return :maybe }
-  if @is_widened { return :yes }
+  if @has_surplus { return :yes }
   if @is_mixed and (overview.has_merge or @is_divided) { return :maybe }
-  if @is_mixed or @may_be_offcut { :yes } else { @inherited.more }
+  if @is_mixed { :yes } else { @inherited.more }
 }
 
 // Whether the node may be just what the route's part was at this point. A look-alike that's mixed
@@ -638,6 +659,7 @@ fn Trail.skip_forks_before(
     spec done = seen.size - pending.size
     if next is some(at) and not is_still_to_come(route.forks[at], now, horizon, ancestry) {
       @is_widened = true  // The node keeps what that split cut away.
+      if @early_forks > 0 { @early_forks -= 1 } else { @has_surplus = true }
       @arrive_at(route.forks[at].follows_merge)
       for exit in route.forks[at].exits() {
         invariant seen.size - pending.size == done
@@ -651,12 +673,14 @@ fn Trail.skip_forks_before(
 }
 
 // Does the same for a node that no step splits again, without visiting each fork that's left.
-fn Trail.skip_all_forks(edit self, overview: Overview) {
+fn Trail.skip_all_forks(edit self, route: Route, overview: Overview) {
+  proved require every next in @ahead { route.has_place(next) }
   claim @whole == old @whole and (@is_doubtful or not old @is_doubtful)
 
   places = replace(edit @ahead, Set()).into_list().filter_map(next => next)
   if places.is_empty() { return }
   @is_widened = true
+  if route.has_more_forks_than(@early_forks, places) { @has_surplus = true }
   @arrive_at(places.any(at => overview.up_to_merges.has(at)))
 }
 

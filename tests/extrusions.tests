@@ -64,6 +64,11 @@ fn may_ask_more(selected: Face, design: [Step], revision: [Step]) -> Bool {
   })
 }
 
+// The steps that split both faces, in the order in which they split the first.
+fn shared_splits(face: Face, other: Face) -> List<Text> {
+  face.splits.map(split => split.0).filter(step => other.splits.any(split => split.0 == step))
+}
+
 fn just_before(name: Str, steps: [Step]) -> Shape {
   end = steps.find_where(step => step.name == name) else panic("there's no such step")
   regenerate(steps[..end], 0)
@@ -86,9 +91,12 @@ test "an extruded face gets the answer of a changed one, and a sure answer is ri
       expected = translated(rechanged.history.resolve(reference), rechanged, edited)
       if answer == expected or (answer is :lost(_) and expected is :lost(_)) { continue }
       if expected is :ambiguous(_) {
-        // The sources' own answers may show that a cut was healed, or what went into a merge.
+        // The sources' own answers may show that a cut was healed, what went into a merge, or that
+        // splits only swapped places.
         found = edited.faces.filter(face => parts_of(answer).has(face.number))
-        expect (found + [selected]).any(face => face.origins.size > 1)
+        is_reordered =
+          found.any(face => shared_splits(face, selected) != shared_splits(selected, face))
+        expect (found + [selected]).any(face => face.origins.size > 1) or is_reordered
       } else {
         expect answer == :ambiguous(parts_of(expected)) and may_ask_more(selected, design, revision)
       }

@@ -1,6 +1,6 @@
 // A match whose source is now only inside its answer is treated as a part that the selected one was
 // merged into.
-import lineage { History }
+import lineage { Event, History }
 import ./shapes {
   chamfered, cornered, cut, extruded, followed_by, hinted, joined, offset, painted, plugged, sketch,
   slotted, walls,
@@ -92,4 +92,28 @@ test "a split that leaves one piece, or is healed, hasn't cut a match that holds
   (face, wide) = (extruded(sketch()).refer(11), extruded(joined(sketch())))
   expect followed_by(wide, "slot", [:split(16, [(30, "upper")])]).resolve(face) == :one(30)
   expect followed_by(slotted(wide, 16), "heal", [:merged([30, 31], 7)]).resolve(face) == :one(7)
+}
+
+test "a source holds no more if the splits that made it only swap places" {
+  quarter = extruded(slotted(cut(sketch(), 1), 4)).refer(40)
+  groove: List<Event> = [:split(14, [(50, "near"), (51, "far")])]
+  swapped = extruded(cut(slotted(sketch(), 1), 30))
+  expect followed_by(swapped, "groove", groove).resolve(quarter) == :pieces([50, 51])
+
+  // The slot comes first here too, but it cuts another line.
+  missed = extruded(cut(slotted(sketch(), 2), 1))
+  expect followed_by(missed, "groove", groove).resolve(quarter) == :ambiguous([50, 51])
+}
+
+test "a source holds more if it was merged with a piece that stands in for it" {
+  holes = walls(["row 1", "row 2"])
+  upper = chamfered(hinted(slotted(holes, 1), [(30, "high")])).refer(40)
+  recut = followed_by(cut(holes, 1), "slot", [
+    :split(4, [(30, "upper"), (31, "lower")]),
+    :split(5, [(32, "lower")]),
+  ])
+  edited = chamfered(hinted(followed_by(recut, "weld", [:merged([30, 32], 6)]), [(6, "high")]))
+  expect edited.resolve(upper) == :one(16)
+  expect followed_by(edited, "groove", [:split(16, [(50, "near"), (51, "far")])]).resolve(upper)
+    == :ambiguous([50, 51])
 }
