@@ -24,6 +24,10 @@
     sources are listed. Rules 2 to 8 cover generated parts too.
 12. If the reports can't say which piece of a generated part holds my selection, I'm asked, as I am
     for a created part.
+13. In the regeneration that updated it, a reference has the same answer as it had before.
+14. Updating it a second time there changes nothing.
+15. An update never fails, and leaves the history as it was. These rules hold after it too, and are
+    still about the part that I selected.
 
 ## Other rules that a user would notice
 - A part created under a new step name or a new role is a different part, so its old references are
@@ -88,3 +92,7 @@
 - As for a created part, a split that leaves one piece with my role, or my source's, still makes
   that piece. And a new cut that's healed leaves no doubt about a match that holds more.
 - No sources is the error `:generated_from_nothing`, and a repeated one is `:used_twice`.
+- An update has a reference go by the hints that its part has now, even if that's none, and by its
+  sources as they are now. One whose answer isn't one part comes back as it was.
+- So does one whose answer holds more or less than the selected part. Selecting that instead would
+  put the note on a neighbor, or take it off some of its part, once the edit is undone.
