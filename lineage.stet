@@ -12,6 +12,7 @@ import bytes { Bytes }
 import json { Json }
 import ./core/ancestry { Ancestry, Change, NodeId, StepId }
 import ./core/clues { Clues }
+import ./core/coverage { extents_among }
 import ./core/look_alikes { has_any_fit, standing, uncut }
 import ./core/lookup { Lookup, has_single_sources, is_related_to, own_clues_pick_their_node }
 import ./core/matching { Answer, are_twins, is_cut_from_a_fit }
@@ -236,6 +237,22 @@ pub fn History.resolve(self, reference: Reference) -> Resolution {
     }
 
   @numbered(reference.answer_in(@ancestry))
+}
+
+// Returns the reference to save in place of this one, which goes by the hints that its part has
+// now. It comes back as it was unless its answer is one part, and that's just the selected one.
+pub fn History.update(self, reference: Reference) -> Reference {
+  lookup = reference.look_up(@ancestry)
+  answer = lookup.answer(@ancestry, reference.route, reference.clues)
+  :sure([node]) = answer else return reference
+
+  // The hints of a part that holds more or less may be true of a neighbor, or of just one piece.
+  extents = extents_among(@ancestry, reference.route, reference.clues, lookup, answer)
+  if extents.has(node) { return reference }
+
+  clues = lookup.clues_to(@ancestry, reference.route, node)
+  if lookup.answer(@ancestry, reference.route, clues) != answer { return reference }
+  Reference { ..reference, clues }
 }
 
 fn Reference.answer_in(self, tree: Ancestry) -> Answer {

@@ -1,0 +1,86 @@
+// Brings saved references up to date.
+import bytes
+import json
+import lineage { History, Reference }
+import ./shapes { followed_by, hinted, plugged, walls }
+
+// Wall 1 is cut into 20 and 21.
+fn with_slot(history: History) -> History {
+  followed_by(history, "slot", [:split(1, [(20, "upper"), (21, "lower")])])
+}
+
+test "a reference learns the hints that its hole was given later" {
+  original = walls([""]).refer(1)
+  updated = walls(["row 1"]).update(original)
+  expect walls(["row 2", "row 1"]).resolve(updated) == :one(2)
+  expect walls(["row 2", "row 1"]).resolve(original) == :ambiguous([1, 2])
+}
+
+test "the new hints replace the old ones, and are saved" {
+  updated = walls(["M8"]).update(walls(["M6"]).refer(1))
+  expect walls(["M6", "M8"]).resolve(updated) == :one(2)
+  expect walls(["M6", "M8"]).resolve(json.decode<Reference>(json.encode(updated))) == :one(2)
+  expect bytes.try_decode<Reference>(bytes.encode(updated)) == updated
+}
+
+test "a reference forgets hints that its part no longer has" {
+  updated = walls([""]).update(walls(["M6"]).refer(1))
+  expect walls(["M6", "M8"]).resolve(updated) == :ambiguous([1, 2])
+}
+
+test "a reference to a piece learns the hints that it has after a change" {
+  original = with_slot(walls([""])).refer(20)
+  polished = followed_by(with_slot(walls([""])), "polish", [:changed(20, 25)])
+  updated = hinted(polished, [(25, "row 1")]).update(original)
+  var edited = walls(["", ""])
+  edited.record("slot", [
+    :split(1, [(30, "upper"), (32, "lower")]),
+    :split(2, [(31, "upper"), (33, "lower")]),
+  ])
+  edited = hinted(edited, [(30, "row 2"), (31, "row 1")])
+  expect edited.resolve(updated) == :one(31)
+  expect edited.resolve(original) == :ambiguous([30, 31])
+}
+
+test "a reference whose answer is pieces comes back as it was" {
+  original = walls([""]).refer(1)
+  edited = hinted(with_slot(walls([""])), [(20, "row 1")])
+  expect edited.resolve(original) == :pieces([20, 21])
+  expect edited.update(original) == original
+}
+
+test "so does an ambiguous one, even with one candidate" {
+  both = walls(["row 1", "row 2"])
+  original = both.refer(1)
+  expect walls(["row 2"]).resolve(original) == :ambiguous([1])
+  updated = walls(["row 2"]).update(original)
+  expect updated == original
+  expect both.resolve(updated) == :one(1)
+}
+
+test "so does a lost one" {
+  both = walls(["row 1", "row 2"])
+  original = both.refer(1)
+  updated = each(plugged(both, [1]), History.new()).update(original)
+  expect updated == original
+  expect both.resolve(updated) == :one(1)
+}
+
+test "a thousand updates under other numbers change nothing" {
+  first = walls(["row 1"]).update(walls([""]).refer(1))
+  var reference = copy first
+  for number in 2..=1_001 {
+    drilled = followed_by(History.new(), "drill", [:created(number, "wall")])
+    reference = hinted(drilled, [(number, "row 1")]).update(reference)
+    expect reference == first
+  }
+}
+
+test "a reference whose part has an exact look-alike comes back as it was" {
+  original = walls(["row 1", "row 2"]).refer(1)
+  var edited = walls(["row 1", "row 2"])
+  edited.record("graze", [:split(1, [(1, "rest")]), :split(2, [(2, "rest")])])
+  expect edited.resolve(original) == :one(1)
+  expect edited.refer(1) fails :look_alikes([1, 2])
+  expect edited.update(original) == original
+}
