@@ -17,6 +17,7 @@ import ./core/look_alikes { has_any_fit, standing, uncut }
 import ./core/lookup { Lookup, has_single_sources, is_related_to, own_clues_pick_their_node }
 import ./core/matching { Answer, are_twins, is_cut_from_a_fit }
 import ./core/numbering { Numbering }
+import ./core/outline { have_same_outline }
 import ./core/report { Renumbering, is_possible }
 import ./core/route { Route }
 import ./core/search { Findings }
@@ -239,20 +240,34 @@ pub fn History.resolve(self, reference: Reference) -> Resolution {
   @numbered(reference.answer_in(@ancestry))
 }
 
-// Returns the reference to save in place of this one, which goes by the hints that its part has
-// now. It comes back as it was unless its answer is one part, and that's just the selected one.
+// Returns the reference to save in place of this one, which goes by the hints and the sources that
+// its part has now. It comes back as it was unless its answer is one part, which holds no more and
+// no less than the selected one.
 pub fn History.update(self, reference: Reference) -> Reference {
   lookup = reference.look_up(@ancestry)
   answer = lookup.answer(@ancestry, reference.route, reference.clues)
   :sure([node]) = answer else return reference
 
-  // The hints of a part that holds more or less may be true of a neighbor, or of just one piece.
-  extents = extents_among(@ancestry, reference.route, reference.clues, lookup, answer)
-  if extents.has(node) { return reference }
+  // Otherwise the note would be on a neighbor too, or on just a piece, once the edit is undone.
+  extent = extents_among(@ancestry, reference.route, reference.clues, lookup, answer).get(node)
+  if extent is some(known) and known.shows_an_edit() { return reference }
 
+  fresh = @refer(@numbering.parts[node]) catch :look_alikes(_) | :unknown_part(_) {
+    return reference
+  }
+
+  if fresh.names_the_same_as(reference) { return fresh }
+
+  // The part was made in another way, as when its split now has just one piece. The old route
+  // still says what was selected, so only the clues change, and only if it's surely the same part.
+  if extent is not none { return reference }
   clues = lookup.clues_to(@ancestry, reference.route, node)
   if lookup.answer(@ancestry, reference.route, clues) != answer { return reference }
   Reference { ..reference, clues }
+}
+
+fn Reference.names_the_same_as(self, older: Reference) -> Bool {
+  have_same_outline(older.route, older.sources else [], @route, @sources else [])
 }
 
 fn Reference.answer_in(self, tree: Ancestry) -> Answer {

@@ -52,4 +52,4 @@ fn Reading.intact(self) -> List<NodeId> {
   @nodes.filter(id => not (@extents.get(id) else Extent {}).shows_an_edit())
 }
 
-fn Extent.shows_an_edit(self) -> Bool { @more == :yes or @less == :yes or @may_hold_none }
+pub fn Extent.shows_an_edit(self) -> Bool { @more == :yes or @less == :yes or @may_hold_none }

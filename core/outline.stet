@@ -1,0 +1,114 @@
+// Tells whether two references name the same thing, however each goes about finding it.
+//
+// A route is a set of paths, each from an origin through some pieces. Its outline gives each of
+// those choices a number, multiplies them along a path, and adds up the paths. So it's the same
+// whatever order the splits ran in, and whichever forks the paths share. Like a digest, it may be
+// equal for different routes by chance. It's never saved.
+
+import ./digest
+import ./route { Branch, Fork, Route }
+import ./sources { Source, are_in_order }
+
+const prime = (1 << 61) - 1
+
+type Outline = Int where 0 <= it < prime
+
+// The steps and roles of origins.
+type Kinds = Set<(Text, Text)>
+
+// Hints and the numbers of look-alikes don't count, and nor do the sources of an origin that the
+// older reference took for a created one.
+pub fn have_same_outline(
+  older: Route,
+  older_sources: [Source],
+  newer: Route,
+  newer_sources: [Source],
+) -> Bool {
+  proved require are_in_order(older_sources) and older.needs_sources_below(older_sources.size)
+  proved require are_in_order(newer_sources) and newer.needs_sources_below(newer_sources.size)
+
+  var generated = generated_kinds(older)
+  for source in older_sources { generated.add_all(generated_kinds(source.route)) }
+
+  with_sources(older, older_sources, generated) == with_sources(newer, newer_sources, generated)
+}
+
+fn generated_kinds(route: Route) -> Kinds {
+  var kinds: Kinds = Set()
+  for origin in route.origins {
+    if origin.generated is none { continue }
+    for branch in origin.branches { kinds.add((origin.step, branch.role)) }
+  }
+
+  kinds
+}
+
+fn with_sources(route: Route, sources: [Source], generated: Kinds) -> Outline {
+  proved require are_in_order(sources) and route.needs_sources_below(sources.size)
+
+  var outlines = List<Outline>()
+  for source in sources { outlines.push(of_route(source.route, outlines, generated)) }
+
+  of_route(route, outlines, generated)
+}
+
+fn of_route(route: Route, sources: [Outline], generated: Kinds) -> Outline {
+  proved require route.needs_sources_below(sources.size)
+
+  var forks = List<Outline>()
+  for fork in route.forks { forks.push(of_split(fork, forks)) }
+
+  sum(route.origins.map(origin => of_origin(origin, forks, sources, generated)))
+}
+
+fn of_split(fork: Fork, forks: [Outline]) -> Outline {
+  proved require fork.is_below(forks.size)
+
+  sum(fork.branches.map(branch => {
+    product(number_for([fork.step, branch.role]), onward(branch, branch.taken, forks))
+  }))
+}
+
+fn of_origin(origin: Fork, forks: [Outline], sources: [Outline], generated: Kinds) -> Outline {
+  proved require origin.is_below(forks.size) and origin.needs_sources_below(sources.size)
+
+  sum(origin.branches.map(branch => {
+    var words: List<Text> = [origin.step, branch.role], taken = branch.taken
+    if origin.generated is some(family) {
+      if generated.has((origin.step, branch.role)) {
+        words.append(family.sources.map(at => "{sources[at]}").sorted())
+      }
+
+      // The match for each twin has an origin of its own, which counts the others too.
+      if family.is_one_per_twin { taken = 1 }
+    }
+
+    product(number_for(words), onward(branch, taken, forks))
+  }))
+}
+
+// The paths of the siblings that were taken. One went each way. A branch doesn't say which way any
+// others went, so they count as going every way at once.
+fn onward(branch: Branch, taken: Size, forks: [Outline]) -> Outline {
+  proved require every next in branch.next { (next else -1) < forks.size }
+
+  ways: List<Outline> = branch.next.map(next => if next is some(at) { forks[at] } else { 1 })
+  var others: Outline = (taken - ways.size).floor_mod(prime)
+  for way in ways { others = product(others, way) }
+
+  sum(ways + [others])
+}
+
+fn number_for(words: [Text]) -> Outline {
+  bits = digest.of(words, []).le64(0) else panic("a digest has more than 8 bytes")
+  Int(bits % u64(prime))
+}
+
+fn sum(terms: [Outline]) -> Outline {
+  var total: Outline = 0
+  for term in terms { total = (total + term) % prime }
+
+  total
+}
+
+fn product(a: Outline, b: Outline) -> Outline { Int(i128(a) * i128(b) % i128(prime)) }

@@ -1,0 +1,104 @@
+// An update learns a part's sources, and what else selecting it again would.
+import json
+import lineage { Event, History, Reference }
+import ./shapes {
+  block, chamfered, drill, extruded, followed_by, hinted, painted, sketch, slotted, walls,
+}
+
+fn with_created_sides() -> History {
+  followed_by(sketch(), "extrude", [11, 12, 13].map(face => Event.created(face, "side")))
+}
+
+fn lettered(history: History) -> History { hinted(history, [(11, "a"), (12, "b"), (13, "c")]) }
+
+const saved_side: Str = embed "saved_created_side.json"
+
+test "a reference to a created face learns its source" {
+  original = each(lettered(with_created_sides()).refer(11), json.decode<Reference>(saved_side))
+  updated = lettered(extruded(sketch())).update(original)
+  expect extruded(sketch()).resolve(updated) == :one(11)
+  expect extruded(sketch()).resolve(json.decode<Reference>(json.encode(updated))) == :one(11)
+  expect extruded(sketch()).resolve(original) == :ambiguous([11, 12, 13])
+}
+
+test "so does a piece of that face, and a part that's generated from it" {
+  (created, generated) = (lettered(with_created_sides()), lettered(extruded(sketch())))
+  coat = painted(generated, [11, 12]).update(painted(created, [11, 12]).refer(40))
+  expect painted(extruded(sketch()), [12, 11]).resolve(coat) == :one(41)
+  piece = slotted(generated, 11).update(slotted(created, 11).refer(30))
+  expect piece == slotted(generated, 11).refer(30)
+}
+
+fn welded(history: History, parts: [Int]) -> History {
+  hinted(followed_by(history, "weld", [:merged(parts, 9)]), [(9, "wide")])
+}
+
+test "a merged face learns the source of each face that went into it" {
+  original = welded(with_created_sides(), [11, 12]).refer(9)
+  updated = welded(extruded(sketch()), [11, 12]).update(original)
+  expect extruded(sketch()).resolve(updated) == :pieces([11, 12])
+  expect extruded(sketch()).resolve(original) == :ambiguous([11, 12, 13])
+}
+
+test "a reference learns the hints that its source has now" {
+  original = chamfered(walls([each("", "M6")])).refer(11)
+  updated = chamfered(walls(["M8"])).update(original)
+  expect chamfered(walls(["M6", "M8"])).resolve(updated) == :one(12)
+}
+
+test "a part that was merged from the chamfers of twins learns which holes those are" {
+  original = welded(lettered(chamfered(walls(["", "", ""]))), [11, 12]).refer(9)
+  rows = lettered(chamfered(walls(["row 1", "row 2", "row 3"])))
+  expect rows.resolve(welded(rows, [11, 12]).update(original)) == :pieces([11, 12])
+}
+
+test "a reference learns that its part has look-alikes" {
+  updated = walls(["row 1", "row 2"]).update(hinted(walls([""]), [(1, "row 1")]).refer(1))
+  expect walls(["row 2"]).resolve(updated) == :ambiguous([1])
+}
+
+test "a wall that's merged with its floor, in a row of holes, learns its hints" {
+  original = hinted(drill(:cup, [1, 2]), [(1, "M6"), (2, "M8")]).refer(1)
+  var edited = hinted(drill(:cup, [1, 2, 3]), [(1, "M8"), (3, "M10")])
+  edited.describe(2, ["M6", "deep"])
+  expect edited.update(original) == edited.refer(2)
+}
+
+test "a note doesn't pass to a merge of more look-alikes, or fewer" {
+  holes = walls(List.filled(5, "M6"))
+  original = welded(holes, [1, 2, 3]).refer(9)
+  edited = welded(holes, each([1, 2][..], [1, 2, 3, 4][..]))
+  expect edited.resolve(original) == :one(9)
+  expect edited.update(original) == original
+}
+
+test "a note doesn't pass to a merge of as many parts, from other sources" {
+  rows = chamfered(walls(["row 1", "row 2", "row 3"]))
+  original = welded(rows, [11, 12]).refer(9)
+  edited = followed_by(welded(rows, [11, 13]), "plug", [:removed(12)])
+  expect edited.resolve(original) == :one(9)
+  expect edited.update(original) == original
+}
+
+// Part 1 is what each of the splits leaves.
+fn shaved(steps: [Text]) -> History {
+  var history = block()
+  for at, step in steps {
+    history.record(step, [:split(1, [(1, "rest"), (3 + at, "shaving")])])
+  }
+
+  history
+}
+
+test "a piece whose splits swap places is selected anew" {
+  swapped = hinted(shaved(["side", "end"]), [(1, "near")])
+  expect swapped.update(shaved(["end", "side"]).refer(1)) == swapped.refer(1)
+}
+
+test "a merged part stays on its pieces while one of their splits has just one" {
+  upper: List<Event> = [:split(1, [(1, "upper"), (3, "lower")])]
+  before = followed_by(block(), "slot", upper + [:split(2, [(2, "upper"), (4, "lower")])])
+  missed = followed_by(block(), "slot", upper + [:split(2, [(2, "upper")])])
+  updated = welded(missed, [1, 2]).update(welded(before, [1, 2]).refer(9))
+  expect welded(before, [1, 2]).resolve(updated) == :one(9)
+}
