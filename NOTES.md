@@ -96,3 +96,7 @@
   sources as they are now. One whose answer isn't one part comes back as it was.
 - So does one whose answer holds more or less than the selected part. Selecting that instead would
   put the note on a neighbor, or take it off some of its part, once the edit is undone.
+- If it's the same part but was made another way, an update only replaces its own hints. That's when
+  its split now has one piece, or it's generated from all the pieces of a source.
+- An update doesn't give up hints that a split into one piece dropped from the part or a source,
+  since that piece still goes by them.

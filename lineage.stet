@@ -13,7 +13,7 @@ import json { Json }
 import ./core/ancestry { Ancestry, Change, NodeId, StepId }
 import ./core/clues { Clues }
 import ./core/coverage { extents_among }
-import ./core/look_alikes { has_any_fit, standing, uncut }
+import ./core/look_alikes { go_by_uncut_hints, has_any_fit, standing, uncut }
 import ./core/lookup { Lookup, has_single_sources, is_related_to, own_clues_pick_their_node }
 import ./core/matching { Answer, are_twins, is_cut_from_a_fit }
 import ./core/numbering { Numbering }
@@ -22,7 +22,8 @@ import ./core/report { Renumbering, is_possible }
 import ./core/route { Route }
 import ./core/search { Findings }
 import ./core/sources {
-  Source, answers_are_unique, are_well_formed, relatives_share_an_ancestor, resolve_all, select_all,
+  Source, answers_are_unique, are_well_formed, need_uncut_hints, relatives_share_an_ancestor,
+  resolve_all, select_all,
 }
 
 pub type Part = report.Part
@@ -244,9 +245,14 @@ pub fn History.resolve(self, reference: Reference) -> Resolution {
 // its part has now. It comes back as it was unless its answer is one part, which holds no more and
 // no less than the selected one.
 pub fn History.update(self, reference: Reference) -> Reference {
-  lookup = reference.look_up(@ancestry)
+  sources = reference.sources else []
+  answers = resolve_all(@ancestry, sources)
+  lookup = Lookup(@ancestry, @ancestry.steps.size, reference.route, answers)
   answer = lookup.answer(@ancestry, reference.route, reference.clues)
   :sure([node]) = answer else return reference
+  if go_by_uncut_hints(@ancestry, @ancestry.steps.size, reference.clues.hints, [node]) {
+    return reference
+  }
 
   // Otherwise the note would be on a neighbor too, or on just a piece, once the edit is undone.
   extent = extents_among(@ancestry, reference.route, reference.clues, lookup, answer).get(node)
@@ -256,7 +262,9 @@ pub fn History.update(self, reference: Reference) -> Reference {
     return reference
   }
 
-  if fresh.names_the_same_as(reference) { return fresh }
+  if fresh.names_the_same_as(reference) and not need_uncut_hints(@ancestry, sources, answers) {
+    return fresh
+  }
 
   // The part was made in another way, as when its split now has just one piece. The old route
   // still says what was selected, so only the clues change, and only if it's surely the same part.

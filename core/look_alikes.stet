@@ -142,6 +142,26 @@ pub fn once_fitting(
   found
 }
 
+// Whether one of the nodes has no hints since a split into one piece dropped them. The `wanted`
+// ones can still find it by those of the uncut part, which selecting it again wouldn't record.
+pub fn go_by_uncut_hints(
+  ancestry: Ancestry,
+  horizon: StepId,
+  wanted: [Text],
+  nodes: [NodeId],
+) -> Bool {
+  proved require every id in nodes { id < ancestry.nodes.size }
+
+  if wanted.is_empty() { return false }
+  undescribed = nodes.filter(id => ancestry.hints_before(id, horizon).is_empty())
+  ancestry.with_ancestors(undescribed).any(id => {
+    ancestry.fate_before(id, horizon) is :split(_, pieces)
+      and pieces.size == 1
+      and pieces.value_at(0).size == 1
+      and not ancestry.hints_before(id, horizon).is_empty()
+  })
+}
+
 // Every hint has to match. If the best partial match won, then a hint that all the candidates used
 // to share could decide. A part that nobody described can't be ruled out, since the hints may be
 // true of it too.

@@ -8,7 +8,7 @@ import ./ancestry {
 }
 import ./clues { Clues }
 import ./coverage { extents_among, with_offcuts }
-import ./look_alikes { own_hints_fit }
+import ./look_alikes { go_by_uncut_hints, own_hints_fit }
 import ./lookup {
   Lookup, is_related_by, is_related_to, own_clues_pick_their_node, own_route_finds_its_node,
 }
@@ -70,6 +70,20 @@ fn Source.resolve(self, ancestry: Ancestry, earlier: [SourceAnswer]) -> SourceAn
     twins,
     extents: with_offcuts(extents, lookup.findings, twins),
   }
+}
+
+// Whether selecting the sources again would lose hints that one of them goes by.
+pub fn need_uncut_hints(ancestry: Ancestry, sources: [Source], answers: [SourceAnswer]) -> Bool {
+  proved require answers.size == sources.size and are_related(ancestry, sources, answers)
+
+  for at, source in sources {
+    horizon = ancestry.steps.position(source.step) else continue
+    if go_by_uncut_hints(ancestry, horizon, source.clues.hints, answers[at].nodes.keys()) {
+      return true
+    }
+  }
+
+  false
 }
 
 // All the sources in a node's ancestry, and what they resolve to in its own tree.

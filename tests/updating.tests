@@ -2,7 +2,7 @@
 import bytes
 import json
 import lineage { History, Reference }
-import ./shapes { followed_by, hinted, plugged, walls }
+import ./shapes { chamfered, followed_by, hinted, plugged, walls }
 
 // Wall 1 is cut into 20 and 21.
 fn with_slot(history: History) -> History {
@@ -76,11 +76,36 @@ test "a thousand updates under other numbers change nothing" {
   }
 }
 
+// Each of these parts is split into one piece, which keeps its number.
+fn grazed(history: History, parts: [Int]) -> History {
+  followed_by(history, "graze", parts.map(part => :split(part, [(part, "rest")])))
+}
+
 test "a reference whose part has an exact look-alike comes back as it was" {
   original = walls(["row 1", "row 2"]).refer(1)
-  var edited = walls(["row 1", "row 2"])
-  edited.record("graze", [:split(1, [(1, "rest")]), :split(2, [(2, "rest")])])
+  edited = hinted(grazed(walls(["row 1", "row 2"]), [1, 2]), [(1, "flat"), (2, "flat")])
   expect edited.resolve(original) == :one(1)
   expect edited.refer(1) fails :look_alikes([1, 2])
   expect edited.update(original) == original
+}
+
+test "a reference keeps the hints that a split into one piece has dropped" {
+  both = walls(["row 1", "row 2"])
+  edited = grazed(each(both, walls(["row 1"])), [1])
+  original = each(both, walls(["row 1"])).refer(1)
+  expect edited.resolve(original) == :one(1)
+  expect edited.update(original) == original
+  expect plugged(both, [1]).resolve(edited.update(original)) == :lost(:removed_by("plug"))
+}
+
+test "but it learns those that the piece is given" {
+  edited = hinted(grazed(walls(["row 1", "row 2"]), [1]), [(1, "deep")])
+  expect edited.update(walls(["row 1", "row 2"]).refer(1)) == edited.refer(1)
+}
+
+test "a source keeps such hints too, while the part learns its own" {
+  holes = walls(["row 1", "row 2"])
+  edited = hinted(chamfered(grazed(holes, [1, 2])), [(11, "wide")])
+  updated = edited.update(chamfered(holes).refer(11))
+  expect updated == hinted(chamfered(holes), [(11, "wide")]).refer(11)
 }
