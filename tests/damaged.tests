@@ -90,7 +90,11 @@ fn shapes_and_references(edit rng: random.Rng) -> (List<Shape>, List<Reference>)
 }
 
 // Whether the answer is well formed, and has only faces that came from what the reference names.
+// An update has to keep that answer.
 fn resolves_safely(shape: Shape, reference: Reference) -> Bool {
+  answer = shape.history.resolve(reference)
+  if shape.history.resolve(shape.history.update(reference)) != answer { return false }
+
   named = saved(reference).route.origins
     .flat_map(fork => { fork.branches.map(branch => "{fork.step}:{branch.role}") })
 
@@ -99,7 +103,7 @@ fn resolves_safely(shape: Shape, reference: Reference) -> Bool {
     .map(face => face.number)
     .sorted()
 
-  match shape.history.resolve(reference) {
+  match answer {
     :one(part) => related.has(part)
     :pieces(parts) => parts.size > 1 and parts == related.filter(part => parts.has(part))
     :ambiguous(parts) => parts.size > 0 and parts == related.filter(part => parts.has(part))

@@ -7,7 +7,7 @@ import ./modeler { Face, Shape, Step, parts_of, regenerate, translated }
 const designs_per_seed = 5
 
 // A design that extrudes once or twice, and a revision that edits the steps around that.
-fn design_and_revision(edit rng: random.Rng, has_roles: Bool) -> (List<Step>, List<Step>) {
+pub fn design_and_revision(edit rng: random.Rng, has_roles: Bool) -> (List<Step>, List<Step>) {
   var design = copy random_design(edit rng, has_roles).first_items(1 + rng.below(4))
   var revision = random_edit(edit rng, design, has_roles)
   for round in 0..=rng.below(2) {
@@ -116,7 +116,7 @@ test "with shared roles and hints that name every cell, a sure answer is right" 
   }
 }
 
-fn surveyed(take steps: List<Step>) -> List<Step> {
+pub fn surveyed(take steps: List<Step>) -> List<Step> {
   for edit step in steps { step.actions.push(:survey(255, u32.max_value())) }
 
   steps

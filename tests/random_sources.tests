@@ -85,6 +85,7 @@ test "a reference with sources and a flipped bit is refused, or gives parts that
       loaded = bytes.try_decode<Reference>(damaged) else continue
       found = parts_of(history.resolve(loaded))
       expect found == history.parts().filter(each => found.has(each))
+      expect history.resolve(history.update(loaded)) == history.resolve(loaded)
     }
   }
 }

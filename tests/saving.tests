@@ -31,6 +31,10 @@ test "a reference that the first release saved still resolves" {
   expect chamfered_twin().resolve(json.decode<Reference>(saved_twin)) == :one(5)
 }
 
+test "an update saves it as this release would" {
+  expect chamfered_twin().update(json.decode<Reference>(saved_twin)) == chamfered_twin().refer(5)
+}
+
 const saved_survivor: Str = embed "saved_survivor.json"
 
 test "a reference that the first release saved after a look-alike was removed still resolves" {
