@@ -228,6 +228,39 @@ fn many_pieces_of_a_source(count: Size, are_holes_described: Bool) {
   if edited.resolve(history.refer(-3)) != :pieces(cones) { panic("the cones weren't found") }
 }
 
+// A note on each face learns its hints and its source.
+fn many_updates(count: Size) {
+  var created = History.new()
+  lines = List<Part>.filled_by(count, at => at)
+  created.record("sketch", lines.map(line => Event.created(line, "line {line}")))
+  var generated = copy created
+  created.record("extrude", lines.map(line => :created(count + line, "side {line}")))
+  generated.record("extrude", lines.map(line => :generated([line], count + line, "side {line}")))
+  for face in count..2 * count { generated.describe(face, ["face {face}"]) }
+  for face in count..2 * count {
+    if generated.update(created.refer(face)) != generated.refer(face) {
+      panic("the note on face {face} wasn't updated")
+    }
+  }
+}
+
+// One part is cut, healed and copied again and again, and then described.
+fn one_long_update(rounds: Size) {
+  var history = History.new()
+  history.record("sheet", [:created(0, "top")])
+  for round in 0..rounds {
+    history.record("cut {round}", [:split(0, [(0, "a"), (1, "b"), (2 + round, "offcut")])])
+    history.record("join {round}", [:merged([0, 1], 0)])
+    if round % 2 == 0 {
+      history.record("copy {round}", [:removed(0), :generated([0], 0, "copy")])
+    }
+  }
+
+  original = history.refer(0)
+  history.describe(0, ["last"])
+  if history.update(original) != history.refer(0) { panic("the note wasn't updated") }
+}
+
 fn timed<E>(title: Str, work: fn() fails E) fails E {
   start = Clock.monotonic()
   work()
@@ -253,4 +286,6 @@ fn main() {
   timed("20,000 generations that hold more", () => many_wide_generations(20_000))
   timed("100,000 pieces of a described source", () => many_pieces_of_a_source(100_000, true))
   timed("100,000 pieces of a twin", () => many_pieces_of_a_source(100_000, false))
+  timed("20,000 updates", () => many_updates(20_000))
+  timed("an update after 50,000 steps", () => one_long_update(20_000))
 }
