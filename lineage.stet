@@ -17,13 +17,14 @@ import ./core/look_alikes { go_by_uncut_hints, has_any_fit, standing, uncut }
 import ./core/lookup { Lookup, has_single_sources, is_related_to, own_clues_pick_their_node }
 import ./core/matching { Answer, are_twins, is_cut_from_a_fit }
 import ./core/numbering { Numbering }
+import ./core/origins { SourceAnswer }
 import ./core/outline { have_same_outline }
 import ./core/report { Renumbering, is_possible }
 import ./core/route { Route }
 import ./core/search { Findings }
 import ./core/sources {
-  Source, answers_are_unique, are_well_formed, need_uncut_hints, relatives_share_an_ancestor,
-  resolve_all, select_all,
+  Source, answers_are_unique, are_related, are_well_formed, need_uncut_hints,
+  relatives_share_an_ancestor, resolve_all, select_all,
 }
 
 pub type Part = report.Part
@@ -245,37 +246,51 @@ pub fn History.resolve(self, reference: Reference) -> Resolution {
 // its part has now. It comes back as it was unless its answer is one part, which holds no more and
 // no less than the selected one.
 pub fn History.update(self, reference: Reference) -> Reference {
-  sources = reference.sources else []
+  claim terminates
+  claim result.has_only_origins_of(reference)
+  claim result == reference or @is_renewed_as(reference, result)
+
+  (route, sources) = (reference.route, reference.sources else [])
   answers = resolve_all(@ancestry, sources)
-  lookup = Lookup(@ancestry, @ancestry.steps.size, reference.route, answers)
-  answer = lookup.answer(@ancestry, reference.route, reference.clues)
+  lookup = Lookup(@ancestry, @ancestry.steps.size, route, answers)
+  answer = lookup.answer(@ancestry, route, reference.clues)
   :sure([node]) = answer else return reference
   if go_by_uncut_hints(@ancestry, @ancestry.steps.size, reference.clues.hints, [node]) {
     return reference
   }
 
   // Otherwise the note would be on a neighbor too, or on just a piece, once the edit is undone.
-  extent = extents_among(@ancestry, reference.route, reference.clues, lookup, answer).get(node)
+  extent = extents_among(@ancestry, route, reference.clues, lookup, answer).get(node)
   if extent is some(known) and known.shows_an_edit() { return reference }
 
   fresh = @refer(@numbering.parts[node]) catch :look_alikes(_) | :unknown_part(_) {
     return reference
   }
 
-  if fresh.names_the_same_as(reference) and not need_uncut_hints(@ancestry, sources, answers) {
-    return fresh
-  }
+  if fresh == reference or fresh.can_replace(@ancestry, route, sources, answers) { return fresh }
 
   // The part was made in another way, as when its split now has just one piece. The old route
   // still says what was selected, so only the clues change, and only if it's surely the same part.
   if extent is not none { return reference }
-  clues = lookup.clues_to(@ancestry, reference.route, node)
-  if lookup.answer(@ancestry, reference.route, clues) != answer { return reference }
+  clues = lookup.clues_to(@ancestry, route, node)
+  if lookup.answer(@ancestry, route, clues) != answer { return reference }
   Reference { ..reference, clues }
 }
 
-fn Reference.names_the_same_as(self, older: Reference) -> Bool {
-  have_same_outline(older.route, older.sources else [], @route, @sources else [])
+// Whether it names the same thing as an older route, and loses no hints that its sources go by.
+fn Reference.can_replace(
+  self,
+  tree: Ancestry,
+  route: Route,
+  sources: [Source],
+  answers: [SourceAnswer],
+) -> Bool {
+  proved require are_well_formed(route, sources)
+  proved require answers.size == sources.size and are_related(tree, sources, answers)
+  claim if result { @route.has_only_origins_of(route) }
+
+  have_same_outline(route, sources, @route, @sources else [])
+    and not need_uncut_hints(tree, sources, answers)
 }
 
 fn Reference.answer_in(self, tree: Ancestry) -> Answer {
@@ -340,8 +355,18 @@ pub proof fn same_steps_find_the_part(
     answer == :one(numbers[part])
   }
 
-  tree = first.ancestry
-  if first.numbering.nodes.get(part) is some(node)
+  reference_finds_its_node(first, part)
+}
+
+proof fn reference_finds_its_node(history: History, part: Part) {
+  require matching.has_no_collisions(history.ancestry)
+  claim if history.refer(part) returns reference
+      and reference.answer_in(history.ancestry) returns answer {
+    answer == :sure([history.numbering.nodes[part]])
+  }
+
+  tree = history.ancestry
+  if history.numbering.nodes.get(part) is some(node)
       and select_all(tree, node) returns selection
       and selection.look_up(tree, node, tree.steps.size) returns own
       and matching.twins(tree, own.1.findings, node) returns twins
@@ -426,9 +451,102 @@ pub proof fn answers_hold_the_same_origin(
   }
 }
 
+// The same goes for a reference that has been updated, however often, since each update keeps to
+// the origins that it was given.
+pub proof fn updated_answers_hold_the_same_origin(
+  before: History,
+  selected: Part,
+  updated: Reference,
+  after: History,
+  found: Part,
+) {
+  claim if before.refer(selected) returns reference
+      and updated.has_only_origins_of(reference)
+      and after.resolve(updated) returns answer {
+    if answer.includes(found) {
+      any step: Text {
+        any role: Text {
+          before.has_ancestor(selected, step, role, :held)
+            and after.has_ancestor(found, step, role, :held)
+        }
+      }
+    }
+  }
+}
+
+// In the history that updated it, a reference has the same answer as before. Unless that's one
+// part, it's the same reference.
+pub proof fn updates_keep_their_answers(history: History, reference: Reference) {
+  require matching.has_no_collisions(history.ancestry)
+  claim if history.update(reference) returns updated
+      and history.resolve(reference) returns answer
+      and history.resolve(updated) returns again {
+    again == answer and (answer is :one(_) or updated == reference)
+  }
+
+  if reference.answer_in(history.ancestry) returns found and found is :sure([node]) {
+    reference_finds_its_node(history, history.numbering.parts[node])
+  }
+}
+
+pub proof fn a_second_update_changes_nothing(history: History, reference: Reference) {
+  require matching.has_no_collisions(history.ancestry)
+  claim if history.update(reference) returns updated and history.update(updated) returns again {
+    again == updated
+  }
+
+  if history.update(reference) returns updated
+      and history.update(updated) returns again
+      and history.is_renewed_as(reference, updated)
+      and history.is_renewed_as(updated, again) {
+    renewals_are_final(history, reference, updated, again)
+  }
+}
+
+proof fn renewals_are_final(
+  history: History,
+  first: Reference,
+  second: Reference,
+  third: Reference,
+) {
+  require matching.has_no_collisions(history.ancestry)
+  require history.is_renewed_as(first, second), history.is_renewed_as(second, third)
+  claim third == second
+
+  if first.answer_in(history.ancestry) returns found and found is :sure([node]) {
+    reference_finds_its_node(history, history.numbering.parts[node])
+  }
+}
+
 pub proof fn references_read_back(reference: Reference) {
   claim json.try_decode<Reference>(json.encode(reference)) == reference
   claim bytes.try_decode<Reference>(bytes.encode(reference)) == reference
+}
+
+// Whether the other reference has the step and role of each of this one's origins too.
+pub spec fn Reference.has_only_origins_of(self, other: Reference) -> Bool {
+  @route.has_only_origins_of(other.route)
+}
+
+// Whether the reference's answer is one part, and the update is a new selection of that part, or
+// else the old route with new clues that find it.
+spec fn History.is_renewed_as(self, reference: Reference, updated: Reference) -> Bool {
+  (tree, route, sources) = (@ancestry, reference.route, reference.sources else [])
+  if resolve_all(tree, sources) returns answers
+      and Lookup(tree, tree.steps.size, route, answers) returns lookup
+      and lookup.answer(tree, route, reference.clues) returns answer
+      and answer is :sure([node])
+      and @refer(@numbering.parts[node]) returns fresh
+      and fresh != reference
+      and fresh.can_replace(tree, route, sources, answers) returns is_replaced {
+    if is_replaced { return updated == fresh }
+    if lookup.clues_to(tree, route, node) returns clues
+        and lookup.answer(tree, route, clues) returns again {
+      return again == answer and updated == Reference { ..reference, clues }
+    }
+  }
+
+  false
 }
 
 // Whether a part is, or has among its ancestors, one that this step created with this role.

@@ -5,8 +5,8 @@
 // whatever order the splits ran in, and whichever forks the paths share. Like a digest, it may be
 // equal for different routes by chance. It's never saved.
 
-import ./digest
-import ./route { Branch, Fork, Route }
+import ./digest { Digest }
+import ./route { Branch, Fork, Route, has_origin }
 import ./sources { Source, are_in_order }
 
 const prime = (1 << 61) - 1
@@ -26,6 +26,10 @@ pub fn have_same_outline(
 ) -> Bool {
   proved require are_in_order(older_sources) and older.needs_sources_below(older_sources.size)
   proved require are_in_order(newer_sources) and newer.needs_sources_below(newer_sources.size)
+  claim if result { newer.has_only_origins_of(older) }
+
+  // This much isn't left to chance.
+  if not kinds_of(older.origins).has_all(kinds_of(newer.origins)) { return false }
 
   var generated = generated_kinds(older)
   for source in older_sources { generated.add_all(generated_kinds(source.route)) }
@@ -34,9 +38,18 @@ pub fn have_same_outline(
 }
 
 fn generated_kinds(route: Route) -> Kinds {
+  kinds_of(route.origins.filter(origin => origin.generated is not none))
+}
+
+fn kinds_of(origins: [Fork]) -> Kinds {
+  claim every origin in origins {
+    every branch in origin.branches { result.has((origin.step, branch.role)) }
+  }
+
+  claim every kind in result { has_origin(origins, kind.0, kind.1) }
+
   var kinds: Kinds = Set()
-  for origin in route.origins {
-    if origin.generated is none { continue }
+  for origin in origins {
     for branch in origin.branches { kinds.add((origin.step, branch.role)) }
   }
 
@@ -99,8 +112,12 @@ fn onward(branch: Branch, taken: Size, forks: [Outline]) -> Outline {
   sum(ways + [others])
 }
 
-fn number_for(words: [Text]) -> Outline {
-  bits = digest.of(words, []).le64(0) else panic("a digest has more than 8 bytes")
+fn number_for(words: [Text]) -> Outline { number_in(digest.of(words, [])) }
+
+fn number_in(summary: Digest) -> Outline {
+  claim never panics
+
+  bits = summary.le64(0) else panic("a digest has more than 8 bytes")
   Int(bits % u64(prime))
 }
 

@@ -491,6 +491,19 @@ pub spec fn Fork.needs_sources_below(self, limit: Int) -> Bool {
   not generated.sources.is_empty() and every at in generated.sources { at < limit }
 }
 
+// Whether the other route has the step and role of each of this one's origins too.
+pub spec fn Route.has_only_origins_of(self, other: Route) -> Bool {
+  every origin in @origins {
+    every branch in origin.branches { has_origin(other.origins, origin.step, branch.role) }
+  }
+}
+
+pub spec fn has_origin(origins: [Fork], step: Str, role: Str) -> Bool {
+  any origin in origins {
+    origin.step == step and any branch in origin.branches { branch.role == role }
+  }
+}
+
 pub spec fn has_families_of(ancestry: Ancestry, target: NodeId, families: Families) -> Bool {
   every id: NodeId {
     if ancestry.holds(target, id) and not ancestry.nodes[id].sources().is_empty() {
