@@ -92,11 +92,10 @@
 - As for a created part, a split that leaves one piece with my role, or my source's, still makes
   that piece. And a new cut that's healed leaves no doubt about a match that holds more.
 - No sources is the error `:generated_from_nothing`, and a repeated one is `:used_twice`.
-- An update has a reference go by the hints that its part has now, even if that's none, and by its
-  sources as they are now. One whose answer isn't one part comes back as it was.
-- So does one whose answer holds more or less than the selected part. Selecting that instead would
-  put the note on a neighbor, or take it off some of its part, once the edit is undone.
-- If it's the same part but was made another way, an update only replaces its own hints. That's when
-  its split now has one piece, or it's generated from all the pieces of a source.
-- An update doesn't give up hints that a split into one piece dropped from the part or a source,
-  since that piece still goes by them.
+- An update has a reference go by its part's hints, sources and look-alikes as they are now, even if
+  that's none. One whose answer isn't one part comes back as it was.
+- So does one whose answer holds more or less than the selected part, since rules 2, 4 and 9 would
+  break once the edit is undone. README.md lists the other cases.
+- If a part was merged from as many look-alikes of each kind as before, and hints find it, an update
+  takes it for the selected one, even if those are other look-alikes.
+- An update may miss that a part holds more or less if two 61-bit sums are equal by chance.

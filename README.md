@@ -84,6 +84,56 @@ called between steps:
 
 An ambiguity can have just one candidate, as when two parts looked alike and one was removed.
 
+## Updating a reference
+
+A reference only knows what was true when its part was selected. `history.update(reference)` returns
+the one to save in its place, which goes by the hints that the part has now, and by its sources if
+it's now generated. Call it for each note after each regeneration, once the parts are described.
+
+```stet
+var first = History.new()
+first.record("drill", [:created(1, "wall")])
+var note = first.refer(1)
+
+// A later regeneration describes the hole.
+var second = History.new()
+second.record("drill", [:created(1, "wall")])
+second.describe(1, ["row 1"])
+note = second.update(note)  // Save this. It's equal to the old one if there's nothing to change.
+
+var third = History.new()
+third.record("drill", [:created(1, "wall"), :created(2, "wall")])
+third.describe(1, ["row 2"])
+third.describe(2, ["row 1"])
+expect third.resolve(note) == :one(2)  // Without the update, this is :ambiguous([1, 2]).
+```
+
+It never fails or changes the history, and takes any reference that loads. In that history, the new
+reference has the same answer as the old one, and updating it again changes nothing. It's usually
+just what selecting the part again would give, so it doesn't grow with each update.
+
+**A reference comes back as it was** in these cases, and a later regeneration may still update it:
+
+- Its answer is pieces, a loss or an ambiguity, even with one candidate.
+- Its answer is one part that holds more or less than yours. Yours was merged into it, your split
+  was deleted, it's the last piece or merged part that's left, or a source was edited in such a way.
+  If the update took that part for yours, undoing the edit would put the note on a neighbor too, or
+  on just one piece. To move the note there for good, select that part.
+- The part now has an exact look-alike, so it can't be selected.
+- The part has no hints because a split into one piece dropped them, and still goes by the old ones.
+- The reports leave doubt about what it holds. That can happen if it came of a merge of look-alikes,
+  or if a source had exact look-alikes.
+
+**Only its own hints are replaced** if it's just your part, but was made in another way. That's when
+one of its splits now has a single piece, or when it's generated from all the pieces of a source.
+The same goes if a split into one piece dropped a source's hints. The reference then keeps the
+sources that it had, and learns no new ones.
+
+**An update forgets what's no longer true,** as selecting again does. If your part isn't described
+now, the old hints are gone. If it's now the only hole, its note follows the only hole from then on,
+whatever that one's hints. And where an answer is wrong by one of the limits below, an update makes
+that part yours.
+
 ## Generated parts
 
 Report a face that's extruded from a line, a fillet on an edge or a copy of a face as generated.
@@ -121,7 +171,7 @@ answers, and each answer has one of its sources.
   never choose between what was generated from different new pieces of one.
 - If a step no longer creates anything in a role, but generates parts in it, a reference to a
   created part takes those for created ones. It goes by their hints and not their sources, until you
-  select its part again. The reverse is a loss.
+  update it. The reverse is a loss.
 
 ## What hints can't settle
 
@@ -192,6 +242,9 @@ thousands of pieces that those cuts miss. So can resolving a merge of look-alike
 deleted, if its hints fit thousands of other merged parts that share thousands of ancestors. A
 thousand of each takes under a second.
 
+An update costs about as much as resolving and then selecting. Updating a note on each of 20,000
+parts with different roles takes under half a second.
+
 A reference lists each source in its part's ancestry once for each step that used it, however many
 paths lead there. Selecting and resolving each of 20,000 parts that share a role and a second source
 takes under a second, and so does one part after 20,000 generations. But each source costs what
@@ -203,7 +256,8 @@ whose source has thousands of exact look-alikes that were each merged and share 
 
 ## What's proved, and what's tested
 
-These are proved for all histories. Each says where its proof stops.
+These are proved for all histories. Each says where its proof stops. Where one speaks of the
+selected part, it's about the reference that `refer` gave, unless it mentions updates.
 
 - **The same steps give the same part.** Make the same calls with other numbers, and every reference
   resolves to its own part alone. That supposes that SHA-256 doesn't give two of the history's parts
@@ -236,11 +290,18 @@ These are proved for all histories. Each says where its proof stops.
 - **Hints keep a cut's pieces together.** If they fit a piece of a cut that didn't make your part,
   even a removed one, the answer has every other candidate that the same split made. That leaves out
   a broken tie, as above. For pieces that were later changed, merged or cut again, it's only tested.
+- **An update keeps its answer, and a second one changes nothing,** in the history that made it. A
+  reference whose answer isn't one part comes back as it was. This makes the same supposition about
+  SHA-256. That an update learns the new hints and sources when it should is only tested.
+- **An update adds no origin.** After any number of them, every part in an answer still holds some
+  of what a step made in a role, as the selected part did. That it never takes a part that holds
+  more or less in other ways, or one from unrelated sources, is only tested.
 - **A reference that's written as JSON or bytes reads back the same.**
 - **A report is refused exactly when it can't be true,** or repeats a step's name. A refused
   `record` or `describe` changes nothing. Which error you get is only tested.
-- **No method of `History` panics,** short of running out of memory, and `refer` and `resolve`
-  always end. That holds for any reference that loads, however damaged. Loading one is only tested.
+- **No method of `History` panics,** short of running out of memory, and `refer`, `resolve` and
+  `update` always end. That holds for any reference that loads, however damaged. Loading one is only
+  tested.
 
 A source is **single** unless its answer has several parts, or it had exact look-alikes when you
 selected your part. Where each source that your part was generated from is single, the two rules
@@ -291,6 +352,17 @@ Those designs have no generated parts. These are tested on designs that do:
 - Hints that name one bit of a source with exact look-alikes never drop, unasked, what was generated
   from the rest of that source.
 - Generating all the parts that used to be created changes no answer.
+
+Updates are tested on random designs of both kinds:
+
+- Through several edits and updates, every part in an answer shares an ancestor with the selected
+  one.
+- With different roles, or hints that name all of each face, an update only takes a face that has
+  just the selected bits. Once the edit is undone, the note is back on its own face, though with
+  shared roles you may be asked. Merged faces are only tried with different roles.
+- With more hints, or once created parts are generated, an update gives what selecting again would.
+  It may instead come back as it was, among twin sources or look-alikes that were cut and merged.
+  Splits into one piece are only tested by example.
 
 Also only tested, on random input:
 

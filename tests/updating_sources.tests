@@ -57,6 +57,13 @@ test "a reference learns that its part has look-alikes" {
   expect walls(["row 2"]).resolve(updated) == :ambiguous([1])
 }
 
+// README.md gives this limit.
+test "it forgets those that are gone, as a new selection would" {
+  updated = walls(["row 1"]).update(walls(["row 1", "row 2"]).refer(1))
+  expect updated == walls(["row 1"]).refer(1)
+  expect walls(["row 2"]).resolve(updated) == :one(1)
+}
+
 test "a wall that's merged with its floor, in a row of holes, learns its hints" {
   original = hinted(drill(:cup, [1, 2]), [(1, "M6"), (2, "M8")]).refer(1)
   var edited = hinted(drill(:cup, [1, 2, 3]), [(1, "M8"), (3, "M10")])
