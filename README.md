@@ -256,46 +256,28 @@ whose source has thousands of exact look-alikes that were each merged and share 
 
 ## What's proved, and what's tested
 
-These are proved for all histories. Each says where its proof stops. Where one speaks of the
-selected part, it's about the reference that `refer` gave, unless it mentions updates.
+These rules are proved for all histories, as far as each one says. "Your part" is the one that you
+gave to `refer`.
 
-- **The same steps give the same part.** Make the same calls with other numbers, and every reference
-  resolves to its own part alone. That supposes that SHA-256 doesn't give two of the history's parts
-  the same digest by chance. Any other reference also gets the same answer in both. Listing a step's
-  events, pieces, sources or merged parts in another order is only tested, as are hints in another
-  order and `:renumbered` events that just one regeneration reports.
-- **Any part can be selected,** unless another has the same hints and ancestry. Here and below,
-  ancestry is compared by a digest. That this sums up a part's past rightly is only tested.
+- **The same steps give the same part.** Make the same calls with other numbers, and each reference
+  made there resolves to its own part alone. Any other reference gets the same answer in both.
+  Listing events, pieces, sources, merged parts or hints in another order is only tested, as are
+  `:renumbered` events that just one regeneration reports.
+- **Any part can be selected,** unless another has the same hints and ancestry.
 - **Answers are related.** Every part in an answer, even an ambiguous one, shares an ancestor with
-  the selected part: one that a step created with some role, and now creates or generates with it.
-  So a note never lands on a part that was generated only from unrelated sources. After each step,
-  the parts, their ancestors and which of those they hold are just what your reports say.
+  your part. So a note never lands on a part that was generated only from unrelated sources.
 - **A note doesn't pass between a source and what's generated from it,** unless a merge joined them.
-  Every part in an answer holds some of what a step made in a role, as the selected part did.
-- **A generated part is searched for from just its matches,** if it has any, given the answers for
-  its sources. It's never sure if nothing matches, or if one of those answers is ambiguous for a
-  reason other than exact look-alikes. A merged part may still be sure by its other origins, if
-  nothing stands in for the missing one. That the sources get the right answers after an edit is
-  only tested, as are the rules for a match that holds more or less.
-- **Candidates that can't be told apart are returned together,** or not at all. Those are ones with
-  the same hints and ancestry, whose look-alikes fit your hints equally if they're pieces. The
-  exceptions are parts that the hints rule out. An ambiguity may list one that came of a cut, to
-  keep it with the other pieces, and any answer may list one if a source isn't single (see below).
-- **Hints only drop a candidate that they rule out,** and only if they fit another, or one that was
-  removed. They only give a sure answer if it's all that remains of one look-alike that fits them,
-  and they rule out every other that remains. A removed one that fits stands in the way too. None of
-  this holds where past steps broke a tie at selection and the answer is one part. When such a tie
-  still counts after an edit is only tested, as is that hints choose a part when they can. So is
-  when they give a sure answer for a part with a source that isn't single.
-- **Hints keep a cut's pieces together.** If they fit a piece of a cut that didn't make your part,
-  even a removed one, the answer has every other candidate that the same split made. That leaves out
-  a broken tie, as above. For pieces that were later changed, merged or cut again, it's only tested.
+  Every part in an answer shares an **origin** with yours: a created or generated part that both
+  hold some of.
+- **The history is what you reported.** After each step, the parts, their ancestors and their
+  origins are just what your reports say.
+- **A generated part is searched for from just its matches,** if it has any. It's never sure if
+  nothing matches, or if a source was found to be in doubt, other than among exact look-alikes. A
+  merged part may still be sure by its other origins, if nothing stands in for the missing one.
 - **An update keeps its answer, and a second one changes nothing,** in the history that made it. A
-  reference whose answer isn't one part comes back as it was. This makes the same supposition about
-  SHA-256. That an update learns the new hints and sources when it should is only tested.
-- **An update adds no origin.** After any number of them, every part in an answer still holds some
-  of what a step made in a role, as the selected part did. That it never takes a part that holds
-  more or less in other ways, or one from unrelated sources, is only tested.
+  reference whose answer isn't one part comes back as it was.
+- **An update adds no origin.** After any number of updates, every part in an answer still shares
+  an origin with your part.
 - **A reference that's written as JSON or bytes reads back the same.**
 - **A report is refused exactly when it can't be true,** or repeats a step's name. A refused
   `record` or `describe` changes nothing. Which error you get is only tested.
@@ -303,14 +285,40 @@ selected part, it's about the reference that `refer` gave, unless it mentions up
   `update` always end. That holds for any reference that loads, however damaged. Loading one is only
   tested.
 
-A source is **single** unless its answer has several parts, or it had exact look-alikes when you
-selected your part. Where each source that your part was generated from is single, the two rules
-that mention this are proved in full, just as for a created part.
+To resolve a reference, the package first finds **candidates** by their ancestry, and then goes by
+the hints. These rules are proved of that second half:
 
-The three rules about candidates start from what the search through the ancestry found. After an
-edit, it's only tested that it finds the right candidates and cuts, traces each piece to the right
-look-alike, and is sure without hints only when it should be. So is keeping each part's hints as you
-gave them.
+- **Candidates that can't be told apart are returned together,** or not at all. They have the same
+  hints and ancestry, and if they're pieces, your hints fit their look-alikes equally. The exception
+  is a piece that the hints rule out, which an ambiguity may list with the rest of its cut.
+- **Hints only drop a candidate that they rule out,** and only if they fit another, or one that was
+  removed.
+- **Hints only give a sure answer if they fit just one look-alike,** counting removed ones, and rule
+  out every other that remains. The answer is then all that remains of that one.
+- **Hints keep a cut's pieces together.** If they fit a piece of a cut that didn't make your part,
+  even a removed one, the answer has every other candidate that the same split made. For pieces that
+  were later changed, merged or cut again, it's only tested.
+
+**Where the proofs stop:**
+
+- **After an edit, it isn't proved that the answer holds your part,** or that a loss is true. It's
+  only tested that the right candidates and cuts are found, that each piece is traced to the right
+  look-alike, that hints choose when they can, and that each part of a sure answer holds some of
+  yours. [REVIEWS.md](REVIEWS.md) has cases where a sure answer or a loss is wrong.
+- **Ancestors and origins count as the same if their step and role are.** So the rules about them
+  don't keep a note off the next hole in a row, or off that hole's chamfer.
+- **Ties.** Where hints didn't single out your part when you selected it, and the answer is one
+  part, the three rules for hints don't apply. When such a tie still counts after an edit is only
+  tested.
+- **Sources.** It's only tested that they get the right answers after an edit, that they're found to
+  be in doubt when they should be, and that a match is rightly judged to hold more or less. If a
+  source's answer has several parts, or it had exact look-alikes when you selected your part, any
+  answer may list a part that the hints rule out, and when hints give a sure answer is only tested.
+- **Updates.** It's only tested that an update learns the new hints and sources when it should, and
+  that it never takes a part that holds more or less than yours, or one from unrelated sources.
+- **Digests.** Ancestry is compared by SHA-256. It's only tested that a digest sums up a part's past
+  rightly, and that each part's hints are kept as you gave them. The rules for the same steps and
+  for an update's answer suppose that two different parts never get the same digest by chance.
 
 Only tested, on random designs and edits in a toy modeler that knows where each bit of a face went.
 One of its steps can create, change, split, merge and remove several faces at once.
