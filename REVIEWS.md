@@ -94,3 +94,76 @@ README.md or NOTES.md names each of these, and I saw each. Holes share the role 
 - **A saved reference with one changed letter** ("row 1" to "row 2") is sure of another hole.
 - **Time grows with the square** for notes on look-alikes (4 s to update 4,000), and on parts that
   are merged into one (4 s for 20,000, which README.md doesn't list).
+
+## 2027-01-08, at 5b53d2e
+
+I looked where the review above didn't, through callers that aren't committed. Its bugs aren't
+repeated here, and the code hasn't changed since.
+
+- **Earlier releases.** I built the package as each of the seven earlier tickets left it, and loaded
+  about 300,000 of their references here, as JSON and as bytes. With the same steps, each answer
+  included its part. After edits, each update kept its answer, and a second one changed nothing.
+- **Growth.** I timed about 6,500 random features that are repeated up to 160 times, which found
+  the bug below.
+- **Answers.** I checked about five million after random edits, on designs with one or two sources
+  for a part, shuffled events, or an update and then an undo. Order changed no answer. I read the
+  smallest wrong answers of each kind. They came of limits, and the new ones are listed below.
+- **Other things.** A saved reference that's cut short at any byte is refused. The demo runs, and
+  the package works in a program that adds it with `stet add`.
+
+### Bug
+
+**5. One note takes minutes, on a face that holes are blended into between its cuts.** "block"
+creates 0 ("top"). "drill" creates 1 to n in the role "wall", each described as "row {i}". Then:
+
+```stet
+for i in 1..=n {
+  history.record("pad {i}", [:generated([0], -1, "face")])
+  history.record("blend {i}", [:merged([0, -1, i], 0)])
+  history.record("cut {i}", [:split(0, [(0, "rest"), (i, "offcut")])])
+}
+```
+
+Select 0, and resolve and update it in the same history. Without the pads, "blend" merges 0 and i.
+
+| Design | n | `refer` | `resolve` | `update` | All three, if the holes have different roles |
+|-|-|-|-|-|-|
+| With pads | 125 | 3.7 s | 1.7 s | 5.6 s | 0.2 s |
+| With pads | 250 | 46 s | 26 s | 71 s | 0.7 s |
+| Without | 500 | 3.2 s | 2.7 s | 6.1 s | 0.005 s |
+| Without | 1,000 | 25 s | 27 s | 43 s | 0.008 s |
+
+- Right: a second or so. README.md says that a single call may grow with the square in odd cases,
+  and that "a thousand of each takes under a second".
+- Seen: the times above, with right answers. A single call grows with the cube, and with the fourth
+  power if there are pads. Unlike bug 3, this takes just one note, and needs no generated part.
+
+### More limits that could hurt a user, for the owner to decide
+
+I saw each of these. Holes share the role "wall".
+
+- **A piece of a deleted merge can be reported as removed while some of it remains.** Holes "row 1"
+  and "row 2". Blend the second with the top, slot that, and select the "lower" piece, described
+  "near". Now there's no blend, and the slot cuts the hole and the top. The hole's lower piece is
+  "far", and the top's is "near" and is plugged. It's `:lost(:removed_by("plug"))`, but without
+  hole 1 it's `:one`, on the hole's piece. README.md's limit only says that one part may be chosen,
+  and rule 8 forbids a loss while a piece remains.
+- **A weld of other holes takes the note of a hole that's gone.** Holes "row 1" and "row 2": select
+  the second. With holes "row 1" and "row 3" you're asked, but once those two are welded it's `:one`,
+  though neither had your hints. Likewise, a note on a weld of "row 1" and "row 2" is `:one` on a
+  lone hole, "row 3".
+- **Describing the holes doesn't keep a chamfer's note on its hole, if they're slotted first.** Slot
+  "row 1" and "row 2", leave the pieces undescribed, chamfer the first hole's upper piece and select
+  the chamfer. Now plug both pieces of that hole, and chamfer the second's instead. It's `:one`, on
+  the new chamfer, and an update takes it. README.md's "Describe the sources" has to mean the pieces.
+- **A reference from the first three releases can be sure of the wrong hole.** With the first
+  release, drill holes "M6", "threaded" and "M6", plug the first and select the second. Today the
+  same steps give an ambiguity, so no update ever mends it. With just the first hole, unplugged,
+  it's `:one`, and an update takes that hole. A new reference is ambiguous there. NOTES.md allows
+  this, but README.md only warns of ambiguities.
+- **A document that an older release saves again loses its sources for good.** Put a note on the
+  fillet of line 1, and have a release with no generated parts load and save its JSON. Move the
+  fillet to line 2: today's answer is `:one`, where it would have been lost, and an update takes it.
+- **Memory grows with the square for a part that's generated from many exact look-alikes.** One note
+  on a cap over undescribed holes takes 1.8 GB for 4,000, and 7 GB for 8,000, where an update takes
+  87 s. It's 25 MB if the holes are described. README.md only warns of the time.
