@@ -28,6 +28,8 @@
 14. Updating it a second time there changes nothing.
 15. An update never fails, and leaves the history as it was. These rules hold after it too, and are
     still about the part that I selected.
+16. However often it's updated, a note on a hole that had look-alikes never settles on a lone hole
+    that doesn't fit its hints. The same goes for its sources.
 
 ## Other rules that a user would notice
 - A part created under a new step name or a new role is a different part, so its old references are
@@ -83,6 +85,7 @@
   loss names the step that removed the last.
 - Where a source is in pieces, hints judge each piece's matches separately. The answer is sure only
   if each of those is sure or removed.
+- A source that had hints and exact look-alikes is in doubt if just one is left, and doesn't fit.
 - If a source's exact look-alikes are all merged into one, its answer is sure, and holds more.
 - Each match holds more or less by what it was generated from. So if just one piece of a source was
   merged, only that piece's match holds more. One from all the pieces of a source holds no less.
@@ -92,8 +95,9 @@
 - As for a created part, a split that leaves one piece with my role, or my source's, still makes
   that piece. And a new cut that's healed leaves no doubt about a match that holds more.
 - No sources is the error `:generated_from_nothing`, and a repeated one is `:used_twice`.
-- An update has a reference go by its part's hints, sources and look-alikes as they are now, even if
-  that's none. One whose answer isn't one part comes back as it was.
+- An update has a reference go by its part's hints and sources as they are now, even if that's none.
+  It counts the look-alikes that there are now, or if there are none, those that it last counted.
+- A reference whose answer isn't one part comes back from an update as it was.
 - So does one whose answer holds more or less than the selected part, since rules 2, 4 and 9 would
   break once the edit is undone. README.md lists the other cases.
 - If a part was merged from as many look-alikes of each kind as before, and hints find it, an update

@@ -127,12 +127,15 @@ just what selecting the part again would give, so it doesn't grow with each upda
 **Only its own hints are replaced** if it's just your part, but was made in another way. That's when
 one of its splits now has a single piece, or when it's generated from all the pieces of a source.
 The same goes if a split into one piece dropped a source's hints. The reference then keeps the
-sources that it had, and learns no new ones.
+sources that it had, and learns no new ones, but does learn of new look-alikes.
 
-**An update forgets what's no longer true,** as selecting again does. If your part isn't described
-now, the old hints are gone. If it's now the only hole, its note follows the only hole from then on,
-whatever that one's hints. And where an answer is wrong by one of the limits below, an update makes
-that part yours.
+**An update remembers that your part had look-alikes,** and that its sources did. Once a hole has
+had any, when you selected it or when its reference was brought up to date, you're asked about a
+lone hole that doesn't fit its hints. One that never had any is followed whatever its hints. Parts
+that are all still made, and that their sources now tell apart, no longer count as look-alikes.
+
+**It forgets old hints,** as selecting again does, even if your part isn't described now. And where
+an answer is wrong by one of the limits below, an update makes that part yours.
 
 ## Generated parts
 
@@ -275,7 +278,8 @@ gave to `refer`.
   nothing matches, or if a source was found to be in doubt, other than among exact look-alikes. A
   merged part may still be sure by its other origins, if nothing stands in for the missing one.
 - **An update keeps its answer, and a second one changes nothing,** in the history that made it. A
-  reference whose answer isn't one part comes back as it was.
+  reference whose answer isn't one part comes back as it was. Where an update isn't just a new
+  selection, the first two are checked on every call, and it's given up if either fails.
 - **An update adds no origin.** After any number of updates, every part in an answer still shares
   an origin with your part.
 - **A reference that's written as JSON or bytes reads back the same.**
@@ -314,8 +318,9 @@ the hints. These rules are proved of that second half:
   be in doubt when they should be, and that a match is rightly judged to hold more or less. If a
   source's answer has several parts, or it had exact look-alikes when you selected your part, any
   answer may list a part that the hints rule out, and when hints give a sure answer is only tested.
-- **Updates.** It's only tested that an update learns the new hints and sources when it should, and
-  that it never takes a part that holds more or less than yours, or one from unrelated sources.
+- **Updates.** It's only tested that an update learns the new hints and sources when it should, that
+  it remembers look-alikes, and that it never takes a part that holds more or less than yours, or
+  one from unrelated sources.
 - **Digests.** Ancestry is compared by SHA-256. It's only tested that a digest sums up a part's past
   rightly, and that each part's hints are kept as you gave them. The rules for the same steps and
   for an update's answer suppose that two different parts never get the same digest by chance.
@@ -371,6 +376,8 @@ Updates are tested on random designs of both kinds:
 - With more hints, or once created parts are generated, an update gives what selecting again would.
   It may instead come back as it was, among twin sources or look-alikes that were cut and merged.
   Splits into one piece are only tested by example.
+- Through variants in which holes come and go, a note on a hole or on what's generated from it
+  follows a lone hole until it has had look-alikes, and from then on just its hints.
 
 Also only tested, on random input:
 

@@ -16,6 +16,7 @@ import ./core/coverage { extents_among }
 import ./core/look_alikes { go_by_uncut_hints, has_any_fit, standing, uncut }
 import ./core/lookup { Lookup, has_single_sources, is_related_to, own_clues_pick_their_node }
 import ./core/matching { Answer, are_twins, is_cut_from_a_fit }
+import ./core/memory
 import ./core/numbering { Numbering }
 import ./core/origins { SourceAnswer }
 import ./core/outline { have_same_outline }
@@ -248,33 +249,63 @@ pub fn History.resolve(self, reference: Reference) -> Resolution {
 pub fn History.update(self, reference: Reference) -> Reference {
   claim terminates
   claim result.has_only_origins_of(reference)
-  claim result == reference or @is_renewed_as(reference, result)
+
+  (renewed, is_spliced) = @renew(reference)
+  if not is_spliced or renewed == reference { return renewed }
+
+  // No selection would give this one, so it has to be tried.
+  is_sound =
+    renewed.answer_in(@ancestry) == reference.answer_in(@ancestry) and @renew(renewed).0 == renewed
+  if is_sound { renewed } else { reference }
+}
+
+// Returns the same reference, a new selection of its part, or else one that's spliced from both.
+fn History.renew(self, reference: Reference) -> (Reference, Bool) {
+  claim result.0.has_only_origins_of(reference)
 
   (route, sources) = (reference.route, reference.sources else [])
   answers = resolve_all(@ancestry, sources)
   lookup = Lookup(@ancestry, @ancestry.steps.size, route, answers)
   answer = lookup.answer(@ancestry, route, reference.clues)
-  :sure([node]) = answer else return reference
+  :sure([node]) = answer else return (reference, false)
   if go_by_uncut_hints(@ancestry, @ancestry.steps.size, reference.clues.hints, [node]) {
-    return reference
+    return (reference, false)
   }
 
   // Otherwise the note would be on a neighbor too, or on just a piece, once the edit is undone.
   extent = extents_among(@ancestry, route, reference.clues, lookup, answer).get(node)
-  if extent is some(known) and known.shows_an_edit() { return reference }
+  if extent is some(known) and known.shows_an_edit() { return (reference, false) }
 
   fresh = @refer(@numbering.parts[node]) catch :look_alikes(_) | :unknown_part(_) {
-    return reference
+    return (reference, false)
   }
 
-  if fresh == reference or fresh.can_replace(@ancestry, route, sources, answers) { return fresh }
+  if fresh == reference { return (fresh, false) }
+  if fresh.can_replace(@ancestry, route, sources, answers) {
+    wary = fresh.with_look_alikes_of(reference, @ancestry)
+    return (wary, wary != fresh)
+  }
 
   // The part was made in another way, as when its split now has just one piece. The old route
   // still says what was selected, so only the clues change, and only if it's surely the same part.
-  if extent is not none { return reference }
-  clues = lookup.clues_to(@ancestry, route, node)
-  if lookup.answer(@ancestry, route, clues) != answer { return reference }
-  Reference { ..reference, clues }
+  if extent is not none { return (reference, false) }
+  redescribed = Reference { ..reference, clues: lookup.clues_to(@ancestry, route, node) }
+  (redescribed.with_look_alikes_of(fresh, @ancestry), true)
+}
+
+fn Reference.with_look_alikes_of(self, other: Reference, tree: Ancestry) -> Reference {
+  claim result.has_only_origins_of(self)
+
+  (route, sources) = memory.with_look_alikes_of(
+    tree,
+    @route,
+    @sources else [],
+    other.route,
+    other.sources else [],
+  ) else return self
+
+  // allow(slow-guard): it's one pass over the routes, and the rule is part of the saved type.
+  Reference { route, clues: @clues, sources: if @sources is none { none } else { sources } }
 }
 
 // Whether it names the same thing as an older route, and loses no hints that its sources go by.
@@ -495,25 +526,7 @@ pub proof fn a_second_update_changes_nothing(history: History, reference: Refere
     again == updated
   }
 
-  if history.update(reference) returns updated
-      and history.update(updated) returns again
-      and history.is_renewed_as(reference, updated)
-      and history.is_renewed_as(updated, again) {
-    renewals_are_final(history, reference, updated, again)
-  }
-}
-
-proof fn renewals_are_final(
-  history: History,
-  first: Reference,
-  second: Reference,
-  third: Reference,
-) {
-  require matching.has_no_collisions(history.ancestry)
-  require history.is_renewed_as(first, second), history.is_renewed_as(second, third)
-  claim third == second
-
-  if first.answer_in(history.ancestry) returns found and found is :sure([node]) {
+  if reference.answer_in(history.ancestry) returns found and found is :sure([node]) {
     reference_finds_its_node(history, history.numbering.parts[node])
   }
 }
@@ -526,27 +539,6 @@ pub proof fn references_read_back(reference: Reference) {
 // Whether the other reference has the step and role of each of this one's origins too.
 pub spec fn Reference.has_only_origins_of(self, other: Reference) -> Bool {
   @route.has_only_origins_of(other.route)
-}
-
-// Whether the reference's answer is one part, and the update is a new selection of that part, or
-// else the old route with new clues that find it.
-spec fn History.is_renewed_as(self, reference: Reference, updated: Reference) -> Bool {
-  (tree, route, sources) = (@ancestry, reference.route, reference.sources else [])
-  if resolve_all(tree, sources) returns answers
-      and Lookup(tree, tree.steps.size, route, answers) returns lookup
-      and lookup.answer(tree, route, reference.clues) returns answer
-      and answer is :sure([node])
-      and @refer(@numbering.parts[node]) returns fresh
-      and fresh != reference
-      and fresh.can_replace(tree, route, sources, answers) returns is_replaced {
-    if is_replaced { return updated == fresh }
-    if lookup.clues_to(tree, route, node) returns clues
-        and lookup.answer(tree, route, clues) returns again {
-      return again == answer and updated == Reference { ..reference, clues }
-    }
-  }
-
-  false
 }
 
 // Whether a part is, or has among its ancestors, one that this step created with this role.

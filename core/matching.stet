@@ -266,6 +266,19 @@ pub fn fitting_now(ancestry: Ancestry, findings: Findings, hints: [Text]) -> Lis
   fitting_roots(gather(ancestry, findings, hints))
 }
 
+// Whether there are hints, and just one look-alike remains, which doesn't fit them.
+pub fn is_lone_misfit(ancestry: Ancestry, findings: Findings, hints: [Text]) -> Bool {
+  proved require findings.are_sound(ancestry)
+  claim if result {
+    not hints.is_empty()
+      and every node in findings.candidates { standing(ancestry, findings, hints, node) != :fits }
+  }
+
+  if hints.is_empty() { return false }
+  survivors = gather(ancestry, findings, hints).filter(each => not each.is_removed())
+  survivors is [only] and only.fit != :fits
+}
+
 // Whether what fits the hints has to be the part, once they've ruled out the other candidates.
 pub fn is_a_fit_enough(ancestry: Ancestry, findings: Findings, clues: Clues) -> Bool {
   proved require findings.are_sound(ancestry)

@@ -12,7 +12,7 @@ import ./look_alikes { go_by_uncut_hints, own_hints_fit }
 import ./lookup {
   Lookup, is_related_by, is_related_to, own_clues_pick_their_node, own_route_finds_its_node,
 }
-import ./matching { are_twins, has_no_collisions }
+import ./matching { are_twins, has_no_collisions, is_lone_misfit }
 import ./origins { SourceAnswer, family_of, is_answered, is_family_of }
 import ./route { Branch, Families, Fork, Places, Route }
 import ./twins { kin_among }
@@ -66,7 +66,8 @@ fn Source.resolve(self, ancestry: Ancestry, earlier: [SourceAnswer]) -> SourceAn
   twins = kin_among(ancestry, lookup, answer.nodes())
   SourceAnswer {
     nodes,
-    is_sure: lookup.confidence() == :sure,
+    is_sure: lookup.confidence() == :sure
+      and not is_lone_misfit(ancestry, lookup.findings, @clues.hints),
     twins,
     extents: with_offcuts(extents, lookup.findings, twins),
   }

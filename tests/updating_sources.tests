@@ -57,11 +57,17 @@ test "a reference learns that its part has look-alikes" {
   expect walls(["row 2"]).resolve(updated) == :ambiguous([1])
 }
 
-// README.md gives this limit.
-test "it forgets those that are gone, as a new selection would" {
-  updated = walls(["row 1"]).update(walls(["row 1", "row 2"]).refer(1))
-  expect updated == walls(["row 1"]).refer(1)
-  expect walls(["row 2"]).resolve(updated) == :one(1)
+test "it remembers those that are gone, until it has others" {
+  original = walls(["row 1", "row 2", "row 3"]).refer(1)
+  expect walls(["row 1"]).update(original) == original
+  expect walls(["row 1", "row 2"]).update(original) == walls(["row 1", "row 2"]).refer(1)
+}
+
+test "it remembers them when its lone hole is generated" {
+  lone = hinted(followed_by(sketch(), "drill", [:generated([1], 10, "wall")]), [(10, "row 1")])
+  updated = lone.update(walls(["row 1", "row 2"]).refer(1))
+  expect json.encode(updated).contains("sketch") and lone.resolve(updated) == :one(10)
+  expect hinted(lone, [(10, "row 2")]).resolve(updated) == :ambiguous([10])
 }
 
 test "a wall that's merged with its floor, in a row of holes, learns its hints" {

@@ -1,0 +1,171 @@
+// An update mustn't forget that a part had look-alikes, or its note would follow whichever one is
+// left. So a route goes on counting those that are gone, and hints have to rule them out.
+
+import ./ancestry { Ancestry, NodeId }
+import ./origins { SourceAnswer }
+import ./route { Branch, Fork, Route }
+import ./sources { Source, are_well_formed, resolve_all }
+
+// How many siblings shared a role, by step and role, where some of them didn't lead to the part.
+type Counts = Map<(Text, Text), Size>
+
+// What's known of a source, as of one step.
+data Memory { counts: Counts, had_twins: Bool }
+
+// Adds the look-alikes that another reference to the same part has, and that this one lacks.
+// Returns none if it can tell at once that there aren't any.
+pub fn with_look_alikes_of(
+  ancestry: Ancestry,
+  route: Route,
+  sources: [Source],
+  other_route: Route,
+  other_sources: [Source],
+) -> (Route, List<Source>)? {
+  proved require are_well_formed(route, sources) and are_well_formed(other_route, other_sources)
+  claim if result is some(both) {
+    are_well_formed(both.0, both.1) and both.0.has_only_origins_of(route)
+  }
+
+  var known = counts_in(other_route.origins + other_route.forks)
+  for source in other_sources {
+    add_counts(edit known, source.route.origins + source.route.forks)
+  }
+
+  if not lacks_any(route, known) and not sources.any(source => lacks_any(source.route, known)) {
+    return none
+  }
+
+  other_answers = resolve_all(ancestry, other_sources)
+  memories = memories_of(ancestry, other_sources, other_answers)
+  answers = resolve_all(ancestry, sources)
+  (
+    with_counts(route, lasting_counts(ancestry, other_route, other_answers)),
+    List.filled_by(sources.size, at => with_memories(sources[at], answers[at], memories)),
+  )
+}
+
+// A twin's answer has other sources in it too, so it gives way to their own memories.
+fn memories_of(
+  ancestry: Ancestry,
+  sources: [Source],
+  answers: [SourceAnswer],
+) -> Map<(Text, NodeId), Memory> {
+  proved require answers.size == sources.size
+  proved require every source in sources { source.route.needs_sources_below(answers.size) }
+
+  var memories = Map<(Text, NodeId), Memory>()
+  for at, source in sources {
+    counts = lasting_counts(ancestry, source.route, answers)
+    for node in answers[at].nodes {
+      if source.had_twins and memories.has((source.step, node)) { continue }
+      memories[(source.step, node)] = Memory { counts, had_twins: source.had_twins }
+    }
+  }
+
+  memories
+}
+
+fn with_memories(
+  source: Source,
+  answer: SourceAnswer,
+  memories: Map<(Text, NodeId), Memory>,
+) -> Source {
+  claim every limit: Int {
+    if source.route.needs_sources_below(limit) { result.route.needs_sources_below(limit) }
+  }
+
+  if answer.twins is not none and answer.nodes.size > 1 { return source }
+  for node in answer.nodes {
+    if memories.get((source.step, node)) is some(memory)
+        and lacks_any(source.route, memory.counts) {
+      return Source {
+        ..source,
+        route: with_counts(source.route, memory.counts),
+        // With no hints to rule them out, its twins are still in the running.
+        had_twins: source.had_twins or (memory.had_twins and source.clues.hints.is_empty()),
+      }
+    }
+  }
+
+  source
+}
+
+// Leaves out the look-alikes that are still made, if their sources can now tell them apart.
+fn lasting_counts(ancestry: Ancestry, route: Route, answers: [SourceAnswer]) -> Counts {
+  proved require route.needs_sources_below(answers.size)
+
+  counts_in(
+    route.forks + route.origins.filter(origin => {
+      not origin.branches.all(branch => differ_in_sources(ancestry, answers, origin, branch))
+    })
+  )
+}
+
+fn differ_in_sources(
+  ancestry: Ancestry,
+  answers: [SourceAnswer],
+  origin: Fork,
+  branch: Branch,
+) -> Bool {
+  proved require origin.needs_sources_below(answers.size)
+
+  if origin.generated is some(generated) {
+    return generated.is_one_per_twin and generated.sources.any(at => {
+      answers[at].twins is not none and answers[at].nodes.size > branch.taken
+    })
+  }
+
+  step = ancestry.steps.position(origin.step) else return false
+  not ancestry.steps.value_at(step).has(branch.role)
+    and ancestry.created(step, branch.role).size > branch.taken
+}
+
+fn counts_in(forks: [Fork]) -> Counts {
+  var counts: Counts = Map()
+  add_counts(edit counts, forks)
+  counts
+}
+
+// A twin that had no match counts as one more sibling.
+fn add_counts(edit counts: Counts, forks: [Fork]) {
+  for fork in forks {
+    for branch in fork.branches {
+      if branch.taken < branch.offered {
+        counts[(fork.step, branch.role)] = branch.offered
+      } else if fork.generated?.skips_twins == true and Size.of(branch.taken + 1) is some(count) {
+        counts[(fork.step, branch.role)] = count
+      }
+    }
+  }
+}
+
+fn lacks_any(route: Route, counts: Counts) -> Bool {
+  not counts.is_empty() and with_counts(route, counts) != route
+}
+
+// Only takes a count where the route has no look-alikes of its own.
+fn with_counts(route: Route, counts: Counts) -> Route {
+  claim result.has_only_origins_of(route)
+  claim every limit: Int {
+    if route.needs_sources_below(limit) { result.needs_sources_below(limit) }
+  }
+
+  own = counts_in(route.origins + route.forks)
+
+  // allow(slow-guard): it's one pass over the route, and the rule is part of the saved type.
+  Route {
+    origins: route.origins.map(fork => raised(fork, counts, own)),
+    forks: route.forks.map(fork => raised(fork, counts, own)),
+  }
+}
+
+fn raised(fork: Fork, counts: Counts, own: Counts) -> Fork {
+  Fork {
+    ..fork,
+    branches: fork.branches.map(branch => {
+      kind: (Text, Text) = (fork.step, branch.role)
+      count = counts.get(kind) else return branch
+      if own.has(kind) { branch } else { Branch { ..branch, offered: max(branch.offered, count) } }
+    }),
+  }
+}
