@@ -78,3 +78,26 @@ test "hints don't drop the stand-ins for a role when one of them is merged with 
   edited.describe(21, ["flat"])
   expect edited.resolve(before.refer(20)) == :ambiguous([21, 30])
 }
+
+// Wall 10 is notched, and the slot misses both halves. They're healed, and that's grooved.
+fn healed_and_grooved(take history: History) -> History {
+  history.record("notch", [:split(10, [(5, "left"), (6, "right")])])
+  history.record("slot", [:split(5, [(20, "upper")]), :split(6, [(21, "lower")])])
+  history.record("heal", [:merged([20, 21], 30)])
+  history.record("groove", [:split(30, [(3, "in"), (4, "out")])])
+  history.describe(3, ["near"])
+  history.describe(4, ["far"])
+  history
+}
+
+test "a piece that's merged with the rest of its hole and cut is ambiguous, beside another or not" {
+  holes = each(rows(), drilled([["row 1"]]))
+  var before = copy holes, edited = healed_and_grooved(holes)
+  before.record("slot", [:split(10, [(20, "upper"), (21, "lower")])])
+  before.describe(20, ["near"])
+  expect edited.resolve(before.refer(20)) == :ambiguous([3, 4])
+
+  before.record("chamfer", [:generated([20], 60, "cone")])
+  edited.record("chamfer", [:generated([4], 44, "cone")])
+  expect edited.resolve(before.refer(60)) == :ambiguous([44])
+}
