@@ -83,7 +83,7 @@ pub fn random_step(edit rng: random.Rng, name: Str, has_roles: Bool) -> Step {
   Step { name, actions, blade: random_blade(edit rng, has_roles) }
 }
 
-fn random_blade(edit rng: random.Rng, has_roles: Bool) -> Blade {
+pub fn random_blade(edit rng: random.Rng, has_roles: Bool) -> Blade {
   Blade {
     axis: rng.below(3),
     sides: if rng.below(2) == 0 { [0, 1, 2] } else { [0, rng.below(2), 1] },

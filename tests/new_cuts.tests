@@ -101,3 +101,21 @@ test "a piece that's merged with the rest of its hole and cut is ambiguous, besi
   edited.record("chamfer", [:generated([4], 44, "cone")])
   expect edited.resolve(before.refer(60)) == :ambiguous([44])
 }
+
+test "so is one that's merged with a new look-alike from its own split" {
+  var before = each(rows(), drilled([["row 1"]])), edited = copy before
+  before.record("slot", [:split(10, [(20, "upper"), (21, "lower")])])
+  before.describe(20, ["near"])
+  edited.record("notch", [:split(10, [(5, "left"), (6, "right")])])
+  edited.record("slot", [
+    :split(5, [(20, "upper"), (21, "lower")]),
+    :split(6, [(22, "upper"), (23, "upper")]),
+  ])
+  edited.record("heal", [:merged([20, 22], 30)])
+  edited.record("groove", [:split(30, [(3, "in"), (4, "out")])])
+  for part in [3, 4, 23] {
+    edited.describe(part, [if part == 3 { "near" } else { "far" }])
+  }
+
+  expect edited.resolve(before.refer(20)) is :ambiguous([3, 4, ..])
+}
