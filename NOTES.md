@@ -48,6 +48,8 @@
 - Hints that would keep only some pieces of a cut give an ambiguity with the rest. If a piece was
   split into new look-alikes, they only narrow those down if one of them fits. The same goes for
   pieces with different roles that the selected part was merged from, and no longer is.
+- If the selected part is merged with anything else, even more of its own hole, the pieces of a cut
+  that didn't make it are ambiguous. A new piece with its role, from its own split, counts as such.
 - A piece that may hold none of the selection is still ambiguous once the others of its cut are
   removed. If they all are, the loss names the step that removed the last.
 - A part came of a merge of look-alikes if it descends from two that look like each other, or from

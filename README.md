@@ -192,10 +192,11 @@ answers, and each answer has one of its sources.
   it has been given your hints, the note goes to another that now has them. If it had no
   look-alikes, and a copy is made and removed undescribed, you're asked.
 - **Which pieces of a cut are yours.** Hints never choose among the pieces of a cut that didn't make
-  your part, or of a split that no longer has its role. If some may hold none of your part, as when
-  an edit merges it and cuts the result, or replaces its split with another, you're asked about them
-  all. Hints still rule out other look-alikes. If your part's own split now makes more pieces with
-  its role, those are look-alikes, and hints may choose one though another holds some of your part.
+  your part, or of a split that no longer has its role. If some may hold none of your part, you're
+  asked about them all. That's so when an edit replaces its split with another, or merges it with
+  anything else, even more of its own hole, and cuts the result. Hints still rule out other
+  look-alikes. If your part's own split now makes more pieces with its role, those are look-alikes,
+  and hints may choose one though another holds some of your part.
 - **Which look-alikes your part was merged from.** If your hints only fit parts that came of no such
   merge, they're ignored, and you get what ancestry alone gives. But if two or more are still merged
   and the result has your hints, it's taken for your part, even if the merge now takes fewer

@@ -47,7 +47,7 @@ pub fn gather(ancestry: Ancestry, findings: Findings, wanted: [Text]) -> List<Lo
     invariant every done in 0..at { lists_part(look_alikes, findings, findings.candidates[done]) }
 
     (root, fit) = trace_node(ancestry, findings, wanted, traced, node)
-    is_doubtful = findings.pieces.get(node) is some(piece) and piece.is_widened
+    is_doubtful = findings.pieces.get(node) is some(piece) and piece.is_doubtful
     look_alikes.get_or_insert(root, LookAlike { root }).add_part(node, fit, is_doubtful)
   }
 

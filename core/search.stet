@@ -51,8 +51,9 @@ pub data Findings {
   extents: Extents = Map(),
 }
 
-// The whole is the node whose split last made this piece.
-pub data Piece { whole: NodeId, is_widened: Bool }
+// The whole is the node whose split last made this piece. If that held something else too, the
+// piece may hold none of the selection, even if it's the right look-alike.
+pub data Piece { whole: NodeId, is_doubtful: Bool }
 
 // Whether every candidate holds some of the selection. A lone candidate does if there's nowhere
 // else for the selection to be.
@@ -102,6 +103,8 @@ data Trail {
   look_alike: NodeId? = none,
   // A merge has joined different look-alikes in it, or added something that's off the route.
   is_mixed: Bool = false,
+  // A merge has joined its look-alike to something that had none.
+  is_partly_look_alike: Bool = false,
   // The route took several of its look-alikes different ways, and can't say which way this went.
   is_undecided: Bool = false,
   // Its look-alike was split while at several places on the route, of which just one can be right.
@@ -252,7 +255,7 @@ fn Search.visit(edit self, route: Route, ancestry: Ancestry, id: NodeId, take tr
   match ancestry.fate_before(id, @findings.horizon) {
     :present => {
       trail.skip_all_forks(route, @overview)
-      @findings.add_piece(id, trail)
+      @findings.add_piece(id, trail, @overview)
       @findings.candidates.push(id)
       if trail.is_doubtful { @findings.doubtful_count += 1 }
       if trail.may_be_offcut { @findings.offcuts.add(id) }
@@ -272,7 +275,7 @@ fn Search.visit(edit self, route: Route, ancestry: Ancestry, id: NodeId, take tr
       }
 
       trail.skip_forks_before(step, @findings.horizon, route, ancestry)
-      @findings.add_piece(id, trail)
+      @findings.add_piece(id, trail, @overview)
       choices = trail.choices_at(route, @overview, ancestry.steps.key_at(step))
       if trail.whole is not none or (choices is [none] and trail.is_look_alike()) {
         trail.whole = id
@@ -284,15 +287,17 @@ fn Search.visit(edit self, route: Route, ancestry: Ancestry, id: NodeId, take tr
       @cross_split(route, ancestry, step, pieces, trail)
     }
     :removed(step) => {
-      @findings.add_piece(id, trail)
+      @findings.add_piece(id, trail, @overview)
       @findings.removals.push((id, step))
     }
   }
 }
 
 // Does nothing unless the node is a piece of a look-alike.
-fn Findings.add_piece(edit self, id: NodeId, trail: Trail) {
-  if trail.whole is some(whole) { @pieces[id] = Piece { whole, is_widened: trail.is_widened } }
+fn Findings.add_piece(edit self, id: NodeId, trail: Trail, overview: Overview) {
+  if trail.whole is some(whole) {
+    @pieces[id] = Piece { whole, is_doubtful: trail.may_hold_more(overview) }
+  }
 }
 
 // Does nothing if the route says which one role to take. It can't where a merge or a deleted split
@@ -551,6 +556,10 @@ fn Trail.join(edit self, other: Trail) {
   @may_be_offcut = @may_be_offcut or other.may_be_offcut
   @is_possible_offcut = @is_possible_offcut or other.is_possible_offcut
   @is_stand_in = @is_stand_in and other.is_stand_in
+  if other.is_partly_look_alike or (@look_alike is none) != (other.look_alike is none) {
+    @is_partly_look_alike = true
+  }
+
   @look_alike = @look_alike else other.look_alike
   @is_undecided = @is_undecided or other.is_undecided
   @is_crossed = @is_crossed or other.is_crossed
@@ -578,6 +587,11 @@ fn Trail.start_look_alike(edit self, node: NodeId) {
 }
 
 fn Trail.is_look_alike(self) -> Bool { @look_alike is not none and not @is_mixed }
+
+// Whether it may hold something else, even if it comes from the right look-alike.
+fn Trail.may_hold_more(self, overview: Overview) -> Bool {
+  @is_widened or @has_surplus or (@is_partly_look_alike and not overview.has_merge)
+}
 
 fn Trail.extent(self, overview: Overview) -> Extent {
   Extent { ..@inherited, more: @holds_more(overview) }
