@@ -1,7 +1,7 @@
-// Parts that were merged from look-alikes, after an edit to that merge.
-import lineage { Event, History }
+// Parts that were merged from look-alikes, and pieces of merged parts, after an edit to that merge.
+import lineage { Event, History, Reference }
 import random
-import ./shapes { Form, drill, drilled }
+import ./shapes { Form, drill, drilled, followed_by, hinted, plugged }
 
 fn rows(count: Size = 3) -> History { drilled(List.filled_by(count, at => ["row {at + 1}"])) }
 
@@ -109,4 +109,43 @@ test "once its merge of look-alikes is gone, a part gets what it would with no h
       rework(edit edited, edit rng, "round {round}")
     }
   }
+}
+
+fn blended(history: History, wall: Int) -> History {
+  followed_by(history, "blend", [:merged([1, wall], 30)])
+}
+
+// Each part is cut into an upper piece with the number that's given, and a lower one with the next.
+fn slotted(history: History, cuts: [(Int, Int)]) -> History {
+  followed_by(history, "slot", cuts.map(((part, upper)) => :split(part, [
+    (upper, "upper"),
+    (upper + 1, "lower"),
+  ])))
+}
+
+fn near_piece() -> Reference {
+  hinted(slotted(blended(rows(2), 11), [(30, 20)]), [(21, "near")]).refer(21)
+}
+
+test "hints don't choose among the parts that a piece of a deleted merge may be in" {
+  edited = hinted(slotted(rows(2), [(11, 20)]), [(1, "flat"), (21, "near")])
+  expect edited.resolve(near_piece()) == :ambiguous([1, 10, 21])
+}
+
+test "nor do they report it as lost while one of those remains" {
+  edited = hinted(slotted(rows(2), [(11, 20), (1, 22)]), [(21, "far"), (23, "near")])
+  expect plugged(edited, [23]).resolve(near_piece()) == :ambiguous([10, 21])
+}
+
+test "they're ignored even if nothing in that merge had look-alikes" {
+  reference = hinted(slotted(blended(drilled([[]]), 10), [(30, 20)]), [(20, "west")]).refer(20)
+  edited = hinted(drilled([["west"]]), [(1, "east")])
+  expect edited.resolve(reference) == :ambiguous([1, 10])
+  expect plugged(edited, [10]).resolve(reference) == :ambiguous([1])
+}
+
+test "hints still find the piece while its merge is made" {
+  edited = hinted(slotted(blended(rows(3), 11), [(30, 20)]), [(21, "near")])
+  expect edited.resolve(near_piece()) == :one(21)
+  expect plugged(edited, [21]).resolve(near_piece()) == :lost(:removed_by("plug"))
 }
