@@ -149,3 +149,64 @@ test "hints still find the piece while its merge is made" {
   expect edited.resolve(near_piece()) == :one(21)
   expect plugged(edited, [21]).resolve(near_piece()) == :lost(:removed_by("plug"))
 }
+
+// What a hole is merged with: the top, another hole, a generated face or its own other half.
+type Partner = top | hole | pad | half
+
+// Holes 0, 2 and so on, with the top (7) and a pad (9).
+fn with_partners(form: Form, count: Size) -> History {
+  var history = drill(form, List.filled_by(count, at => 2 * at))
+  history.record("block", [:created(7, "top"), :created(8, "bottom")])
+  history.record("pad", [:generated([8], 9, "face")])
+  history
+}
+
+// Merges hole 0 with each partner that's kept, in a step of its own.
+fn merge_partners(edit history: History, partners: [Partner], deleted: Partner?) {
+  for partner in partners {
+    if partner == :half {
+      history.record("notch", [:split(0, [(0, "left"), (6, "right")])])
+    }
+
+    other = match partner {
+      :top => 7
+      :hole => 2
+      :pad => 9
+      :half => 6
+    }
+
+    if partner != deleted { history.record("with {partner}", [:merged([0, other], 0)]) }
+  }
+}
+
+test "once a merge is deleted, a piece of it gets what it would with no hints" (seed: u64) {
+  var rng = random.new(seed)
+  for _ in 0..20 {
+    var partners: List<Partner> = copy Partner.all
+    rng.shuffle(edit partners)
+    partners.truncate(1 + rng.below(2))
+    (form, count) = (Form.all[rng.below(Form.all.size)], 1 + rng.below(3))
+    if count == 1 and partners.has(:hole) { continue }
+
+    // If another merge remains, a deleted heal is just like a new cut. README.md says so.
+    deleted = partners[rng.below(partners.size)]
+    if deleted == :half and (partners.size > 1 or form == :cup) { continue }
+
+    var before = with_partners(form, count), bare = copy before
+    merge_partners(edit before, partners, none)
+    reference = hinted(slotted(before, [(0, 40)]), [(40, "near")]).refer(40)
+
+    // The slot may now cut any of the parts, and any of them may be removed.
+    merge_partners(edit bare, partners, deleted)
+    cut = bare.parts().filter(part => 0 <= part < 10 and rng.below(2) == 0)
+    bare = slotted(bare, cut.map(part => (part, 40 + 2 * part)))
+    var edited = copy bare
+    for part in edited.parts() { edited.describe(part, [["near", "far"][rng.below(2)]]) }
+    for round in 0..3 {
+      expect edited.resolve(reference) == bare.resolve(reference)
+      removals = bare.parts().filter(_ => rng.below(2) == 0).map(part => Event.removed(part))
+      bare.record("plug {round}", removals)
+      edited.record("plug {round}", removals)
+    }
+  }
+}
