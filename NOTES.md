@@ -56,6 +56,8 @@
   two that each have others, such as a wall and a floor in a row of holes. Its hints are ignored
   unless they fit something that's still merged from each of those kinds, and from two of a kind
   where it was. A look-alike that was healed from its own pieces can only narrow an ambiguity.
+- A piece of a merged part has its hints ignored, unless they fit something that came of a merge,
+  and of every created or generated part that went into its own. A healed cut counts as a merge.
 - When no look-alike remains, the loss names the step that removed the last of them all. But if one
   of them was cut up, only those that fit the hints count, if any do.
 - A look-alike is reported as lost if the part with its hints was removed, and its hints rule out

@@ -201,9 +201,11 @@ answers, and each answer has one of its sources.
   merge, they're ignored, and you get what ancestry alone gives. But if two or more are still merged
   and the result has your hints, it's taken for your part, even if the merge now takes fewer
   look-alikes, other ones or other pieces of them.
-- **Which of the merged parts a piece came from.** Your part is a piece of a merged one, at most one
-  look-alike went into that merge, and an edit deletes it. Each of the parts then goes by its own
-  hints, and one may be chosen though another holds some of yours.
+- **Which of the merged parts a piece came from.** If your part is a piece of a merged one, and an
+  edit deletes that merge, its hints are ignored, and you get what ancestry alone gives. That's also
+  so if the merge only takes fewer parts, which looks like deleting one of two merges. But if it
+  just rejoined pieces of one part, and another merge remains, deleting it looks like adding a cut.
+  Hints then keep those pieces together, and still rule out other look-alikes.
 - **Which exact look-alike your part was generated from.** Only your part's own hints can say, even
   if it's the only match. Without them it's a tie, which counts while the matches have the same
   ancestry and hints. So a note follows a step that's moved to a look-alike, if that's an exact one
@@ -388,7 +390,9 @@ Also only tested, on random input:
   model.
 - A hole that had the hints when it was merged, split or removed, and of which nothing remains,
   never gives its note to another.
-- Once a merge of holes is deleted, describing them changes no answer for the merged part.
+- Once a merge of holes is deleted, describing them changes no answer for the merged part. Nor does
+  it for a piece of a hole that was merged with the top, another hole, a generated face or itself.
+- After a hole is cut, merged again and cut anew, each part of a sure answer holds some of yours.
 - Hints that fit what became of the stand-ins for a missing role leave every candidate.
 - The error for a bad report is true of it.
 - A damaged reference loads only if its route makes sense, and then gets a well-formed answer. There

@@ -147,7 +147,8 @@ fn go_by_hints(
   is_swayed = fitting.any(root => findings.stand_ins.has(root))
   if is_swayed and not findings.candidates.is_empty() { return :ambiguous(findings.candidates) }
 
-  if fit_only_a_share(ancestry, findings, look_alikes) {
+  if fit_only_a_share(ancestry, findings, look_alikes)
+      or has_lost_its_merge(ancestry, findings, fitting) {
     if findings.candidates.is_empty() { return :lost(findings.removals) }
     return :ambiguous(findings.candidates)
   }
@@ -203,6 +204,15 @@ fn fit_only_a_share(ancestry: Ancestry, findings: Findings, look_alikes: [LookAl
       findings.merged_from,
       findings.strangers,
     )
+}
+
+// Whether the part was a piece of a merged one, and nothing that's `fitting` came of all that went
+// into the merge. Any of those may hold some of the piece, whatever its hints.
+fn has_lost_its_merge(ancestry: Ancestry, findings: Findings, fitting: [NodeId]) -> Bool {
+  proved require every node in fitting { node < ancestry.nodes.size }
+
+  not findings.cut_from.is_empty()
+    and not ancestry.has_merge_of(fitting, findings.cut_from, findings.strangers)
 }
 
 // Widens the `ends` that the hints leave. Only a plain look-alike's pieces were judged as one, but
@@ -287,6 +297,7 @@ pub fn is_a_fit_enough(ancestry: Ancestry, findings: Findings, clues: Clues) -> 
   fitted = once_fitting(ancestry, findings, clues.hints, fitting_roots(look_alikes))
   clues.lineup is none
     and findings.merged_from.is_empty()
+    and not has_lost_its_merge(ancestry, findings, fitting_roots(look_alikes))
     and can_trust_hints(findings, look_alikes)
     and not findings.removals.any(((node, _)) => fitted.has(node))
 }

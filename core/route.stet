@@ -444,6 +444,28 @@ fn Fork.count_look_alikes(self, is_first: Bool, edit tally: Tally, edit within: 
   }
 }
 
+// The origins that went into a merged part, of which the route then takes some pieces.
+pub fn Route.merged_before_splits(self, overview: Overview) -> Tally {
+  if overview.up_to_merges.is_empty() { return Map() }
+
+  // The generated origins of twins may count each other, so their counts aren't added up.
+  var tally: Tally = Map(), most: Tally = Map()
+  for origin in @origins {
+    for branch in origin.branches {
+      paths = branch.next.count(next => next is some(at) and overview.up_to_merges.has(at))
+      if paths == 0 { continue }
+      kind: (Text, Text) = (origin.step, branch.role)
+      tally.increment(kind)
+      taken = if paths == branch.next.size { branch.taken } else { paths }
+      most[kind] = max(most.get(kind) else 0, taken)
+    }
+  }
+
+  for kind, taken in most { tally[kind] = max(tally.get(kind) else 0, taken) }
+
+  tally
+}
+
 // The choice to make when a step splits a part that has come as far as `start`, if there is one.
 pub fn Route.choice_at(self, overview: Overview, step: Str, start: Next) -> Fork? {
   proved require @has_place(start)

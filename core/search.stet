@@ -20,6 +20,8 @@ pub data Findings {
   had_look_alikes: Bool = false,
   // The look-alikes that it was merged from, if it was.
   merged_from: Tally = Map(),
+  // The origins of the merged parts that it has pieces of.
+  cut_from: Tally = Map(),
   // Whether something on the route is no longer made, so that the selection may be nowhere.
   has_gap: Bool = false,
   // Whether more siblings have one of the route's roles than did when it was made.
@@ -164,14 +166,17 @@ fn Search.start(route: Route, ancestry: Ancestry, horizon: StepId, starts: [Star
   }
 
   had_look_alikes = route.origins.any(has_look_alikes) or route.forks.any(has_look_alikes)
+  overview = route.overview()
+  cut_from = route.merged_before_splits(overview)
   var search = Search {
-    overview: route.overview(),
+    overview,
     pending: SortedMap.new(),
     findings: Findings {
       horizon,
       starts: proof_only(starts),
       had_look_alikes,
       merged_from: route.merged_look_alikes(),
+      cut_from,
     },
     extents: extents_in(starts),
   }
