@@ -15,7 +15,6 @@ data Hole {
   walls: List<Wall>,
   // The hints that its walls had when they were cut or removed.
   past_hints: List<List<Text>> = [],
-  is_cut: Bool = false,
   last_removal: Int = -1,
 }
 
@@ -47,10 +46,7 @@ fn loss(holes: [Hole]) -> Resolution {
 
 fn expected(holes: [Hole]) -> Resolution {
   left = holes.filter(hole => hole.is_left())
-  if numbers(holes).is_empty() and (left.is_empty() or not holes.any(hole => hole.is_cut)) {
-    return loss(holes)
-  }
-
+  if numbers(holes).is_empty() and left.is_empty() { return loss(holes) }
   if not left.is_empty() and numbers(left).is_empty() { return loss(left) }
   if not left.any(hole => hole.fits() and not hole.walls.is_empty()) {
     return :ambiguous(numbers(holes))
@@ -75,7 +71,6 @@ fn Hole.edit_walls(edit self, edit rng: random.Rng, step: Int) -> List<Event> {
         events.push(:split(wall.number, pieces.map(piece => (piece.number, "side"))))
         @walls.append(pieces)
         @past_hints.push(wall.hints)
-        @is_cut = true
       }
       2 => {
         events.push(:removed(wall.number))
