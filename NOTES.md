@@ -30,6 +30,8 @@
     still about the part that I selected.
 16. However often it's updated, a note on a hole that had look-alikes never settles on a lone hole
     that doesn't fit its hints. The same goes for its sources.
+17. While my hole remains, a look-alike that was removed before I selected it never makes it lost.
+    README.md has the limit for hints that change hands.
 
 ## Other rules that a user would notice
 - A part created under a new step name or a new role is a different part, so its old references are
@@ -58,10 +60,13 @@
   where it was. A look-alike that was healed from its own pieces can only narrow an ambiguity.
 - A piece of a merged part has its hints ignored, unless they fit something that came of a merge,
   and of every created or generated part that went into its own. A healed cut counts as a merge.
-- When no look-alike remains, the loss names the step that removed the last of them all. But if one
-  of them was cut up, only those that fit the hints count, if any do.
+- When no look-alike remains, the loss names the step that removed the last of those that fit the
+  hints, or of them all if none does. If the hints didn't single the part out, it's the last of them
+  all too, unless one has been cut up. So it is if something other than a look-alike was removed.
 - A look-alike is reported as lost if the part with its hints was removed, and its hints rule out
   all the others. If it's just no longer made, the others are returned as ambiguous.
+- But if any of a look-alike that fits was removed before the selection, the hints never give a
+  loss. All that remain are ambiguous, and if none does, the loss names the last of them all.
 - A look-alike that fitted, and lost its hints in a merge or its own split, stands in the way of a
   sure answer once any of it is removed. If that was a piece, the rest of its cut is listed too.
   It's never enough for a loss, so the others are ambiguous if none of them fits. And there's no
@@ -86,7 +91,7 @@
 - A reference to a created part takes generated parts for created ones, if their step no longer
   creates any in that role. A reference to a generated part never takes a created one.
 - If all the ambiguous matches, or all the parts that stand in for a match, are later removed, the
-  loss names the step that removed the last.
+  loss names the step that removed the last. Hints only leave out a match's look-alikes.
 - Where a source is in pieces, hints judge each piece's matches separately. The answer is sure only
   if each of those is sure or removed.
 - A source that had hints and exact look-alikes is in doubt if just one is left, and doesn't fit.

@@ -183,11 +183,15 @@ answers, and each answer has one of its sources.
   after an edit to those look-alikes it's ambiguous, even if only one of them is left.
 - **A removed look-alike that fits.** The selected part may be the one that was removed, so the
   survivors are ambiguous. It's enough that it fitted before it was merged or split.
+- **One that fits, and was removed before you selected your part.** It can't be told from yours
+  after an edit, so you're asked while any look-alike remains, even if yours is gone. Once none
+  does, the loss names the step that removed the last of them all.
 - **Exact look-alikes.** A part whose ancestry and hints are exactly another's can't be selected.
 - **Hints that change hands.** If an edit gives your hole's hints to another, and yours is no longer
   made or no longer has them, that looks like a renumbering, and the note follows the hints. Yours
   no longer has them if `describe` replaced them, or if it remains in a merged part that's described
-  otherwise. An edit that only swaps what happens to two holes with the same hints moves a note too.
+  otherwise. If the other is removed, even by a step that ran before you selected yours, you're told
+  of a loss. An edit that only swaps what happens to two holes with the same hints moves a note too.
 - **A look-alike that was removed undescribed.** If your hole had look-alikes and is removed before
   it has been given your hints, the note goes to another that now has them. If it had no
   look-alikes, and a copy is made and removed undescribed, you're asked.
@@ -233,8 +237,12 @@ answers, and each answer has one of its sources.
   that's selected again. This can happen if a look-alike that had fitted its hints was already
   removed (or, for the first release, cut up), or if the part was merged from look-alikes that were
   cut in different ways.
+- **An earlier one whose hints didn't single out its part,** or a source, doesn't say whether a
+  look-alike had been removed. So you're asked while any remains, until an update records that. And
+  if an earlier release updated a reference on a lone hole, it has forgotten its look-alikes.
 - **Earlier releases can't use one that has sources.** They refuse its bytes, and drop the sources
-  from its JSON. A reference to a part with no generated ancestors is saved as it always was.
+  from its JSON. They may also refuse the bytes of one whose hints didn't single out its part, but
+  can use its JSON. Any other reference is saved as it always was.
 
 ## Cost
 
@@ -393,6 +401,8 @@ Also only tested, on random input:
 - Once a merge of holes is deleted, describing them changes no answer for the merged part. Nor does
   it for a piece of a hole that was merged with the top, another hole, a generated face or itself.
 - After a hole is cut, merged again and cut anew, each part of a sure answer holds some of yours.
+- While no more holes are removed than at the selection, no note on a hole or its chamfer is lost.
+  Once they all are, the loss names the hole's own step if hints singled it out.
 - Hints that fit what became of the stand-ins for a missing role leave every candidate.
 - The error for a bad report is true of it.
 - A damaged reference loads only if its route makes sense, and then gets a well-formed answer. There

@@ -8,7 +8,21 @@ pub data Profile { hints: List<Text>, fingerprint: Digest, provenance: Digest? =
 
 // What a reference remembers about the selected part, to tell it from others. It has a lineup if
 // the hints didn't single the part out.
-pub data Clues { hints: List<Text>, lineup: Lineup? = none }
+pub data Clues {
+  hints: List<Text>,
+  lineup: Lineup? = none,
+  // It has hints that didn't single it out, but nothing that fitted them had been removed. Earlier
+  // releases didn't record this, so it's either true or left out.
+  rivals_remained: Bool? = none,
+}
+
+// For a part that its hints don't single out. The look-alikes have to be those that they gather.
+pub fn Clues.among_rivals(hints: [Text], look_alikes: [LookAlike]) -> Clues {
+  claim result.hints == hints and result.lineup is none
+
+  has_removed_rival = look_alikes.any(each => each.fit == :fits and not each.removals.is_empty())
+  Clues { hints, rivals_remained: if hints.is_empty() or has_removed_rival { none } else { true } }
+}
 
 // Look-alikes may differ only in what later steps did to them. That's weak evidence, since an edit
 // can give one of them the other's past. So it only counts while they're all exactly as they were.

@@ -67,17 +67,30 @@ pub fn Lookup.answer(self, ancestry: Ancestry, route: Route, clues: Clues) -> An
     every start in @starts { start.confidence == :sure }
   }
 
-  match @confidence() {
-    :sure => {
-      answer = @go_by(ancestry, route, clues)
-      if answer is not :sure(_) or not @may_be_off(ancestry, route, clues, answer) { return answer }
-
-      // A lineup only rules out the other candidates for the sake of a sure answer.
-      if clues.lineup is none { answer.doubted() } else { :ambiguous(@findings.candidates) }
-    }
-    :ambiguous => @go_by(ancestry, route, Clues { hints: clues.hints }).doubted()
-    :near_miss => Answer.doubting(@findings.candidates, @findings.removals)
+  answer = match @confidence() {
+    :sure => @go_by(ancestry, route, clues)
+    :ambiguous => @go_by(ancestry, route, Clues { ..clues, lineup: none }).doubted()
+    :near_miss => return @without_hints()
   }
+
+  if answer is :lost(_) and not @can_blame_a_fit(clues) { return @without_hints() }
+  if answer is not :sure(_) or not @may_be_off(ancestry, route, clues, answer) { return answer }
+
+  // A lineup only rules out the other candidates for the sake of a sure answer.
+  if clues.lineup is none { answer.doubted() } else { :ambiguous(@findings.candidates) }
+}
+
+fn Lookup.without_hints(self) -> Answer {
+  Answer.doubting(@findings.candidates, @findings.removals)
+}
+
+// Whether the part is gone with all that fit its hints. If they didn't single it out, those may
+// have been removed before it was selected. And if no such look-alike is left or was cut up, the
+// loss names the last of them all.
+fn Lookup.can_blame_a_fit(self, clues: Clues) -> Bool {
+  if clues.lineup is none { return true }
+  clues.rivals_remained == true
+    and not (@findings.candidates.is_empty() and @findings.pieces.is_empty())
 }
 
 // Whether a part of the answer may hold none of the selection, given what its match holds.

@@ -81,7 +81,7 @@ pub fn with_lineup(
 
   selected = profile(ancestry, findings.horizon, node)
   lineup = Lineup(selected, roster(ancestry, findings, selected.hints, look_alikes, :as_reported))
-  Clues { hints: selected.hints, lineup }
+  Clues { ..Clues.among_rivals(selected.hints, look_alikes), lineup }
 }
 
 pub fn decide(ancestry: Ancestry, findings: Findings, clues: Clues) -> Answer {
@@ -95,8 +95,8 @@ pub fn decide(ancestry: Ancestry, findings: Findings, clues: Clues) -> Answer {
 
   candidates = findings.candidates
   if candidates.is_empty() {
-    // If a look-alike was cut up, the hints say whose last piece the loss should name.
-    if findings.pieces.is_empty() { return :lost(findings.removals) }
+    // The hints say which look-alike the loss should name.
+    if findings.pieces.is_empty() and findings.has_other_removal { return :lost(findings.removals) }
   } else if findings.is_certain() {
     return :sure(candidates)
   }

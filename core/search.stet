@@ -28,6 +28,8 @@ pub data Findings {
   has_newcomers: Bool = false,
   // The nodes that would have been candidates, and the steps that removed them.
   removals: List<(NodeId, StepId)> = [],
+  // Whether one of those didn't come from a look-alike.
+  has_other_removal: Bool = false,
   // The pieces of each look-alike that was cut by a step that didn't cut the selection. They're
   // candidates, removals or nodes that were cut again, and the oldest come first.
   pieces: Map<NodeId, Piece> = Map(),
@@ -294,6 +296,7 @@ fn Search.visit(edit self, route: Route, ancestry: Ancestry, id: NodeId, take tr
     :removed(step) => {
       @findings.add_piece(id, trail, @overview)
       @findings.removals.push((id, step))
+      if trail.look_alike is none { @findings.has_other_removal = true }
     }
   }
 }

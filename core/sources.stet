@@ -8,7 +8,7 @@ import ./ancestry {
 }
 import ./clues { Clues }
 import ./coverage { extents_among, with_offcuts }
-import ./look_alikes { go_by_uncut_hints, own_hints_fit }
+import ./look_alikes { gather, go_by_uncut_hints, own_hints_fit }
 import ./lookup {
   Lookup, is_related_by, is_related_to, own_clues_pick_their_node, own_route_finds_its_node,
 }
@@ -57,6 +57,12 @@ fn Source.resolve(self, ancestry: Ancestry, earlier: [SourceAnswer]) -> SourceAn
   horizon = ancestry.steps.position(@step) else return SourceAnswer {}
   lookup = Lookup(ancestry, horizon, @route, earlier)
   answer = lookup.answer(ancestry, @route, @clues)
+
+  // What fits a twin's hints may have been removed before it was selected.
+  if @had_twins and answer is :lost(_) and @clues.rivals_remained != true {
+    return SourceAnswer { nodes: Set.of(lookup.findings.candidates), is_sure: false }
+  }
+
   nodes = Set.of(answer.nodes())
   extents = extents_among(ancestry, @route, @clues, lookup, answer)
   if not @had_twins or lookup.findings.is_certain() {
@@ -197,7 +203,12 @@ fn Selection.source_for(
   }
 
   clues = if had_twins {
-    Clues { hints: ancestry.hints_before(id, step) }
+    hints = ancestry.hints_before(id, step)
+    has_removals = not lookup.findings.removals.is_empty()
+    Clues.among_rivals(
+      hints,
+      if has_removals { gather(ancestry, lookup.findings, hints) } else { [] },
+    )
   } else {
     lookup.clues_to(ancestry, route, id)
   }

@@ -1,7 +1,7 @@
 import bytes
 import json { Json }
 import lineage { History, Reference }
-import ./shapes { buried, drilled, slotted_block }
+import ./shapes { buried, drilled, plugged, slotted_block }
 
 data Note is Json { text: Text, face: Reference }
 
@@ -96,6 +96,17 @@ test "a reference is saved as the fourth release saved it" {
   history.record("plug", [:removed(7)])
   expect json.encode(history.refer(5)) == saved_with_pasts.trim()
   expect history.resolve(json.decode<Reference>(saved_with_pasts)) == :one(5)
+}
+
+const saved_tie: Str = embed "saved_tie.json"
+
+// README.md gives this limit.
+test "an older tie doesn't say that its rivals were still there, until it's updated" {
+  reference = json.decode<Reference>(saved_tie)
+  before = drilled([["M6"], ["M6", "threaded"], ["M8"]])
+  expect before.resolve(reference) == :one(10)
+  expect plugged(before, [10, 11]).resolve(reference) == :ambiguous([12])
+  expect plugged(before, [10, 11]).resolve(before.update(reference)) == :lost(:removed_by("plug"))
 }
 
 // README.md gives this limit.
