@@ -1,5 +1,5 @@
 // Runs histories that are wide, deep and full of look-alikes, and prints how long each takes.
-// Each needs about a second at most, and would need minutes if its time grew with the square.
+// Each needs a few seconds at most, and would need minutes if its time grew any faster.
 import json
 import lineage { Event, History, Part, Reference }
 
@@ -261,6 +261,34 @@ fn one_long_update(rounds: Size) {
   if history.update(original) != history.refer(0) { panic("the note wasn't updated") }
 }
 
+fn row_of_holes(count: Size) -> History {
+  var history = History.new()
+  history.record("drill", List.filled_by(count, at => Event.created(1 + at, "wall")))
+  for hole in 1..=count { history.describe(hole, ["row {hole}"]) }
+  history
+}
+
+// A cap is generated from holes 1 to `count`, and a rim from the cap and each hole.
+fn with_rims(take history: History, count: Size, do_rims_share_a_role: Bool) -> History {
+  holes = List<Part>.filled_by(count, at => 1 + at)
+  history.record("cap", [:generated(holes, 0, "face")])
+  history.record("rim", holes.map(hole => {
+    :generated([0, hole], -hole, if do_rims_share_a_role { "rim" } else { "rim {hole}" })
+  }))
+
+  history
+}
+
+fn many_rims(count: Size, do_rims_share_a_role: Bool) {
+  history = with_rims(row_of_holes(count), count, do_rims_share_a_role)
+  for hole in 1..=count {
+    note = history.refer(-hole)
+    if history.resolve(note) != :one(-hole) or history.update(note) != note {
+      panic("the note on rim {hole} didn't stay as it was")
+    }
+  }
+}
+
 fn timed<E>(title: Str, work: fn() fails E) fails E {
   start = Clock.monotonic()
   work()
@@ -288,4 +316,6 @@ fn main() {
   timed("100,000 pieces of a twin", () => many_pieces_of_a_source(100_000, false))
   timed("20,000 updates", () => many_updates(20_000))
   timed("an update after 50,000 steps", () => one_long_update(20_000))
+  timed("1,000 rims on a perforated plate", () => many_rims(1_000, false))
+  timed("1,000 rims that share a role", () => many_rims(1_000, true))
 }
