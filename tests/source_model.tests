@@ -2,7 +2,7 @@
 import json
 import lineage { Reference, Resolution }
 import random
-import ./designs { described, generating, random_design, random_edit, random_step }
+import ./designs { described, generating, random_design, random_edit, random_step, surveyed }
 import ./modeler { Face, Generation, Shape, Step, Word, parts_of, regenerate }
 
 const designs_per_seed = 10
@@ -93,6 +93,25 @@ test "a part follows its sources' answers, and its hints only judge its look-ali
       parts = verdicts.flat_map(verdict => verdict.0.map(face => face.number))
       expect edited.history.resolve(first.history.refer(selected.number))
         == answer_of(parts, expected.is_sure and verdicts.all(verdict => verdict.1))
+    }
+  }
+}
+
+// With every face described, most sources that have look-alikes are found by an index of hints.
+test "a described source gets the answer that a note on it would" (seed: u64) {
+  var rng = random.new(seed)
+  grow = Step { name: "grow", actions: [:generate(255, 0, [:red])] }
+  for _ in 0..designs_per_seed {
+    design = random_design(edit rng, has_roles: false)
+    marks = if rng.below(2) == 0 { u32.max_value() } else { u32(1) << rng.below(27) }
+    start = surveyed(edit rng, design, marks)
+    revised = surveyed(edit rng, random_edit(edit rng, design, has_roles: false), marks)
+    (before, first) = (regenerate(start, seed), regenerate(start + [grow], seed))
+    (between, edited) = (regenerate(revised, ~seed), regenerate(revised + [grow], ~seed))
+    for own in grown(first) {
+      expected = model(own, before, between, grown(edited)) else continue
+      expect edited.history.resolve(first.history.refer(face_of(first, own).number))
+        == answer_of(expected.found.map(each => face_of(edited, each).number), expected.is_sure)
     }
   }
 }
