@@ -261,12 +261,19 @@ parts with different roles takes under half a second.
 
 A reference lists each source in its part's ancestry once for each step that used it, however many
 paths lead there. Selecting and resolving each of 20,000 parts that share a role and a second source
-takes under a second, and so does one part after 20,000 generations. But each source costs what
-selecting it would. So a reference grows with the square where many sources share many origins or
-splits: generating a part from a face and merging it back takes 0.2 MB of JSON after 50 rounds, and
-6 MB after 250. Time does too for a part that's generated from many look-alikes (0.4 s for 1,000),
-for one that was merged from many parts that share a source and are no longer generated, and for one
-whose source has thousands of exact look-alikes that were each merged and share as many ancestors.
+takes under a second, and so does one part after 20,000 generations. Sources that are look-alikes
+share one search. So with a cap that's generated from 1,000 described holes, it takes under three
+seconds to select, resolve and update a note on each of 1,000 rims that are generated from the cap.
+
+Otherwise each source costs what selecting it would. So a reference grows with the square where many
+sources share many origins or splits: generating a part from a face and merging it back takes 0.2 MB
+of JSON after 50 rounds, and 6 MB after 250. Time does too, for each note, in these cases:
+
+- It descends from many look-alikes (0.4 s for 1,000) that can't share a search. That's when they
+  were generated from the same sources, one of them is undescribed, their hints don't single them
+  out, or an edit has cut them up.
+- It was merged from many parts that share a source and are no longer generated.
+- Its source has thousands of exact look-alikes that were each merged and share as many ancestors.
 
 ## What's proved, and what's tested
 
@@ -326,9 +333,10 @@ the hints. These rules are proved of that second half:
   part, the three rules for hints don't apply. When such a tie still counts after an edit is only
   tested.
 - **Sources.** It's only tested that they get the right answers after an edit, that they're found to
-  be in doubt when they should be, and that a match is rightly judged to hold more or less. If a
-  source's answer has several parts, or it had exact look-alikes when you selected your part, any
-  answer may list a part that the hints rule out, and when hints give a sure answer is only tested.
+  be in doubt when they should be, and that a match is rightly judged to hold more or less. The same
+  goes for the index of hints that finds a described source among its look-alikes. If a source's
+  answer has several parts, or it had exact look-alikes when you selected your part, any answer may
+  list a part that the hints rule out, and when hints give a sure answer is only tested.
 - **Updates.** It's only tested that an update learns the new hints and sources when it should, that
   it remembers look-alikes, and that it never takes a part that holds more or less than yours, or
   one from unrelated sources.

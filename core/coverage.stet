@@ -126,6 +126,7 @@ fn lacking_an_origin(
 fn lacking_a_piece(ancestry: Ancestry, findings: Findings, way: Set<NodeId>) -> Set<NodeId> {
   proved require findings.are_sound(ancestry)
 
+  if not way.has_any(findings.cuts) { return Set() }
   ends = findings.candidates + findings.removals.map(((id, _)) => id)
   followed = ancestry.with_ancestors(ends, findings.strangers)
   findings.cuts.filter(id => {

@@ -53,6 +53,7 @@ pub fn Lookup.new(
 // What it takes to pick a node out of what its own route finds.
 pub fn Lookup.clues_to(self, ancestry: Ancestry, route: Route, node: NodeId) -> Clues {
   proved require @is_sound(ancestry, route) and node < ancestry.nodes.size
+  claim result.hints == ancestry.hints_before(node, @findings.horizon)
 
   clues = matching.clues_to(ancestry, @findings, node)
   is_simple = @is_plain() and not has_inexact_match(@starts)

@@ -64,6 +64,16 @@ pub fn clues_to(ancestry: Ancestry, findings: Findings, node: NodeId) -> Clues {
   with_lineup(ancestry, findings, node, look_alikes)
 }
 
+// The same for a node that has twins, so that no lineup could pick it out.
+pub fn clues_among_twins(ancestry: Ancestry, findings: Findings, node: NodeId) -> Clues {
+  proved require findings.are_sound(ancestry) and node < ancestry.nodes.size
+  claim result.hints == ancestry.hints_before(node, findings.horizon) and result.lineup is none
+
+  hints = ancestry.hints_before(node, findings.horizon)
+  if findings.removals.is_empty() { return Clues.among_rivals(hints, []) }
+  Clues.among_rivals(hints, gather(ancestry, findings, hints))
+}
+
 // The look-alikes have to be those that the node's own hints gather.
 pub fn with_lineup(
   ancestry: Ancestry,
@@ -208,7 +218,7 @@ fn fit_only_a_share(ancestry: Ancestry, findings: Findings, look_alikes: [LookAl
 
 // Whether the part was a piece of a merged one, and nothing that's `fitting` came of all that went
 // into the merge. Any of those may hold some of the piece, whatever its hints.
-fn has_lost_its_merge(ancestry: Ancestry, findings: Findings, fitting: [NodeId]) -> Bool {
+pub fn has_lost_its_merge(ancestry: Ancestry, findings: Findings, fitting: [NodeId]) -> Bool {
   proved require every node in fitting { node < ancestry.nodes.size }
 
   not findings.cut_from.is_empty()

@@ -320,6 +320,11 @@ fn Fork.of(
   places: Places,
 ) -> Fork {
   proved require step < ancestry.steps.size and not taken.is_empty()
+  proved require every id, _ in places { id < ancestry.nodes.size }
+  proved require every _, ids in siblings {
+    every id in ids { id < ancestry.nodes.size and ancestry.nodes[id].step == step }
+  }
+
   proved require every id in taken {
     id < ancestry.nodes.size
       and places.has(id)
@@ -329,12 +334,34 @@ fn Fork.of(
   claim result.step == ancestry.steps.key_at(step) and result.is_choice_among(siblings, places)
   claim result.generated is none
 
+  // A node may have thousands of siblings, which needn't be visited if none of them is placed.
+  if taken is [only] {
+    role = ancestry.nodes[only].role
+    offered = siblings[role].size
+    if places.size < offered and is_only_one_placed(ancestry, step, only, places) {
+      branch = Branch { role, offered, taken: 1, next: [places[only]] }
+      return Fork { step: ancestry.steps.key_at(step), branches: [branch] }
+    }
+  }
+
   var roles = List<Text>()
   for node in taken { roles.push(ancestry.nodes[node].role) }
   roles.sort()
   roles.dedup()
   branches = roles.map(role => Branch.of(role, siblings[role], places))
   Fork { step: ancestry.steps.key_at(step), branches }
+}
+
+// Whether the step made no other node that has a place.
+fn is_only_one_placed(ancestry: Ancestry, step: StepId, node: NodeId, places: Places) -> Bool {
+  proved require every id, _ in places { id < ancestry.nodes.size }
+  claim result == every id, _ in places { id == node or ancestry.nodes[id].step != step }
+
+  for id, _ in places {
+    if id != node and ancestry.nodes[id].step == step { return false }
+  }
+
+  true
 }
 
 fn Branch.of(role: Str, siblings: [NodeId], places: Places) -> Branch {
@@ -412,6 +439,15 @@ pub fn Route.overview(self) -> Overview {
       or @origins.any(fork => fork.takes_several())
       or @forks.any(fork => fork.takes_several()),
   }
+}
+
+pub fn Route.has_look_alikes(self) -> Bool {
+  @origins.any(fork => fork.has_look_alikes()) or @forks.any(fork => fork.has_look_alikes())
+}
+
+fn Fork.has_look_alikes(self) -> Bool {
+  @branches.any(branch => not branch.covers(branch.offered))
+    or (@generated is some(generated) and generated.skips_twins)
 }
 
 fn Fork.takes_several(self) -> Bool {

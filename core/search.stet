@@ -167,7 +167,6 @@ fn Search.start(route: Route, ancestry: Ancestry, horizon: StepId, starts: [Star
     }
   }
 
-  had_look_alikes = route.origins.any(has_look_alikes) or route.forks.any(has_look_alikes)
   overview = route.overview()
   cut_from = route.merged_before_splits(overview)
   var search = Search {
@@ -176,7 +175,7 @@ fn Search.start(route: Route, ancestry: Ancestry, horizon: StepId, starts: [Star
     findings: Findings {
       horizon,
       starts: proof_only(starts),
-      had_look_alikes,
+      had_look_alikes: route.has_look_alikes(),
       merged_from: route.merged_look_alikes(),
       cut_from,
     },
@@ -496,11 +495,6 @@ fn Search.take_branch(edit self, branch: Branch, matches: [NodeId], trail: Trail
     if branch.next.size > 1 { onward.is_undecided = true }
     @reach(node, onward)
   }
-}
-
-fn has_look_alikes(fork: Fork) -> Bool {
-  fork.branches.any(branch => not branch.covers(branch.offered))
-    or (fork.generated is some(generated) and generated.skips_twins)
 }
 
 fn Search.reach_all(

@@ -8,7 +8,8 @@ import ./ancestry {
 }
 import ./clues { Clues }
 import ./coverage { extents_among, with_offcuts }
-import ./look_alikes { gather, go_by_uncut_hints, own_hints_fit }
+import ./directory { Directories, is_listed_as }
+import ./look_alikes { go_by_uncut_hints, own_hints_fit, standing }
 import ./lookup {
   Lookup, is_related_by, is_related_to, own_clues_pick_their_node, own_route_finds_its_node,
 }
@@ -38,24 +39,65 @@ pub fn resolve_all(ancestry: Ancestry, sources: [Source]) -> List<SourceAnswer> 
   claim result.size == sources.size
   claim every at, source in sources { source.had_twins or result[at].twins is none }
 
-  var answers = List<SourceAnswer>()
+  var answers = List<SourceAnswer>(), directories = Directories {}
   for at, source in sources {
     // Each source sees only the answers before it, just as it did when it was selected.
     invariant answers.size == at and are_resolved(ancestry, sources, answers)
+    invariant are_related(ancestry, sources, answers) and directories.are_of(ancestry)
+    invariant every done, answer in answers { sources[done].had_twins or answer.twins is none }
 
-    answers.push(source.resolve(ancestry, answers))
+    answers.push(source.resolve(ancestry, answers, edit directories))
   }
 
   answers
 }
 
-fn Source.resolve(self, ancestry: Ancestry, earlier: [SourceAnswer]) -> SourceAnswer {
-  proved require @route.needs_sources_below(earlier.size)
+fn Source.resolve(
+  self,
+  ancestry: Ancestry,
+  earlier: [SourceAnswer],
+  edit directories: Directories,
+) -> SourceAnswer {
+  proved require @route.needs_sources_below(earlier.size) and directories.are_of(ancestry)
+  claim @resolves_to(ancestry, earlier, result) and directories.are_of(ancestry)
   claim every id in result.nodes { is_related_to(@route, ancestry, earlier, id) }
   claim @had_twins or result.twins is none
 
   horizon = ancestry.steps.position(@step) else return SourceAnswer {}
-  lookup = Lookup(ancestry, horizon, @route, earlier)
+  if @goes_by_hints()
+      and directories.answer(ancestry, horizon, @route, @clues.hints) is some(listed) {
+    return listed
+  }
+
+  @answer_from(ancestry, Lookup(ancestry, horizon, @route, earlier))
+}
+
+fn Source.goes_by_hints(self) -> Bool { not @had_twins and @clues.lineup is none }
+
+// The lookup has to be that of its route.
+fn Source.answer_from(self, ancestry: Ancestry, lookup: Lookup) -> SourceAnswer {
+  proved require lookup.is_sound(ancestry, @route)
+  claim every id in result.nodes { lookup.findings.candidates.has(id) }
+  claim @had_twins or result.twins is none
+
+  // A twin is among the answers for its own hints.
+  spec is_open = lookup.confidence() == :sure and not lookup.findings.is_certain()
+  claim if @had_twins and @clues.lineup is none and is_open {
+    every id in lookup.findings.candidates {
+      if @clues.hints == ancestry.hints_before(id, lookup.findings.horizon) {
+        result.is_sure and result.nodes.has(id)
+      }
+    }
+  }
+
+  prove every id in lookup.findings.candidates {
+    if @clues.hints == ancestry.hints_before(id, lookup.findings.horizon) {
+      @clues.hints.is_empty() or standing(ancestry, lookup.findings, @clues.hints, id) == :fits
+    }
+  } by {
+    own_hints_fit(ancestry, lookup.findings, id, @clues.hints)
+  }
+
   answer = lookup.answer(ancestry, @route, @clues)
 
   // What fits a twin's hints may have been removed before it was selected.
@@ -107,11 +149,11 @@ pub fn select_all(ancestry: Ancestry, target: NodeId) -> Selection {
   claim result.is_sound(ancestry) and result.is_ready_for(ancestry, target)
   claim if has_no_collisions(ancestry) { result.is_exact(ancestry) }
 
-  var selection = Selection {}
+  var selection = Selection {}, directories = Directories {}
   reached = ancestry.with_provenance(target)
   oldest_first = reached.keys().sorted()
   for at, id in oldest_first {
-    invariant selection.is_sound(ancestry)
+    invariant selection.is_sound(ancestry) and directories.are_of(ancestry)
     invariant if has_no_collisions(ancestry) { selection.is_exact(ancestry) }
     invariant every done in 0..at { selection.knows(ancestry, oldest_first[done]) }
 
@@ -124,31 +166,34 @@ pub fn select_all(ancestry: Ancestry, target: NodeId) -> Selection {
       older_nodes_are_enough(selection, ancestry, reached, source)
     }
 
-    selection.add_family(ancestry, id)
+    selection.add_family(ancestry, id, edit directories)
   }
 
   proof older_nodes_are_enough(selection, ancestry, reached, target)
   selection
 }
 
-fn Selection.add_family(edit self, ancestry: Ancestry, id: NodeId) {
+fn Selection.add_family(edit self, ancestry: Ancestry, id: NodeId, edit directories: Directories) {
+  proved require directories.are_of(ancestry)
   proved require @is_sound(ancestry)
     and id < ancestry.nodes.size
     and not ancestry.nodes[id].sources().is_empty()
   proved require every source in ancestry.nodes[id].sources() { @is_ready_for(ancestry, source) }
   claim @is_sound(ancestry) and @stays_exact(old self, ancestry)
+  claim directories.are_of(ancestry)
   claim @families.has(id) and every other, _ in old @families { @families.has(other) }
 
   sources = ancestry.nodes[id].sources()
   var positions = List<Size>()
   for at, source in sources {
     invariant @is_sound(ancestry) and @stays_exact(old self, ancestry)
+    invariant directories.are_of(ancestry)
     invariant identical(@families, old @families) and positions.size == at
     invariant every done, position in positions {
       position < @selected.size and @selected.key_at(position).0 == sources[done]
     }
 
-    positions.push(@select(ancestry, source, ancestry.nodes[id].step))
+    positions.push(@select(ancestry, source, ancestry.nodes[id].step, edit directories))
   }
 
   prove if @is_exact(ancestry) {
@@ -161,17 +206,26 @@ fn Selection.add_family(edit self, ancestry: Ancestry, id: NodeId) {
 }
 
 // Returns the source's position in the list.
-fn Selection.select(edit self, ancestry: Ancestry, id: NodeId, step: StepId) -> Size {
-  proved require @is_sound(ancestry) and @is_ready_for(ancestry, id)
+fn Selection.select(
+  edit self,
+  ancestry: Ancestry,
+  id: NodeId,
+  step: StepId,
+  edit directories: Directories,
+) -> Size {
+  proved require @is_sound(ancestry)
+    and @is_ready_for(ancestry, id)
+    and directories.are_of(ancestry)
   proved require step < ancestry.steps.size and ancestry.exists_before(id, step)
   claim @is_sound(ancestry) and @stays_exact(old self, ancestry)
+  claim directories.are_of(ancestry)
   claim identical(@families, old @families)
     and (old @selected).keys().is_prefix_of(@selected.keys())
   claim result < @selected.size and @selected.key_at(result).0 == id
 
   if @selected.position((id, step)) is some(at) { return at }
 
-  (source, answer) = @source_for(ancestry, id, step)
+  (source, answer) = @source_for(ancestry, id, step, edit directories)
   @answers.push(answer)
   @sources.push(source)
   @selected.add((id, step))
@@ -184,9 +238,12 @@ fn Selection.source_for(
   ancestry: Ancestry,
   id: NodeId,
   step: StepId,
+  edit directories: Directories,
 ) -> (Source, SourceAnswer) {
   proved require @is_sound(ancestry) and @is_ready_for(ancestry, id)
   proved require step < ancestry.steps.size and ancestry.exists_before(id, step)
+  proved require directories.are_of(ancestry)
+  claim directories.are_of(ancestry)
   claim result.0.route.needs_sources_below(@sources.size)
     and @names_ancestors_of(result.0.route, ancestry, id)
   claim result.0.resolves_to(ancestry, @answers, result.1)
@@ -195,7 +252,41 @@ fn Selection.source_for(
     result.1.is_sure and result.1.nodes.has(id)
   }
 
-  (route, lookup) = @look_up(ancestry, id, step)
+  route = @route_to(ancestry, id)
+  (name, hints) = (ancestry.steps.key_at(step), ancestry.hints_before(id, step))
+  if directories.answer(ancestry, step, route, hints) is some(listed) {
+    prove every places: Places {
+      if route.is_made_for(ancestry, id, @families, places) {
+        route.is_made_for(ancestry, id, Map(), places)
+      }
+    }
+
+    return (Source { step: name, route, clues: Clues { hints }, had_twins: false }, listed)
+  }
+
+  lookup = @follow(ancestry, id, step, route)
+  source_in(ancestry, lookup, name, route, id)
+}
+
+// Selects a node out of what its own route finds.
+fn source_in(
+  ancestry: Ancestry,
+  lookup: Lookup,
+  step: Text,
+  take route: Route,
+  id: NodeId,
+) -> (Source, SourceAnswer) {
+  proved require lookup.is_sound(ancestry, route) and id < ancestry.nodes.size
+  spec horizon = lookup.findings.horizon
+  claim result.0.step == step and identical(result.0.route, old route)
+  claim result.0.clues.hints == ancestry.hints_before(id, horizon)
+  claim result.0.answer_from(ancestry, lookup) returns _
+  claim identical(result.1, result.0.answer_from(ancestry, lookup))
+  claim not result.0.had_twins or has_twin(ancestry, id, horizon)
+  claim if has_no_collisions(ancestry) and lookup.finds(id) {
+    result.1.is_sure and result.1.nodes.has(id)
+  }
+
   twins = matching.twins(ancestry, lookup.findings, id)
   had_twins = twins.size > 1
   prove if had_twins {
@@ -203,30 +294,19 @@ fn Selection.source_for(
   }
 
   clues = if had_twins {
-    hints = ancestry.hints_before(id, step)
-    has_removals = not lookup.findings.removals.is_empty()
-    Clues.among_rivals(
-      hints,
-      if has_removals { gather(ancestry, lookup.findings, hints) } else { [] },
-    )
+    matching.clues_among_twins(ancestry, lookup.findings, id)
   } else {
     lookup.clues_to(ancestry, route, id)
   }
 
-  source = Source { step: ancestry.steps.key_at(step), route, clues, had_twins }
-  prove ancestry.steps.position(source.step) == step
-  answer = source.resolve(ancestry, @answers)
-  prove if has_no_collisions(ancestry) and @is_exact(ancestry) {
+  source = Source { step, route, clues, had_twins }
+  answer = source.answer_from(ancestry, lookup)
+  prove if has_no_collisions(ancestry) and lookup.finds(id) {
     answer.is_sure and answer.nodes.has(id)
   } by {
     prove twins.has(id) and lookup.confidence() == :sure
-    if had_twins {
-      own_hints_fit(ancestry, lookup.findings, id, source.clues.hints)
-      prove answer.is_sure
-      prove answer.nodes.has(id)
-    } else {
+    if not had_twins {
       own_clues_pick_their_node(lookup, source.route, ancestry, id)
-      prove answer.is_sure
     }
   }
 
@@ -242,6 +322,15 @@ pub fn Selection.look_up(self, ancestry: Ancestry, id: NodeId, horizon: StepId) 
   claim result.1.is_sound(ancestry, result.0) and result.1.findings.horizon == horizon
   claim if @is_exact(ancestry) { result.1.finds(id) }
 
+  route = @route_to(ancestry, id)
+  lookup = @follow(ancestry, id, horizon, route)
+  (route, lookup)
+}
+
+fn Selection.route_to(self, ancestry: Ancestry, id: NodeId) -> Route {
+  proved require @is_sound(ancestry) and @is_ready_for(ancestry, id) and id < ancestry.nodes.size
+  claim @is_route_to(result, ancestry, id)
+
   route = Route.to(ancestry, id, @families)
   prove every places: Places {
     if route.is_made_for(ancestry, id, @families, places) {
@@ -250,6 +339,16 @@ pub fn Selection.look_up(self, ancestry: Ancestry, id: NodeId, horizon: StepId) 
   } by {
     own_route_names_ancestors(self, route, ancestry, id, places)
   }
+
+  route
+}
+
+fn Selection.follow(self, ancestry: Ancestry, id: NodeId, horizon: StepId, route: Route) -> Lookup {
+  proved require @is_sound(ancestry)
+    and @is_route_to(route, ancestry, id)
+    and ancestry.exists_before(id, horizon)
+  claim result.is_sound(ancestry, route) and result.findings.horizon == horizon
+  claim if @is_exact(ancestry) { result.finds(id) }
 
   lookup = Lookup(ancestry, horizon, route, @answers)
   prove every places: Places {
@@ -260,7 +359,7 @@ pub fn Selection.look_up(self, ancestry: Ancestry, id: NodeId, horizon: StepId) 
     own_route_finds_its_node(lookup, route, ancestry, @answers, @families, id, places)
   }
 
-  (route, lookup)
+  lookup
 }
 
 // The terms that claims about sources are written in.
@@ -287,7 +386,16 @@ spec fn Source.resolves_to(
     return false
   }
 
-  if @resolve(ancestry, earlier) returns resolved { return identical(resolved, answer) }
+  horizon = ancestry.steps.position(@step) else return identical(answer, SourceAnswer {})
+  if @goes_by_hints() and not is_listed_as(ancestry, horizon, @route, @clues.hints, none) {
+    return is_listed_as(ancestry, horizon, @route, @clues.hints, answer)
+  }
+
+  if Lookup(ancestry, horizon, @route, earlier) returns lookup
+      and @answer_from(ancestry, lookup) returns resolved {
+    return identical(resolved, answer)
+  }
+
   false
 }
 
@@ -315,6 +423,12 @@ pub spec fn Selection.is_sound(self, ancestry: Ancestry) -> Bool {
           at < @selected.size and ancestry.nodes[id].sources().has(@selected.key_at(at).0)
         }
     }
+}
+
+spec fn Selection.is_route_to(self, route: Route, ancestry: Ancestry, id: NodeId) -> Bool {
+  route.needs_sources_below(@sources.size)
+    and @names_ancestors_of(route, ancestry, id)
+    and any places: Places { route.is_made_for(ancestry, id, @families, places) }
 }
 
 pub spec fn Selection.has_real_twins(self, ancestry: Ancestry, sources: [Source]) -> Bool {
