@@ -526,6 +526,16 @@ pub proof fn a_second_update_changes_nothing(history: History, reference: Refere
     again == updated
   }
 
+  if history.renew(reference) returns renewal { renewals_are_final(history, reference, renewal.0) }
+}
+
+// One that isn't spliced is the reference itself or a new selection, which has nothing to learn.
+proof fn renewals_are_final(history: History, reference: Reference, renewed: Reference) {
+  require matching.has_no_collisions(history.ancestry)
+  claim if history.renew(reference) returns first and history.renew(renewed) returns second {
+    if first == (renewed, false) { second.0 == renewed }
+  }
+
   if reference.answer_in(history.ancestry) returns found and found is :sure([node]) {
     reference_finds_its_node(history, history.numbering.parts[node])
   }

@@ -321,10 +321,7 @@ fn Fork.of(
 ) -> Fork {
   proved require step < ancestry.steps.size and not taken.is_empty()
   proved require every id, _ in places { id < ancestry.nodes.size }
-  proved require every _, ids in siblings {
-    every id in ids { id < ancestry.nodes.size and ancestry.nodes[id].step == step }
-  }
-
+  proved require are_made_by(ancestry, step, siblings)
   proved require every id in taken {
     id < ancestry.nodes.size
       and places.has(id)
@@ -334,34 +331,68 @@ fn Fork.of(
   claim result.step == ancestry.steps.key_at(step) and result.is_choice_among(siblings, places)
   claim result.generated is none
 
-  // A node may have thousands of siblings, which needn't be visited if none of them is placed.
-  if taken is [only] {
-    role = ancestry.nodes[only].role
-    offered = siblings[role].size
-    if places.size < offered and is_only_one_placed(ancestry, step, only, places) {
-      branch = Branch { role, offered, taken: 1, next: [places[only]] }
-      return Fork { step: ancestry.steps.key_at(step), branches: [branch] }
-    }
+  branches: List<Branch> = if Branch.to_lone(ancestry, step, siblings, taken[0], places)
+      is some(branch) {
+    [branch]
+  } else {
+    branches_to(ancestry, siblings, taken, places)
+  }
+
+  Fork { step: ancestry.steps.key_at(step), branches }
+}
+
+fn branches_to(
+  ancestry: Ancestry,
+  siblings: Siblings,
+  taken: [NodeId],
+  places: Places,
+) -> List<Branch> {
+  proved require every id in taken {
+    id < ancestry.nodes.size
+      and places.has(id)
+      and has_sibling(siblings, ancestry.nodes[id].role, id)
+  }
+
+  claim taken.is_empty() or not result.is_empty()
+  claim every branch in result {
+    siblings.get(branch.role) is some(ids) and branch.is_choice_among(ids, places)
   }
 
   var roles = List<Text>()
   for node in taken { roles.push(ancestry.nodes[node].role) }
   roles.sort()
   roles.dedup()
-  branches = roles.map(role => Branch.of(role, siblings[role], places))
-  Fork { step: ancestry.steps.key_at(step), branches }
-}
-
-// Whether the step made no other node that has a place.
-fn is_only_one_placed(ancestry: Ancestry, step: StepId, node: NodeId, places: Places) -> Bool {
-  proved require every id, _ in places { id < ancestry.nodes.size }
-  claim result == every id, _ in places { id == node or ancestry.nodes[id].step != step }
-
-  for id, _ in places {
-    if id != node and ancestry.nodes[id].step == step { return false }
+  prove every role in roles {
+    siblings.get(role) is some(ids) and any node in ids { places.has(node) }
   }
 
-  true
+  roles.map(role => Branch.of(role, siblings[role], places))
+}
+
+// A node may have thousands of look-alikes. They needn't be visited if it's quicker to see that the
+// step made no other node that has a place.
+fn Branch.to_lone(
+  ancestry: Ancestry,
+  step: StepId,
+  siblings: Siblings,
+  node: NodeId,
+  places: Places,
+) -> Branch? {
+  proved require every id, _ in places { id < ancestry.nodes.size }
+  proved require are_made_by(ancestry, step, siblings)
+  proved require places.has(node) and has_sibling(siblings, ancestry.nodes[node].role, node)
+  claim if result is some(branch) {
+    siblings.get(branch.role) is some(ids) and branch.is_choice_among(ids, places)
+  }
+
+  role = ancestry.nodes[node].role
+  offered = siblings[role].size
+  if offered <= places.size { return none }
+  for id, _ in places {
+    if id != node and ancestry.nodes[id].step == step { return none }
+  }
+
+  Branch { role, offered, taken: 1, next: [places[node]] }
 }
 
 fn Branch.of(role: Str, siblings: [NodeId], places: Places) -> Branch {
@@ -559,6 +590,12 @@ pub spec fn Route.has_only_origins_of(self, other: Route) -> Bool {
 pub spec fn has_origin(origins: [Fork], step: Str, role: Str) -> Bool {
   any origin in origins {
     origin.step == step and any branch in origin.branches { branch.role == role }
+  }
+}
+
+spec fn are_made_by(ancestry: Ancestry, step: StepId, siblings: Siblings) -> Bool {
+  every _, ids in siblings {
+    every id in ids { id < ancestry.nodes.size and ancestry.nodes[id].step == step }
   }
 }
 

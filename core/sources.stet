@@ -43,8 +43,6 @@ pub fn resolve_all(ancestry: Ancestry, sources: [Source]) -> List<SourceAnswer> 
   for at, source in sources {
     // Each source sees only the answers before it, just as it did when it was selected.
     invariant answers.size == at and are_resolved(ancestry, sources, answers)
-    invariant are_related(ancestry, sources, answers) and directories.are_of(ancestry)
-    invariant every done, answer in answers { sources[done].had_twins or answer.twins is none }
 
     answers.push(source.resolve(ancestry, answers, edit directories))
   }
@@ -90,6 +88,7 @@ fn Source.answer_from(self, ancestry: Ancestry, lookup: Lookup) -> SourceAnswer 
     }
   }
 
+  // A candidate fits its own hints, so they never drop it or leave it as a lone misfit.
   prove every id in lookup.findings.candidates {
     if @clues.hints == ancestry.hints_before(id, lookup.findings.horizon) {
       @clues.hints.is_empty() or standing(ancestry, lookup.findings, @clues.hints, id) == :fits
