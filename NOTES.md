@@ -1,5 +1,13 @@
 # Notes
 
+## Open questions
+- Should look-alikes still count for rule 16 once an update finds that their sources tell them all
+  apart? They don't, since a face that learns its source is meant to be found without its hints.
+- Should rule 17 cover a removed look-alike that only gets my hints in a later edit, while my hole
+  loses them? It doesn't. That looks just like moving the plug to my hole, which has to be a loss.
+- Is a healed cut a merge, whose deletion makes a piece's hints be ignored? It's taken as one, since
+  a saved route doesn't say what was merged, and the worst that follows is a question.
+
 ## What must always hold
 1. If I regenerate with the same steps, every newly saved reference is back on its own part, however
    the parts are numbered. An older one may give an ambiguity that includes its part.

@@ -120,6 +120,7 @@ just what selecting the part again would give, so it doesn't grow with each upda
   If the update took that part for yours, undoing the edit would put the note on a neighbor too, or
   on just one piece. To move the note there for good, select that part.
 - The part now has an exact look-alike, so it can't be selected.
+- Its look-alikes are gone, and it has no hints to rule them out with.
 - The part has no hints because a split into one piece dropped them, and still goes by the old ones.
 - The reports leave doubt about what it holds. That can happen if it came of a merge of look-alikes,
   or if a source had exact look-alikes.

@@ -1,5 +1,8 @@
 # Reviews
 
+Bugs 1 to 3 below have since been fixed. So have the limits on an update that moves a note to its
+neighbor, and on a piece of a deleted merge. Bugs 4 and 5 are still open.
+
 ## 2027-01-08, at 6d5985c
 
 I drove the built package from a caller that isn't committed. It ran about two million random

@@ -69,6 +69,12 @@ test "a source that had twins doesn't settle on a lone hole with other hints" {
   expect twins(each("", "M8"), ["near"]).resolve(original) == :ambiguous([11])
 }
 
+test "a reference with no hints comes back as it was, once its look-alikes are gone" {
+  original = followed_by(walls(["", ""]), "chamfer", [:generated([1], 11, "cone")]).refer(11)
+  expect chamfered(walls([""])).resolve(original) == :one(11)
+  expect chamfered(walls([""])).update(original) == original
+}
+
 test "only the source that had look-alikes has to fit its hints" {
   var before = rows([1, 2]), lone = rows([1]), edited = rows([1])
   before = hinted(followed_by(before, "block", [:created(9, "top")]), [(9, "flat")])
