@@ -94,6 +94,7 @@ fn Source.answer_from(self, ancestry: Ancestry, lookup: Lookup) -> SourceAnswer 
       @clues.hints.is_empty() or standing(ancestry, lookup.findings, @clues.hints, id) == :fits
     }
   } by {
+    // That's so even if it's a piece, and is judged with the rest of its look-alike.
     own_hints_fit(ancestry, lookup.findings, id, @clues.hints)
   }
 
