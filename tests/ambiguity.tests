@@ -30,21 +30,21 @@ test "hints don't move a note to the neighbor of a piece that's been cut away" {
 
 test "hints don't choose among the pieces of a hole's split that no longer has the role" {
   var before = drilled([["M6"], ["M8"]]), turned = copy before
-  before.record("slot", [:split(10, [(20, "upper"), (21, "lower")])])
+  before.record("slot", [:split(1, [(20, "upper"), (21, "lower")])])
   before.describe(20, ["M6", "opens on top"])
-  turned.record("slot", [:split(10, [(20, "near"), (21, "far")])])
+  turned.record("slot", [:split(1, [(20, "near"), (21, "far")])])
   turned.describe(20, ["M6", "opens on top"])
   turned.describe(21, ["M6"])
-  expect turned.resolve(before.refer(20)) == :ambiguous([11, 20, 21])
+  expect turned.resolve(before.refer(20)) == :ambiguous([2, 20, 21])
   turned.record("plug", [:removed(20)])
-  expect turned.resolve(before.refer(20)) == :ambiguous([11, 21])
+  expect turned.resolve(before.refer(20)) == :ambiguous([2, 21])
 }
 
 test "a piece stands in for a missing role only in its own split" {
   var history = drilled([[], []])
   history.record("slot", [
-    :split(10, [(20, "upper"), (21, "middle")]),
-    :split(11, [(22, "middle"), (23, "lower")]),
+    :split(1, [(20, "upper"), (21, "middle")]),
+    :split(2, [(22, "middle"), (23, "lower")]),
   ])
   upper = history.refer(20)
   history.record("draft", [:changed(20, 20)])

@@ -1,67 +1,65 @@
 import lineage { History }
-import ./shapes { block, drilled }
+import ./shapes { block, drilled, rows }
 
-fn rows() -> History { drilled([["row 1"], ["row 2"]]) }
-
-// Cuts wall 11 into 20 and 21.
+// Cuts wall 2 into 20 and 21.
 fn slotted(take history: History) -> History {
-  history.record("slot", [:split(11, [(20, "upper"), (21, "lower")])])
+  history.record("slot", [:split(2, [(20, "upper"), (21, "lower")])])
   history
 }
 
 test "a cut hole gives all its pieces, however they're described" {
   before = drilled([["row 1", "opens on top"], ["row 2", "opens on top"]])
   var edited = slotted(before)
-  expect edited.resolve(before.refer(11)) == :pieces([20, 21])
+  expect edited.resolve(before.refer(2)) == :pieces([20, 21])
   edited.describe(20, ["row 2", "opens on top"])
   edited.describe(21, ["row 2"])
-  expect edited.resolve(before.refer(11)) == :pieces([20, 21])
+  expect edited.resolve(before.refer(2)) == :pieces([20, 21])
 }
 
 test "another hole's pieces go by the hints that it had" {
-  expect slotted(rows()).resolve(rows().refer(10)) == :one(10)
+  expect slotted(rows([1, 2])).resolve(rows([1, 2]).refer(1)) == :one(1)
 }
 
 test "a cut hole is what remains of it, and is lost with its last piece" {
-  var trimmed = slotted(rows()), plugged = slotted(rows())
+  var trimmed = slotted(rows([1, 2])), plugged = slotted(rows([1, 2]))
   trimmed.record("plug", [:removed(20)])
   plugged.record("plug", [:removed(20), :removed(21)])
-  expect trimmed.resolve(rows().refer(11)) == :one(21)
-  expect plugged.resolve(rows().refer(11)) == :lost(:removed_by("plug"))
-  plugged.record("fill", [:removed(10)])
-  expect plugged.resolve(rows().refer(11)) == :lost(:removed_by("plug"))
+  expect trimmed.resolve(rows([1, 2]).refer(2)) == :one(21)
+  expect plugged.resolve(rows([1, 2]).refer(2)) == :lost(:removed_by("plug"))
+  plugged.record("fill", [:removed(1)])
+  expect plugged.resolve(rows([1, 2]).refer(2)) == :lost(:removed_by("plug"))
 }
 
 test "an ambiguity lists the pieces of each hole that fits" {
-  var edited = slotted(drilled([["row 2"], ["row 2"]]))
-  expect edited.resolve(rows().refer(11)) == :ambiguous([10, 20, 21])
+  var edited = slotted(rows([2, 2]))
+  expect edited.resolve(rows([1, 2]).refer(2)) == :ambiguous([1, 20, 21])
   edited.describe(21, ["lower"])
-  expect edited.resolve(rows().refer(11)) == :ambiguous([10, 20, 21])
+  expect edited.resolve(rows([1, 2]).refer(2)) == :ambiguous([1, 20, 21])
 }
 
 test "holes that are described and cut alike keep all their pieces" {
   var edited = drilled(List.filled(2, each(List<Text>(), ["row 1"], ["row 2"])))
   edited.record("slot", [
-    :split(10, [(20, "upper"), (21, "lower")]),
-    :split(11, [(22, "upper"), (23, "lower")]),
+    :split(1, [(20, "upper"), (21, "lower")]),
+    :split(2, [(22, "upper"), (23, "lower")]),
   ])
   for part in [20, 22] { edited.describe(part, ["row 2"]) }
   for part in [21, 23] { edited.describe(part, ["lower"]) }
-  expect edited.resolve(rows().refer(11)) == :ambiguous([20, 21, 22, 23])
+  expect edited.resolve(rows([1, 2]).refer(2)) == :ambiguous([20, 21, 22, 23])
 }
 
 test "a note on a piece isn't disturbed by a cut to another hole" {
-  var before = slotted(rows())
+  var before = slotted(rows([1, 2]))
   before.describe(20, ["row 2"])
   var edited = copy before
-  edited.record("groove", [:split(10, [(30, "near"), (31, "far")])])
+  edited.record("groove", [:split(1, [(30, "near"), (31, "far")])])
   expect edited.resolve(before.refer(20)) == :one(20)
 }
 
 test "a hole that's cut before the selected piece is made gives that piece of each half" {
-  var before = slotted(rows()), edited = rows()
+  var before = slotted(rows([1, 2])), edited = rows([1, 2])
   before.describe(20, ["row 2"])
-  edited.record("groove", [:split(11, [(30, "near"), (31, "far")])])
+  edited.record("groove", [:split(2, [(30, "near"), (31, "far")])])
   edited.record("slot", [
     :split(30, [(20, "upper"), (21, "lower")]),
     :split(31, [(22, "upper"), (23, "lower")]),
@@ -72,41 +70,41 @@ test "a hole that's cut before the selected piece is made gives that piece of ea
 }
 
 test "pieces that may hold none of the selection aren't a sure answer" {
-  var before = slotted(rows()), edited = rows()
+  var before = slotted(rows([1, 2])), edited = rows([1, 2])
   before.describe(20, ["row 2"])
-  edited.record("groove", [:split(11, [(30, "near"), (31, "far")])])
+  edited.record("groove", [:split(2, [(30, "near"), (31, "far")])])
   expect edited.resolve(before.refer(20)) == :ambiguous([30, 31])
 }
 
 test "the pieces of a hole that an edit merged stay together" {
-  var edited = rows()
-  edited.record("join", [:merged([each(1, 10), 11], 11)])
-  edited.describe(11, ["row 2"])
+  var edited = rows([1, 2])
+  edited.record("join", [:merged([each(9, 1), 2], 2)])
+  edited.describe(2, ["row 2"])
   edited = slotted(edited)
   edited.describe(20, ["row 2"])
-  expect edited.resolve(rows().refer(11)) == :ambiguous([20, 21])
+  expect edited.resolve(rows([1, 2]).refer(2)) == :ambiguous([20, 21])
   edited.describe(21, ["row 1"])
-  expect edited.resolve(rows().refer(11)) == :ambiguous([20, 21])
+  expect edited.resolve(rows([1, 2]).refer(2)) == :ambiguous([20, 21])
 }
 
 test "hints don't drop a piece that was merged with something else" {
-  var edited = slotted(rows())
-  edited.record("blend", [:merged([1, 21], 30)])
+  var edited = slotted(rows([1, 2]))
+  edited.record("blend", [:merged([9, 21], 30)])
   edited.describe(30, ["flat"])
-  expect edited.resolve(rows().refer(11)) == :ambiguous([20, 30])
+  expect edited.resolve(rows([1, 2]).refer(2)) == :ambiguous([20, 30])
   edited.record("plug", [:removed(20)])
-  expect edited.resolve(rows().refer(11)) == :ambiguous([30])
+  expect edited.resolve(rows([1, 2]).refer(2)) == :ambiguous([30])
 }
 
 test "hints don't drop a piece of a hole that was merged before it was selected" {
   var before = drilled([[], [], []])
-  before.record("join", [:merged([11, 12], 11)])
-  before.describe(10, ["row 1"])
-  before.describe(11, ["row 2"])
+  before.record("join", [:merged([2, 3], 2)])
+  before.describe(1, ["row 1"])
+  before.describe(2, ["row 2"])
   var edited = slotted(before)
   edited.describe(20, ["row 2"])
   edited.describe(21, ["lower"])
-  expect edited.resolve(before.refer(11)) == :ambiguous([20, 21])
+  expect edited.resolve(before.refer(2)) == :ambiguous([20, 21])
 }
 
 test "hints don't drop the other half of a face that's cut before its look-alikes are made" {
@@ -130,62 +128,62 @@ test "hints don't drop the other half of a face that's cut before its look-alike
 
 test "hints don't drop a piece of a hole that was merged from unequal shares of look-alikes" {
   var before = slotted(drilled([[], []]))
-  before.record("join", [:merged([10, 20], 10)])
-  before.describe(10, ["row 2"])
+  before.record("join", [:merged([1, 20], 1)])
+  before.describe(1, ["row 2"])
   before.describe(21, ["offcut"])
   var edited = copy before
-  edited.record("groove", [:split(10, [(30, "near"), (31, "far")])])
+  edited.record("groove", [:split(1, [(30, "near"), (31, "far")])])
   edited.describe(30, ["row 2"])
   edited.describe(31, ["far"])
-  expect edited.resolve(before.refer(10)) == :ambiguous([30, 31])
+  expect edited.resolve(before.refer(1)) == :ambiguous([30, 31])
 }
 
 test "the pieces of another hole don't stand in for those that a tie was broken by" {
   before = slotted(drilled([["M8"], ["M8", "deep"]]))
-  expect before.resolve(before.refer(10)) == :one(10)
-  expect slotted(drilled([["M8"], ["M6"]])).resolve(before.refer(10)) == :ambiguous([10])
+  expect before.resolve(before.refer(1)) == :one(1)
+  expect slotted(drilled([["M8"], ["M6"]])).resolve(before.refer(1)) == :ambiguous([1])
 }
 
 test "a tie isn't broken once a hole with other hints is the one that's cut" {
   var before = slotted(drilled([["M6"], [], ["M6"]]))
   var edited = slotted(drilled([[], ["M6"], ["M6"]]))
-  before.record("chamfer", [:changed(10, 10)])
-  edited.record("chamfer", [:changed(12, 12)])
-  expect edited.resolve(before.refer(10)) == :ambiguous([10, 12, 20, 21])
+  before.record("chamfer", [:changed(1, 1)])
+  edited.record("chamfer", [:changed(3, 3)])
+  expect edited.resolve(before.refer(1)) == :ambiguous([1, 3, 20, 21])
 }
 
 test "hints don't drop a merged piece whose sibling is still part of the selected hole" {
-  var before = rows(), edited = rows()
-  before.record("slot", [:split(11, [(20, "upper"), (21, "middle"), (22, "lower")])])
+  var before = rows([1, 2]), edited = rows([1, 2])
+  before.record("slot", [:split(2, [(20, "upper"), (21, "middle"), (22, "lower")])])
   before.record("join", [:merged([20, 21], 20)])
   before.describe(20, ["row 2"])
-  edited.record("groove", [:split(11, [(30, "near"), (31, "far")])])
+  edited.record("groove", [:split(2, [(30, "near"), (31, "far")])])
   edited.record("slot", [
     :split(30, [(20, "upper"), (21, "middle"), (22, "lower")]),
     :split(31, [(23, "upper"), (24, "middle"), (25, "lower")]),
   ])
-  edited.record("blend", [:merged([1, 21], 40)])
+  edited.record("blend", [:merged([9, 21], 40)])
   edited.describe(40, ["flat"])
   expect edited.resolve(before.refer(20)) == :ambiguous([20, 23, 24, 40])
 }
 
 test "of two merged twins, only the one with a piece of the selected hole is kept" {
-  var edited = drilled([["row 1"], ["row 2"], ["row 3"]])
+  var edited = rows([1, 2, 3])
   edited.record("slot", [
-    :split(10, [(20, "upper"), (21, "lower")]),
-    :split(11, [(22, "upper"), (23, "lower")]),
-    :split(12, [(24, "upper"), (25, "lower")]),
+    :split(1, [(20, "upper"), (21, "lower")]),
+    :split(2, [(22, "upper"), (23, "lower")]),
+    :split(3, [(24, "upper"), (25, "lower")]),
   ])
   edited.record("blend", [:merged([20, 23], 30), :merged([24, 25], 31)])
   for part in [30, 31] { edited.describe(part, ["flat"]) }
-  expect edited.resolve(rows().refer(11)) == :ambiguous([22, 30])
+  expect edited.resolve(rows([1, 2]).refer(2)) == :ambiguous([22, 30])
 }
 
 test "a healed hole may hold more than a selection that took other pieces of two holes" {
-  var before = rows()
+  var before = rows([1, 2])
   before.record("slot", [
-    :split(10, [(20, "upper"), (21, "lower")]),
-    :split(11, [(22, "upper"), (23, "lower")]),
+    :split(1, [(20, "upper"), (21, "lower")]),
+    :split(2, [(22, "upper"), (23, "lower")]),
   ])
   for part in 20..=23 { before.describe(part, ["piece {part}"]) }
   var edited = copy before
@@ -197,10 +195,10 @@ test "a healed hole may hold more than a selection that took other pieces of two
   expect edited.resolve(before.refer(30)) == :ambiguous([40, 41])
 }
 
-// Cuts wall 11 into three, and describes only the first piece as the hole was described.
+// Cuts wall 2 into three, and describes only the first piece as the hole was described.
 fn sliced(last_role: Text) -> History {
-  var history = rows()
-  history.record("slot", [:split(11, [(20, "upper"), (21, "middle"), (22, last_role)])])
+  var history = rows([1, 2])
+  history.record("slot", [:split(2, [(20, "upper"), (21, "middle"), (22, last_role)])])
   history.describe(20, ["row 2"])
   for part in [21, 22] { history.describe(part, ["flat"]) }
   history
@@ -229,14 +227,14 @@ test "hints find a part that's still merged from its pieces, beside a look-alike
 
 test "hints don't drop half of the selected piece because its offcut joins the other half" {
   var before = slotted(drilled([[], []])), edited = drilled([[], []])
-  before.describe(10, ["row 1"])
+  before.describe(1, ["row 1"])
   before.describe(20, ["row 2"])
-  edited.record("groove", [:split(11, [(30, "near"), (31, "far")])])
+  edited.record("groove", [:split(2, [(30, "near"), (31, "far")])])
   edited.record("slot", [
     :split(30, [(20, "upper"), (24, "lower")]),
     :split(31, [(22, "upper"), (21, "lower")]),
   ])
-  edited.describe(10, ["row 1"])
+  edited.describe(1, ["row 1"])
   edited.describe(22, ["flat"])
   expect joined(edited).resolve(before.refer(20)) == :ambiguous([22, 30])
 }

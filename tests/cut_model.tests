@@ -89,13 +89,13 @@ fn Hole.edit_walls(edit self, edit rng: random.Rng, step: Int) -> List<Event> {
 }
 
 test "cut holes are judged as the model says" (seed: u64) {
-  reference = drilled([["row 1", "top"], wanted]).refer(11)
+  reference = drilled([["row 1", "top"], wanted]).refer(2)
   var rng = random.new(seed)
   for _ in 0..40 {
     hints = List.filled_by(2 + rng.below(2), _ => random_hints(edit rng))
     var history = drilled(hints)
     var holes =
-      List.filled_by(hints.size, at => Hole { walls: [Wall { number: 10 + at, hints: hints[at] }] })
+      List.filled_by(hints.size, at => Hole { walls: [Wall { number: 1 + at, hints: hints[at] }] })
 
     for step in 0..4 {
       var events = List<Event>()

@@ -1,77 +1,75 @@
 // Parts that were merged from look-alikes, and pieces of merged parts, after an edit to that merge.
 import lineage { Event, History, Reference }
 import random
-import ./shapes { Form, drill, drilled, followed_by, hinted, plugged }
+import ./shapes { Form, drilled, followed_by, hinted, holes_in, plugged, rows, undescribed }
 
-fn rows(count: Size = 3) -> History { drilled(List.filled_by(count, at => ["row {at + 1}"])) }
-
-fn joined(take history: History, parts: List<Int> = [10, 11]) -> History {
+fn joined(take history: History, parts: List<Int> = [1, 2]) -> History {
   history.record("join", [:merged(parts, 30)])
   history.describe(30, ["row 1"])
   history
 }
 
 test "when a merge of look-alikes is deleted, hints that fit one of them are ignored" {
-  reference = joined(rows()).refer(30)
-  var edited = rows()
-  expect edited.resolve(reference) == :ambiguous([10, 11, 12])
-  edited.record("plug", [:removed(10)])
-  expect edited.resolve(reference) == :ambiguous([11, 12])
-  edited.record("fill", [:removed(11), :removed(12)])
+  reference = joined(rows([1, 2, 3])).refer(30)
+  var edited = rows([1, 2, 3])
+  expect edited.resolve(reference) == :ambiguous([1, 2, 3])
+  edited.record("plug", [:removed(1)])
+  expect edited.resolve(reference) == :ambiguous([2, 3])
+  edited.record("fill", [:removed(2), :removed(3)])
   expect edited.resolve(reference) == :lost(:removed_by("fill"))
 }
 
 test "when a merge of look-alikes is deleted, hints that fit none of them are ignored" {
-  var before = joined(rows())
+  var before = joined(rows([1, 2, 3]))
   before.describe(30, ["row 1", "row 2"])
-  expect rows().resolve(before.refer(30)) == :ambiguous([10, 11, 12])
+  expect rows([1, 2, 3]).resolve(before.refer(30)) == :ambiguous([1, 2, 3])
 }
 
 test "hints find a merge of look-alikes that's still made" {
-  reference = joined(rows(each(2, 3))).refer(30)
-  var edited = joined(rows(4))
+  reference = joined(rows(each([1, 2][..], [1, 2, 3][..]))).refer(30)
+  var edited = joined(rows([1, 2, 3, 4]))
   expect edited.resolve(reference) == :one(30)
   edited.record("plug", [:removed(30)])
   expect edited.resolve(reference) == :lost(:removed_by("plug"))
 }
 
 test "ancestry settles a deleted merge of all the look-alikes" {
-  expect rows(2).resolve(joined(rows(2)).refer(30)) == :pieces([10, 11])
+  expect rows([1, 2]).resolve(joined(rows([1, 2])).refer(30)) == :pieces([1, 2])
 }
 
 test "a hole that's blended or healed doesn't pass for a merge of two" {
-  reference = joined(rows()).refer(30)
-  expect joined(rows(), [1, 10]).resolve(reference) == :ambiguous([11, 12, 30])
-  var slotted = rows()
-  slotted.record("slot", [:split(10, [(20, "side"), (21, "side")])])
-  expect joined(slotted, [20, 21]).resolve(reference) == :ambiguous([11, 12, 30])
+  reference = joined(rows([1, 2, 3])).refer(30)
+  expect joined(rows([1, 2, 3]), [9, 1]).resolve(reference) == :ambiguous([2, 3, 30])
+  var slotted = rows([1, 2, 3])
+  slotted.record("slot", [:split(1, [(20, "side"), (21, "side")])])
+  expect joined(slotted, [20, 21]).resolve(reference) == :ambiguous([2, 3, 30])
 }
 
 test "when the merge of a hole's wall and floor is deleted, hints don't choose the wall" {
-  var apart = rows(2)
+  var apart = rows([1, 2])
   apart.record("floors", [:created(20, "floor"), :created(21, "floor")])
   for part in [20, 21] { apart.describe(part, ["flat"]) }
-  expect apart.resolve(joined(apart, [10, 20]).refer(30)) == :ambiguous([10, 11, 20, 21])
+  expect apart.resolve(joined(apart, [1, 20]).refer(30)) == :ambiguous([1, 2, 20, 21])
 }
 
 test "hints still count if the deleted merge had just one look-alike in it" {
-  var slotted = rows(), edited = rows()
-  slotted.record("slot", [:split(10, [(10, "side"), (21, "side")])])
+  var slotted = rows([1, 2, 3]), edited = rows([1, 2, 3])
+  slotted.record("slot", [:split(1, [(1, "side"), (21, "side")])])
   slotted.describe(21, ["flat"])
-  edited.record("face off", [:removed(1)])
-  expect edited.resolve(joined(each(rows(), slotted), [1, 10]).refer(30)) == :one(10)
+  edited.record("face off", [:removed(9)])
+  expect edited.resolve(joined(each(rows([1, 2, 3]), slotted), [9, 1]).refer(30)) == :one(1)
 }
 
 // README.md gives this limit.
 test "a merge that now takes other look-alikes goes by its hints" {
-  reference = joined(rows(4), [10, 11, 12]).refer(30)
-  expect joined(rows(4), [10, 13]).resolve(reference) == :one(30)
+  reference = joined(rows([1, 2, 3, 4]), [1, 2, 3]).refer(30)
+  expect joined(rows([1, 2, 3, 4]), [1, 4]).resolve(reference) == :one(30)
 }
 
 // Does something at random to each hole, but never merges two. Each keeps its number while it
 // lasts.
 fn rework(edit history: History, edit rng: random.Rng, step: Str) {
-  holes = history.parts().filter(part => 0 <= part < 10)
+  holes = holes_in(history)
   history.record("{step} rims", holes.map(hole => Event.created(20 + hole, "rim")))
   for hole in holes {
     (name, rim, half) = ("{step} {hole}", 20 + hole, 30 + hole)
@@ -93,14 +91,13 @@ fn rework(edit history: History, edit rng: random.Rng, step: Str) {
 test "once its merge of look-alikes is gone, a part gets what it would with no hints" (seed: u64) {
   var rng = random.new(seed)
   for _ in 0..20 {
-    holes = List<Int>.filled_by(2 + rng.below(4), at => at)
+    holes = List<Int>.filled_by(2 + rng.below(4), at => 1 + at)
     form = Form.all[rng.below(Form.all.size)]
-    var before = drill(form, holes)
-    for hole in holes { before.describe(hole, ["row {hole + rng.below(2)}"]) }
+    before = drilled(holes.map(hole => ["row {hole - rng.below(2)}"]), form)
     reference = joined(before, copy holes[..2 + rng.below(holes.size - 1)]).refer(30)
 
     // The same edit is made twice, and only one of them is described.
-    var bare = drill(form, List.filled_by(1 + rng.below(5), at => at)), edited = copy bare
+    var bare = drilled(undescribed(1 + rng.below(5)), form), edited = copy bare
     for round in 0..3 {
       for part in edited.parts() { edited.describe(part, ["row {rng.below(3)}"]) }
       expect edited.resolve(reference) == bare.resolve(reference)
@@ -112,7 +109,7 @@ test "once its merge of look-alikes is gone, a part gets what it would with no h
 }
 
 fn blended(history: History, wall: Int) -> History {
-  followed_by(history, "blend", [:merged([1, wall], 30)])
+  followed_by(history, "blend", [:merged([9, wall], 30)])
 }
 
 // Each part is cut into an upper piece with the number that's given, and a lower one with the next.
@@ -124,28 +121,28 @@ fn slotted(history: History, cuts: [(Int, Int)]) -> History {
 }
 
 fn near_piece() -> Reference {
-  hinted(slotted(blended(rows(2), 11), [(30, 20)]), [(21, "near")]).refer(21)
+  hinted(slotted(blended(rows([1, 2]), 2), [(30, 20)]), [(21, "near")]).refer(21)
 }
 
 test "hints don't choose among the parts that a piece of a deleted merge may be in" {
-  edited = hinted(slotted(rows(2), [(11, 20)]), [(1, "flat"), (21, "near")])
-  expect edited.resolve(near_piece()) == :ambiguous([1, 10, 21])
+  edited = hinted(slotted(rows([1, 2]), [(2, 20)]), [(9, "flat"), (21, "near")])
+  expect edited.resolve(near_piece()) == :ambiguous([1, 9, 21])
 }
 
 test "nor do they report it as lost while one of those remains" {
-  edited = hinted(slotted(rows(2), [(11, 20), (1, 22)]), [(21, "far"), (23, "near")])
-  expect plugged(edited, [23]).resolve(near_piece()) == :ambiguous([10, 21])
+  edited = hinted(slotted(rows([1, 2]), [(2, 20), (9, 22)]), [(21, "far"), (23, "near")])
+  expect plugged(edited, [23]).resolve(near_piece()) == :ambiguous([1, 21])
 }
 
 test "they're ignored even if nothing in that merge had look-alikes" {
-  reference = hinted(slotted(blended(drilled([[]]), 10), [(30, 20)]), [(20, "west")]).refer(20)
-  edited = hinted(drilled([["west"]]), [(1, "east")])
-  expect edited.resolve(reference) == :ambiguous([1, 10])
-  expect plugged(edited, [10]).resolve(reference) == :ambiguous([1])
+  reference = hinted(slotted(blended(drilled([[]]), 1), [(30, 20)]), [(20, "west")]).refer(20)
+  edited = hinted(drilled([["west"]]), [(9, "east")])
+  expect edited.resolve(reference) == :ambiguous([1, 9])
+  expect plugged(edited, [1]).resolve(reference) == :ambiguous([9])
 }
 
 test "hints still find the piece while its merge is made" {
-  edited = hinted(slotted(blended(rows(3), 11), [(30, 20)]), [(21, "near")])
+  edited = hinted(slotted(blended(rows([1, 2, 3]), 2), [(30, 20)]), [(21, "near")])
   expect edited.resolve(near_piece()) == :one(21)
   expect plugged(edited, [21]).resolve(near_piece()) == :lost(:removed_by("plug"))
 }
@@ -153,11 +150,11 @@ test "hints still find the piece while its merge is made" {
 // What a hole is merged with: the top, another hole, a generated face or its own other half.
 type Partner = top | hole | pad | half
 
-// Holes 0, 2 and so on, with the top (7) and a pad (9).
+// Holes 0, 2 and so on, with the top (9) and a pad (7).
 fn with_partners(form: Form, count: Size) -> History {
-  var history = drill(form, List.filled_by(count, at => 2 * at))
-  history.record("block", [:created(7, "top"), :created(8, "bottom")])
-  history.record("pad", [:generated([8], 9, "face")])
+  var history = drilled(undescribed(count), form, [0, 2, 4])
+  history.record("base", [:created(8, "bottom")])
+  history.record("pad", [:generated([8], 7, "face")])
   history
 }
 
@@ -169,9 +166,9 @@ fn merge_partners(edit history: History, partners: [Partner], deleted: Partner?)
     }
 
     other = match partner {
-      :top => 7
+      :top => 9
       :hole => 2
-      :pad => 9
+      :pad => 7
       :half => 6
     }
 

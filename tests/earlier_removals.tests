@@ -1,15 +1,15 @@
 // Which step a loss names, and look-alikes that were removed before the selection.
 import lineage { History }
 import random
-import ./shapes { Form, drill, drilled, followed_by, hinted, plugged }
+import ./shapes { Form, drilled, followed_by, hinted, holes_in, plugged, rows }
 
-// Walls 10 and 11 are "M6", and the first is plugged.
+// Walls 1 and 2 are "M6", and the first is plugged.
 fn one_plugged(is_threaded: Bool) -> History {
-  plugged(drilled([if is_threaded { ["M6", "threaded"] } else { ["M6"] }, ["M6"]]), [10])
+  plugged(drilled([if is_threaded { ["M6", "threaded"] } else { ["M6"] }, ["M6"]]), [1])
 }
 
 fn blended(history: History) -> History {
-  hinted(followed_by(history, "blend", [:merged([1, 11], 30)]), [(30, "flat")])
+  hinted(followed_by(history, "blend", [:merged([9, 2], 30)]), [(30, "flat")])
 }
 
 fn filled(history: History, parts: [Int]) -> History {
@@ -22,39 +22,39 @@ fn chamfered(history: History, parts: [Int]) -> History {
 
 test "a hole that was plugged before the selection doesn't make it lost" {
   before = one_plugged(each(false, true))
-  reference = before.refer(11)
-  expect before.resolve(reference) == :one(11)
+  reference = before.refer(2)
+  expect before.resolve(reference) == :one(2)
   expect blended(before).resolve(reference) == :ambiguous([30])
   expect filled(blended(before), [30]).resolve(reference) == :lost(:removed_by("fill"))
-  expect hinted(before, [(11, "M8")]).resolve(reference) == :ambiguous([11])
+  expect hinted(before, [(2, "M8")]).resolve(reference) == :ambiguous([2])
 }
 
 test "nor does it make a chamfer lost" {
   before = one_plugged(each(false, true))
-  reference = chamfered(before, [11]).refer(51)
+  reference = chamfered(before, [2]).refer(42)
   expect chamfered(blended(before), [30]).resolve(reference) == :ambiguous([70])
 }
 
 fn both_removed(first: Text, second: Text) -> History {
-  filled(plugged(drilled([[first], [second]]), [10]), [11])
+  filled(plugged(drilled([[first], [second]]), [1]), [2])
 }
 
 test "once every look-alike is removed, a loss names the step that removed the one that fits" {
-  rows = drilled([["row 1"], ["row 2"]])
-  expect both_removed("row 1", "row 2").resolve(rows.refer(10)) == :lost(:removed_by("plug"))
-  expect both_removed("row 1", "row 2").resolve(rows.refer(11)) == :lost(:removed_by("fill"))
-  expect both_removed("row 3", "row 4").resolve(rows.refer(10)) == :lost(:removed_by("fill"))
+  before = rows([1, 2])
+  expect both_removed("row 1", "row 2").resolve(before.refer(1)) == :lost(:removed_by("plug"))
+  expect both_removed("row 1", "row 2").resolve(before.refer(2)) == :lost(:removed_by("fill"))
+  expect both_removed("row 3", "row 4").resolve(before.refer(1)) == :lost(:removed_by("fill"))
 }
 
 test "a tie is still lost with all that fit, if they were all there at the selection" {
   before = drilled([["M6"], ["M6", "threaded"], ["M8"]])
-  edited = plugged(before, [10, 11])
-  expect edited.resolve(before.refer(10)) == :lost(:removed_by("plug"))
-  expect filled(edited, [12]).resolve(before.refer(10)) == :lost(:removed_by("fill"))
+  edited = plugged(before, [1, 2])
+  expect edited.resolve(before.refer(1)) == :lost(:removed_by("plug"))
+  expect filled(edited, [3]).resolve(before.refer(1)) == :lost(:removed_by("fill"))
 
   twins = drilled([["M6"], ["M6"], ["M8"]])
-  reference = hinted(chamfered(twins, [10, 12]), [(50, "near")]).refer(50)
-  expect chamfered(plugged(twins, [10, 11]), [12]).resolve(reference) == :lost(:not_created)
+  reference = hinted(chamfered(twins, [1, 3]), [(41, "near")]).refer(41)
+  expect chamfered(plugged(twins, [1, 2]), [3]).resolve(reference) == :lost(:not_created)
 }
 
 fn random_hints(edit rng: random.Rng) -> List<Text> {
@@ -62,16 +62,12 @@ fn random_hints(edit rng: random.Rng) -> List<Text> {
   choices[rng.below(choices.size)]
 }
 
-// Holes 0, 1 and so on, which are described, and of which some are plugged. It's never hole 0.
+// Described holes, of which some are plugged. It's never hole 1.
 fn random_row(edit rng: random.Rng) -> (History, List<List<Text>>) {
   hints = List.filled_by(2 + rng.below(3), _ => random_hints(edit rng))
-  numbers = List<Int>.filled_by(hints.size, at => at)
-  var history = drill(Form.all[rng.below(Form.all.size)], numbers)
-  for at, each in hints { history.describe(at, each) }
-  (plugged(history, numbers[1..].filter(_ => rng.below(2) == 0)), hints)
+  history = drilled(hints, Form.all[rng.below(Form.all.size)])
+  (plugged(history, holes_in(history)[1..].filter(_ => rng.below(2) == 0)), hints)
 }
-
-fn holes_in(history: History) -> List<Int> { history.parts().filter(part => 0 <= part < 10) }
 
 // Each hole keeps its number, but may lose its hints or get others.
 fn reworked(take history: History, edit rng: random.Rng) -> History {
@@ -102,12 +98,12 @@ test "nothing is lost while no more holes are removed than at the selection" (se
   for _ in 0..20 {
     (before, _) = random_row(edit rng)
     edited = reworked(before, edit rng)
-    on_cone = with_cones(before).refer(40)
-    expect with_cones(before).resolve(on_cone) == :one(40)
+    on_cone = with_cones(before).refer(41)
+    expect with_cones(before).resolve(on_cone) == :one(41)
     expect with_cones(edited).resolve(on_cone) is not :lost(_)
 
-    on_hole = before.refer(0) catch :look_alikes(_) { continue }
-    expect before.resolve(on_hole) == :one(0)
+    on_hole = before.refer(1) catch :look_alikes(_) { continue }
+    expect before.resolve(on_hole) == :one(1)
     expect edited.resolve(on_hole) is not :lost(_)
   }
 }
@@ -116,13 +112,13 @@ test "a loss names a hole's own step if hints singled it out, and otherwise the 
   var rng = random.new(seed)
   for _ in 0..20 {
     (before, hints) = random_row(edit rng)
-    reference = before.refer(0) catch :look_alikes(_) { continue }
+    reference = before.refer(1) catch :look_alikes(_) { continue }
     var edited = copy before, holes = holes_in(before)
     rng.shuffle(edit holes)
     for hole in holes { edited.record("fill {hole}", [:removed(hole)]) }
 
     is_singled_out = hints.count(each => hints[0].all(hint => each.has(hint))) == 1
-    blamed = if is_singled_out { 0 } else { holes[holes.size - 1] }
+    blamed = if is_singled_out { 1 } else { holes[holes.size - 1] }
     expect edited.resolve(reference) == :lost(:removed_by("fill {blamed}"))
   }
 }

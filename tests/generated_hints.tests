@@ -1,7 +1,7 @@
 // What a generated part's own hints may settle.
 import lineage { Event }
 import ./shapes {
-  chamfered, cut, extruded, followed_by, hinted, joined, offset, sketch, slotted, walls,
+  chamfered, cut, extruded, followed_by, hinted, joined, offset, rows, sketch, slotted,
 }
 
 test "hints tell apart what was generated from the same sources" {
@@ -52,14 +52,14 @@ test "hints don't settle which source is the right one" {
   expect edited.resolve(flat) == :ambiguous([14, 15])
   expect followed_by(edited, "plug", [:removed(14)]).resolve(flat) == :ambiguous([15])
 
-  near = offset(walls(["row 1", "row 2"]), [2]).refer(42)
-  expect offset(walls(["row 2", "row 2"]), [1, 2]).resolve(near) == :ambiguous([41, 42])
-  expect offset(walls(["row 2", "row 2"]), [2]).resolve(near) == :ambiguous([42])
+  near = offset(rows([1, 2]), [2]).refer(42)
+  expect offset(rows([2, 2]), [1, 2]).resolve(near) == :ambiguous([41, 42])
+  expect offset(rows([2, 2]), [2]).resolve(near) == :ambiguous([42])
 }
 
 test "nor does a tie that past steps broke" {
-  tied = hinted(offset(walls(["row 1", "row 2"]), [2]), [(52, "near")])
-  edited = hinted(offset(walls(["row 2", "row 2"]), [2]), [(52, "near")])
+  tied = hinted(offset(rows([1, 2]), [2]), [(52, "near")])
+  edited = hinted(offset(rows([2, 2]), [2]), [(52, "near")])
   reference = followed_by(tied, "draft", [:changed(42, 42)]).refer(42)
   expect followed_by(edited, "draft", [:changed(42, 42)]).resolve(reference) == :ambiguous([42, 52])
 }
@@ -71,8 +71,8 @@ test "hints don't say which piece of a source has the piece of a deleted split" 
 }
 
 test "hints don't narrow down parts that only share a source" {
-  cone = hinted(chamfered(walls(["row 1", "row 2"])), [(11, "near")]).refer(11)
+  cone = hinted(chamfered(rows([1, 2])), [(11, "near")]).refer(11)
   events: List<Event> = [:generated([1, 2], 11, "cone"), :generated([1, 2], 12, "cone")]
-  edited = followed_by(walls(["row 1", "row 2"]), "chamfer", events)
+  edited = followed_by(rows([1, 2]), "chamfer", events)
   expect hinted(edited, [(11, "near"), (12, "far")]).resolve(cone) == :ambiguous([11, 12])
 }

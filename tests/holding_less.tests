@@ -1,8 +1,8 @@
 // A match that came from only some of a source is treated as a piece of the selected part.
 import lineage { History, Reference }
 import ./shapes {
-  chamfered, cornered, cut, extruded, followed_by, hinted, joined, offset, painted, plugged, sketch,
-  slotted, trimmed, walls,
+  chamfered, cornered, cut, drilled, extruded, followed_by, hinted, joined, offset, painted,
+  plugged, rows, sketch, slotted, trimmed,
 }
 
 fn upper_piece() -> Reference { slotted(extruded(sketch()), 11).refer(30) }
@@ -79,7 +79,7 @@ test "hints still tell apart the matches that hold less, but don't say where a p
 }
 
 test "a chamfer holds less if its own hole was trimmed, and not if another was" {
-  holes = walls(each(["row 1", "row 2"], ["", ""]))
+  holes = each(rows([1, 2]), drilled([[], []]))
   before = slotted(hinted(chamfered(holes), [(12, "far")]), 11)
   upper = hinted(before, [(30, "near")]).refer(30)
   own = hinted(chamfered(trimmed(cut(holes, 1), 4)), [(15, "near"), (12, "far")])
@@ -96,7 +96,7 @@ test "a chamfer holds less if its own hole was trimmed, and not if another was" 
 }
 
 test "a chamfer holds less if its described hole is no longer merged with the floor" {
-  holes = followed_by(walls(["row 1", "row 2"]), "floor", [:created(3, "floor")])
+  holes = followed_by(rows([1, 2]), "floor", [:created(3, "floor")])
   cup = hinted(followed_by(holes, "round", [:merged([1, 3], 6)]), [(6, "row 1")])
   upper = slotted(chamfered(cup), 16).refer(30)
   expect chamfered(cup).resolve(upper) == :one(16)

@@ -2,8 +2,8 @@
 // merged into.
 import lineage { Event, History }
 import ./shapes {
-  chamfered, cornered, cut, extruded, followed_by, hinted, joined, offset, painted, plugged, sketch,
-  slotted, walls,
+  chamfered, cornered, cut, drilled, extruded, followed_by, hinted, joined, offset, painted,
+  plugged, rows, sketch, slotted,
 }
 
 test "a note doesn't spread to the pieces of a joined line's face" {
@@ -67,7 +67,7 @@ test "only the match for the piece that was merged holds more" {
 }
 
 test "a match holds more if its source was merged with a look-alike, even an exact one" {
-  holes = walls(each(["row 1", "row 2"], ["", ""]))
+  holes = each(rows([1, 2]), drilled([[], []]))
   near = hinted(chamfered(holes), [(11, "near"), (12, "far")]).refer(11)
   edited = chamfered(joined(holes))
   expect edited.resolve(near) == :one(16)
@@ -106,7 +106,7 @@ test "a source holds no more if the splits that made it only swap places" {
 }
 
 test "a source holds more if it was merged with a piece that stands in for it" {
-  holes = walls(["row 1", "row 2"])
+  holes = rows([1, 2])
   upper = chamfered(hinted(slotted(holes, 1), [(30, "high")])).refer(40)
   recut = followed_by(cut(holes, 1), "slot", [
     :split(4, [(30, "upper"), (31, "lower")]),

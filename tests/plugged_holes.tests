@@ -6,8 +6,8 @@ import ./shapes { buried, drilled }
 
 fn both_slotted(take history: History) -> History {
   history.record("slot", [
-    :split(10, [(20, "upper"), (21, "lower")]),
-    :split(11, [(22, "upper"), (23, "lower")]),
+    :split(1, [(20, "upper"), (21, "lower")]),
+    :split(2, [(22, "upper"), (23, "lower")]),
   ])
   history
 }
@@ -22,13 +22,13 @@ fn upper_piece() -> Reference {
 test "a note doesn't move off a hole that's blended and then plugged" {
   before = drilled([["M6"], ["M8"]])
   hints = each(List<Text>(), ["flat"])
-  expect buried(drilled([["M6"], ["M6"]]), 10, hints).resolve(before.refer(10)) == :ambiguous([11])
-  expect buried(before, 10, hints).resolve(before.refer(10)) == :ambiguous([11])
+  expect buried(drilled([["M6"], ["M6"]]), 1, hints).resolve(before.refer(1)) == :ambiguous([2])
+  expect buried(before, 1, hints).resolve(before.refer(1)) == :ambiguous([2])
 }
 
 test "a hole with other hints can be blended and plugged without disturbing a note" {
   before = drilled([["M6"], ["M8"]])
-  expect buried(before, 11).resolve(before.refer(10)) == :one(10)
+  expect buried(before, 2).resolve(before.refer(1)) == :one(1)
 }
 
 test "a note doesn't move off a piece that's plugged before it has its hints" {
@@ -41,7 +41,7 @@ test "a note doesn't move off a piece that's plugged before it has its hints" {
 
 test "a note isn't lost while a piece remains of a hole that once fitted" {
   var edited = drilled([["M6"], ["M6"]])
-  edited.record("slot", [:split(10, [(21, "lower")]), :split(11, [(22, "upper"), (23, "lower")])])
+  edited.record("slot", [:split(1, [(21, "lower")]), :split(2, [(22, "upper"), (23, "lower")])])
   edited.describe(21, ["flat"])
   edited.describe(22, ["M6"])
 
@@ -54,8 +54,8 @@ test "a note isn't lost while a piece remains of a hole that once fitted" {
 test "cutting pieces that the hints rule out doesn't disturb a note, though their holes fitted" {
   var history = drilled([["M6"], ["M6"]])
   history.record("slot", [
-    :split(10, [(20, "side"), (21, "side")]),
-    :split(11, [(22, "side"), (23, "side")]),
+    :split(1, [(20, "side"), (21, "side")]),
+    :split(2, [(22, "side"), (23, "side")]),
   ])
   history.describe(20, ["M6"])
   for part in 21..=23 { history.describe(part, ["flat"]) }
@@ -68,40 +68,40 @@ test "cutting pieces that the hints rule out doesn't disturb a note, though thei
 }
 
 test "a hole that takes the place of a blended and plugged one doesn't win its tie" {
-  reference = drilled([["M6"], ["M6", "threaded"]]).refer(10)
-  edited = buried(drilled([["M6"], ["M6", "threaded"], ["M6"]]), 10, ["flat"])
-  expect edited.resolve(reference) == :ambiguous([11, 12])
+  reference = drilled([["M6"], ["M6", "threaded"]]).refer(1)
+  edited = buried(drilled([["M6"], ["M6", "threaded"], ["M6"]]), 1, ["flat"])
+  expect edited.resolve(reference) == :ambiguous([2, 3])
 }
 
 test "a hole that's selected beside a blended and plugged one comes back under the same steps" {
   alike = drilled([["M6"], ["M6"]])
-  expect buried(alike, 11).resolve(buried(alike, 10).refer(11)) == :one(10)
+  expect buried(alike, 2).resolve(buried(alike, 1).refer(2)) == :one(1)
 }
 
 const saved_beside_blend: Str = embed "saved_beside_blend.json"
 
 test "the fourth release's reference to that hole can't tell those steps from an edit" {
   reference = json.decode<Reference>(saved_beside_blend)
-  expect reference == drilled([["M6"], ["M8"]]).refer(10)
-  expect buried(drilled([["M6"], ["M6"]]), 10).resolve(reference) == :ambiguous([11])
+  expect reference == drilled([["M6"], ["M8"]]).refer(1)
+  expect buried(drilled([["M6"], ["M6"]]), 1).resolve(reference) == :ambiguous([2])
 }
 
 test "a hole isn't its own rival when one of its pieces is removed" {
   before = drilled([["M6"], ["M8"]])
   var slotted = copy before
-  slotted.record("slot", [:split(10, [(20, "side"), (21, "side")])])
+  slotted.record("slot", [:split(1, [(20, "side"), (21, "side")])])
   slotted.describe(20, ["M6"])
   slotted.describe(21, ["offcut"])
-  expect buried(slotted, 20).resolve(before.refer(10)) == :one(21)
+  expect buried(slotted, 20).resolve(before.refer(1)) == :one(21)
   expect buried(slotted, 21).resolve(slotted.refer(20)) == :one(20)
 }
 
 // README.md gives this limit.
 test "a hole that's given other hints before it's plugged no longer fits" {
   var edited = drilled([["M6"], ["M6"]])
-  edited.record("ream", [:changed(10, 10)])
-  edited.describe(10, ["M8"])
-  expect buried(edited, 10).resolve(drilled([["M6"], ["M8"]]).refer(10)) == :one(11)
+  edited.record("ream", [:changed(1, 1)])
+  edited.describe(1, ["M8"])
+  expect buried(edited, 1).resolve(drilled([["M6"], ["M8"]]).refer(1)) == :one(2)
 }
 
 // Each of these steps may work on a hole, which is described again afterward.

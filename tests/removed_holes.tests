@@ -2,7 +2,7 @@
 // the row, which the package is never told, so the test can see when a note has moved.
 import lineage { Event, History }
 import random
-import ./shapes { Form, drill }
+import ./shapes { Form, drilled }
 
 type Fate = not_drilled | plain | chamfered | slotted | blended | plugged | filled
 
@@ -31,8 +31,8 @@ fn regenerate(form: Form, holes: [Hole], numbers: [Int]) -> History {
     .filter(((_, hole)) => hole.fate != :not_drilled)
     .sorted_by(((number, _)) => number)
 
-  var history = drill(form, walls.map(((number, _)) => number))
-  for (number, hole) in walls { history.describe(number, hole.hints) }
+  var history =
+    drilled(walls.map(((_, hole)) => hole.hints), form, walls.map(((number, _)) => number))
   history.record("rims", List.filled_by(holes.size, at => Event.created(20 + at, "rim")))
   for fate in Fate.all {
     touched = walls.filter(((_, hole)) => hole.fate == fate)

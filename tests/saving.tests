@@ -1,7 +1,7 @@
 import bytes
 import json { Json }
 import lineage { History, Reference }
-import ./shapes { buried, drilled, plugged, slotted_block }
+import ./shapes { buried, drilled, plugged, rows, slotted_block }
 
 data Note is Json { text: Text, face: Reference }
 
@@ -38,12 +38,10 @@ test "an update saves it as this release would" {
 const saved_survivor: Str = embed "saved_survivor.json"
 
 test "a reference that the first release saved after a look-alike was removed still resolves" {
-  var history = History.new()
-  history.record("drill", [:created(10, "wall"), :created(11, "wall"), :created(12, "wall")])
-  for part in 10..=12 { history.describe(part, ["M6"]) }
-  history.record("chamfer", [:changed(10, 10)])
-  history.record("plug", [:removed(12)])
-  expect history.resolve(json.decode<Reference>(saved_survivor)) == :one(10)
+  var history = drilled([["M6"], ["M6"], ["M6"]])
+  history.record("chamfer", [:changed(1, 1)])
+  history.record("plug", [:removed(3)])
+  expect history.resolve(json.decode<Reference>(saved_survivor)) == :one(1)
 }
 
 const saved_beside_pieces: Str = embed "saved_beside_pieces.json"
@@ -51,31 +49,30 @@ const saved_with_uncut: Str = embed "saved_with_uncut.json"
 
 test "a reference that the second or third release saved beside a cut look-alike still resolves" {
   var history = drilled([["M6"], ["M6"], ["M6"]])
-  history.record("slot", [:split(11, [(20, "upper"), (21, "lower")]), :removed(12)])
-  expect history.resolve(json.decode<Reference>(saved_beside_pieces)) == :one(10)
-  expect history.resolve(json.decode<Reference>(saved_with_uncut)) == :one(10)
+  history.record("slot", [:split(2, [(20, "upper"), (21, "lower")]), :removed(3)])
+  expect history.resolve(json.decode<Reference>(saved_beside_pieces)) == :one(1)
+  expect history.resolve(json.decode<Reference>(saved_with_uncut)) == :one(1)
 }
 
 const saved_beside_cut_blend: Str = embed "saved_beside_cut_blend.json"
 
 test "a reference that the third release saved beside a blended and cut hole still resolves" {
   var history = drilled([["M6"], ["M6"], ["M6"]])
-  history.record("blend", [:merged([1, 12], 30)])
+  history.record("blend", [:merged([9, 3], 30)])
   history.record("slot", [
-    :split(11, [(20, "upper"), (21, "lower")]),
+    :split(2, [(20, "upper"), (21, "lower")]),
     :split(30, [(22, "upper"), (23, "lower")]),
   ])
-  expect history.resolve(json.decode<Reference>(saved_beside_cut_blend)) == :one(10)
+  expect history.resolve(json.decode<Reference>(saved_beside_cut_blend)) == :one(1)
 }
 
 test "an older release's tie doesn't move off a hole that's blended and then plugged" {
   var chamfered = drilled([["M6"], ["M6"], ["M6"]]), slotted = drilled(List.filled(4, ["M6"]))
-  chamfered.record("chamfer", [:changed(12, 12)])
-  slotted.record("slot", [:split(11, [(20, "upper"), (21, "lower")]), :removed(12)])
-  expect buried(chamfered, 10).resolve(json.decode<Reference>(saved_survivor))
-    == :ambiguous([11, 12])
+  chamfered.record("chamfer", [:changed(3, 3)])
+  slotted.record("slot", [:split(2, [(20, "upper"), (21, "lower")]), :removed(3)])
+  expect buried(chamfered, 1).resolve(json.decode<Reference>(saved_survivor)) == :ambiguous([2, 3])
   reference = json.decode<Reference>(each(saved_beside_pieces, saved_with_uncut))
-  expect buried(slotted, 10).resolve(reference) == :ambiguous([13, 20, 21])
+  expect buried(slotted, 1).resolve(reference) == :ambiguous([4, 20, 21])
 }
 
 const saved_without_hints: Str = embed "saved_without_hints.json"
@@ -83,9 +80,9 @@ const saved_without_hints: Str = embed "saved_without_hints.json"
 test "an older reference with no hints doesn't move to a hole that takes the place of its own" {
   reference = json.decode<Reference>(saved_without_hints)
   var edited = drilled([[], ["M8"], []])
-  edited.record("plug", [:removed(10)])
-  expect drilled([[], ["M8"]]).resolve(reference) == :one(10)
-  expect edited.resolve(reference) == :ambiguous([11, 12])
+  edited.record("plug", [:removed(1)])
+  expect drilled([[], ["M8"]]).resolve(reference) == :one(1)
+  expect edited.resolve(reference) == :ambiguous([2, 3])
 }
 
 const saved_with_pasts: Str = embed "saved_with_pasts.json"
@@ -104,25 +101,25 @@ const saved_tie: Str = embed "saved_tie.json"
 test "an older tie doesn't say that its rivals were still there, until it's updated" {
   reference = json.decode<Reference>(saved_tie)
   before = drilled([["M6"], ["M6", "threaded"], ["M8"]])
-  expect before.resolve(reference) == :one(10)
-  expect plugged(before, [10, 11]).resolve(reference) == :ambiguous([12])
-  expect plugged(before, [10, 11]).resolve(before.update(reference)) == :lost(:removed_by("plug"))
+  expect before.resolve(reference) == :one(1)
+  expect plugged(before, [1, 2]).resolve(reference) == :ambiguous([3])
+  expect plugged(before, [1, 2]).resolve(before.update(reference)) == :lost(:removed_by("plug"))
 }
 
 // README.md gives this limit.
 test "a first-release reference that doesn't record a removed look-alike asks the user" {
   (start, _) = saved_survivor.cut_text(`,"lineup"`)
   var history = drilled([["M6"], ["M6"], ["M6"]])
-  history.record("plug", [:removed(11), :removed(12)])
-  expect history.resolve(json.decode<Reference>(start + "}}")) == :ambiguous([10])
-  expect history.resolve(history.refer(10)) == :one(10)
+  history.record("plug", [:removed(2), :removed(3)])
+  expect history.resolve(json.decode<Reference>(start + "}}")) == :ambiguous([1])
+  expect history.resolve(history.refer(1)) == :one(1)
 }
 
 // README.md gives this limit.
 test "a damaged reference that still makes sense may name another part" {
-  history = drilled([["row 1"], ["row 3"]])
-  damaged = json.encode(history.refer(10)).replace("row 1", "row 3")
-  expect history.resolve(json.decode<Reference>(damaged)) == :one(11)
+  history = rows([1, 3])
+  damaged = json.encode(history.refer(1)).replace("row 1", "row 3")
+  expect history.resolve(json.decode<Reference>(damaged)) == :one(2)
 }
 
 test "a reference whose route makes no sense is refused when it's read" {

@@ -15,45 +15,53 @@ pub fn slotted_block() -> History {
   history
 }
 
-// The block, with a hole for each list of hints. Their walls are parts 10, 11 and so on.
-pub fn drilled(holes: [List<Text>]) -> History {
-  var history = block()
-  history.record("drill", List.filled_by(holes.size, at => Event.created(10 + at, "wall")))
-  for at, hints in holes { history.describe(10 + at, hints) }
-  history
-}
-
-// The wall is blended into the top, and that's described and then plugged.
-pub fn buried(take history: History, wall: Int, hints: [Text] = []) -> History {
-  history.record("blend", [:merged([1, wall], 30)])
-  history.describe(30, hints)
-  history.record("plug", [:removed(30)])
-  history
-}
-
 // What stands for each hole: its wall, a piece of one face, half of its wall, or its wall merged
 // with its floor.
 pub type Form = wall | tile | upper_half | cup
 
-// A hole with each of these numbers, which have to be below 10. None is described.
-pub fn drill(form: Form, numbers: [Int]) -> History {
-  var history = History.new()
+// A top (9), and a hole for each list of hints. Numbers of your own have to be below 9. A hole's
+// floor or lower half is 70 more than its number.
+pub fn drilled(
+  holes: [List<Text>],
+  form: Form = :wall,
+  numbers: [Int] = [1, 2, 3, 4, 5, 6, 7, 8],
+) -> History {
+  walls = numbers[..holes.size]
+  var history = followed_by(History.new(), "block", [:created(9, "top")])
   if form == :tile {
     history.record("sheet", [:created(-1, "top")])
-    history.record("dice", [:split(-1, [(-1, "border")] + numbers.map(number => (number, "tile")))])
-    return history
+    history.record("dice", [:split(-1, [(-1, "border")] + walls.map(wall => (wall, "tile")))])
+  } else {
+    history.record("drill", walls.map(wall => :created(wall, "wall")))
   }
 
-  history.record("drill", numbers.map(number => Event.created(number, "wall")))
   if form == :upper_half {
-    history.record("halve", numbers.map(number => {
-      Event.split(number, [(number, "upper"), (10 + number, "lower")])
-    }))
+    history.record("halve", walls.map(wall => :split(wall, [
+      (wall, "upper"),
+      (70 + wall, "lower"),
+    ])))
   } else if form == :cup {
-    history.record("floors", numbers.map(number => Event.created(10 + number, "floor")))
-    history.record("round", numbers.map(number => Event.merged([number, 10 + number], number)))
+    history.record("floors", walls.map(wall => :created(70 + wall, "floor")))
+    history.record("round", walls.map(wall => :merged([wall, 70 + wall], wall)))
   }
 
+  for at, hints in holes { history.describe(walls[at], hints) }
+  history
+}
+
+// The hints for this many holes that nobody has described.
+pub fn undescribed(count: Size) -> List<List<Text>> { List.filled(count, []) }
+
+// Holes 1, 2 and so on, described as being in these rows.
+pub fn rows(numbers: [Int]) -> History { drilled(numbers.map(number => ["row {number}"])) }
+
+pub fn holes_in(history: History) -> List<Int> { history.parts().filter(part => 0 <= part < 9) }
+
+// The wall is blended into the top, and that's described and then plugged.
+pub fn buried(take history: History, wall: Int, hints: [Text] = []) -> History {
+  history.record("blend", [:merged([9, wall], 30)])
+  history.describe(30, hints)
+  history.record("plug", [:removed(30)])
   history
 }
 
@@ -121,23 +129,12 @@ pub fn slotted(history: History, part: Int) -> History {
 // Parts 1 and 2 are merged into 6.
 pub fn joined(history: History) -> History { followed_by(history, "join", [:merged([1, 2], 6)]) }
 
-// Walls 1, 2 and so on, with one hint each. An empty one leaves its wall undescribed.
-pub fn walls(hints: [Text]) -> History {
-  var history = History.new()
-  history.record("drill", List.filled_by(hints.size, at => Event.created(1 + at, "wall")))
-  for at, hint in hints {
-    if not hint.is_empty() { history.describe(1 + at, [hint]) }
-  }
-
-  history
-}
-
-// Generates a cone 10 + n from each wall n.
+// Generates a cone 10 + n from each part n but the top.
 pub fn chamfered(history: History) -> History {
   followed_by(
     history,
     "chamfer",
-    history.parts().map(wall => :generated([wall], 10 + wall, "cone")),
+    history.parts().filter(part => part != 9).map(wall => :generated([wall], 10 + wall, "cone")),
   )
 }
 

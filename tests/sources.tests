@@ -2,7 +2,7 @@
 import json
 import lineage { Event, History, Reference }
 import ./shapes {
-  chamfered, cornered, cut, extruded, followed_by, hinted, joined, sketch, slotted, walls,
+  chamfered, cornered, cut, extruded, followed_by, hinted, joined, rows, sketch, slotted,
 }
 
 test "a face follows the pieces of its line, and a note on the line stays on those" {
@@ -64,13 +64,13 @@ test "a merge of generated parts follows the sources of each" {
 }
 
 test "a chamfer goes by the hints that its hole had just before it" {
-  cone = chamfered(walls(["row 1", "row 2"])).refer(12)
-  edited = chamfered(walls(["row 2", "row 3", "row 1"]))
+  cone = chamfered(rows([1, 2])).refer(12)
+  edited = chamfered(rows([2, 3, 1]))
   expect edited.resolve(cone) == :one(11)
   expect hinted(edited, [(1, "row 9"), (2, "row 2")]).resolve(cone) == :one(11)
   expect followed_by(edited, "plug", [each(:removed(1), :changed(1, 1))]).resolve(cone) == :one(11)
-  expect chamfered(walls(["row 2", "row 2", "row 1"])).resolve(cone) == :ambiguous([11, 12])
-  expect chamfered(walls(["row 1"])).resolve(cone) == :ambiguous([11])
+  expect chamfered(rows([2, 2, 1])).resolve(cone) == :ambiguous([11, 12])
+  expect chamfered(rows([1])).resolve(cone) == :ambiguous([11])
 }
 
 test "a hole's hints count even if the chamfer's own step changes it first" {
@@ -80,9 +80,8 @@ test "a hole's hints count even if the chamfer's own step changes it first" {
     :generated([1], 11, "cone"),
     :generated([2], 12, "cone"),
   ]
-  cone = followed_by(walls(["row 1", "row 2"]), "chamfer", events).refer(12)
-  expect followed_by(walls(["row 2", "row 1"]), "chamfer", events.reversed()).resolve(cone)
-    == :one(11)
+  cone = followed_by(rows([1, 2]), "chamfer", events).refer(12)
+  expect followed_by(rows([2, 1]), "chamfer", events.reversed()).resolve(cone) == :one(11)
 }
 
 test "an edge matches by both of its faces" {

@@ -5,25 +5,25 @@ import ./shapes { drilled }
 
 fn upper_piece() -> Reference {
   var history = drilled([["M6"], ["M8"]])
-  history.record("slot", [:split(10, [(20, "upper"), (21, "lower")])])
+  history.record("slot", [:split(1, [(20, "upper"), (21, "lower")])])
   history.describe(20, ["M6"])
   history.refer(20)
 }
 
 test "hints don't choose a stand-in that's the only candidate" {
   var edited = drilled([["M6"]])
-  edited.record("slot", [:split(10, [(21, "lower")])])
+  edited.record("slot", [:split(1, [(21, "lower")])])
   edited.describe(21, ["M6"])
   expect edited.resolve(upper_piece()) == :ambiguous([21])
 }
 
 test "hints don't choose a merge of stand-ins" {
   var edited = drilled([["M6"], ["M8"]])
-  edited.record("slot", [:split(10, [(20, "near"), (21, "middle"), (22, "far")])])
+  edited.record("slot", [:split(1, [(20, "near"), (21, "middle"), (22, "far")])])
   edited.record("join", [:merged([20, 21], 30)])
   edited.describe(30, ["M6"])
   edited.describe(22, ["flat"])
-  expect edited.resolve(upper_piece()) == :ambiguous([11, 22, 30])
+  expect edited.resolve(upper_piece()) == :ambiguous([2, 22, 30])
 }
 
 // All that came of the slot, in a random order.
@@ -36,7 +36,7 @@ fn stand_ins(history: History, edit rng: random.Rng) -> List<Int> {
 test "hints that fit what became of some stand-ins leave every candidate" (seed: u64) {
   var rng = random.new(seed), edited = drilled([["M6"]] + List.filled(rng.below(3), ["M8"]))
   pieces = List.filled_by(1 + rng.below(4), at => (20 + at, "side {rng.below(3)}"))
-  edited.record("slot", [:split(10, pieces)])
+  edited.record("slot", [:split(1, pieces)])
   for round in 0..rng.below(4) {
     parts = stand_ins(edited, edit rng)
     part = parts[0]
@@ -54,5 +54,5 @@ test "hints that fit what became of some stand-ins leave every candidate" (seed:
     edited.describe(part, [if at == 0 { "M6" } else { "flat" }])
   }
 
-  expect edited.resolve(upper_piece()) == :ambiguous(edited.parts().filter(part => part >= 10))
+  expect edited.resolve(upper_piece()) == :ambiguous(edited.parts().filter(part => part != 9))
 }

@@ -2,12 +2,13 @@
 import json
 import lineage { History, Reference }
 import ./shapes {
-  chamfered, cut, followed_by, hinted, joined, offset, sketch, slotted, trimmed, walls,
+  chamfered, cut, drilled, followed_by, hinted, holes_in, joined, offset, rows, sketch, slotted,
+  trimmed,
 }
 
 // The near one of two cones, on walls that nothing tells apart.
 fn near_cone() -> Reference {
-  hinted(chamfered(walls(["", ""])), [(11, "near"), (12, "far")]).refer(11)
+  hinted(chamfered(drilled([[], []])), [(11, "near"), (12, "far")]).refer(11)
 }
 
 // Generates a part 100 + n from each of these parts n.
@@ -16,31 +17,32 @@ fn edged(history: History, parts: [Int]) -> History {
 }
 
 test "chamfers on undescribed holes go by their own hints" {
-  expect chamfered(walls(["", ""])).refer(11) fails :look_alikes([11, 12])
-  edited = hinted(chamfered(walls(["", "", ""])), [(11, "far"), (12, "middle"), (13, "near")])
+  expect chamfered(drilled([[], []])).refer(11) fails :look_alikes([11, 12])
+  edited = hinted(chamfered(drilled([[], [], []])), [(11, "far"), (12, "middle"), (13, "near")])
   expect edited.resolve(near_cone()) == :one(13)
 }
 
 test "a note doesn't move to the chamfer of a twin that remains" {
-  plugged = followed_by(walls(["", ""]), "plug", [:removed(1)])
+  plugged = followed_by(drilled([[], []]), "plug", [:removed(1)])
   expect hinted(chamfered(plugged), [(12, "far")]).resolve(near_cone()) == :ambiguous([12])
   expect chamfered(plugged).resolve(near_cone()) == :ambiguous([12])
 }
 
 test "twins that are merged into one leave no doubt" {
-  expect chamfered(joined(walls(["", ""]))).resolve(near_cone()) == :one(16)
+  expect chamfered(joined(drilled([[], []]))).resolve(near_cone()) == :one(16)
 }
 
 test "twins' own hints still rule out other holes" {
-  near = hinted(chamfered(walls(["M6", "M6", "M8"])), [(11, "near"), (12, "far")]).refer(11)
-  edited = hinted(chamfered(walls(["M8", "M6", "M6"])), [(11, "near"), (12, "far"), (13, "near")])
+  near = hinted(chamfered(drilled([["M6"], ["M6"], ["M8"]])), [(11, "near"), (12, "far")]).refer(11)
+  edited =
+    hinted(chamfered(drilled([["M8"], ["M6"], ["M6"]])), [(11, "near"), (12, "far"), (13, "near")])
   expect edited.resolve(near) == :one(13)
-  last_twin = hinted(chamfered(walls(["M8", "M6"])), [(11, "near"), (12, "far")])
+  last_twin = hinted(chamfered(drilled([["M8"], ["M6"]])), [(11, "near"), (12, "far")])
   expect last_twin.resolve(near) == :ambiguous([12])
 }
 
 test "a lone part on a twin comes back, but doesn't move to a look-alike that differs" {
-  holes = walls(["", "", "M8"])
+  holes = drilled([[], [], ["M8"]])
   edge = edged(holes, [1]).refer(101)
   expect edged(holes, [1]).resolve(edge) == :one(101)
   expect edged(holes, [3]).resolve(edge) == :ambiguous([103])
@@ -53,7 +55,7 @@ test "a lone part on a twin comes back, but doesn't move to a look-alike that di
 }
 
 test "the chamfers on the pieces of one twin stand or fall together" {
-  edited = hinted(chamfered(cut(walls(["", ""]), 1)), [
+  edited = hinted(chamfered(cut(drilled([[], []]), 1)), [
     (14, "near"),
     (15, each("near", "low")),
     (12, "far"),
@@ -65,11 +67,11 @@ test "the chamfers on the pieces of one twin stand or fall together" {
 }
 
 test "they're ambiguous if a piece may hold none of the twin" {
-  edited = chamfered(cut(joined(walls(["", "", ""])), 6))
+  edited = chamfered(cut(joined(drilled([[], [], []])), 6))
   expect hinted(edited, [(14, "near"), (15, "low"), (13, "far")]).resolve(near_cone())
     == :ambiguous([14, 15])
 
-  welded = followed_by(slotted(cut(walls(["", "", ""]), 1), 2), "weld", [:merged([5, 30], 6)])
+  welded = followed_by(slotted(cut(drilled([[], [], []]), 1), 2), "weld", [:merged([5, 30], 6)])
   cones = hinted(chamfered(welded), [(14, "low"), (16, "near"), (41, "low"), (13, "far")])
   expect cones.resolve(near_cone()) == :ambiguous([14, 16, 41])
 }
@@ -85,8 +87,8 @@ test "a cut that was healed before the twins were made doesn't tie them together
 }
 
 test "a twin's pieces stay together through parts that are twins in turn" {
-  before = hinted(edged(chamfered(walls(["", ""])), [11, 12]), [(111, "near"), (112, "far")])
-  edited = edged(chamfered(cut(walls(["", ""]), 1)), [12, 14, 15])
+  before = hinted(edged(chamfered(drilled([[], []])), [11, 12]), [(111, "near"), (112, "far")])
+  edited = edged(chamfered(cut(drilled([[], []]), 1)), [12, 14, 15])
   expect hinted(edited, [(114, "near"), (115, "low"), (112, "far")]).resolve(before.refer(111))
     == :pieces([114, 115])
 }
@@ -99,16 +101,16 @@ fn with_edged_twins(history: History, parts: [Int]) -> History {
 }
 
 test "hints choose among twins, and settle nothing about what those were generated from" {
-  holes = walls(["row 1", "row 2"])
+  holes = rows([1, 2])
   near = with_edged_twins(holes, [1]).refer(141)
   halved = with_edged_twins(cut(holes, 1), [4, 5])
   expect halved.resolve(near) == :pieces([144, 145])
   expect hinted(halved, [(145, "low")]).resolve(near) == :ambiguous([144, 145, 155])
-  expect with_edged_twins(walls(["row 1", "row 1"]), [1, 2]).resolve(near) == :ambiguous([141, 142])
+  expect with_edged_twins(rows([1, 1]), [1, 2]).resolve(near) == :ambiguous([141, 142])
 }
 
 test "a part comes back even if its source's twins were merged from the same cut" {
-  var history = walls([""])
+  var history = drilled([[]])
   history.record("slot", [:split(1, [(11, "top"), (12, "top"), (21, "foot"), (22, "foot")])])
   history.record("weld", [:merged([11, 21], 1), :merged([12, 22], 2)])
   history = hinted(edged(history, [1, 2]), [(101, "near"), (102, "far")])
@@ -116,7 +118,7 @@ test "a part comes back even if its source's twins were merged from the same cut
 }
 
 test "what's generated from a twin's cut chamfer is ambiguous if that twin holds more" {
-  holes = followed_by(walls(["", ""]), "floor", [:created(3, "floor")])
+  holes = followed_by(drilled([[], []]), "floor", [:created(3, "floor")])
   before = hinted(edged(chamfered(holes), [11, 12]), [(111, "near"), (112, "far")])
   blended = chamfered(followed_by(holes, "blend", [:merged([1, 3], 6)]))
   edited =
@@ -133,7 +135,7 @@ test "a note doesn't move to what's left of a part that was merged and then cut 
 }
 
 test "another source isn't taken for a twin that now holds more" {
-  holes = followed_by(walls(["", "", ""]), "floor", [:created(4, "floor")])
+  holes = followed_by(drilled([[], [], []]), "floor", [:created(4, "floor")])
   blended = followed_by(holes, "blend", [:merged([3, 4], 6)])
   bridged = followed_by(blended, "bridge", [:generated([1, 2, 6], 40, "span")])
   span = hinted(bridged, [(40, "flat")])
@@ -144,14 +146,14 @@ test "another source isn't taken for a twin that now holds more" {
 const saved_among_twins: Str = embed "saved_among_twins.json"
 
 test "a saved reference comes back even if a whole wall looks like its twins, uncut" {
-  halved = followed_by(walls(["", ""]), "halve", [:split(1, [(3, "half"), (4, "half")])])
+  halved = followed_by(drilled([[], []]), "halve", [:split(1, [(3, "half"), (4, "half")])])
   diced = followed_by(chamfered(halved), "dice", [:split(12, [(7, "tile"), (8, "tile")])])
-  welded = followed_by(edged(diced, [7, 8, 13, 14]), "weld", [:merged([107, 108, 113, 114], 9)])
-  expect welded.resolve(json.decode<Reference>(saved_among_twins)) == :one(9)
+  welded = followed_by(edged(diced, [7, 8, 13, 14]), "weld", [:merged([107, 108, 113, 114], 20)])
+  expect welded.resolve(json.decode<Reference>(saved_among_twins)) == :one(20)
 }
 
 test "the pieces of one twin don't stand in for another that was removed" {
-  halved = chamfered(cut(trimmed(walls(["", ""]), 1), 2))
+  halved = chamfered(cut(trimmed(drilled([[], []]), 1), 2))
   edited = hinted(followed_by(halved, "heal", [:merged([14, 15], 20)]), [(20, "far")])
   expect edited.resolve(near_cone()) == :ambiguous([20])
 }
@@ -159,7 +161,7 @@ test "the pieces of one twin don't stand in for another that was removed" {
 type Change = kept | removed | halved
 
 test "whichever twins are cut or removed, a note only settles on a weld that holds it" {
-  var holes = walls(["", "", ""])
+  var holes = drilled([[], [], []])
   near = hinted(chamfered(holes), [(11, "near"), (12, "middle"), (13, "far")]).refer(11)
   upper = slotted(followed_by(chamfered(holes), "weld", [:merged([11, 12, 13], 20)]), 20).refer(30)
   changes = [each(Change.all), each(Change.all), each(Change.all)]
@@ -171,7 +173,7 @@ test "whichever twins are cut or removed, a note only settles on a weld that hol
     }
   }
 
-  cones = holes.parts().map(wall => 10 + wall)
+  cones = holes_in(holes).map(wall => 10 + wall)
   if cones.is_empty() { return }
   welded = followed_by(chamfered(holes), "weld", [:merged(cones, 20)])
   expect welded.resolve(each(near, upper))

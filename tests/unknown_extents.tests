@@ -2,11 +2,11 @@
 // whether its match holds more or less.
 import json
 import lineage { History, Reference }
-import ./shapes { cut, followed_by, hinted, painted, plugged, slotted, walls }
+import ./shapes { cut, drilled, followed_by, hinted, painted, plugged, slotted }
 
 // Some of four walls are welded into 6, whose coat is 40.
 fn welded(parts: [Int]) -> History {
-  history = followed_by(walls(["a", "b", "c", "d"]), "weld", [:merged(parts, 6)])
+  history = followed_by(drilled([["a"], ["b"], ["c"], ["d"]]), "weld", [:merged(parts, 6)])
   painted(hinted(history, [(6, "wide")]), [6])
 }
 
@@ -74,7 +74,12 @@ test "whichever walls are welded before and after an edit, a sure answer holds t
 
 // Half of wall 1 is welded to wall 2, or else all of it is.
 fn half_welded(is_cut: Bool) -> History {
-  holes = if is_cut { hinted(cut(walls(["a", "b"]), 1), [(5, "rest")]) } else { walls(["a", "b"]) }
+  holes = if is_cut {
+    hinted(cut(drilled([["a"], ["b"]]), 1), [(5, "rest")])
+  } else {
+    drilled([["a"], ["b"]])
+  }
+
   history = followed_by(holes, "weld", [:merged([if is_cut { 4 } else { 1 }, 2], 6)])
   painted(hinted(history, [(6, "wide")]), [6])
 }

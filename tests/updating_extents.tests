@@ -2,11 +2,11 @@
 // which would show once the edit is undone.
 import lineage { History }
 import ./shapes {
-  block, cut, extruded, followed_by, hinted, joined, plugged, sketch, slotted_block, trimmed, walls,
+  block, cut, extruded, followed_by, hinted, joined, plugged, rows, sketch, slotted_block, trimmed,
 }
 
 test "a note doesn't pass to a neighbor that its part was merged with" {
-  before = each(block(), walls(["row 1", "row 2"]))
+  before = each(block(), rows([1, 2]))
   original = before.refer(1)
   edited = hinted(joined(before), [(6, "row 2")])
   expect edited.resolve(original) == :one(6)

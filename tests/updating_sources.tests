@@ -2,7 +2,7 @@
 import json
 import lineage { Event, History, Reference }
 import ./shapes {
-  block, chamfered, drill, extruded, followed_by, hinted, painted, sketch, slotted, walls,
+  block, chamfered, drilled, extruded, followed_by, hinted, painted, rows, sketch, slotted,
 }
 
 fn with_created_sides() -> History {
@@ -30,66 +30,65 @@ test "so does a piece of that face, and a part that's generated from it" {
 }
 
 fn welded(history: History, parts: [Int]) -> History {
-  hinted(followed_by(history, "weld", [:merged(parts, 9)]), [(9, "wide")])
+  hinted(followed_by(history, "weld", [:merged(parts, 20)]), [(20, "wide")])
 }
 
 test "a merged face learns the source of each face that went into it" {
-  original = welded(with_created_sides(), [11, 12]).refer(9)
+  original = welded(with_created_sides(), [11, 12]).refer(20)
   updated = welded(extruded(sketch()), [11, 12]).update(original)
   expect extruded(sketch()).resolve(updated) == :pieces([11, 12])
   expect extruded(sketch()).resolve(original) == :ambiguous([11, 12, 13])
 }
 
 test "a reference learns the hints that its source has now" {
-  original = chamfered(walls([each("", "M6")])).refer(11)
-  updated = chamfered(walls(["M8"])).update(original)
-  expect chamfered(walls(["M6", "M8"])).resolve(updated) == :one(12)
+  original = chamfered(drilled([each(List<Text>(), ["M6"])])).refer(11)
+  updated = chamfered(drilled([["M8"]])).update(original)
+  expect chamfered(drilled([["M6"], ["M8"]])).resolve(updated) == :one(12)
 }
 
 test "a part that was merged from the chamfers of twins learns which holes those are" {
-  original = welded(lettered(chamfered(walls(["", "", ""]))), [11, 12]).refer(9)
-  rows = lettered(chamfered(walls(["row 1", "row 2", "row 3"])))
-  expect rows.resolve(welded(rows, [11, 12]).update(original)) == :pieces([11, 12])
+  original = welded(lettered(chamfered(drilled([[], [], []]))), [11, 12]).refer(20)
+  cones = lettered(chamfered(rows([1, 2, 3])))
+  expect cones.resolve(welded(cones, [11, 12]).update(original)) == :pieces([11, 12])
 }
 
 test "a reference learns that its part has look-alikes" {
-  updated = walls(["row 1", "row 2"]).update(hinted(walls([""]), [(1, "row 1")]).refer(1))
-  expect walls(["row 2"]).resolve(updated) == :ambiguous([1])
+  updated = rows([1, 2]).update(rows([1]).refer(1))
+  expect rows([2]).resolve(updated) == :ambiguous([1])
 }
 
 test "it remembers those that are gone, until it has others" {
-  original = walls(["row 1", "row 2", "row 3"]).refer(1)
-  expect walls(["row 1"]).update(original) == original
-  expect walls(["row 1", "row 2"]).update(original) == walls(["row 1", "row 2"]).refer(1)
+  original = rows([1, 2, 3]).refer(1)
+  expect rows([1]).update(original) == original
+  expect rows([1, 2]).update(original) == rows([1, 2]).refer(1)
 }
 
 test "it remembers them when its lone hole is generated" {
   lone = hinted(followed_by(sketch(), "drill", [:generated([1], 10, "wall")]), [(10, "row 1")])
-  updated = lone.update(walls(["row 1", "row 2"]).refer(1))
+  updated = lone.update(rows([1, 2]).refer(1))
   expect json.encode(updated).contains("sketch") and lone.resolve(updated) == :one(10)
   expect hinted(lone, [(10, "row 2")]).resolve(updated) == :ambiguous([10])
 }
 
 test "a wall that's merged with its floor, in a row of holes, learns its hints" {
-  original = hinted(drill(:cup, [1, 2]), [(1, "M6"), (2, "M8")]).refer(1)
-  var edited = hinted(drill(:cup, [1, 2, 3]), [(1, "M8"), (3, "M10")])
-  edited.describe(2, ["M6", "deep"])
+  original = drilled([["M6"], ["M8"]], :cup).refer(1)
+  edited = drilled([["M8"], ["M6", "deep"], ["M10"]], :cup)
   expect edited.update(original) == edited.refer(2)
 }
 
 test "a note doesn't pass to a merge of more look-alikes, or fewer" {
-  holes = walls(List.filled(5, "M6"))
-  original = welded(holes, [1, 2, 3]).refer(9)
+  holes = drilled(List.filled(5, ["M6"]))
+  original = welded(holes, [1, 2, 3]).refer(20)
   edited = welded(holes, each([1, 2][..], [1, 2, 3, 4][..]))
-  expect edited.resolve(original) == :one(9)
+  expect edited.resolve(original) == :one(20)
   expect edited.update(original) == original
 }
 
 test "a note doesn't pass to a merge of as many parts, from other sources" {
-  rows = chamfered(walls(["row 1", "row 2", "row 3"]))
-  original = welded(rows, [11, 12]).refer(9)
-  edited = followed_by(welded(rows, [11, 13]), "plug", [:removed(12)])
-  expect edited.resolve(original) == :one(9)
+  cones = chamfered(rows([1, 2, 3]))
+  original = welded(cones, [11, 12]).refer(20)
+  edited = followed_by(welded(cones, [11, 13]), "plug", [:removed(12)])
+  expect edited.resolve(original) == :one(20)
   expect edited.update(original) == original
 }
 
@@ -112,6 +111,6 @@ test "a merged part stays on its pieces while one of their splits has just one" 
   upper: List<Event> = [:split(1, [(1, "upper"), (3, "lower")])]
   before = followed_by(block(), "slot", upper + [:split(2, [(2, "upper"), (4, "lower")])])
   missed = followed_by(block(), "slot", upper + [:split(2, [(2, "upper")])])
-  updated = welded(missed, [1, 2]).update(welded(before, [1, 2]).refer(9))
-  expect welded(before, [1, 2]).resolve(updated) == :one(9)
+  updated = welded(missed, [1, 2]).update(welded(before, [1, 2]).refer(20))
+  expect welded(before, [1, 2]).resolve(updated) == :one(20)
 }

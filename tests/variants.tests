@@ -1,9 +1,7 @@
 // A plate whose variants have different holes, and a note that's updated in each.
 import lineage { History }
 import random
-import ./shapes { Form, chamfered, drill, followed_by, hinted, walls }
-
-fn rows(numbers: [Int]) -> History { walls(numbers.map(number => "row {number}")) }
+import ./shapes { Form, chamfered, drilled, followed_by, hinted, rows, undescribed }
 
 test "updates don't move a note to the hole of another variant" {
   var note = rows([1, 2]).refer(1)
@@ -46,40 +44,39 @@ test "an update still learns new hints, with the look-alikes or without them" {
 }
 
 // Each hole has the same hints, and so its chamfer is "near" or "far".
-fn twins(hint: Text, cones: [Text]) -> History {
+fn twins(hints: List<Text>, cones: [Text]) -> History {
   labels = List.filled_by(cones.size, at => (11 + at, cones[at]))
-  hinted(chamfered(walls(List.filled(cones.size, hint))), labels)
+  hinted(chamfered(drilled(List.filled(cones.size, hints))), labels)
 }
 
 test "a note on the chamfer of a twin doesn't move to that of a lone hole" {
-  hint = each("", "M6")
-  original = twins(hint, ["near", "far"]).refer(11)
-  note = twins(hint, ["near"]).update(original)
-  expect twins(hint, ["near"]).resolve(note) == :one(11)
-  expect twins(hint, ["far"]).resolve(note) == :ambiguous([11])
+  hints = each(List<Text>(), ["M6"])
+  original = twins(hints, ["near", "far"]).refer(11)
+  note = twins(hints, ["near"]).update(original)
+  expect twins(hints, ["near"]).resolve(note) == :one(11)
+  expect twins(hints, ["far"]).resolve(note) == :ambiguous([11])
 
   // The hole has to fit too, once it has hints.
-  described = twins("M6", ["near"]).update(note)
-  expect twins("M6", ["near"]).resolve(described) == :one(11)
-  expect twins("M8", ["near"]).resolve(described) == :ambiguous([11])
+  described = twins(["M6"], ["near"]).update(note)
+  expect twins(["M6"], ["near"]).resolve(described) == :one(11)
+  expect twins(["M8"], ["near"]).resolve(described) == :ambiguous([11])
 }
 
 test "a source that had twins doesn't settle on a lone hole with other hints" {
-  original = twins("M6", ["near", "far"]).refer(11)
-  expect twins(each("", "M8"), ["near"]).resolve(original) == :ambiguous([11])
+  original = twins(["M6"], ["near", "far"]).refer(11)
+  expect twins(each(List<Text>(), ["M8"]), ["near"]).resolve(original) == :ambiguous([11])
 }
 
 test "a reference with no hints comes back as it was, once its look-alikes are gone" {
-  original = followed_by(walls(["", ""]), "chamfer", [:generated([1], 11, "cone")]).refer(11)
-  expect chamfered(walls([""])).resolve(original) == :one(11)
-  expect chamfered(walls([""])).update(original) == original
+  original = followed_by(drilled([[], []]), "chamfer", [:generated([1], 11, "cone")]).refer(11)
+  expect chamfered(drilled([[]])).resolve(original) == :one(11)
+  expect chamfered(drilled([[]])).update(original) == original
 }
 
 test "only the source that had look-alikes has to fit its hints" {
-  var before = rows([1, 2]), lone = rows([1]), edited = rows([1])
-  before = hinted(followed_by(before, "block", [:created(9, "top")]), [(9, "flat")])
-  lone = hinted(followed_by(lone, "block", [:created(9, "top")]), [(9, "flat")])
-  edited = hinted(followed_by(edited, "block", [:created(9, "top")]), [(9, "domed")])
+  before = hinted(rows([1, 2]), [(9, "flat")])
+  lone = hinted(rows([1]), [(9, "flat")])
+  edited = hinted(rows([1]), [(9, "domed")])
   expect rimmed(edited).resolve(rimmed(lone).update(rimmed(before).refer(40))) == :one(40)
 }
 
@@ -94,7 +91,8 @@ type Build = drilled(Form) | copies | missed_half
 // Hole n has the hints at n. Each generation makes part 100 + p from each part p of the last.
 fn variant(build: Build, holes: [List<Text>], generations: Size) -> History {
   numbers = List<Int>.filled_by(holes.size, at => at)
-  var history = drill(if build is :drilled(form) { form } else { :wall }, numbers)
+  var history =
+    drilled(undescribed(holes.size), if build is :drilled(form) { form } else { :wall }, numbers)
   if build is :copies {
     history = followed_by(History.new(), "sketch", [:created(-1, "circle")])
     history.record("drill", numbers.map(number => :generated([-1], number, "wall")))
