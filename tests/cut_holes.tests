@@ -1,15 +1,9 @@
 import lineage { History }
-import ./shapes { block, drilled, rows }
-
-// Cuts wall 2 into 20 and 21.
-fn slotted(take history: History) -> History {
-  history.record("slot", [:split(2, [(20, "upper"), (21, "lower")])])
-  history
-}
+import ./shapes { block, drilled, joined, rows, slotted }
 
 test "a cut hole gives all its pieces, however they're described" {
   before = drilled([["row 1", "opens on top"], ["row 2", "opens on top"]])
-  var edited = slotted(before)
+  var edited = slotted(before, [2], 20)
   expect edited.resolve(before.refer(2)) == :pieces([20, 21])
   edited.describe(20, ["row 2", "opens on top"])
   edited.describe(21, ["row 2"])
@@ -17,11 +11,11 @@ test "a cut hole gives all its pieces, however they're described" {
 }
 
 test "another hole's pieces go by the hints that it had" {
-  expect slotted(rows([1, 2])).resolve(rows([1, 2]).refer(1)) == :one(1)
+  expect slotted(rows([1, 2]), [2], 20).resolve(rows([1, 2]).refer(1)) == :one(1)
 }
 
 test "a cut hole is what remains of it, and is lost with its last piece" {
-  var trimmed = slotted(rows([1, 2])), plugged = slotted(rows([1, 2]))
+  var trimmed = slotted(rows([1, 2]), [2], 20), plugged = slotted(rows([1, 2]), [2], 20)
   trimmed.record("plug", [:removed(20)])
   plugged.record("plug", [:removed(20), :removed(21)])
   expect trimmed.resolve(rows([1, 2]).refer(2)) == :one(21)
@@ -31,7 +25,7 @@ test "a cut hole is what remains of it, and is lost with its last piece" {
 }
 
 test "an ambiguity lists the pieces of each hole that fits" {
-  var edited = slotted(rows([2, 2]))
+  var edited = slotted(rows([2, 2]), [2], 20)
   expect edited.resolve(rows([1, 2]).refer(2)) == :ambiguous([1, 20, 21])
   edited.describe(21, ["lower"])
   expect edited.resolve(rows([1, 2]).refer(2)) == :ambiguous([1, 20, 21])
@@ -49,7 +43,7 @@ test "holes that are described and cut alike keep all their pieces" {
 }
 
 test "a note on a piece isn't disturbed by a cut to another hole" {
-  var before = slotted(rows([1, 2]))
+  var before = slotted(rows([1, 2]), [2], 20)
   before.describe(20, ["row 2"])
   var edited = copy before
   edited.record("groove", [:split(1, [(30, "near"), (31, "far")])])
@@ -57,7 +51,7 @@ test "a note on a piece isn't disturbed by a cut to another hole" {
 }
 
 test "a hole that's cut before the selected piece is made gives that piece of each half" {
-  var before = slotted(rows([1, 2])), edited = rows([1, 2])
+  var before = slotted(rows([1, 2]), [2], 20), edited = rows([1, 2])
   before.describe(20, ["row 2"])
   edited.record("groove", [:split(2, [(30, "near"), (31, "far")])])
   edited.record("slot", [
@@ -70,7 +64,7 @@ test "a hole that's cut before the selected piece is made gives that piece of ea
 }
 
 test "pieces that may hold none of the selection aren't a sure answer" {
-  var before = slotted(rows([1, 2])), edited = rows([1, 2])
+  var before = slotted(rows([1, 2]), [2], 20), edited = rows([1, 2])
   before.describe(20, ["row 2"])
   edited.record("groove", [:split(2, [(30, "near"), (31, "far")])])
   expect edited.resolve(before.refer(20)) == :ambiguous([30, 31])
@@ -80,7 +74,7 @@ test "the pieces of a hole that an edit merged stay together" {
   var edited = rows([1, 2])
   edited.record("join", [:merged([each(9, 1), 2], 2)])
   edited.describe(2, ["row 2"])
-  edited = slotted(edited)
+  edited = slotted(edited, [2], 20)
   edited.describe(20, ["row 2"])
   expect edited.resolve(rows([1, 2]).refer(2)) == :ambiguous([20, 21])
   edited.describe(21, ["row 1"])
@@ -88,7 +82,7 @@ test "the pieces of a hole that an edit merged stay together" {
 }
 
 test "hints don't drop a piece that was merged with something else" {
-  var edited = slotted(rows([1, 2]))
+  var edited = slotted(rows([1, 2]), [2], 20)
   edited.record("blend", [:merged([9, 21], 30)])
   edited.describe(30, ["flat"])
   expect edited.resolve(rows([1, 2]).refer(2)) == :ambiguous([20, 30])
@@ -101,7 +95,7 @@ test "hints don't drop a piece of a hole that was merged before it was selected"
   before.record("join", [:merged([2, 3], 2)])
   before.describe(1, ["row 1"])
   before.describe(2, ["row 2"])
-  var edited = slotted(before)
+  var edited = slotted(before, [2], 20)
   edited.describe(20, ["row 2"])
   edited.describe(21, ["lower"])
   expect edited.resolve(before.refer(2)) == :ambiguous([20, 21])
@@ -127,7 +121,7 @@ test "hints don't drop the other half of a face that's cut before its look-alike
 }
 
 test "hints don't drop a piece of a hole that was merged from unequal shares of look-alikes" {
-  var before = slotted(drilled([[], []]))
+  var before = slotted(drilled([[], []]), [2], 20)
   before.record("join", [:merged([1, 20], 1)])
   before.describe(1, ["row 2"])
   before.describe(21, ["offcut"])
@@ -139,14 +133,14 @@ test "hints don't drop a piece of a hole that was merged from unequal shares of 
 }
 
 test "the pieces of another hole don't stand in for those that a tie was broken by" {
-  before = slotted(drilled([["M8"], ["M8", "deep"]]))
+  before = slotted(drilled([["M8"], ["M8", "deep"]]), [2], 20)
   expect before.resolve(before.refer(1)) == :one(1)
-  expect slotted(drilled([["M8"], ["M6"]])).resolve(before.refer(1)) == :ambiguous([1])
+  expect slotted(drilled([["M8"], ["M6"]]), [2], 20).resolve(before.refer(1)) == :ambiguous([1])
 }
 
 test "a tie isn't broken once a hole with other hints is the one that's cut" {
-  var before = slotted(drilled([["M6"], [], ["M6"]]))
-  var edited = slotted(drilled([[], ["M6"], ["M6"]]))
+  var before = slotted(drilled([["M6"], [], ["M6"]]), [2], 20)
+  var edited = slotted(drilled([[], ["M6"], ["M6"]]), [2], 20)
   before.record("chamfer", [:changed(1, 1)])
   edited.record("chamfer", [:changed(3, 3)])
   expect edited.resolve(before.refer(1)) == :ambiguous([1, 3, 20, 21])
@@ -204,29 +198,23 @@ fn sliced(last_role: Text) -> History {
   history
 }
 
-fn joined(take history: History) -> History {
-  history.record("join", [:merged([20, 21], 30)])
-  history.describe(30, ["row 2"])
-  history
-}
-
 test "hints don't choose among the pieces that the selected part is no longer merged from" {
   var edited = sliced("lower")
-  reference = joined(edited).refer(30)
+  reference = joined(edited, [20, 21], 30, ["row 2"]).refer(30)
   expect edited.resolve(reference) == :ambiguous([20, 21])
   edited.record("plug", [:removed(20)])
   expect edited.resolve(reference) == :ambiguous([21])
 }
 
 test "hints find a part that's still merged from its pieces, beside a look-alike of one" {
-  before = joined(sliced("middle"))
+  before = joined(sliced("middle"), [20, 21], 30, ["row 2"])
   var edited = copy before
   edited.record("chamfer", [:changed(22, 22)])
   expect edited.resolve(before.refer(30)) == :one(30)
 }
 
 test "hints don't drop half of the selected piece because its offcut joins the other half" {
-  var before = slotted(drilled([[], []])), edited = drilled([[], []])
+  var before = slotted(drilled([[], []]), [2], 20), edited = drilled([[], []])
   before.describe(1, ["row 1"])
   before.describe(20, ["row 2"])
   edited.record("groove", [:split(2, [(30, "near"), (31, "far")])])
@@ -236,7 +224,7 @@ test "hints don't drop half of the selected piece because its offcut joins the o
   ])
   edited.describe(1, ["row 1"])
   edited.describe(22, ["flat"])
-  expect joined(edited).resolve(before.refer(20)) == :ambiguous([22, 30])
+  expect joined(edited, [20, 21], 30, ["row 2"]).resolve(before.refer(20)) == :ambiguous([22, 30])
 }
 
 test "hints don't choose among the pieces that the selected part took from each half of a face" {
@@ -249,5 +237,5 @@ test "hints don't choose among the pieces that the selected part took from each 
   edited.record("slot", [:split(1, [(20, "upper"), (21, "lower")])])
   edited.describe(20, ["row 2"])
   edited.describe(21, ["flat"])
-  expect edited.resolve(joined(before).refer(30)) == :ambiguous([20, 21])
+  expect edited.resolve(joined(before, [20, 21], 30, ["row 2"]).refer(30)) == :ambiguous([20, 21])
 }

@@ -1,16 +1,12 @@
 // Parts that were merged from look-alikes, and pieces of merged parts, after an edit to that merge.
 import lineage { Event, History, Reference }
 import random
-import ./shapes { Form, drilled, followed_by, hinted, holes_in, plugged, rows, undescribed }
-
-fn joined(take history: History, parts: List<Int> = [1, 2]) -> History {
-  history.record("join", [:merged(parts, 30)])
-  history.describe(30, ["row 1"])
-  history
+import ./shapes {
+  Form, blended, drilled, hinted, holes_in, joined, plugged, rows, slotted, undescribed,
 }
 
 test "when a merge of look-alikes is deleted, hints that fit one of them are ignored" {
-  reference = joined(rows([1, 2, 3])).refer(30)
+  reference = joined(rows([1, 2, 3]), [1, 2], 30, ["row 1"]).refer(30)
   var edited = rows([1, 2, 3])
   expect edited.resolve(reference) == :ambiguous([1, 2, 3])
   edited.record("plug", [:removed(1)])
@@ -20,50 +16,53 @@ test "when a merge of look-alikes is deleted, hints that fit one of them are ign
 }
 
 test "when a merge of look-alikes is deleted, hints that fit none of them are ignored" {
-  var before = joined(rows([1, 2, 3]))
+  var before = joined(rows([1, 2, 3]), [1, 2], 30, ["row 1"])
   before.describe(30, ["row 1", "row 2"])
   expect rows([1, 2, 3]).resolve(before.refer(30)) == :ambiguous([1, 2, 3])
 }
 
 test "hints find a merge of look-alikes that's still made" {
-  reference = joined(rows(each([1, 2][..], [1, 2, 3][..]))).refer(30)
-  var edited = joined(rows([1, 2, 3, 4]))
+  reference = joined(rows(each([1, 2][..], [1, 2, 3][..])), [1, 2], 30, ["row 1"]).refer(30)
+  var edited = joined(rows([1, 2, 3, 4]), [1, 2], 30, ["row 1"])
   expect edited.resolve(reference) == :one(30)
   edited.record("plug", [:removed(30)])
   expect edited.resolve(reference) == :lost(:removed_by("plug"))
 }
 
 test "ancestry settles a deleted merge of all the look-alikes" {
-  expect rows([1, 2]).resolve(joined(rows([1, 2])).refer(30)) == :pieces([1, 2])
+  expect rows([1, 2]).resolve(joined(rows([1, 2]), [1, 2], 30, ["row 1"]).refer(30))
+    == :pieces([1, 2])
 }
 
 test "a hole that's blended or healed doesn't pass for a merge of two" {
-  reference = joined(rows([1, 2, 3])).refer(30)
-  expect joined(rows([1, 2, 3]), [9, 1]).resolve(reference) == :ambiguous([2, 3, 30])
-  var slotted = rows([1, 2, 3])
-  slotted.record("slot", [:split(1, [(20, "side"), (21, "side")])])
-  expect joined(slotted, [20, 21]).resolve(reference) == :ambiguous([2, 3, 30])
+  reference = joined(rows([1, 2, 3]), [1, 2], 30, ["row 1"]).refer(30)
+  expect joined(rows([1, 2, 3]), [9, 1], 30, ["row 1"]).resolve(reference) == :ambiguous([2, 3, 30])
+  var halved = rows([1, 2, 3])
+  halved.record("slot", [:split(1, [(20, "side"), (21, "side")])])
+  expect joined(halved, [20, 21], 30, ["row 1"]).resolve(reference) == :ambiguous([2, 3, 30])
 }
 
 test "when the merge of a hole's wall and floor is deleted, hints don't choose the wall" {
   var apart = rows([1, 2])
   apart.record("floors", [:created(20, "floor"), :created(21, "floor")])
   for part in [20, 21] { apart.describe(part, ["flat"]) }
-  expect apart.resolve(joined(apart, [1, 20]).refer(30)) == :ambiguous([1, 2, 20, 21])
+  expect apart.resolve(joined(apart, [1, 20], 30, ["row 1"]).refer(30))
+    == :ambiguous([1, 2, 20, 21])
 }
 
 test "hints still count if the deleted merge had just one look-alike in it" {
-  var slotted = rows([1, 2, 3]), edited = rows([1, 2, 3])
-  slotted.record("slot", [:split(1, [(1, "side"), (21, "side")])])
-  slotted.describe(21, ["flat"])
+  var halved = rows([1, 2, 3]), edited = rows([1, 2, 3])
+  halved.record("slot", [:split(1, [(1, "side"), (21, "side")])])
+  halved.describe(21, ["flat"])
   edited.record("face off", [:removed(9)])
-  expect edited.resolve(joined(each(rows([1, 2, 3]), slotted), [9, 1]).refer(30)) == :one(1)
+  expect edited.resolve(joined(each(rows([1, 2, 3]), halved), [9, 1], 30, ["row 1"]).refer(30))
+    == :one(1)
 }
 
 // README.md gives this limit.
 test "a merge that now takes other look-alikes goes by its hints" {
-  reference = joined(rows([1, 2, 3, 4]), [1, 2, 3]).refer(30)
-  expect joined(rows([1, 2, 3, 4]), [1, 4]).resolve(reference) == :one(30)
+  reference = joined(rows([1, 2, 3, 4]), [1, 2, 3], 30, ["row 1"]).refer(30)
+  expect joined(rows([1, 2, 3, 4]), [1, 4], 30, ["row 1"]).resolve(reference) == :one(30)
 }
 
 // Does something at random to each hole, but never merges two. Each keeps its number while it
@@ -94,7 +93,7 @@ test "once its merge of look-alikes is gone, a part gets what it would with no h
     holes = List<Int>.filled_by(2 + rng.below(4), at => 1 + at)
     form = Form.all[rng.below(Form.all.size)]
     before = drilled(holes.map(hole => ["row {hole - rng.below(2)}"]), form)
-    reference = joined(before, copy holes[..2 + rng.below(holes.size - 1)]).refer(30)
+    reference = joined(before, copy holes[..2 + rng.below(holes.size - 1)], 30, ["row 1"]).refer(30)
 
     // The same edit is made twice, and only one of them is described.
     var bare = drilled(undescribed(1 + rng.below(5)), form), edited = copy bare
@@ -108,41 +107,29 @@ test "once its merge of look-alikes is gone, a part gets what it would with no h
   }
 }
 
-fn blended(history: History, wall: Int) -> History {
-  followed_by(history, "blend", [:merged([9, wall], 30)])
-}
-
-// Each part is cut into an upper piece with the number that's given, and a lower one with the next.
-fn slotted(history: History, cuts: [(Int, Int)]) -> History {
-  followed_by(history, "slot", cuts.map(((part, upper)) => :split(part, [
-    (upper, "upper"),
-    (upper + 1, "lower"),
-  ])))
-}
-
 fn near_piece() -> Reference {
-  hinted(slotted(blended(rows([1, 2]), 2), [(30, 20)]), [(21, "near")]).refer(21)
+  hinted(slotted(blended(rows([1, 2]), 2), [30], 20), [(21, "near")]).refer(21)
 }
 
 test "hints don't choose among the parts that a piece of a deleted merge may be in" {
-  edited = hinted(slotted(rows([1, 2]), [(2, 20)]), [(9, "flat"), (21, "near")])
+  edited = hinted(slotted(rows([1, 2]), [2], 20), [(9, "flat"), (21, "near")])
   expect edited.resolve(near_piece()) == :ambiguous([1, 9, 21])
 }
 
 test "nor do they report it as lost while one of those remains" {
-  edited = hinted(slotted(rows([1, 2]), [(2, 20), (9, 22)]), [(21, "far"), (23, "near")])
+  edited = hinted(slotted(rows([1, 2]), [2, 9], 20), [(21, "far"), (23, "near")])
   expect plugged(edited, [23]).resolve(near_piece()) == :ambiguous([1, 21])
 }
 
 test "they're ignored even if nothing in that merge had look-alikes" {
-  reference = hinted(slotted(blended(drilled([[]]), 1), [(30, 20)]), [(20, "west")]).refer(20)
+  reference = hinted(slotted(blended(drilled([[]]), 1), [30], 20), [(20, "west")]).refer(20)
   edited = hinted(drilled([["west"]]), [(9, "east")])
   expect edited.resolve(reference) == :ambiguous([1, 9])
   expect plugged(edited, [1]).resolve(reference) == :ambiguous([9])
 }
 
 test "hints still find the piece while its merge is made" {
-  edited = hinted(slotted(blended(rows([1, 2, 3]), 2), [(30, 20)]), [(21, "near")])
+  edited = hinted(slotted(blended(rows([1, 2, 3]), 2), [30], 20), [(21, "near")])
   expect edited.resolve(near_piece()) == :one(21)
   expect plugged(edited, [21]).resolve(near_piece()) == :lost(:removed_by("plug"))
 }
@@ -191,12 +178,12 @@ test "once a merge is deleted, a piece of it gets what it would with no hints" (
 
     var before = with_partners(form, count), bare = copy before
     merge_partners(edit before, partners, none)
-    reference = hinted(slotted(before, [(0, 40)]), [(40, "near")]).refer(40)
+    reference = hinted(slotted(before, [0], 40), [(40, "near")]).refer(40)
 
     // The slot may now cut any of the parts, and any of them may be removed.
     merge_partners(edit bare, partners, deleted)
     cut = bare.parts().filter(part => 0 <= part < 10 and rng.below(2) == 0)
-    bare = slotted(bare, cut.map(part => (part, 40 + 2 * part)))
+    bare = slotted(bare, cut, 40)
     var edited = copy bare
     for part in edited.parts() { edited.describe(part, [["near", "far"][rng.below(2)]]) }
     for round in 0..3 {

@@ -36,6 +36,36 @@ pub fn generating(edit rng: random.Rng, take steps: List<Step>, rarity: Size = 3
   steps
 }
 
+// A design that extrudes once or twice, and a revision that edits the steps around that.
+pub fn random_extrusions(edit rng: random.Rng, has_roles: Bool) -> (List<Step>, List<Step>) {
+  var design = copy random_design(edit rng, has_roles).first_items(1 + rng.below(4))
+  var revision = random_edit(edit rng, design, has_roles)
+  for round in 0..=rng.below(2) {
+    later = List.filled_by(1 + rng.below(3), at => random_step(edit rng, "{at}", has_roles))
+    redone = if rng.below(3) == 0 {
+      later.filter(_ => rng.below(2) == 0)
+    } else {
+      random_edit(edit rng, later, has_roles)
+    }
+
+    if rng.below(3) == 0 { revision += renamed("before {round}", random_cuts(edit rng)) }
+    design += extrusion(round, 255, later)
+    revision += extrusion(round, if rng.below(2) == 0 { u8(rng.below(256)) } else { 255 }, redone)
+  }
+
+  (design, revision)
+}
+
+// Extrudes the faces that are picked and removes the rest, before the later steps.
+fn extrusion(round: Int, picks: u8, later: [Step]) -> List<Step> {
+  [Step { name: "extrude {round}", actions: [:extrude(picks), :remove(255)] }]
+    + renamed("after {round}", later)
+}
+
+fn renamed(prefix: Str, steps: [Step]) -> List<Step> {
+  steps.map(step => Step { ..step, name: "{prefix}, {step.name}" })
+}
+
 // One or two steps that only cut.
 pub fn random_cuts(edit rng: random.Rng) -> List<Step> {
   List.filled_by(1 + rng.below(2), at => Step {
@@ -61,15 +91,24 @@ pub fn described(edit rng: random.Rng, take steps: List<Step>) -> List<Step> {
   steps
 }
 
-// Has the steps describe none, some or all of their faces by the marked cells that they hold.
-pub fn surveyed(edit rng: random.Rng, take steps: List<Step>, marks: u32) -> List<Step> {
-  diligence = rng.below(4)
-  if diligence == 0 { return steps }
-  for edit step in steps {
-    step.actions.push(:survey(if diligence == 1 { u8(rng.below(256)) } else { 255 }, marks))
-  }
+// Has the steps describe the faces that are picked by the marked cells that they hold.
+pub fn surveyed(
+  take steps: List<Step>,
+  marks: u32 = u32.max_value(),
+  picks: u8 = 255,
+) -> List<Step> {
+  for edit step in steps { step.actions.push(:survey(picks, marks)) }
 
   steps
+}
+
+// The same for none of the faces, for all of them, or for some at each step.
+pub fn sometimes_surveyed(edit rng: random.Rng, steps: [Step], marks: u32) -> List<Step> {
+  match rng.below(4) {
+    0 => steps
+    1 => steps.flat_map(step => surveyed([step], marks, u8(rng.below(256))))
+    else => surveyed(steps, marks)
+  }
 }
 
 // Half of the steps do several things at once.

@@ -1,38 +1,30 @@
 // Which step a loss names, and look-alikes that were removed before the selection.
 import lineage { History }
 import random
-import ./shapes { Form, drilled, followed_by, hinted, holes_in, plugged, rows }
+import ./shapes { Form, blended, chamfered, drilled, followed_by, hinted, holes_in, plugged, rows }
 
 // Walls 1 and 2 are "M6", and the first is plugged.
 fn one_plugged(is_threaded: Bool) -> History {
   plugged(drilled([if is_threaded { ["M6", "threaded"] } else { ["M6"] }, ["M6"]]), [1])
 }
 
-fn blended(history: History) -> History {
-  hinted(followed_by(history, "blend", [:merged([9, 2], 30)]), [(30, "flat")])
-}
-
 fn filled(history: History, parts: [Int]) -> History {
   followed_by(history, "fill", parts.map(part => :removed(part)))
-}
-
-fn chamfered(history: History, parts: [Int]) -> History {
-  followed_by(history, "chamfer", parts.map(part => :generated([part], 40 + part, "cone")))
 }
 
 test "a hole that was plugged before the selection doesn't make it lost" {
   before = one_plugged(each(false, true))
   reference = before.refer(2)
   expect before.resolve(reference) == :one(2)
-  expect blended(before).resolve(reference) == :ambiguous([30])
-  expect filled(blended(before), [30]).resolve(reference) == :lost(:removed_by("fill"))
+  expect blended(before, 2, ["flat"]).resolve(reference) == :ambiguous([30])
+  expect filled(blended(before, 2, ["flat"]), [30]).resolve(reference) == :lost(:removed_by("fill"))
   expect hinted(before, [(2, "M8")]).resolve(reference) == :ambiguous([2])
 }
 
 test "nor does it make a chamfer lost" {
   before = one_plugged(each(false, true))
-  reference = chamfered(before, [2]).refer(42)
-  expect chamfered(blended(before), [30]).resolve(reference) == :ambiguous([70])
+  reference = chamfered(before, [2]).refer(12)
+  expect chamfered(blended(before, 2, ["flat"]), [30]).resolve(reference) == :ambiguous([40])
 }
 
 fn both_removed(first: Text, second: Text) -> History {
@@ -53,7 +45,7 @@ test "a tie is still lost with all that fit, if they were all there at the selec
   expect filled(edited, [3]).resolve(before.refer(1)) == :lost(:removed_by("fill"))
 
   twins = drilled([["M6"], ["M6"], ["M8"]])
-  reference = hinted(chamfered(twins, [1, 3]), [(41, "near")]).refer(41)
+  reference = hinted(chamfered(twins, [1, 3]), [(11, "near")]).refer(11)
   expect chamfered(plugged(twins, [1, 2]), [3]).resolve(reference) == :lost(:not_created)
 }
 
@@ -90,7 +82,7 @@ fn reworked(take history: History, edit rng: random.Rng) -> History {
 
 fn with_cones(history: History) -> History {
   holes = holes_in(history)
-  hinted(chamfered(history, holes), holes.map(hole => (40 + hole, "cone {hole}")))
+  hinted(chamfered(history, holes), holes.map(hole => (10 + hole, "cone {hole}")))
 }
 
 test "nothing is lost while no more holes are removed than at the selection" (seed: u64) {
@@ -98,8 +90,8 @@ test "nothing is lost while no more holes are removed than at the selection" (se
   for _ in 0..20 {
     (before, _) = random_row(edit rng)
     edited = reworked(before, edit rng)
-    on_cone = with_cones(before).refer(41)
-    expect with_cones(before).resolve(on_cone) == :one(41)
+    on_cone = with_cones(before).refer(11)
+    expect with_cones(before).resolve(on_cone) == :one(11)
     expect with_cones(edited).resolve(on_cone) is not :lost(_)
 
     on_hole = before.refer(1) catch :look_alikes(_) { continue }

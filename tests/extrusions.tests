@@ -1,40 +1,10 @@
 // Random designs whose faces are extruded, so that the modeler knows which bit of a source each bit
 // of a generated face came from.
 import random
-import ./designs { random_cuts, random_design, random_edit, random_step }
+import ./designs { random_extrusions, surveyed }
 import ./modeler { Face, Shape, Step, parts_of, regenerate, translated }
 
 const designs_per_seed = 5
-
-// A design that extrudes once or twice, and a revision that edits the steps around that.
-pub fn design_and_revision(edit rng: random.Rng, has_roles: Bool) -> (List<Step>, List<Step>) {
-  var design = copy random_design(edit rng, has_roles).first_items(1 + rng.below(4))
-  var revision = random_edit(edit rng, design, has_roles)
-  for round in 0..=rng.below(2) {
-    later = List.filled_by(1 + rng.below(3), at => random_step(edit rng, "{at}", has_roles))
-    redone = if rng.below(3) == 0 {
-      later.filter(_ => rng.below(2) == 0)
-    } else {
-      random_edit(edit rng, later, has_roles)
-    }
-
-    if rng.below(3) == 0 { revision += renamed("before {round}", random_cuts(edit rng)) }
-    design += extrusion(round, 255, later)
-    revision += extrusion(round, if rng.below(2) == 0 { u8(rng.below(256)) } else { 255 }, redone)
-  }
-
-  (design, revision)
-}
-
-// Extrudes the faces that are picked and removes the rest, before the later steps.
-fn extrusion(round: Int, picks: u8, later: [Step]) -> List<Step> {
-  [Step { name: "extrude {round}", actions: [:extrude(picks), :remove(255)] }]
-    + renamed("after {round}", later)
-}
-
-fn renamed(prefix: Str, steps: [Step]) -> List<Step> {
-  steps.map(step => Step { ..step, name: "{prefix}, {step.name}" })
-}
 
 fn as_changes(take steps: List<Step>) -> List<Step> {
   for edit step in steps {
@@ -77,7 +47,7 @@ fn just_before(name: Str, steps: [Step]) -> Shape {
 test "an extruded face gets the answer of a changed one, and a sure answer is right" (seed: u64) {
   var rng = random.new(seed)
   for _ in 0..designs_per_seed {
-    (design, revision) = design_and_revision(edit rng, has_roles: true)
+    (design, revision) = random_extrusions(edit rng, has_roles: true)
     (first, edited) = (regenerate(design, seed), regenerate(revision, ~seed))
     changed = regenerate(as_changes(design), seed)
     rechanged = regenerate(as_changes(revision), ~seed)
@@ -107,17 +77,11 @@ test "an extruded face gets the answer of a changed one, and a sure answer is ri
 test "with shared roles and hints that name every cell, a sure answer is right" (seed: u64) {
   var rng = random.new(seed)
   for _ in 0..designs_per_seed {
-    (design, revision) = design_and_revision(edit rng, has_roles: false)
+    (design, revision) = random_extrusions(edit rng, has_roles: false)
     (first, edited) = (regenerate(surveyed(design), seed), regenerate(surveyed(revision), ~seed))
     for selected in first.faces {
       answer = edited.history.resolve(first.history.refer(selected.number))
       expect answer is :ambiguous(_) or parts_of(answer) == edited.holders(selected)
     }
   }
-}
-
-pub fn surveyed(take steps: List<Step>) -> List<Step> {
-  for edit step in steps { step.actions.push(:survey(255, u32.max_value())) }
-
-  steps
 }

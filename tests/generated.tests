@@ -2,7 +2,9 @@
 import json
 import lineage { Reference, Resolution }
 import random
-import ./designs { described, random_cuts, random_design, random_edit, random_step, surveyed }
+import ./designs {
+  described, random_cuts, random_design, random_edit, random_step, sometimes_surveyed,
+}
 import ./modeler { Axis, Blade, Cell, Face, Shape, Step, Word, parts_of, regenerate, translated }
 
 // Whether the answer has a face, and leaves out one that nothing tells from it.
@@ -113,8 +115,8 @@ test "with shared roles and hints that name every cell, answers are whole and ri
   for _ in 0..designs_per_seed {
     design = random_design(edit rng, has_roles: false)
     revision = random_edit(edit rng, design, has_roles: false)
-    first = regenerate(surveyed(edit rng, design, u32.max_value()), seed)
-    edited = regenerate(surveyed(edit rng, revision, u32.max_value()), ~seed)
+    first = regenerate(sometimes_surveyed(edit rng, design, u32.max_value()), seed)
+    edited = regenerate(sometimes_surveyed(edit rng, revision, u32.max_value()), ~seed)
     for selected in first.faces {
       reference = first.history.refer(selected.number) catch :look_alikes(_) { continue }
       (answer, holders) = (edited.history.resolve(reference), edited.holders(selected))
@@ -138,8 +140,8 @@ test "with hints that name a few cells, a sure answer holds some of the selectio
     design = random_design(edit rng, has_roles: false)
     revision = random_edit(edit rng, design, has_roles: false)
     marks = (u32(1) << rng.below(27)) | (u32(1) << rng.below(27)) | (u32(1) << rng.below(27))
-    first = regenerate(surveyed(edit rng, design, marks), seed)
-    edited = regenerate(surveyed(edit rng, revision, marks), ~seed)
+    first = regenerate(sometimes_surveyed(edit rng, design, marks), seed)
+    edited = regenerate(sometimes_surveyed(edit rng, revision, marks), ~seed)
     for selected in first.faces.filter(face => not face.hints.is_empty()) {
       answer = edited.history.resolve(first.history.refer(selected.number))
       holders = edited.faces.filter(face => face.overlaps(selected))

@@ -9,7 +9,7 @@ test "hints tell apart what was generated from the same sources" {
   near = before.refer(41)
   expect hinted(before, [(41, "far"), (51, "near")]).resolve(near) == :one(51)
   expect hinted(before, [(41, "middle")]).resolve(near) == :ambiguous([41, 51])
-  expect slotted(before, 41).resolve(near) == :pieces([30, 31])
+  expect slotted(before, [41], 30).resolve(near) == :pieces([30, 31])
   expect followed_by(before, "plug", [:removed(41)]).resolve(near) == :lost(:removed_by("plug"))
 }
 
@@ -48,7 +48,7 @@ test "hints find a merged part that has a match from each piece" {
 
 test "hints don't settle which source is the right one" {
   flat = hinted(extruded(sketch()), [(11, "flat")]).refer(11)
-  edited = hinted(extruded(cut(joined(sketch()), 6)), [(14, "flat"), (15, "curved")])
+  edited = hinted(extruded(cut(joined(sketch(), [1, 2], 6), 6)), [(14, "flat"), (15, "curved")])
   expect edited.resolve(flat) == :ambiguous([14, 15])
   expect followed_by(edited, "plug", [:removed(14)]).resolve(flat) == :ambiguous([15])
 
@@ -65,7 +65,7 @@ test "nor does a tie that past steps broke" {
 }
 
 test "hints don't say which piece of a source has the piece of a deleted split" {
-  upper = hinted(slotted(extruded(sketch()), 11), [(30, "flat")]).refer(30)
+  upper = hinted(slotted(extruded(sketch()), [11], 30), [(30, "flat")]).refer(30)
   edited = hinted(extruded(cut(sketch(), 1)), [(14, "flat"), (15, each("flat", "curved"))])
   expect edited.resolve(upper) == :ambiguous([14, 15])
 }

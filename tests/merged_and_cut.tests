@@ -1,7 +1,7 @@
 // Edits that cut a hole, merge some of the pieces and cut them again. Random edits seldom line all
 // of that up, so these designs have nothing else.
 import random
-import ./designs { random_blade }
+import ./designs { random_blade, surveyed }
 import ./modeler { Step, Word, parts_of, regenerate }
 
 // Picks among the faces that these steps leave of the first hole.
@@ -23,13 +23,6 @@ fn with_cut(edit rng: random.Rng, steps: [Step], name: Str) -> List<Step> {
   steps + [Step { name, actions: [:cut(random_picks(edit rng, steps))], blade }]
 }
 
-// Each step describes every face by the marked cells that it holds.
-fn marked(take steps: List<Step>, marks: u32) -> List<Step> {
-  for edit step in steps { step.actions.push(:survey(255, marks)) }
-
-  steps
-}
-
 test "after a merge and a new cut, each part of a sure answer holds some of the selection" (
   seed: u64,
 ) {
@@ -43,8 +36,8 @@ test "after a merge and a new cut, each part of a sure answer holds some of the 
     revision = with_cut(edit rng, revision, "groove")
 
     marks = (u32(1) << rng.below(27)) | (u32(1) << rng.below(27))
-    first = regenerate(marked(design, marks), seed)
-    edited = regenerate(marked(revision, marks), ~seed)
+    first = regenerate(surveyed(design, marks), seed)
+    edited = regenerate(surveyed(revision, marks), ~seed)
     for selected in first.faces.filter(face => not face.hints.is_empty()) {
       answer = edited.history.resolve(first.history.refer(selected.number))
       holders = edited.holders(selected)

@@ -1,31 +1,21 @@
 // Cuts that didn't make the selected part, through something that holds more than it.
 import lineage { History }
-import ./shapes { block, rows }
+import ./shapes { blended, block, hinted, plugged, rows, slotted }
 
 // Wall 2 is blended into the top, and that's cut into 20 and 21.
 fn blended_and_slotted() -> History {
-  var history = rows([1, 2])
-  history.record("blend", [:merged([9, 2], 30)])
-  history.record("slot", [:split(30, [(20, "upper"), (21, "lower")])])
-  history.describe(20, ["row 2"])
-  history.describe(21, ["flat"])
-  history
-}
-
-fn plugged(take history: History, part: Int) -> History {
-  history.record("plug", [:removed(part)])
-  history
+  hinted(slotted(blended(rows([1, 2]), 2), [30], 20), [(20, "row 2"), (21, "flat")])
 }
 
 test "hints don't choose among the pieces of a hole that an edit blends and then cuts" {
   (edited, reference) = (blended_and_slotted(), rows([1, 2]).refer(2))
   expect edited.resolve(reference) == :ambiguous([20, 21])
-  expect plugged(edited, 20).resolve(reference) == :ambiguous([21])
-  expect plugged(edited, 21).resolve(reference) == :ambiguous([20])
+  expect plugged(edited, [20]).resolve(reference) == :ambiguous([21])
+  expect plugged(edited, [21]).resolve(reference) == :ambiguous([20])
 }
 
 test "a hole that's blended and cut is lost with its last piece" {
-  var edited = plugged(blended_and_slotted(), 20)
+  var edited = plugged(blended_and_slotted(), [20])
   edited.record("fill", [:removed(21)])
   expect edited.resolve(rows([1, 2]).refer(2)) == :lost(:removed_by("fill"))
 }
@@ -40,7 +30,7 @@ test "a hole that's blended and cut is found again when the cut is healed" {
 test "hints rule out all the pieces of another hole that's blended and cut, or none" {
   var edited = blended_and_slotted()
   expect edited.resolve(rows([1, 2]).refer(1)) == :one(1)
-  expect plugged(edited, 20).resolve(rows([1, 2]).refer(1)) == :one(1)
+  expect plugged(edited, [20]).resolve(rows([1, 2]).refer(1)) == :one(1)
   edited.describe(20, [])
   expect edited.resolve(rows([1, 2]).refer(1)) == :ambiguous([1, 20, 21])
 }
@@ -54,8 +44,8 @@ test "hints don't choose among the pieces of a split that replaces the selected 
   edited.describe(40, ["west"])
   edited.describe(41, ["east"])
   expect edited.resolve(before.refer(20)) == :ambiguous([40, 41])
-  expect plugged(edited, 40).resolve(before.refer(20)) == :ambiguous([41])
-  expect plugged(edited, 41).resolve(before.refer(20)) == :ambiguous([40])
+  expect plugged(edited, [40]).resolve(before.refer(20)) == :ambiguous([41])
+  expect plugged(edited, [41]).resolve(before.refer(20)) == :ambiguous([40])
 }
 
 test "hints don't choose among the pieces of a split that a blend is moved before" {

@@ -3,17 +3,7 @@ import bytes
 import codec
 import json
 import lineage { Event, History, Reference }
-import ./shapes { extruded, followed_by, hinted, sketch }
-
-fn with_created_sides() -> History {
-  followed_by(sketch(), "extrude", [
-    :created(11, "side"),
-    :created(12, "side"),
-    :created(13, "side"),
-  ])
-}
-
-fn lettered(history: History) -> History { hinted(history, [(11, "a"), (12, "b"), (13, "c")]) }
+import ./shapes { extruded, followed_by, lettered, sketch, with_created_sides }
 
 // The last release that had no generated parts saved these, for the lettered face 11.
 const saved_json: Str = embed "saved_created_side.json"

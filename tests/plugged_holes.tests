@@ -2,18 +2,10 @@
 import json
 import lineage { Event, History, Reference }
 import random
-import ./shapes { buried, drilled }
-
-fn both_slotted(take history: History) -> History {
-  history.record("slot", [
-    :split(1, [(20, "upper"), (21, "lower")]),
-    :split(2, [(22, "upper"), (23, "lower")]),
-  ])
-  history
-}
+import ./shapes { buried, drilled, slotted }
 
 fn upper_piece() -> Reference {
-  var history = both_slotted(drilled([["M6"], ["M8"]]))
+  var history = slotted(drilled([["M6"], ["M8"]]), [1, 2], 20)
   history.describe(20, ["M6"])
   history.describe(22, ["M8"])
   history.refer(20)
@@ -32,7 +24,7 @@ test "a hole with other hints can be blended and plugged without disturbing a no
 }
 
 test "a note doesn't move off a piece that's plugged before it has its hints" {
-  var edited = both_slotted(drilled([["M6"], ["M6"]]))
+  var edited = slotted(drilled([["M6"], ["M6"]]), [1, 2], 20)
   edited.describe(20, each(List<Text>(), ["flat"]))
   edited.record("plug", [:removed(20)])
   edited.describe(22, ["M6"])
@@ -88,12 +80,12 @@ test "the fourth release's reference to that hole can't tell those steps from an
 
 test "a hole isn't its own rival when one of its pieces is removed" {
   before = drilled([["M6"], ["M8"]])
-  var slotted = copy before
-  slotted.record("slot", [:split(1, [(20, "side"), (21, "side")])])
-  slotted.describe(20, ["M6"])
-  slotted.describe(21, ["offcut"])
-  expect buried(slotted, 20).resolve(before.refer(1)) == :one(21)
-  expect buried(slotted, 21).resolve(slotted.refer(20)) == :one(20)
+  var halved = copy before
+  halved.record("slot", [:split(1, [(20, "side"), (21, "side")])])
+  halved.describe(20, ["M6"])
+  halved.describe(21, ["offcut"])
+  expect buried(halved, 20).resolve(before.refer(1)) == :one(21)
+  expect buried(halved, 21).resolve(halved.refer(20)) == :one(20)
 }
 
 // README.md gives this limit.

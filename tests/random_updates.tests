@@ -2,8 +2,7 @@
 import json
 import lineage { Reference }
 import random
-import ./designs { described, generating, random_design, random_edit }
-import ./extrusions { design_and_revision, surveyed }
+import ./designs { described, generating, random_design, random_edit, random_extrusions, surveyed }
 import ./modeler { Face, Shape, Step, parts_of, regenerate }
 
 const designs_per_seed = 3
@@ -49,7 +48,7 @@ test "an update only takes a face that has just the selected cells" (seed: u64) 
   var rng = random.new(seed)
   for _ in 0..designs_per_seed {
     has_roles = rng.below(2) == 0
-    var (design, revision) = design_and_revision(edit rng, has_roles)
+    var (design, revision) = random_extrusions(edit rng, has_roles)
     if rng.below(2) == 0 {
       design = random_design(edit rng, has_roles)
       revision = random_edit(edit rng, design, has_roles)

@@ -57,14 +57,6 @@ pub fn rows(numbers: [Int]) -> History { drilled(numbers.map(number => ["row {nu
 
 pub fn holes_in(history: History) -> List<Int> { history.parts().filter(part => 0 <= part < 9) }
 
-// The wall is blended into the top, and that's described and then plugged.
-pub fn buried(take history: History, wall: Int, hints: [Text] = []) -> History {
-  history.record("blend", [:merged([9, wall], 30)])
-  history.describe(30, hints)
-  history.record("plug", [:removed(30)])
-  history
-}
-
 // Lines 1, 2 and 3.
 pub fn sketch() -> History {
   var history = History.new()
@@ -92,6 +84,13 @@ pub fn extruded(history: History) -> History {
     history.parts().map(line => :generated([line], 10 + line, "side")),
   )
 }
+
+// The extruded sketch, from a modeler that reports its faces as created.
+pub fn with_created_sides() -> History {
+  followed_by(sketch(), "extrude", [11, 12, 13].map(face => Event.created(face, "side")))
+}
+
+pub fn lettered(history: History) -> History { hinted(history, [(11, "a"), (12, "b"), (13, "c")]) }
 
 // Extrudes the lines, and generates each edge from its faces.
 pub fn cornered(lines: History, edges: [(List<Int>, Int)]) -> History {
@@ -121,21 +120,35 @@ pub fn cut(history: History, part: Int) -> History {
   followed_by(history, "cut", [:split(part, [(4, "left"), (5, "right")])])
 }
 
-// The part is cut into 30 and 31.
-pub fn slotted(history: History, part: Int) -> History {
-  followed_by(history, "slot", [:split(part, [(30, "upper"), (31, "lower")])])
+// Cuts each part into an upper and a lower piece, which are numbered in turn from `first`.
+pub fn slotted(history: History, parts: [Int], first: Int) -> History {
+  followed_by(history, "slot", List.filled_by(parts.size, at => {
+    Event.split(parts[at], [(first + 2 * at, "upper"), (first + 2 * at + 1, "lower")])
+  }))
 }
 
-// Parts 1 and 2 are merged into 6.
-pub fn joined(history: History) -> History { followed_by(history, "join", [:merged([1, 2], 6)]) }
+pub fn joined(take history: History, parts: [Int], whole: Int, hints: [Text] = []) -> History {
+  history.record("join", [:merged(parts, whole)])
+  history.describe(whole, hints)
+  history
+}
 
-// Generates a cone 10 + n from each part n but the top.
-pub fn chamfered(history: History) -> History {
-  followed_by(
-    history,
-    "chamfer",
-    history.parts().filter(part => part != 9).map(wall => :generated([wall], 10 + wall, "cone")),
-  )
+// Merges the wall and the top into 30.
+pub fn blended(take history: History, wall: Int, hints: [Text] = []) -> History {
+  history.record("blend", [:merged([9, wall], 30)])
+  history.describe(30, hints)
+  history
+}
+
+// The wall is blended into the top, and that's described and then plugged.
+pub fn buried(history: History, wall: Int, hints: [Text] = []) -> History {
+  plugged(blended(history, wall, hints), [30])
+}
+
+// Generates a cone 10 + n from each of these parts n, or else from every part but the top.
+pub fn chamfered(history: History, parts: [Int]? = none) -> History {
+  walls = parts else history.parts().filter(part => part != 9)
+  followed_by(history, "chamfer", walls.map(wall => :generated([wall], 10 + wall, "cone")))
 }
 
 // Generates two look-alikes from each of these parts n: a "near" 40 + n and a "far" 50 + n.

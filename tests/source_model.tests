@@ -2,7 +2,9 @@
 import json
 import lineage { Reference, Resolution }
 import random
-import ./designs { described, generating, random_design, random_edit, random_step, surveyed }
+import ./designs {
+  described, generating, random_design, random_edit, random_step, sometimes_surveyed,
+}
 import ./modeler { Face, Generation, Shape, Step, Word, parts_of, regenerate }
 
 const designs_per_seed = 10
@@ -104,8 +106,8 @@ test "a described source gets the answer that a note on it would" (seed: u64) {
   for _ in 0..designs_per_seed {
     design = random_design(edit rng, has_roles: false)
     marks = if rng.below(2) == 0 { u32.max_value() } else { u32(1) << rng.below(27) }
-    start = surveyed(edit rng, design, marks)
-    revised = surveyed(edit rng, random_edit(edit rng, design, has_roles: false), marks)
+    start = sometimes_surveyed(edit rng, design, marks)
+    revised = sometimes_surveyed(edit rng, random_edit(edit rng, design, has_roles: false), marks)
     (before, first) = (regenerate(start, seed), regenerate(start + [grow], seed))
     (between, edited) = (regenerate(revised, ~seed), regenerate(revised + [grow], ~seed))
     for own in grown(first) {

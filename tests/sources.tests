@@ -12,12 +12,12 @@ test "a face follows the pieces of its line, and a note on the line stays on tho
 }
 
 test "a face follows its line into a merge, or out of a deleted cut" {
-  expect extruded(joined(sketch())).resolve(extruded(sketch()).refer(11)) == :one(16)
+  expect extruded(joined(sketch(), [1, 2], 6)).resolve(extruded(sketch()).refer(11)) == :one(16)
   expect extruded(sketch()).resolve(extruded(cut(sketch(), 1)).refer(14)) == :one(11)
 }
 
 test "a face is ambiguous if its line is" {
-  edited = extruded(cut(joined(sketch()), 6))
+  edited = extruded(cut(joined(sketch(), [1, 2], 6), 6))
   expect edited.resolve(extruded(sketch()).refer(11)) == :ambiguous([14, 15])
 }
 
@@ -35,7 +35,7 @@ test "a note doesn't go with a fillet to another line" {
 
 test "a generated part is split and removed as a created one is" {
   round = filleted([1]).refer(21)
-  var edited = slotted(filleted([1, 2]), 21)
+  var edited = slotted(filleted([1, 2]), [21], 30)
   expect edited.resolve(round) == :pieces([30, 31])
   expect filleted([2, 1]).resolve(edited.refer(30)) == :one(21)
   edited.record("plug", [:removed(30), :removed(31)])
@@ -44,13 +44,13 @@ test "a generated part is split and removed as a created one is" {
 }
 
 test "a piece of a face is in doubt if its split misses a piece of the line" {
-  upper = slotted(extruded(sketch()), 11).refer(30)
-  expect slotted(extruded(cut(sketch(), 1)), 14).resolve(upper) == :ambiguous([15, 30])
+  upper = slotted(extruded(sketch()), [11], 30).refer(30)
+  expect slotted(extruded(cut(sketch(), 1)), [14], 30).resolve(upper) == :ambiguous([15, 30])
 }
 
 test "the only match for a cut source is in doubt if it's merged before its split" {
   // Only one piece of the line is left, and its face is blended before the slot.
-  upper = hinted(slotted(extruded(sketch()), 11), [(30, "flat")]).refer(30)
+  upper = hinted(slotted(extruded(sketch()), [11], 30), [(30, "flat")]).refer(30)
   var edited = extruded(followed_by(cut(sketch(), 1), "trim", [:removed(5)]))
   edited.record("blend", [:merged([14, 12], 20)])
   edited.record("slot", [:split(20, [(30, "upper"), (31, "upper")])])

@@ -29,7 +29,7 @@ test "a note doesn't move to the chamfer of a twin that remains" {
 }
 
 test "twins that are merged into one leave no doubt" {
-  expect chamfered(joined(drilled([[], []]))).resolve(near_cone()) == :one(16)
+  expect chamfered(joined(drilled([[], []]), [1, 2], 6)).resolve(near_cone()) == :one(16)
 }
 
 test "twins' own hints still rule out other holes" {
@@ -51,7 +51,7 @@ test "a lone part on a twin comes back, but doesn't move to a look-alike that di
   sharp = hinted(edged(holes, [1]), [(101, "sharp")])
   both = hinted(edged(holes, [1, 2]), [(101, "blunt"), (102, "sharp")])
   expect both.resolve(sharp.refer(101)) == :one(102)
-  expect slotted(sharp, 101).resolve(sharp.refer(101)) == :pieces([30, 31])
+  expect slotted(sharp, [101], 30).resolve(sharp.refer(101)) == :pieces([30, 31])
 }
 
 test "the chamfers on the pieces of one twin stand or fall together" {
@@ -67,11 +67,12 @@ test "the chamfers on the pieces of one twin stand or fall together" {
 }
 
 test "they're ambiguous if a piece may hold none of the twin" {
-  edited = chamfered(cut(joined(drilled([[], [], []])), 6))
+  edited = chamfered(cut(joined(drilled([[], [], []]), [1, 2], 6), 6))
   expect hinted(edited, [(14, "near"), (15, "low"), (13, "far")]).resolve(near_cone())
     == :ambiguous([14, 15])
 
-  welded = followed_by(slotted(cut(drilled([[], [], []]), 1), 2), "weld", [:merged([5, 30], 6)])
+  welded =
+    followed_by(slotted(cut(drilled([[], [], []]), 1), [2], 30), "weld", [:merged([5, 30], 6)])
   cones = hinted(chamfered(welded), [(14, "low"), (16, "near"), (41, "low"), (13, "far")])
   expect cones.resolve(near_cone()) == :ambiguous([14, 16, 41])
 }
@@ -121,14 +122,17 @@ test "what's generated from a twin's cut chamfer is ambiguous if that twin holds
   holes = followed_by(drilled([[], []]), "floor", [:created(3, "floor")])
   before = hinted(edged(chamfered(holes), [11, 12]), [(111, "near"), (112, "far")])
   blended = chamfered(followed_by(holes, "blend", [:merged([1, 3], 6)]))
-  edited =
-    hinted(edged(slotted(blended, 16), [30, 31, 12]), [(130, "near"), (131, "low"), (112, "far")])
+  edited = hinted(edged(slotted(blended, [16], 30), [30, 31, 12]), [
+    (130, "near"),
+    (131, "low"),
+    (112, "far"),
+  ])
   expect edited.resolve(before.refer(111)) == :ambiguous([130, 131])
   expect edited.resolve(before.refer(112)) == :one(112)
 }
 
 test "a note doesn't move to what's left of a part that was merged and then cut into twins" {
-  diced = followed_by(joined(sketch()), "dice", [:split(6, [(7, "tile"), (8, "tile")])])
+  diced = followed_by(joined(sketch(), [1, 2], 6), "dice", [:split(6, [(7, "tile"), (8, "tile")])])
   near = hinted(edged(diced, [7, 8]), [(107, "near"), (108, "far")]).refer(107)
   expect hinted(edged(trimmed(sketch(), 2), [1]), [(101, "near")]).resolve(near)
     == :ambiguous([101])
@@ -139,7 +143,7 @@ test "another source isn't taken for a twin that now holds more" {
   blended = followed_by(holes, "blend", [:merged([3, 4], 6)])
   bridged = followed_by(blended, "bridge", [:generated([1, 2, 6], 40, "span")])
   span = hinted(bridged, [(40, "flat")])
-  expect slotted(span, 40).resolve(span.refer(40)) == :pieces([30, 31])
+  expect slotted(span, [40], 30).resolve(span.refer(40)) == :pieces([30, 31])
 }
 
 // The last release that took every sure match for the whole part saved this.
@@ -163,7 +167,8 @@ type Change = kept | removed | halved
 test "whichever twins are cut or removed, a note only settles on a weld that holds it" {
   var holes = drilled([[], [], []])
   near = hinted(chamfered(holes), [(11, "near"), (12, "middle"), (13, "far")]).refer(11)
-  upper = slotted(followed_by(chamfered(holes), "weld", [:merged([11, 12, 13], 20)]), 20).refer(30)
+  upper =
+    slotted(followed_by(chamfered(holes), "weld", [:merged([11, 12, 13], 20)]), [20], 30).refer(30)
   changes = [each(Change.all), each(Change.all), each(Change.all)]
   for at, change in changes {
     match change {

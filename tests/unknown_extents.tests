@@ -15,9 +15,10 @@ fn rewelded() -> History { welded(each([1, 2, 3], [1, 2], [1, 2, 4])) }
 test "a new split is ambiguous if the source may have been merged from other look-alikes" {
   (coat, edited) = (welded(each([1, 2], [1, 2, 3])).refer(40), rewelded())
   expect edited.resolve(coat) == :one(40)
-  expect slotted(edited, 40).resolve(coat) == :ambiguous([30, 31])
-  expect plugged(slotted(edited, 40), [31]).resolve(coat) == :ambiguous([30])
-  expect followed_by(slotted(edited, 40), "heal", [:merged([30, 31], 7)]).resolve(coat) == :one(7)
+  expect slotted(edited, [40], 30).resolve(coat) == :ambiguous([30, 31])
+  expect plugged(slotted(edited, [40], 30), [31]).resolve(coat) == :ambiguous([30])
+  expect followed_by(slotted(edited, [40], 30), "heal", [:merged([30, 31], 7)]).resolve(coat)
+    == :one(7)
 }
 
 // The last release that took every sure match for the whole part saved this, for the upper
@@ -26,10 +27,10 @@ const saved_upper: Str = embed "saved_on_weld.json"
 
 test "so is a deleted split, but a note stays on its own piece" {
   upper = json.decode<Reference>(saved_upper)
-  expect slotted(welded([1, 2, 3]), 40).refer(30) == upper
+  expect slotted(welded([1, 2, 3]), [40], 30).refer(30) == upper
   edited = rewelded()
   expect edited.resolve(upper) == :ambiguous([40])
-  expect slotted(edited, 40).resolve(upper) == :one(30)
+  expect slotted(edited, [40], 30).resolve(upper) == :one(30)
 }
 
 fn varnished(history: History) -> History {
@@ -39,20 +40,20 @@ fn varnished(history: History) -> History {
 test "what's generated from such a match is in the same doubt" {
   (before, edited) = (varnished(welded([1, 2, 3])), varnished(rewelded()))
   expect edited.resolve(before.refer(50)) == :one(50)
-  expect slotted(edited, 50).resolve(before.refer(50)) == :ambiguous([30, 31])
-  expect edited.resolve(slotted(before, 50).refer(30)) == :ambiguous([50])
+  expect slotted(edited, [50], 30).resolve(before.refer(50)) == :ambiguous([30, 31])
+  expect edited.resolve(slotted(before, [50], 30).refer(30)) == :ambiguous([50])
 }
 
 test "a source that's still merged from all its look-alikes leaves no doubt" {
   all = welded([1, 2, 3, 4])
-  expect slotted(all, 40).resolve(all.refer(40)) == :pieces([30, 31])
-  expect all.resolve(slotted(all, 40).refer(30)) == :one(40)
+  expect slotted(all, [40], 30).resolve(all.refer(40)) == :pieces([30, 31])
+  expect all.resolve(slotted(all, [40], 30).refer(30)) == :one(40)
 }
 
 test "one that's now merged from them all holds no less" {
   (before, all) = (welded([1, 2]), welded([1, 2, 3, 4]))
-  expect slotted(all, 40).resolve(before.refer(40)) == :ambiguous([30, 31])
-  expect all.resolve(slotted(before, 40).refer(30)) == :one(40)
+  expect slotted(all, [40], 30).resolve(before.refer(40)) == :ambiguous([30, 31])
+  expect all.resolve(slotted(before, [40], 30).refer(30)) == :one(40)
 }
 
 fn picked_walls(picks: Int) -> List<Int> { [1, 2, 3, 4].filter(n => ((picks >> (n - 1)) & 1) == 1) }
@@ -63,11 +64,11 @@ test "whichever walls are welded before and after an edit, a sure answer holds t
   // A lone wall whose hints change hands looks renumbered, as README.md says.
   if was.size == 1 { return }
   (before, edited) = (welded(was), welded(now))
-  if slotted(edited, 40).resolve(before.refer(40)) is :pieces(_) {
+  if slotted(edited, [40], 30).resolve(before.refer(40)) is :pieces(_) {
     expect now.all(wall => was.has(wall))
   }
 
-  if edited.resolve(slotted(before, 40).refer(30)) is :one(_) {
+  if edited.resolve(slotted(before, [40], 30).refer(30)) is :one(_) {
     expect was.all(wall => now.has(wall))
   }
 }
@@ -87,6 +88,6 @@ fn half_welded(is_cut: Bool) -> History {
 test "a source whose look-alikes were cut in different ways may hold more" {
   (before, edited) = (half_welded(true), half_welded(each(true, false)))
   expect edited.resolve(before.refer(40)) == :one(40)
-  expect slotted(edited, 40).resolve(before.refer(40)) == :ambiguous([30, 31])
-  expect slotted(edited, 40).resolve(slotted(before, 40).refer(30)) == :one(30)
+  expect slotted(edited, [40], 30).resolve(before.refer(40)) == :ambiguous([30, 31])
+  expect slotted(edited, [40], 30).resolve(slotted(before, [40], 30).refer(30)) == :one(30)
 }

@@ -2,12 +2,7 @@
 import bytes
 import json
 import lineage { History, Reference }
-import ./shapes { chamfered, drilled, followed_by, hinted, plugged, rows }
-
-// Wall 1 is cut into 20 and 21.
-fn with_slot(history: History) -> History {
-  followed_by(history, "slot", [:split(1, [(20, "upper"), (21, "lower")])])
-}
+import ./shapes { chamfered, drilled, followed_by, hinted, plugged, rows, slotted }
 
 test "a reference learns the hints that its hole was given later" {
   original = drilled([[]]).refer(1)
@@ -29,8 +24,8 @@ test "a reference forgets hints that its part no longer has" {
 }
 
 test "a reference to a piece learns the hints that it has after a change" {
-  original = with_slot(drilled([[]])).refer(20)
-  polished = followed_by(with_slot(drilled([[]])), "polish", [:changed(20, 25)])
+  original = slotted(drilled([[]]), [1], 20).refer(20)
+  polished = followed_by(slotted(drilled([[]]), [1], 20), "polish", [:changed(20, 25)])
   updated = hinted(polished, [(25, "row 1")]).update(original)
   var edited = drilled([[], []])
   edited.record("slot", [
@@ -44,7 +39,7 @@ test "a reference to a piece learns the hints that it has after a change" {
 
 test "a reference whose answer is pieces comes back as it was" {
   original = drilled([[]]).refer(1)
-  edited = hinted(with_slot(drilled([[]])), [(20, "row 1")])
+  edited = hinted(slotted(drilled([[]]), [1], 20), [(20, "row 1")])
   expect edited.resolve(original) == :pieces([20, 21])
   expect edited.update(original) == original
 }

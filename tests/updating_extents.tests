@@ -8,7 +8,7 @@ import ./shapes {
 test "a note doesn't pass to a neighbor that its part was merged with" {
   before = each(block(), rows([1, 2]))
   original = before.refer(1)
-  edited = hinted(joined(before), [(6, "row 2")])
+  edited = hinted(joined(before, [1, 2], 6), [(6, "row 2")])
   expect edited.resolve(original) == :one(6)
   updated = edited.update(original)
   expect updated == original
@@ -34,7 +34,7 @@ test "a note doesn't shrink to the piece that's left of its part" {
 }
 
 test "a note on a merged part doesn't shrink to one of those that it was merged from" {
-  original = joined(block()).refer(6)
+  original = joined(block(), [1, 2], 6).refer(6)
   top_alone = followed_by(History.new(), "block", [:created(1, "top")])
   edited = hinted(each(plugged(block(), [2]), top_alone), [(1, "narrow")])
   expect edited.resolve(original) == :one(1)
@@ -50,7 +50,7 @@ test "a note doesn't pass to a source that its part was merged with" {
 
 test "a note doesn't pass to a match that holds more or less" {
   original = extruded(sketch()).refer(11)
-  (lines, face) = each((joined(sketch()), 16), (trimmed(cut(sketch(), 1), 5), 14))
+  (lines, face) = each((joined(sketch(), [1, 2], 6), 16), (trimmed(cut(sketch(), 1), 5), 14))
   edited = hinted(extruded(lines), [(face, "other")])
   expect edited.resolve(original) == :one(face)
   expect edited.update(original) == original

@@ -2,14 +2,9 @@
 import json
 import lineage { Event, History, Reference }
 import ./shapes {
-  block, chamfered, drilled, extruded, followed_by, hinted, painted, rows, sketch, slotted,
+  block, chamfered, drilled, extruded, followed_by, hinted, joined, lettered, painted, rows, sketch,
+  slotted, with_created_sides,
 }
-
-fn with_created_sides() -> History {
-  followed_by(sketch(), "extrude", [11, 12, 13].map(face => Event.created(face, "side")))
-}
-
-fn lettered(history: History) -> History { hinted(history, [(11, "a"), (12, "b"), (13, "c")]) }
 
 const saved_side: Str = embed "saved_created_side.json"
 
@@ -25,17 +20,13 @@ test "so does a piece of that face, and a part that's generated from it" {
   (created, generated) = (lettered(with_created_sides()), lettered(extruded(sketch())))
   coat = painted(generated, [11, 12]).update(painted(created, [11, 12]).refer(40))
   expect painted(extruded(sketch()), [12, 11]).resolve(coat) == :one(41)
-  piece = slotted(generated, 11).update(slotted(created, 11).refer(30))
-  expect piece == slotted(generated, 11).refer(30)
-}
-
-fn welded(history: History, parts: [Int]) -> History {
-  hinted(followed_by(history, "weld", [:merged(parts, 20)]), [(20, "wide")])
+  piece = slotted(generated, [11], 30).update(slotted(created, [11], 30).refer(30))
+  expect piece == slotted(generated, [11], 30).refer(30)
 }
 
 test "a merged face learns the source of each face that went into it" {
-  original = welded(with_created_sides(), [11, 12]).refer(20)
-  updated = welded(extruded(sketch()), [11, 12]).update(original)
+  original = joined(with_created_sides(), [11, 12], 20, ["wide"]).refer(20)
+  updated = joined(extruded(sketch()), [11, 12], 20, ["wide"]).update(original)
   expect extruded(sketch()).resolve(updated) == :pieces([11, 12])
   expect extruded(sketch()).resolve(original) == :ambiguous([11, 12, 13])
 }
@@ -47,9 +38,9 @@ test "a reference learns the hints that its source has now" {
 }
 
 test "a part that was merged from the chamfers of twins learns which holes those are" {
-  original = welded(lettered(chamfered(drilled([[], [], []]))), [11, 12]).refer(20)
+  original = joined(lettered(chamfered(drilled([[], [], []]))), [11, 12], 20, ["wide"]).refer(20)
   cones = lettered(chamfered(rows([1, 2, 3])))
-  expect cones.resolve(welded(cones, [11, 12]).update(original)) == :pieces([11, 12])
+  expect cones.resolve(joined(cones, [11, 12], 20, ["wide"]).update(original)) == :pieces([11, 12])
 }
 
 test "a reference learns that its part has look-alikes" {
@@ -78,16 +69,16 @@ test "a wall that's merged with its floor, in a row of holes, learns its hints" 
 
 test "a note doesn't pass to a merge of more look-alikes, or fewer" {
   holes = drilled(List.filled(5, ["M6"]))
-  original = welded(holes, [1, 2, 3]).refer(20)
-  edited = welded(holes, each([1, 2][..], [1, 2, 3, 4][..]))
+  original = joined(holes, [1, 2, 3], 20, ["wide"]).refer(20)
+  edited = joined(holes, each([1, 2][..], [1, 2, 3, 4][..]), 20, ["wide"])
   expect edited.resolve(original) == :one(20)
   expect edited.update(original) == original
 }
 
 test "a note doesn't pass to a merge of as many parts, from other sources" {
   cones = chamfered(rows([1, 2, 3]))
-  original = welded(cones, [11, 12]).refer(20)
-  edited = followed_by(welded(cones, [11, 13]), "plug", [:removed(12)])
+  original = joined(cones, [11, 12], 20, ["wide"]).refer(20)
+  edited = followed_by(joined(cones, [11, 13], 20, ["wide"]), "plug", [:removed(12)])
   expect edited.resolve(original) == :one(20)
   expect edited.update(original) == original
 }
@@ -111,6 +102,7 @@ test "a merged part stays on its pieces while one of their splits has just one" 
   upper: List<Event> = [:split(1, [(1, "upper"), (3, "lower")])]
   before = followed_by(block(), "slot", upper + [:split(2, [(2, "upper"), (4, "lower")])])
   missed = followed_by(block(), "slot", upper + [:split(2, [(2, "upper")])])
-  updated = welded(missed, [1, 2]).update(welded(before, [1, 2]).refer(20))
-  expect welded(before, [1, 2]).resolve(updated) == :one(20)
+  updated =
+    joined(missed, [1, 2], 20, ["wide"]).update(joined(before, [1, 2], 20, ["wide"]).refer(20))
+  expect joined(before, [1, 2], 20, ["wide"]).resolve(updated) == :one(20)
 }
