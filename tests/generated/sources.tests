@@ -120,3 +120,12 @@ test "a reference with a source that's missing or needs itself is refused when i
   (sound, damaged) = each((`"sources":[0]`, `"sources":[1]`), (`"sources":[1]`, `"sources":[2]`))
   expect json.try_decode<Reference>(saved.replace(sound, damaged)) is none
 }
+
+// README.md gives this limit.
+test "if holes are cut before they're chamfered, it's the pieces that have to be described" {
+  pieces = slotted(rows([1, 2]), [1, 2], 20)
+  expect chamfered(pieces, [22]).resolve(chamfered(pieces, [20]).refer(30)) == :one(32)
+  described = hinted(pieces, [(20, "row 1"), (22, "row 2")])
+  expect chamfered(described, [22]).resolve(chamfered(described, [20]).refer(30))
+    == :lost(:not_created)
+}

@@ -2,7 +2,8 @@
 import lineage { Event, History, Reference }
 import random
 import ../helpers/shapes {
-  Form, blended, drilled, hinted, holes_in, joined, plugged, rows, slotted, undescribed,
+  Form, blended, drilled, followed_by, hinted, holes_in, joined, plugged, rows, slotted,
+  undescribed,
 }
 
 test "when a merge of look-alikes is deleted, hints that fit one of them are ignored" {
@@ -193,4 +194,22 @@ test "once a merge is deleted, a piece of it gets what it would with no hints" (
       edited.record("plug {round}", removals)
     }
   }
+}
+
+test "a healed cut counts as a merge" {
+  notched = followed_by(rows([1, 2]), "notch", [:split(1, [(5, "left"), (6, "right")])])
+  healed = followed_by(notched, "heal", [:merged([5, 6], 1)])
+  before = hinted(slotted(healed, [1], 20), [(20, "near")])
+  unnotched = hinted(slotted(rows([1, 2]), [1], 20), [(20, "near")])
+  expect before.resolve(before.refer(20)) == :one(20)
+  expect unnotched.resolve(before.refer(20)) == :ambiguous([2, 20])
+  expect each(unnotched, before).resolve(unnotched.refer(20)) == :one(20)
+}
+
+// README.md gives this limit.
+test "a weld of all the holes takes the note of one that's gone, and a lone hole a weld's" {
+  second = rows([1, 2]).refer(2)
+  expect rows([1, 3]).resolve(second) == :ambiguous([1, 2])
+  expect joined(rows([1, 3]), [1, 2], 30).resolve(second) == :one(30)
+  expect rows([3]).resolve(joined(rows([1, 2]), [1, 2], 30).refer(30)) == :one(1)
 }

@@ -1,6 +1,6 @@
 // Hints tell apart look-alikes that ancestry can't.
 import lineage { History }
-import ../helpers/shapes { block, drilled, rows }
+import ../helpers/shapes { blended, block, drilled, rows }
 
 test "hints tell apart parts with the same ancestry" {
   second = rows([1, 2]).refer(2)
@@ -101,4 +101,17 @@ test "hints find a hole that had no look-alike, if they rule out each new one" {
   ])
   edited.record("plug", [:removed(3), :removed(20), :removed(22)])
   expect edited.resolve(drilled([["M6"]]).refer(1)) == :one(21)
+}
+
+test "hints are compared as exact text" {
+  reference = drilled([["M6"], ["m6"], ["M6 "]]).refer(1)
+  expect drilled([["m6"], ["M6 "], ["M6"]]).resolve(reference) == :one(3)
+  expect drilled([["m6"], ["M6 "]]).resolve(reference) == :ambiguous([1, 2])
+}
+
+// README.md gives this limit.
+test "an ambiguity lists only another hole, if the selected one is merged and described otherwise" {
+  before = drilled([["M6"], ["M6", "threaded"]])
+  expect blended(before, 1).resolve(before.refer(1)) == :ambiguous([2, 30])
+  expect blended(before, 1, ["top"]).resolve(before.refer(1)) == :ambiguous([2])
 }

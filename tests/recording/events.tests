@@ -1,5 +1,6 @@
 // What a step's events do to the parts, and which reports are refused.
-import ../helpers/shapes { block, followed_by, sketch }
+import lineage { Event }
+import ../helpers/shapes { block, drilled, followed_by, sketch }
 
 test "each kind of event updates the parts" {
   var history = block()
@@ -59,4 +60,20 @@ test "a part may take the number of its removed source, but not its note" {
   swapped = followed_by(sketch(), "swap", [:removed(1), :generated([1], 1, "round")])
   expect swapped.parts() == [1, 2, 3]
   expect swapped.resolve(sketch().refer(1)) == :lost(:removed_by("swap"))
+}
+
+fn complaint(step: Str, events: [Event]) -> Text {
+  var history = drilled([[], []])
+  history.record(step, events) catch e { return "{e}" }
+  panic("the report wasn't refused")
+}
+
+test "a refused report says what's wrong with it" {
+  expect complaint("drill", []) == "there is already a step named drill"
+  expect complaint("next", [:removed(7)]) == "there is no part 7"
+  expect complaint("next", [:removed(1), :removed(1)]) == "part 1 goes into this step twice"
+  expect complaint("next", [:changed(1, 2)]) == "two parts would have the number 2 after this step"
+  expect complaint("next", [:split(1, [])]) == "part 1 is split into no pieces"
+  expect complaint("next", [:merged([], 3)]) == "part 3 is merged from no parts"
+  expect complaint("next", [:generated([], 3, "cone")]) == "part 3 is generated from no sources"
 }

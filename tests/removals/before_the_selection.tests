@@ -116,3 +116,9 @@ test "a loss names a hole's own step if hints singled it out, and otherwise the 
     expect edited.resolve(reference) == :lost(:removed_by("fill {blamed}"))
   }
 }
+
+test "a plugged hole that takes the selected one's hints looks like a moved plug" {
+  reference = plugged(drilled([["M6"], ["M8"]]), [1]).refer(2)
+  expect plugged(drilled([["M8"], ["M6"]]), [1]).resolve(reference) == :lost(:removed_by("plug"))
+  expect plugged(drilled([["M8"], ["M8"]]), [1]).resolve(reference) == :ambiguous([2])
+}

@@ -113,3 +113,13 @@ test "when a merge is moved before a split, nothing says which pieces the unspli
   edited.record("slot", [:split(5, [(3, "left"), (4, "right")])])
   expect edited.resolve(joined.refer(5)) == :ambiguous([3, 4])
 }
+
+fn complaint(part: Int) -> Text {
+  _ = drilled([[], []]).refer(part) catch e { return "{e}" }
+  panic("the selection wasn't refused")
+}
+
+test "a refused selection says what's wrong with it" {
+  expect complaint(7) == "there is no part 7"
+  expect complaint(1) == "parts [1, 2] need different roles or hints to be told apart"
+}

@@ -106,3 +106,22 @@ test "a merged part stays on its pieces while one of their splits has just one" 
     joined(missed, [1, 2], 20, ["wide"]).update(joined(before, [1, 2], 20, ["wide"]).refer(20))
   expect joined(before, [1, 2], 20, ["wide"]).resolve(updated) == :one(20)
 }
+
+// Each hole n is generated from circle 6 + n, and has the hint that's given.
+fn drilled_on_circles(holes: [(Int, Text)]) -> History {
+  var history = followed_by(History.new(), "block", [:created(9, "top")])
+  history.record("sketch", [:created(7, "a"), :created(8, "b")])
+  history.record("drill", holes.map(((hole, _)) => :generated([6 + hole], hole, "wall")))
+  hinted(history, holes)
+}
+
+test "look-alikes stop counting once their sources tell them apart" {
+  original = rows([1, 2]).refer(1)
+  updated = drilled_on_circles([(1, "row 1"), (2, "row 2")]).update(original)
+  expect drilled_on_circles([(1, "row 2")]).resolve(updated) == :one(1)
+  expect drilled_on_circles([(1, "row 2")]).resolve(original) == :ambiguous([1])
+  expect drilled_on_circles([(2, "row 1")]).resolve(updated) == :lost(:not_created)
+
+  // README.md gives this limit.
+  expect rows([1, 2]).resolve(updated) == :lost(:not_created)
+}
