@@ -13,7 +13,7 @@ import json { Json }
 import ./core/ancestry { Ancestry, Change, NodeId, StepId }
 import ./core/clues { Clues }
 import ./core/coverage { extents_among }
-import ./core/look_alikes { go_by_uncut_hints, has_any_fit, standing, uncut }
+import ./core/look_alikes { need_uncut_hints, has_any_fit, standing, uncut }
 import ./core/lookup { Lookup, has_single_sources, is_related_to, own_clues_pick_their_node }
 import ./core/matching { Answer, are_twins, is_cut_from_a_fit }
 import ./core/memory
@@ -24,7 +24,7 @@ import ./core/report { Renumbering, is_possible }
 import ./core/route { Route }
 import ./core/search { Findings }
 import ./core/sources {
-  Source, answers_are_unique, are_related, are_well_formed, need_uncut_hints,
+  Source, answers_are_unique, are_related, are_well_formed, sources_need_uncut_hints,
   relatives_share_an_ancestor, resolve_all, select_all,
 }
 
@@ -209,9 +209,9 @@ pub fn History.resolve(self, reference: Reference) -> Resolution {
   claim result is :ambiguous(_) | :lost(_)
     or every start in lookup.starts { start.confidence == :sure }
 
-  // Two of the claims below allow more unless the lookup is plain. It is wherever each source's
-  // answer is one part with no twins, and an answer only has twins if its source had.
-  claim if has_single_sources(reference.route, answers) { lookup.is_plain() }
+  // Two of the claims below allow more if the lookup has shares. It has none wherever each
+  // source's answer is one part with no twins, and an answer only has twins if its source had.
+  claim if has_single_sources(reference.route, answers) { lookup.has_no_shares() }
   claim every at, source in (reference.sources else []) {
     source.had_twins or answers[at].twins is none
   }
@@ -234,7 +234,7 @@ pub fn History.resolve(self, reference: Reference) -> Resolution {
 
   claim is_tie_broken
     or found.is_certain()
-    or not lookup.is_plain()
+    or not lookup.has_no_shares()
     or result is :ambiguous(_)
     or every node in found.candidates {
       if @lists(result, node) { @lists_sole_fit(result, found, reference.clues.hints, node) }
@@ -268,7 +268,7 @@ fn History.renew(self, reference: Reference) -> (Reference, Bool) {
   lookup = Lookup(@ancestry, @ancestry.steps.size, route, answers)
   answer = lookup.answer(@ancestry, route, reference.clues)
   :sure([node]) = answer else return (reference, false)
-  if go_by_uncut_hints(@ancestry, @ancestry.steps.size, reference.clues.hints, [node]) {
+  if need_uncut_hints(@ancestry, @ancestry.steps.size, reference.clues.hints, [node]) {
     return (reference, false)
   }
 
@@ -321,7 +321,7 @@ fn Reference.can_replace(
   claim if result { @route.has_only_origins_of(route) }
 
   have_same_outline(route, sources, @route, @sources else [])
-    and not need_uncut_hints(tree, sources, answers)
+    and not sources_need_uncut_hints(tree, sources, answers)
 }
 
 fn Reference.answer_in(self, tree: Ancestry) -> Answer {
@@ -616,7 +616,7 @@ spec fn History.keeps_twins_together(
   every node in found.candidates {
     fit = standing(@ancestry, found, hints, node)
     is_spared = fit == :ruled_out
-      and (not lookup.is_plain()
+      and (not lookup.has_no_shares()
         or (answer is :ambiguous(_) and @ancestry.came_of_any(node, found.cuts)))
     is_spared or not @lists(answer, node) or every other in found.candidates {
       if are_twins(@ancestry, found.horizon, node, other)

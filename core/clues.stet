@@ -1,4 +1,5 @@
-// Narrows down candidates that a route has left in doubt. Clues never add a candidate.
+// Narrows down candidates that a route has left in doubt. Clues never add a candidate. A rival is a
+// look-alike that fits the selected part's hints, or once did.
 
 import ./digest { Digest }
 import ./look_alikes { LookAlike }

@@ -81,7 +81,7 @@ pub fn falling_short(
 
   // What's missing may belong to other look-alikes, so each node goes by its own past.
   var short = Set.of(lacking_an_origin(ancestry, route, findings, nodes))
-  if findings.cuts.is_empty() and lookup.is_plain() { return short }
+  if findings.cuts.is_empty() and lookup.has_no_shares() { return short }
 
   way = ancestry.with_ancestors(nodes, findings.strangers)
   var parted = lacking_a_piece(ancestry, findings, way)
@@ -141,9 +141,9 @@ fn lacking_a_piece(ancestry: Ancestry, findings: Findings, way: Set<NodeId>) -> 
 fn lacking_a_match(start: Start, way: Set<NodeId>) -> List<NodeId> {
   if start.shares.any(share => is_off(way, share.nodes())) { return start.nodes }
   start.shares
-    .flat_map(share => share.rivals)
-    .filter(rival => rival.batches.any(batch => is_off(way, batch)))
-    .flat_map(rival => rival.nodes())
+    .flat_map(share => share.alternatives)
+    .filter(alternative => alternative.batches.any(batch => is_off(way, batch)))
+    .flat_map(alternative => alternative.nodes())
 }
 
 fn is_off(way: Set<NodeId>, nodes: [NodeId]) -> Bool { not nodes.any(id => way.has(id)) }

@@ -27,7 +27,7 @@ pub data Directories { horizon: StepId = 0, by_route: Map<Route, Directory> = Ma
 // Each is as large as a search, so keeping them all could take memory that grows with the square.
 const most_directories = 64
 
-// Returns what a source with these hints and no lineup resolves to, if that's plain to see.
+// Returns what a source with these hints and no lineup resolves to, if the index settles that.
 pub fn Directories.answer(
   edit self,
   ancestry: Ancestry,
@@ -157,14 +157,14 @@ fn Directory.answer(self, ancestry: Ancestry, route: Route, hints: [Text]) -> So
 
   node = try fitting.max()
   past = ancestry.with_ancestors([node], findings.strangers)
-  is_plain = @candidates.has(node)
+  is_found = @candidates.has(node)
     and fitting.all(other => past.has(other))
     and not past.has_any(findings.cuts)
     and not findings.stand_ins.has(node)
     and (findings.merged_from.is_empty()
       or ancestry.has_merge_of([node], findings.merged_from, findings.strangers))
     and not has_lost_its_merge(ancestry, findings, [node])
-  if not is_plain { return none }
+  if not is_found { return none }
   prove every id in findings.candidates { id == node or not past.has(id) }
 
   extents = extents_among(ancestry, route, Clues { hints }, @lookup, Answer.sure([node]))

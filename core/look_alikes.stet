@@ -111,7 +111,7 @@ inline fn trace_node(
 ) -> (NodeId, Fit) {
   proved require node < ancestry.nodes.size and is_traced(ancestry, findings, wanted, traced)
   proved require traced.has(node) or not findings.pieces.has(node)
-  claim result.0 == uncut(findings, node) and result.1 == goes_by(ancestry, findings, wanted, node)
+  claim result.0 == uncut(findings, node) and result.1 == own_fit(ancestry, findings, wanted, node)
 
   traced.get(node) else (node, Fit.of(ancestry.hints_before(node, findings.horizon), wanted))
 }
@@ -144,7 +144,7 @@ pub fn once_fitting(
 
 // Whether one of the nodes has no hints since a split into one piece dropped them. The `wanted`
 // ones can still find it by those of the uncut part, which selecting it again wouldn't record.
-pub fn go_by_uncut_hints(
+pub fn need_uncut_hints(
   ancestry: Ancestry,
   horizon: StepId,
   wanted: [Text],
@@ -198,7 +198,7 @@ spec fn compared(hints: [Text], wanted: [Text]) -> Fit {
 }
 
 // A piece fits if the uncut part did. Otherwise it goes by its own hints, if it has any.
-spec fn goes_by(ancestry: Ancestry, findings: Findings, wanted: [Text], node: NodeId) -> Fit {
+spec fn own_fit(ancestry: Ancestry, findings: Findings, wanted: [Text], node: NodeId) -> Fit {
   decreases node
   claim result != :fits or not wanted.is_empty()
 
@@ -210,7 +210,7 @@ spec fn goes_by(ancestry: Ancestry, findings: Findings, wanted: [Text], node: No
 
   piece = findings.pieces.get(node) else return own
   if piece.whole >= node { return own }
-  inherited = goes_by(ancestry, findings, wanted, piece.whole)
+  inherited = own_fit(ancestry, findings, wanted, piece.whole)
   if inherited == :fits or own == :unknown { inherited } else { own }
 }
 
@@ -220,17 +220,17 @@ pub spec fn standing(ancestry: Ancestry, findings: Findings, wanted: [Text], nod
 
   root = uncut(findings, node)
   if (any part in findings.candidates {
-    uncut(findings, part) == root and goes_by(ancestry, findings, wanted, part) == :fits
+    uncut(findings, part) == root and own_fit(ancestry, findings, wanted, part) == :fits
   })
       or any removal in findings.removals {
         uncut(findings, removal.0) == root
-          and goes_by(ancestry, findings, wanted, removal.0) == :fits
+          and own_fit(ancestry, findings, wanted, removal.0) == :fits
       } {
     return :fits
   }
 
   is_open = any part in findings.candidates {
-    uncut(findings, part) == root and goes_by(ancestry, findings, wanted, part) == :unknown
+    uncut(findings, part) == root and own_fit(ancestry, findings, wanted, part) == :unknown
   }
 
   if is_open { :unknown } else { :ruled_out }
@@ -239,9 +239,9 @@ pub spec fn standing(ancestry: Ancestry, findings: Findings, wanted: [Text], nod
 // Whether there are hints, and they fit a candidate or something that was removed.
 pub spec fn has_any_fit(ancestry: Ancestry, findings: Findings, wanted: [Text]) -> Bool {
   not wanted.is_empty()
-    and ((any node in findings.candidates { goes_by(ancestry, findings, wanted, node) == :fits })
+    and ((any node in findings.candidates { own_fit(ancestry, findings, wanted, node) == :fits })
       or any removal in findings.removals {
-        goes_by(ancestry, findings, wanted, removal.0) == :fits
+        own_fit(ancestry, findings, wanted, removal.0) == :fits
       })
 }
 
@@ -249,8 +249,7 @@ pub spec fn LookAlike.has(self, node: NodeId) -> Bool {
   @parts.has(node) or any removal in @removals { removal.0 == node }
 }
 
-// Whether the findings are shared out by their uncut nodes, and each share has the fit of its
-// nodes.
+// Whether the findings are grouped by their uncut nodes, and each group has the fit of its nodes.
 pub spec fn are_gathered(
   ancestry: Ancestry,
   findings: Findings,

@@ -13,7 +13,7 @@ import ./origins {
 }
 import ./route { Branch, Families, Fork, Places, Route }
 import ./search { Findings, are_on_way, holds_a_start, is_way }
-import ./shares { Rival }
+import ./shares { Alternative }
 
 pub data Lookup { starts: List<Start>, findings: Findings }
 
@@ -27,7 +27,7 @@ pub fn Lookup.new(
   claim result.is_sound(ancestry, route) and result.findings.horizon == horizon
   claim result.is_lookup_of(ancestry, route, answers)
   claim every id in result.findings.candidates { is_related_to(route, ancestry, answers, id) }
-  claim if has_single_sources(route, answers) { result.is_plain() }
+  claim if has_single_sources(route, answers) { result.has_no_shares() }
 
   var starts = List<Start>()
   for at, origin in route.origins {
@@ -56,7 +56,7 @@ pub fn Lookup.clues_to(self, ancestry: Ancestry, route: Route, node: NodeId) -> 
   claim result.hints == ancestry.hints_before(node, @findings.horizon)
 
   clues = matching.clues_to(ancestry, @findings, node)
-  is_simple = @is_plain() and not has_inexact_match(@starts)
+  is_simple = @has_no_shares() and not has_inexact_match(@starts)
   if is_simple or @answer(ancestry, route, clues) == :sure([node]) { return clues }
   matching.with_lineup(ancestry, @findings, node, gather(ancestry, @findings, clues.hints))
 }
@@ -69,8 +69,8 @@ pub fn Lookup.answer(self, ancestry: Ancestry, route: Route, clues: Clues) -> An
   }
 
   answer = match @confidence() {
-    :sure => @go_by(ancestry, route, clues)
-    :ambiguous => @go_by(ancestry, route, Clues { ..clues, lineup: none }).doubted()
+    :sure => @answer_by_clues(ancestry, route, clues)
+    :ambiguous => @answer_by_clues(ancestry, route, Clues { ..clues, lineup: none }).doubted()
     :near_miss => return @without_hints()
   }
 
@@ -113,39 +113,46 @@ pub fn Lookup.confidence(self) -> Confidence {
 }
 
 // Whether all that's in doubt is which look-alike the part is.
-pub fn Lookup.is_plain(self) -> Bool { @starts.all(start => start.shares.is_empty()) }
+pub fn Lookup.has_no_shares(self) -> Bool { @starts.all(start => start.shares.is_empty()) }
 
 // The clues judge all the candidates as look-alikes, and then what they had no right to rule out is
 // put back.
-fn Lookup.go_by(self, ancestry: Ancestry, route: Route, clues: Clues) -> Answer {
+fn Lookup.answer_by_clues(self, ancestry: Ancestry, route: Route, clues: Clues) -> Answer {
   proved require @is_sound(ancestry, route)
   claim result.is_drawn_from(@findings) and @is_fair(ancestry, clues, result)
 
   answer = matching.decide(ancestry, @findings, clues)
   is_tie_broken = clues.lineup is not none and answer is :sure(_)
-  if @is_plain() or @findings.is_certain() or is_tie_broken { return answer }
+  if @has_no_shares() or @findings.is_certain() or is_tie_broken { return answer }
 
   fitting = ancestry.with_ancestors(
     matching.fitting_now(ancestry, @findings, clues.hints),
     @findings.strangers,
   )
   left = ancestry.with_ancestors(answer.nodes(), @findings.strangers)
-  rivals = @contenders(proof_only(ancestry), fitting, left)
-  spared = rivals.flat_map(rival => rival.spared(fitting))
-  is_doubtful = rivals.any(rival => rival.is_doubtful)
+  alternatives = @contenders(proof_only(ancestry), fitting, left)
+  spared = alternatives.flat_map(alternative => alternative.spared(fitting))
+  is_doubtful = alternatives.any(alternative => alternative.is_doubtful)
   if answer is not :ambiguous(_) and spared.is_empty() and not is_doubtful { return answer }
 
-  widened = @widened(ancestry, answer, spared)
-  if widened is :ambiguous(parts)
+  restored = @with_spared(ancestry, answer, spared)
+  if restored is :ambiguous(parts)
       and not is_doubtful
       and @starts is [start]
-      and rivals.size == start.shares.size
-      and (not start.has_twins or @are_chosen(ancestry, clues, rivals, fitting))
-      and @is_each_batch_settled(ancestry, route, clues, start.batch_branch(), rivals, parts) {
+      and alternatives.size == start.shares.size
+      and (not start.has_twins or @are_chosen(ancestry, clues, alternatives, fitting))
+      and @is_each_batch_settled(
+        ancestry,
+        route,
+        clues,
+        start.batch_branch(),
+        alternatives,
+        parts,
+      ) {
     return :sure(parts)
   }
 
-  widened
+  restored
 }
 
 fn Lookup.contenders(
@@ -153,39 +160,41 @@ fn Lookup.contenders(
   ancestry: ProofOnly<Ancestry>,
   fitting: Set<NodeId>,
   left: Set<NodeId>,
-) -> List<Rival> {
+) -> List<Alternative> {
   proved require every start in @starts {
     every share in start.shares {
-      every rival in share.rivals { rival.is_made_before(ancestry, @findings.horizon) }
+      every alternative in share.alternatives {
+        alternative.is_made_before(ancestry, @findings.horizon)
+      }
     }
   }
 
-  claim every rival in result { rival.is_made_before(ancestry, @findings.horizon) }
+  claim every alternative in result { alternative.is_made_before(ancestry, @findings.horizon) }
 
-  var rivals = List<Rival>()
+  var alternatives = List<Alternative>()
   for start in @starts {
-    for share in start.shares { rivals.append(share.contenders(fitting, left)) }
+    for share in start.shares { alternatives.append(share.contenders(fitting, left)) }
   }
 
-  rivals
+  alternatives
 }
 
-// Whether the hints say that these rivals came from the right twins.
+// Whether the hints say that these alternatives came from the right twins.
 fn Lookup.are_chosen(
   self,
   ancestry: Ancestry,
   clues: Clues,
-  rivals: [Rival],
+  alternatives: [Alternative],
   fitting: Set<NodeId>,
 ) -> Bool {
   proved require @findings.are_sound(ancestry)
 
-  rivals.all(rival => rival.has_any(fitting))
+  alternatives.all(alternative => alternative.has_any(fitting))
     and matching.is_a_fit_enough(ancestry, @findings, clues)
 }
 
 // Adds all that came of the spared nodes.
-fn Lookup.widened(self, ancestry: Ancestry, answer: Answer, spared: [NodeId]) -> Answer {
+fn Lookup.with_spared(self, ancestry: Ancestry, answer: Answer, spared: [NodeId]) -> Answer {
   proved require every node in spared { node < ancestry.nodes.size }
   claim result.is_drawn_from(@findings)
   claim every node in @findings.candidates { result.includes(node) or not answer.includes(node) }
@@ -206,16 +215,18 @@ fn Lookup.is_each_batch_settled(
   route: Route,
   clues: Clues,
   branch: Branch,
-  rivals: [Rival],
+  alternatives: [Alternative],
   parts: [NodeId],
 ) -> Bool {
   proved require every next in branch.next { route.has_place(next) }
-  proved require every rival in rivals { rival.is_made_before(ancestry, @findings.horizon) }
+  proved require every alternative in alternatives {
+    alternative.is_made_before(ancestry, @findings.horizon)
+  }
 
   if parts.any(node => @findings.offcuts.has(node)) { return false }
 
   var settled = Set<NodeId>()
-  for nodes in rivals.flat_map(rival => rival.batches) {
+  for nodes in alternatives.flat_map(alternative => alternative.batches) {
     findings =
       search.follow(route, ancestry, @findings.horizon, [Start { branch: copy branch, nodes }])
     answer = matching.decide(ancestry, findings, clues)
@@ -292,11 +303,11 @@ spec fn has_starts(
   }
 }
 
-// Whether the answer keeps the rules for hints. One that isn't plain may keep more candidates.
+// Whether the answer keeps the rules for hints. With shares, it may keep more candidates.
 pub spec fn Lookup.is_fair(self, ancestry: Ancestry, clues: Clues, answer: Answer) -> Bool {
   answer.breaks_tie(ancestry, @findings, clues)
     or (answer.keeps_all_that_may_fit(ancestry, @findings, clues.hints)
-      and (not @is_plain()
+      and (not @has_no_shares()
         or answer.has_everyone(@findings)
         or answer.follows_hints(ancestry, @findings, clues)))
 }

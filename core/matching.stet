@@ -60,7 +60,7 @@ pub fn clues_to(ancestry: Ancestry, findings: Findings, node: NodeId) -> Clues {
 
   // A lineup is slow to check, so it's only kept where the hints aren't enough.
   look_alikes = gather(ancestry, findings, clues.hints)
-  if go_by_hints(ancestry, findings, clues, look_alikes) == :sure([node]) { return clues }
+  if answer_by_hints(ancestry, findings, clues, look_alikes) == :sure([node]) { return clues }
   with_lineup(ancestry, findings, node, look_alikes)
 }
 
@@ -127,7 +127,7 @@ pub fn decide(ancestry: Ancestry, findings: Findings, clues: Clues) -> Answer {
     }
   }
 
-  go_by_hints(ancestry, findings, clues, look_alikes)
+  answer_by_hints(ancestry, findings, clues, look_alikes)
 }
 
 // Whether a lineup shows that the answer has exactly the selected part's ancestry and hints.
@@ -139,7 +139,7 @@ pub fn is_unchanged(ancestry: Ancestry, findings: Findings, clues: Clues, answer
     and profile(ancestry, findings.horizon, node).summary() == lineup.selected
 }
 
-fn go_by_hints(
+fn answer_by_hints(
   ancestry: Ancestry,
   findings: Findings,
   clues: Clues,
@@ -157,7 +157,7 @@ fn go_by_hints(
   is_swayed = fitting.any(root => findings.stand_ins.has(root))
   if is_swayed and not findings.candidates.is_empty() { return :ambiguous(findings.candidates) }
 
-  if fit_only_a_share(ancestry, findings, look_alikes)
+  if lacks_its_look_alikes(ancestry, findings, look_alikes)
       or has_lost_its_merge(ancestry, findings, fitting) {
     if findings.candidates.is_empty() { return :lost(findings.removals) }
     return :ambiguous(findings.candidates)
@@ -197,7 +197,7 @@ fn go_by_hints(
 
 // Whether the part was merged from look-alikes, and nothing that fits its hints was. The rest of it
 // is then in other look-alikes, and the hints don't say which.
-fn fit_only_a_share(ancestry: Ancestry, findings: Findings, look_alikes: [LookAlike]) -> Bool {
+fn lacks_its_look_alikes(ancestry: Ancestry, findings: Findings, look_alikes: [LookAlike]) -> Bool {
   proved require every each in look_alikes { each.root < ancestry.nodes.size }
 
   if findings.merged_from.is_empty() { return false }
@@ -225,9 +225,9 @@ pub fn has_lost_its_merge(ancestry: Ancestry, findings: Findings, fitting: [Node
     and not ancestry.has_merge_of(fitting, findings.cut_from, findings.strangers)
 }
 
-// Widens the `ends` that the hints leave. Only a plain look-alike's pieces were judged as one, but
-// the hints mustn't keep any piece without the rest of its cut. They only narrow down a piece in
-// which something is `fitting`. What once `fitted` stays too, if it was removed.
+// Widens the `ends` that the hints leave. Only an unmixed look-alike's pieces were judged as one,
+// but the hints mustn't keep any piece without the rest of its cut. They only narrow down a piece
+// in which something is `fitting`. What once `fitted` stays too, if it was removed.
 fn in_the_running(
   ancestry: Ancestry,
   findings: Findings,
@@ -384,7 +384,7 @@ fn roster(
       hints: ancestry.hints_before(node, findings.horizon),
       fingerprint: digest.of([ancestry.steps.key_at(step)], [ancestry.nodes[node].fingerprint]),
     }),
-    uncut: findings.plain_cuts.map(node => profile(ancestry, findings.horizon, node, view)),
+    uncut: findings.new_cuts.map(node => profile(ancestry, findings.horizon, node, view)),
     has_newcomers: findings.has_newcomers,
     has_hidden_rival: look_alikes.any(each => {
       each.fit != :fits and each.removals.any(((node, _)) => fitted.has(node))

@@ -81,9 +81,9 @@ fn Start.at_matches(
 
   kin = kin_in(sources)
   var shares: List<Share> = if kin.is_empty() { [] } else { shares_of(ancestry, nodes, kin) }
-  rivals = shares.flat_map(share => share.rivals)
-  has_cut_twin = rivals.any(rival => rival.batches.size > 1)
-  has_doubtful_twin = rivals.any(rival => rival.is_doubtful)
+  alternatives = shares.flat_map(share => share.alternatives)
+  has_cut_twin = alternatives.any(alternative => alternative.batches.size > 1)
+  has_doubtful_twin = alternatives.any(alternative => alternative.is_doubtful)
   if shares.size == 1 and not has_cut_twin and not has_doubtful_twin { shares.clear() }
 
   is_sure = sources.all(source => source.is_sure)

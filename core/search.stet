@@ -37,7 +37,7 @@ pub data Findings {
   cuts: Set<NodeId> = Set(),
   // The new ones through what may be just the route's part. The third release's lineups sum these
   // up, so which they are has to stay as it is.
-  plain_cuts: List<NodeId> = [],
+  new_cuts: List<NodeId> = [],
   // The cuts whose pieces the route's part was merged from, and the pieces with each of its roles.
   seams: Map<NodeId, List<List<NodeId>>> = Map(),
   // The candidates that a split may have left with none of the selection, even if it was in what
@@ -289,7 +289,7 @@ fn Search.visit(edit self, route: Route, ancestry: Ancestry, id: NodeId, take tr
 
       have_paths_met = choices.size > 1 and (node.follows_merge() or not trail.is_undecided)
       @findings.add_cut(id, pieces, choices, have_paths_met)
-      if choices is [none] and trail.may_be_the_part(@overview) { @findings.plain_cuts.push(id) }
+      if choices is [none] and trail.may_be_the_part(@overview) { @findings.new_cuts.push(id) }
       @cross_split(route, ancestry, step, pieces, trail)
     }
     :removed(step) => {
@@ -720,7 +720,7 @@ pub spec fn Findings.are_sound(self, ancestry: Ancestry) -> Bool {
       every earlier in 0..at { @pieces.key_at(earlier) < @pieces.key_at(at) }
     })
     and (every id in @doubted { id < ancestry.nodes.size })
-    and (every id in @plain_cuts { id < ancestry.nodes.size })
+    and (every id in @new_cuts { id < ancestry.nodes.size })
     and every id in @cuts { ancestry.is_gone_before(id, @horizon) }
 }
 

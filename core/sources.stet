@@ -9,7 +9,7 @@ import ./ancestry {
 import ./clues { Clues }
 import ./coverage { extents_among, with_offcuts }
 import ./directory { Directories, is_listed_as }
-import ./look_alikes { go_by_uncut_hints, own_hints_fit, standing }
+import ./look_alikes { need_uncut_hints, own_hints_fit, standing }
 import ./lookup {
   Lookup, is_related_by, is_related_to, own_clues_pick_their_node, own_route_finds_its_node,
 }
@@ -62,7 +62,7 @@ fn Source.resolve(
   claim @had_twins or result.twins is none
 
   horizon = ancestry.steps.position(@step) else return SourceAnswer {}
-  if @goes_by_hints()
+  if @can_use_a_directory()
       and directories.answer(ancestry, horizon, @route, @clues.hints) is some(listed) {
     return listed
   }
@@ -70,7 +70,7 @@ fn Source.resolve(
   @answer_from(ancestry, Lookup(ancestry, horizon, @route, earlier))
 }
 
-fn Source.goes_by_hints(self) -> Bool { not @had_twins and @clues.lineup is none }
+fn Source.can_use_a_directory(self) -> Bool { not @had_twins and @clues.lineup is none }
 
 // The lookup has to be that of its route.
 fn Source.answer_from(self, ancestry: Ancestry, lookup: Lookup) -> SourceAnswer {
@@ -122,12 +122,16 @@ fn Source.answer_from(self, ancestry: Ancestry, lookup: Lookup) -> SourceAnswer 
 }
 
 // Whether selecting the sources again would lose hints that one of them goes by.
-pub fn need_uncut_hints(ancestry: Ancestry, sources: [Source], answers: [SourceAnswer]) -> Bool {
+pub fn sources_need_uncut_hints(
+  ancestry: Ancestry,
+  sources: [Source],
+  answers: [SourceAnswer],
+) -> Bool {
   proved require answers.size == sources.size and are_related(ancestry, sources, answers)
 
   for at, source in sources {
     horizon = ancestry.steps.position(source.step) else continue
-    if go_by_uncut_hints(ancestry, horizon, source.clues.hints, answers[at].nodes.keys()) {
+    if need_uncut_hints(ancestry, horizon, source.clues.hints, answers[at].nodes.keys()) {
       return true
     }
   }
@@ -387,7 +391,7 @@ spec fn Source.resolves_to(
   }
 
   horizon = ancestry.steps.position(@step) else return identical(answer, SourceAnswer {})
-  if @goes_by_hints() and not is_listed_as(ancestry, horizon, @route, @clues.hints, none) {
+  if @can_use_a_directory() and not is_listed_as(ancestry, horizon, @route, @clues.hints, none) {
     return is_listed_as(ancestry, horizon, @route, @clues.hints, answer)
   }
 

@@ -16,12 +16,12 @@ data Trace {
   is_doubtful: Bool = false,
 }
 
-// Leaves out the nodes that are plain look-alikes.
+// Leaves out the nodes that are each a look-alike by themselves.
 pub fn kin_among(ancestry: Ancestry, lookup: Lookup, nodes: [NodeId]) -> Map<NodeId, Kin> {
   proved require every id in nodes { id < ancestry.nodes.size }
 
   findings = lookup.findings
-  if findings.cuts.is_empty() and lookup.is_plain() { return Map() }
+  if findings.cuts.is_empty() and lookup.has_no_shares() { return Map() }
 
   way = ancestry.with_ancestors(nodes, findings.strangers).into_list().sorted()
   open = open_splits(ancestry, way)
@@ -92,13 +92,14 @@ fn first_traces(starts: [Start]) -> Map<NodeId, Trace> {
   for start in starts {
     for share in start.shares {
       label: NodeId? = if start.shares.size > 1 { share.nodes().min() } else { none }
-      for rival in share.rivals {
-        (nodes, is_cut) = (rival.nodes(), rival.batches.size > 1)
-        has_look_alikes = not rival.batches.all(batch => start.batch_branch().covers(batch.size))
+      for alternative in share.alternatives {
+        (nodes, is_cut) = (alternative.nodes(), alternative.batches.size > 1)
+        has_look_alikes =
+          not alternative.batches.all(batch => start.batch_branch().covers(batch.size))
         trace = Trace {
           share: label,
           cut: if is_cut { nodes.min() } else { none },
-          is_doubtful: rival.is_doubtful or (is_cut and has_look_alikes),
+          is_doubtful: alternative.is_doubtful or (is_cut and has_look_alikes),
         }
 
         for node in nodes { traces[node] = trace }

@@ -4,7 +4,7 @@ part of look_alikes
 
 spec fn is_traced(ancestry: Ancestry, findings: Findings, wanted: [Text], traced: Traced) -> Bool {
   every node, entry in traced {
-    entry.0 == uncut(findings, node) and entry.1 == goes_by(ancestry, findings, wanted, node)
+    entry.0 == uncut(findings, node) and entry.1 == own_fit(ancestry, findings, wanted, node)
   }
 }
 
@@ -28,9 +28,9 @@ spec fn LookAlike.is_group_of(
   wanted: [Text],
   root: NodeId,
 ) -> Bool {
-  fits = (any node in @parts { goes_by(ancestry, findings, wanted, node) == :fits })
-    or any removal in @removals { goes_by(ancestry, findings, wanted, removal.0) == :fits }
-  is_open = any node in @parts { goes_by(ancestry, findings, wanted, node) == :unknown }
+  fits = (any node in @parts { own_fit(ancestry, findings, wanted, node) == :fits })
+    or any removal in @removals { own_fit(ancestry, findings, wanted, removal.0) == :fits }
+  is_open = any node in @parts { own_fit(ancestry, findings, wanted, node) == :unknown }
   (every node in @parts {
     findings.candidates.has(node) and uncut(findings, node) == root
   })
