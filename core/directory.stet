@@ -4,9 +4,10 @@
 import ./ancestry { Ancestry, NodeId, StepId }
 import ./clues { Clues }
 import ./coverage { extents_among }
-import ./look_alikes { gather }
+import ./hint_rules { are_hints_ignored }
+import ./look_alikes { LookAlike, gather }
 import ./lookup { Lookup, is_related_to, own_route_finds_its_node }
-import ./matching { Answer, has_lost_its_merge }
+import ./matching { Answer }
 import ./origins { SourceAnswer }
 import ./route { Places, Route }
 
@@ -130,7 +131,8 @@ fn index_of(ancestry: Ancestry, horizon: StepId, nodes: [NodeId]) -> Index {
 }
 
 // Only answers if the hints fit one candidate, which was never cut up, and nothing else but its
-// own past. `matching.decide` would choose that one too.
+// own past. `matching.decide` would choose that one too. There's no need to ask `is_a_fit_enough`,
+// since the source has no lineup, it had look-alikes, and nothing that was removed ever fitted.
 fn Directory.answer(self, ancestry: Ancestry, route: Route, hints: [Text]) -> SourceAnswer? {
   proved require @is_sound(ancestry, route)
   claim if result is some(answer) {
@@ -157,14 +159,14 @@ fn Directory.answer(self, ancestry: Ancestry, route: Route, hints: [Text]) -> So
 
   node = try fitting.max()
   past = ancestry.with_ancestors([node], findings.strangers)
-  is_found = @candidates.has(node)
+  is_sole_fit = @candidates.has(node)
     and fitting.all(other => past.has(other))
     and not past.has_any(findings.cuts)
-    and not findings.stand_ins.has(node)
-    and (findings.merged_from.is_empty()
-      or ancestry.has_merge_of([node], findings.merged_from, findings.strangers))
-    and not has_lost_its_merge(ancestry, findings, [node])
-  if not is_found { return none }
+  if not is_sole_fit { return none }
+  if are_hints_ignored(ancestry, findings, [LookAlike { root: node, fit: :fits }], :look_alikes) {
+    return none
+  }
+
   prove every id in findings.candidates { id == node or not past.has(id) }
 
   extents = extents_among(ancestry, route, Clues { hints }, @lookup, Answer.sure([node]))

@@ -29,6 +29,11 @@ pub fn LookAlike.nodes(self) -> List<NodeId> {
   @parts + @removals.map(((node, _)) => node)
 }
 
+// The uncut nodes of those that fit the hints.
+pub fn fitting_roots(look_alikes: [LookAlike]) -> List<NodeId> {
+  look_alikes.filter(each => each.fit == :fits).map(each => each.root)
+}
+
 // For each piece, the uncut look-alike, and the fit that the piece goes by.
 type Traced = Map<NodeId, (NodeId, Fit)>
 

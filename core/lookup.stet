@@ -5,7 +5,8 @@ part proofs/lookup
 import ./ancestry { Ancestry, NodeId, StepId, origins_are_inherited }
 import ./clues { Clues }
 import ./coverage { falling_short }
-import ./look_alikes { gather }
+import ./hint_rules { are_hints_ignored, is_a_fit_enough }
+import ./look_alikes { fitting_roots, gather, once_fitting }
 import ./matching { Answer, are_twins, has_no_collisions }
 import ./origins {
   Confidence, SourceAnswer, Start, are_single, has_inexact_match, is_answered, is_family_of,
@@ -71,18 +72,14 @@ pub fn Lookup.answer(self, ancestry: Ancestry, route: Route, clues: Clues) -> An
   answer = match @confidence() {
     :sure => @answer_by_clues(ancestry, route, clues)
     :ambiguous => @answer_by_clues(ancestry, route, Clues { ..clues, lineup: none }).doubted()
-    :near_miss => return @without_hints()
+    :near_miss => return Answer.without_hints(@findings)
   }
 
-  if answer is :lost(_) and not @can_blame_a_fit(clues) { return @without_hints() }
+  if answer is :lost(_) and not @can_blame_a_fit(clues) { return Answer.without_hints(@findings) }
   if answer is not :sure(_) or not @may_be_off(ancestry, route, clues, answer) { return answer }
 
   // A lineup only rules out the other candidates for the sake of a sure answer.
   if clues.lineup is none { answer.doubted() } else { :ambiguous(@findings.candidates) }
-}
-
-fn Lookup.without_hints(self) -> Answer {
-  Answer.doubting(@findings.candidates, @findings.removals)
 }
 
 // Whether the part is gone with all that fit its hints. If they didn't single it out, those may
@@ -189,8 +186,11 @@ fn Lookup.are_chosen(
 ) -> Bool {
   proved require @findings.are_sound(ancestry)
 
-  alternatives.all(alternative => alternative.has_any(fitting))
-    and matching.is_a_fit_enough(ancestry, @findings, clues)
+  if not alternatives.all(alternative => alternative.has_any(fitting)) { return false }
+  look_alikes = gather(ancestry, @findings, clues.hints)
+  if are_hints_ignored(ancestry, @findings, look_alikes, :matches_of_twins) { return false }
+  fitted = once_fitting(ancestry, @findings, clues.hints, fitting_roots(look_alikes))
+  is_a_fit_enough(@findings, clues, look_alikes, fitted)
 }
 
 // Adds all that came of the spared nodes.

@@ -5,7 +5,10 @@ part proofs/matching
 import ./ancestry { Ancestry, NodeId, StepId }
 import ./clues { Clues, Lineup, Profile, Roster, have_same_summary, lineup_finds_its_part }
 import ./digest { Digest }
-import ./look_alikes { LookAlike, are_gathered, gather, has_any_fit, once_fitting, standing, uncut }
+import ./hint_rules { are_hints_ignored, is_a_fit_enough }
+import ./look_alikes {
+  LookAlike, are_gathered, fitting_roots, gather, has_any_fit, once_fitting, standing, uncut,
+}
 import ./search { Findings }
 
 pub type Answer =
@@ -17,6 +20,11 @@ pub type Answer =
 // An ambiguity, or a loss if no part is left.
 pub fn Answer.doubting(take parts: List<NodeId>, take removals: List<(NodeId, StepId)>) -> Answer {
   if parts.is_empty() { :lost(removals) } else { :ambiguous(parts) }
+}
+
+// What ancestry alone gives, where it leaves doubt.
+pub fn Answer.without_hints(findings: Findings) -> Answer {
+  Answer.doubting(findings.candidates, findings.removals)
 }
 
 pub fn Answer.nodes(self) -> [NodeId] {
@@ -150,19 +158,11 @@ fn answer_by_hints(
   claim result.is_drawn_from(findings) and result.follows_hints(ancestry, findings, clues)
   claim result.keeps_cuts_whole(ancestry, findings, clues.hints)
 
-  fitting = fitting_roots(look_alikes)
-
-  // A piece that only stands in for a missing role may have had the same hints all along, as the
-  // selected part's neighbor, or may share the selection with its siblings.
-  is_swayed = fitting.any(root => findings.stand_ins.has(root))
-  if is_swayed and not findings.candidates.is_empty() { return :ambiguous(findings.candidates) }
-
-  if lacks_its_look_alikes(ancestry, findings, look_alikes)
-      or has_lost_its_merge(ancestry, findings, fitting) {
-    if findings.candidates.is_empty() { return :lost(findings.removals) }
-    return :ambiguous(findings.candidates)
+  if are_hints_ignored(ancestry, findings, look_alikes, :look_alikes) {
+    return Answer.without_hints(findings)
   }
 
+  fitting = fitting_roots(look_alikes)
   verdict = clues.judge(look_alikes)
   positions = verdict.positions()
   ends = nodes_of(look_alikes, positions)
@@ -181,48 +181,18 @@ fn answer_by_hints(
   removals = findings.removals.filter(((node, _)) => kept.has(node))
   if parts.is_empty() { return :lost(removals) }
 
-  // All of the selection may have been in what was removed.
-  may_be_gone = removals.any(((node, _)) => fitted.has(node))
-    or (not removals.is_empty() and parts.any(node => findings.offcuts.has(node)))
+  // Even if it's the right look-alike, each part has to hold some of the selection. All of that may
+  // have been in what was removed.
+  may_be_gone = not removals.is_empty() and parts.any(node => findings.offcuts.has(node))
   if verdict is :chosen(at)
+      and is_a_fit_enough(findings, clues, look_alikes, fitted)
       and look_alikes[at].parts == parts
       and not look_alikes[at].has_doubtful_piece
-      and not may_be_gone
-      and can_trust_hints(findings, look_alikes) {
+      and not may_be_gone {
     return :sure(parts)
   }
 
   :ambiguous(parts)
-}
-
-// Whether the part was merged from look-alikes, and nothing that fits its hints was. The rest of it
-// is then in other look-alikes, and the hints don't say which.
-fn lacks_its_look_alikes(ancestry: Ancestry, findings: Findings, look_alikes: [LookAlike]) -> Bool {
-  proved require every each in look_alikes { each.root < ancestry.nodes.size }
-
-  if findings.merged_from.is_empty() { return false }
-
-  // The pieces that one was healed from may be the very ones that the part was merged from. That's
-  // only enough to narrow an ambiguity.
-  is_healed_and_in_doubt = look_alikes.any(each => {
-    each.fit == :fits and each.has_doubtful_piece and ancestry.nodes[each.root].parents.size > 1
-  })
-
-  not is_healed_and_in_doubt
-    and not ancestry.has_merge_of(
-      fitting_roots(look_alikes),
-      findings.merged_from,
-      findings.strangers,
-    )
-}
-
-// Whether the part was a piece of a merged one, and nothing that's `fitting` came of all that went
-// into the merge. Any of those may hold some of the piece, whatever its hints.
-pub fn has_lost_its_merge(ancestry: Ancestry, findings: Findings, fitting: [NodeId]) -> Bool {
-  proved require every node in fitting { node < ancestry.nodes.size }
-
-  not findings.cut_from.is_empty()
-    and not ancestry.has_merge_of(fitting, findings.cut_from, findings.strangers)
 }
 
 // Widens the `ends` that the hints leave. Only an unmixed look-alike's pieces were judged as one,
@@ -270,14 +240,6 @@ fn in_the_running(
   ancestry.with_other_pieces(rivals + ends, settled, findings.cuts, healed)
 }
 
-// Hints that had no look-alike to set the part apart from may be true of all its relatives. Then
-// they only count if they've ruled out every other place where the selection could have gone.
-fn can_trust_hints(findings: Findings, look_alikes: [LookAlike]) -> Bool {
-  if findings.had_look_alikes { return true }
-  not findings.has_gap
-    and look_alikes.all(each => each.fit == :fits or not each.has_undescribed_removal)
-}
-
 // The uncut nodes of the look-alikes that fit the hints.
 pub fn fitting_now(ancestry: Ancestry, findings: Findings, hints: [Text]) -> List<NodeId> {
   proved require findings.are_sound(ancestry)
@@ -297,23 +259,6 @@ pub fn is_lone_misfit(ancestry: Ancestry, findings: Findings, hints: [Text]) -> 
   if hints.is_empty() { return false }
   survivors = gather(ancestry, findings, hints).filter(each => not each.is_removed())
   survivors is [only] and only.fit != :fits
-}
-
-// Whether what fits the hints has to be the part, once they've ruled out the other candidates.
-pub fn is_a_fit_enough(ancestry: Ancestry, findings: Findings, clues: Clues) -> Bool {
-  proved require findings.are_sound(ancestry)
-
-  look_alikes = gather(ancestry, findings, clues.hints)
-  fitted = once_fitting(ancestry, findings, clues.hints, fitting_roots(look_alikes))
-  clues.lineup is none
-    and findings.merged_from.is_empty()
-    and not has_lost_its_merge(ancestry, findings, fitting_roots(look_alikes))
-    and can_trust_hints(findings, look_alikes)
-    and not findings.removals.any(((node, _)) => fitted.has(node))
-}
-
-fn fitting_roots(look_alikes: [LookAlike]) -> List<NodeId> {
-  look_alikes.filter(each => each.fit == :fits).map(each => each.root)
 }
 
 fn nodes_of(look_alikes: [LookAlike], positions: [Size]) -> List<NodeId> {
