@@ -1,5 +1,6 @@
-// The rules for how far hints can be trusted: whether they count at all, and whether what fits them
-// has to be the selected part. Every way of resolving asks these, so a new rule goes here alone.
+// The rules for how far hints can be trusted: whether they count at all, whether what fits them has
+// to be the selected part, and whether its removal is a loss. Every way of resolving asks these, so
+// a new rule goes here alone.
 
 import ./ancestry { Ancestry, NodeId }
 import ./clues { Clues }
@@ -109,4 +110,16 @@ fn can_trust_hints(findings: Findings, look_alikes: [LookAlike]) -> Bool {
   if findings.had_look_alikes { return true }
   not findings.has_gap
     and look_alikes.all(each => each.fit == :fits or not each.has_undescribed_removal)
+}
+
+// Whether the part is gone with all that fit its hints, so that a loss may name just those. If not,
+// all that remain are ambiguous, or else the loss names the last removal of them all.
+pub fn can_blame_a_fit(findings: Findings, clues: Clues, had_twins: Bool = false) -> Bool {
+  // If the hints didn't single the part out, what fits may have been removed before the selection.
+  is_tie = clues.lineup is not none
+  if (is_tie or had_twins) and clues.rivals_remained != true { return false }
+  if not findings.candidates.is_empty() or not findings.pieces.is_empty() { return true }
+
+  // Everything was removed whole, so the hints could only say which step to name.
+  not is_tie and not findings.has_other_removal
 }

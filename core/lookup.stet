@@ -5,7 +5,7 @@ part proofs/lookup
 import ./ancestry { Ancestry, NodeId, StepId, origins_are_inherited }
 import ./clues { Clues }
 import ./coverage { falling_short }
-import ./hint_rules { are_hints_ignored, is_a_fit_enough }
+import ./hint_rules { are_hints_ignored, can_blame_a_fit, is_a_fit_enough }
 import ./look_alikes { fitting_roots, gather, once_fitting }
 import ./matching { Answer, are_twins, has_no_collisions }
 import ./origins {
@@ -75,20 +75,14 @@ pub fn Lookup.answer(self, ancestry: Ancestry, route: Route, clues: Clues) -> An
     :near_miss => return Answer.without_hints(@findings)
   }
 
-  if answer is :lost(_) and not @can_blame_a_fit(clues) { return Answer.without_hints(@findings) }
+  if answer is :lost(_) and not can_blame_a_fit(@findings, clues) {
+    return Answer.without_hints(@findings)
+  }
+
   if answer is not :sure(_) or not @may_be_off(ancestry, route, clues, answer) { return answer }
 
   // A lineup only rules out the other candidates for the sake of a sure answer.
   if clues.lineup is none { answer.doubted() } else { :ambiguous(@findings.candidates) }
-}
-
-// Whether the part is gone with all that fit its hints. If they didn't single it out, those may
-// have been removed before it was selected. And if no such look-alike is left or was cut up, the
-// loss names the last of them all.
-fn Lookup.can_blame_a_fit(self, clues: Clues) -> Bool {
-  if clues.lineup is none { return true }
-  clues.rivals_remained == true
-    and not (@findings.candidates.is_empty() and @findings.pieces.is_empty())
 }
 
 // Whether a part of the answer may hold none of the selection, given what its match holds.

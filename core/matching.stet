@@ -5,7 +5,7 @@ part proofs/matching
 import ./ancestry { Ancestry, NodeId, StepId }
 import ./clues { Clues, Lineup, Profile, Roster, have_same_summary, lineup_finds_its_part }
 import ./digest { Digest }
-import ./hint_rules { are_hints_ignored, is_a_fit_enough }
+import ./hint_rules { are_hints_ignored, can_blame_a_fit, is_a_fit_enough }
 import ./look_alikes {
   LookAlike, are_gathered, fitting_roots, gather, has_any_fit, once_fitting, standing, uncut,
 }
@@ -113,8 +113,7 @@ pub fn decide(ancestry: Ancestry, findings: Findings, clues: Clues) -> Answer {
 
   candidates = findings.candidates
   if candidates.is_empty() {
-    // The hints say which look-alike the loss should name.
-    if findings.pieces.is_empty() and findings.has_other_removal { return :lost(findings.removals) }
+    if not can_blame_a_fit(findings, clues) { return :lost(findings.removals) }
   } else if findings.is_certain() {
     return :sure(candidates)
   }

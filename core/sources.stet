@@ -9,6 +9,7 @@ import ./ancestry {
 import ./clues { Clues }
 import ./coverage { extents_among, with_offcuts }
 import ./directory { Directories, is_listed_as }
+import ./hint_rules { can_blame_a_fit }
 import ./look_alikes { need_uncut_hints, own_hints_fit, standing }
 import ./lookup {
   Lookup, is_related_by, is_related_to, own_clues_pick_their_node, own_route_finds_its_node,
@@ -100,8 +101,10 @@ fn Source.answer_from(self, ancestry: Ancestry, lookup: Lookup) -> SourceAnswer 
 
   answer = lookup.answer(ancestry, @route, @clues)
 
-  // What fits a twin's hints may have been removed before it was selected.
-  if @had_twins and answer is :lost(_) and @clues.rivals_remained != true {
+  // The lookup doesn't know that it's a twin, whose loss is less certain.
+  if @had_twins
+      and answer is :lost(_)
+      and not can_blame_a_fit(lookup.findings, @clues, had_twins: true) {
     return SourceAnswer { nodes: Set.of(lookup.findings.candidates), is_sure: false }
   }
 
