@@ -36,14 +36,6 @@ pub data Roster {
   pasts: List<Digest>,
   // Likewise for the removed ones that the hints don't rule out, with the steps that removed them.
   removed_pasts: List<Digest>,
-  // The rest is only for lineups that the first three releases saved. These are the look-alikes
-  // that fit the hints but were removed, and those that were cut up.
-  rivals: List<Profile>,
-  uncut: List<Profile>,
-  // Whether more siblings share a role than did at selection.
-  has_newcomers: Bool,
-  // Whether a rival only fitted before a merge or a split, which none of those releases noticed.
-  has_hidden_rival: Bool,
 }
 
 // The numbers are positions among the look-alikes.
@@ -60,7 +52,10 @@ pub fn Lineup.new(selected: Profile, roster: Roster) -> Lineup {
   Lineup { everyone: roster.summary(), selected: selected.summary() }
 }
 
-// Returns the selected part's position among the candidates, unless they've been edited.
+// Whether the look-alikes are all exactly as they were.
+pub fn Lineup.sums_up(self, roster: Roster) -> Bool { @everyone == roster.summary() }
+
+// Returns the selected part's position among the candidates of a roster that hasn't been edited.
 pub fn Lineup.find(self, roster: Roster) -> Size? {
   // A candidate that has a twin is never chosen.
   claim if result is some(at) {
@@ -69,23 +64,9 @@ pub fn Lineup.find(self, roster: Roster) -> Size? {
     }
   }
 
-  if @everyone != roster.summary() and not @is_older_summary_of(roster) { return none }
   everyone = List<Size>.filled_by(roster.candidates.size, at => at)
   matches = everyone.filter(at => roster.candidates[at].summary() == @selected)
   if matches is [only] { only } else { none }
-}
-
-// A lineup of just the candidates was made before any removal, or else by the first release, which
-// left rivals out. So a rival only spoils it if a newcomer may be standing in that rival's place.
-fn Lineup.is_older_summary_of(self, roster: Roster) -> Bool {
-  if roster.has_hidden_rival { return false }
-  may_leave_out_rivals = roster.removed_pasts.is_empty() or not roster.has_newcomers
-  if may_leave_out_rivals and @everyone == summarize(roster.candidates) { return true }
-
-  // The second release added the rivals, and the third the uncut look-alikes.
-  with_rivals = digest.of(["with rivals"], [summarize(roster.candidates + roster.rivals)])
-  @everyone == with_rivals
-    or @everyone == digest.of(["with uncut"], [with_rivals, summarize(roster.uncut)])
 }
 
 // Goes by the hints alone.
@@ -139,10 +120,6 @@ pub fn Profile.summary(self) -> Digest {
 
 fn Roster.summary(self) -> Digest { digest.of(["pasts"], @pasts + @removed_pasts) }
 
-fn summarize(profiles: [Profile]) -> Digest {
-  digest.of([], profiles.map(profile => profile.summary()))
-}
-
 spec fn fares_like(one: LookAlike, other: LookAlike) -> Bool {
   one.fit == other.fit and one.parts.is_empty() == other.parts.is_empty()
 }
@@ -161,8 +138,9 @@ pub proof fn lineup_finds_its_part(roster: Roster, at: Size) {
   }
 
   claim if Lineup(roster.candidates[at], roster) returns lineup
+      and lineup.sums_up(roster) returns is_same
       and lineup.find(roster) returns found {
-    found == at
+    is_same and found == at
   }
 }
 

@@ -3,13 +3,13 @@
 part proofs/matching
 
 import ./ancestry { Ancestry, NodeId, StepId }
-import ./clues { Clues, Lineup, Profile, Roster, have_same_summary, lineup_finds_its_part }
-import ./digest { Digest }
+import ./clues { Clues, Lineup, have_same_summary, lineup_finds_its_part }
 import ./hint_rules { are_hints_ignored, can_blame_a_fit, is_a_fit_enough }
 import ./look_alikes {
   LookAlike, are_gathered, fitting_roots, gather, has_any_fit, once_fitting, standing, uncut,
 }
 import ./search { Findings }
+import ./ties { break_tie, profile, roster }
 
 pub type Answer =
   | sure(List<NodeId>)
@@ -122,16 +122,9 @@ pub fn decide(ancestry: Ancestry, findings: Findings, clues: Clues) -> Answer {
   if findings.doubtful_count < candidates.size { return :ambiguous(candidates) }
 
   look_alikes = gather(ancestry, findings, clues.hints)
-  if clues.lineup is some(lineup) {
-    if lineup.find(roster(ancestry, findings, clues.hints, look_alikes, :as_reported)) is some(at) {
-      return :sure([candidates[at]])
-    }
-
-    if findings.doubted.any(node => ancestry.nodes[node].provenance is not none)
-        and lineup.find(roster(ancestry, findings, clues.hints, look_alikes, :as_created))
-          is some(at) {
-      return :sure([candidates[at]])
-    }
+  if clues.lineup is some(lineup)
+      and break_tie(ancestry, findings, lineup, clues.hints, look_alikes) is some(at) {
+    return :sure([candidates[at]])
   }
 
   answer_by_hints(ancestry, findings, clues, look_alikes)
@@ -270,125 +263,6 @@ fn nodes_of(look_alikes: [LookAlike], positions: [Size]) -> List<NodeId> {
   for at in positions { nodes.append(look_alikes[at].nodes()) }
 
   nodes
-}
-
-// A lineup may be from when the parts that are now generated were reported as created.
-type View = as_reported | as_created
-
-fn profile(
-  ancestry: Ancestry,
-  horizon: StepId,
-  node: NodeId,
-  view: View = :as_reported,
-) -> Profile {
-  require node < ancestry.nodes.size
-
-  Profile {
-    hints: ancestry.hints_before(node, horizon),
-    fingerprint: ancestry.nodes[node].fingerprint,
-    provenance: if view == :as_created { none } else { ancestry.nodes[node].provenance?.digest },
-  }
-}
-
-fn roster(
-  ancestry: Ancestry,
-  findings: Findings,
-  wanted: [Text],
-  look_alikes: [LookAlike],
-  view: View,
-) -> Roster {
-  proved require findings.are_sound(ancestry)
-  proved require every each in look_alikes {
-    each.root < ancestry.nodes.size
-      and every removal in each.removals { findings.removals.has(removal) }
-  }
-
-  claim result.candidates.size == findings.candidates.size
-  claim every at, node in findings.candidates {
-    result.candidates[at] == profile(ancestry, findings.horizon, node, view)
-  }
-
-  fitted = once_fitting(ancestry, findings, wanted, fitting_roots(look_alikes))
-  suspects = suspect_removals(ancestry, findings.horizon, wanted, look_alikes, fitted)
-  pasts = doubted_pasts(ancestry, findings, view)
-  rivals = look_alikes
-    .filter(rival => rival.is_removed() and rival.fit == :fits)
-    .flat_map(rival => rival.removals)
-
-  Roster {
-    candidates: findings.candidates.map(node => profile(ancestry, findings.horizon, node, view)),
-    pasts: findings.candidates.map(node => past(ancestry, findings.horizon, view, pasts, node)),
-    removed_pasts: suspects.map(((node, step)) => {
-      digest.of(
-        [ancestry.steps.key_at(step)],
-        [past(ancestry, findings.horizon, view, pasts, node)],
-      )
-    }),
-    rivals: rivals.map(((node, step)) => Profile {
-      hints: ancestry.hints_before(node, findings.horizon),
-      fingerprint: digest.of([ancestry.steps.key_at(step)], [ancestry.nodes[node].fingerprint]),
-    }),
-    uncut: findings.new_cuts.map(node => profile(ancestry, findings.horizon, node, view)),
-    has_newcomers: findings.has_newcomers,
-    has_hidden_rival: look_alikes.any(each => {
-      each.fit != :fits and each.removals.any(((node, _)) => fitted.has(node))
-    }),
-  }
-}
-
-// A removed part may have been the selected one, unless both have hints and it never fitted.
-fn suspect_removals(
-  ancestry: Ancestry,
-  horizon: StepId,
-  wanted: [Text],
-  look_alikes: [LookAlike],
-  fitted: Set<NodeId>,
-) -> List<(NodeId, StepId)> {
-  proved require every each in look_alikes {
-    every removal in each.removals { removal.0 < ancestry.nodes.size }
-  }
-
-  claim every removal in result {
-    any each in look_alikes { each.removals.has(removal) }
-  }
-
-  look_alikes.flat_map(each => each.removals.filter(((node, _)) => {
-    each.fit == :fits
-      or fitted.has(node)
-      or wanted.is_empty()
-      or ancestry.hints_before(node, horizon).is_empty()
-  }))
-}
-
-// The pasts of the look-alikes that were cut, merged or changed.
-fn doubted_pasts(ancestry: Ancestry, findings: Findings, view: View) -> Map<NodeId, Digest> {
-  proved require findings.are_sound(ancestry)
-
-  var pasts = Map<NodeId, Digest>()
-  for node in findings.doubted {
-    if ancestry.fate_before(node, findings.horizon) is :became(_) | :split(_, _) {
-      pasts[node] = past(ancestry, findings.horizon, view, pasts, node)
-    }
-  }
-
-  pasts
-}
-
-// Sums up a node's ancestry and hints, and the hints of each look-alike that it came from. A piece
-// or a merged part starts with none of its own, so those may be all that sets it apart.
-fn past(
-  ancestry: Ancestry,
-  horizon: StepId,
-  view: View,
-  earlier: Map<NodeId, Digest>,
-  id: NodeId,
-) -> Digest {
-  proved require id < ancestry.nodes.size
-
-  node = ancestry.nodes[id]
-  inherited = node.parents.filter_map(parent => earlier.get(parent))
-  own: List<Digest> = if view == :as_created { [node.fingerprint] } else { node.digests() }
-  digest.of(ancestry.hints_before(id, horizon), own + inherited)
 }
 
 // The terms that claims about answers are written in.

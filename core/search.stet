@@ -6,6 +6,7 @@ part proofs/search
 import sorted { Entry, SortedMap }
 import ./ancestry { Ancestry, NodeId, Siblings, StepId, Tally, is_among, members }
 import ./extent { Chance, Extent, Extents, add_extent }
+import ./old_ties { OldEvidence }
 import ./origins { Start, extents_in }
 import ./route { Branch, Fork, Next, Overview, Places, Route, all_go_to, are_in_order, comes_after }
 
@@ -24,8 +25,6 @@ pub data Findings {
   cut_from: Tally = Map(),
   // Whether something on the route is no longer made, so that the selection may be nowhere.
   has_gap: Bool = false,
-  // Whether more siblings have one of the route's roles than did when it was made.
-  has_newcomers: Bool = false,
   // The nodes that would have been candidates, and the steps that removed them.
   removals: List<(NodeId, StepId)> = [],
   // Whether one of those didn't come from a look-alike.
@@ -35,9 +34,6 @@ pub data Findings {
   pieces: Map<NodeId, Piece> = Map(),
   // The nodes whose splits would have cut up the selection, if it was in them.
   cuts: Set<NodeId> = Set(),
-  // The new ones through what may be just the route's part. The third release's lineups sum these
-  // up, so which they are has to stay as it is.
-  new_cuts: List<NodeId> = [],
   // The cuts whose pieces the route's part was merged from, and the pieces with each of its roles.
   seams: Map<NodeId, List<List<NodeId>>> = Map(),
   // The candidates that a split may have left with none of the selection, even if it was in what
@@ -53,6 +49,7 @@ pub data Findings {
   strangers: Set<NodeId> = Set(),
   // How the candidates compare with the selection. They only hold less here if their matches did.
   extents: Extents = Map(),
+  old_evidence: OldEvidence = OldEvidence {},
 }
 
 // The whole is the node whose split last made this piece. If that held something else too, the
@@ -289,7 +286,10 @@ fn Search.visit(edit self, route: Route, ancestry: Ancestry, id: NodeId, take tr
 
       have_paths_met = choices.size > 1 and (node.follows_merge() or not trail.is_undecided)
       @findings.add_cut(id, pieces, choices, have_paths_met)
-      if choices is [none] and trail.may_be_the_part(@overview) { @findings.new_cuts.push(id) }
+      if choices is [none] and trail.may_be_the_part(@overview) {
+        @findings.old_evidence.new_cuts.push(id)
+      }
+
       @cross_split(route, ancestry, step, pieces, trail)
     }
     :removed(step) => {
@@ -480,7 +480,7 @@ fn Search.take_branch(edit self, branch: Branch, matches: [NodeId], trail: Trail
   }
 
   if matches.size < branch.offered { @findings.has_gap = true }
-  if matches.size > branch.offered { @findings.has_newcomers = true }
+  if matches.size > branch.offered { @findings.old_evidence.has_newcomers = true }
   for at, node in matches {
     invariant @has_reached(
       old self,
@@ -720,7 +720,7 @@ pub spec fn Findings.are_sound(self, ancestry: Ancestry) -> Bool {
       every earlier in 0..at { @pieces.key_at(earlier) < @pieces.key_at(at) }
     })
     and (every id in @doubted { id < ancestry.nodes.size })
-    and (every id in @new_cuts { id < ancestry.nodes.size })
+    and (every id in @old_evidence.new_cuts { id < ancestry.nodes.size })
     and every id in @cuts { ancestry.is_gone_before(id, @horizon) }
 }
 

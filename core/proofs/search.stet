@@ -41,7 +41,10 @@ spec fn Search.has_same_findings(self, before: Search) -> Bool {
   identical(@findings, Findings {
     ..before.findings,
     has_gap: @findings.has_gap,
-    has_newcomers: @findings.has_newcomers,
+    old_evidence: OldEvidence {
+      ..before.findings.old_evidence,
+      has_newcomers: @findings.old_evidence.has_newcomers,
+    },
   })
 }
 

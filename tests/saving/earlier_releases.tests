@@ -1,4 +1,4 @@
-// References that earlier releases saved.
+// References that earlier releases saved. core/old_ties.stet says which release is which.
 import json
 import lineage { History, Reference }
 import ../helpers/shapes { buried, drilled, plugged }
