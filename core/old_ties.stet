@@ -11,8 +11,10 @@ import ./ancestry { Ancestry, NodeId }
 import ./clues { Lineup, Profile, Roster }
 import ./digest { Digest }
 import ./look_alikes { LookAlike, fitting_roots, once_fitting }
+import ./route { Overview }
 import ./search { Findings }
 import ./ties { View, profile }
+import ./trail { Trail }
 
 // What a search notes for the sake of those lineups.
 pub data OldEvidence {
@@ -20,6 +22,13 @@ pub data OldEvidence {
   has_newcomers: Bool = false,
   // The new cuts through what may be just the route's part.
   new_cuts: List<NodeId> = [],
+}
+
+// Whether the node may be just what the route's part was at this point. A look-alike that's mixed
+// can only be if the part came of a merge too.
+pub fn may_be_the_part(trail: Trail, overview: Overview) -> Bool {
+  if trail.look_alike.sibling is none { return not trail.excess.is_widened }
+  not trail.excess.is_mixed or overview.has_merge
 }
 
 // Whether one of those releases would have made this lineup of the roster. The look-alikes have to

@@ -5,10 +5,11 @@ part proofs/search
 
 import sorted { Entry, SortedMap }
 import ./ancestry { Ancestry, NodeId, Siblings, StepId, Tally, is_among, members }
-import ./extent { Chance, Extent, Extents, add_extent }
-import ./old_ties { OldEvidence }
+import ./extent { Extent, Extents, add_extent }
+import ./old_ties { OldEvidence, may_be_the_part }
 import ./origins { Start, extents_in }
 import ./route { Branch, Fork, Next, Overview, Places, Route, all_go_to, are_in_order, comes_after }
+import ./trail { Membership, Trail }
 
 pub data Findings {
   // All of this is as it was just before this step.
@@ -40,7 +41,7 @@ pub data Findings {
   // was split.
   offcuts: Set<NodeId> = Set(),
   // Those that may be offcuts because their matches hold more or less.
-  possible_offcuts: Set<NodeId> = Set(),
+  offcuts_by_sources: Set<NodeId> = Set(),
   // Every node on the way that may hold none of the selection, oldest first.
   doubted: List<NodeId> = [],
   // Those that were only reached through a split that no longer has the route's role.
@@ -66,7 +67,7 @@ pub fn Findings.is_certain(self) -> Bool {
 // sources. It `is_parted` if some of that match went elsewhere.
 pub fn Findings.may_have_missed(self, id: NodeId, is_parted: Bool) -> Bool {
   extent = @extents.get(id) else return false
-  is_offcut = @offcuts.has(id) or @possible_offcuts.has(id)
+  is_offcut = @offcuts.has(id) or @offcuts_by_sources.has(id)
   if extent.may_hold_none or (is_offcut and is_parted) { return true }
   is_offcut and match extent.less {
     :no => false
@@ -75,43 +76,6 @@ pub fn Findings.may_have_missed(self, id: NodeId, is_parted: Bool) -> Bool {
     :maybe => extent.more == :yes or (@offcuts.has(id) and @is_certain() and @cuts.is_empty())
     :yes => true
   }
-}
-
-// What's known about a node that the search has reached.
-data Trail {
-  // The node's place on the route. It has several once different paths have met.
-  ahead: Set<Next> = Set(),
-  // It came through a split at which the route has no choice to make.
-  is_divided: Bool = false,
-  // What the matches that it came of hold.
-  inherited: Extent = Extent {},
-  // It holds more than the route's part did at this point.
-  is_widened: Bool = false,
-  // It has taken in something that may not be the part's. Passing over a fork that was taken early
-  // widens it, but adds no surplus.
-  has_surplus: Bool = false,
-  // How many of the forks ahead were taken early, because their steps were moved.
-  early_forks: Size = 0,
-  // It may hold none of the selection.
-  is_doubtful: Bool = false,
-  // That's so even if it comes from the right look-alike.
-  may_be_offcut: Bool = false,
-  // It would be if what became of its match's sources had happened to the match.
-  is_possible_offcut: Bool = false,
-  // Every path to it went through a split that no longer has the route's role.
-  is_stand_in: Bool = false,
-  // The sibling that it comes from, where the route couldn't say which of them it took.
-  look_alike: NodeId? = none,
-  // A merge has joined different look-alikes in it, or added something that's off the route.
-  is_mixed: Bool = false,
-  // A merge has joined its look-alike to something that had none.
-  is_partly_look_alike: Bool = false,
-  // The route took several of its look-alikes different ways, and can't say which way this went.
-  is_undecided: Bool = false,
-  // Its look-alike was split while at several places on the route, of which just one can be right.
-  is_crossed: Bool = false,
-  // It's a piece of a look-alike, and this is the node that was last split to make it.
-  whole: NodeId? = none,
 }
 
 type Search {
@@ -192,8 +156,10 @@ fn Search.start(route: Route, ancestry: Ancestry, horizon: StepId, starts: [Star
     if start.has_gap() { search.findings.has_gap = true }
     search.take_branch(start.joint_branch(), start.nodes, Trail {
       is_divided: start.is_divided,
-      is_doubtful: start.is_doubtful,
-      look_alike: if start.is_doubtful and start.nodes is [only] { only } else { none },
+      doubt: if start.is_doubtful { :wrong_sibling } else { :no },
+      look_alike: Membership {
+        sibling: if start.is_doubtful and start.nodes is [only] { only } else { none },
+      },
     })
   }
 
@@ -253,16 +219,16 @@ fn Search.visit(edit self, route: Route, ancestry: Ancestry, id: NodeId, take tr
     trail.inherited = extent
   }
 
-  if trail.is_doubtful { @findings.doubted.push(id) }
-  if trail.is_stand_in { @findings.stand_ins.add(id) }
+  if trail.doubt.is_doubtful { @findings.doubted.push(id) }
+  if trail.doubt == :stand_in { @findings.stand_ins.add(id) }
   match ancestry.fate_before(id, @findings.horizon) {
     :present => {
       trail.skip_all_forks(route, @overview)
       @findings.add_piece(id, trail, @overview)
       @findings.candidates.push(id)
-      if trail.is_doubtful { @findings.doubtful_count += 1 }
-      if trail.may_be_offcut { @findings.offcuts.add(id) }
-      if trail.is_possible_offcut { @findings.possible_offcuts.add(id) }
+      if trail.doubt.is_doubtful { @findings.doubtful_count += 1 }
+      if trail.doubt.may_be_offcut { @findings.offcuts.add(id) }
+      if trail.is_offcut_by_sources { @findings.offcuts_by_sources.add(id) }
       add_extent(edit @findings.extents, id, trail.extent(@overview))
     }
     :became(child) => {
@@ -280,13 +246,11 @@ fn Search.visit(edit self, route: Route, ancestry: Ancestry, id: NodeId, take tr
       trail.skip_forks_before(step, @findings.horizon, route, ancestry)
       @findings.add_piece(id, trail, @overview)
       choices = trail.choices_at(route, @overview, ancestry.steps.key_at(step))
-      if trail.whole is not none or (choices is [none] and trail.is_look_alike()) {
-        trail.whole = id
-      }
-
-      have_paths_met = choices.size > 1 and (node.follows_merge() or not trail.is_undecided)
+      trail.become_whole(id, choices is [none])
+      have_paths_met =
+        choices.size > 1 and (node.follows_merge() or not trail.look_alike.is_undecided)
       @findings.add_cut(id, pieces, choices, have_paths_met)
-      if choices is [none] and trail.may_be_the_part(@overview) {
+      if choices is [none] and may_be_the_part(trail, @overview) {
         @findings.old_evidence.new_cuts.push(id)
       }
 
@@ -295,14 +259,14 @@ fn Search.visit(edit self, route: Route, ancestry: Ancestry, id: NodeId, take tr
     :removed(step) => {
       @findings.add_piece(id, trail, @overview)
       @findings.removals.push((id, step))
-      if trail.look_alike is none { @findings.has_other_removal = true }
+      if trail.look_alike.sibling is none { @findings.has_other_removal = true }
     }
   }
 }
 
 // Does nothing unless the node is a piece of a look-alike.
 fn Findings.add_piece(edit self, id: NodeId, trail: Trail, overview: Overview) {
-  if trail.whole is some(whole) {
+  if trail.look_alike.whole is some(whole) {
     @pieces[id] = Piece { whole, is_doubtful: trail.may_hold_more(overview) }
   }
 }
@@ -339,10 +303,10 @@ fn Search.cross_split(
 ) {
   proved require @pending.is_valid() and step < ancestry.steps.size
   proved require every next in trail.ahead { route.has_place(next) }
-  claim @only_reached(old self, route, pieces, old trail.whole)
+  claim @only_reached(old self, route, pieces, old trail.look_alike.whole)
   claim if are_in_order(ancestry, route.forks) {
     every places: Places {
-      @has_gone_on(old self, places, old trail.is_doubtful, any next: Next {
+      @has_gone_on(old self, places, old trail.doubt.is_doubtful, any next: Next {
         (old trail).is_on(next) and is_crossing(route, ancestry, step, pieces, places, next)
       })
     }
@@ -351,19 +315,12 @@ fn Search.cross_split(
   ahead = replace(edit trail.ahead, Set()).into_list()
   prove every next: Next { ahead.has(next) == (old trail).ahead.has(next) }
 
-  // Nothing says which of the paths that met in this node went into which piece.
-  if ahead.size > 1 {
-    trail.is_doubtful = true
-    trail.may_be_offcut = true
-    trail.has_surplus = true
-    trail.is_crossed = trail.look_alike is not none
-  }
-
+  if ahead.size > 1 { trail.split_at_several_places() }
   for at, next in ahead {
     invariant at > 0 or identical(self, old self)
     invariant if are_in_order(ancestry, route.forks) {
       every places: Places {
-        @has_gone_on(old self, places, trail.is_doubtful, any done in 0..at {
+        @has_gone_on(old self, places, trail.doubt.is_doubtful, any done in 0..at {
           is_crossing(route, ancestry, step, pieces, places, ahead[done])
         })
       }
@@ -384,30 +341,25 @@ fn Search.cross_from(
   next: Next,
 ) {
   proved require @pending.is_valid() and step < ancestry.steps.size and route.has_place(next)
-  claim @only_reached(old self, route, pieces, trail.whole)
+  claim @only_reached(old self, route, pieces, trail.look_alike.whole)
   claim if are_in_order(ancestry, route.forks) {
     every places: Places {
       @has_gone_on(
         old self,
         places,
-        trail.is_doubtful,
+        trail.doubt.is_doubtful,
         is_crossing(route, ancestry, step, pieces, places, next),
       )
     }
   }
 
+  var onward = copy trail
   if route.choice_at(@overview, ancestry.steps.key_at(step), next) is some(fork) {
-    var onward = copy trail
     if next is some(at) and route.forks[at].step != fork.step { onward.early_forks += 1 }
     @choose_pieces(proof_only(route), fork, pieces, onward)
   } else {
-    @reach_all(proof_only(route), pieces, [next], Trail {
-      ..trail,
-      is_divided: true,
-      is_doubtful: trail.is_doubtful or trail.is_widened,
-      may_be_offcut: trail.may_be_offcut or trail.is_widened or trail.is_mixed,
-      is_possible_offcut: trail.is_possible_offcut or trail.inherited.more != :no,
-    })
+    onward.pass_new_cut()
+    @reach_all(proof_only(route), pieces, [next], onward)
   }
 }
 
@@ -419,9 +371,14 @@ fn Search.choose_pieces(
   take trail: Trail,
 ) {
   proved require @pending.is_valid() and fork.is_below(route.forks.size)
-  claim @only_reached(old self, route, pieces, old trail.whole)
+  claim @only_reached(old self, route, pieces, old trail.look_alike.whole)
   claim every places: Places {
-    @has_gone_on(old self, places, old trail.is_doubtful, fork.is_choice_among(pieces, places))
+    @has_gone_on(
+      old self,
+      places,
+      old trail.doubt.is_doubtful,
+      fork.is_choice_among(pieces, places),
+    )
   }
 
   trail.arrive_at(fork.follows_merge)
@@ -430,23 +387,17 @@ fn Search.choose_pieces(
   } else {
     // The missing piece may have been renamed, taken in by another or cut away.
     @findings.has_gap = true
-    @reach_all(route, pieces, fork.exits(), Trail {
-      ..trail,
-      is_doubtful: true,
-      may_be_offcut: true,
-      has_surplus: true,
-      is_stand_in: true,
-      whole: none,
-    })
+    trail.stand_in()
+    @reach_all(route, pieces, fork.exits(), trail)
   }
 }
 
 // Goes on to the siblings that have the fork's roles.
 fn Search.choose(edit self, route: ProofOnly<Route>, fork: Fork, siblings: Siblings, trail: Trail) {
   proved require @pending.is_valid() and fork.is_below(route.forks.size)
-  claim @only_reached(old self, route, siblings, trail.whole)
+  claim @only_reached(old self, route, siblings, trail.look_alike.whole)
   claim every places: Places {
-    @has_gone_on(old self, places, trail.is_doubtful, fork.is_choice_among(siblings, places))
+    @has_gone_on(old self, places, trail.doubt.is_doubtful, fork.is_choice_among(siblings, places))
   }
 
   for at, branch in fork.branches {
@@ -455,7 +406,7 @@ fn Search.choose(edit self, route: ProofOnly<Route>, fork: Fork, siblings: Sibli
       @has_gone_on(
         old self,
         places,
-        trail.is_doubtful,
+        trail.doubt.is_doubtful,
         at > 0 and fork.is_choice_among(siblings, places),
       )
     }
@@ -472,11 +423,11 @@ fn Search.take_branch(edit self, branch: Branch, matches: [NodeId], trail: Trail
     old self,
     matches,
     branch.next,
-    trail.is_doubtful or not branch.covers(matches.size),
-    trail.whole,
+    trail.doubt.is_doubtful or not branch.covers(matches.size),
+    trail.look_alike.whole,
   )
   claim every places: Places {
-    @has_gone_on(old self, places, trail.is_doubtful, branch.is_choice_among(matches, places))
+    @has_gone_on(old self, places, trail.doubt.is_doubtful, branch.is_choice_among(matches, places))
   }
 
   if matches.size < branch.offered { @findings.has_gap = true }
@@ -486,13 +437,13 @@ fn Search.take_branch(edit self, branch: Branch, matches: [NodeId], trail: Trail
       old self,
       matches[..at],
       branch.next,
-      trail.is_doubtful or not branch.covers(matches.size),
-      trail.whole,
+      trail.doubt.is_doubtful or not branch.covers(matches.size),
+      trail.look_alike.whole,
     )
 
     var onward = Trail { ..trail, ahead: Set.of(branch.next) }
     if not branch.covers(matches.size) { onward.start_look_alike(node) }
-    if branch.next.size > 1 { onward.is_undecided = true }
+    if branch.next.size > 1 { onward.look_alike.is_undecided = true }
     @reach(node, onward)
   }
 }
@@ -505,19 +456,25 @@ fn Search.reach_all(
   trail: Trail,
 ) {
   proved require @pending.is_valid() and every next in ahead { route.has_place(next) }
-  claim @only_reached(old self, route, siblings, trail.whole)
+  claim @only_reached(old self, route, siblings, trail.look_alike.whole)
   claim every places: Places {
     @has_gone_on(
       old self,
       places,
-      trail.is_doubtful,
+      trail.doubt.is_doubtful,
       ahead is [next] and all_go_to(siblings, places, next),
     )
   }
 
   nodes = members(siblings)
   for at, node in nodes {
-    invariant @has_reached(old self, nodes[..at], ahead, trail.is_doubtful, trail.whole)
+    invariant @has_reached(
+      old self,
+      nodes[..at],
+      ahead,
+      trail.doubt.is_doubtful,
+      trail.look_alike.whole,
+    )
 
     @reach(node, Trail { ..trail, ahead: Set.of(ahead) })
   }
@@ -529,8 +486,8 @@ fn Search.reach(edit self, node: NodeId, take trail: Trail) {
     old self,
     [node],
     (old trail).ahead.keys(),
-    old trail.is_doubtful,
-    old trail.whole,
+    old trail.doubt.is_doubtful,
+    old trail.look_alike.whole,
   )
 
   if edit @pending.get(node) is some(known) {
@@ -538,170 +495,6 @@ fn Search.reach(edit self, node: NodeId, take trail: Trail) {
   } else {
     _ = @pending.put(node, trail)
   }
-}
-
-fn Trail.join(edit self, other: Trail) {
-  @has_surplus = @has_surplus or other.has_surplus
-  if @early_forks != other.early_forks and other.has_forks_ahead() {
-    @early_forks = if @has_forks_ahead() {
-      min(@early_forks, other.early_forks)
-    } else {
-      other.early_forks
-    }
-  }
-
-  @ahead.add_all(other.ahead)
-  @is_divided = @is_divided or other.is_divided
-  @inherited.join(other.inherited)
-  @is_widened = @is_widened or other.is_widened
-  @is_doubtful = @is_doubtful or other.is_doubtful
-  @may_be_offcut = @may_be_offcut or other.may_be_offcut
-  @is_possible_offcut = @is_possible_offcut or other.is_possible_offcut
-  @is_stand_in = @is_stand_in and other.is_stand_in
-  if other.is_partly_look_alike or (@look_alike is none) != (other.look_alike is none) {
-    @is_partly_look_alike = true
-  }
-
-  @look_alike = @look_alike else other.look_alike
-  @is_undecided = @is_undecided or other.is_undecided
-  @is_crossed = @is_crossed or other.is_crossed
-  @is_mixed = @is_mixed or other.is_mixed
-  if other.look_alike is not none and other.look_alike != @look_alike { @is_mixed = true }
-  if @whole != other.whole { @whole = none }
-}
-
-fn Trail.has_forks_ahead(self) -> Bool { @ahead.any(next => next is not none) }
-
-fn Trail.pass_merge(edit self, has_every_parent: Bool) {
-  @whole = none
-  if @is_crossed { @is_widened = true }
-  if not has_every_parent {
-    @is_widened = true
-    @has_surplus = true
-    @is_mixed = true
-  }
-}
-
-fn Trail.start_look_alike(edit self, node: NodeId) {
-  @is_doubtful = true
-  @look_alike = node
-  @whole = none
-}
-
-fn Trail.is_look_alike(self) -> Bool { @look_alike is not none and not @is_mixed }
-
-// Whether it may hold something else, even if it comes from the right look-alike.
-fn Trail.may_hold_more(self, overview: Overview) -> Bool {
-  @is_widened or @has_surplus or (@is_partly_look_alike and not overview.has_merge)
-}
-
-fn Trail.extent(self, overview: Overview) -> Extent {
-  Extent { ..@inherited, more: @holds_more(overview) }
-}
-
-// The route's own part is mixed if it was merged from look-alikes, even in healing a split. It can
-// seem widened too if they went different ways.
-fn Trail.holds_more(self, overview: Overview) -> Chance {
-  if @is_undecided { return :maybe }
-  if @has_surplus { return :yes }
-  if @is_mixed and (overview.has_merge or @is_divided) { return :maybe }
-  if @is_mixed { :yes } else { @inherited.more }
-}
-
-// Whether the node may be just what the route's part was at this point. A look-alike that's mixed
-// can only be if the part came of a merge too.
-fn Trail.may_be_the_part(self, overview: Overview) -> Bool {
-  if @look_alike is none { not @is_widened } else { not @is_mixed or overview.has_merge }
-}
-
-// The route's choice at this step's split, from each of the node's places. There's none for a cut
-// that's new.
-fn Trail.choices_at(self, route: Route, overview: Overview, step: Str) -> List<Fork?> {
-  proved require every next in @ahead { route.has_place(next) }
-
-  @ahead.map(next => route.choice_at(overview, step, next))
-}
-
-// A node that has only some of what the fork once split may have none of the side that was chosen.
-// Splitting it shows whether it does, but not if it also holds something else.
-fn Trail.arrive_at(edit self, follows_merge: Bool) {
-  is_partial = @is_divided or follows_merge
-  if @is_widened and is_partial {
-    @is_doubtful = true
-    @may_be_offcut = true
-  }
-
-  if @inherited.more != :no and (is_partial or @inherited.less != :no) {
-    @is_possible_offcut = true
-  }
-
-  if @inherited.less != :no and @is_widened { @is_possible_offcut = true }
-}
-
-// Moves past the forks whose steps have been deleted, or have run without splitting this node.
-fn Trail.skip_forks_before(
-  edit self,
-  now: StepId,
-  horizon: StepId,
-  route: Route,
-  ancestry: Ancestry,
-) {
-  proved require every next in @ahead { route.has_place(next) }
-  claim every next in @ahead { route.has_place(next) }
-  claim @whole == old @whole and (@is_doubtful or not old @is_doubtful)
-  claim every place: Next {
-    if (old self).is_on(place) and is_between(route, ancestry, place, now, horizon) {
-      @is_on(place)
-    }
-  }
-
-  var seen = replace(edit @ahead, Set())
-  var pending = seen.keys()
-  while pending.pop() is some(next) {
-    invariant (every place in pending { route.has_place(place) })
-      and every place in @ahead { route.has_place(place) }
-    invariant @whole == old @whole and (@is_doubtful or not old @is_doubtful)
-    invariant every place: Next {
-      if (old self).is_on(place) and is_between(route, ancestry, place, now, horizon) {
-        (pending.has(place) or @ahead.has(place))
-          and (@is_doubtful
-            or ((every other in pending { other == place })
-              and every other in @ahead { other == place }))
-      }
-    }
-
-    decreases pending.size + Size.max_items() - seen.size
-
-    spec done = seen.size - pending.size
-    if next is some(at) and not is_still_to_come(route.forks[at], now, horizon, ancestry) {
-      @is_widened = true  // The node keeps what that split cut away.
-      if @early_forks > 0 { @early_forks -= 1 } else { @has_surplus = true }
-      @arrive_at(route.forks[at].follows_merge)
-      for exit in route.forks[at].exits() {
-        invariant seen.size - pending.size == done
-
-        if seen.add(exit) { pending.push(exit) }
-      }
-    } else {
-      @ahead.add(next)
-    }
-  }
-}
-
-// Does the same for a node that no step splits again, without visiting each fork that's left.
-fn Trail.skip_all_forks(edit self, route: Route, overview: Overview) {
-  proved require every next in @ahead { route.has_place(next) }
-  claim @whole == old @whole and (@is_doubtful or not old @is_doubtful)
-
-  places = replace(edit @ahead, Set()).into_list().filter_map(next => next)
-  if places.is_empty() { return }
-  @is_widened = true
-  if route.has_more_forks_than(@early_forks, places) { @has_surplus = true }
-  @arrive_at(places.any(at => overview.up_to_merges.has(at)))
-}
-
-fn is_still_to_come(fork: Fork, now: StepId, horizon: StepId, ancestry: Ancestry) -> Bool {
-  ancestry.steps.position(fork.step) is some(step) and now <= step < horizon
 }
 
 // The terms that claims about findings are written in.

@@ -33,10 +33,6 @@ spec fn Findings.are_older_than(self, limit: Int) -> Bool {
   (every id in @candidates { id < limit }) and every id, _ in @pieces { id < limit }
 }
 
-spec fn Trail.is_in_range(self, route: Route, limit: Int) -> Bool {
-  (@whole else -1) < limit and every next in @ahead { route.has_place(next) }
-}
-
 spec fn Search.has_same_findings(self, before: Search) -> Bool {
   identical(@findings, Findings {
     ..before.findings,
@@ -107,10 +103,10 @@ spec fn Search.is_at(self, id: NodeId, next: Next) -> Bool {
 }
 
 spec fn Search.doubts(self, id: NodeId) -> Bool {
-  @pending.get(id) is some(trail) and trail.is_doubtful
+  @pending.get(id) is some(trail) and trail.doubt.is_doubtful
 }
 
-spec fn Search.whole_of(self, id: NodeId) -> NodeId? { (try @pending.get(id)).whole }
+spec fn Search.whole_of(self, id: NodeId) -> NodeId? { (try @pending.get(id)).look_alike.whole }
 
 // The rest is for a route that's followed through the tree that it was made in, where the places
 // mark the way to its part. The search may stray from that way, but only by doubting a node that's
@@ -164,17 +160,6 @@ spec fn Search.has_gone_on(
     }
 }
 
-// Whether the trail is at this place, and at no other unless it's doubtful.
-spec fn Trail.is_on(self, place: Next) -> Bool {
-  @ahead.has(place) and (@is_doubtful or every next in @ahead { next == place })
-}
-
-// Whether this place is the route's end, or the fork of a step from `now` up to the horizon.
-spec fn is_between(route: Route, ancestry: Ancestry, place: Next, now: Int, horizon: Int) -> Bool {
-  comes_after(ancestry, route.forks, place, now - 1)
-    and (place is none or not comes_after(ancestry, route.forks, place, horizon - 1))
-}
-
 // Whether the choice that the route makes at this split, from this place, is the way on.
 spec fn is_crossing(
   route: Route,
@@ -213,7 +198,7 @@ spec fn Search.has_visited(
   if ancestry.exists_before(id, @findings.horizon) {
     return identical(@pending, before.pending)
       and @findings.candidates == before.findings.candidates + [id]
-      and if trail.is_doubtful {
+      and if trail.doubt.is_doubtful {
         @findings.doubtful_count == before.findings.doubtful_count + 1
       }
   }
@@ -226,7 +211,7 @@ spec fn Search.has_visited(
           @has_gone_on(
             before,
             places,
-            trail.is_doubtful,
+            trail.doubt.is_doubtful,
             places.has(id) and trail.is_on(places[id]),
           )
         }
@@ -255,14 +240,14 @@ proof fn visit_stays_on_course(
   claim after.is_on_course(target, places)
 
   is_on_way = places.has(id) and trail.is_on(places[id])
-  prove before.pending.has(id) and before.doubts(id) == trail.is_doubtful
-  prove trail.is_doubtful or is_on_way
+  prove before.pending.has(id) and before.doubts(id) == trail.doubt.is_doubtful
+  prove trail.doubt.is_doubtful or is_on_way
 
   prove every other: NodeId { rest.doubts(other) == (other != id and before.doubts(other)) }
 
   prove rest.doubts_all_strays(places)
   prove if before.doubts_the_way(places) {
-    rest.doubts_the_way(places) or (trail.is_doubtful and is_on_way)
+    rest.doubts_the_way(places) or (trail.doubt.is_doubtful and is_on_way)
   }
 
   if ancestry.exists_before(id, after.findings.horizon) {
