@@ -13,6 +13,7 @@ import json { Json }
 import ./core/ancestry { Ancestry, Change, NodeId, StepId }
 import ./core/clues { Clues }
 import ./core/coverage { extents_among }
+import ./core/findings { Findings }
 import ./core/look_alikes { need_uncut_hints, has_any_fit, standing, uncut }
 import ./core/lookup { Lookup, has_single_sources, is_related_to, own_clues_pick_their_node }
 import ./core/matching { Answer, are_twins, is_cut_from_a_fit }
@@ -22,7 +23,6 @@ import ./core/origins { SourceAnswer }
 import ./core/outline { have_same_outline }
 import ./core/report { Renumbering, is_possible }
 import ./core/route { Route }
-import ./core/search { Findings }
 import ./core/sources {
   Source, answers_are_unique, are_related, are_well_formed, sources_need_uncut_hints,
   relatives_share_an_ancestor, resolve_all, select_all,
@@ -617,7 +617,7 @@ spec fn History.keeps_twins_together(
     fit = standing(@ancestry, found, hints, node)
     is_spared = fit == :ruled_out
       and (not lookup.has_no_shares()
-        or (answer is :ambiguous(_) and @ancestry.came_of_any(node, found.cuts)))
+        or (answer is :ambiguous(_) and @ancestry.came_of_any(node, found.cuts.wholes)))
     is_spared or not @lists(answer, node) or every other in found.candidates {
       if are_twins(@ancestry, found.horizon, node, other)
           and standing(@ancestry, found, hints, other) == fit {

@@ -3,11 +3,11 @@
 import ./ancestry { Ancestry, NodeId, Tally, members }
 import ./clues { Clues }
 import ./extent { Extent, Extents, add_extent }
+import ./findings { Findings }
 import ./lookup { Lookup }
 import ./matching { Answer, is_unchanged }
 import ./origins { Start, extents_in }
 import ./route { Route }
-import ./search { Findings }
 import ./shares { Kin }
 
 // How each of an answer's nodes compares with the part.
@@ -32,7 +32,7 @@ pub fn extents_among(
 
     // A look-alike that the part was merged from may be among those that are left out.
     if not findings.is_certain()
-        and (extent.more == :maybe or not findings.merged_from.is_empty()) {
+        and (extent.more == :maybe or not findings.makeup.merged_from.is_empty()) {
       extent.join(Extent { less: :maybe })
     }
 
@@ -81,7 +81,7 @@ pub fn falling_short(
 
   // What's missing may belong to other look-alikes, so each node goes by its own past.
   var short = Set.of(lacking_an_origin(ancestry, route, findings, nodes))
-  if findings.cuts.is_empty() and lookup.has_no_shares() { return short }
+  if findings.cuts.wholes.is_empty() and lookup.has_no_shares() { return short }
 
   way = ancestry.with_ancestors(nodes, findings.strangers)
   var parted = lacking_a_piece(ancestry, findings, way)
@@ -126,12 +126,15 @@ fn lacking_an_origin(
 fn lacking_a_piece(ancestry: Ancestry, findings: Findings, way: Set<NodeId>) -> Set<NodeId> {
   proved require findings.are_sound(ancestry)
 
-  if not way.has_any(findings.cuts) { return Set() }
+  if not way.has_any(findings.cuts.wholes) { return Set() }
   ends = findings.candidates + findings.removals.map(((id, _)) => id)
   followed = ancestry.with_ancestors(ends, findings.strangers)
-  findings.cuts.filter(id => {
+  findings.cuts.wholes.filter(id => {
     if not way.has(id) { return false }
-    if findings.seams.get(id) is some(roles) { return roles.any(pieces => is_off(way, pieces)) }
+    if findings.cuts.seams.get(id) is some(roles) {
+      return roles.any(pieces => is_off(way, pieces))
+    }
+
     ancestry.nodes[id].fate is :split(_, pieces)
       and members(pieces).any(piece => followed.has(piece) and not way.has(piece))
   })

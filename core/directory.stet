@@ -95,13 +95,13 @@ fn Directory.new(ancestry: Ancestry, horizon: StepId, route: Route) -> Directory
   lookup = Lookup(ancestry, horizon, route, [])
   findings = lookup.findings
   if findings.is_certain()
-      or findings.doubtful_count < findings.candidates.size
+      or findings.doubts.count < findings.candidates.size
       or gather(ancestry, findings, []).any(each => each.fit == :unknown) {
     return Directory { lookup }
   }
 
   candidates = Set.of(findings.candidates)
-  others = findings.doubted + findings.removals.map(((node, _)) => node)
+  others = findings.doubts.nodes + findings.removals.map(((node, _)) => node)
   nodes = findings.candidates + others.filter(node => not candidates.has(node))
   by_hint = index_of(ancestry, horizon, nodes)
   Directory { lookup, candidates, by_hint }
@@ -161,7 +161,7 @@ fn Directory.answer(self, ancestry: Ancestry, route: Route, hints: [Text]) -> So
   past = ancestry.with_ancestors([node], findings.strangers)
   is_sole_fit = @candidates.has(node)
     and fitting.all(other => past.has(other))
-    and not past.has_any(findings.cuts)
+    and not past.has_any(findings.cuts.wholes)
   if not is_sole_fit { return none }
   if are_hints_ignored(ancestry, findings, [LookAlike { root: node, fit: :fits }], :look_alikes) {
     return none

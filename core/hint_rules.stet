@@ -4,8 +4,8 @@
 
 import ./ancestry { Ancestry, NodeId }
 import ./clues { Clues }
+import ./findings { Findings }
 import ./look_alikes { LookAlike, fitting_roots }
-import ./search { Findings }
 
 // What the hints are asked to choose among. The matches of twins were generated from sources that
 // nothing told apart, and `Lookup` judges them a batch at a time.
@@ -47,7 +47,7 @@ fn Objection.holds(self, ancestry: Ancestry, findings: Findings, look_alikes: [L
   match self {
     :fits_a_stand_in => fits_a_stand_in(findings, look_alikes)
     :lacks_its_look_alikes => lacks_its_look_alikes(ancestry, findings, look_alikes)
-    :came_of_look_alikes => not findings.merged_from.is_empty()
+    :came_of_look_alikes => not findings.makeup.merged_from.is_empty()
     :has_lost_its_merge => has_lost_its_merge(ancestry, findings, look_alikes)
   }
 }
@@ -57,7 +57,7 @@ fn Objection.holds(self, ancestry: Ancestry, findings: Findings, look_alikes: [L
 // hints may still say which removal the loss names.
 fn fits_a_stand_in(findings: Findings, look_alikes: [LookAlike]) -> Bool {
   not findings.candidates.is_empty()
-    and look_alikes.any(each => each.fit == :fits and findings.stand_ins.has(each.root))
+    and look_alikes.any(each => each.fit == :fits and findings.doubts.stand_ins.has(each.root))
 }
 
 // Whether the part was merged from look-alikes, and nothing that fits its hints was. The rest of it
@@ -65,7 +65,7 @@ fn fits_a_stand_in(findings: Findings, look_alikes: [LookAlike]) -> Bool {
 fn lacks_its_look_alikes(ancestry: Ancestry, findings: Findings, look_alikes: [LookAlike]) -> Bool {
   proved require every each in look_alikes { each.root < ancestry.nodes.size }
 
-  if findings.merged_from.is_empty() { return false }
+  if findings.makeup.merged_from.is_empty() { return false }
 
   // The pieces that one was healed from may be the very ones that the part was merged from. That's
   // only enough to narrow an ambiguity.
@@ -76,7 +76,7 @@ fn lacks_its_look_alikes(ancestry: Ancestry, findings: Findings, look_alikes: [L
   not is_healed_and_in_doubt
     and not ancestry.has_merge_of(
       fitting_roots(look_alikes),
-      findings.merged_from,
+      findings.makeup.merged_from,
       findings.strangers,
     )
 }
@@ -86,8 +86,12 @@ fn lacks_its_look_alikes(ancestry: Ancestry, findings: Findings, look_alikes: [L
 fn has_lost_its_merge(ancestry: Ancestry, findings: Findings, look_alikes: [LookAlike]) -> Bool {
   proved require every each in look_alikes { each.root < ancestry.nodes.size }
 
-  not findings.cut_from.is_empty()
-    and not ancestry.has_merge_of(fitting_roots(look_alikes), findings.cut_from, findings.strangers)
+  not findings.makeup.cut_from.is_empty()
+    and not ancestry.has_merge_of(
+      fitting_roots(look_alikes),
+      findings.makeup.cut_from,
+      findings.strangers,
+    )
 }
 
 // Whether what fits the hints has to be the part, once they count and have ruled out the other
@@ -107,7 +111,7 @@ pub fn is_a_fit_enough(
 // Hints that had no look-alike to set the part apart from may be true of all its relatives. Then
 // they only count if they've ruled out every other place where the selection could have gone.
 fn can_trust_hints(findings: Findings, look_alikes: [LookAlike]) -> Bool {
-  if findings.had_look_alikes { return true }
+  if findings.makeup.had_look_alikes { return true }
   not findings.has_gap
     and look_alikes.all(each => each.fit == :fits or not each.has_undescribed_removal)
 }
@@ -118,7 +122,7 @@ pub fn can_blame_a_fit(findings: Findings, clues: Clues, had_twins: Bool = false
   // If the hints didn't single the part out, what fits may have been removed before the selection.
   is_tie = clues.lineup is not none
   if (is_tie or had_twins) and clues.rivals_remained != true { return false }
-  if not findings.candidates.is_empty() or not findings.pieces.is_empty() { return true }
+  if not findings.candidates.is_empty() or not findings.cuts.pieces.is_empty() { return true }
 
   // Everything was removed whole, so the hints could only say which step to name.
   not is_tie and not findings.has_other_removal

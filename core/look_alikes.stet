@@ -3,7 +3,7 @@
 part proofs/look_alikes
 
 import ./ancestry { Ancestry, NodeId, StepId }
-import ./search { Findings }
+import ./findings { Findings }
 
 // How something compares with a reference's hints. It's unknown if nobody described it.
 pub type Fit = fits | unknown | ruled_out
@@ -52,7 +52,7 @@ pub fn gather(ancestry: Ancestry, findings: Findings, wanted: [Text]) -> List<Lo
     invariant every done in 0..at { lists_part(look_alikes, findings, findings.candidates[done]) }
 
     (root, fit) = trace_node(ancestry, findings, wanted, traced, node)
-    is_doubtful = findings.pieces.get(node) is some(piece) and piece.is_doubtful
+    is_doubtful = findings.cuts.pieces.get(node) is some(piece) and piece.is_doubtful
     look_alikes.get_or_insert(root, LookAlike { root }).add_part(node, fit, is_doubtful)
   }
 
@@ -90,15 +90,15 @@ fn LookAlike.add_removal(edit self, removal: (NodeId, StepId), fit: Fit) {
 
 fn trace_pieces(ancestry: Ancestry, findings: Findings, wanted: [Text]) -> Traced {
   proved require findings.are_sound(ancestry)
-  claim every node, _ in findings.pieces { result.has(node) }
+  claim every node, _ in findings.cuts.pieces { result.has(node) }
   claim is_traced(ancestry, findings, wanted, result)
 
   var traced: Traced = Map()
-  for at in 0..findings.pieces.size {
-    invariant every done in 0..at { traced.has(findings.pieces.key_at(done)) }
+  for at in 0..findings.cuts.pieces.size {
+    invariant every done in 0..at { traced.has(findings.cuts.pieces.key_at(done)) }
     invariant is_traced(ancestry, findings, wanted, traced)
 
-    (node, whole) = (findings.pieces.key_at(at), findings.pieces.value_at(at).whole)
+    (node, whole) = (findings.cuts.pieces.key_at(at), findings.cuts.pieces.value_at(at).whole)
     (root, inherited) = trace_node(ancestry, findings, wanted, traced, whole)
     traced[node] =
       (root, Fit.of(ancestry.hints_before(node, findings.horizon), wanted).as_piece_of(inherited))
@@ -115,7 +115,7 @@ inline fn trace_node(
   node: NodeId,
 ) -> (NodeId, Fit) {
   proved require node < ancestry.nodes.size and is_traced(ancestry, findings, wanted, traced)
-  proved require traced.has(node) or not findings.pieces.has(node)
+  proved require traced.has(node) or not findings.cuts.pieces.has(node)
   claim result.0 == uncut(findings, node) and result.1 == own_fit(ancestry, findings, wanted, node)
 
   traced.get(node) else (node, Fit.of(ancestry.hints_before(node, findings.horizon), wanted))
@@ -135,7 +135,7 @@ pub fn once_fitting(
 
   past = ancestry.with_ancestors(fitting, findings.strangers)
   var own = Set.of(fitting), found = Set<NodeId>()
-  for id in findings.doubted {
+  for id in findings.doubts.nodes {
     node = ancestry.nodes[id]
     if node.parents.any(parent => own.has(parent)) { own.add(id) }
     is_rival = Fit.of(ancestry.hints_before(id, findings.horizon), wanted) == :fits
@@ -190,7 +190,7 @@ pub spec fn uncut(findings: Findings, node: NodeId) -> NodeId {
   decreases node
   claim result <= node
 
-  if findings.pieces.get(node) is some(piece) and piece.whole < node {
+  if findings.cuts.pieces.get(node) is some(piece) and piece.whole < node {
     uncut(findings, piece.whole)
   } else {
     node
@@ -213,7 +213,7 @@ spec fn own_fit(ancestry: Ancestry, findings: Findings, wanted: [Text], node: No
     :unknown
   }
 
-  piece = findings.pieces.get(node) else return own
+  piece = findings.cuts.pieces.get(node) else return own
   if piece.whole >= node { return own }
   inherited = own_fit(ancestry, findings, wanted, piece.whole)
   if inherited == :fits or own == :unknown { inherited } else { own }

@@ -5,6 +5,7 @@ part proofs/lookup
 import ./ancestry { Ancestry, NodeId, StepId, origins_are_inherited }
 import ./clues { Clues }
 import ./coverage { falling_short }
+import ./findings { Findings, holds_a_start }
 import ./hint_rules { are_hints_ignored, can_blame_a_fit, is_a_fit_enough }
 import ./look_alikes { fitting_roots, gather, once_fitting }
 import ./matching { Answer, are_twins, has_no_collisions }
@@ -13,7 +14,7 @@ import ./origins {
   is_match,
 }
 import ./route { Branch, Families, Fork, Places, Route }
-import ./search { Findings, are_on_way, holds_a_start, is_way }
+import ./search { are_on_way, is_way }
 import ./shares { Alternative }
 
 pub data Lookup { starts: List<Start>, findings: Findings }
@@ -217,7 +218,7 @@ fn Lookup.is_each_batch_settled(
     alternative.is_made_before(ancestry, @findings.horizon)
   }
 
-  if parts.any(node => @findings.offcuts.has(node)) { return false }
+  if parts.any(node => @findings.doubts.offcuts.has(node)) { return false }
 
   var settled = Set<NodeId>()
   for nodes in alternatives.flat_map(alternative => alternative.batches) {

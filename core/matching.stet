@@ -4,11 +4,11 @@ part proofs/matching
 
 import ./ancestry { Ancestry, NodeId, StepId }
 import ./clues { Clues, Lineup, have_same_summary, lineup_finds_its_part }
+import ./findings { Findings }
 import ./hint_rules { are_hints_ignored, can_blame_a_fit, is_a_fit_enough }
 import ./look_alikes {
   LookAlike, are_gathered, fitting_roots, gather, has_any_fit, once_fitting, standing, uncut,
 }
-import ./search { Findings }
 import ./ties { break_tie, profile, roster }
 
 pub type Answer =
@@ -119,7 +119,7 @@ pub fn decide(ancestry: Ancestry, findings: Findings, clues: Clues) -> Answer {
   }
 
   // Clues could rule out a part that's known to hold some of the selection.
-  if findings.doubtful_count < candidates.size { return :ambiguous(candidates) }
+  if findings.doubts.count < candidates.size { return :ambiguous(candidates) }
 
   look_alikes = gather(ancestry, findings, clues.hints)
   if clues.lineup is some(lineup)
@@ -175,7 +175,7 @@ fn answer_by_hints(
 
   // Even if it's the right look-alike, each part has to hold some of the selection. All of that may
   // have been in what was removed.
-  may_be_gone = not removals.is_empty() and parts.any(node => findings.offcuts.has(node))
+  may_be_gone = not removals.is_empty() and parts.any(node => findings.doubts.offcuts.has(node))
   if verdict is :chosen(at)
       and is_a_fit_enough(findings, clues, look_alikes, fitted)
       and look_alikes[at].parts == parts
@@ -210,13 +210,13 @@ fn in_the_running(
   claim every node in result {
     ends.has(node)
       or not ancestry.exists_before(node, findings.horizon)
-      or ancestry.came_of_any(node, findings.cuts)
+      or ancestry.came_of_any(node, findings.cuts.wholes)
   }
 
   settled = ancestry.with_ancestors(fitting, findings.strangers)
   var healed = Set<NodeId>()
-  for seam, roles in findings.seams {
-    invariant every node in healed { findings.seams.has(node) }
+  for seam, roles in findings.cuts.seams {
+    invariant every node in healed { findings.cuts.seams.has(node) }
 
     if roles.all(pieces => pieces.any(piece => settled.has(piece))) { healed.add(seam) }
   }
@@ -225,11 +225,11 @@ fn in_the_running(
 
   // Nor is the part lost while a piece remains of something that once fitted.
   if ends.all(node => ancestry.fate_before(node, findings.horizon) is :removed(_)) {
-    rivals.extend(findings.cuts.keys())
+    rivals.extend(findings.cuts.wholes.keys())
   }
 
   rivals.retain(node => fitted.has(node))
-  ancestry.with_other_pieces(rivals + ends, settled, findings.cuts, healed)
+  ancestry.with_other_pieces(rivals + ends, settled, findings.cuts.wholes, healed)
 }
 
 // The uncut nodes of the look-alikes that fit the hints.
@@ -321,7 +321,9 @@ pub spec fn Answer.follows_hints(
           and @is_all_of_sole_fit(ancestry, findings, clues.hints, node)
       } else {
         // One that's ruled out stays only if they all do, or with another piece of its cut.
-        fit != :ruled_out or @has_everyone(findings) or ancestry.came_of_any(node, findings.cuts)
+        fit != :ruled_out
+          or @has_everyone(findings)
+          or ancestry.came_of_any(node, findings.cuts.wholes)
       }
     }
 }
@@ -351,8 +353,8 @@ spec fn Answer.is_all_of_sole_fit(
 // Whether one split made both nodes, and the route had no choice among its pieces.
 spec fn are_cut_apart(ancestry: Ancestry, findings: Findings, one: NodeId, other: NodeId) -> Bool {
   ancestry.nodes.get(one) is some(node) and any cut in node.parents {
-    findings.cuts.has(cut)
-      and not findings.seams.has(cut)
+    findings.cuts.wholes.has(cut)
+      and not findings.cuts.seams.has(cut)
       and ancestry.nodes.get(cut) is some(whole)
       and whole.fate.leads_to(other)
   }

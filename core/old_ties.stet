@@ -10,9 +10,9 @@
 import ./ancestry { Ancestry, NodeId }
 import ./clues { Lineup, Profile, Roster }
 import ./digest { Digest }
+import ./findings { Findings }
 import ./look_alikes { LookAlike, fitting_roots, once_fitting }
 import ./route { Overview }
-import ./search { Findings }
 import ./ties { View, profile }
 import ./trail { Trail }
 
@@ -24,9 +24,13 @@ pub data OldEvidence {
   new_cuts: List<NodeId> = [],
 }
 
+pub fn OldEvidence.add_new_cut(edit self, whole: NodeId, trail: Trail, overview: Overview) {
+  if may_be_the_part(trail, overview) { @new_cuts.push(whole) }
+}
+
 // Whether the node may be just what the route's part was at this point. A look-alike that's mixed
 // can only be if the part came of a merge too.
-pub fn may_be_the_part(trail: Trail, overview: Overview) -> Bool {
+fn may_be_the_part(trail: Trail, overview: Overview) -> Bool {
   if trail.look_alike.sibling is none { return not trail.excess.is_widened }
   not trail.excess.is_mixed or overview.has_merge
 }

@@ -421,6 +421,10 @@ fn add_fork(edit forks: Set<Fork>, fork: Fork, pieces: Siblings, places: Places)
   forks.position(fork) else panic("the fork was just added")
 }
 
+pub fn Fork.has_every_role_in(self, pieces: Siblings) -> Bool {
+  @branches.all(branch => pieces.has(branch.role))
+}
+
 // Where the fork's branches go on to, without repeats.
 pub fn Fork.exits(self) -> List<Next> {
   claim every next: Next { result.has(next) == @has_exit(next) }
@@ -472,6 +476,24 @@ pub fn Route.overview(self) -> Overview {
   }
 }
 
+// What the rules for hints need to know of how the route's part was made.
+pub data Makeup {
+  // Whether it had look-alikes when it was selected.
+  had_look_alikes: Bool,
+  // The look-alikes that it was merged from, if it was.
+  merged_from: Tally,
+  // The origins of the merged parts that it has pieces of.
+  cut_from: Tally,
+}
+
+pub fn Route.makeup(self, overview: Overview) -> Makeup {
+  Makeup {
+    had_look_alikes: @has_look_alikes(),
+    merged_from: @merged_look_alikes(),
+    cut_from: @merged_before_splits(overview),
+  }
+}
+
 pub fn Route.has_look_alikes(self) -> Bool {
   @origins.any(fork => fork.has_look_alikes()) or @forks.any(fork => fork.has_look_alikes())
 }
@@ -488,7 +510,7 @@ fn Fork.takes_several(self) -> Bool {
 // The look-alikes that the part was merged from, counting up to two of each kind. They may look
 // like each other, as two walls do, or each like others, as a wall and a floor do in a row of
 // holes. It's empty unless there are at least two.
-pub fn Route.merged_look_alikes(self) -> Tally {
+fn Route.merged_look_alikes(self) -> Tally {
   var tally: Tally = Map(), within = Set<Next>()
   for origin in @origins { origin.count_look_alikes(true, edit tally, edit within) }
   for at, fork in reverse @forks {
@@ -512,7 +534,7 @@ fn Fork.count_look_alikes(self, is_first: Bool, edit tally: Tally, edit within: 
 }
 
 // The origins that went into a merged part, of which the route then takes some pieces.
-pub fn Route.merged_before_splits(self, overview: Overview) -> Tally {
+fn Route.merged_before_splits(self, overview: Overview) -> Tally {
   if overview.up_to_merges.is_empty() { return Map() }
 
   // The generated origins of twins may count each other, so their counts aren't added up.

@@ -1,82 +1,15 @@
 // Follows a route through another regeneration's ancestry, to the parts that exist at its end.
-// Here "the selection" is what the route's part was made of, wherever that is now.
 
 part proofs/search
 
 import sorted { Entry, SortedMap }
-import ./ancestry { Ancestry, NodeId, Siblings, StepId, Tally, is_among, members }
-import ./extent { Extent, Extents, add_extent }
-import ./old_ties { OldEvidence, may_be_the_part }
+import ./ancestry { Ancestry, NodeId, Siblings, StepId, is_among, members }
+import ./extent { Extents }
+import ./findings { Findings, holds_a_start }
+import ./old_ties { OldEvidence }
 import ./origins { Start, extents_in }
 import ./route { Branch, Fork, Next, Overview, Places, Route, all_go_to, are_in_order, comes_after }
 import ./trail { Membership, Trail }
-
-pub data Findings {
-  // All of this is as it was just before this step.
-  horizon: StepId,
-  starts: ProofOnly<List<Start>>,
-  candidates: List<NodeId> = [],
-  // How many of them may hold none of the selection.
-  doubtful_count: Size = 0,
-  // Whether the route's part had look-alikes when it was selected.
-  had_look_alikes: Bool = false,
-  // The look-alikes that it was merged from, if it was.
-  merged_from: Tally = Map(),
-  // The origins of the merged parts that it has pieces of.
-  cut_from: Tally = Map(),
-  // Whether something on the route is no longer made, so that the selection may be nowhere.
-  has_gap: Bool = false,
-  // The nodes that would have been candidates, and the steps that removed them.
-  removals: List<(NodeId, StepId)> = [],
-  // Whether one of those didn't come from a look-alike.
-  has_other_removal: Bool = false,
-  // The pieces of each look-alike that was cut by a step that didn't cut the selection. They're
-  // candidates, removals or nodes that were cut again, and the oldest come first.
-  pieces: Map<NodeId, Piece> = Map(),
-  // The nodes whose splits would have cut up the selection, if it was in them.
-  cuts: Set<NodeId> = Set(),
-  // The cuts whose pieces the route's part was merged from, and the pieces with each of its roles.
-  seams: Map<NodeId, List<List<NodeId>>> = Map(),
-  // The candidates that a split may have left with none of the selection, even if it was in what
-  // was split.
-  offcuts: Set<NodeId> = Set(),
-  // Those that may be offcuts because their matches hold more or less.
-  offcuts_by_sources: Set<NodeId> = Set(),
-  // Every node on the way that may hold none of the selection, oldest first.
-  doubted: List<NodeId> = [],
-  // Those that were only reached through a split that no longer has the route's role.
-  stand_ins: Set<NodeId> = Set(),
-  // The nodes that are off the route, but were merged with one that's on it.
-  strangers: Set<NodeId> = Set(),
-  // How the candidates compare with the selection. They only hold less here if their matches did.
-  extents: Extents = Map(),
-  old_evidence: OldEvidence = OldEvidence {},
-}
-
-// The whole is the node whose split last made this piece. If that held something else too, the
-// piece may hold none of the selection, even if it's the right look-alike.
-pub data Piece { whole: NodeId, is_doubtful: Bool }
-
-// Whether every candidate holds some of the selection. A lone candidate does if there's nowhere
-// else for the selection to be.
-pub fn Findings.is_certain(self) -> Bool {
-  @doubtful_count == 0 or (@candidates.size == 1 and not @has_gap and @removals.is_empty())
-}
-
-// Whether the candidate may hold none of the selection, for reasons that lie in its match's
-// sources. It `is_parted` if some of that match went elsewhere.
-pub fn Findings.may_have_missed(self, id: NodeId, is_parted: Bool) -> Bool {
-  extent = @extents.get(id) else return false
-  is_offcut = @offcuts.has(id) or @offcuts_by_sources.has(id)
-  if extent.may_hold_none or (is_offcut and is_parted) { return true }
-  is_offcut and match extent.less {
-    :no => false
-    // Look-alikes that went different ways make an offcut even with the same steps, but then they
-    // leave another candidate or a cut.
-    :maybe => extent.more == :yes or (@offcuts.has(id) and @is_certain() and @cuts.is_empty())
-    :yes => true
-  }
-}
 
 type Search {
   overview: Overview,
@@ -129,17 +62,11 @@ fn Search.start(route: Route, ancestry: Ancestry, horizon: StepId, starts: [Star
   }
 
   overview = route.overview()
-  cut_from = route.merged_before_splits(overview)
+  makeup = route.makeup(overview)
   var search = Search {
     overview,
     pending: SortedMap.new(),
-    findings: Findings {
-      horizon,
-      starts: proof_only(starts),
-      had_look_alikes: route.has_look_alikes(),
-      merged_from: route.merged_look_alikes(),
-      cut_from,
-    },
+    findings: Findings { horizon, starts: proof_only(starts), makeup },
     extents: extents_in(starts),
   }
 
@@ -210,87 +137,71 @@ fn Search.visit(edit self, route: Route, ancestry: Ancestry, id: NodeId, take tr
   claim @is_sound(route, ancestry) and @has_same_start(old self)
   claim @has_visited(old self, route, ancestry, id, old trail)
 
-  node = ancestry.nodes[id]
-  if node.parents.size > 1 {
-    strangers = node.parents.filter(parent => not @merged.has(parent))
-    trail.pass_merge(strangers.is_empty())
-    @findings.strangers.extend(strangers)
-  } else if node.parents.is_empty() and @extents.get(id) is some(extent) {
-    trail.inherited = extent
-  }
-
-  if trail.doubt.is_doubtful { @findings.doubted.push(id) }
-  if trail.doubt == :stand_in { @findings.stand_ins.add(id) }
+  @enter(ancestry, id, edit trail)
   match ancestry.fate_before(id, @findings.horizon) {
     :present => {
       trail.skip_all_forks(route, @overview)
-      @findings.add_piece(id, trail, @overview)
-      @findings.candidates.push(id)
-      if trail.doubt.is_doubtful { @findings.doubtful_count += 1 }
-      if trail.doubt.may_be_offcut { @findings.offcuts.add(id) }
-      if trail.is_offcut_by_sources { @findings.offcuts_by_sources.add(id) }
-      add_extent(edit @findings.extents, id, trail.extent(@overview))
+      @findings.add_candidate(id, trail, @overview)
     }
     :became(child) => {
-      prove node.fate.leads_to(child) and @findings.can_reach(ancestry, child)
+      prove ancestry.nodes[id].fate.leads_to(child) and @findings.can_reach(ancestry, child)
       if ancestry.nodes[child].parents.size > 1 { @merged.add(id) }
       @reach(child, trail)
     }
     :split(step, pieces) => {
       prove every piece: NodeId {
         if is_among(pieces, piece) {
-          node.fate.leads_to(piece) and piece > id and @findings.can_reach(ancestry, piece)
+          ancestry.nodes[id].fate.leads_to(piece)
+            and piece > id
+            and @findings.can_reach(ancestry, piece)
         }
       }
 
       trail.skip_forks_before(step, @findings.horizon, route, ancestry)
-      @findings.add_piece(id, trail, @overview)
-      choices = trail.choices_at(route, @overview, ancestry.steps.key_at(step))
-      trail.become_whole(id, choices is [none])
-      have_paths_met =
-        choices.size > 1 and (node.follows_merge() or not trail.look_alike.is_undecided)
-      @findings.add_cut(id, pieces, choices, have_paths_met)
-      if choices is [none] and may_be_the_part(trail, @overview) {
-        @findings.old_evidence.new_cuts.push(id)
-      }
-
+      @note_split(route, ancestry, id, step, pieces, edit trail)
       @cross_split(route, ancestry, step, pieces, trail)
     }
-    :removed(step) => {
-      @findings.add_piece(id, trail, @overview)
-      @findings.removals.push((id, step))
-      if trail.look_alike.sibling is none { @findings.has_other_removal = true }
-    }
+    :removed(step) => @findings.add_removal(id, step, trail, @overview)
   }
 }
 
-// Does nothing unless the node is a piece of a look-alike.
-fn Findings.add_piece(edit self, id: NodeId, trail: Trail, overview: Overview) {
-  if trail.look_alike.whole is some(whole) {
-    @pieces[id] = Piece { whole, is_doubtful: trail.may_hold_more(overview) }
+// Takes in how the node was made, now that every path to it is known.
+fn Search.enter(edit self, ancestry: Ancestry, id: NodeId, edit trail: Trail) {
+  proved require id < ancestry.nodes.size
+
+  parents = ancestry.nodes[id].parents
+  if parents.size > 1 {
+    strangers = parents.filter(parent => not @merged.has(parent))
+    trail.pass_merge(strangers.is_empty())
+    @findings.strangers.extend(strangers)
+  } else if parents.is_empty() and @extents.get(id) is some(extent) {
+    trail.inherited = extent
   }
+
+  @findings.doubts.add_node(id, trail)
 }
 
-// Does nothing if the route says which one role to take. It can't where a merge or a deleted split
-// has brought different paths together.
-fn Findings.add_cut(
+// Works out what kind of split this is to the route, before the search goes across it.
+fn Search.note_split(
   edit self,
+  route: Route,
+  ancestry: Ancestry,
   id: NodeId,
+  step: StepId,
   pieces: Siblings,
-  choices: [Fork?],
-  have_paths_met: Bool,
+  edit trail: Trail,
 ) {
-  forks = choices.filter_map(choice => choice).filter(fork => has_every_role(pieces, fork))
-  if forks.is_empty() or have_paths_met {
-    @cuts.add(id)
-  } else if forks is [fork] and fork.branches.size > 1 {
-    @cuts.add(id)
-    @seams[id] = fork.branches.filter_map(branch => pieces.get(branch.role))
-  }
-}
+  proved require id < ancestry.nodes.size and step < ancestry.steps.size
+  proved require every next in trail.ahead { route.has_place(next) }
 
-fn has_every_role(pieces: Siblings, fork: Fork) -> Bool {
-  fork.branches.all(branch => pieces.has(branch.role))
+  @findings.cuts.add_piece(id, trail, @overview)
+  choices = trail.choices_at(route, @overview, ancestry.steps.key_at(step))
+  is_new_cut = choices is [none]
+  trail.become_whole(id, is_new_cut)
+  have_paths_met =
+    choices.size > 1 and (ancestry.nodes[id].follows_merge() or not trail.look_alike.is_undecided)
+  @findings.cuts.add_split(id, pieces, choices, have_paths_met)
+  if is_new_cut { @findings.old_evidence.add_new_cut(id, trail, @overview) }
 }
 
 fn Search.cross_split(
@@ -382,7 +293,7 @@ fn Search.choose_pieces(
   }
 
   trail.arrive_at(fork.follows_merge)
-  if has_every_role(pieces, fork) {
+  if fork.has_every_role_in(pieces) {
     @choose(route, fork, pieces, trail)
   } else {
     // The missing piece may have been renamed, taken in by another or cut away.
@@ -497,36 +408,7 @@ fn Search.reach(edit self, node: NodeId, take trail: Trail) {
   }
 }
 
-// The terms that claims about findings are written in.
-
-// Whether the candidates exist and are in order, and the other ids are the tree's own.
-pub spec fn Findings.are_sound(self, ancestry: Ancestry) -> Bool {
-  @doubtful_count <= @candidates.size
-    and (every at, id in @candidates {
-      ancestry.exists_before(id, @horizon) and every earlier in 0..at { @candidates[earlier] < id }
-    })
-    and (every removal in @removals {
-      ancestry.is_gone_before(removal.0, @horizon) and removal.1 < ancestry.steps.size
-    })
-    and (every id, piece in @pieces { piece.whole < id < ancestry.nodes.size })
-    and (every at in 0..@pieces.size {
-      every earlier in 0..at { @pieces.key_at(earlier) < @pieces.key_at(at) }
-    })
-    and (every id in @doubted { id < ancestry.nodes.size })
-    and (every id in @old_evidence.new_cuts { id < ancestry.nodes.size })
-    and every id in @cuts { ancestry.is_gone_before(id, @horizon) }
-}
-
-// Whether the node is the only candidate, or is among candidates that are all doubtful.
-pub spec fn Findings.leave_open(self, id: NodeId) -> Bool {
-  @candidates == [id] or (@candidates.has(id) and @doubtful_count == @candidates.size)
-}
-
-pub spec fn holds_a_start(ancestry: Ancestry, starts: [Start], id: NodeId) -> Bool {
-  any start in starts {
-    any origin in start.nodes { ancestry.holds(id, origin) }
-  }
-}
+// The terms that claims about searches are written in.
 
 // Whether the places mark the route's way to a node that still exists at the horizon.
 pub spec fn is_way(

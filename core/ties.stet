@@ -3,10 +3,10 @@
 import ./ancestry { Ancestry, NodeId, StepId }
 import ./clues { Lineup, Profile, Roster }
 import ./digest { Digest }
+import ./findings { Findings }
 import ./look_alikes { LookAlike, are_gathered, fitting_roots, once_fitting }
 import ./matching { are_twins }
 import ./old_ties { is_old_lineup_of }
-import ./search { Findings }
 
 // A lineup may be from when the parts that are now generated were reported as created.
 pub type View = as_reported | as_created
@@ -26,7 +26,7 @@ pub fn break_tie(
     return at
   }
 
-  if findings.doubted.all(node => ancestry.nodes[node].provenance is none) { return none }
+  if findings.doubts.nodes.all(node => ancestry.nodes[node].provenance is none) { return none }
   find_in_view(ancestry, findings, lineup, wanted, look_alikes, :as_created)
 }
 
@@ -129,7 +129,7 @@ fn doubted_pasts(ancestry: Ancestry, findings: Findings, view: View) -> Map<Node
   proved require findings.are_sound(ancestry)
 
   var pasts = Map<NodeId, Digest>()
-  for node in findings.doubted {
+  for node in findings.doubts.nodes {
     if ancestry.fate_before(node, findings.horizon) is :became(_) | :split(_, _) {
       pasts[node] = past(ancestry, findings.horizon, view, pasts, node)
     }

@@ -21,7 +21,7 @@ pub fn kin_among(ancestry: Ancestry, lookup: Lookup, nodes: [NodeId]) -> Map<Nod
   proved require every id in nodes { id < ancestry.nodes.size }
 
   findings = lookup.findings
-  if findings.cuts.is_empty() and lookup.has_no_shares() { return Map() }
+  if findings.cuts.wholes.is_empty() and lookup.has_no_shares() { return Map() }
 
   way = ancestry.with_ancestors(nodes, findings.strangers).into_list().sorted()
   open = open_splits(ancestry, way)
@@ -31,7 +31,7 @@ pub fn kin_among(ancestry: Ancestry, lookup: Lookup, nodes: [NodeId]) -> Map<Nod
     var trace = traces.get(id) else Trace {}
     for parent in parents {
       var inherited = copy traces.get(parent) else continue
-      if findings.cuts.has(parent) {
+      if findings.cuts.wholes.has(parent) {
         if open.has(parent) { inherited.cut = inherited.cut else parent }
       } else if parents.size > 1 or ancestry.nodes[parent].fate is :split(_, _) {
         if inherited.cut is not none { inherited.is_doubtful = true }
@@ -46,9 +46,9 @@ pub fn kin_among(ancestry: Ancestry, lookup: Lookup, nodes: [NodeId]) -> Map<Nod
   var kin = Map<NodeId, Kin>()
   for id in nodes {
     var trace = copy traces.get(id) else Trace {}
-    may_hold_none =
-      findings.offcuts.has(id) and (trace.cut is not none or not findings.removals.is_empty())
-    if may_hold_none or findings.stand_ins.has(id) { trace.is_doubtful = true }
+    may_hold_none = findings.doubts.offcuts.has(id)
+      and (trace.cut is not none or not findings.removals.is_empty())
+    if may_hold_none or findings.doubts.stand_ins.has(id) { trace.is_doubtful = true }
     if trace == Trace {} { continue }
 
     label = trace.cut else id

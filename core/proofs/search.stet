@@ -16,10 +16,6 @@ spec fn Search.is_sound(self, route: Route, ancestry: Ancestry) -> Bool {
     }
 }
 
-spec fn Findings.can_reach(self, ancestry: Ancestry, id: NodeId) -> Bool {
-  ancestry.is_made_before(id, @horizon) and holds_a_start(ancestry, @starts, id)
-}
-
 spec fn Search.has_same_start(self, before: Search) -> Bool {
   @findings.horizon == before.findings.horizon
     and identical(@findings.starts, before.findings.starts)
@@ -27,10 +23,6 @@ spec fn Search.has_same_start(self, before: Search) -> Bool {
 
 spec fn Search.nodes_left(self, ancestry: Ancestry) -> Int {
   if @pending.entries().first() is some(oldest) { ancestry.nodes.size - oldest.key } else { 0 }
-}
-
-spec fn Findings.are_older_than(self, limit: Int) -> Bool {
-  (every id in @candidates { id < limit }) and every id, _ in @pieces { id < limit }
 }
 
 spec fn Search.has_same_findings(self, before: Search) -> Bool {
@@ -116,7 +108,7 @@ spec fn Search.is_on_course(self, target: NodeId, places: Places) -> Bool {
   candidates = @findings.candidates
   is_sure = candidates.is_empty() and @has_pending() and every id: NodeId { not @doubts(id) }
   has_arrived = candidates == [target] and not @has_pending()
-  is_unsure = @findings.doubtful_count == candidates.size
+  is_unsure = @findings.doubts.count == candidates.size
     and (@doubts_the_way(places) or candidates.has(target))
   @doubts_all_strays(places) and (is_sure or has_arrived or is_unsure)
 }
@@ -198,13 +190,11 @@ spec fn Search.has_visited(
   if ancestry.exists_before(id, @findings.horizon) {
     return identical(@pending, before.pending)
       and @findings.candidates == before.findings.candidates + [id]
-      and if trail.doubt.is_doubtful {
-        @findings.doubtful_count == before.findings.doubtful_count + 1
-      }
+      and if trail.doubt.is_doubtful { @findings.doubts.count == before.findings.doubts.count + 1 }
   }
 
   @findings.candidates == before.findings.candidates
-    and @findings.doubtful_count == before.findings.doubtful_count
+    and @findings.doubts.count == before.findings.doubts.count
     and every target: NodeId {
       every places: Places {
         if is_way(route, ancestry, @findings.horizon, target, places) {
@@ -232,7 +222,7 @@ proof fn visit_stays_on_course(
 ) {
   require before.pending.is_valid(), rest.pending.is_valid(), after.pending.is_valid()
   require before.findings.are_older_than(id)
-  require before.findings.doubtful_count <= before.findings.candidates.size
+  require before.findings.doubts.count <= before.findings.candidates.size
   require rest.lacks_only_oldest(before, id, trail),
     after.has_visited(rest, route, ancestry, id, trail)
   require is_way(route, ancestry, after.findings.horizon, target, places),
