@@ -63,8 +63,12 @@ pub fn Node.digests(self) -> List<Digest> {
   if @provenance is some(provenance) { [@fingerprint, provenance.digest] } else { [@fingerprint] }
 }
 
-// A number of nodes for each step's name and role.
-pub type Tally = Map<(Text, Text), Int>
+// The parts that one step makes in one role. The step goes by its name, so a kind means the same in
+// every regeneration.
+pub data Kind { step: Text, role: Text }
+
+// A number of nodes of each kind.
+pub type Tally = Map<Kind, Int>
 
 pub type Ancestry {
   // What each step created, by the step's name.
@@ -495,7 +499,7 @@ pub fn Ancestry.has_merge_of(self, ids: [NodeId], wanted: Tally, skipped: Set<No
   Set.of(ids.filter_map(id => @nodes[id].last_merge)).any(merge => {
     var found: Tally = Map()
     for id in @with_ancestors([merge], skipped) {
-      found.increment((@steps.key_at(@nodes[id].step), @nodes[id].role))
+      found.increment(Kind { step: @steps.key_at(@nodes[id].step), role: @nodes[id].role })
     }
 
     wanted.all((kind, count) => (found.get(kind) else 0) >= count)

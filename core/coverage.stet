@@ -107,7 +107,7 @@ fn lacking_an_origin(
 
   var origins: Tally = Map()
   for fork in route.origins {
-    for branch in fork.branches { origins.increment((fork.step, branch.role)) }
+    for branch in fork.branches { origins.increment(fork.kind_of(branch)) }
   }
 
   var verdicts = Map<NodeId?, Bool>(), lacking = List<NodeId>()

@@ -1,13 +1,13 @@
 // An update mustn't forget that a part had look-alikes, or its note would follow whichever one is
 // left. So a route goes on counting those that are gone, and hints have to rule them out.
 
-import ./ancestry { Ancestry, NodeId }
+import ./ancestry { Ancestry, Kind, NodeId }
 import ./origins { SourceAnswer }
 import ./route { Branch, Fork, Route }
 import ./sources { Source, are_well_formed, resolve_all }
 
-// How many siblings shared a role, by step and role, where some of them didn't lead to the part.
-type Counts = Map<(Text, Text), Size>
+// How many siblings there were of each kind, where some of them didn't lead to the part.
+type Counts = Map<Kind, Size>
 
 // What's known of a source, as of one step.
 data Memory { counts: Counts, had_twins: Bool }
@@ -131,9 +131,9 @@ fn add_counts(edit counts: Counts, forks: [Fork]) {
   for fork in forks {
     for branch in fork.branches {
       if branch.taken < branch.offered {
-        counts[(fork.step, branch.role)] = branch.offered
+        counts[fork.kind_of(branch)] = branch.offered
       } else if fork.generated?.skips_twins == true and Size.of(branch.taken + 1) is some(count) {
-        counts[(fork.step, branch.role)] = count
+        counts[fork.kind_of(branch)] = count
       }
     }
   }
@@ -163,7 +163,7 @@ fn raised(fork: Fork, counts: Counts, own: Counts) -> Fork {
   Fork {
     ..fork,
     branches: fork.branches.map(branch => {
-      kind: (Text, Text) = (fork.step, branch.role)
+      kind = fork.kind_of(branch)
       count = counts.get(kind) else return branch
       if own.has(kind) { branch } else { Branch { ..branch, offered: max(branch.offered, count) } }
     }),

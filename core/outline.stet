@@ -5,6 +5,7 @@
 // whatever order the splits ran in, and whichever forks the paths share. Like a digest, it may be
 // equal for different routes by chance. It's never saved.
 
+import ./ancestry { Kind }
 import ./digest { Digest }
 import ./route { Branch, Fork, Route, has_origin }
 import ./sources { Source, are_in_order }
@@ -13,8 +14,8 @@ const prime = (1 << 61) - 1
 
 type Outline = Int where 0 <= it < prime
 
-// The steps and roles of origins.
-type Kinds = Set<(Text, Text)>
+// The kinds of some origins.
+type Kinds = Set<Kind>
 
 // Hints and the numbers of look-alikes don't count, and nor do the sources of an origin that the
 // older reference took for a created one.
@@ -43,14 +44,14 @@ fn generated_kinds(route: Route) -> Kinds {
 
 fn kinds_of(origins: [Fork]) -> Kinds {
   claim every origin in origins {
-    every branch in origin.branches { result.has((origin.step, branch.role)) }
+    every branch in origin.branches { result.has(origin.kind_of(branch)) }
   }
 
-  claim every kind in result { has_origin(origins, kind.0, kind.1) }
+  claim every kind in result { has_origin(origins, kind.step, kind.role) }
 
   var kinds: Kinds = Set()
   for origin in origins {
-    for branch in origin.branches { kinds.add((origin.step, branch.role)) }
+    for branch in origin.branches { kinds.add(origin.kind_of(branch)) }
   }
 
   kinds
@@ -88,7 +89,7 @@ fn of_origin(origin: Fork, forks: [Outline], sources: [Outline], generated: Kind
   sum(origin.branches.map(branch => {
     var words: List<Text> = [origin.step, branch.role], taken = branch.taken
     if origin.generated is some(family) {
-      if generated.has((origin.step, branch.role)) {
+      if generated.has(origin.kind_of(branch)) {
         words.append(family.sources.map(at => "{sources[at]}").sorted())
       }
 

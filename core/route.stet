@@ -6,7 +6,8 @@ part proofs/route
 
 import sorted { SortedMap }
 import ./ancestry {
-  Ancestry, NodeId, Siblings, StepId, Tally, has_sibling, is_among, is_child, parents_are_held,
+  Ancestry, Kind, NodeId, Siblings, StepId, Tally, has_sibling, is_among, is_child,
+  parents_are_held,
 }
 
 // The position of a fork in its route, or none if no choices are left.
@@ -421,6 +422,8 @@ fn add_fork(edit forks: Set<Fork>, fork: Fork, pieces: Siblings, places: Places)
   forks.position(fork) else panic("the fork was just added")
 }
 
+pub fn Fork.kind_of(self, branch: Branch) -> Kind { Kind { step: @step, role: branch.role } }
+
 pub fn Fork.has_every_role_in(self, pieces: Siblings) -> Bool {
   @branches.all(branch => pieces.has(branch.role))
 }
@@ -525,7 +528,7 @@ fn Route.merged_look_alikes(self) -> Tally {
 fn Fork.count_look_alikes(self, is_first: Bool, edit tally: Tally, edit within: Set<Next>) {
   for branch in @branches {
     if branch.taken > 1 or (is_first and branch.offered > 1) {
-      kind: (Text, Text) = (@step, branch.role)
+      kind = @kind_of(branch)
       tally[kind] = if branch.taken > 1 or tally.has(kind) { 2 } else { 1 }
     }
 
@@ -543,7 +546,7 @@ fn Route.merged_before_splits(self, overview: Overview) -> Tally {
     for branch in origin.branches {
       paths = branch.next.count(next => next is some(at) and overview.up_to_merges.has(at))
       if paths == 0 { continue }
-      kind: (Text, Text) = (origin.step, branch.role)
+      kind = origin.kind_of(branch)
       tally.increment(kind)
       taken = if paths == branch.next.size { branch.taken } else { paths }
       most[kind] = max(most.get(kind) else 0, taken)
