@@ -3,7 +3,7 @@
 
 pub module
 
-part proofs/recording, proofs/renumbering
+part core/updating, proofs/recording, proofs/renumbering
 
 // `must not panic` would hold too, but for SortedMap's limit of 2^48 entries.
 must only panic explicitly
@@ -24,7 +24,7 @@ import ./core/outline { have_same_outline }
 import ./core/report { Renumbering, is_possible }
 import ./core/route { Route }
 import ./core/sources {
-  Source, answers_are_unique, are_related, are_well_formed, sources_need_uncut_hints,
+  Pedigree, Source, answers_are_unique, are_related, are_well_formed, sources_need_uncut_hints,
   relatives_share_an_ancestor, resolve_all, select_all,
 }
 
@@ -162,6 +162,10 @@ pub fn History.refer(self, part: Part) -> Reference fails SelectionError {
     select_all(@ancestry, @numbering.nodes[part]).has_real_twins(@ancestry, result.sources else [])
   }
 
+  claim if succeeds {
+    result.clues.hints == @ancestry.hints_before(@numbering.nodes[part], @ancestry.steps.size)
+  }
+
   // Any part can be selected, unless it has a twin.
   claim succeeds or not @has_part(part) or any other, node in @numbering.nodes {
     other != part and are_twins(@ancestry, @ancestry.steps.size, node, @numbering.nodes[part])
@@ -249,79 +253,13 @@ pub fn History.resolve(self, reference: Reference) -> Resolution {
 pub fn History.update(self, reference: Reference) -> Reference {
   claim terminates
   claim result.has_only_origins_of(reference)
+  claim result == reference or @has_hints_of_its_part(result, reference)
 
-  (renewed, is_spliced) = @renew(reference)
-  if not is_spliced or renewed == reference { return renewed }
-
-  // No selection would give this one, so it has to be tried.
-  is_sound =
-    renewed.answer_in(@ancestry) == reference.answer_in(@ancestry) and @renew(renewed).0 == renewed
-  if is_sound { renewed } else { reference }
-}
-
-// Returns the same reference, a new selection of its part, or else one that's spliced from both.
-fn History.renew(self, reference: Reference) -> (Reference, Bool) {
-  claim result.0.has_only_origins_of(reference)
-
-  (route, sources) = (reference.route, reference.sources else [])
-  answers = resolve_all(@ancestry, sources)
-  lookup = Lookup(@ancestry, @ancestry.steps.size, route, answers)
-  answer = lookup.answer(@ancestry, route, reference.clues)
-  :sure([node]) = answer else return (reference, false)
-  if need_uncut_hints(@ancestry, @ancestry.steps.size, reference.clues.hints, [node]) {
-    return (reference, false)
+  match @renew(reference) {
+    :kept => reference
+    :reselected(fresh) => fresh
+    :spliced(spliced) => if @can_use(spliced, reference) { spliced } else { reference }
   }
-
-  // Otherwise the note would be on a neighbor too, or on just a piece, once the edit is undone.
-  extent = extents_among(@ancestry, route, reference.clues, lookup, answer).get(node)
-  if extent is some(known) and known.shows_an_edit() { return (reference, false) }
-
-  fresh = @refer(@numbering.parts[node]) catch :look_alikes(_) | :unknown_part(_) {
-    return (reference, false)
-  }
-
-  if fresh == reference { return (fresh, false) }
-  if fresh.can_replace(@ancestry, route, sources, answers) {
-    wary = fresh.with_look_alikes_of(reference, @ancestry)
-    return (wary, wary != fresh)
-  }
-
-  // The part was made in another way, as when its split now has just one piece. The old route
-  // still says what was selected, so only the clues change, and only if it's surely the same part.
-  if extent is not none { return (reference, false) }
-  redescribed = Reference { ..reference, clues: lookup.clues_to(@ancestry, route, node) }
-  (redescribed.with_look_alikes_of(fresh, @ancestry), true)
-}
-
-fn Reference.with_look_alikes_of(self, other: Reference, tree: Ancestry) -> Reference {
-  claim result.has_only_origins_of(self)
-
-  (route, sources) = memory.with_look_alikes_of(
-    tree,
-    @route,
-    @sources else [],
-    other.route,
-    other.sources else [],
-  ) else return self
-
-  // allow(slow-guard): it's one pass over the routes, and the rule is part of the saved type.
-  Reference { route, clues: @clues, sources: if @sources is none { none } else { sources } }
-}
-
-// Whether it names the same thing as an older route, and loses no hints that its sources go by.
-fn Reference.can_replace(
-  self,
-  tree: Ancestry,
-  route: Route,
-  sources: [Source],
-  answers: [SourceAnswer],
-) -> Bool {
-  proved require are_well_formed(route, sources)
-  proved require answers.size == sources.size and are_related(tree, sources, answers)
-  claim if result { @route.has_only_origins_of(route) }
-
-  have_same_outline(route, sources, @route, @sources else [])
-    and not sources_need_uncut_hints(tree, sources, answers)
 }
 
 fn Reference.answer_in(self, tree: Ancestry) -> Answer {
@@ -526,14 +464,16 @@ pub proof fn a_second_update_changes_nothing(history: History, reference: Refere
     again == updated
   }
 
-  if history.renew(reference) returns renewal { renewals_are_final(history, reference, renewal.0) }
+  if history.renew(reference) returns renewal and renewal is :reselected(fresh) {
+    new_selections_are_final(history, reference, fresh)
+  }
 }
 
-// One that isn't spliced is the reference itself or a new selection, which has nothing to learn.
-proof fn renewals_are_final(history: History, reference: Reference, renewed: Reference) {
+// A new selection has nothing to learn.
+proof fn new_selections_are_final(history: History, reference: Reference, fresh: Reference) {
   require matching.has_no_collisions(history.ancestry)
-  claim if history.renew(reference) returns first and history.renew(renewed) returns second {
-    if first == (renewed, false) { second.0 == renewed }
+  claim if history.renew(reference) returns first and history.renew(fresh) returns second {
+    if first == :reselected(fresh) { second == :kept or second == first }
   }
 
   if reference.answer_in(history.ancestry) returns found and found is :sure([node]) {
@@ -549,6 +489,15 @@ pub proof fn references_read_back(reference: Reference) {
 // Whether the other reference has the step and role of each of this one's origins too.
 pub spec fn Reference.has_only_origins_of(self, other: Reference) -> Bool {
   @route.has_only_origins_of(other.route)
+}
+
+// Whether the original's answer is one part, and the updated reference has just that part's hints.
+spec fn History.has_hints_of_its_part(self, updated: Reference, original: Reference) -> Bool {
+  if original.answer_in(@ancestry) returns answer and answer is :sure([node]) {
+    return updated.clues.hints == @ancestry.hints_before(node, @ancestry.steps.size)
+  }
+
+  false
 }
 
 // Whether a part is, or has among its ancestors, one that this step created with this role.

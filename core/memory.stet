@@ -4,7 +4,7 @@
 import ./ancestry { Ancestry, Kind, NodeId }
 import ./origins { SourceAnswer }
 import ./route { Branch, Fork, Route }
-import ./sources { Source, are_well_formed, resolve_all }
+import ./sources { Pedigree, Source, are_well_formed, resolve_all }
 
 // How many siblings there were of each kind, where some of them didn't lead to the part.
 type Counts = Map<Kind, Size>
@@ -12,35 +12,34 @@ type Counts = Map<Kind, Size>
 // What's known of a source, as of one step.
 data Memory { counts: Counts, had_twins: Bool }
 
-// Adds the look-alikes that another reference to the same part has, and that this one lacks.
-// Returns none if it can tell at once that there aren't any.
+// Returns the base's route and sources, with the look-alikes that the donor has and that they lack.
+// Both are of the same part. Returns none if it can tell at once that there aren't any.
 pub fn with_look_alikes_of(
   ancestry: Ancestry,
-  route: Route,
-  sources: [Source],
-  other_route: Route,
-  other_sources: [Source],
+  base: Pedigree,
+  donor: Pedigree,
 ) -> (Route, List<Source>)? {
-  proved require are_well_formed(route, sources) and are_well_formed(other_route, other_sources)
+  proved require base.is_sound() and donor.is_sound()
   claim if result is some(both) {
-    are_well_formed(both.0, both.1) and both.0.has_only_origins_of(route)
+    are_well_formed(both.0, both.1) and both.0.has_only_origins_of(base.route)
   }
 
-  var known = counts_in(other_route.origins + other_route.forks)
-  for source in other_sources {
+  var known = counts_in(donor.route.origins + donor.route.forks)
+  for source in donor.sources {
     add_counts(edit known, source.route.origins + source.route.forks)
   }
 
-  if not lacks_any(route, known) and not sources.any(source => lacks_any(source.route, known)) {
+  if not lacks_any(base.route, known)
+      and not base.sources.any(source => lacks_any(source.route, known)) {
     return none
   }
 
-  other_answers = resolve_all(ancestry, other_sources)
-  memories = memories_of(ancestry, other_sources, other_answers)
-  answers = resolve_all(ancestry, sources)
+  donor_answers = resolve_all(ancestry, donor.sources)
+  memories = memories_of(ancestry, donor.sources, donor_answers)
+  answers = resolve_all(ancestry, base.sources)
   (
-    with_counts(route, lasting_counts(ancestry, other_route, other_answers)),
-    List.filled_by(sources.size, at => with_memories(sources[at], answers[at], memories)),
+    with_counts(base.route, lasting_counts(ancestry, donor.route, donor_answers)),
+    List.filled_by(base.sources.size, at => with_memories(base.sources[at], answers[at], memories)),
   )
 }
 

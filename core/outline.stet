@@ -8,7 +8,7 @@
 import ./ancestry { Kind }
 import ./digest { Digest }
 import ./route { Branch, Fork, Route, has_origin }
-import ./sources { Source, are_in_order }
+import ./sources { Pedigree }
 
 const prime = (1 << 61) - 1
 
@@ -19,23 +19,17 @@ type Kinds = Set<Kind>
 
 // Hints and the numbers of look-alikes don't count, and nor do the sources of an origin that the
 // older reference took for a created one.
-pub fn have_same_outline(
-  older: Route,
-  older_sources: [Source],
-  newer: Route,
-  newer_sources: [Source],
-) -> Bool {
-  proved require are_in_order(older_sources) and older.needs_sources_below(older_sources.size)
-  proved require are_in_order(newer_sources) and newer.needs_sources_below(newer_sources.size)
-  claim if result { newer.has_only_origins_of(older) }
+pub fn have_same_outline(older: Pedigree, newer: Pedigree) -> Bool {
+  proved require older.is_sound() and newer.is_sound()
+  claim if result { newer.route.has_only_origins_of(older.route) }
 
   // This much isn't left to chance.
-  if not kinds_of(older.origins).has_all(kinds_of(newer.origins)) { return false }
+  if not kinds_of(older.route.origins).has_all(kinds_of(newer.route.origins)) { return false }
 
-  var generated = generated_kinds(older)
-  for source in older_sources { generated.add_all(generated_kinds(source.route)) }
+  var generated = generated_kinds(older.route)
+  for source in older.sources { generated.add_all(generated_kinds(source.route)) }
 
-  with_sources(older, older_sources, generated) == with_sources(newer, newer_sources, generated)
+  of_pedigree(older, generated) == of_pedigree(newer, generated)
 }
 
 fn generated_kinds(route: Route) -> Kinds {
@@ -57,13 +51,13 @@ fn kinds_of(origins: [Fork]) -> Kinds {
   kinds
 }
 
-fn with_sources(route: Route, sources: [Source], generated: Kinds) -> Outline {
-  proved require are_in_order(sources) and route.needs_sources_below(sources.size)
+fn of_pedigree(pedigree: Pedigree, generated: Kinds) -> Outline {
+  proved require pedigree.is_sound()
 
   var outlines = List<Outline>()
-  for source in sources { outlines.push(of_route(source.route, outlines, generated)) }
+  for source in pedigree.sources { outlines.push(of_route(source.route, outlines, generated)) }
 
-  of_route(route, outlines, generated)
+  of_route(pedigree.route, outlines, generated)
 }
 
 fn of_route(route: Route, sources: [Outline], generated: Kinds) -> Outline {

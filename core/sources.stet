@@ -23,6 +23,9 @@ import ./twins { kin_among }
 // have been selected if it had twins, so its answer is then all the look-alikes that it may be.
 pub data Source { step: Text, route: Route, clues: Clues, had_twins: Bool }
 
+// All that a reference says of how its part came to be.
+pub data Pedigree { route: read Route, sources: [Source] }
+
 // A reference may be read from a damaged file. Each source needs only earlier ones.
 pub fn are_well_formed(route: Route, sources: [Source]) -> Bool {
   claim result == (are_in_order(sources) and route.needs_sources_below(sources.size))
@@ -373,6 +376,10 @@ fn Selection.follow(self, ancestry: Ancestry, id: NodeId, horizon: StepId, route
 
 pub spec fn are_in_order(sources: [Source]) -> Bool {
   every at, source in sources { source.route.needs_sources_below(at) }
+}
+
+pub spec fn Pedigree.is_sound(self) -> Bool {
+  are_in_order(@sources) and @route.needs_sources_below(@sources.size)
 }
 
 // Whether each answer is what its source resolves to, given those before it.
