@@ -110,9 +110,14 @@ fn Search.visit_oldest(edit self, route: Route, ancestry: Ancestry) -> Bool {
 
   Entry { key: id, value: trail } = @pending.pop_first() else return false
   prove @lacks_only_oldest(old self, id, trail)
+  prove (old self).nodes_left(ancestry) == ancestry.nodes.size - id
   spec rest = self
   spec arrival = (old @pending).get(id) else Trail {}
   @visit(route, ancestry, id, trail)
+  prove if @pending.entries().first() is some(oldest) {
+    @pending.has(oldest.key) and oldest.key > id
+  }
+
   prove every target: NodeId {
     every places: Places {
       if is_way(route, ancestry, @findings.horizon, target, places)
