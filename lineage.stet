@@ -2,7 +2,8 @@
 // find their parts again after earlier steps are edited.
 //
 // This file has the types and the seven calls that users need. The rules that span several calls
-// are in proofs/laws.stet, and the terms of the claims are in proofs/terms.stet.
+// are in proofs/laws.stet, and the terms of the claims are in proofs/terms.stet. core/README.md is
+// a map of the rest.
 
 pub module
 
