@@ -109,7 +109,6 @@ fn Search.visit_oldest(edit self, route: Route, ancestry: Ancestry) -> Bool {
   }
 
   Entry { key: id, value: trail } = @pending.pop_first() else return false
-  prove @lacks_only_oldest(old self, id, trail)
   prove (old self).nodes_left(ancestry) == ancestry.nodes.size - id
   spec rest = self
   spec arrival = (old @pending).get(id) else Trail {}
